@@ -1,0 +1,59 @@
+// The three places to unload, what each takes, and what it pays or charges.
+import ./junk { Kind, Thing }
+
+// Each visit begins with `queue` minutes in line, and any delivery costs the `gate_fee`.
+pub table Site | label: Str     | queue: Int | gate_fee: Int {
+  dump         | "Dump"         | 10         | 20
+  scrapyard    | "Scrapyard"    | 5          | 0
+  charity      | "Charity shop" | 5          | 0
+}
+
+pub const dump_cents_a_pound = 5
+pub const metal_cents_a_pound = 20
+pub const mixed_scrap_cents_a_pound = 10
+
+pub table accepts(site: Site, kind: Kind) -> Bool {
+  :dump      | :trash or :metal or :furniture       => true
+  :scrapyard | :metal or :appliance or :electronics => true
+  :charity   | :furniture or :electronics           => true
+  _          | _                                    => false
+}
+
+// No one site can empty every truck.
+claim every site: Site {
+  any kind: Kind { not accepts(site, kind) }
+}
+
+pub fn dump_fee(thing: Thing) -> Int { thing.weight * dump_cents_a_pound / 100 }
+
+// What a site pays for a thing, which is negative for a fee, or none if it refuses it.
+pub fn price(site: Site, thing: Thing) -> Int? {
+  claim (result is none) == not accepts(site, thing.kind)
+
+  if not accepts(site, thing.kind) { return none }
+  match site {
+    :dump => -dump_fee(thing)
+    :scrapyard if thing.kind == :metal => thing.weight * metal_cents_a_pound / 100
+    :scrapyard => thing.weight * mixed_scrap_cents_a_pound / 100
+    :charity => thing.resale
+  }
+}
+
+pub table best_site(kind: Kind) -> Site {
+  :trash                     => :dump
+  :metal or :appliance       => :scrapyard
+  :furniture or :electronics => :charity
+}
+
+// The page colors each thing by its best site, so that site has to take it, and pay the most.
+pub proof fn best_site_pays_most(thing: Thing, other: Site) {
+  claim price(best_site(thing.kind), thing) is some(best)
+    and (price(other, thing) else best) <= best
+}
+
+expect price(:dump, :rubble) == -22
+expect price(:dump, :fridge) is none
+expect price(:scrapyard, :bathtub) == 64
+expect price(:scrapyard, :fridge) == 26
+expect price(:charity, :sofa) == 60
+expect price(:charity, :couch) is none

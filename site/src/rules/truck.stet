@@ -1,0 +1,108 @@
+// The truck's box. Things go on at the tailgate and come off at the tailgate.
+import ./junk { Item, minutes_to_carry, volume_of, weight_of }
+import ./sites { Site, accepts }
+
+pub const space_limit = 400
+pub const weight_limit = 2600
+
+pub type Refusal = too_big | too_heavy | not_accepted
+
+// The items are in order from the cab to the tailgate. No other file can change them.
+pub type Truck { pub readonly items: List<Item> }
+  claim volume_of(@items) <= space_limit
+  claim weight_of(@items) <= weight_limit
+
+pub fn Truck.new() -> Truck { Truck { items: [] } }
+
+pub fn Truck.free_space(self) -> Int { space_limit - volume_of(@items) }
+
+pub fn Truck.free_weight(self) -> Int { weight_limit - weight_of(@items) }
+
+pub fn Truck.has_room_for(self, items: [Item]) -> Bool {
+  volume_of(items) <= @free_space() and weight_of(items) <= @free_weight()
+}
+
+pub fn Truck.has_something_for(self, site: Site) -> Bool {
+  @items.any(item => accepts(site, item.thing.kind))
+}
+
+// The first of the items goes in deepest.
+pub fn Truck.load(edit self, items: [Item]) {
+  spec volume = volume_of(old @items) + volume_of(items)
+  spec weight = weight_of(old @items) + weight_of(items)
+  claim succeeds == (volume <= space_limit and weight <= weight_limit)
+  claim if fails { identical(self, old self) } else { @items == old @items + items }
+
+  if volume_of(items) > @free_space() { fail Refusal.too_big }
+  if weight_of(items) > @free_weight() { fail Refusal.too_heavy }
+  @items.extend(items)
+}
+
+// What it takes to get some items off: those `wanted`, and the others that are `in_the_way`.
+pub data Dig { wanted: List<Item>, in_the_way: List<Item> }
+
+// Whatever is in the way is carried twice, since it has to go back on.
+pub fn Dig.shifting_minutes(self) -> Int { 2 * minutes_to_carry(@in_the_way) }
+
+pub fn Dig.minutes(self) -> Int { minutes_to_carry(@wanted) + @shifting_minutes() }
+
+// The time to clear a run of items. Each comes off, and those that aren't wanted go back on.
+pub spec fn minutes_to_clear(items: [Item], ids: [Int]) -> Int {
+  items.sum(item => if ids.has(item.id) { item.thing.minutes } else { 2 * item.thing.minutes })
+}
+
+// Whether `minutes` is the time to clear everything from the deepest wanted item to the tailgate.
+pub spec fn is_time_to_dig(minutes: Int, items: [Item], ids: [Int]) -> Bool {
+  deepest = items.find_where(item => ids.has(item.id)) else items.size
+  minutes == minutes_to_clear(items[deepest..], ids)
+}
+
+pub fn Truck.dig_for(self, ids: [Int]) -> Dig {
+  claim result.wanted == @items.filter(item => ids.has(item.id))
+  claim is_time_to_dig(result.minutes(), @items, ids)
+
+  // No wanted item is ever reached for less than the time to move all that's behind it.
+  claim every position, item in @items {
+    if ids.has(item.id) {
+      result.minutes() >= minutes_to_clear(@items[position..], ids)
+    }
+  }
+
+  var dig = Dig { wanted: [], in_the_way: [] }
+  for at, item in @items {
+    invariant dig.wanted == @items[..at].filter(other => ids.has(other.id))
+    invariant is_time_to_dig(dig.minutes(), @items[..at], ids)
+    invariant every position in 0..at {
+      if ids.has(@items[position].id) {
+        dig.minutes() >= minutes_to_clear(@items[position..at], ids)
+      }
+    }
+
+    if ids.has(item.id) {
+      dig.wanted.push(item)
+    } else if not dig.wanted.is_empty() {
+      dig.in_the_way.push(item)
+    }
+  }
+
+  dig
+}
+
+// Hands over the items that have these ids. The rest keep their order.
+pub fn Truck.unload(edit self, site: Site, ids: [Int]) -> Dig {
+  claim succeeds == every item in old @items {
+    if ids.has(item.id) { accepts(site, item.thing.kind) }
+  }
+
+  claim if fails {
+    identical(self, old self)
+  } else {
+    result == (old self).dig_for(ids)
+      and @items == (old @items).filter(item => not ids.has(item.id))
+  }
+
+  dig = @dig_for(ids)
+  if dig.wanted.any(item => not accepts(site, item.thing.kind)) { fail Refusal.not_accepted }
+  @items.retain(item => not ids.has(item.id))
+  dig
+}
