@@ -1,6 +1,33 @@
+import ./day { Piles }
+import ./town { Booking, Corner, Gate, JobIndex, Time, Town, job_count }
 import ./junk { Item, Thing }
 
 // Numbers the things in order, from `first_id`.
 pub fn items_of(things: [Thing], first_id: Int = 0) -> List<Item> {
   List.filled_by(things.size, i => Item { id: first_id + i, thing: things[i] })
+}
+
+// A town along one street, so that drives are easy to work out. The yard is at 0, job 0 is at 1 and
+// so on, and then come the charity shop at 8, the scrapyard at 9 and the dump at 10.
+pub fn one_street_town(charity_closes: Time = 14 * 60) -> Town {
+  Town {
+    yard: Corner { x: 0, y: 0 },
+    charity: Gate { corner: Corner { x: 8, y: 0 }, closes: charity_closes },
+    scrapyard: Gate { corner: Corner { x: 9, y: 0 }, closes: 15 * 60 },
+    dump: Gate { corner: Corner { x: 10, y: 0 }, closes: 17 * 60 },
+    bookings: [booking(0), booking(1), booking(2), booking(3), booking(4), booking(5), booking(6)],
+  }
+}
+
+fn booking(job: JobIndex) -> Booking {
+  corner = Corner { x: job + 1, y: 0 }
+  Booking { name: "Customer {job}", job_type: :garage, corner, quote: 100, leaves: 16 * 60 }
+}
+
+// Every job has the same things. Job 0's ids start at 0, job 1's at 100, and so on.
+pub fn same_piles(things: [Thing]) -> Piles {
+  var piles: Piles = [[]; job_count]
+  for job in 0..job_count { piles[job] = items_of(things, first_id: 100 * job) }
+
+  piles
 }

@@ -1,0 +1,73 @@
+// What each thing that the partners do takes in time, and what it earns or costs.
+import ./junk { Item, minutes_to_carry, volume_of }
+import ./sites { Site, dump_fee, price }
+import ./town { JobIndex, Place }
+import ./truck { Dig }
+
+pub const dollars_a_cubic_foot = 1
+pub const clearing_bonus = 75
+pub const dollars_a_minute = 1
+
+pub type Deed =
+  | drive(to: Place, minutes: Int)
+  | load(job: JobIndex, items: List<Item>, is_cleared: Bool)
+  | unload(site: Site, dig: Dig)
+  | park(items: List<Item>)
+
+// `handling` includes the wait in a site's line.
+pub data Books {
+  hauling: Int = 0,
+  resale: Int = 0,
+  fees: Int = 0,
+  overnight: Int = 0,
+  driving: Int = 0,
+  handling: Int = 0,
+  shifting: Int = 0,
+}
+
+pub fn Books.minutes(self) -> Int { @driving + @handling + @shifting }
+
+pub fn Books.running_costs(self) -> Int { @minutes() * dollars_a_minute }
+
+pub fn Books.profit(self) -> Int { @hauling + @resale - @fees - @overnight - @running_costs() }
+
+pub fn Books.plus(self, other: Books) -> Books {
+  Books {
+    hauling: @hauling + other.hauling,
+    resale: @resale + other.resale,
+    fees: @fees + other.fees,
+    overnight: @overnight + other.overnight,
+    driving: @driving + other.driving,
+    handling: @handling + other.handling,
+    shifting: @shifting + other.shifting,
+  }
+}
+
+// An item that's left aboard takes up tomorrow's space, and still has to be got rid of.
+pub fn overnight_cost(item: Item) -> Int {
+  item.thing.volume * dollars_a_cubic_foot + dump_fee(item.thing)
+}
+
+pub fn Deed.books(self) -> Books {
+  match self {
+    :drive(_, minutes) => Books { driving: minutes }
+    :load(_, items, is_cleared) => Books {
+      hauling: volume_of(items) * dollars_a_cubic_foot
+        + if is_cleared { clearing_bonus } else { 0 },
+      handling: minutes_to_carry(items),
+    }
+    :unload(site, dig) => delivery_books(site, dig)
+    :park(items) => Books { overnight: items.sum(overnight_cost) }
+  }
+}
+
+fn delivery_books(site: Site, dig: Dig) -> Books {
+  if dig.wanted.is_empty() { return Books {} }
+  prices = dig.wanted.filter_map(item => price(site, item.thing))
+  Books {
+    resale: prices.sum(dollars => max(dollars, 0)),
+    fees: site.gate_fee + prices.sum(dollars => max(-dollars, 0)),
+    handling: site.queue + minutes_to_carry(dig.wanted),
+    shifting: dig.shifting_minutes(),
+  }
+}

@@ -1,0 +1,159 @@
+// A day in progress. It holds only what the partners have seen, so nothing that's given a Day can
+// look at a pile before the truck gets there.
+import ./books { Books, Deed }
+import ./junk { Item, volume_of }
+import ./sites { Site, accepts }
+import ./town { JobIndex, Place, Town, day_start, job_count }
+import ./truck { Truck, is_time_to_dig }
+
+// What's really waiting at each job.
+pub type Piles = [List<Item>; job_count]
+
+// A pile that has been seen: its whole volume, and the items that are still there.
+pub data SeenPile { volume: Int, left: List<Item> }
+
+// The partners choose a stop, work there, and choose again, until they go back to the yard.
+pub type Phase = choosing | working | over
+
+// Items are named by their ids. They're loaded in the order given.
+pub type Move = drive(Place) | load(List<Int>) | unload(List<Int>)
+
+pub type Obstacle = cleared | already_here | too_late | nothing_to_unload
+pub type BadMove = out_of_turn | blocked(Obstacle) | not_in_pile
+
+// A deed, with the time that it began and the volume that was aboard when it ended.
+pub data Event { began: Int, deed: Deed, aboard: Int }
+
+pub type Day {
+  pub readonly town: Town,
+  pub readonly clock: Int = day_start,
+  pub readonly place: Place = :yard,
+  pub readonly phase: Phase = :choosing,
+  pub readonly truck: Truck = Truck(),
+  pub readonly seen: [SeenPile?; job_count] = [none; job_count],
+  pub readonly books: Books = Books {},
+  pub readonly events: List<Event> = [],
+}
+  // No site has received anything that it refuses, or anything at all after it had closed.
+  claim every event in @events {
+    if event.deed is :unload(site, dig) {
+      event.began < @town.gate(site).closes
+        and every item in dig.wanted { accepts(site, item.thing.kind) }
+    }
+  }
+  claim if @phase == :working and @place is :site(site) { @clock < @town.gate(site).closes }
+  // Every minute of the day is in the books.
+  claim @clock == day_start + @books.driving + @books.handling + @books.shifting
+
+pub fn Day.new(town: Town) -> Day { Day { town } }
+
+pub fn Day.arrival_at(self, place: Place) -> Int { @clock + @town.drive_minutes(@place, place) }
+
+pub fn Day.is_cleared(self, job: JobIndex) -> Bool {
+  @seen[job] is some(pile) and pile.left.is_empty()
+}
+
+// The items that are waiting where the truck is.
+pub fn Day.pile_here(self) -> List<Item> {
+  if @place is :job(job) and @seen[job] is some(pile) { pile.left } else { [] }
+}
+
+// Why the truck can't go there next, or none if it can. It can always go back to the yard.
+pub fn Day.obstacle_to(self, place: Place) -> Obstacle? {
+  deadline = @town.deadline(place) else return none
+  if place is :job(job) and @is_cleared(job) { return :cleared }
+  if place == @place { return :already_here }
+  if @arrival_at(place) >= deadline { return :too_late }
+  if place is :site(site) and not @truck.has_something_for(site) { return :nothing_to_unload }
+  none
+}
+
+pub fn Day.play(edit self, move: Move, piles: Piles) {
+  claim if fails { identical(self, old self) }
+
+  match move {
+    :drive(place) => @drive(place, piles)
+    :load(ids) => @load(ids)
+    :unload(ids) => @unload(ids)
+  }
+}
+
+pub fn Day.drive(edit self, to: Place, piles: Piles) {
+  claim succeeds == (old @phase == :choosing and (old self).obstacle_to(to) is none)
+  claim if fails {
+    identical(self, old self)
+  } else {
+    @place == to and @clock == (old self).arrival_at(to) and @truck == old @truck
+  }
+
+  if @phase != :choosing { fail BadMove.out_of_turn }
+  if @obstacle_to(to) is some(obstacle) { fail BadMove.blocked(obstacle) }
+  @record(:drive(to, @town.drive_minutes(@place, to)))
+  if to == :yard { @record(:park(@truck.items)) }
+  if to is :job(job) and @seen[job] is none {
+    @seen[job] = SeenPile { volume: volume_of(piles[job]), left: piles[job] }
+  }
+
+  @place = to
+  @phase = if to == :yard { :over } else { :working }
+}
+
+pub fn Day.load(edit self, ids: [Int]) {
+  claim if fails { identical(self, old self) }
+
+  if @phase != :working { fail BadMove.out_of_turn }
+  :job(job) = @place else fail BadMove.out_of_turn
+  pile = @seen[job] else fail BadMove.out_of_turn
+  (taken, left) = pick(pile.left, ids) else fail BadMove.not_in_pile
+  @truck.load(taken)
+  is_cleared = left.is_empty()
+  @seen[job] = SeenPile { volume: pile.volume, left }
+  @phase = :choosing
+  @record(:load(job, taken, is_cleared))
+}
+
+pub fn Day.unload(edit self, ids: [Int]) {
+  claim if fails { identical(self, old self) }
+  claim if succeeds {
+    @truck.items == (old @truck.items).filter(item => not ids.has(item.id))
+  }
+
+  // The clock moves on by the wait in line, and the whole time to dig the items out.
+  claim if succeeds and @place is :site(site) and @truck != old @truck {
+    is_time_to_dig(@clock - old @clock - site.queue, old @truck.items, ids)
+  }
+
+  if @phase != :working { fail BadMove.out_of_turn }
+  :site(site) = @place else fail BadMove.out_of_turn
+  dig = @truck.unload(site, ids)
+  @phase = :choosing
+  @record(:unload(site, dig))
+}
+
+fn Day.record(edit self, take deed: Deed) {
+  proved require @phase == :choosing
+  proved require if deed is :unload(site, dig) {
+    @clock < @town.gate(site).closes and every item in dig.wanted { accepts(site, item.thing.kind) }
+  }
+
+  change = deed.books()
+  @events.push(Event { began: @clock, deed, aboard: volume_of(@truck.items) })
+  @clock += change.minutes()
+  @books = @books.plus(change)
+}
+
+// Splits a pile into the items with these ids, in that order, and the rest. It's none if an id is
+// repeated or isn't there.
+pub fn pick(pile: [Item], ids: [Int]) -> (List<Item>, List<Item>)? {
+  claim if result is some((picked, rest)) { is_permutation(picked + rest, pile) }
+
+  var taken = List<Item>(), left: List<Item> = pile
+  for id in ids {
+    invariant is_permutation(taken + left, pile)
+
+    position = try left.find_where(item => item.id == id)
+    taken.push(left.remove(position))
+  }
+
+  (taken, left)
+}

@@ -1,0 +1,73 @@
+import ./helpers { one_street_town, same_piles }
+import ./junk { ids_of }
+
+fn after(moves: [Move], town: Town = one_street_town()) -> Day {
+  var day = Day(town)
+  for move in moves { day.play(move, piles()) }
+
+  day
+}
+
+fn piles() -> Piles { same_piles([:sofa, :bathtub, :bags, :fridge]) }
+
+test "a whole day adds up" {
+  day = after([
+    :drive(:job(1)),              // 7 minutes
+    :load([100, 101, 102, 103]),  // 15 minutes, and $145 + $75
+    :drive(:site(:charity)),      // 15 minutes
+    :unload([100]),               // 5 + 4 minutes, 22 of shifting, and $60
+    :drive(:site(:dump)),         // 7 minutes
+    :unload([101, 102]),          // 10 + 7 minutes, 8 of shifting, and $20 + $16 + $4 in fees
+    :drive(:yard),                // 23 minutes, and $40 + $13 for the fridge
+  ])
+
+  expect day.books == Books {
+    hauling: 220,
+    resale: 60,
+    fees: 40,
+    overnight: 53,
+    driving: 52,
+    handling: 41,
+    shifting: 30,
+  }
+
+  expect (day.clock, day.books.profit(), day.phase) == (10 * 60 + 3, 64, :over)
+}
+
+test "the bonus is paid once, on the visit that clears the pile" {
+  var day = after([:drive(:job(0)), :load([2, 0])])
+  expect ids_of(day.truck.items) == [2, 0]
+  expect day.books.hauling == 70
+  for move in [Move.drive(:job(1)), :load([]), :drive(:job(0))] { day.play(move, piles()) }
+
+  expect ids_of(day.pile_here()) == [1, 3]
+  day.load([1, 3])
+  expect day.books.hauling == 220
+  expect day.obstacle_to(:job(0)) == :cleared
+}
+
+test "a site can be reached a minute before it closes, but not as it closes" {
+  moves: List<Move> = [:drive(:job(0)), :load([0])]  // The charity shop would be reached at 8:26.
+  expect after(moves, town: one_street_town(charity_closes: 8 * 60 + 27))
+      .obstacle_to(:site(:charity))
+    is none
+  expect after(moves, town: one_street_town(charity_closes: 8 * 60 + 26))
+      .obstacle_to(:site(:charity))
+    == :too_late
+}
+
+test "leaving a site without unloading costs no fee and no wait" {
+  day = after([:drive(:job(0)), :load([2]), :drive(:site(:dump)), :unload([])])
+  expect (day.books.fees, day.books.handling) == (0, 2)
+}
+
+test "moves that make no sense are refused" {
+  expect after([:load([])]) fails BadMove.out_of_turn
+  expect after([:drive(:site(:dump))]) fails BadMove.blocked(:nothing_to_unload)
+  expect after([:drive(:job(0)), :drive(:job(1))]) fails BadMove.out_of_turn
+  expect after([:drive(:job(0)), :unload([])]) fails BadMove.out_of_turn
+  expect after([:drive(:job(0)), :load([0, 0])]) fails BadMove.not_in_pile
+  expect after([:drive(:job(0)), :load([100])]) fails BadMove.not_in_pile
+  expect after([:drive(:job(0)), :load([]), :drive(:job(0))]) fails BadMove.blocked(:already_here)
+  expect after([:drive(:yard), :drive(:job(0))]) fails BadMove.out_of_turn
+}

@@ -1,0 +1,91 @@
+// What the partners know before they set out: the map, the closing times and the bookings.
+import ./sites { Site }
+
+pub const blocks_across = 13
+pub const blocks_down = 6
+pub const job_count = 7
+
+pub const minutes_a_block = 2
+pub const minutes_to_park = 3
+
+// A time of day, in minutes after midnight.
+pub type Time = Int where 0 <= it < 24 * 60
+
+pub const day_start: Time = 8 * 60
+
+pub type JobIndex = Int where 0 <= it < job_count
+pub type Place = yard | site(Site) | job(JobIndex)
+
+pub type Avenue = Int where 0 <= it <= blocks_across
+pub type Street = Int where 0 <= it <= blocks_down
+pub data Corner { x: Avenue, y: Street }
+
+// A site lets in a truck that arrives before `closes`, and then lets it finish.
+pub data Gate { corner: Corner, closes: Time }
+
+pub table JobType | label: Str {
+  garage          | "Garage clear-out"
+  estate          | "Estate clearance"
+  renovation      | "Renovation debris"
+  move_out        | "Tenant move-out"
+  basement        | "Basement clear-out"
+}
+
+pub type Quote = Int where 10 <= it <= 400
+
+// `quote` is the volume that the customer says they have. They wait for the truck until `leaves`.
+pub data Booking { name: Text, job_type: JobType, corner: Corner, quote: Quote, leaves: Time }
+
+pub data Town {
+  yard: Corner,
+  dump: Gate,
+  scrapyard: Gate,
+  charity: Gate,
+  bookings: [Booking; job_count],
+}
+
+pub fn Town.gate(self, site: Site) -> Gate {
+  match site {
+    :dump => @dump
+    :scrapyard => @scrapyard
+    :charity => @charity
+  }
+}
+
+pub fn Town.corner_of(self, place: Place) -> Corner {
+  match place {
+    :yard => @yard
+    :site(site) => @gate(site).corner
+    :job(job) => @bookings[job].corner
+  }
+}
+
+pub fn Town.name_of(self, place: Place) -> Text {
+  match place {
+    :yard => "Yard"
+    :site(site) => site.label
+    :job(job) => @bookings[job].name
+  }
+}
+
+// The time that the truck has to arrive before. The yard has none.
+pub fn Town.deadline(self, place: Place) -> Time? {
+  match place {
+    :yard => none
+    :site(site) => @gate(site).closes
+    :job(job) => @bookings[job].leaves
+  }
+}
+
+pub fn blocks_between(a: Corner, b: Corner) -> Int { (a.x - b.x).abs() + (a.y - b.y).abs() }
+
+pub fn Town.drive_minutes(self, from: Place, to: Place) -> Int {
+  claim if from == to { result == 0 } else { result >= minutes_to_park }
+
+  if from == to { return 0 }
+  minutes_to_park + minutes_a_block * blocks_between(@corner_of(from), @corner_of(to))
+}
+
+pub const job_places: List<Place> = List.filled_by(job_count, job => Place.job(job))
+pub const site_places: List<Place> = Site.all.map(site => Place.site(site))
+pub const all_places: List<Place> = job_places + site_places + [Place.yard]
