@@ -1,8 +1,8 @@
 // What the partners know before they set out: the map, the closing times and the bookings.
 import ./sites { Site }
 
-pub const blocks_across = 13
-pub const blocks_down = 6
+pub const blocks_across = 12
+pub const blocks_down = 5
 pub const job_count = 7
 
 pub const minutes_a_block = 2

@@ -1,0 +1,37 @@
+// What tends to turn up at each type of job.
+import random { Rng }
+import ./junk { Item, Thing }
+import ./town { JobIndex, JobType }
+
+// No pile has this many items, so every id in a day is different.
+const ids_a_job = 100
+
+// A thing that's listed twice turns up twice as often.
+pub table usual_things(job_type: JobType) -> List<Thing> {
+  :garage     => [:bags, :boxes, :lumber, :ladder, :cabinet, :fridge, :speakers, :pipes, :chairs]
+  :estate     => [:sofa, :wardrobe, :dresser, :bookcase, :chairs, :lamp, :tvs, :boxes, :mattress]
+  :renovation => [:rubble, :drywall, :drywall, :lumber, :lumber, :carpet, :bathtub, :pipes, :bags]
+  :move_out   => [:bags, :bags, :mattress, :couch, :sofa, :dresser, :tvs, :fridge, :lamp]
+  :basement   => [:boxes, :boxes, :carpet, :washer, :heater, :pipes, :couch, :bookcase, :speakers]
+}
+
+// Makes a pile of at least this volume, which is over by less than one item. It deals the usual
+// things like cards, so that nobody has three fridges.
+pub fn make_pile(job: JobIndex, job_type: JobType, volume: Int, edit rng: Rng) -> List<Item> {
+  var pile = List<Item>(), deck = List<Thing>(), missing = volume
+  while missing > 0 {
+    if deck.is_empty() {
+      deck = usual_things(job_type)
+      rng.shuffle(edit deck)
+    }
+
+    thing = deck.remove(deck.size - 1)
+    pile.push(Item { id: job * ids_a_job + pile.size, thing })
+    missing -= thing.volume
+  }
+
+  pile
+}
+
+// Asking for this much less than a volume gives a pile of about that volume.
+pub const usual_excess = 14

@@ -1,0 +1,79 @@
+// Makes up a day from its number. The same number always gives the same day, and saved games rely
+// on that.
+import random { Rng }
+import ./day { Piles }
+import ./piles { make_pile, usual_excess }
+import ./town { Booking, Corner, Gate, JobType, Time, Town, job_count }
+
+pub type DayNumber = Int where 1 <= it <= 9999, "Choose a day from 1 to 9999."
+
+pub data Scenario { town: Town, piles: Piles }
+
+const surnames: List<Text> = [
+  "Abbott", "Baptiste", "Cho", "Delgado", "Eze", "Fontaine", "Gupta", "Haddad", "Ivanov", "Jensen",
+  "Kowalski", "Lindqvist", "Moreau", "Nakamura", "Okafor", "Petrov", "Quinn", "Rossi", "Silva",
+  "Tran", "Underhill", "Vega", "Walsh", "Yilmaz",
+]
+
+const leaving_hours: List<Int> = [11, 12, 13, 14, 15, 16, 16]
+
+pub fn make_scenario(number: DayNumber) -> Scenario {
+  var rng = random.new(number)
+  town = make_town(edit rng)
+
+  // On some days everyone is a little off, and on others a lot. That's why the piles that have been
+  // seen say something about the rest.
+  usual_percent = rng.between(115, 190)
+  var piles: Piles = [[]; job_count]
+  for job, booking in town.bookings {
+    volume = booking.quote * (usual_percent + rng.between(-15, 15)) / 100
+    least = max(volume - usual_excess, booking.quote + 1)
+    piles[job] = make_pile(job, booking.job_type, least, edit rng)
+  }
+
+  Scenario { town, piles }
+}
+
+fn make_town(edit rng: Rng) -> Town {
+  corners = scatter_corners(edit rng)
+  names = rng.sample(surnames, job_count).sorted()
+  var job_types = JobType.all + rng.sample(JobType.all, job_count - JobType.all.size)
+  var hours = leaving_hours
+  rng.shuffle(edit job_types)
+  rng.shuffle(edit hours)
+
+  blank = Booking { name: "", job_type: :garage, corner: corners[0], quote: 10, leaves: 0 }
+  var bookings = [blank; job_count]
+  for job in 0..job_count {
+    bookings[job] = Booking {
+      name: names[job],
+      job_type: job_types[job],
+      corner: corners[4 + job],
+      quote: 10 * rng.between(6, 15),
+      leaves: 60 * hours[job],
+    }
+  }
+
+  Town {
+    dump: Gate { corner: corners[0], closes: half_hour_from(16 * 60, edit rng) },
+    scrapyard: Gate { corner: corners[1], closes: half_hour_from(14 * 60 + 30, edit rng) },
+    charity: Gate { corner: corners[2], closes: half_hour_from(13 * 60, edit rng) },
+    yard: corners[3],
+    bookings,
+  }
+}
+
+fn half_hour_from(earliest: Time, edit rng: Rng) -> Time { earliest + 30 * rng.below(3) }
+
+// Picks a corner in each of twelve districts, so that no two labels on the map collide. The first,
+// which the dump gets, is on the edge of town.
+fn scatter_corners(edit rng: Rng) -> List<Corner> {
+  var districts = List.filled_by(12, i => (i % 4, i / 4))
+  rng.shuffle(edit districts)
+  outskirts = districts.find_where(((column, _)) => column == 0 or column == 3) else 0
+  districts.swap(0, outskirts)
+  districts.map(((column, row)) => Corner {
+    x: 3 * column + 1 + rng.below(2),
+    y: 2 * row + rng.below(2),
+  })
+}
