@@ -1,0 +1,53 @@
+import ./helpers { one_street_town, same_piles }
+import ./junk { Thing }
+import ./town { Time }
+
+fn at_job(things: [Thing], charity_closes: Time = 14 * 60) -> Day {
+  var day = Day(one_street_town(charity_closes: charity_closes))
+  day.drive(:job(0), same_piles(things))
+  day
+}
+
+fn carrying(things: [Thing], charity_closes: Time = 14 * 60) -> Day {
+  var day = at_job(things, charity_closes: charity_closes)
+  day.load(ids_of(day.pile_here()))
+  day
+}
+
+test "trash goes in first, and what the charity shop takes goes in last" {
+  expect plan_load(at_job([:sofa, :bags, :pipes, :lamp, :couch])) == [1, 4, 2, 0, 3]
+}
+
+test "when a pile is too heavy, the rubble stays and the metal goes" {
+  ids = plan_load(at_job([
+    :rubble, :bathtub, :bathtub, :bathtub, :bathtub, :bathtub, :bathtub, :bathtub,
+  ]))
+  expect ids == [1, 2, 3, 4, 5, 6, 7]
+}
+
+test "a good sofa is kept from the dump only while the charity shop can still be reached" {
+  expect plan_drop(carrying([:sofa, :bags]), :dump).ids == [1]
+  expect plan_drop(carrying([:sofa, :bags], charity_closes: 8 * 60 + 20), :dump).ids == [1, 0]
+}
+
+test "a lamp is worth handing over at the tailgate, but not from behind three washers" {
+  expect plan_drop(carrying([:washer, :washer, :washer, :lamp]), :charity).ids == [3]
+  expect plan_drop(carrying([:lamp, :washer, :washer, :washer]), :charity).ids == []
+}
+
+test "the console's loads and drops are never refused" (
+  first: List<Thing>,
+  second: List<Thing>,
+  site: Site,
+) {
+  var day = at_job(first)
+  work_as_planned(edit day)
+  day.drive(:job(1), same_piles(second))
+  work_as_planned(edit day)
+  if day.obstacle_to(:site(site)) is none {
+    day.drive(:site(site), same_piles([]))
+    work_as_planned(edit day)
+  }
+
+  expect day.phase == :choosing
+}
