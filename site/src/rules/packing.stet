@@ -41,9 +41,9 @@ fn worth_taking(day: Day, pile: [Item]) -> List<Item> {
 
   var taken = List<Item>()
   for item in pile.sorted_by(item => -100 * gain_from_hauling(day, item) / item.thing.volume) {
-    if gain_from_hauling(day, item) > 0 and day.truck.has_room_for(taken + [item]) {
-      taken.push(item)
-    }
+    if gain_from_hauling(day, item) <= 0 { continue }
+    taken.push(item)
+    if not day.truck.has_room_for(taken) { _ = taken.pop() }
   }
 
   taken
