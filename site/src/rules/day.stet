@@ -1,5 +1,6 @@
 // A day in progress. It holds only what the partners have seen, so nothing that's given a Day can
 // look at a pile before the truck gets there.
+import json { Json }
 import ./books { Books, Deed }
 import ./junk { Item, volume_of }
 import ./sites { Site, accepts }
@@ -17,6 +18,7 @@ pub type Phase = choosing | working | over
 
 // Items are named by their ids. They're loaded in the order given.
 pub type Move = drive(Place) | load(List<Int>) | unload(List<Int>)
+pub Move is Json
 
 pub type Obstacle = cleared | already_here | too_late | nothing_to_unload
 pub type BadMove = out_of_turn | blocked(Obstacle) | not_in_pile

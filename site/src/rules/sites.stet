@@ -1,4 +1,5 @@
 // The three places to unload, what each takes, and what it pays or charges.
+import json { Json }
 import ./junk { Kind, Thing }
 
 // Each visit begins with `queue` minutes in line, and any delivery costs the `gate_fee`.
@@ -7,6 +8,8 @@ pub table Site | label: Str     | queue: Int | gate_fee: Int {
   scrapyard    | "Scrapyard"    | 5          | 0
   charity      | "Charity shop" | 5          | 0
 }
+
+pub Site is Json
 
 pub const dump_cents_a_pound = 5
 pub const metal_cents_a_pound = 20

@@ -1,4 +1,5 @@
 // What the partners know before they set out: the map, the closing times and the bookings.
+import json { Json }
 import ./sites { Site }
 
 pub const blocks_across = 12
@@ -15,6 +16,7 @@ pub const day_start: Time = 8 * 60
 
 pub type JobIndex = Int where 0 <= it < job_count
 pub type Place = yard | site(Site) | job(JobIndex)
+pub Place is Json
 
 pub type Avenue = Int where 0 <= it <= blocks_across
 pub type Street = Int where 0 <= it <= blocks_down

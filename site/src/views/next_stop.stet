@@ -1,0 +1,139 @@
+// The console between stops: its suggestion, and everywhere else that the truck could go.
+import icons { Icon }
+import ../game
+import ../rules/advice { Advice }
+import ../rules/books { overnight_cost }
+import ../rules/guess { Guess, guess_at }
+import ../rules/junk { volume_of }
+import ../rules/sites { Site, accepts }
+import ../rules/town { JobIndex, Place, job_count }
+import ../rules/truck { space_limit }
+import ../words
+import ./pins { Pin }
+
+pub view NextStop(advice: Advice) {
+  <Suggestion place={advice.best.place}/>
+  <header class="group">
+    <h3>"Jobs"</h3>
+    <p class="legend" aria-hidden="true">
+      <span class="quoted">"Quoted"</span>
+      <span class="likely">"Likely"</span>
+      <span class="room">"Your room"</span>
+    </p>
+  </header>
+  <ul class="stops jobs">
+    for job in 0..job_count { <JobRow job={job} advice={advice}/> }
+  </ul>
+  <p class="learned">{words.what_was_learned(game.day)}</p>
+  <header class="group"><h3>"Unload or finish"</h3></header>
+  <ul class="stops sites">
+    for site in Site.all { <SiteRow site={site} advice={advice}/> }
+    <YardRow advice={advice}/>
+  </ul>
+}
+
+view Suggestion(place: Place) {
+  live name = game.day.town.name_of(place)
+
+  <div class="suggestion">
+    <div>
+      <h2><small>"The console suggests"</small>{@name}</h2>
+      <p>{words.reason_for(game.day, place)}</p>
+    </div>
+    <button class="primary" aria-label="Go as suggested" on.click={game.play(:drive(place))}>
+      "Go"
+      <Icon name={icons.arrow_right}/>
+    </button>
+  </div>
+}
+
+view JobRow(job: JobIndex, advice: Advice) {
+  live booking = game.day.town.bookings[job]
+  live guess = guess_at(game.day, job)
+  live fit = @guess.fit_in(game.day.truck)
+  live is_seen = game.day.seen[job] is not none
+
+  <StopRow place={:job(job)} advice={advice} detail={@booking.job_type.label}>
+    <span class="size">
+      if @is_seen {
+        "{words.volume_range(@guess)} left"
+      } else {
+        "Said {@booking.quote}, likely {@guess.low}–{@guess.high}"
+      }
+    </span>
+    <GuessBar quote={if @is_seen { @guess.volume } else { @booking.quote }} guess={@guess}/>
+    <small class="fit fit-{@fit.name}">{words.fit_label(@fit)}</small>
+  </StopRow>
+}
+
+// The whole bar is one truckload.
+view GuessBar(quote: Int, guess: Guess) {
+  <span class="guess-bar" aria-hidden="true">
+    <i class="quoted" style.width="{share(quote)}%"></i>
+    <i
+      class="likely"
+      style.left="{share(guess.low)}%"
+      style.width="{share(guess.high) - share(guess.low)}%"
+    ></i>
+    <i class="room" style.left="{share(game.day.truck.free_space())}%"></i>
+  </span>
+}
+
+fn share(volume: Int) -> F64 { 100.0 * F64(min(volume, space_limit)) / F64(space_limit) }
+
+view SiteRow(site: Site, advice: Advice) {
+  live taken = game.day.truck.items.filter(item => accepts(site, item.thing.kind))
+
+  <StopRow place={:site(site)} advice={advice}>
+    <span class="size">"Takes {volume_of(@taken)} cu ft of your load"</span>
+  </StopRow>
+}
+
+view YardRow(advice: Advice) {
+  live cost = game.day.truck.items.sum(overnight_cost)
+
+  <StopRow place={:yard} advice={advice} detail="Ends the day">
+    <span class="size">
+      if @cost > 0 { "{words.dollars(@cost)} to keep the load" } else { "Nothing left aboard" }
+    </span>
+  </StopRow>
+}
+
+view StopRow(place: Place, advice: Advice, detail: Str = "", children: view()) {
+  live town = game.day.town
+  live obstacle = game.day.obstacle_to(place)
+  live deadline = @town.deadline(place).map(time => "until {words.time_of_day(time)}")
+
+  <li>
+    <button
+      class="plain stop"
+      class.suggested={place == advice.best.place}
+      data-place={@town.name_of(place)}
+      disabled={@obstacle is not none}
+      on.click={game.play(:drive(place))}
+    >
+      <Pin town={@town} place={place}/>
+      <span class="who">
+        <b>{@town.name_of(place)}</b>
+        <small>{[detail, @deadline else ""].filter(part => not part.is_empty()).join(", ")}</small>
+      </span>
+      if @obstacle is some(why) {
+        <span class="obstacle">{words.obstacle_label(game.day, place, why)}</span>
+      } else {
+        <span class="load">children()</span>
+        <Outlook place={place} advice={advice}/>
+      }
+    </button>
+  </li>
+}
+
+view Outlook(place: Place, advice: Advice) {
+  live gap = (advice.profit_after(place) else advice.best.profit) - advice.best.profit
+
+  <span class="outlook">
+    <b data-tip="How the console expects the day's profit to compare with its suggestion">
+      if place == advice.best.place { "Best" } else { {words.dollars(@gap)} }
+    </b>
+    <small>"{game.day.town.drive_minutes(game.day.place, place)} min"</small>
+  </span>
+}

@@ -1,0 +1,104 @@
+// How times, money and the console's findings are put into words.
+import ./rules/day { Day, Obstacle }
+import ./rules/guess { Fit, Guess, evidence_in, guess_at }
+import ./rules/junk { volume_of }
+import ./rules/books { Deed }
+import ./rules/packing { plan_drop }
+import ./rules/sites { Site }
+import ./rules/town { JobIndex, Place }
+
+pub fn time_of_day(time: Int) -> Text {
+  hour = time / 60 % 24
+  "{(hour + 11) % 12 + 1}:{(time % 60).zero_pad(2)} {if hour < 12 { "am" } else { "pm" }}"
+}
+
+pub fn dollars(amount: Int) -> Text {
+  "{if amount < 0 { "−" } else { "" }}${amount.abs().with_commas()}"
+}
+
+pub fn signed_dollars(amount: Int) -> Text {
+  if amount > 0 { "+{dollars(amount)}" } else { dollars(amount) }
+}
+
+pub fn volume_range(guess: Guess) -> Text {
+  if guess.low == guess.high { "{guess.volume} cu ft" } else { "{guess.low}–{guess.high} cu ft" }
+}
+
+pub table fit_label(fit: Fit) -> Str {
+  :fits      => "Should fit"
+  :tight     => "Might not fit"
+  :too_big   => "Too big"
+  :too_heavy => "Too heavy"
+}
+
+pub fn obstacle_label(day: Day, place: Place, obstacle: Obstacle) -> Text {
+  has_passed = day.clock >= (day.town.deadline(place) else 0)
+  match obstacle {
+    :cleared => "Cleared"
+    :already_here => "You're here"
+    :nothing_to_unload => "Nothing aboard for it"
+    :too_late if not has_passed => "Can't get there in time"
+    :too_late => if place is :site(_) { "Closed" } else { "Gone for the day" }
+  }
+}
+
+pub fn what_was_learned(day: Day) -> Text {
+  evidence = evidence_in(day)
+  expected = "{evidence.percent() - 100}% over"
+  if evidence.piles == 0 {
+    return "With no pile seen yet, the console expects them {expected} their quotes."
+  }
+
+  over = 100 * (evidence.found - evidence.quoted) / evidence.quoted
+  seen = "{evidence.piles.with_noun("pile", "piles")} seen, {over}% over the quotes."
+  if day.seen.all(pile => pile is not none) { return seen }
+  "{seen} The console now expects the rest {expected}."
+}
+
+// The facts behind a suggestion.
+pub fn reason_for(day: Day, place: Place) -> Text {
+  match place {
+    :job(job) => reason_for_job(day, job)
+    :site(site) => reason_for_site(day, site)
+    :yard => "No stop that's left looks worth the time."
+  }
+}
+
+fn reason_for_job(day: Day, job: JobIndex) -> Text {
+  guess = guess_at(day, job)
+  size = if day.seen[job] is none {
+    "Expect {volume_range(guess)}"
+  } else {
+    "You left {volume_range(guess)}"
+  }
+
+  "{size}, and you have {day.truck.free_space()} free. {timing(day, :job(job))} they leave."
+}
+
+fn reason_for_site(day: Day, site: Site) -> Text {
+  dig = day.truck.dig_for(plan_drop(day, site).ids)
+  books = Deed.unload(site, dig).books()
+  money = if books.fees > 0 {
+    "for {dollars(books.fees)} in fees"
+  } else {
+    "and earn {dollars(books.resale)}"
+  }
+
+  shifting = if books.shifting > 0 { "{books.shifting} min of shifting" } else { "no shifting" }
+  "Free {volume_of(dig.wanted)} cu ft {money}, with {shifting}. {timing(day, :site(site))} it closes."
+}
+
+fn timing(day: Day, place: Place) -> Text {
+  arrival = day.arrival_at(place)
+  spare = (day.town.deadline(place) else arrival) - arrival
+  "You'd arrive at {time_of_day(arrival)}, {duration(spare)} before"
+}
+
+pub fn duration(minutes: Int) -> Text {
+  if minutes < 60 { return "{minutes} min" }
+  if minutes % 60 == 0 { "{minutes / 60} h" } else { "{minutes / 60} h {minutes % 60} min" }
+}
+
+expect [480, 719, 720, 785].map(time_of_day) == ["8:00 am", "11:59 am", "12:00 pm", "1:05 pm"]
+expect [-1250, 0, 40].map(signed_dollars) == ["−$1,250", "$0", "+$40"]
+expect [59, 60, 135].map(duration) == ["59 min", "1 h", "2 h 15 min"]
