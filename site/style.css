@@ -13,6 +13,8 @@
 
 :root, body { background: var(--paper) }
 
+:where(.panel) :where(h2, h3, p) { margin-block: 0 }
+
 h3 { font: var(--eyebrow); letter-spacing: 0.06em; text-transform: uppercase; color: var(--muted-foreground) }
 
 /* Each place has a color, which the junk that's bound for it shares. */
@@ -48,6 +50,21 @@ h3 { font: var(--eyebrow); letter-spacing: 0.06em; text-transform: uppercase; co
 }
 
 .panel { padding: 0.75rem; border: 1px solid var(--border); border-radius: 12px; background: var(--card) }
+
+.console h2 { font-size: 1.3rem; line-height: 1.15 }
+
+.console h2 small {
+  display: block;
+  font: var(--eyebrow);
+  letter-spacing: 0.06em;
+  text-transform: uppercase;
+  color: var(--primary-text);
+}
+
+/* The lists of things to load and to unload. */
+.work-list { display: grid; gap: 3px; margin: 0; padding: 0; list-style: none }
+.work-list > li { display: flex; padding: 0.1rem 0.6rem; border: 1px solid var(--border); border-radius: 8px }
+.list-end { margin: 0.25rem 0.4rem; font-size: 0.78rem; color: var(--muted-foreground) }
 
 @media (width < 980px) {
   .desk { grid-template-columns: minmax(0, 1fr); padding-inline: 0.5rem }

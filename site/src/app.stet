@@ -1,5 +1,7 @@
 import widgets/tooltips
 import ./game
+import ./views/loading { Loading }
+import ./views/truck_view { TruckPanel }
 import ./views/next_stop { NextStop }
 import ./views/top_bar { TopBar }
 
@@ -7,8 +9,13 @@ view Page() {
   <div class="app">
     <TopBar/>
     <main class="desk">
+      <TruckPanel/>
       <section class="panel console" aria-label="Console">
-        if game.advice is some(advice) { <NextStop advice={advice}/> }
+        if game.advice is some(advice) {
+          <NextStop advice={advice}/>
+        } else if game.day.place is :job(job) {
+          <Loading job={job}/>
+        }
       </section>
     </main>
     <tooltips.Tooltips/>

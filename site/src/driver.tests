@@ -18,3 +18,31 @@ pub fn stop(name: Str, part: Str = "") -> Text { css(".stop[data-place='{name}']
 
 // The time, the profit, hauling, resale, fees, wages and fuel, and shifting.
 pub fn figures(tab: BrowserTab) -> List<Text> { tab.texts(css(".figures dd")) }
+
+// Drives to each place, and does the work there as the console has planned it.
+pub fn work_at(tab: BrowserTab, names: [Str]) {
+  for name in names {
+    tab.click(stop(name))
+    confirm(tab)
+  }
+}
+
+pub fn confirm(tab: BrowserTab) { tab.click(css(".summary button")) }
+
+pub fn summary(tab: BrowserTab) -> List<Text> { tab.texts(css(".summary p > *")) }
+
+pub fn gauges(tab: BrowserTab) -> List<Text> { tab.texts(css(".gauge p")) }
+
+pub fn checkbox(thing: Str) -> Text { css(".item[data-thing='{thing}'] input") }
+
+// The names of the things that are drawn in the truck, from the cab. `fate` is a class to filter
+// by.
+pub fn cargo(tab: BrowserTab, fate: Str = "cargo") -> Text {
+  var names = List<Text>()
+  for position in 1..=tab.count(css(".load > .cargo")) {
+    target = css(".load > .{fate}:nth-child({position})")
+    if tab.count(target) == 1 { names.push(tab.attribute(target, "data-thing") else "") }
+  }
+
+  names.join(" ")
+}

@@ -1,15 +1,17 @@
 // The game that's being played. It's saved after every move.
 import json { Json }
 import storage
+import extra/sortable
 import ./rules/advice { Advice, advise }
 import ./rules/day { Move }
+import ./rules/draft { Draft, suggested_draft }
 import ./rules/replay { replay }
 import ./rules/scenario { DayNumber, make_scenario }
 
 data SavedGame { day_number: DayNumber = 1, moves: List<Move> = [] }
 SavedGame is Json
 
-live saved = storage.slot("game", SavedGame {})
+live saved = storage.slot("game", SavedGame {}, on.outside_change: reset_draft())
 
 pub live day_number = @saved.value.day_number
 pub live scenario = make_scenario(@day_number)
@@ -20,9 +22,34 @@ pub live moves = @played.moves
 // There's advice whenever the next stop has to be chosen.
 pub live advice: Advice? = if @day.phase == :choosing { advise(@day) } else { none }
 
+// The draft is the console's until the partners change it.
+var own_draft: Draft? = none
+pub live draft = @own_draft else suggested_draft(@day)
+
 // A move that the rules refuse changes nothing.
 pub fn play(move: Move) { keep(replay(@scenario, @moves + [move]).moves) }
 
 pub fn undo() { keep(@moves[..max(@moves.size - 1, 0)]) }
 
-fn keep(moves: [Move]) { @saved.set(SavedGame { day_number: @day_number, moves }) }
+fn keep(moves: [Move]) {
+  @saved.set(SavedGame { day_number: @day_number, moves })
+  reset_draft()
+}
+
+pub fn reset_draft() { @own_draft = none }
+
+pub fn confirm_draft() { play(@draft.move_in(@day)) }
+
+pub fn toggle(id: Int) { change_draft(it => it.toggle(id)) }
+
+pub fn tick_only(ids: [Int]) { change_draft(it => it.ticked = ids) }
+
+pub fn reorder(move: sortable.Move<Int>) {
+  change_draft(it => move.apply(edit it.order, item => item.id))
+}
+
+fn change_draft(change: fn(edit Draft)) {
+  var changed = @draft
+  change(edit changed)
+  @own_draft = changed
+}

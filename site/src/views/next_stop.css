@@ -7,8 +7,6 @@
   background: color-mix(in oklab, var(--primary) 12%, var(--card));
 
   div { flex: 1 }
-  h2 { font-size: 1.3rem; line-height: 1.15 }
-  h2 small { display: block; font: var(--eyebrow); color: var(--primary-text); text-transform: uppercase; letter-spacing: 0.06em }
   p { margin-top: 0.2rem; font-size: 0.85rem; line-height: 1.35 }
 }
 

@@ -37,7 +37,7 @@ view Suggestion(place: Place) {
 
   <div class="suggestion">
     <div>
-      <h2><small>"The console suggests"</small>{@name}</h2>
+      <h2><small>"The console suggests "</small>{@name}</h2>
       <p>{words.reason_for(game.day, place)}</p>
     </div>
     <button class="primary" aria-label="Go as suggested" on.click={game.play(:drive(place))}>

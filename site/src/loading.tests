@@ -1,0 +1,98 @@
+import test_tabs { css, open_tab }
+import ./app
+import ./driver { cargo, checkbox, confirm, figures, gauges, stop, summary, work_at }
+
+with test_tabs
+
+test "a pile is shown against its quote, and goes on in the order that's listed" {
+  tab = open_tab("/")
+  tab.click(stop("Nakamura"))
+  expect tab.texts(css(".work-header p"))
+    == ["They said 120 cu ft. It's 190, which is 58% more. It weighs 780 lb."]
+  expect tab.texts(css(".item b"))
+    == ["Mattress", "Torn couch", "Dead fridge", "Old TVs", "Good sofa"]
+  expect summary(tab) == ["Earns $265 in 17 min", "That includes $75 for clearing the pile."]
+  expect gauges(tab) == ["0 → 190 of 400 cu ft", "0 → 780 of 2,600 lb"]
+
+  tab.click("Load 5 items")
+  expect figures(tab) == ["8:24 am", "$241", "$265", "$0", "$0", "$24", "0 min"]
+  expect gauges(tab) == ["190 of 400 cu ft", "780 of 2,600 lb"]
+  expect cargo(tab) == "mattress couch fridge tvs sofa"
+  expect tab.attribute(css(".cargo[data-thing=tvs]"), "style") == "translate: 230px;"
+  expect tab.texts(css(".free")) == ["210 cu ft free"]
+}
+
+test "the guesses at the other jobs follow what was found" {
+  tab = open_tab("/")
+  work_at(tab, ["Underhill"])
+
+  // That was 115 for a quote of 90, so the rest should be (60 + 115) / 130 of theirs.
+  expect tab.texts(css(".learned"))
+    == ["1 pile seen, 27% over the quotes. The console now expects the rest 34% over."]
+  expect tab.texts(stop("Baptiste", ".size")) == ["Said 80, likely 88–125"]
+  expect tab.texts(stop("Underhill", ".obstacle")) == ["Cleared"]
+
+  // There's 1,240 lb to spare, and Lindqvist's debris should weigh at least 1,400.
+  expect tab.texts(stop("Lindqvist", ".fit")) == ["Too heavy"]
+  expect tab.texts(stop("Abbott", ".fit")) == ["Should fit"]
+}
+
+test "the order can be changed" {
+  tab = open_tab("/")
+  tab.click(stop("Nakamura"))
+  tab.focus(css(".work-list > li:last-child button"))
+  for key in ["space", "up", "up", "up", "up", "space"] { tab.press(key) }
+
+  confirm(tab)
+  expect cargo(tab) == "sofa mattress couch fridge tvs"
+}
+
+test "too much can't be loaded, until something is left behind" {
+  tab = open_tab("/")
+  work_at(tab, ["Gupta"])
+  tab.click(stop("Abbott"))
+  confirm(tab)
+  tab.click(stop("Nakamura"))
+  expect tab.is_enabled("Leave it all")
+  tab.click(checkbox("tvs"))
+  expect summary(tab)[0] == "25 cu ft too much"
+  expect tab.is_disabled("Load 1 item")
+  expect cargo(tab, fate: "sticks_out") == "tvs"
+  tab.click("Console's pick")
+  tab.click("Leave it all")
+  expect gauges(tab)[0] == "400 of 400 cu ft"
+  expect tab.texts(stop("Fontaine", ".fit")) == ["Too big"]
+}
+
+test "too much weight is refused, though there's space" {
+  tab = open_tab("/")
+  work_at(tab, ["Underhill"])
+  tab.click(stop("Lindqvist"))
+  tab.click("All")
+  expect gauges(tab) == ["115 → 290 of 400 cu ft", "1,360 → 3,260 of 2,600 lb"]
+  expect summary(tab)[0] == "660 lb too heavy"
+  expect tab.is_disabled("Load 8 items")
+}
+
+test "what's left behind forfeits the bonus, and can be fetched later" {
+  tab = open_tab("/")
+  tab.click(stop("Nakamura"))
+  tab.click(checkbox("couch"))
+  expect summary(tab)
+    == ["Earns $140 in 13 min", "Leaves 1 item, and the $75 for clearing the pile."]
+  confirm(tab)
+  work_at(tab, ["Abbott"])
+  expect tab.texts(stop("Nakamura", ".size")) == ["50 cu ft left"]
+  tab.click(stop("Nakamura"))
+  expect tab.texts(css(".work-header p")) == ["You left 50 cu ft here. It weighs 160 lb."]
+  expect summary(tab)[0] == "Earns $125 in 4 min"
+}
+
+test "a half-made choice doesn't follow the truck to another job" {
+  tab = open_tab("/")
+  tab.click(stop("Nakamura"))
+  tab.click("None")
+  tab.click("Undo")
+  tab.click(stop("Abbott"))
+  expect tab.is_enabled("Load 6 items")
+}

@@ -1,0 +1,72 @@
+// The work that the partners are about to do at a stop, before they confirm it.
+import ./books { Books, Deed }
+import ./day { Day, Move }
+import ./junk { Item, ids_of }
+import ./packing { in_loading_order, plan_drop, plan_load }
+
+// At a job, `order` is the pile in the order it would go on. At a site, it's the load as it would
+// come off. Only the `ticked` ids are moved.
+pub data Draft { order: List<Item> = [], ticked: List<Int> = [] }
+
+pub fn suggested_draft(day: Day) -> Draft {
+  if day.phase != :working { return Draft {} }
+  if day.place is :site(site) {
+    return Draft { order: day.truck.items.reversed(), ticked: plan_drop(day, site).ids }
+  }
+
+  Draft { order: in_loading_order(day, day.pile_here()), ticked: plan_load(day) }
+}
+
+pub fn Draft.items(self) -> List<Item> { @order.filter(item => @ticked.has(item.id)) }
+
+pub fn Draft.toggle(edit self, id: Int) {
+  if @ticked.has(id) { @ticked.retain(other => other != id) } else { @ticked.push(id) }
+}
+
+pub fn Draft.move_in(self, day: Day) -> Move {
+  if day.place is :site(_) { :unload(ids_of(@items())) } else { :load(ids_of(@items())) }
+}
+
+// What the work would take and earn.
+pub fn Draft.books_in(self, day: Day) -> Books {
+  items = @items()
+  match day.place {
+    :job(job) => Deed.load(job, items, items.size == @order.size).books()
+    :site(site) => Deed.unload(site, day.truck.dig_for(@ticked)).books()
+    :yard => Books {}
+  }
+}
+
+// What the draft would do to an item.
+pub type Fate = stays | goes_on | sticks_out | comes_off | is_shifted
+
+// `offset` is the volume that's between the item and the cab.
+pub data Placed { item: Item, offset: Int, fate: Fate }
+
+// The load from the cab to the tailgate, with whatever the draft would add to it.
+pub fn Draft.layout_in(self, day: Day) -> List<Placed> {
+  in_the_way = day.truck.dig_for(@ticked).in_the_way
+  var placed = List<Placed>(), offset = 0
+  for item in day.truck.items {
+    fate: Fate = if @ticked.has(item.id) {
+      :comes_off
+    } else if in_the_way.has(item) {
+      :is_shifted
+    } else {
+      :stays
+    }
+
+    placed.push(Placed { item, offset, fate })
+    offset += item.thing.volume
+  }
+
+  if day.place is not :job(_) { return placed }
+  added = @items()
+  for index, item in added {
+    fate: Fate = if day.truck.has_room_for(added[..index + 1]) { :goes_on } else { :sticks_out }
+    placed.push(Placed { item, offset, fate })
+    offset += item.thing.volume
+  }
+
+  placed
+}

@@ -1,0 +1,73 @@
+// The console at a job: what to take, and in which order.
+import extra/sortable { Sortable }
+import ../game
+import ../rules/books { clearing_bonus }
+import ../rules/junk { Item, ids_of, volume_of, weight_of }
+import ../rules/sites { best_site }
+import ../rules/town { JobIndex }
+import ../words { dollars }
+import ./work { ItemLabel, Picks, Summary, WorkHeader }
+
+pub view Loading(job: JobIndex) {
+  live items = game.draft.items()
+  live books = game.draft.books_in(game.day)
+  live left = game.draft.order.size - @items.size
+  live problem = excess(@items)
+
+  <WorkHeader title="Loading at">{finding(job)}</WorkHeader>
+  <Picks hint="First on, by the cab. Drag to reorder." all={ids_of(game.draft.order)}/>
+  <Sortable
+    items={game.draft.order}
+    id={item => item.id}
+    name={item => item.thing.label}
+    label="Loading order"
+    class="work-list"
+    on.move={game.reorder(value)}
+  >
+    view row(item) {
+      <ItemLabel item={item}>
+        "Best at the {best_site(item.thing.kind).label.lower_ascii()}"
+      </ItemLabel>
+    }
+  </Sortable>
+  <p class="list-end">"Last on, by the tailgate."</p>
+  <Summary
+    action={
+      if @items.is_empty() {
+        "Leave it all"
+      } else {
+        "Load {@items.size.with_noun("item", "items")}"
+      }
+    }
+    problem={@problem}
+  >
+    <b>"Earns {dollars(@books.hauling)} in {@books.minutes()} min"</b>
+    <small>
+      if @left == 0 {
+        "That includes {dollars(clearing_bonus)} for clearing the pile."
+      } else {
+        "Leaves {@left.with_noun("item", "items")}, and the {dollars(clearing_bonus)} for clearing the pile."
+      }
+    </small>
+  </Summary>
+}
+
+fn finding(job: JobIndex) -> Text {
+  pile = game.day.pile_here()
+  (volume, quote) = (volume_of(pile), game.day.town.bookings[job].quote)
+  weight = "It weighs {weight_of(pile).with_commas()} lb."
+  if game.day.seen[job]?.volume != volume { return "You left {volume} cu ft here. {weight}" }
+  "They said {quote} cu ft. It's {volume}, which is {100 * (volume - quote) / quote}% more. {weight}"
+}
+
+fn excess(items: [Item]) -> Text? {
+  volume = volume_of(items) - game.day.truck.free_space()
+  weight = weight_of(items) - game.day.truck.free_weight()
+  if volume > 0 and weight > 0 {
+    return "{volume} cu ft and {weight.with_commas()} lb too much"
+  }
+
+  if volume > 0 { return "{volume} cu ft too much" }
+  if weight > 0 { return "{weight.with_commas()} lb too heavy" }
+  none
+}

@@ -1,0 +1,59 @@
+.gauges { display: grid; grid-template-columns: 1fr 1fr; gap: 1.5rem; margin: 0 0.25rem 0.6rem }
+
+.gauge {
+  display: flex;
+  flex-wrap: wrap;
+  align-items: baseline;
+  justify-content: space-between;
+  gap: 0.2rem 0.5rem;
+  --fill: var(--primary);
+
+  p { font-size: 0.85rem; color: var(--muted-foreground); font-variant-numeric: tabular-nums }
+  b { color: var(--foreground) }
+  &.over { --fill: var(--red) }
+  &.over b { color: var(--red) }
+}
+
+.track {
+  position: relative;
+  width: 100%;
+  height: 8px;
+  overflow: hidden;
+  border-radius: 4px;
+  background: var(--border);
+
+  i { position: absolute; inset: 0 auto 0 0; background: var(--fill); transition: width 0.3s }
+  .change { opacity: 0.4 }
+}
+
+.truck { display: block; width: 100% }
+.road { fill: var(--border) }
+.sprung { transition: translate 0.6s cubic-bezier(0.3, 2, 0.5, 1) }
+.paint { fill: #1f7354 }
+.chassis, .tire, .partners { fill: light-dark(#27302c, #3d4843) }
+.hub { fill: #cfd3cb }
+.glass { fill: #cfe8ea }
+.stripe, .tailgate { fill: var(--amber) }
+.hold { fill: light-dark(#f8f4e8, #242b27) }
+.rib { stroke: light-dark(#e7e0cc, #303934); stroke-width: 2 }
+.end { fill: #e3f2e9; font-size: 12px; font-weight: 700; letter-spacing: 0.12em }
+.free { fill: var(--muted-foreground); font-size: 19px; text-anchor: middle }
+
+.tailgate { transition: rotate 0.5s }
+.tailgate.open { rotate: 135deg }
+
+.cargo {
+  transition: translate 0.45s ease-out;
+
+  @starting-style { translate: 860px 0 !important }
+}
+
+.slot { fill: transparent }
+.goes_on .slot { fill: color-mix(in srgb, var(--amber) 28%, transparent) }
+.sticks_out .slot { fill: color-mix(in srgb, var(--red) 35%, transparent) }
+
+@media (width < 620px) {
+  .gauges { gap: 0.75rem }
+  .gauge p { width: 100%; font-size: 0.78rem }
+  .free { font-size: 24px }
+}

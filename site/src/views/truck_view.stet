@@ -1,0 +1,135 @@
+// The truck from the side, cut away to show its load.
+import ../game
+import ../rules/draft { Placed }
+import ../rules/junk { Item, volume_of, weight_of }
+import ../rules/truck { space_limit, weight_limit }
+import ./sketches { Sketch, sketch_height, units_a_cubic_foot, width_of }
+
+const box_length = space_limit * units_a_cubic_foot
+const deepest_sag = 9
+
+pub view TruckPanel() {
+  live layout = game.draft.layout_in(game.day)
+  live now = game.day.truck.items
+  live planned = @layout.filter(placed => placed.fate != :comes_off).map(placed => placed.item)
+
+  <section class="panel truck-panel" aria-label="The truck">
+    <div class="gauges">
+      <Gauge
+        label="Space"
+        unit="cu ft"
+        now={volume_of(@now)}
+        planned={volume_of(@planned)}
+        limit={space_limit}
+      />
+      <Gauge
+        label="Weight"
+        unit="lb"
+        now={weight_of(@now)}
+        planned={weight_of(@planned)}
+        limit={weight_limit}
+      />
+    </div>
+    <TruckDrawing layout={@layout}/>
+  </section>
+}
+
+view Gauge(label: Str, unit: Str, now: Int, planned: Int, limit: Int) {
+  <div class="gauge" class.over={planned > limit}>
+    <h3>{label}</h3>
+    <p>
+      <b>
+        {now.with_commas()}
+        if planned != now { " → {planned.with_commas()}" }
+      </b>
+      " of {limit.with_commas()} {unit}"
+    </p>
+    <div class="track" aria-hidden="true">
+      <i class="change" style.width="{100 * min(max(now, planned), limit) / limit}%"></i>
+      <i class="kept" style.width="{100 * min(now, planned) / limit}%"></i>
+    </div>
+  </div>
+}
+
+fn description(items: [Item]) -> Text {
+  if items.is_empty() { return "The truck is empty." }
+  "From the cab to the tailgate: {items.map(item => item.thing.label).join(", ")}."
+}
+
+// The origin is the box's top corner, at the cab's end.
+view TruckDrawing(layout: List<Placed>) {
+  live truck = game.day.truck
+  live sag = deepest_sag * weight_of(@truck.items) / weight_limit
+  live used = layout.sum(placed => placed.item.thing.volume)
+
+  <svg class="truck" viewBox="-190 -14 1080 262" role="img" aria-label={description(@truck.items)}>
+    <rect class="road" x="-190" y="240" width="1080" height="8" rx="4"/>
+    <g class="sprung" style.translate="0 {@sag}px">
+      <Body/>
+      <FreeSpace used={@used}/>
+      <g class="load">
+        for placed in layout key placed.item.id { <Cargo placed={placed}/> }
+      </g>
+      <g transform="translate({box_length + 4} {sketch_height + 4})">
+        <rect
+          class="tailgate"
+          class.open={game.day.phase == :working}
+          x="-4"
+          y="-92"
+          width="8"
+          height="94"
+          rx="3"
+        />
+      </g>
+    </g>
+    for x in [-95, 560, 650] { <Wheel x={x}/> }
+  </svg>
+}
+
+view Body() {
+  <rect class="chassis" x="-160" y="172" width="940" height="20" rx="4"/>
+  <rect class="paint" x="-9" y="-9" width={box_length + 17} height="187" rx="7"/>
+  <rect class="hold" width={box_length + 8} height={sketch_height}/>
+  for x in 100..box_length by 100 { <path class="rib" d="M{x} 0v{sketch_height}"/> }
+  <path class="paint" d="M-16 190v-146q0 -12 -12 -12h-78q-14 0 -20 13l-26 55l-16 8q-8 4 -8 14v68z"/>
+  <path class="glass" d="M-34 46h-68q-8 0 -11 7l-22 47h101z"/>
+  <path class="partners" d="M-104 100q0 -15 13 -15t13 15zM-72 100q0 -15 13 -15t13 15z"/>
+  for x in [-91, -59] { <circle class="partners" cx={x} cy="74" r="9"/> }
+  <path class="stripe" d="M-176 146h160v9h-160z"/>
+  <rect class="stripe" x="-179" y="118" width="10" height="18" rx="3"/>
+  <rect class="chassis" x="-186" y="172" width="34" height="20" rx="5"/>
+  <rect class="chassis" x="-58" y="114" width="22" height="6" rx="3"/>
+  <text class="end" x="6" y="174">"CAB"</text>
+  <text class="end" x={box_length - 4} y="174" text-anchor="end">"TAILGATE"</text>
+}
+
+view Wheel(x: Int) {
+  <g transform="translate({x} 206)">
+    <circle class="tire" r="35"/>
+    <circle class="hub" r="17"/>
+    <circle class="tire" r="5"/>
+  </g>
+}
+
+// The label is left out when there's no room to write it.
+view FreeSpace(used: Int) {
+  if space_limit - used >= 65 {
+    <text class="free" x={(used + space_limit) * units_a_cubic_foot / 2} y="88">
+      "{space_limit - used} cu ft free"
+    </text>
+  }
+}
+
+view Cargo(placed: Placed) {
+  live thing = placed.item.thing
+
+  <g
+    class="cargo {placed.fate.name}"
+    data-thing={@thing.name}
+    data-tip="{@thing.label}: {@thing.volume} cu ft, {@thing.weight} lb"
+    style.translate="{placed.offset * units_a_cubic_foot}px 0"
+  >
+    <rect class="slot" width={width_of(@thing)} height={sketch_height}/>
+    <Sketch thing={@thing}/>
+  </g>
+}
