@@ -2,6 +2,7 @@ import widgets/tooltips
 import ./game
 import ./views/loading { Loading }
 import ./views/truck_view { TruckPanel }
+import ./views/unloading { Unloading }
 import ./views/next_stop { NextStop }
 import ./views/top_bar { TopBar }
 
@@ -15,6 +16,8 @@ view Page() {
           <NextStop advice={advice}/>
         } else if game.day.place is :job(job) {
           <Loading job={job}/>
+        } else if game.day.place is :site(site) {
+          <Unloading site={site}/>
         }
       </section>
     </main>

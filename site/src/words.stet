@@ -1,10 +1,10 @@
 // How times, money and the console's findings are put into words.
 import ./rules/day { Day, Obstacle }
 import ./rules/guess { Fit, Guess, evidence_in, guess_at }
-import ./rules/junk { volume_of }
+import ./rules/junk { Kind, volume_of }
 import ./rules/books { Deed }
 import ./rules/packing { plan_drop }
-import ./rules/sites { Site }
+import ./rules/sites { Site, accepts }
 import ./rules/town { JobIndex, Place }
 
 pub fn time_of_day(time: Int) -> Text {
@@ -40,6 +40,13 @@ pub fn obstacle_label(day: Day, place: Place, obstacle: Obstacle) -> Text {
     :too_late if not has_passed => "Can't get there in time"
     :too_late => if place is :site(_) { "Closed" } else { "Gone for the day" }
   }
+}
+
+pub fn terms_of(site: Site) -> Text {
+  kinds = Kind.all.filter(kind => accepts(site, kind)).map(kind => kind.label.lower_ascii())
+  takes = "{kinds[..kinds.size - 1].join(", ")} and {kinds[kinds.size - 1]}"
+  fee = if site.gate_fee > 0 { " and a {dollars(site.gate_fee)} gate fee" } else { "" }
+  "It takes {takes}. There's a {site.queue} min wait{fee}."
 }
 
 pub fn what_was_learned(day: Day) -> Text {

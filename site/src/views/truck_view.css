@@ -49,8 +49,19 @@
 }
 
 .slot { fill: transparent }
-.goes_on .slot { fill: color-mix(in srgb, var(--amber) 28%, transparent) }
-.sticks_out .slot { fill: color-mix(in srgb, var(--red) 35%, transparent) }
+.can-tick { cursor: pointer }
+.goes_on .slot, .comes_off .slot { fill: color-mix(in srgb, var(--amber) 28%, transparent) }
+.sticks_out .slot, .is_shifted .slot { fill: color-mix(in srgb, var(--red) 30%, transparent) }
+
+.delay {
+  fill: var(--red);
+  stroke: var(--card);
+  stroke-width: 5;
+  paint-order: stroke;
+  font-size: 17px;
+  font-weight: 700;
+  text-anchor: middle;
+}
 
 @media (width < 620px) {
   .gauges { gap: 0.75rem }

@@ -2,6 +2,7 @@
 import ../game
 import ../rules/draft { Placed }
 import ../rules/junk { Item, volume_of, weight_of }
+import ../rules/sites { accepts }
 import ../rules/truck { space_limit, weight_limit }
 import ./sketches { Sketch, sketch_height, units_a_cubic_foot, width_of }
 
@@ -122,14 +123,21 @@ view FreeSpace(used: Int) {
 
 view Cargo(placed: Placed) {
   live thing = placed.item.thing
+  live can_tick =
+    game.day.phase == :working and game.day.place is :site(site) and accepts(site, @thing.kind)
 
   <g
     class="cargo {placed.fate.name}"
     data-thing={@thing.name}
     data-tip="{@thing.label}: {@thing.volume} cu ft, {@thing.weight} lb"
     style.translate="{placed.offset * units_a_cubic_foot}px 0"
+    class.can-tick={@can_tick}
+    on.click={if @can_tick { game.toggle(placed.item.id) }}
   >
     <rect class="slot" width={width_of(@thing)} height={sketch_height}/>
     <Sketch thing={@thing}/>
+    if placed.fate == :is_shifted {
+      <text class="delay" x={width_of(@thing) / 2} y="16">"+{2 * @thing.minutes}"</text>
+    }
   </g>
 }

@@ -1,0 +1,61 @@
+// The console at a site: what to hand over, and what it takes to dig that out.
+import ../game
+import ../rules/books { Books }
+import ../rules/junk { Item, ids_of }
+import ../rules/sites { Site, accepts, best_site, price }
+import ../words { dollars, signed_dollars, terms_of }
+import ./work { ItemLabel, Picks, Summary, WorkHeader }
+
+pub view Unloading(site: Site) {
+  live dig = game.day.truck.dig_for(game.draft.ticked)
+  live books = game.draft.books_in(game.day)
+  live accepted = game.draft.order.filter(item => accepts(site, item.thing.kind))
+  live count = @dig.wanted.size
+
+  <WorkHeader title="Unloading at">{terms_of(site)}</WorkHeader>
+  <Picks hint="First off, at the tailgate." all={ids_of(@accepted)}/>
+  <ul class="work-list" aria-label="The load">
+    for item in game.draft.order {
+      <Row site={site} item={item} is_in_the_way={@dig.in_the_way.has(item)}/>
+    }
+  </ul>
+  <p class="list-end">"Deepest, by the cab."</p>
+  <Summary
+    action={if @count == 0 { "Keep it all" } else { "Unload {@count.with_noun("item", "items")}" }}
+  >
+    if @count == 0 {
+      <b>"Nothing is ticked"</b>
+      <small>"You can drive on without waiting or paying."</small>
+    } else {
+      <b>"{money(@books)} in {@books.minutes()} min"</b>
+      <small class.shifting={@books.shifting > 0}>{shifting(@dig.in_the_way.size, @books)}</small>
+    }
+  </Summary>
+}
+
+fn money(books: Books) -> Text {
+  if books.fees > 0 { "Costs {dollars(books.fees)}" } else { "Earns {dollars(books.resale)}" }
+}
+
+fn shifting(count: Int, books: Books) -> Text {
+  if count == 0 { return "Nothing is in the way." }
+  "{books.shifting} min of that is shifting {count.with_noun("item", "items")} off and back on."
+}
+
+view Row(site: Site, item: Item, is_in_the_way: Bool) {
+  live offer = price(site, item.thing)
+  live best = best_site(item.thing.kind)
+
+  <li class.in-the-way={is_in_the_way}>
+    <ItemLabel item={item} is_disabled={@offer is none}>
+      <span class="offer">
+        if @offer is some(amount) { {signed_dollars(amount)} } else { "Refused here" }
+      </span>
+      if is_in_the_way {
+        <small class="shifting">"In the way, {2 * item.thing.minutes} min"</small>
+      } else if @best != site and price(@best, item.thing) is some(amount) {
+        <small>"{signed_dollars(amount)} at the {@best.label.lower_ascii()}"</small>
+      }
+    </ItemLabel>
+  </li>
+}
