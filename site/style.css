@@ -42,6 +42,7 @@ h3 { font: var(--eyebrow); letter-spacing: 0.06em; text-transform: uppercase; co
 .desk {
   display: grid;
   grid-template-columns: minmax(0, 1fr) 31rem;
+  grid-template-rows: auto auto 1fr;
   align-items: start;
   gap: 0.75rem;
   max-width: var(--page-width);
@@ -51,6 +52,7 @@ h3 { font: var(--eyebrow); letter-spacing: 0.06em; text-transform: uppercase; co
 
 .panel { padding: 0.75rem; border: 1px solid var(--border); border-radius: 12px; background: var(--card) }
 
+.console { grid-column: 2; grid-row: 1 / span 3 }
 .console h2 { font-size: 1.3rem; line-height: 1.15 }
 
 .console h2 small {
@@ -68,4 +70,5 @@ h3 { font: var(--eyebrow); letter-spacing: 0.06em; text-transform: uppercase; co
 
 @media (width < 980px) {
   .desk { grid-template-columns: minmax(0, 1fr); padding-inline: 0.5rem }
+  .console { grid-area: auto }
 }

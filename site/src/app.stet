@@ -3,6 +3,7 @@ import ./game
 import ./views/loading { Loading }
 import ./views/truck_view { TruckPanel }
 import ./views/unloading { Unloading }
+import ./views/map_view { MapPanel }
 import ./views/next_stop { NextStop }
 import ./views/top_bar { TopBar }
 
@@ -20,6 +21,7 @@ view Page() {
           <Unloading site={site}/>
         }
       </section>
+      <MapPanel/>
     </main>
     <tooltips.Tooltips/>
   </div>

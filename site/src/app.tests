@@ -1,5 +1,5 @@
 import test_tabs { css, open_blank_tab, open_tab }
-import ./driver { figures, stop }
+import ./driver { figures, stop, work_at }
 
 with test_tabs
 
@@ -50,4 +50,26 @@ test "a saved game is played only as far as the rules allow" {
   expect figures(tab)[0] == "8:07 am"
   tab.click("Undo")
   expect figures(tab)[0] == "8:00 am"
+}
+
+test "the map has each place at its corner, and draws the route" {
+  tab = open_tab("/")
+  expect tab.attribute(css(".marker[data-place=Dump]"), "transform") == "translate(704 150)"
+  expect tab.attribute(css(".ahead"), "d") == "M640 200H320V100"
+  tab.hover(stop("Lindqvist"))
+  expect tab.attribute(css(".ahead"), "d") == "M640 200H704V50"
+
+  work_at(tab, ["Nakamura", "Abbott"])
+  expect tab.attribute(css(".trail"), "d") == "M640 200H512V200H448V100"
+  expect tab.attribute(css(".across"), "style") == "translate: 448px;"
+  expect tab.texts(css(".is-past .name")) == ["Abbott", "Nakamura"]
+}
+
+test "a click on the map drives there, but only between stops" {
+  tab = open_tab("/")
+  tab.click(css(".marker[data-place=Dump] .name"))
+  expect figures(tab)[0] == "8:00 am"
+  tab.click(css(".marker[data-place=Lindqvist] .name"))
+  tab.click(css(".marker[data-place=Abbott] .name"))
+  expect figures(tab)[0] == "8:11 am"
 }

@@ -7,11 +7,12 @@ import ./rules/day { Move }
 import ./rules/draft { Draft, suggested_draft }
 import ./rules/replay { replay }
 import ./rules/scenario { DayNumber, make_scenario }
+import ./rules/town { Place }
 
 data SavedGame { day_number: DayNumber = 1, moves: List<Move> = [] }
 SavedGame is Json
 
-live saved = storage.slot("game", SavedGame {}, on.outside_change: reset_draft())
+live saved = storage.slot("game", SavedGame {}, on.outside_change: forget_choices())
 
 pub live day_number = @saved.value.day_number
 pub live scenario = make_scenario(@day_number)
@@ -26,6 +27,11 @@ pub live advice: Advice? = if @day.phase == :choosing { advise(@day) } else { no
 var own_draft: Draft? = none
 pub live draft = @own_draft else suggested_draft(@day)
 
+// The stop that the pointer is on, in the list or on the map.
+pub var pointed_at: Place? = none
+
+pub fn point_at(place: Place?) { @pointed_at = place }
+
 // A move that the rules refuse changes nothing.
 pub fn play(move: Move) { keep(replay(@scenario, @moves + [move]).moves) }
 
@@ -33,8 +39,10 @@ pub fn undo() { keep(@moves[..max(@moves.size - 1, 0)]) }
 
 fn keep(moves: [Move]) {
   @saved.set(SavedGame { day_number: @day_number, moves })
-  reset_draft()
+  forget_choices()
 }
+
+fn forget_choices() { (@own_draft, @pointed_at) = (none, none) }
 
 pub fn reset_draft() { @own_draft = none }
 

@@ -110,6 +110,8 @@ view StopRow(place: Place, advice: Advice, detail: Str = "", children: view()) {
       class.suggested={place == advice.best.place}
       data-place={@town.name_of(place)}
       disabled={@obstacle is not none}
+      on.pointerenter={if @obstacle is none { game.point_at(place) }}
+      on.pointerleave={game.point_at(none)}
       on.click={game.play(:drive(place))}
     >
       <Pin town={@town} place={place}/>
