@@ -1,5 +1,5 @@
 import test_tabs { css, open_blank_tab, open_tab }
-import ./driver { figures, stop, work_at }
+import ./driver { figures, stop, summary, work_at }
 
 with test_tabs
 
@@ -72,4 +72,26 @@ test "a click on the map drives there, but only between stops" {
   tab.click(css(".marker[data-place=Lindqvist] .name"))
   tab.click(css(".marker[data-place=Abbott] .name"))
   expect figures(tab)[0] == "8:11 am"
+}
+
+test "a suggestion says when the job won't all fit" {
+  tab = open_tab("/")
+  work_at(tab, ["Nakamura", "Underhill"])
+  expect tab.texts(css(".suggestion p")) == [
+    "Expect 139–181 cu ft, so just top up your last 95. You'd arrive at 9:02 am, 3 h 58 min before they leave.",
+  ]
+}
+
+test "a suggested drop is what's ticked on arrival" {
+  tab = open_tab("/")
+  work_at(tab, ["Gupta", "Abbott"])
+  expect tab.texts(css(".suggestion h2")) == ["The console suggests Charity shop"]
+
+  // All of Abbott's but the boxes, and then Gupta's speakers and bookcase, which are behind those.
+  expect tab.texts(css(".suggestion p")) == [
+    "Free 210 cu ft and earn $230, with 6 min of shifting. You'd arrive at 9:19 am, 4 h 41 min before it closes.",
+  ]
+  tab.click("Go as suggested")
+  expect summary(tab)
+    == ["Earns $230 in 29 min", "6 min of that is shifting 1 item off and back on."]
 }

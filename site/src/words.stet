@@ -3,7 +3,7 @@ import ./rules/day { Day, Obstacle }
 import ./rules/guess { Fit, Guess, evidence_in, guess_at }
 import ./rules/junk { Kind, volume_of }
 import ./rules/books { Deed }
-import ./rules/packing { plan_drop }
+import ./rules/advice { work_on_arrival }
 import ./rules/sites { Site, accepts }
 import ./rules/town { JobIndex, Place }
 
@@ -79,11 +79,21 @@ fn reason_for_job(day: Day, job: JobIndex) -> Text {
     "You left {volume_range(guess)}"
   }
 
-  "{size}, and you have {day.truck.free_space()} free. {timing(day, :job(job))} they leave."
+  room = match guess.fit_in(day.truck) {
+    :fits => "and you have {day.truck.free_space()} free."
+    :tight =>
+      "which is a gamble, with {day.truck.free_space()} free and {spare_weight(day)} to spare."
+    :too_big => "so just top up your last {day.truck.free_space()}."
+    :too_heavy => "so just top up your last {spare_weight(day)}."
+  }
+
+  "{size}, {room} {timing(day, :job(job))} they leave."
 }
 
+fn spare_weight(day: Day) -> Text { "{day.truck.free_weight().with_commas()} lb" }
+
 fn reason_for_site(day: Day, site: Site) -> Text {
-  dig = day.truck.dig_for(plan_drop(day, site).ids)
+  dig = day.truck.dig_for(work_on_arrival(day, :site(site)).ticked)
   books = Deed.unload(site, dig).books()
   money = if books.fees > 0 {
     "for {dollars(books.fees)} in fees"

@@ -2,6 +2,7 @@
 // hasn't seen, plays out the rest of the day from each stop, and suggests the one that ends best.
 import random
 import ./day { Day, Piles }
+import ./draft { Draft, suggested_draft }
 import ./guess { guess_at }
 import ./habits { Habit, finish_day }
 import ./packing { work_as_planned }
@@ -15,7 +16,7 @@ const good_habits: List<Habit> = [:nearest, :steady, :urgent]
 // `profit` is what the whole day is expected to make if the truck goes there next.
 pub data Forecast { place: Place, profit: Int }
 
-// There's a forecast for each place that the truck can go to.
+// There's a forecast for the yard, and for each open stop where the console would move something.
 pub data Advice { best: Forecast, forecasts: List<Forecast> }
 
 pub fn Advice.profit_after(self, place: Place) -> Int? {
@@ -37,12 +38,20 @@ pub fn advise(day: Day) -> Advice {
   var best = forecast_for(day, :yard, worlds), forecasts = [best].list()
   for place in all_places {
     if place == :yard or day.obstacle_to(place) is not none { continue }
+    if worlds.all(piles => work_on_arrival(day, place, piles).ticked.is_empty()) { continue }
     forecast = forecast_for(day, place, worlds)
     forecasts.push(forecast)
     if forecast.profit > best.profit { best = forecast }
   }
 
   Advice { best, forecasts }
+}
+
+// What the console would load or unload once it got to an open stop.
+pub fn work_on_arrival(day: Day, place: Place, piles: Piles = [[]; job_count]) -> Draft {
+  var later = day
+  later.drive(place, piles) catch _ { panic("only open stops are planned for") }
+  suggested_draft(later)
 }
 
 // The worlds are spread evenly over each guess's range. Each job has a seed of its own, so that

@@ -53,3 +53,8 @@ test "over twenty days, the console makes a fifth more than trusting the quotes 
 
   expect advised * 5 >= naive * 6
 }
+
+test "a stop where nothing would be moved isn't considered" {
+  expect advise(carrying(List.filled(8, Thing.couch))).profit_after(:job(5)) is none
+  expect advise(carrying([:lamp, :washer, :washer, :washer])).profit_after(:site(:charity)) is none
+}

@@ -130,12 +130,16 @@ view StopRow(place: Place, advice: Advice, detail: Str = "", children: view()) {
 }
 
 view Outlook(place: Place, advice: Advice) {
-  live gap = (advice.profit_after(place) else advice.best.profit) - advice.best.profit
-
   <span class="outlook">
-    <b data-tip="How the console expects the day's profit to compare with its suggestion">
-      if place == advice.best.place { "Best" } else { {words.dollars(@gap)} }
-    </b>
+    if place == advice.best.place {
+      <b>"Best"</b>
+    } else if advice.profit_after(place) is some(profit) {
+      <b data-tip="What the console thinks this would cost the day, against its suggestion">
+        {words.dollars(profit - advice.best.profit)}
+      </b>
+    } else {
+      <b data-tip="The console wouldn't load or unload anything there">"Skip"</b>
+    }
     <small>"{game.day.town.drive_minutes(game.day.place, place)} min"</small>
   </span>
 }
