@@ -4,6 +4,8 @@ import ./views/loading { Loading }
 import ./views/truck_view { TruckPanel }
 import ./views/unloading { Unloading }
 import ./views/map_view { MapPanel }
+import ./views/log { LogPanel }
+import ./views/timeline { TimelinePanel }
 import ./views/next_stop { NextStop }
 import ./views/top_bar { TopBar }
 
@@ -22,6 +24,8 @@ view Page() {
         }
       </section>
       <MapPanel/>
+      <TimelinePanel/>
+      <LogPanel/>
     </main>
     <tooltips.Tooltips/>
   </div>

@@ -40,6 +40,34 @@ test "digging out buried things costs the time to shift what's behind them" {
   expect cargo(tab) == "mattress couch fridge drywall lumber bags rubble carpet pipes"
 }
 
+test "the log and the timeline show each stop" {
+  tab = with_two_jobs_aboard()
+  tab.click(stop("Charity shop"))
+  tab.click("All")
+  confirm(tab)
+  tab.click(stop("Dump"))
+  tab.click("All")
+  confirm(tab)
+  tab.click(stop("Yard"))
+  expect tab.texts(css(".log tbody tr[aria-rowindex] :is(td, th)"))
+      .chunks(9)
+      .map(row => row.join("|"))
+    == [
+      "Nakamura|8:07 am|Loaded 190 cu ft|$265|||24 min||+$241",
+      "Underhill|8:37 am|Loaded 115 cu ft|$190|||29 min||+$161",
+      "Charity shop|9:02 am|Unloaded 75 cu ft||$85||53 min|32 min|+$32",
+      "Dump|10:09 am|Unloaded 190 cu ft|||$100|63 min|8 min|−$163",
+      "Yard|10:56 am|Kept 40 cu ft for $53||||7 min||−$60",
+    ]
+
+  expect tab.texts(css(".timeline header span"))
+    == ["Driving 59 min", "Handling 1 h 17 min", "Shifting 40 min"]
+  expect tab.attribute(css(".level"), "points")
+    == "480,400 487,400 504,210 517,210 533,95 542,95 586,170 609,170 649,360 656,360 656,360"
+  expect tab.attribute(css("rect.shifting[x='542']"), "width") == "32"
+  expect tab.attribute(css(".closing.tone-charity"), "style") == "left: 60%;"
+}
+
 test "the dump charges by weight, and won't take a fridge or a TV" {
   tab = with_two_jobs_aboard()
   tab.click(stop("Dump"))

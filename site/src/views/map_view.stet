@@ -84,6 +84,7 @@ view Blocks() {
   }
 }
 
+// The list of stops does the same job for a keyboard or a screen reader.
 view Marker(place: Place) {
   live town = game.day.town
   live corner = @town.corner_of(place)
@@ -91,6 +92,7 @@ view Marker(place: Place) {
   live can_go = game.day.phase == :choosing and @obstacle is none
 
   <g
+    role="presentation"
     class="marker {tone_of(place)}"
     class.can-go={@can_go}
     class.is-past={@obstacle == :cleared or @obstacle == :too_late}

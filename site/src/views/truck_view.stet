@@ -121,12 +121,14 @@ view FreeSpace(used: Int) {
   }
 }
 
+// A click does what the item's checkbox in the console does.
 view Cargo(placed: Placed) {
   live thing = placed.item.thing
   live can_tick =
     game.day.phase == :working and game.day.place is :site(site) and accepts(site, @thing.kind)
 
   <g
+    role="presentation"
     class="cargo {placed.fate.name}"
     data-thing={@thing.name}
     data-tip="{@thing.label}: {@thing.volume} cu ft, {@thing.weight} lb"

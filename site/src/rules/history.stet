@@ -1,0 +1,62 @@
+// The day so far, laid out for the timeline and the log.
+import ./books { Books, Deed }
+import ./day { Day }
+import ./junk { Item }
+import ./town { Place, day_start }
+
+// A drive and the work that followed it. `items` are those loaded, unloaded or kept overnight.
+pub data Stop { place: Place, arrived: Int, items: List<Item> = [], books: Books }
+
+pub fn stops_of(day: Day) -> List<Stop> {
+  var stops = List<Stop>()
+  for event in day.events {
+    books = event.deed.books()
+    if event.deed is :drive(place, minutes) {
+      stops.push(Stop { place, arrived: event.began + minutes, books })
+    } else {
+      edit stop = stops[stops.size - 1]
+      stop.items = items_in(event.deed)
+      stop.books = stop.books.plus(books)
+    }
+  }
+
+  stops
+}
+
+fn items_in(deed: Deed) -> List<Item> {
+  match deed {
+    :drive(_, _) => []
+    :load(_, items, _) | :park(items) => items
+    :unload(_, dig) => dig.wanted
+  }
+}
+
+pub type Activity = driving | handling | shifting
+
+pub data Span { activity: Activity, from: Int, minutes: Int }
+
+pub fn spans_of(day: Day) -> List<Span> {
+  var spans = List<Span>()
+  for event in day.events {
+    books = event.deed.books()
+    spans.push(Span { activity: :driving, from: event.began, minutes: books.driving })
+    spans.push(Span { activity: :shifting, from: event.began, minutes: books.shifting })
+    spans.push(Span {
+      activity: :handling,
+      from: event.began + books.shifting,
+      minutes: books.handling,
+    })
+  }
+
+  spans.filter(span => span.minutes > 0)
+}
+
+// The volume that was aboard, as (time, volume), at the start and after each deed.
+pub fn volumes_of(day: Day) -> List<(Int, Int)> {
+  var volumes: List<(Int, Int)> = [(day_start, 0)]
+  for event in day.events {
+    volumes.push((event.began + event.deed.books().minutes(), event.aboard))
+  }
+
+  volumes
+}

@@ -1,0 +1,17 @@
+import ./habits { Habit, finish_day }
+import ./scenario { DayNumber, make_scenario }
+
+test "the log and the timeline account for the whole day" (number: DayNumber, habit: Habit) {
+  scenario = make_scenario(number)
+  var day = Day(scenario.town)
+  finish_day(edit day, habit, scenario.piles)
+  expect stops_of(day).sum(stop => stop.books.profit()) == day.books.profit()
+
+  var clock = day_start
+  for span in spans_of(day) {
+    expect span.from == clock
+    clock += span.minutes
+  }
+
+  expect clock == day.clock
+}

@@ -1,0 +1,79 @@
+// How full the truck has been through the day, where the time went, and when each site closes.
+import icons { Icon }
+import ../game
+import ../rules/day { Day }
+import ../rules/history { spans_of, volumes_of }
+import ../rules/sites { Site }
+import ../rules/town { day_start }
+import ../rules/truck { space_limit }
+import ../words
+import ./pins { site_icon, tone_of }
+
+const shortest_axis = 10 * 60
+
+// The chart's units are minutes across, and cubic feet down from a full truck.
+fn volume_line(day: Day) -> Text {
+  volumes_of(day).map(((time, volume)) => "{time},{space_limit - volume}").join(" ")
+}
+
+fn hour_label(hour: Int) -> Text { words.time_of_day(60 * hour).replace(":00", "") }
+
+pub view TimelinePanel() {
+  live length = max(shortest_axis, game.day.clock - day_start)
+
+  fn percent(time: Int) -> F64 { 100.0 * F64(time - day_start) / F64(@length) }
+
+  <section class="panel timeline" aria-label="Timeline">
+    <Key/>
+    <div class="chart">
+      <svg
+        viewBox="{day_start} 0 {@length} 500"
+        preserveAspectRatio="none"
+        role="img"
+        aria-label="How full the truck has been, and what the partners were doing"
+      >
+        <rect class="capacity" x={day_start} width={@length} height={space_limit}/>
+        <polygon class="fill" points="{volume_line(game.day)} {game.day.clock},{space_limit}"/>
+        <polyline class="level" points={volume_line(game.day)}/>
+        <g class="spans">
+          for span in spans_of(game.day) key span.from {
+            <rect
+              class={span.activity.name}
+              x={span.from}
+              y="420"
+              width={span.minutes}
+              height="80"
+            />
+          }
+        </g>
+      </svg>
+      for site in Site.all {
+        closes = game.day.town.gate(site).closes
+        <span
+          class="closing {tone_of(:site(site))}"
+          style.left="{percent(closes)}%"
+          data-tip="{site.label} closes at {words.time_of_day(closes)}"
+        >
+          <Icon name={site_icon(site)}/>
+        </span>
+      }
+      <span class="now" style.left="{percent(game.day.clock)}%"></span>
+      for hour in 8..18 by 2 {
+        <small class="hour" style.left="{percent(60 * hour)}%">{hour_label(hour)}</small>
+      }
+    </div>
+  </section>
+}
+
+view Key() {
+  live books = game.day.books
+
+  <header>
+    <h3>"How full, hour by hour"</h3>
+    <p>
+      <span class="driving">"Driving {words.duration(@books.driving)}"</span>
+      <span class="handling">"Handling {words.duration(@books.handling)}"</span>
+      <span class="shifting">"Shifting {words.duration(@books.shifting)}"</span>
+    </p>
+  </header>
+}
