@@ -42,7 +42,7 @@ h3 { font: var(--eyebrow); letter-spacing: 0.06em; text-transform: uppercase; co
 .desk {
   display: grid;
   grid-template-columns: minmax(0, 1fr) 31rem;
-  grid-template-rows: auto auto auto 1fr;
+  grid-template-rows: auto auto 1fr;
   align-items: start;
   gap: 0.75rem;
   max-width: var(--page-width);
@@ -52,7 +52,7 @@ h3 { font: var(--eyebrow); letter-spacing: 0.06em; text-transform: uppercase; co
 
 .panel { padding: 0.75rem; border: 1px solid var(--border); border-radius: 12px; background: var(--card) }
 
-.console { grid-column: 2; grid-row: 1 / span 4 }
+.console { grid-column: 2; grid-row: 1 / span 3 }
 .console h2 { font-size: 1.3rem; line-height: 1.15 }
 
 .console h2 small {
@@ -63,8 +63,10 @@ h3 { font: var(--eyebrow); letter-spacing: 0.06em; text-transform: uppercase; co
   color: var(--primary-text);
 }
 
+.log { grid-column: 1 / -1 }
 .log h3 { margin-bottom: 0.4rem }
-.log table { font-size: 0.82rem; white-space: nowrap }
+.panel table { font-size: 0.82rem; white-space: nowrap }
+.panel :is(td, th) { height: auto; padding: 0.35rem 0.5rem }
 
 /* The lists of things to load and to unload. */
 .work-list { display: grid; gap: 3px; margin: 0; padding: 0; list-style: none }

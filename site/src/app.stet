@@ -6,6 +6,7 @@ import ./views/unloading { Unloading }
 import ./views/map_view { MapPanel }
 import ./views/log { LogPanel }
 import ./views/timeline { TimelinePanel }
+import ./views/day_end { DayEnd }
 import ./views/next_stop { NextStop }
 import ./views/top_bar { TopBar }
 
@@ -17,6 +18,8 @@ view Page() {
       <section class="panel console" aria-label="Console">
         if game.advice is some(advice) {
           <NextStop advice={advice}/>
+        } else if game.review is some(review) {
+          <DayEnd review={review}/>
         } else if game.day.place is :job(job) {
           <Loading job={job}/>
         } else if game.day.place is :site(site) {

@@ -6,6 +6,7 @@ import ./rules/advice { Advice, advise }
 import ./rules/day { Move }
 import ./rules/draft { Draft, suggested_draft }
 import ./rules/replay { replay }
+import ./rules/review { Review, review_of }
 import ./rules/scenario { DayNumber, make_scenario }
 import ./rules/town { Place }
 
@@ -23,6 +24,8 @@ pub live moves = @played.moves
 // There's advice whenever the next stop has to be chosen.
 pub live advice: Advice? = if @day.phase == :choosing { advise(@day) } else { none }
 
+pub live review: Review? = if @day.phase == :over { review_of(@scenario, @moves) } else { none }
+
 // The draft is the console's until the partners change it.
 var own_draft: Draft? = none
 pub live draft = @own_draft else suggested_draft(@day)
@@ -35,7 +38,11 @@ pub fn point_at(place: Place?) { @pointed_at = place }
 // A move that the rules refuse changes nothing.
 pub fn play(move: Move) { keep(replay(@scenario, @moves + [move]).moves) }
 
-pub fn undo() { keep(@moves[..max(@moves.size - 1, 0)]) }
+pub fn undo() {
+  if not @moves.is_empty() { rewind(@moves.size - 1) }
+}
+
+pub fn rewind(moves_to_keep: Int) { keep(@moves[..moves_to_keep]) }
 
 fn keep(moves: [Move]) {
   @saved.set(SavedGame { day_number: @day_number, moves })

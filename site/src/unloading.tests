@@ -60,7 +60,7 @@ test "the log and the timeline show each stop" {
       "Yard|10:56 am|Kept 40 cu ft for $53||||7 min||−$60",
     ]
 
-  expect tab.texts(css(".timeline header span"))
+  expect tab.texts(css(".timeline header span:not(.rival-key)"))
     == ["Driving 59 min", "Handling 1 h 17 min", "Shifting 40 min"]
   expect tab.attribute(css(".level"), "points")
     == "480,400 487,400 504,210 517,210 533,95 542,95 586,170 609,170 649,360 656,360 656,360"

@@ -55,6 +55,10 @@ pub fn Day.is_cleared(self, job: JobIndex) -> Bool {
   @seen[job] is some(pile) and pile.left.is_empty()
 }
 
+pub fn Day.jobs_cleared(self) -> Int {
+  @seen.count(pile => pile is some(seen) and seen.left.is_empty())
+}
+
 // The items that are waiting where the truck is.
 pub fn Day.pile_here(self) -> List<Item> {
   if @place is :job(job) and @seen[job] is some(pile) { pile.left } else { [] }

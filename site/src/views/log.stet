@@ -50,15 +50,15 @@ pub view LogPanel() {
   live stops = stops_of(game.day)
   live rows = List.filled_by(@stops.size, number => row_for(number, @stops[number]))
   live columns = [
-    data_table.column("place", "Stop"),
-    data_table.column("arrived", "Arrived"),
-    data_table.column("work", "Work", sortable: false),
-    data_table.column("hauling", "Hauling", numeric: true),
-    data_table.column("resale", "Resale", numeric: true),
-    data_table.column("fees", "Fees", numeric: true),
-    data_table.column("minutes", "Time", numeric: true),
-    data_table.column("shifting", "Of it, shifting", numeric: true),
-    data_table.column("profit", "Profit", numeric: true),
+    data_table.column("place", "Stop", width: 120),
+    data_table.column("arrived", "Arrived", width: 90),
+    data_table.column("work", "Work", sortable: false, width: 170),
+    data_table.column("hauling", "Hauling", width: 90, numeric: true),
+    data_table.column("resale", "Resale", width: 90, numeric: true),
+    data_table.column("fees", "Fees", width: 90, numeric: true),
+    data_table.column("minutes", "Time", width: 90, numeric: true),
+    data_table.column("shifting", "Of it, shifting", width: 120, numeric: true),
+    data_table.column("profit", "Profit", width: 90, numeric: true),
   ]
   live table = data_table.table(@rows, row => "{row.number}", @columns, is_paged: false)
 

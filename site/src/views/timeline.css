@@ -20,6 +20,8 @@ header span::before {
 .capacity { fill: light-dark(#f6f2e6, #222925) }
 .fill { fill: color-mix(in srgb, var(--primary-text) 22%, transparent) }
 .level { fill: none; stroke: var(--primary-text); stroke-width: 2; vector-effect: non-scaling-stroke }
+.rival { fill: none; stroke: var(--muted-foreground); stroke-dasharray: 3 3; vector-effect: non-scaling-stroke }
+header .rival-key::before { height: 0.3em; border-top: 2px dotted }
 
 .closing, .now { position: absolute; inset-block: 0 }
 .closing { padding: 2px; border-left: 2px dotted var(--tone); color: var(--tone); line-height: 1 }

@@ -19,7 +19,8 @@ fn volume_line(day: Day) -> Text {
 fn hour_label(hour: Int) -> Text { words.time_of_day(60 * hour).replace(":00", "") }
 
 pub view TimelinePanel() {
-  live length = max(shortest_axis, game.day.clock - day_start)
+  live length =
+    max(shortest_axis, max(game.day.clock, game.review?.advised.clock else 0) - day_start)
 
   fn percent(time: Int) -> F64 { 100.0 * F64(time - day_start) / F64(@length) }
 
@@ -35,6 +36,9 @@ pub view TimelinePanel() {
         <rect class="capacity" x={day_start} width={@length} height={space_limit}/>
         <polygon class="fill" points="{volume_line(game.day)} {game.day.clock},{space_limit}"/>
         <polyline class="level" points={volume_line(game.day)}/>
+        if game.review is some(review) {
+          <polyline class="rival" points={volume_line(review.advised)}/>
+        }
         <g class="spans">
           for span in spans_of(game.day) key span.from {
             <rect
@@ -71,6 +75,7 @@ view Key() {
   <header>
     <h3>"How full, hour by hour"</h3>
     <p>
+      if game.review is not none { <span class="rival-key">"The console's day"</span> }
       <span class="driving">"Driving {words.duration(@books.driving)}"</span>
       <span class="handling">"Handling {words.duration(@books.handling)}"</span>
       <span class="shifting">"Shifting {words.duration(@books.shifting)}"</span>

@@ -14,6 +14,9 @@ pub view TopBar() {
       <Figure label="Hauling" text={dollars(@books.hauling)}/>
       <Figure label="Resale" text={dollars(@books.resale)}/>
       <Figure label="Fees" text={dollars(@books.fees)}/>
+      if @books.overnight > 0 {
+        <Figure label="Overnight" text={dollars(@books.overnight)}/>
+      }
       <Figure label="Wages, fuel" text={dollars(@books.running_costs())}/>
       <Figure label="Shifting" text="{@books.shifting} min" class.wasted={@books.shifting > 0}/>
     </dl>

@@ -1,0 +1,53 @@
+import test_tabs { css, open_tab }
+import ./app
+import ./driver { confirm, figures, stop, work_at }
+
+with test_tabs
+
+test "taking every suggestion makes just what the console does" {
+  set_time_limit(120s)
+  tab = open_tab("/")
+  while tab.count(css(".verdict")) == 0 {
+    tab.click("Go as suggested")
+    if tab.count(css(".summary")) == 1 { confirm(tab) }
+  }
+
+  expect tab.is_visible("That's just what the console makes of this day.")
+  expect tab.is_visible("You took every suggested stop.")
+  expect tab.texts(css(".verdict dd"))[..2] == [figures(tab)[1], figures(tab)[1]]
+  expect tab.texts(css(".comparison td:nth-child(2)"))
+    == tab.texts(css(".comparison td:nth-child(3)"))
+  expect tab.attribute(css(".rival"), "points") == tab.attribute(css(".level"), "points")
+}
+
+test "a short day is added up, and can be replayed from where it left the console's advice" {
+  tab = open_tab("/")
+  first_gap = tab.texts(stop("Nakamura", ".outlook b"))[0].replace("−", "")
+  work_at(tab, ["Nakamura"])
+  tab.click(stop("Dump"))
+  tab.click("All")
+  confirm(tab)
+  tab.click(stop("Yard"))
+
+  // The fridge and the TVs are still aboard.
+  expect tab.texts(css(".comparison td:nth-child(2)"))
+    == ["1 of 7", "$265", "$0", "−$40", "−$84", "−$76", "14 min"]
+  expect figures(tab) == ["9:16 am", "$65", "$265", "$0", "$40", "$84", "$76", "14 min"]
+  expect tab.texts(css(".verdict h2")) == ["Day 1 is done You made $65"]
+  expect tab.texts(css(".verdict dd")) == ["$65", "$1,270", "$1,218"]
+  expect tab.is_visible("The console makes $1,205 more of the same day.")
+  expect tab.texts(css(".departures li:first-child p > *"))
+    == ["8:00 am: Nakamura, not Underhill", "The console expected that to cost {first_gap}."]
+
+  tab.click("Replay from 8:24 am")
+  expect figures(tab)[..2] == ["8:24 am", "$241"]
+  expect tab.is_enabled("Go as suggested")
+}
+
+test "a day that's ended at once can be tried again" {
+  tab = open_tab("/")
+  tab.click(stop("Yard"))
+  expect tab.texts(css(".verdict dd"))[0] == "$0"
+  tab.click("Try this day again")
+  expect tab.is_disabled("Undo") and tab.is_enabled("Go as suggested")
+}

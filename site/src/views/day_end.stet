@@ -1,0 +1,120 @@
+// The console at the end of the day: how it went, and where it might have gone otherwise.
+import fields
+import icons { Icon }
+import extra/data_table
+import ../game
+import ../rules/day { Day }
+import ../rules/review { Departure, Review }
+import ../rules/town { job_count }
+import ../words { dollars, time_of_day }
+
+pub view DayEnd(review: Review) {
+  live profit = game.day.books.profit()
+  live advised = review.advised.books.profit()
+  live naive = review.naive.books.profit()
+  live most = max(max(@profit, @advised), max(@naive, 1))
+
+  <header class="verdict">
+    <h2><small>"Day {game.day_number} is done "</small>"You made {dollars(@profit)}"</h2>
+    <p>{verdict(@profit - @advised)}</p>
+    <dl>
+      <Score label="You" profit={@profit} most={@most} class="yours"/>
+      <Score label="The console" profit={@advised} most={@most}/>
+      <Score label="Trusting the quotes" profit={@naive} most={@most}/>
+    </dl>
+  </header>
+  <div class="row again">
+    <button on.click={game.rewind(0)}><Icon name={icons.rotate_ccw}/>"Try this day again"</button>
+  </div>
+  <Comparison advised={review.advised}/>
+  <h3>"Where you went your own way"</h3>
+  if review.departures.is_empty() { <p class="list-end">"You took every suggested stop."</p> }
+  <ul class="departures">
+    for departure in review.departures { <DepartureRow departure={departure}/> }
+  </ul>
+}
+
+fn verdict(lead: Int) -> Text {
+  if lead == 0 { return "That's just what the console makes of this day." }
+  if lead > 0 { return "You beat the console by {dollars(lead)}." }
+  "The console makes {dollars(-lead)} more of the same day."
+}
+
+view Score(label: Str, profit: Int, most: Int, ...div) {
+  <div ...>
+    <dt>{label}</dt>
+    <dd><i style.width="{75 * max(profit, 0) / most}%"></i>{dollars(profit)}</dd>
+  </div>
+}
+
+data Line { label: Text, yours: Text, advised: Text }
+Line is fields.Fields
+
+table Measure | label: Str {
+  cleared     | "Jobs cleared"
+  hauling     | "Hauling"
+  resale      | "Resale"
+  fees        | "Dump fees"
+  overnight   | "Left aboard overnight"
+  running     | "Wages and fuel"
+  shifting    | "Time spent shifting"
+}
+
+fn reading(day: Day, measure: Measure) -> Text {
+  match measure {
+    :cleared => "{day.jobs_cleared()} of {job_count}"
+    :hauling => dollars(day.books.hauling)
+    :resale => dollars(day.books.resale)
+    :fees => dollars(-day.books.fees)
+    :overnight => dollars(-day.books.overnight)
+    :running => dollars(-day.books.running_costs())
+    :shifting => "{day.books.shifting} min"
+  }
+}
+
+view Comparison(advised: Day) {
+  live lines = Measure.all.map(measure => Line {
+    label: measure.label,
+    yours: reading(game.day, measure),
+    advised: reading(advised, measure),
+  })
+
+  live columns = [
+    data_table.column("label", "The books", sortable: false),
+    data_table.column("yours", "You", sortable: false, numeric: true),
+    data_table.column("advised", "The console", sortable: false, numeric: true),
+  ]
+  live table = data_table.table(@lines, line => line.label, @columns)
+
+  <data_table.Table
+    table={@table}
+    label="Your books and the console's"
+    cards={false}
+    class="comparison"
+  />
+}
+
+view DepartureRow(departure: Departure) {
+  live town = game.day.town
+  live time = time_of_day(departure.time)
+
+  <li>
+    <p>
+      <b>"{@time}: {@town.name_of(departure.chosen)}, not {@town.name_of(departure.suggested)}"</b>
+      <small>
+        match departure.cost {
+          none => "The console saw nothing to do there."
+          some(0) => "The console thought it just as good."
+          some(cost) => "The console expected that to cost {dollars(cost)}."
+        }
+      </small>
+    </p>
+    <button
+      class="ghost small"
+      aria-label="Replay from {@time}"
+      on.click={game.rewind(departure.moves_before)}
+    >
+      "Replay from here"
+    </button>
+  </li>
+}
