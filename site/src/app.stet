@@ -7,12 +7,15 @@ import ./views/map_view { MapPanel }
 import ./views/log { LogPanel }
 import ./views/timeline { TimelinePanel }
 import ./views/day_end { DayEnd }
+import ./views/days { DaysDialog }
 import ./views/next_stop { NextStop }
 import ./views/top_bar { TopBar }
 
 view Page() {
+  var is_choosing_day = false
+
   <div class="app">
-    <TopBar/>
+    <TopBar on.choose_day={@is_choosing_day = true}/>
     <main class="desk">
       <TruckPanel/>
       <section class="panel console" aria-label="Console">
@@ -30,6 +33,7 @@ view Page() {
       <TimelinePanel/>
       <LogPanel/>
     </main>
+    if @is_choosing_day { <DaysDialog on.close={@is_choosing_day = false}/> }
     <tooltips.Tooltips/>
   </div>
 }

@@ -3,6 +3,7 @@ import json { Json }
 import storage
 import extra/sortable
 import ./rules/advice { Advice, advise }
+import ./rules/bests { Bests }
 import ./rules/day { Move }
 import ./rules/draft { Draft, suggested_draft }
 import ./rules/replay { replay }
@@ -14,8 +15,11 @@ data SavedGame { day_number: DayNumber = 1, moves: List<Move> = [] }
 SavedGame is Json
 
 live saved = storage.slot("game", SavedGame {}, on.outside_change: forget_choices())
+live saved_bests = storage.slot("bests", Bests {})
 
+pub live bests = @saved_bests.value.days
 pub live day_number = @saved.value.day_number
+pub live next_day_number: DayNumber = DayNumber.of(@day_number + 1) else 1
 pub live scenario = make_scenario(@day_number)
 live played = replay(@scenario, @saved.value.moves)
 pub live day = @played.day
@@ -36,7 +40,19 @@ pub var pointed_at: Place? = none
 pub fn point_at(place: Place?) { @pointed_at = place }
 
 // A move that the rules refuse changes nothing.
-pub fn play(move: Move) { keep(replay(@scenario, @moves + [move]).moves) }
+pub fn play(move: Move) {
+  after = replay(@scenario, @moves + [move])
+  keep(after.moves)
+  if after.day.phase == :over {
+    (number, profit) = (@day_number, after.day.books.profit())
+    @saved_bests.change(it => it.record(number, profit))
+  }
+}
+
+pub fn start_day(number: DayNumber) {
+  @saved.set(SavedGame { day_number: number })
+  forget_choices()
+}
 
 pub fn undo() {
   if not @moves.is_empty() { rewind(@moves.size - 1) }

@@ -25,6 +25,10 @@ pub view DayEnd(review: Review) {
   </header>
   <div class="row again">
     <button on.click={game.rewind(0)}><Icon name={icons.rotate_ccw}/>"Try this day again"</button>
+    <button class="primary" on.click={game.start_day(game.next_day_number)}>
+      "On to day {game.next_day_number}"
+      <Icon name={icons.arrow_right}/>
+    </button>
   </div>
   <Comparison advised={review.advised}/>
   <h3>"Where you went your own way"</h3>

@@ -3,7 +3,7 @@ import icons { Icon }
 import ../game
 import ../words { dollars, time_of_day }
 
-pub view TopBar() {
+pub view TopBar(on.choose_day) {
   live books = game.day.books
 
   <header class="top-bar">
@@ -24,6 +24,10 @@ pub view TopBar() {
       <button class="ghost" disabled={game.moves.is_empty()} on.click={game.undo()}>
         <Icon name={icons.undo_2}/>
         "Undo"
+      </button>
+      <button class="ghost" on.click={on.choose_day()}>
+        <Icon name={icons.calendar_days}/>
+        "Day {game.day_number}"
       </button>
     </div>
   </header>

@@ -1,0 +1,26 @@
+// The best profit on each day that has been finished.
+import json { Json }
+import ./scenario { DayNumber }
+
+pub data Best { key day_number: DayNumber, profit: Int }
+
+pub data Bests { days: List<Best> = [] }
+pub Bests is Json
+
+pub fn Bests.record(edit self, day_number: DayNumber, profit: Int) {
+  if edit @days.first_where(best => best.day_number == day_number) is some(best) {
+    best.profit = max(best.profit, profit)
+  } else {
+    @days.push(Best { day_number, profit })
+    @days.sort_by(best => best.day_number)
+  }
+}
+
+test "only a better result replaces a day's best, and the days stay in order" {
+  var bests = Bests {}
+  for (day_number, profit) in [(7, -20), (2, 900), (7, 300), (2, 850)] {
+    bests.record(day_number, profit)
+  }
+
+  expect bests.days == [Best { day_number: 2, profit: 900 }, Best { day_number: 7, profit: 300 }]
+}

@@ -1,0 +1,53 @@
+// The dialog for choosing another day, with the best result on each that has been finished.
+import widgets/dialog
+import ../game
+import ../rules/scenario { DayNumber }
+import ../words { dollars }
+
+pub view DaysDialog(on.close) {
+  var number: DayNumber? = game.next_day_number
+
+  fn start(chosen: DayNumber) {
+    game.start_day(chosen)
+    on.close()
+  }
+
+  <dialog.Dialog aria-label="Choose a day" on.close={on.close()}>
+    <form on.submit={if @number is some(chosen) { start(chosen) }}>
+      <h2>"Choose a day"</h2>
+      <label>
+        "Day number"
+        <input aria-label="Day number" inputmode="numeric" required autofocus value={edit @number}/>
+        <small>
+          "A number from 1 to 9999 always gives the same town and piles, so a friend can try yours."
+        </small>
+      </label>
+      if not game.moves.is_empty() and game.day.phase != :over {
+        <p class="alert warning">
+          "Day {game.day_number} isn't finished, and its stops will be lost."
+        </p>
+      }
+      <footer>
+        <button type="button" on.click={on.close()}>"Cancel"</button>
+        <button class="primary" disabled={@number is none}>"Start"</button>
+      </footer>
+    </form>
+    if not game.bests.is_empty() {
+      <h3>"Your best so far"</h3>
+      <ul class="list bests">
+        for best in game.bests {
+          <li>
+            <div>"Day {best.day_number}: {dollars(best.profit)}"</div>
+            <button
+              class="ghost small"
+              aria-label="Play day {best.day_number}"
+              on.click={start(best.day_number)}
+            >
+              "Play again"
+            </button>
+          </li>
+        }
+      </ul>
+    }
+  </dialog.Dialog>
+}
