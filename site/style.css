@@ -52,7 +52,7 @@ h3 { font: var(--eyebrow); letter-spacing: 0.06em; text-transform: uppercase; co
 
 .panel { padding: 0.75rem; border: 1px solid var(--border); border-radius: 12px; background: var(--card) }
 
-.console { grid-column: 2; grid-row: 1 / span 3 }
+.console { grid-column: 2; grid-row: 1 / span 3; outline: none }
 .console h2 { font-size: 1.3rem; line-height: 1.15 }
 
 .console h2 small {
@@ -65,8 +65,8 @@ h3 { font: var(--eyebrow); letter-spacing: 0.06em; text-transform: uppercase; co
 
 .log { grid-column: 1 / -1 }
 .log h3 { margin-bottom: 0.4rem }
-.panel table { font-size: 0.82rem; white-space: nowrap }
-.panel :is(td, th) { height: auto; padding: 0.35rem 0.5rem }
+:is(.panel, dialog) table { font-size: 0.82rem; white-space: nowrap }
+:is(.panel, dialog) :is(td, th) { height: auto; padding: 0.35rem 0.5rem }
 
 /* The lists of things to load and to unload. */
 .work-list { display: grid; gap: 3px; margin: 0; padding: 0; list-style: none }

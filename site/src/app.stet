@@ -1,39 +1,80 @@
+// A day's practice on a junk removal truck. The rules are in rules/, and the state is in game.stet.
+import widgets/shortcuts
 import widgets/tooltips
 import ./game
-import ./views/loading { Loading }
-import ./views/truck_view { TruckPanel }
-import ./views/unloading { Unloading }
-import ./views/map_view { MapPanel }
-import ./views/log { LogPanel }
-import ./views/timeline { TimelinePanel }
 import ./views/day_end { DayEnd }
 import ./views/days { DaysDialog }
+import ./views/help { HelpDialog }
+import ./views/loading { Loading }
+import ./views/log { LogPanel }
+import ./views/map_view { MapPanel }
 import ./views/next_stop { NextStop }
+import ./views/timeline { TimelinePanel }
 import ./views/top_bar { TopBar }
+import ./views/truck_view { TruckPanel }
+import ./views/unloading { Unloading }
+
+type Dialog = days | help
+type Command = go_on | undo | open(Dialog)
+
+const commands: List<shortcuts.Command<Command>> = [
+  shortcuts.Command { id: :go_on, label: "Go as suggested, or move what's ticked", keys: "g" },
+  shortcuts.Command { id: :undo, label: "Undo", keys: "u" },
+  shortcuts.Command { id: :open(:days), label: "Choose a day", keys: "d" },
+  shortcuts.Command { id: :open(:help), label: "How it works", keys: "?" },
+]
+
+var open_dialog: Dialog? = none
+
+fn run(command: Command) {
+  match command {
+    :go_on => game.go_on()
+    :undo => game.undo()
+    :open(dialog) => @open_dialog = dialog
+  }
+}
+
+// A move may be made from far down a list, and its result is at the top of the page.
+task show_each_move {
+  restart on game.moves.size, game.day_number
+
+  Window.scroll_into_view("top")
+}
 
 view Page() {
-  var is_choosing_day = false
+  var listener = shortcuts.Listener()
 
-  <div class="app">
-    <TopBar on.choose_day={@is_choosing_day = true}/>
+  <div on.keydown={if @listener.press(event, commands) is some(command) { run(command) }}>
+    <TopBar on.choose_day={@open_dialog = :days} on.help={@open_dialog = :help}/>
     <main class="desk">
       <TruckPanel/>
-      <section class="panel console" aria-label="Console">
-        if game.advice is some(advice) {
-          <NextStop advice={advice}/>
-        } else if game.review is some(review) {
-          <DayEnd review={review}/>
-        } else if game.day.place is :job(job) {
-          <Loading job={job}/>
-        } else if game.day.place is :site(site) {
-          <Unloading site={site}/>
-        }
-      </section>
+      <ConsolePanel/>
       <MapPanel/>
       <TimelinePanel/>
       <LogPanel/>
     </main>
-    if @is_choosing_day { <DaysDialog on.close={@is_choosing_day = false}/> }
+    match @open_dialog {
+      some(:days) => <DaysDialog on.close={@open_dialog = none}/>
+      some(:help) => <HelpDialog on.close={@open_dialog = none}>
+        <shortcuts.Sheet commands={commands}/>
+      </HelpDialog>
+      none => {}
+    }
     <tooltips.Tooltips/>
   </div>
+}
+
+// Each move takes away the button that made it, and the tabindex keeps the focus here.
+view ConsolePanel() {
+  <section class="panel console" aria-label="Console" tabindex="-1">
+    if game.advice is some(advice) {
+      <NextStop advice={advice}/>
+    } else if game.review is some(review) {
+      <DayEnd review={review}/>
+    } else if game.day.place is :job(job) {
+      <Loading job={job}/>
+    } else if game.day.place is :site(site) {
+      <Unloading site={site}/>
+    }
+  </section>
 }

@@ -95,3 +95,33 @@ test "a suggested drop is what's ticked on arrival" {
   expect summary(tab)
     == ["Earns $230 in 29 min", "6 min of that is shifting 1 item off and back on."]
 }
+
+test "the keys go on, undo, and stop at a load that won't fit" {
+  tab = open_tab("/")
+  for key in ["u", "g", "g"] { tab.press(key) }
+
+  expect figures(tab)[..3] == ["8:33 am", "$157", "$190"]
+  tab.click(stop("Lindqvist"))
+  tab.click("All")
+  tab.press("g")
+  expect figures(tab)[0] == "8:50 am"
+  expect summary(tab)[0] == "660 lb too heavy"
+  tab.press("u")
+  expect figures(tab)[0] == "8:33 am"
+}
+
+test "the help says who takes what, and the day waits while it's open" {
+  tab = open_tab("/")
+  tab.click("How it works")
+  expect tab.texts(css(".rates tbody :is(td, th)")).chunks(4).map(row => row.join("|")) == [
+    "Trash|Costs 5¢ a lb|Refused|Refused",
+    "Metal|Costs 5¢ a lb|Pays 20¢ a lb|Refused",
+    "Appliances|Refused|Pays 10¢ a lb|Refused",
+    "Furniture|Costs 5¢ a lb|Refused|Pays by the item",
+    "Electronics|Refused|Pays 10¢ a lb|Pays by the item",
+  ]
+
+  tab.press("g")
+  tab.click("Close")
+  expect figures(tab)[0] == "8:00 am"
+}

@@ -42,10 +42,20 @@ pub fn point_at(place: Place?) { @pointed_at = place }
 // A move that the rules refuse changes nothing.
 pub fn play(move: Move) {
   after = replay(@scenario, @moves + [move])
+  if after.moves.size == @moves.size { return }
   keep(after.moves)
   if after.day.phase == :over {
     (number, profit) = (@day_number, after.day.books.profit())
     @saved_bests.change(it => it.record(number, profit))
+  }
+}
+
+// Takes the suggested stop, or does the work in the draft.
+pub fn go_on() {
+  if @advice is some(advice) {
+    play(:drive(advice.best.place))
+  } else if @day.phase == :working {
+    confirm_draft()
   }
 }
 

@@ -11,9 +11,7 @@ pub table Site | label: Str     | queue: Int | gate_fee: Int {
 
 pub Site is Json
 
-pub const dump_cents_a_pound = 5
-pub const metal_cents_a_pound = 20
-pub const mixed_scrap_cents_a_pound = 10
+const dump_cents_a_pound = 5
 
 pub table accepts(site: Site, kind: Kind) -> Bool {
   :dump      | :trash or :metal or :furniture       => true
@@ -27,6 +25,14 @@ claim every site: Site {
   any kind: Kind { not accepts(site, kind) }
 }
 
+// The rate for a kind that the site accepts. The charity shop has none, since it pays by the item.
+pub table cents_a_pound(site: Site, kind: Kind) -> Int? {
+  :dump      | _      => -dump_cents_a_pound
+  :scrapyard | :metal => 20
+  :scrapyard | _      => 10
+  :charity   | _      => none
+}
+
 pub fn dump_fee(thing: Thing) -> Int { thing.weight * dump_cents_a_pound / 100 }
 
 // What a site pays for a thing, which is negative for a fee, or none if it refuses it.
@@ -34,12 +40,8 @@ pub fn price(site: Site, thing: Thing) -> Int? {
   claim (result is none) == not accepts(site, thing.kind)
 
   if not accepts(site, thing.kind) { return none }
-  match site {
-    :dump => -dump_fee(thing)
-    :scrapyard if thing.kind == :metal => thing.weight * metal_cents_a_pound / 100
-    :scrapyard => thing.weight * mixed_scrap_cents_a_pound / 100
-    :charity => thing.resale
-  }
+  cents = cents_a_pound(site, thing.kind) else return thing.resale
+  thing.weight * cents / 100
 }
 
 pub table best_site(kind: Kind) -> Site {

@@ -3,10 +3,10 @@ import icons { Icon }
 import ../game
 import ../words { dollars, time_of_day }
 
-pub view TopBar(on.choose_day) {
+pub view TopBar(on.choose_day, on.help) {
   live books = game.day.books
 
-  <header class="top-bar">
+  <header class="top-bar" id="top">
     <h1><Icon name={icons.truck}/>"Room on the Junk Truck"</h1>
     <dl class="figures">
       <Figure label="Time" text={time_of_day(game.day.clock)} class="major"/>
@@ -28,6 +28,14 @@ pub view TopBar(on.choose_day) {
       <button class="ghost" on.click={on.choose_day()}>
         <Icon name={icons.calendar_days}/>
         "Day {game.day_number}"
+      </button>
+      <button
+        class="ghost icon"
+        aria-label="How it works"
+        data-tip="How it works"
+        on.click={on.help()}
+      >
+        <Icon name={icons.circle_question_mark}/>
       </button>
     </div>
   </header>

@@ -1,3 +1,5 @@
+.intro { margin: 0 0.25rem 0.15rem; font-size: 0.9rem; line-height: 1.4 }
+
 .gauges { display: grid; grid-template-columns: 1fr 1fr; gap: 1.5rem; margin: 0 0.25rem 0.6rem }
 
 .gauge {

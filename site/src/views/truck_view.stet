@@ -15,22 +15,29 @@ pub view TruckPanel() {
   live planned = @layout.filter(placed => placed.fate != :comes_off).map(placed => placed.item)
 
   <section class="panel truck-panel" aria-label="The truck">
-    <div class="gauges">
-      <Gauge
-        label="Space"
-        unit="cu ft"
-        now={volume_of(@now)}
-        planned={volume_of(@planned)}
-        limit={space_limit}
-      />
-      <Gauge
-        label="Weight"
-        unit="lb"
-        now={weight_of(@now)}
-        planned={weight_of(@planned)}
-        limit={weight_limit}
-      />
-    </div>
+    if game.moves.is_empty() {
+      <p class="intro">
+        <b>"When do you go and unload? "</b>
+        "There's more junk today than the truck can hold, every customer has more than they said, and what goes on last has to come off first. Pick your first stop, and try to out-earn the console."
+      </p>
+    } else {
+      <div class="gauges">
+        <Gauge
+          label="Space"
+          unit="cu ft"
+          now={volume_of(@now)}
+          planned={volume_of(@planned)}
+          limit={space_limit}
+        />
+        <Gauge
+          label="Weight"
+          unit="lb"
+          now={weight_of(@now)}
+          planned={weight_of(@planned)}
+          limit={weight_limit}
+        />
+      </div>
+    }
     <TruckDrawing layout={@layout}/>
   </section>
 }

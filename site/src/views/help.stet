@@ -1,0 +1,70 @@
+// How the day works. Its figures come from the rules, so they can't drift apart.
+import fields
+import extra/data_table
+import widgets/dialog
+import ../rules/books { clearing_bonus, dollars_a_cubic_foot, dollars_a_minute }
+import ../rules/junk { Kind }
+import ../rules/sites { Site, accepts, cents_a_pound }
+import ../rules/town { job_count }
+import ../rules/truck { space_limit, weight_limit }
+import ../words { dollars }
+import ./pins { tone_of }
+
+// `children` lists the keys.
+pub view HelpDialog(on.close, children: view()) {
+  <dialog.Dialog aria-label="How it works" class="help" on.close={on.close()}>
+    <header class="row">
+      <h2>"How it works"</h2>
+      <button class="end" on.click={on.close()}>"Close"</button>
+    </header>
+    <ul>
+      <li>
+        <b>"Customers underestimate. "</b>
+        "You have {job_count} jobs, and see each pile only when you get there. You're paid {dollars(dollars_a_cubic_foot)} a cubic foot, and {dollars(clearing_bonus)} for clearing a pile. You can come back for the rest until the customer leaves."
+      </li>
+      <li>
+        <b>"Last on is first off. "</b>
+        "The truck holds {space_limit} cu ft and {weight_limit.with_commas()} lb. To reach a buried item, you carry off everything behind it, and then carry that back on."
+      </li>
+      <li>
+        <b>"Time is money. "</b>
+        "Wages and fuel cost {dollars(dollars_a_minute)} a minute. Reach a site before it closes, and it lets you finish. Whatever you take back to the yard costs its hauling pay, and its weight at the dump's rate."
+      </li>
+      <li>
+        <b>"The console can be beaten. "</b>
+        "It sees only what you've seen. It plays out the rest of the day from each stop on imagined piles, and shows how far each falls short of the best."
+      </li>
+    </ul>
+    <Rates/>
+    <h3>"Keys"</h3>
+    children()
+  </dialog.Dialog>
+}
+
+data Rate { kind: Text, dump: Text, scrapyard: Text, charity: Text }
+Rate is fields.Fields
+
+fn rate_at(site: Site, kind: Kind) -> Text {
+  if not accepts(site, kind) { return "Refused" }
+  cents = cents_a_pound(site, kind) else return "Pays by the item"
+  if cents < 0 { "Costs {-cents}¢ a lb" } else { "Pays {cents}¢ a lb" }
+}
+
+view Rates() {
+  live rates = Kind.all.map(kind => Rate {
+    kind: kind.label,
+    dump: rate_at(:dump, kind),
+    scrapyard: rate_at(:scrapyard, kind),
+    charity: rate_at(:charity, kind),
+  })
+
+  live columns = [data_table.column("kind", "Junk", sortable: false)].list()
+    + Site.all.map(site => data_table.column(site.name, site.label, sortable: false))
+  live table = data_table.table(@rates, rate => rate.kind, @columns)
+
+  <data_table.Table table={@table} label="Who takes what" cards={false} class="rates"/>
+  <p class="colors">
+    "Each thing has the color of the site that's best for it: "
+    for site in Site.all { <b class={tone_of(:site(site))}>{site.label}</b> }
+  </p>
+}
