@@ -51,7 +51,7 @@ view Page() {
       <ConsolePanel/>
       <MapPanel/>
       <TimelinePanel/>
-      <LogPanel/>
+      if not game.moves.is_empty() { <LogPanel/> }
     </main>
     match @open_dialog {
       some(:days) => <DaysDialog on.close={@open_dialog = none}/>

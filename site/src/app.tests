@@ -6,7 +6,7 @@ with test_tabs
 test "the day begins with each job's quote, a bigger guess, and the drive to it" {
   tab = open_tab("/")
   expect figures(tab) == ["8:00 am", "$0", "$0", "$0", "$0", "$0", "0 min"]
-  expect tab.texts(stop("Baptiste", ".who small")) == ["Garage clear-out, until 11:00 am"]
+  expect tab.texts(stop("Baptiste", ".who small")) == ["Garage, until 11:00 am"]
   expect tab.texts(stop("Baptiste", ".size")) == ["Said 80, likely 94–145"]
   expect tab.texts(css(".jobs .outlook small"))
     == ["13 min", "27 min", "23 min", "15 min", "11 min", "7 min", "17 min"]

@@ -26,11 +26,11 @@ pub data Corner { x: Avenue, y: Street }
 pub data Gate { corner: Corner, closes: Time }
 
 pub table JobType | label: Str {
-  garage          | "Garage clear-out"
-  estate          | "Estate clearance"
-  renovation      | "Renovation debris"
-  move_out        | "Tenant move-out"
-  basement        | "Basement clear-out"
+  garage          | "Garage"
+  estate          | "Estate"
+  renovation      | "Renovation"
+  move_out        | "Move-out"
+  basement        | "Basement"
 }
 
 pub type Quote = Int where 10 <= it <= 400

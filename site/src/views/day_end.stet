@@ -7,6 +7,7 @@ import ../rules/day { Day }
 import ../rules/review { Departure, Review }
 import ../rules/town { job_count }
 import ../words { dollars, time_of_day }
+import ./clicks
 
 pub view DayEnd(review: Review) {
   live profit = game.day.books.profit()
@@ -24,8 +25,13 @@ pub view DayEnd(review: Review) {
     </dl>
   </header>
   <div class="row again">
-    <button on.click={game.rewind(0)}><Icon name={icons.rotate_ccw}/>"Try this day again"</button>
-    <button class="primary" on.click={game.start_day(game.next_day_number)}>
+    <button on.click={if clicks.is_first(event) { game.rewind(0) }}>
+      <Icon name={icons.rotate_ccw}/>"Try this day again"
+    </button>
+    <button
+      class="primary"
+      on.click={if clicks.is_first(event) { game.start_day(game.next_day_number) }}
+    >
       "On to day {game.next_day_number}"
       <Icon name={icons.arrow_right}/>
     </button>
@@ -116,7 +122,7 @@ view DepartureRow(departure: Departure) {
     <button
       class="ghost small"
       aria-label="Replay from {@time}"
-      on.click={game.rewind(departure.moves_before)}
+      on.click={if clicks.is_first(event) { game.rewind(departure.moves_before) }}
     >
       "Replay from here"
     </button>

@@ -52,7 +52,7 @@ pub view LogPanel() {
   live columns = [
     data_table.column("place", "Stop", width: 120),
     data_table.column("arrived", "Arrived", width: 90),
-    data_table.column("work", "Work", sortable: false, width: 170),
+    data_table.column("work", "Work", sortable: false),
     data_table.column("hauling", "Hauling", width: 90, numeric: true),
     data_table.column("resale", "Resale", width: 90, numeric: true),
     data_table.column("fees", "Fees", width: 90, numeric: true),
@@ -64,12 +64,7 @@ pub view LogPanel() {
 
   <section class="panel log" aria-label="Log">
     <h3>"The log"</h3>
-    <data_table.Table
-      table={@table}
-      label="Stops so far"
-      cards={false}
-      empty="Each stop will be written up here."
-    >
+    <data_table.Table table={@table} label="Stops so far" cards={false}>
       view cell(row, field) { {cell_text(row, field)} }
     </data_table.Table>
   </section>

@@ -19,6 +19,7 @@
   color: var(--muted-foreground);
 
   span::before { content: ""; display: inline-block; width: 0.9em; height: 0.7em; margin-right: 0.35em; background: var(--fill) }
+  b { margin-left: 0.8rem; font-weight: 400 }
   .room::before { width: 2px; height: 0.9em; vertical-align: -0.1em }
 }
 
@@ -31,7 +32,7 @@
 
 .stop {
   display: grid;
-  grid-template-columns: auto minmax(0, 1.25fr) minmax(0, 1fr) 3.4rem;
+  grid-template-columns: auto minmax(0, 1fr) minmax(0, 1.3fr) 3.4rem;
   align-items: center;
   gap: 0.6rem;
   width: 100%;
@@ -71,3 +72,9 @@
 }
 
 .learned { margin: 0.2rem 0.4rem 0; font-size: 0.78rem; color: var(--muted-foreground) }
+
+@media (width < 620px) {
+  .stop { grid-template-columns: auto 5.6rem minmax(0, 1fr) 3.2rem; gap: 0.45rem; padding: 0.3rem 0 }
+  .who small, .size { font-size: 0.72rem }
+  .legend b { margin: 0 }
+}

@@ -10,6 +10,7 @@ import ../rules/town { JobIndex, Place, job_count }
 import ../rules/truck { space_limit }
 import ../words
 import ./pins { Pin }
+import ./clicks
 
 pub view NextStop(advice: Advice) {
   <Suggestion place={advice.best.place}/>
@@ -19,6 +20,7 @@ pub view NextStop(advice: Advice) {
       <span class="quoted">"Quoted"</span>
       <span class="likely">"Likely"</span>
       <span class="room">"Your room"</span>
+      <b>"vs. best"</b>
     </p>
   </header>
   <ul class="stops jobs">
@@ -40,7 +42,11 @@ view Suggestion(place: Place) {
       <h2><small>"The console suggests "</small>{@name}</h2>
       <p>{words.reason_for(game.day, place)}</p>
     </div>
-    <button class="primary" aria-label="Go as suggested" on.click={game.play(:drive(place))}>
+    <button
+      class="primary"
+      aria-label="Go as suggested"
+      on.click={if clicks.is_first(event) { game.play(:drive(place)) }}
+    >
       "Go"
       <Icon name={icons.arrow_right}/>
     </button>
@@ -53,7 +59,7 @@ view JobRow(job: JobIndex, advice: Advice) {
   live fit = @guess.fit_in(game.day.truck)
   live is_seen = game.day.seen[job] is not none
 
-  <StopRow place={:job(job)} advice={advice} detail={@booking.job_type.label}>
+  <StopRow place={:job(job)} advice={advice}>
     <span class="size">
       if @is_seen {
         "{words.volume_range(@guess)} left"
@@ -92,17 +98,17 @@ view SiteRow(site: Site, advice: Advice) {
 view YardRow(advice: Advice) {
   live cost = game.day.truck.items.sum(overnight_cost)
 
-  <StopRow place={:yard} advice={advice} detail="Ends the day">
+  <StopRow place={:yard} advice={advice}>
     <span class="size">
       if @cost > 0 { "{words.dollars(@cost)} to keep the load" } else { "Nothing left aboard" }
     </span>
   </StopRow>
 }
 
-view StopRow(place: Place, advice: Advice, detail: Str = "", children: view()) {
+view StopRow(place: Place, advice: Advice, children: view()) {
   live town = game.day.town
   live obstacle = game.day.obstacle_to(place)
-  live deadline = @town.deadline(place).map(time => "until {words.time_of_day(time)}")
+  live deadline = @town.deadline(place)
 
   <li>
     <button
@@ -112,12 +118,21 @@ view StopRow(place: Place, advice: Advice, detail: Str = "", children: view()) {
       disabled={@obstacle is not none}
       on.pointerenter={if @obstacle is none { game.point_at(place) }}
       on.pointerleave={game.point_at(none)}
-      on.click={game.play(:drive(place))}
+      on.click={if clicks.is_first(event) { game.play(:drive(place)) }}
     >
       <Pin town={@town} place={place}/>
       <span class="who">
         <b>{@town.name_of(place)}</b>
-        <small>{[detail, @deadline else ""].filter(part => not part.is_empty()).join(", ")}</small>
+        <small>
+          if @deadline is some(time) {
+            if place is :job(job) {
+              <span class="wide-only">"{@town.bookings[job].job_type.label}, "</span>
+            }
+            "until {words.time_of_day(time)}"
+          } else {
+            "ends the day"
+          }
+        </small>
       </span>
       if @obstacle is some(why) {
         <span class="obstacle">{words.obstacle_label(game.day, place, why)}</span>

@@ -37,8 +37,11 @@ h1 :global(svg) { width: 1.5rem; height: 1.5rem; color: var(--amber) }
 }
 
 @media (width < 620px) {
-  h1 { font-size: 1rem }
-  .top-bar { column-gap: 0.5rem }
+  .top-bar { column-gap: 0; padding-inline: 0.75rem }
+  h1 { flex: 1; font-size: 0.95rem; white-space: normal }
+  h1 :global(svg) { display: none }
+  .controls { gap: 0 }
+  .controls button { padding-inline: 0.4rem }
   .figures { display: grid; grid-template-columns: repeat(5, auto); row-gap: 0.1rem }
   .figures .major:first-child { grid-column: 1 / 3 }
   .figures .major + .major { grid-column: 3 / -1 }

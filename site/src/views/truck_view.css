@@ -70,3 +70,8 @@
   .gauge p { width: 100%; font-size: 0.78rem }
   .free { font-size: 24px }
 }
+
+/* On a phone, the truck stays in sight above the list that changes it. */
+@media (width < 620px) and (height > 640px) {
+  .at-work { position: sticky; top: 0; z-index: 1 }
+}

@@ -14,7 +14,7 @@ pub view TruckPanel() {
   live now = game.day.truck.items
   live planned = @layout.filter(placed => placed.fate != :comes_off).map(placed => placed.item)
 
-  <section class="panel truck-panel" aria-label="The truck">
+  <section class="panel" class.at-work={game.day.phase == :working} aria-label="The truck">
     if game.moves.is_empty() {
       <p class="intro">
         <b>"When do you go and unload? "</b>

@@ -46,3 +46,7 @@
 }
 
 .problem { color: var(--red) }
+
+@media (width < 620px) {
+  .picks p { flex-basis: 100%; order: 1 }
+}

@@ -1,0 +1,48 @@
+import test_tabs { css, open_blank_tab, open_tab }
+import ./app
+import ./driver { figures, stop, work_at }
+
+with test_tabs
+
+test "a double click makes one move, wherever its second click lands" {
+  tab = open_tab("/")
+  tab.resize(1366, 860)
+  tab.click(stop("Nakamura"))
+
+  // The list of stops comes back under this button.
+  tab.double_click("Load 5 items")
+  expect figures(tab)[0] == "8:24 am"
+  expect tab.is_enabled("Go as suggested")
+}
+
+test "a save that can't be read starts day 1" {
+  tab = open_blank_tab()
+  tab.store(:local, "game", each("nonsense", `{"day_number":0}`, `{"moves":[{"drive":{"job":7}}]}`))
+  tab.visit("/")
+  expect tab.is_visible("Day 1") and figures(tab)[0] == "8:00 am"
+}
+
+test "the day goes on when nothing can be saved" {
+  tab = open_tab("/")
+  tab.set_storage_full(true)
+  work_at(tab, ["Nakamura"])
+  expect figures(tab)[0] == "8:24 am"
+}
+
+test "every screen fits a phone" {
+  tab = open_tab("/")
+  tab.resize(360, 740)
+  for target in [
+    stop("Nakamura"), "Load 5 items", stop("Dump"), css(".summary button"), stop("Yard"),
+  ] {
+    expect not tab.overflows_horizontally(css("html"))
+    tab.click(target)
+  }
+
+  expect not tab.overflows_horizontally(css("html"))
+}
+
+test "clicking at random never breaks the page" {
+  set_time_limit(120s)
+  open_tab("/").run_random_steps(120)
+}
