@@ -12,6 +12,13 @@ test "a pile is shown against its quote, and goes on in the order that's listed"
   expect tab.texts(css(".item b"))
     == ["Mattress", "Torn couch", "Dead fridge", "Old TVs", "Good sofa"]
   expect summary(tab) == ["Earns $265 in 17 min", "That includes $75 for clearing the pile."]
+  expect tab.texts(css(".item .note")) == [
+    "−$4 at the dump",
+    "−$8 at the dump",
+    "+$26 at the scrapyard",
+    "+$25 at the charity shop",
+    "+$60 at the charity shop",
+  ]
   expect gauges(tab) == ["0 → 190 of 400 cu ft", "0 → 780 of 2,600 lb"]
 
   tab.click("Load 5 items")
@@ -28,7 +35,7 @@ test "the guesses at the other jobs follow what was found" {
 
   // That was 115 for a quote of 90, so the rest should be (60 + 115) / 130 of theirs.
   expect tab.texts(css(".learned"))
-    == ["1 pile seen, 27% over the quotes. The console now expects the rest 34% over."]
+    == ["1 pile seen, 28% over the quotes. The console now expects the rest 34% over."]
   expect tab.texts(stop("Baptiste", ".size")) == ["Said 80, likely 88–125"]
   expect tab.texts(stop("Underhill", ".obstacle")) == ["Cleared"]
 

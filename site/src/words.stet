@@ -1,5 +1,5 @@
 // How times, money and the console's findings are put into words.
-import ./rules/day { Day, Obstacle }
+import ./rules/day { Day, Obstacle, Offer }
 import ./rules/guess { Fit, Guess, evidence_in, guess_at }
 import ./rules/junk { Kind, volume_of }
 import ./rules/books { Deed }
@@ -18,6 +18,15 @@ pub fn dollars(amount: Int) -> Text {
 
 pub fn signed_dollars(amount: Int) -> Text {
   if amount > 0 { "+{dollars(amount)}" } else { dollars(amount) }
+}
+
+pub fn offer_text(offer: Offer) -> Text {
+  "{signed_dollars(offer.dollars)} at the {offer.site.label.lower_ascii()}"
+}
+
+// This rounds to the nearest point.
+pub fn percent_over(found: Int, quoted: Int) -> Int {
+  (100 * (found - quoted) + quoted / 2) / quoted
 }
 
 pub fn volume_range(guess: Guess) -> Text {
@@ -56,7 +65,7 @@ pub fn what_was_learned(day: Day) -> Text {
     return "With no pile seen yet, the console expects them {expected} their quotes."
   }
 
-  over = 100 * (evidence.found - evidence.quoted) / evidence.quoted
+  over = percent_over(evidence.found, evidence.quoted)
   seen = "{evidence.piles.with_noun("pile", "piles")} seen, {over}% over the quotes."
   if day.seen.all(pile => pile is not none) { return seen }
   "{seen} The console now expects the rest {expected}."

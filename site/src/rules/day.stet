@@ -2,8 +2,8 @@
 // look at a pile before the truck gets there.
 import json { Json }
 import ./books { Books, Deed }
-import ./junk { Item, volume_of }
-import ./sites { Site, accepts }
+import ./junk { Item, Thing, volume_of }
+import ./sites { Site, accepts, price }
 import ./town { JobIndex, Place, Town, day_start, job_count }
 import ./truck { Truck, is_time_to_dig }
 
@@ -72,6 +72,22 @@ pub fn Day.obstacle_to(self, place: Place) -> Obstacle? {
   if @arrival_at(place) >= deadline { return :too_late }
   if place is :site(site) and not @truck.has_something_for(site) { return :nothing_to_unload }
   none
+}
+
+pub data Offer { site: Site, dollars: Int }
+
+// The best price for a thing, among the sites that the truck could still reach.
+pub fn Day.best_offer(self, thing: Thing, spare_minutes: Int = 0, except: Site? = none) -> Offer? {
+  var best: Offer? = none
+  for site in Site.all {
+    dollars = price(site, thing) else continue
+    is_in_reach = @arrival_at(:site(site)) + spare_minutes < @town.gate(site).closes
+    if site != except and is_in_reach and (best?.dollars else dollars) <= dollars {
+      best = Offer { site, dollars }
+    }
+  }
+
+  best
 }
 
 pub fn Day.play(edit self, move: Move, piles: Piles) {

@@ -56,6 +56,12 @@ test "a site can be reached a minute before it closes, but not as it closes" {
     == :too_late
 }
 
+test "a truck that's through the gate may finish after closing time" {
+  moves: List<Move> = [:drive(:job(0)), :load([0]), :drive(:site(:charity)), :unload([0])]
+  day = after(moves, town: one_street_town(charity_closes: 8 * 60 + 27))
+  expect (day.clock, day.books.resale) == (8 * 60 + 35, 60)
+}
+
 test "leaving a site without unloading costs no fee and no wait" {
   day = after([:drive(:job(0)), :load([2]), :drive(:site(:dump)), :unload([])])
   expect (day.books.fees, day.books.handling) == (0, 2)

@@ -9,14 +9,8 @@ const spare_minutes = 25
 
 // The most that an item can still be expected to fetch, at any site but `except`.
 fn outlook(day: Day, item: Item, except: Site? = none) -> Int {
-  var best = -overnight_cost(item)
-  for site in Site.all {
-    dollars = price(site, item.thing) else continue
-    is_in_reach = day.arrival_at(:site(site)) + spare_minutes < day.town.gate(site).closes
-    if site != except and is_in_reach { best = max(best, dollars) }
-  }
-
-  best
+  offer = day.best_offer(item.thing, spare_minutes: spare_minutes, except: except)
+  offer?.dollars else -overnight_cost(item)
 }
 
 fn gain_from_hauling(day: Day, item: Item) -> Int {

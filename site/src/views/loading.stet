@@ -3,9 +3,8 @@ import extra/sortable { Sortable }
 import ../game
 import ../rules/books { clearing_bonus }
 import ../rules/junk { Item, ids_of, volume_of, weight_of }
-import ../rules/sites { best_site }
 import ../rules/town { JobIndex }
-import ../words { dollars }
+import ../words { dollars, offer_text, percent_over }
 import ./work { ItemLabel, Picks, Summary, WorkHeader }
 
 pub view Loading(job: JobIndex) {
@@ -26,7 +25,11 @@ pub view Loading(job: JobIndex) {
   >
     view row(item) {
       <ItemLabel item={item}>
-        "Best at the {best_site(item.thing.kind).label.lower_ascii()}"
+        if game.day.best_offer(item.thing) is some(offer) {
+          {offer_text(offer)}
+        } else {
+          "Too late to unload it today"
+        }
       </ItemLabel>
     }
   </Sortable>
@@ -57,7 +60,7 @@ fn finding(job: JobIndex) -> Text {
   (volume, quote) = (volume_of(pile), game.day.town.bookings[job].quote)
   weight = "It weighs {weight_of(pile).with_commas()} lb."
   if game.day.seen[job]?.volume != volume { return "You left {volume} cu ft here. {weight}" }
-  "They said {quote} cu ft. It's {volume}, which is {100 * (volume - quote) / quote}% more. {weight}"
+  "They said {quote} cu ft. It's {volume}, which is {percent_over(volume, quote)}% more. {weight}"
 }
 
 fn excess(items: [Item]) -> Text? {

@@ -2,8 +2,8 @@
 import ../game
 import ../rules/books { Books }
 import ../rules/junk { Item, ids_of }
-import ../rules/sites { Site, accepts, best_site, price }
-import ../words { dollars, signed_dollars, terms_of }
+import ../rules/sites { Site, accepts, price }
+import ../words { dollars, offer_text, signed_dollars, terms_of }
 import ./work { ItemLabel, Picks, Summary, WorkHeader }
 
 pub view Unloading(site: Site) {
@@ -44,7 +44,7 @@ fn shifting(count: Int, books: Books) -> Text {
 
 view Row(site: Site, item: Item, is_in_the_way: Bool) {
   live offer = price(site, item.thing)
-  live best = best_site(item.thing.kind)
+  live best = game.day.best_offer(item.thing)
 
   <li class.in-the-way={is_in_the_way}>
     <ItemLabel item={item} is_disabled={@offer is none}>
@@ -53,8 +53,8 @@ view Row(site: Site, item: Item, is_in_the_way: Bool) {
       </span>
       if is_in_the_way {
         <small class="shifting">"In the way, {2 * item.thing.minutes} min"</small>
-      } else if @best != site and price(@best, item.thing) is some(amount) {
-        <small>"{signed_dollars(amount)} at the {@best.label.lower_ascii()}"</small>
+      } else if @best is some(better) and better.site != site {
+        <small>{offer_text(better)}</small>
       }
     </ItemLabel>
   </li>
