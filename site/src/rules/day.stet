@@ -66,6 +66,15 @@ pub fn Day.pile_here(self) -> List<Item> {
 
 // Why the truck can't go there next, or none if it can. It can always go back to the yard.
 pub fn Day.obstacle_to(self, place: Place) -> Obstacle? {
+  // A site that's elsewhere, takes something that's aboard and can be reached in time is never
+  // ruled out.
+  claim if place is :site(site) {
+    (result is none)
+      == (place != @place
+        and @clock + @town.drive_minutes(@place, place) < @town.gate(site).closes
+        and any item in @truck.items { accepts(site, item.thing.kind) })
+  }
+
   deadline = @town.deadline(place) else return none
   if place is :job(job) and @is_cleared(job) { return :cleared }
   if place == @place { return :already_here }
@@ -121,7 +130,15 @@ pub fn Day.drive(edit self, to: Place, piles: Piles) {
 }
 
 pub fn Day.load(edit self, ids: [Int]) {
+  spec before = old @truck.items
   claim if fails { identical(self, old self) }
+
+  // New items go on behind the old, in the order given, so nothing jumps ahead of what buries it.
+  claim if succeeds {
+    @truck.items.size == before.size + ids.size
+      and @truck.items[..before.size] == before
+      and every at, id in ids { @truck.items[before.size + at].id == id }
+  }
 
   if @phase != :working { fail BadMove.out_of_turn }
   :job(job) = @place else fail BadMove.out_of_turn
@@ -138,6 +155,12 @@ pub fn Day.unload(edit self, ids: [Int]) {
   claim if fails { identical(self, old self) }
   claim if succeeds {
     @truck.items == (old @truck.items).filter(item => not ids.has(item.id))
+  }
+
+  claim if succeeds {
+    @place is :site(site) and every item in old @truck.items {
+      if ids.has(item.id) { accepts(site, item.thing.kind) }
+    }
   }
 
   // The clock moves on by the wait in line, and the whole time to dig the items out.
@@ -167,11 +190,16 @@ fn Day.record(edit self, take deed: Deed) {
 // Splits a pile into the items with these ids, in that order, and the rest. It's none if an id is
 // repeated or isn't there.
 pub fn pick(pile: [Item], ids: [Int]) -> (List<Item>, List<Item>)? {
-  claim if result is some((picked, rest)) { is_permutation(picked + rest, pile) }
+  claim if result is some((picked, rest)) {
+    is_permutation(picked + rest, pile)
+      and picked.size == ids.size
+      and every at, id in ids { picked[at].id == id }
+  }
 
   var taken = List<Item>(), left: List<Item> = pile
-  for id in ids {
+  for done, id in ids {
     invariant is_permutation(taken + left, pile)
+    invariant taken.size == done and every at in 0..done { taken[at].id == ids[at] }
 
     position = try left.find_where(item => item.id == id)
     taken.push(left.remove(position))

@@ -1,5 +1,6 @@
 import ./helpers { one_street_town, same_piles }
-import ./junk { ids_of }
+import ./scenario { DayNumber, make_scenario }
+import ./junk { ids_of, weight_of }
 
 fn after(moves: [Move], town: Town = one_street_town()) -> Day {
   var day = Day(town)
@@ -76,4 +77,42 @@ test "moves that make no sense are refused" {
   expect after([:drive(:job(0)), :load([100])]) fails BadMove.not_in_pile
   expect after([:drive(:job(0)), :load([]), :drive(:job(0))]) fails BadMove.blocked(:already_here)
   expect after([:drive(:yard), :drive(:job(0))]) fails BadMove.out_of_turn
+}
+
+// Each step tries a stop, and then the items that its bits pick out there, allowed or not.
+test "whatever is tried, each item is in exactly one place" (
+  number: DayNumber,
+  steps: List<(Place, u16)>,
+) {
+  scenario = make_scenario(number)
+  var day = Day(scenario.town)
+  for (place, bits) in steps {
+    day.drive(place, scenario.piles) catch _ { continue }
+    on_offer = if place is :site(_) { day.truck.items } else { day.pile_here() }
+    var ids = List<Int>()
+    for at, item in on_offer {
+      if (bits >> (at % 16)) & 1 == 0 { ids.push(item.id) }
+    }
+
+    (work, pass): (Move, Move) = if place is :site(_) {
+      (:unload(ids), :unload([]))
+    } else {
+      (:load(ids), :load([]))
+    }
+
+    day.play(work, scenario.piles) catch _ {
+      day.play(pass, scenario.piles) catch _ { break }
+    }
+
+    expect volume_of(day.truck.items) <= 400 and weight_of(day.truck.items) <= 2600
+  }
+
+  var found = ids_of(day.truck.items)
+  for job, pile in day.seen { found += ids_of(pile?.left else scenario.piles[job]) }
+
+  for event in day.events {
+    if event.deed is :unload(_, dig) { found += ids_of(dig.wanted) }
+  }
+
+  expect found.sorted() == scenario.piles.flat_map(pile => ids_of(pile))
 }
