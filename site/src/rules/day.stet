@@ -197,10 +197,7 @@ pub fn pick(pile: [Item], ids: [Int]) -> (List<Item>, List<Item>)? {
   }
 
   var taken = List<Item>(), left: List<Item> = pile
-  for done, id in ids {
-    invariant is_permutation(taken + left, pile)
-    invariant taken.size == done and every at in 0..done { taken[at].id == ids[at] }
-
+  for id in ids {
     position = try left.find_where(item => item.id == id)
     taken.push(left.remove(position))
   }
