@@ -11,6 +11,7 @@ test "the day begins with each job's quote, a bigger guess, and the drive to it"
   expect tab.texts(css(".jobs .outlook small"))
     == ["13 min", "27 min", "23 min", "15 min", "11 min", "7 min", "17 min"]
   expect tab.attribute(stop("Baptiste", "i.quoted"), "style") == "width: 20%;"
+  expect tab.attribute(stop("Baptiste", "i.likely"), "style") == "left: 23.5%; width: 12.75%;"
 }
 
 test "an empty truck can't be sent to unload" {

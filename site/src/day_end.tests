@@ -35,6 +35,10 @@ test "a short day is added up, and can be replayed from where it left the consol
   expect figures(tab) == ["9:16 am", "$65", "$265", "$0", "$40", "$84", "$76", "14 min"]
   expect tab.texts(css(".verdict h2")) == ["Day 1 is done You made $65"]
   expect tab.texts(css(".verdict dd")) == ["$65", "$1,270", "$1,218"]
+  expect tab.attribute(css(".verdict .yours i"), "style") == "width: 3%;"
+  expect tab.texts(css(".comparison td:nth-child(3)"))[1..6]
+    == ["$1,445", "$588", "−$229", "$0", "−$534"]
+  expect tab.attribute(css(".rival"), "points") != tab.attribute(css(".level"), "points")
   expect tab.is_visible("The console makes $1,205 more of the same day.")
   expect tab.texts(css(".departures li:first-child p > *"))
     == ["8:00 am: Nakamura, not Underhill", "The console expected that to cost {first_gap}."]
@@ -42,6 +46,18 @@ test "a short day is added up, and can be replayed from where it left the consol
   tab.click("Replay from 8:24 am")
   expect figures(tab)[..2] == ["8:24 am", "$241"]
   expect tab.is_enabled("Go as suggested")
+}
+
+test "the console can be beaten" {
+  set_time_limit(120s)
+  tab = open_tab("/")
+  work_at(tab, [
+    "Nakamura", "Abbott", "Charity shop", "Baptiste", "Charity shop", "Scrapyard", "Lindqvist",
+  ])
+  work_at(tab, ["Dump", "Fontaine", "Gupta", "Charity shop", "Scrapyard", "Gupta", "Dump"])
+  tab.click(stop("Yard"))
+  expect tab.texts(css(".verdict dd"))[..2] == ["$1,482", "$1,270"]
+  expect tab.is_visible("You beat the console by $212.")
 }
 
 test "a day that's ended at once can be tried again" {

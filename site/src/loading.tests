@@ -26,6 +26,9 @@ test "a pile is shown against its quote, and goes on in the order that's listed"
   expect gauges(tab) == ["190 of 400 cu ft", "780 of 2,600 lb"]
   expect cargo(tab) == "mattress couch fridge tvs sofa"
   expect tab.attribute(css(".cargo[data-thing=tvs]"), "style") == "translate: 230px;"
+  expect tab.attribute(css(".gauge:last-child .kept"), "style") == "width: 30%;"
+  expect tab.attribute(stop("Abbott", "i.room"), "style") == "left: 52.5%;"
+  expect tab.attribute(css(".now"), "style") == "left: 4%;"
   expect tab.texts(css(".free")) == ["210 cu ft free"]
 }
 

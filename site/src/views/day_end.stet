@@ -21,7 +21,12 @@ pub view DayEnd(review: Review) {
     <dl>
       <Score label="You" profit={@profit} most={@most} class="yours"/>
       <Score label="The console" profit={@advised} most={@most}/>
-      <Score label="Trusting the quotes" profit={@naive} most={@most}/>
+      <Score
+        label="Trusting the quotes"
+        profit={@naive}
+        most={@most}
+        data-tip="Takes the nearest job whose quote would fit, and unloads when none would"
+      />
     </dl>
   </header>
   <div class="row again">
