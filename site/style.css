@@ -15,7 +15,12 @@
 
 :where(.panel) :where(h2, h3, p) { margin-block: 0 }
 
-h3 { font: var(--eyebrow); letter-spacing: 0.06em; text-transform: uppercase; color: var(--muted-foreground) }
+h3 {
+  font: var(--eyebrow);
+  letter-spacing: 0.06em;
+  text-transform: uppercase;
+  color: var(--muted-foreground);
+}
 
 /* Each place has a color, which the junk that's bound for it shares. */
 .tone-job { --tone: light-dark(#33423b, #c4cfc7) }
@@ -50,7 +55,12 @@ h3 { font: var(--eyebrow); letter-spacing: 0.06em; text-transform: uppercase; co
   padding: 0.75rem 1rem 2rem;
 }
 
-.panel { padding: 0.75rem; border: 1px solid var(--border); border-radius: 12px; background: var(--card) }
+.panel {
+  padding: 0.75rem;
+  border: 1px solid var(--border);
+  border-radius: 12px;
+  background: var(--card);
+}
 
 .console { grid-column: 2; grid-row: 1 / span 3; outline: none }
 .console h2 { font-size: 1.3rem; line-height: 1.15 }
@@ -70,7 +80,14 @@ h3 { font: var(--eyebrow); letter-spacing: 0.06em; text-transform: uppercase; co
 
 /* The lists of things to load and to unload. */
 .work-list { display: grid; gap: 3px; margin: 0; padding: 0; list-style: none }
-.work-list > li { display: flex; padding: 0.1rem 0.6rem; border: 1px solid var(--border); border-radius: 8px }
+
+.work-list > li {
+  display: flex;
+  padding: 0.1rem 0.6rem;
+  border: 1px solid var(--border);
+  border-radius: 8px;
+}
+
 .list-end { margin: 0.25rem 0.4rem; font-size: 0.78rem; color: var(--muted-foreground) }
 
 @media (width < 980px) {

@@ -28,6 +28,7 @@ test "a pile is shown against its quote, and goes on in the order that's listed"
   expect tab.attribute(css(".cargo[data-thing=tvs]"), "style") == "translate: 230px;"
   expect tab.attribute(css(".gauge:last-child .kept"), "style") == "width: 30%;"
   expect tab.attribute(stop("Abbott", "i.room"), "style") == "left: 52.5%;"
+  expect tab.texts(stop("Abbott", ".fit")) == ["Might not fit"]  // It could be 214 cu ft.
   expect tab.attribute(css(".now"), "style") == "left: 4%;"
   expect tab.texts(css(".free")) == ["210 cu ft free"]
 }
@@ -82,6 +83,11 @@ test "too much weight is refused, though there's space" {
   expect gauges(tab) == ["115 → 290 of 400 cu ft", "1,360 → 3,260 of 2,600 lb"]
   expect summary(tab)[0] == "660 lb too heavy"
   expect tab.is_disabled("Load 8 items")
+  for thing in ["rubble", "bags", "carpet"] { tab.click(checkbox(thing)) }
+
+  expect tab.attribute(css(".gauge:last-child .change"), "style") == "width: 100%;"
+  tab.click("Load 5 items")
+  expect gauges(tab)[1] == "2,600 of 2,600 lb"
 }
 
 test "what's left behind forfeits the bonus, and can be fetched later" {

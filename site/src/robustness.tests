@@ -4,15 +4,18 @@ import ./driver { figures, stop, work_at }
 
 with test_tabs
 
-test "a double click makes one move, wherever its second click lands" {
+test "a double click makes one move, though its second click lands on another button" {
   tab = open_tab("/")
   tab.resize(1366, 860)
-  tab.click(stop("Nakamura"))
 
-  // The list of stops comes back under this button.
+  tab.click(stop("Fontaine"))
+  button = tab.bounding_box("Load 5 items")
   tab.double_click("Load 5 items")
-  expect figures(tab)[0] == "8:24 am"
-  expect tab.is_enabled("Go as suggested")
+  expect figures(tab)[0] == "8:39 am"
+
+  // The second click did land among the stops that were open.
+  stops = tab.bounding_box(css(".jobs"))
+  expect stops.y < button.y + button.height / 2.0 < stops.y + stops.height
 }
 
 test "a save that can't be read starts day 1" {

@@ -5,7 +5,14 @@
 
   p { margin: 0.2rem 0 0.7rem }
   dl { margin: 0; font-size: 0.85rem }
-  dl > div { display: grid; grid-template-columns: 8.5rem 1fr; align-items: center; padding: 0.15rem 0 }
+
+  dl > div {
+    display: grid;
+    grid-template-columns: 8.5rem 1fr;
+    align-items: center;
+    padding: 0.15rem 0;
+  }
+
   dt { font-weight: 400; color: var(--foreground) }
   dd { display: flex; align-items: center; gap: 0.4rem; margin: 0; white-space: nowrap }
   i { height: 0.9rem; border-radius: 3px; background: light-dark(#9fb0a5, #5b665f) }

@@ -10,7 +10,12 @@
   p { margin-top: 0.2rem; font-size: 0.85rem; line-height: 1.35 }
 }
 
-.group { display: flex; align-items: baseline; justify-content: space-between; margin: 0.7rem 0.4rem 0.15rem }
+.group {
+  display: flex;
+  align-items: baseline;
+  justify-content: space-between;
+  margin: 0.7rem 0.4rem 0.15rem;
+}
 
 .legend {
   display: flex;
@@ -18,7 +23,15 @@
   font-size: 0.72rem;
   color: var(--muted-foreground);
 
-  span::before { content: ""; display: inline-block; width: 0.9em; height: 0.7em; margin-right: 0.35em; background: var(--fill) }
+  span::before {
+    content: "";
+    display: inline-block;
+    width: 0.9em;
+    height: 0.7em;
+    margin-right: 0.35em;
+    background: var(--fill);
+  }
+
   b { margin-left: 0.8rem; font-weight: 400 }
   .room::before { width: 2px; height: 0.9em; vertical-align: -0.1em }
 }
@@ -74,7 +87,12 @@
 .learned { margin: 0.2rem 0.4rem 0; font-size: 0.78rem; color: var(--muted-foreground) }
 
 @media (width < 620px) {
-  .stop { grid-template-columns: auto 5.6rem minmax(0, 1fr) 3.2rem; gap: 0.45rem; padding: 0.3rem 0 }
+  .stop {
+    grid-template-columns: auto 5.6rem minmax(0, 1fr) 3.2rem;
+    gap: 0.45rem;
+    padding: 0.3rem 0;
+  }
+
   .who small, .size { font-size: 0.72rem }
   .legend b { margin: 0 }
 }

@@ -1,5 +1,18 @@
-header { display: flex; flex-wrap: wrap; align-items: baseline; justify-content: space-between; gap: 0.2rem 1rem }
-header p { display: flex; flex-wrap: wrap; gap: 0 0.9rem; font-size: 0.74rem; color: var(--muted-foreground) }
+header {
+  display: flex;
+  flex-wrap: wrap;
+  align-items: baseline;
+  justify-content: space-between;
+  gap: 0.2rem 1rem;
+}
+
+header p {
+  display: flex;
+  flex-wrap: wrap;
+  gap: 0 0.9rem;
+  font-size: 0.74rem;
+  color: var(--muted-foreground);
+}
 
 header span::before {
   content: "";
@@ -19,8 +32,21 @@ header span::before {
 .chart > svg { display: block; width: 100%; height: 3.8rem; overflow: visible }
 .capacity { fill: light-dark(#f6f2e6, #222925) }
 .fill { fill: color-mix(in srgb, var(--primary-text) 22%, transparent) }
-.level { fill: none; stroke: var(--primary-text); stroke-width: 2; vector-effect: non-scaling-stroke }
-.rival { fill: none; stroke: var(--muted-foreground); stroke-dasharray: 3 3; vector-effect: non-scaling-stroke }
+
+.level {
+  fill: none;
+  stroke: var(--primary-text);
+  stroke-width: 2;
+  vector-effect: non-scaling-stroke;
+}
+
+.rival {
+  fill: none;
+  stroke: var(--muted-foreground);
+  stroke-dasharray: 3 3;
+  vector-effect: non-scaling-stroke;
+}
+
 header .rival-key::before { height: 0.3em; border-top: 2px dotted }
 
 .closing, .now { position: absolute; inset-block: 0 }

@@ -11,7 +11,15 @@
   color: #f4f1e6;
 }
 
-h1 { margin: 0; display: flex; align-items: center; gap: 0.5rem; font-size: 1.1rem; white-space: nowrap }
+h1 {
+  margin: 0;
+  display: flex;
+  align-items: center;
+  gap: 0.5rem;
+  font-size: 1.1rem;
+  white-space: nowrap;
+}
+
 h1 :global(svg) { width: 1.5rem; height: 1.5rem; color: var(--amber) }
 
 .figures {

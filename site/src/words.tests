@@ -1,0 +1,23 @@
+import ./rules/helpers { one_street_town, same_piles }
+import ./rules/junk { Thing, ids_of }
+
+// The truck is at job 0, which is 5 minutes from the yard and from job 1.
+fn carrying(things: [Thing]) -> Day {
+  var day = Day(one_street_town())
+  day.drive(:job(0), same_piles(things))
+  day.load(ids_of(day.pile_here()))
+  day
+}
+
+test "the reason for the dump gives its fees" {
+  expect reason_for(carrying([:rubble, :bags]), :site(:dump))
+    == "Free 35 cu ft for $46 in fees, with no shifting. You'd arrive at 8:32 am, 8 h 28 min before it closes."
+}
+
+test "the reason for a job says which limit is close" {
+  // After 200 cu ft the guess is 162 to 208, and after 75 it's 100 to 123.
+  expect reason_for(carrying(List.filled(4, Thing.sofa)), :job(1))
+    .starts_with("Expect 162–208 cu ft, which is a gamble, with 200 free and 1,960 lb to spare.")
+  expect reason_for(carrying(List.filled(5, Thing.rubble)), :job(1))
+    .starts_with("Expect 100–123 cu ft, so just top up your last 400 lb.")
+}
