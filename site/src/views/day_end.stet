@@ -7,7 +7,6 @@ import ../rules/day { Day }
 import ../rules/review { Departure, Review }
 import ../rules/town { job_count }
 import ../words { dollars, time_of_day }
-import ./clicks
 
 pub view DayEnd(review: Review) {
   live profit = game.day.books.profit()
@@ -30,13 +29,10 @@ pub view DayEnd(review: Review) {
     </dl>
   </header>
   <div class="row again">
-    <button on.click={if clicks.is_first(event) { game.rewind(0) }}>
+    <button on.click={game.rewind(0)}>
       <Icon name={icons.rotate_ccw}/>"Try this day again"
     </button>
-    <button
-      class="primary"
-      on.click={if clicks.is_first(event) { game.start_day(game.next_day_number) }}
-    >
+    <button class="primary" on.click={game.start_day(game.next_day_number)}>
       "On to day {game.next_day_number}"
       <Icon name={icons.arrow_right}/>
     </button>
@@ -127,7 +123,7 @@ view DepartureRow(departure: Departure) {
     <button
       class="ghost small"
       aria-label="Replay from {@time}"
-      on.click={if clicks.is_first(event) { game.rewind(departure.moves_before) }}
+      on.click={game.rewind(departure.moves_before)}
     >
       "Replay from here"
     </button>

@@ -10,7 +10,6 @@ import ../rules/town { JobIndex, Place, job_count }
 import ../rules/truck { space_limit }
 import ../words
 import ./pins { Pin }
-import ./clicks
 
 pub view NextStop(advice: Advice) {
   <Suggestion place={advice.best.place}/>
@@ -42,11 +41,7 @@ view Suggestion(place: Place) {
       <h2><small>"The console suggests "</small>{@name}</h2>
       <p>{words.reason_for(game.day, place)}</p>
     </div>
-    <button
-      class="primary"
-      aria-label="Go as suggested"
-      on.click={if clicks.is_first(event) { game.play(:drive(place)) }}
-    >
+    <button class="primary" aria-label="Go as suggested" on.click={game.play(:drive(place))}>
       "Go"
       <Icon name={icons.arrow_right}/>
     </button>
@@ -118,7 +113,7 @@ view StopRow(place: Place, advice: Advice, children: view()) {
       disabled={@obstacle is not none}
       on.pointerenter={if @obstacle is none { game.point_at(place) }}
       on.pointerleave={game.point_at(none)}
-      on.click={if clicks.is_first(event) { game.play(:drive(place)) }}
+      on.click={game.play(:drive(place))}
     >
       <Pin town={@town} place={place}/>
       <span class="who">

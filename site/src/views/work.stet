@@ -3,7 +3,6 @@ import ../game
 import ../rules/junk { Item }
 import ./pins { Pin }
 import ./sketches { Thumbnail }
-import ./clicks
 
 pub view WorkHeader(title: Str, children: view()) {
   <header class="work-header">
@@ -53,11 +52,7 @@ pub view Summary(action: Str, problem: Text? = none, children: view()) {
         children()
       }
     </p>
-    <button
-      class="primary"
-      disabled={problem is not none}
-      on.click={if clicks.is_first(event) { game.confirm_draft() }}
-    >
+    <button class="primary" disabled={problem is not none} on.click={game.confirm_draft()}>
       {action}
     </button>
   </footer>
