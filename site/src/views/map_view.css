@@ -27,7 +27,8 @@
 .down { transition: translate 0.3s 0.45s ease-out }
 .you { fill: var(--amber); stroke: var(--card); stroke-width: 3 }
 
-@media (width < 620px) {
+/* The map is small on a phone, and beside the console on a tablet. */
+@media (width < 620px), (980px <= width < 1150px) {
   .name { translate: -21px 37px; font-size: 20px; text-anchor: middle }
   .until { display: none }
 }

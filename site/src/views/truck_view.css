@@ -65,7 +65,7 @@
   text-anchor: middle;
 }
 
-@media (width < 620px) {
+@media (width < 620px), (980px <= width < 1150px) {
   .gauges { gap: 0.75rem }
   .gauge p { width: 100%; font-size: 0.78rem }
   .free { font-size: 24px }
