@@ -7,6 +7,7 @@ import ./guess { guess_at }
 import ./habits { Habit, finish_day }
 import ./packing { work_as_planned }
 import ./piles { make_pile, usual_excess }
+import ./rulebook { is_open }
 import ./sites { accepts }
 import ./town { Place, all_places, job_count }
 
@@ -27,6 +28,7 @@ pub fn advise(day: Day) -> Advice {
   require day.phase == :choosing
   claim day.obstacle_to(result.best.place) is none
   claim every forecast in result.forecasts { forecast.profit <= result.best.profit }
+  claim every forecast in result.forecasts { is_open(day, forecast.place) }
 
   // The partners are never sent to a locked gate, or to a site that would take nothing of theirs.
   claim if result.best.place is :site(site) {

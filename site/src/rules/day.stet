@@ -3,6 +3,7 @@
 import json { Json }
 import ./books { Books, Deed }
 import ./junk { Item, Thing, volume_of }
+import ./rulebook { drive_time, is_open }
 import ./sites { Site, accepts, price }
 import ./town { JobIndex, Place, Town, day_start, job_count }
 import ./truck { Truck, is_time_to_dig }
@@ -44,6 +45,11 @@ pub type Day {
     }
   }
   claim if @phase == :working and @place is :site(site) { @clock < @town.gate(site).closes }
+  // Nothing has been loaded at a job that was reached after its customer had left.
+  claim every event in @events {
+    if event.deed is :load(job, _, _) { event.began < @town.bookings[job].leaves }
+  }
+  claim if @phase == :working and @place is :job(job) { @clock < @town.bookings[job].leaves }
   // Every minute of the day is in the books.
   claim @clock == day_start + @books.driving + @books.handling + @books.shifting
 
@@ -66,6 +72,20 @@ pub fn Day.pile_here(self) -> List<Item> {
 
 // Why the truck can't go there next, or none if it can. It can always go back to the yard.
 pub fn Day.obstacle_to(self, place: Place) -> Obstacle? {
+  claim (result is none) == is_open(self, place)
+
+  // The partners are never stranded, and are never told something false about why they can't go.
+  claim if place == :yard { result is none }
+  claim match result {
+    none => true
+    some(:cleared) => place is :job(job) and @seen[job] is some(pile) and pile.left.size == 0
+    some(:already_here) => place == @place
+    some(:too_late) =>
+      @town.deadline(place) is some(time) and @clock + drive_time(@town, @place, place) >= time
+    some(:nothing_to_unload) => place is :site(site)
+      and every item in @truck.items { not accepts(site, item.thing.kind) }
+  }
+
   // A site that's elsewhere, takes something that's aboard and can be reached in time is never
   // ruled out.
   claim if place is :site(site) {
@@ -177,6 +197,7 @@ pub fn Day.unload(edit self, ids: [Int]) {
 
 fn Day.record(edit self, take deed: Deed) {
   proved require @phase == :choosing
+  proved require if deed is :load(job, _, _) { @clock < @town.bookings[job].leaves }
   proved require if deed is :unload(site, dig) {
     @clock < @town.gate(site).closes and every item in dig.wanted { accepts(site, item.thing.kind) }
   }

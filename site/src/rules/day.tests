@@ -57,6 +57,14 @@ test "a site can be reached a minute before it closes, but not as it closes" {
     == :too_late
 }
 
+test "a customer can be reached a minute before they leave, but not as they leave" {
+  var town = one_street_town()
+  town.bookings[2].leaves = 8 * 60 + 10  // Job 2 is 9 minutes from the yard.
+  expect Day(town).obstacle_to(:job(2)) is none
+  town.bookings[2].leaves = 8 * 60 + 9
+  expect after([:drive(:job(2))], town: town) fails BadMove.blocked(:too_late)
+}
+
 test "a truck that's through the gate may finish after closing time" {
   moves: List<Move> = [:drive(:job(0)), :load([0]), :drive(:site(:charity)), :unload([0])]
   day = after(moves, town: one_street_town(charity_closes: 8 * 60 + 27))

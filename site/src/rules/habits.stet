@@ -3,6 +3,7 @@ import ./books { dollars_a_minute }
 import ./day { Day, Piles }
 import ./guess { guess_at }
 import ./packing { plan_drop, work_as_planned }
+import ./rulebook { is_open }
 import ./sites { Site }
 import ./town { JobIndex, Place, job_count }
 
@@ -36,6 +37,8 @@ pub fn finish_day(edit day: Day, habit: Habit, piles: Piles) {
 }
 
 pub fn next_stop(day: Day, habit: Habit) -> Place {
+  claim is_open(day, result)
+
   jobs = jobs_worth_a_visit(day).sorted_by(job => cost_of_going(day, habit, :job(job)))
   has_useful_room =
     day.truck.free_space() >= least_useful_space and day.truck.free_weight() >= least_useful_weight

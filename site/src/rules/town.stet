@@ -1,5 +1,6 @@
 // What the partners know before they set out: the map, the closing times and the bookings.
 import json { Json }
+import ./rulebook { drive_time, gate_of }
 import ./sites { Site }
 
 pub const blocks_across = 12
@@ -47,6 +48,8 @@ pub data Town {
 }
 
 pub fn Town.gate(self, site: Site) -> Gate {
+  claim result == gate_of(self, site)
+
   match site {
     :dump => @dump
     :scrapyard => @scrapyard
@@ -82,6 +85,7 @@ pub fn Town.deadline(self, place: Place) -> Time? {
 pub fn blocks_between(a: Corner, b: Corner) -> Int { (a.x - b.x).abs() + (a.y - b.y).abs() }
 
 pub fn Town.drive_minutes(self, from: Place, to: Place) -> Int {
+  claim result == drive_time(self, from, to)
   claim if from == to { result == 0 } else { result >= minutes_to_park }
 
   if from == to { return 0 }
