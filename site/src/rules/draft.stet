@@ -3,6 +3,7 @@ import ./books { Books, Deed }
 import ./day { Day, Move }
 import ./junk { Item, ids_of }
 import ./packing { in_loading_order, plan_drop, plan_load }
+import ./rulebook { shifting_time }
 
 // At a job, `order` is the pile in the order it would go on. At a site, it's the load as it would
 // come off. Only the `ticked` ids are moved.
@@ -29,6 +30,9 @@ pub fn Draft.move_in(self, day: Day) -> Move {
 
 // What the work would take and earn.
 pub fn Draft.books_in(self, day: Day) -> Books {
+  claim result.shifting
+    == if day.place is :site(_) { shifting_time(day.truck.items, @ticked) } else { 0 }
+
   items = @items()
   match day.place {
     :job(job) => Deed.load(job, items, items.size == @order.size).books()

@@ -2,6 +2,7 @@
 // page. It's kept apart from the code that it judges, and has its own figures, so that one slip
 // can't change both.
 import ./day { Day }
+import ./junk { Item }
 import ./sites { Site, accepts }
 import ./town { Corner, Gate, Place, Town }
 
@@ -41,4 +42,19 @@ pub spec fn is_open(day: Day, place: Place) -> Bool {
       and arrival < gate_of(day.town, site).closes
       and any item in day.truck.items { accepts(site, item.thing.kind) }
   }
+}
+
+// Digging
+
+// The items that stay aboard, but are between the deepest wanted one and the tailgate.
+pub spec fn blocking(items: [Item], ids: [Int]) -> [Item] {
+  deepest = items.find_where(item => ids.has(item.id)) else items.size
+  items[deepest..].filter(item => not ids.has(item.id))
+}
+
+pub spec fn carrying_time(items: [Item]) -> Int { items.sum(item => item.thing.minutes) }
+
+// Each of them is carried off, and then back on.
+pub spec fn shifting_time(items: [Item], ids: [Int]) -> Int {
+  2 * carrying_time(blocking(items, ids))
 }

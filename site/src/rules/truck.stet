@@ -1,5 +1,6 @@
 // The truck's box. Things go on at the tailgate and come off at the tailgate.
 import ./junk { Item, minutes_to_carry, volume_of, weight_of }
+import ./rulebook { blocking, shifting_time }
 import ./sites { Site, accepts }
 
 pub const space_limit = 400
@@ -59,6 +60,8 @@ pub spec fn is_time_to_dig(minutes: Int, items: [Item], ids: [Int]) -> Bool {
 
 pub fn Truck.dig_for(self, ids: [Int]) -> Dig {
   claim result.wanted == @items.filter(item => ids.has(item.id))
+  claim result.in_the_way == blocking(@items, ids)
+  claim result.shifting_minutes() == shifting_time(@items, ids)
   claim is_time_to_dig(result.minutes(), @items, ids)
 
   // No wanted item is ever reached for less than the time to move all that's behind it.
@@ -71,6 +74,7 @@ pub fn Truck.dig_for(self, ids: [Int]) -> Dig {
   var dig = Dig { wanted: [], in_the_way: [] }
   for at, item in @items {
     invariant dig.wanted == @items[..at].filter(other => ids.has(other.id))
+    invariant dig.in_the_way == blocking(@items[..at], ids)
     invariant is_time_to_dig(dig.minutes(), @items[..at], ids)
     invariant every position in 0..at {
       if ids.has(@items[position].id) {

@@ -55,5 +55,8 @@ test "digging takes as long as it does one item at a time" (picks: List<(Thing, 
 
   for item in curb { minutes += item.thing.minutes }
 
-  expect truck.dig_for(ids).minutes() == minutes
+  dig = truck.dig_for(ids)
+  expect dig.minutes() == minutes
+  expect dig.in_the_way == curb.reversed()
+  expect dig.shifting_minutes() == curb.sum(item => 2 * item.thing.minutes)
 }
