@@ -3,7 +3,10 @@
 import json { Json }
 import ./books { Books, Deed }
 import ./junk { Item, Thing, volume_of }
-import ./rulebook { drive_time, is_open, shifting_time }
+import ./rulebook {
+  are_all_in, drive_time, is_drive, is_load, is_open, is_unload, items_named, may_drive, may_load,
+  may_unload, shifting_time,
+}
 import ./sites { Site, accepts, price }
 import ./town { JobIndex, Place, Town, day_start, job_count }
 import ./truck { Truck, is_time_to_dig }
@@ -50,6 +53,10 @@ pub type Day {
     if event.deed is :load(job, _, _) { event.began < @town.bookings[job].leaves }
   }
   claim if @phase == :working and @place is :job(job) { @clock < @town.bookings[job].leaves }
+  // The partners only work at a site, or at a pile that they can see.
+  claim if @phase == :working {
+    @place is :site(_) or (@place is :job(job) and @seen[job] is not none)
+  }
   // Every minute of the day is in the books.
   claim @clock == day_start + @books.driving + @books.handling + @books.shifting
 
@@ -130,12 +137,8 @@ pub fn Day.play(edit self, move: Move, piles: Piles) {
 }
 
 pub fn Day.drive(edit self, to: Place, piles: Piles) {
-  claim succeeds == (old @phase == :choosing and (old self).obstacle_to(to) is none)
-  claim if fails {
-    identical(self, old self)
-  } else {
-    @place == to and @clock == (old self).arrival_at(to) and @truck == old @truck
-  }
+  claim succeeds == may_drive(old self, to)
+  claim if fails { identical(self, old self) } else { is_drive(old self, to, piles, self) }
 
   if @phase != :choosing { fail BadMove.out_of_turn }
   if @obstacle_to(to) is some(obstacle) { fail BadMove.blocked(obstacle) }
@@ -150,15 +153,8 @@ pub fn Day.drive(edit self, to: Place, piles: Piles) {
 }
 
 pub fn Day.load(edit self, ids: [Int]) {
-  spec before = old @truck.items
-  claim if fails { identical(self, old self) }
-
-  // New items go on behind the old, in the order given, so nothing jumps ahead of what buries it.
-  claim if succeeds {
-    @truck.items.size == before.size + ids.size
-      and @truck.items[..before.size] == before
-      and every at, id in ids { @truck.items[before.size + at].id == id }
-  }
+  claim if may_load(old self, ids) { succeeds }
+  claim if fails { identical(self, old self) } else { is_load(old self, ids, self) }
 
   if @phase != :working { fail BadMove.out_of_turn }
   :job(job) = @place else fail BadMove.out_of_turn
@@ -172,16 +168,8 @@ pub fn Day.load(edit self, ids: [Int]) {
 }
 
 pub fn Day.unload(edit self, ids: [Int]) {
-  claim if fails { identical(self, old self) }
-  claim if succeeds {
-    @truck.items == (old @truck.items).filter(item => not ids.has(item.id))
-  }
-
-  claim if succeeds {
-    @place is :site(site) and every item in old @truck.items {
-      if ids.has(item.id) { accepts(site, item.thing.kind) }
-    }
-  }
+  claim succeeds == may_unload(old self, ids)
+  claim if fails { identical(self, old self) } else { is_unload(old self, ids, self) }
 
   // The clock moves on by the wait in line, and the whole time to dig the items out.
   claim if succeeds and @place is :site(site) and @truck != old @truck {
@@ -216,6 +204,10 @@ fn Day.record(edit self, take deed: Deed) {
 // Splits a pile into the items with these ids, in that order, and the rest. It's none if an id is
 // repeated or isn't there.
 pub fn pick(pile: [Item], ids: [Int]) -> (List<Item>, List<Item>)? {
+  claim if are_all_in(pile, ids) {
+    result is some((picked, _)) and picked == items_named(pile, ids)
+  }
+
   claim if result is some((picked, rest)) {
     is_permutation(picked + rest, pile)
       and picked.size == ids.size
@@ -223,7 +215,14 @@ pub fn pick(pile: [Item], ids: [Int]) -> (List<Item>, List<Item>)? {
   }
 
   var taken = List<Item>(), left: List<Item> = pile
-  for id in ids {
+  for at, id in ids {
+    invariant if are_all_in(pile, ids) { taken == items_named(pile, ids[..at]) }
+    invariant every other in ids {
+      if not ids[..at].has(other) {
+        left.first_where(item => item.id == other) == pile.first_where(item => item.id == other)
+      }
+    }
+
     position = try left.find_where(item => item.id == id)
     taken.push(left.remove(position))
   }

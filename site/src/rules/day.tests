@@ -85,6 +85,19 @@ test "moves that make no sense are refused" {
   expect after([:drive(:job(0)), :load([100])]) fails BadMove.not_in_pile
   expect after([:drive(:job(0)), :load([]), :drive(:job(0))]) fails BadMove.blocked(:already_here)
   expect after([:drive(:yard), :drive(:job(0))]) fails BadMove.out_of_turn
+  expect after([
+    :drive(:job(0)),
+    :load([2]),
+    :drive(:site(:dump)),
+    :load([]),
+  ]) fails BadMove.out_of_turn
+  expect after([
+    :drive(:job(0)),
+    :load([2]),
+    :drive(:site(:dump)),
+    :unload([]),
+    :unload([2]),
+  ]) fails BadMove.out_of_turn
 }
 
 // Each step tries a stop, and then the items that its bits pick out there, allowed or not.

@@ -1,6 +1,6 @@
 // The truck's box. Things go on at the tailgate and come off at the tailgate.
 import ./junk { Item, minutes_to_carry, volume_of, weight_of }
-import ./rulebook { blocking, shifting_time }
+import ./rulebook { blocking, is_within_limits, shifting_time }
 import ./sites { Site, accepts }
 
 pub const space_limit = 400
@@ -12,6 +12,9 @@ pub type Refusal = too_big | too_heavy | not_accepted
 pub type Truck { pub readonly items: List<Item> }
   claim volume_of(@items) <= space_limit
   claim weight_of(@items) <= weight_limit
+
+// Those limits are the ones that README.md gives.
+pub proof fn is_never_overloaded(truck: Truck) { claim is_within_limits(truck.items) }
 
 pub fn Truck.new() -> Truck { Truck { items: [] } }
 
