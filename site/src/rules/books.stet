@@ -1,6 +1,7 @@
 // What each thing that the partners do takes in time, and what it earns or costs.
 import ./junk { Item, minutes_to_carry, volume_of }
-import ./sites { Site, dump_fee, price }
+import ./rulebook { fees_at, resale_at }
+import ./sites { Site, accepts, dump_fee, price }
 import ./town { JobIndex, Place }
 import ./truck { Dig }
 
@@ -29,7 +30,12 @@ pub fn Books.minutes(self) -> Int { @driving + @handling + @shifting }
 
 pub fn Books.running_costs(self) -> Int { @minutes() * dollars_a_minute }
 
-pub fn Books.profit(self) -> Int { @hauling + @resale - @fees - @overnight - @running_costs() }
+pub fn Books.profit(self) -> Int {
+  // Wages and fuel cost $1 for every minute, including those spent shifting.
+  claim result == @hauling + @resale - @fees - @overnight - @driving - @handling - @shifting
+
+  @hauling + @resale - @fees - @overnight - @running_costs()
+}
 
 pub fn Books.plus(self, other: Books) -> Books {
   Books {
@@ -45,6 +51,9 @@ pub fn Books.plus(self, other: Books) -> Books {
 
 // An item that's left aboard takes up tomorrow's space, and still has to be got rid of.
 pub fn overnight_cost(item: Item) -> Int {
+  // Keeping an item never beats the worst price that a site would give for it.
+  claim every site: Site { (price(site, item.thing) else 0) > -result }
+
   item.thing.volume * dollars_a_cubic_foot + dump_fee(item.thing)
 }
 
@@ -62,6 +71,11 @@ pub fn Deed.books(self) -> Books {
 }
 
 fn delivery_books(site: Site, dig: Dig) -> Books {
+  claim if every item in dig.wanted { accepts(site, item.thing.kind) } {
+    result.fees == fees_at(site, dig.wanted)
+      and result.resale == dig.wanted.sum(item => resale_at(site, item.thing))
+  }
+
   if dig.wanted.is_empty() { return Books {} }
   prices = dig.wanted.filter_map(item => price(site, item.thing))
   Books {

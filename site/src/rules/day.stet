@@ -5,7 +5,7 @@ import ./books { Books, Deed }
 import ./junk { Item, Thing, volume_of }
 import ./rulebook {
   are_all_in, drive_time, is_drive, is_load, is_open, is_unload, items_named, may_drive, may_load,
-  may_unload, shifting_time,
+  may_unload,
 }
 import ./sites { Site, accepts, price }
 import ./town { JobIndex, Place, Town, day_start, job_count }
@@ -174,11 +174,6 @@ pub fn Day.unload(edit self, ids: [Int]) {
   // The clock moves on by the wait in line, and the whole time to dig the items out.
   claim if succeeds and @place is :site(site) and @truck != old @truck {
     is_time_to_dig(@clock - old @clock - site.queue, old @truck.items, ids)
-  }
-
-  // The figure for shifting is the time to move what was in the way, and no more.
-  claim if succeeds {
-    @books.shifting == old @books.shifting + shifting_time(old @truck.items, ids)
   }
 
   if @phase != :working { fail BadMove.out_of_turn }

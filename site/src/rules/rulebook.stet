@@ -1,8 +1,9 @@
 // The rules of a day, in README.md's terms, for claims to refer to. None of this is built into the
 // page. It's kept apart from the code that it judges, and has its own figures, so that one slip
 // can't change both.
+import ./books { Books }
 import ./day { Day, Piles }
-import ./junk { Item }
+import ./junk { Item, Thing }
 import ./sites { Site, accepts }
 import ./town { Corner, Gate, Place, Town, job_count }
 
@@ -67,6 +68,54 @@ pub spec fn shifting_time(items: [Item], ids: [Int]) -> Int {
   2 * carrying_time(blocking(items, ids))
 }
 
+// Money
+
+// The dump charges 5¢ a pound, and $20 for any delivery. The other sites charge nothing.
+pub spec fn fee_by_weight(thing: Thing) -> Int { thing.weight / 20 }
+
+pub spec fn fees_at(site: Site, items: [Item]) -> Int {
+  if site != :dump or items.size == 0 { return 0 }
+  20 + items.sum(item => fee_by_weight(item.thing))
+}
+
+// The scrapyard pays 20¢ a pound for metal and 10¢ for the rest. The charity shop pays by the item.
+pub spec fn resale_at(site: Site, thing: Thing) -> Int {
+  match site {
+    :dump => 0
+    :scrapyard => if thing.kind == :metal { thing.weight / 5 } else { thing.weight / 10 }
+    :charity => thing.resale
+  }
+}
+
+pub spec fn cost_to_keep(items: [Item]) -> Int {
+  items.sum(item => item.thing.volume + fee_by_weight(item.thing))
+}
+
+pub spec fn wait_at(site: Site, delivered: [Item]) -> Int {
+  if delivered.size == 0 { 0 } else if site == :dump { 10 } else { 5 }
+}
+
+// What a move adds to each line of the books. A line that's left out doesn't change.
+spec data Entry {
+  hauling: Int = 0,
+  resale: Int = 0,
+  fees: Int = 0,
+  overnight: Int = 0,
+  driving: Int = 0,
+  handling: Int = 0,
+  shifting: Int = 0,
+}
+
+spec fn is_entered(before: Books, entry: Entry, after: Books) -> Bool {
+  after.hauling == before.hauling + entry.hauling
+    and after.resale == before.resale + entry.resale
+    and after.fees == before.fees + entry.fees
+    and after.overnight == before.overnight + entry.overnight
+    and after.driving == before.driving + entry.driving
+    and after.handling == before.handling + entry.handling
+    and after.shifting == before.shifting + entry.shifting
+}
+
 // The moves that have to be accepted
 
 pub spec fn may_drive(day: Day, to: Place) -> Bool { day.phase == :choosing and is_open(day, to) }
@@ -101,11 +150,17 @@ pub spec fn may_unload(day: Day, ids: [Int]) -> Bool {
 
 // A drive moves nothing on or off. It reveals the pile at a job, the first time that it gets there.
 pub spec fn is_drive(before: Day, to: Place, piles: Piles, after: Day) -> Bool {
+  entry = Entry {
+    driving: drive_time(before.town, before.place, to),
+    overnight: if to == :yard { cost_to_keep(before.truck.items) } else { 0 },
+  }
+
   may_drive(before, to)
     and after.town == before.town
     and after.place == to
     and after.phase == (if to == :yard { :over } else { :working })
-    and after.clock == before.clock + drive_time(before.town, before.place, to)
+    and after.clock == before.clock + entry.driving
+    and is_entered(before.books, entry, after.books)
     and after.truck.items == before.truck.items
     and every job in 0..job_count {
       if to == :job(job) and before.seen[job] is none {
@@ -118,19 +173,26 @@ pub spec fn is_drive(before: Day, to: Place, piles: Piles, after: Day) -> Bool {
     }
 }
 
-// The named items leave the pile, and go on behind the old load in the order given.
+// The named items leave the pile, and go on behind the old load in the order given. The customer
+// pays $1 a cubic foot, and $75 if that clears the pile.
 pub spec fn is_load(before: Day, ids: [Int], after: Day) -> Bool {
   :job(job) = before.place else return false
   (some(pile), some(rest)) = (before.seen[job], after.seen[job]) else return false
   if after.truck.items.size != before.truck.items.size + ids.size { return false }
   taken = after.truck.items[before.truck.items.size..]
+  entry = Entry {
+    hauling: total_volume(taken) + if rest.left.size == 0 { 75 } else { 0 },
+    handling: carrying_time(taken),
+  }
+
   is_work(before, after)
     and after.truck.items == before.truck.items + taken
     and (every at, id in ids { taken[at].id == id })
     and is_permutation(taken + rest.left, pile.left)
     and rest.volume == pile.volume
     and (every other in 0..job_count { other == job or after.seen[other] == before.seen[other] })
-    and after.clock == before.clock + carrying_time(taken)
+    and after.clock == before.clock + entry.handling
+    and is_entered(before.books, entry, after.books)
 }
 
 // The named items come off, and the rest keep their order. It takes the wait in line, a carry for
@@ -138,13 +200,19 @@ pub spec fn is_load(before: Day, ids: [Int], after: Day) -> Bool {
 pub spec fn is_unload(before: Day, ids: [Int], after: Day) -> Bool {
   :site(site) = before.place else return false
   delivered = before.truck.items.filter(item => ids.has(item.id))
-  wait = if delivered.size == 0 { 0 } else if site == :dump { 10 } else { 5 }
+  entry = Entry {
+    resale: delivered.sum(item => resale_at(site, item.thing)),
+    fees: fees_at(site, delivered),
+    handling: wait_at(site, delivered) + carrying_time(delivered),
+    shifting: shifting_time(before.truck.items, ids),
+  }
+
   is_work(before, after)
     and may_unload(before, ids)
     and after.truck.items == before.truck.items.filter(item => not ids.has(item.id))
     and after.seen == before.seen
-    and after.clock
-      == before.clock + wait + carrying_time(delivered) + shifting_time(before.truck.items, ids)
+    and after.clock == before.clock + entry.handling + entry.shifting
+    and is_entered(before.books, entry, after.books)
 }
 
 // There's one load or unload at each visit.

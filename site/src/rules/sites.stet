@@ -1,6 +1,7 @@
 // The three places to unload, what each takes, and what it pays or charges.
 import json { Json }
 import ./junk { Kind, Thing }
+import ./rulebook { fee_by_weight, resale_at }
 
 // Each visit begins with `queue` minutes in line, and any delivery costs the `gate_fee`.
 pub table Site | label: Str     | queue: Int | gate_fee: Int {
@@ -38,6 +39,14 @@ pub fn dump_fee(thing: Thing) -> Int { thing.weight * dump_cents_a_pound / 100 }
 // What a site pays for a thing, which is negative for a fee, or none if it refuses it.
 pub fn price(site: Site, thing: Thing) -> Int? {
   claim (result is none) == not accepts(site, thing.kind)
+  claim if result is some(dollars) {
+    dollars == if site == :dump { -fee_by_weight(thing) } else { resale_at(site, thing) }
+  }
+
+  // Dumping is never free, and nothing that's sold goes for nothing.
+  claim if result is some(dollars) {
+    if site == :dump { dollars < 0 } else { dollars > 0 }
+  }
 
   if not accepts(site, thing.kind) { return none }
   cents = cents_a_pound(site, thing.kind) else return thing.resale
