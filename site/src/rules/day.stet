@@ -4,8 +4,8 @@ import json { Json }
 import ./books { Books, Deed }
 import ./junk { Item, Thing, volume_of }
 import ./rulebook {
-  are_all_in, drive_time, is_drive, is_load, is_open, is_unload, items_named, may_drive, may_load,
-  may_unload,
+  are_all_in, drive_time, is_drive, is_load, is_move, is_open, is_unload, items_named, may_drive,
+  may_load, may_play, may_unload,
 }
 import ./sites { Site, accepts, price }
 import ./town { JobIndex, Place, Town, day_start, job_count }
@@ -127,7 +127,8 @@ pub fn Day.best_offer(self, thing: Thing, spare_minutes: Int = 0, except: Site? 
 }
 
 pub fn Day.play(edit self, move: Move, piles: Piles) {
-  claim if fails { identical(self, old self) }
+  claim if may_play(old self, move) { succeeds }
+  claim if fails { identical(self, old self) } else { is_move(old self, move, piles, self) }
 
   match move {
     :drive(place) => @drive(place, piles)

@@ -1,14 +1,23 @@
 // A game is kept as its moves, and the day is worked out from them. So undoing is dropping a move,
 // and nothing that's saved can describe a truck that breaks the rules.
 import ./day { Day, Move }
+import ./rulebook { leads_to, may_play }
 import ./scenario { Scenario }
 
 // `moves` stops short of the first one that was refused, as it might be in a damaged save.
 pub data Replay { day: Day, moves: List<Move> }
 
 pub fn replay(scenario: Scenario, moves: [Move]) -> Replay {
+  claim leads_to(scenario, result.moves, result.day)
+
+  // No move is skipped or made up, and no valid one is dropped.
+  claim result.moves.size <= moves.size and result.moves == moves[..result.moves.size]
+  claim if result.moves.size < moves.size { not may_play(result.day, moves[result.moves.size]) }
+
   var day = Day(scenario.town)
   for index, move in moves {
+    invariant leads_to(scenario, moves[..index], day)
+
     day.play(move, scenario.piles) catch _ { return Replay { day, moves: moves[..index] } }
   }
 

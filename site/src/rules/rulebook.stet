@@ -2,8 +2,9 @@
 // page. It's kept apart from the code that it judges, and has its own figures, so that one slip
 // can't change both.
 import ./books { Books }
-import ./day { Day, Piles }
+import ./day { Day, Move, Piles }
 import ./junk { Item, Thing }
+import ./scenario { Scenario }
 import ./sites { Site, accepts }
 import ./town { Corner, Gate, Place, Town, job_count }
 
@@ -146,6 +147,14 @@ pub spec fn may_unload(day: Day, ids: [Int]) -> Bool {
   }
 }
 
+pub spec fn may_play(day: Day, move: Move) -> Bool {
+  match move {
+    :drive(to) => may_drive(day, to)
+    :load(ids) => may_load(day, ids)
+    :unload(ids) => may_unload(day, ids)
+  }
+}
+
 // What each move does
 
 // A drive moves nothing on or off. It reveals the pile at a job, the first time that it gets there.
@@ -221,4 +230,32 @@ spec fn is_work(before: Day, after: Day) -> Bool {
     and after.phase == :choosing
     and after.town == before.town
     and after.place == before.place
+}
+
+pub spec fn is_move(before: Day, move: Move, piles: Piles, after: Day) -> Bool {
+  match move {
+    :drive(to) => is_drive(before, to, piles, after)
+    :load(ids) => is_load(before, ids, after)
+    :unload(ids) => is_unload(before, ids, after)
+  }
+}
+
+// A whole game
+
+// The truck sets out from the yard at 8:00, empty, with no pile seen and nothing in the books.
+pub spec fn is_start(town: Town, day: Day) -> Bool {
+  day.town == town
+    and (day.clock, day.place, day.phase) == (8 * 60, :yard, :choosing)
+    and day.truck.items.size == 0
+    and (every pile in day.seen { pile is none })
+    and day.books == Books {}
+}
+
+// Whether these moves lead from the start to `day`, with each of them keeping the rules above.
+pub spec fn leads_to(scenario: Scenario, moves: [Move], day: Day) -> Bool {
+  last = moves.last() else return is_start(scenario.town, day)
+  any before: Day {
+    leads_to(scenario, moves[..moves.size - 1], before)
+      and is_move(before, last, scenario.piles, day)
+  }
 }

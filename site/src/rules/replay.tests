@@ -1,0 +1,10 @@
+import ./helpers { one_street_town, same_piles }
+import ./junk { ids_of }
+
+test "a replay stops at the first move that's refused, though later ones would do" {
+  scenario = Scenario { town: one_street_town(), piles: same_piles([:sofa, :bags]) }
+  moves: List<Move> = [:drive(:job(0)), :load([1, 0]), :drive(:site(:scrapyard)), :drive(:yard)]
+  played = replay(scenario, moves)
+  expect played.moves == moves[..2]
+  expect (played.day.place, ids_of(played.day.truck.items)) == (:job(0), [1, 0])
+}
