@@ -1,6 +1,7 @@
 // What tends to turn up at each type of job.
 import random { Rng }
 import ./junk { Item, Thing }
+import ./rulebook { total_volume }
 import ./town { JobIndex, JobType }
 
 // No pile has this many items, so every id in a day is different.
@@ -18,6 +19,8 @@ pub table usual_things(job_type: JobType) -> List<Thing> {
 // Makes a pile of at least this volume, which is over by less than one item. It deals the usual
 // things like cards, so that nobody has three fridges.
 pub fn make_pile(job: JobIndex, job_type: JobType, volume: Int, edit rng: Rng) -> List<Item> {
+  claim total_volume(result) >= volume
+
   var pile = List<Item>(), deck = List<Thing>(), missing = volume
   while missing > 0 {
     if deck.is_empty() {

@@ -3,12 +3,17 @@
 import ./day { Day, Move }
 import ./rulebook { leads_to, may_play }
 import ./scenario { Scenario }
+import ./totals {
+  a_move_bills_once, a_move_loses_nothing, has_no_empty_pile, is_all_there, is_billed_once,
+}
 
 // `moves` stops short of the first one that was refused, as it might be in a damaged save.
 pub data Replay { day: Day, moves: List<Move> }
 
 pub fn replay(scenario: Scenario, moves: [Move]) -> Replay {
   claim leads_to(scenario, result.moves, result.day)
+  claim is_all_there(result.day, scenario.piles)
+  claim if has_no_empty_pile(scenario.piles) { is_billed_once(result.day, scenario.piles) }
 
   // No move is skipped or made up, and no valid one is dropped.
   claim result.moves.size <= moves.size and result.moves == moves[..result.moves.size]
@@ -17,8 +22,15 @@ pub fn replay(scenario: Scenario, moves: [Move]) -> Replay {
   var day = Day(scenario.town)
   for index, move in moves {
     invariant leads_to(scenario, moves[..index], day)
+    invariant is_all_there(day, scenario.piles)
+    invariant if has_no_empty_pile(scenario.piles) { is_billed_once(day, scenario.piles) }
 
+    spec before = day
     day.play(move, scenario.piles) catch _ { return Replay { day, moves: moves[..index] } }
+    proof a_move_loses_nothing(before, move, scenario.piles, day)
+    proof if has_no_empty_pile(scenario.piles) and is_billed_once(before, scenario.piles) {
+      a_move_bills_once(before, move, scenario.piles, day)
+    }
   }
 
   Replay { day, moves }

@@ -157,6 +157,11 @@ pub spec fn may_play(day: Day, move: Move) -> Bool {
 
 // What each move does
 
+// All that the log shows as handed over, at any site.
+pub spec fn delivered_by(day: Day) -> [Item] {
+  day.events.flat_map(event => if event.deed is :unload(_, dig) { dig.wanted } else { [] })
+}
+
 // A drive moves nothing on or off. It reveals the pile at a job, the first time that it gets there.
 pub spec fn is_drive(before: Day, to: Place, piles: Piles, after: Day) -> Bool {
   entry = Entry {
@@ -171,6 +176,7 @@ pub spec fn is_drive(before: Day, to: Place, piles: Piles, after: Day) -> Bool {
     and after.clock == before.clock + entry.driving
     and is_entered(before.books, entry, after.books)
     and after.truck.items == before.truck.items
+    and delivered_by(after) == delivered_by(before)
     and every job in 0..job_count {
       if to == :job(job) and before.seen[job] is none {
         after.seen[job] is some(pile)
@@ -196,6 +202,7 @@ pub spec fn is_load(before: Day, ids: [Int], after: Day) -> Bool {
 
   is_work(before, after)
     and after.truck.items == before.truck.items + taken
+    and delivered_by(after) == delivered_by(before)
     and (every at, id in ids { taken[at].id == id })
     and is_permutation(taken + rest.left, pile.left)
     and rest.volume == pile.volume
@@ -219,6 +226,7 @@ pub spec fn is_unload(before: Day, ids: [Int], after: Day) -> Bool {
   is_work(before, after)
     and may_unload(before, ids)
     and after.truck.items == before.truck.items.filter(item => not ids.has(item.id))
+    and delivered_by(after) == delivered_by(before) + delivered
     and after.seen == before.seen
     and after.clock == before.clock + entry.handling + entry.shifting
     and is_entered(before.books, entry, after.books)
@@ -249,6 +257,7 @@ pub spec fn is_start(town: Town, day: Day) -> Bool {
     and day.truck.items.size == 0
     and (every pile in day.seen { pile is none })
     and day.books == Books {}
+    and day.events.size == 0
 }
 
 // Whether these moves lead from the start to `day`, with each of them keeping the rules above.

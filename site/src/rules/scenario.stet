@@ -3,6 +3,8 @@
 import random { Rng }
 import ./day { Piles }
 import ./piles { make_pile, usual_excess }
+import ./rulebook { total_volume }
+import ./totals { has_no_empty_pile }
 import ./town { Booking, Corner, Gate, JobType, Time, Town, job_count }
 
 pub type DayNumber = Int where 1 <= it <= 9999, "Choose a day from 1 to 9999."
@@ -18,6 +20,13 @@ const surnames: List<Text> = [
 const leaving_hours: List<Int> = [11, 12, 13, 14, 15, 16, 16]
 
 pub fn make_scenario(number: DayNumber) -> Scenario {
+  // Every customer has more than they quoted.
+  claim every job, booking in result.town.bookings {
+    total_volume(result.piles[job]) > booking.quote
+  }
+
+  claim has_no_empty_pile(result.piles)
+
   var rng = random.new(number)
   town = make_town(edit rng)
 
