@@ -20,8 +20,11 @@ live saved_bests = storage.slot("bests", Bests {})
 pub live bests = @saved_bests.value.days
 pub live day_number = @saved.value.day_number
 pub live next_day_number: DayNumber = DayNumber.of(@day_number + 1) else 1
-pub live scenario = make_scenario(@day_number)
+
+// This holds the piles that haven't been seen, so it stays in this file.
+live scenario = make_scenario(@day_number)
 live played = replay(@scenario, @saved.value.moves)
+
 pub live day = @played.day
 pub live moves = @played.moves
 

@@ -1,6 +1,7 @@
 // A game is kept as its moves, and the day is worked out from them. So undoing is dropping a move,
 // and nothing that's saved can describe a truck that breaks the rules.
 import ./day { Day, Move }
+import ./peeking { after_move, day_after }
 import ./rulebook { leads_to, may_play }
 import ./scenario { Scenario }
 import ./totals {
@@ -19,9 +20,16 @@ pub fn replay(scenario: Scenario, moves: [Move]) -> Replay {
   claim result.moves.size <= moves.size and result.moves == moves[..result.moves.size]
   claim if result.moves.size < moves.size { not may_play(result.day, moves[result.moves.size]) }
 
+  // These two are for peeking.stet.
+  claim day_after(scenario, result.moves) == result.day
+  claim if result.moves.size < moves.size {
+    after_move(result.day, moves[result.moves.size], scenario.piles) is none
+  }
+
   var day = Day(scenario.town)
   for index, move in moves {
     invariant leads_to(scenario, moves[..index], day)
+    invariant day_after(scenario, moves[..index]) == day
     invariant is_all_there(day, scenario.piles)
     invariant if has_no_empty_pile(scenario.piles) { is_billed_once(day, scenario.piles) }
 
