@@ -5,6 +5,6 @@ limits site
   may connect to self
 
   // The console and the views can't make a day's piles for themselves, and so can't peek.
-  only site/src/game may use site/src/rules/scenario.make_scenario
+  only site/src/game may use site/src/rules/scenario.make_scenario, site/src/game.Days
 
 ui site/

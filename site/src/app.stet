@@ -14,6 +14,8 @@ import ./views/top_bar { TopBar }
 import ./views/truck_view { TruckPanel }
 import ./views/unloading { Unloading }
 
+with game.Days = game.NumberedDays {}
+
 type Dialog = days | help
 type Command = go_on | undo | open(Dialog)
 

@@ -1,4 +1,4 @@
-// Steps that the page's tests share. They all play day 1, which is:
+// Steps that the page's tests share. Most of them play day 1, which is:
 //
 //   Place      Corner  Until     Quote  Pile
 //   Abbott     7, 2    4:00 pm   120    chairs, boxes, wardrobe, bookcase, dresser, TVs
@@ -12,7 +12,15 @@
 //   Scrapyard  8, 1    3:00 pm
 //   Charity    2, 2    2:00 pm
 //   Yard       10, 4
-import test_tabs { BrowserTab, css }
+import test_tabs { BrowserTab, css, open_blank_tab }
+
+// Opens a day with no moves made, in a browser of its own.
+pub fn open_day(number: Int) -> BrowserTab {
+  tab = open_blank_tab(browser: "day {number}")
+  tab.store(:local, "game", `{"day_number":` + "{number}}")
+  tab.visit("/")
+  tab
+}
 
 pub fn stop(name: Str, part: Str = "") -> Text { css(".stop[data-place='{name}'] {part}") }
 

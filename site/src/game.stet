@@ -8,8 +8,19 @@ import ./rules/day { Move }
 import ./rules/draft { Draft, suggested_draft }
 import ./rules/replay { replay }
 import ./rules/review { Review, review_of }
-import ./rules/scenario { DayNumber, make_scenario }
+import ./rules/scenario { DayNumber, Scenario, make_scenario }
 import ./rules/town { Place }
+
+// The page asks a port for its day so that a test can change the piles and nothing else.
+pub port Days {
+  scenario(number: DayNumber) pure -> Scenario
+}
+
+pub data NumberedDays {}
+
+pub NumberedDays is Days {
+  fn scenario(self, number: DayNumber) -> Scenario { make_scenario(number) }
+}
 
 data SavedGame { day_number: DayNumber = 1, moves: List<Move> = [] }
 SavedGame is Json
@@ -22,7 +33,7 @@ pub live day_number = @saved.value.day_number
 pub live next_day_number: DayNumber = DayNumber.of(@day_number + 1) else 1
 
 // This holds the piles that haven't been seen, so it stays in this file.
-live scenario = make_scenario(@day_number)
+live scenario = Days.scenario(@day_number)
 live played = replay(@scenario, @saved.value.moves)
 
 pub live day = @played.day
