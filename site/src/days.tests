@@ -1,6 +1,9 @@
-import test_tabs { css, open_tab }
+import test_tabs { css, open_blank_tab, open_tab }
 import ./app
-import ./driver { figures, stop, work_at }
+import ./driver { figures, open_day, stop, work_at }
+import ./rules/review { review_of }
+import ./rules/scenario { DayNumber, make_scenario }
+import ./words { dollars }
 
 with test_tabs
 
@@ -62,4 +65,39 @@ test "two tabs play the same day, and a draft in one doesn't outlast a move in t
   expect first.is_enabled("Load 6 items")
   first.click("Load 6 items")
   expect figures(second)[..3] == ["8:50 am", "$480", "$530"]
+}
+
+// This is what today's page saves, so every later version has to read it the same way.
+test "a saved game and its best result read back as they were played" {
+  tab = open_blank_tab()
+  tab.store(
+    :local,
+    "bests",
+    `{"days":[{"day_number":42,"profit":-7},{"day_number":9999,"profit":90}]}`,
+  )
+  game = `{"day_number":9999,"moves":[`
+    + `{"drive":{"job":6}},{"load":[605,604,601,602,603,600]},`  // 9 + 20 min, and $220 + $75
+    + `{"drive":{"site":"scrapyard"}},{"unload":[601,602]},`  // 13 + 12 + 14 min, and $26 + $12
+    + `{"drive":{"site":"dump"}},{"unload":[605,604]},`  // 13 + 16 + 14 min, and $32 in fees
+    + `{"drive":{"site":"charity"}},{"unload":[600]}]}`  // 25 + 8 min, and $40
+  tab.store(:local, "game", game)
+  tab.visit("/")
+  tab.click(stop("Yard"))  // 27 min, and $58 for the sofa
+  expect figures(tab) == ["10:51 am", "$112", "$295", "$78", "$32", "$58", "$171", "28 min"]
+  tab.click("Day 9999")
+  expect tab.texts(css(".bests li div")) == ["Day 42: −$7", "Day 9999: $112"]
+}
+
+// The tests in rules/ run as native code, and the page runs as JavaScript.
+test "the page makes the same days as the rules' tests do, and plays them the same way" {
+  set_time_limit(120s)
+  number: DayNumber = each(2, 365, 4096, 9998)
+  scenario = make_scenario(number)
+  tab = open_day(number)
+  expect tab.texts(css(".jobs .who b")) == scenario.town.bookings.map(booking => booking.name)
+
+  tab.click(stop("Yard"))
+  review = review_of(scenario, [])
+  expect tab.texts(css(".verdict dd"))[1..]
+    == [dollars(review.advised.books.profit()), dollars(review.naive.books.profit())]
 }
