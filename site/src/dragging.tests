@@ -1,0 +1,86 @@
+import test_tabs { BrowserTab, css, open_tab, wait }
+import ./app
+import ./driver { cargo, checkbox, confirm, figures, stop }
+
+with test_tabs
+
+// The pile is listed as mattress, couch, fridge, TVs and sofa, and all of it is ticked.
+fn at_nakamura() -> BrowserTab {
+  tab = open_tab("/")
+  tab.resize(1280, 1000)
+  tab.click(stop("Nakamura"))
+  tab
+}
+
+fn row(thing: Str) -> Text { css(".work-list > li:has([data-thing='{thing}'])") }
+
+// Presses on a row's name, which is inside its checkbox's label, and carries it to another row.
+// `down` is how far down that row, from 0 to 1.
+fn carry(tab: BrowserTab, thing: Str, to: Str, down: F64) {
+  (from, onto) = (tab.bounding_box(row(thing)), tab.bounding_box(row(to)))
+  list = tab.bounding_box(css(".work-list"))
+  tab.point_at(css(".work-list"), 150.0, from.y + from.height / 2.0 - list.y)
+  tab.pointer_down()
+  tab.point_at(css(".work-list"), 150.0, onto.y + onto.height * down - list.y)
+  wait(500ms)
+}
+
+test "a row that's dragged to the top goes on first, and is dug out from there" {
+  tab = at_nakamura()
+  carry(tab, "sofa", "mattress", 0.1)
+  tab.pointer_up()
+  expect tab.texts(css(".item b"))
+    == ["Good sofa", "Mattress", "Torn couch", "Dead fridge", "Old TVs"]
+  expect cargo(tab, fate: "goes_on") == "sofa mattress couch fridge tvs"
+
+  tab.click("Load 5 items")
+  tab.reload()
+  expect cargo(tab) == "sofa mattress couch fridge tvs"
+
+  // The mattress, the couch and the fridge are now in the way, at 2, 4 and 4 minutes each way.
+  tab.click(stop("Charity shop"))
+  tab.click("All")
+  confirm(tab)
+  expect figures(tab)[6] == "20 min"
+}
+
+test "dragging a row down doesn't tick or untick anything" {
+  tab = at_nakamura()
+  tab.click(checkbox("couch"))
+  carry(tab, "mattress", "tvs", 0.9)
+  tab.pointer_up()
+  wait(500ms)
+  carry(tab, "couch", "sofa", 0.9)
+  tab.pointer_up()
+  expect tab.texts(css(".item b"))
+    == ["Dead fridge", "Old TVs", "Mattress", "Good sofa", "Torn couch"]
+  tab.click("Load 4 items")
+  expect cargo(tab) == "fridge tvs mattress sofa"
+}
+
+test "Escape cancels a drag, and Console's pick takes one back" {
+  tab = at_nakamura()
+  carry(tab, "sofa", "mattress", 0.1)
+  tab.press("escape")
+  tab.pointer_up()
+  expect cargo(tab, fate: "goes_on") == "mattress couch fridge tvs sofa"
+
+  wait(500ms)
+  carry(tab, "sofa", "couch", 0.1)
+  tab.pointer_up()
+  expect cargo(tab, fate: "goes_on") == "mattress sofa couch fridge tvs"
+  tab.click("Console's pick")
+  expect cargo(tab, fate: "goes_on") == "mattress couch fridge tvs sofa"
+}
+
+test "a finger that rests on a row can drag it" {
+  tab = at_nakamura()
+  height = tab.bounding_box(row("mattress")).height
+  tab.finger_down(css(".work-list"), 150.0, 2.5 * height)
+  wait(1s)
+  tab.finger_move(css(".work-list"), 150.0, 0.1 * height)
+  wait(500ms)
+  tab.finger_up()
+  tab.click("Load 5 items")
+  expect cargo(tab) == "fridge mattress couch tvs sofa"
+}
