@@ -90,6 +90,15 @@ test "too much weight is refused, though there's space" {
   expect gauges(tab)[1] == "2,600 of 2,600 lb"
 }
 
+test "a load that's over both limits gives both figures" {
+  tab = open_tab("/")
+  work_at(tab, ["Nakamura", "Underhill"])  // That's 305 cu ft and 2,140 lb.
+  tab.click(stop("Lindqvist"))
+  tab.click("All")
+  expect summary(tab)[0] == "80 cu ft and 1,440 lb too much"
+  expect tab.is_disabled("Load 8 items")
+}
+
 test "what's left behind forfeits the bonus, and can be fetched later" {
   tab = open_tab("/")
   tab.click(stop("Nakamura"))

@@ -21,3 +21,13 @@ test "the reason for a job says which limit is close" {
   expect reason_for(carrying(List.filled(5, Thing.rubble)), :job(1))
     .starts_with("Expect 100–123 cu ft, so just top up your last 400 lb.")
 }
+
+test "once every pile has been seen, nothing is said about the rest" {
+  var day = Day(one_street_town())
+  for job in 0..7 {
+    day.drive(:job(job), same_piles([:sofa, :sofa, :bags]))
+    day.load([])
+  }
+
+  expect what_was_learned(day) == "7 piles seen, 20% over the quotes."
+}

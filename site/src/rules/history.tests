@@ -5,7 +5,10 @@ test "the log and the timeline account for the whole day" (number: DayNumber, ha
   scenario = make_scenario(number)
   var day = Day(scenario.town)
   finish_day(edit day, habit, scenario.piles)
-  expect stops_of(day).sum(stop => stop.books.profit()) == day.books.profit()
+  var logged = Books {}
+  for stop in stops_of(day) { logged = logged.plus(stop.books) }
+
+  expect logged == day.books
 
   var clock = day_start
   for span in spans_of(day) {
