@@ -11,7 +11,9 @@ pub fn Bests.record(edit self, day_number: DayNumber, profit: Int) {
   // The day's best is at least this result, no best is lost or lowered, and none is made up.
   claim any best in @days { best.day_number == day_number and best.profit >= profit }
   claim every earlier in old @days {
-    any best in @days { best.day_number == earlier.day_number and best.profit >= earlier.profit }
+    any best in @days {
+      best.day_number == earlier.day_number and best.profit >= earlier.profit
+    }
   }
 
   claim every best in @days { (old @days).has(best) or best == Best { day_number, profit } }

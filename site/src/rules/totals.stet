@@ -60,24 +60,6 @@ proof fn a_move_keeps(item: Item, before: Day, move: Move, piles: Piles, after: 
     job => waiting_at(before, piles, job).count_of(item),
     job => waiting_at(after, piles, job).count_of(item),
   )
-
-  match move {
-    :drive(_) => {}
-    :load(_) => {
-      taken = after.truck.items[before.truck.items.size..]
-      job = job_at(before)
-      permutation_count_of(
-        taken + waiting_at(after, piles, job),
-        waiting_at(before, piles, job),
-        item,
-      )
-    }
-    :unload(ids) => {
-      prove before.truck.items.count_of(item)
-        == before.truck.items.filter(other => ids.has(other.id)).count_of(item)
-          + before.truck.items.filter(other => not ids.has(other.id)).count_of(item)
-    }
-  }
 }
 
 // Away from the jobs no pile changes, so any job will do.
