@@ -1,6 +1,6 @@
 import test_tabs { BrowserTab, css, open_blank_tab }
 import ./app
-import ./driver { figures, stop }
+import ./driver { checkbox, confirm, figures, stop }
 
 with test_tabs
 
@@ -35,4 +35,29 @@ test "prices are quoted only from sites that are still in reach" {
   tab.click(stop("Abbott"))
   expect tab.texts(css(".item[data-thing=wardrobe] .note")) == ["−$9 at the dump"]
   expect tab.texts(css(".item[data-thing=tvs] .note")) == ["Too late to unload it today"]
+}
+
+test "at a job, a price is quoted only if the site is in reach once the load is on" {
+  tab = after_shuttling(24)
+  tab.click(stop("Gupta"))
+  expect figures(tab)[0] == "1:34 pm"  // The charity shop is 11 minutes away, and closes at 2:00.
+  bookcase = css(".item[data-thing=bookcase] .note")
+  tab.click("None")
+  expect tab.texts(bookcase) == ["+$25 at the charity shop"]
+  tab.click("All")  // That takes 21 minutes.
+  expect tab.texts(bookcase) == ["−$5 at the dump"]
+}
+
+test "at a site, a better price is quoted only if it's in reach once the rest is off" {
+  tab = after_shuttling(21)
+  tab.click(stop("Abbott"))
+  tab.click("All")
+  confirm(tab)
+  tab.click(stop("Dump"))
+  expect figures(tab)[0] == "1:25 pm"  // The charity shop is 23 minutes away.
+  sofa = css(".item[data-thing=sofa] .note > *")
+  tab.click("None")
+  expect tab.texts(sofa) == ["−$8", "+$60 at the charity shop"]
+  tab.click(checkbox("boxes"))  // The wait alone is 10 minutes, and the boxes are buried.
+  expect tab.texts(sofa) == ["−$8"]
 }

@@ -30,6 +30,15 @@ test "a good sofa is kept from the dump only while the charity shop can still be
   expect plan_drop(carrying([:sofa, :bags], charity_closes: 8 * 60 + 20), :dump).ids == [1, 0]
 }
 
+test "a good sofa isn't kept for a shop that will have closed once the rest is off" {
+  // The truck is at the dump at 8:54. The couches take until 9:28, and the shop is 7 minutes away.
+  (closes, is_kept) = each((9 * 60 + 35, false), (9 * 60 + 36, true))
+  var day = carrying([Thing.sofa].list() + List.filled(6, Thing.couch), charity_closes: closes)
+  day.drive(:site(:dump), same_piles([]))
+  work_as_planned(edit day)
+  expect day.truck.items.size == if is_kept { 1 } else { 0 }
+}
+
 test "a lamp is worth handing over at the tailgate, but not from behind three washers" {
   expect plan_drop(carrying([:washer, :washer, :washer, :lamp]), :charity).ids == [3]
   expect plan_drop(carrying([:lamp, :washer, :washer, :washer]), :charity).ids == []
