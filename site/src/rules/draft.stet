@@ -1,9 +1,10 @@
 // The work that the partners are about to do at a stop, before they confirm it.
 import ./books { Books, Deed }
-import ./day { Day, Move }
+import ./day { Day, Move, Offer }
 import ./junk { Item, ids_of }
 import ./packing { in_loading_order, plan_drop, plan_load }
 import ./rulebook { shifting_time }
+import ./sites { Site }
 
 // At a job, `order` is the pile in the order it would go on. At a site, it's the load as it would
 // come off. Only the `ticked` ids are moved.
@@ -39,6 +40,12 @@ pub fn Draft.books_in(self, day: Day) -> Books {
     :site(site) => Deed.unload(site, day.truck.dig_for(@ticked)).books()
     :yard => Books {}
   }
+}
+
+// The best price that an item could fetch at a later stop, if it left this one aboard the truck.
+pub fn Draft.offer_for(self, day: Day, item: Item) -> Offer? {
+  here: Site? = if day.place is :site(site) { site } else { none }
+  day.best_offer(item.thing, except: here)
 }
 
 // What the draft would do to an item.

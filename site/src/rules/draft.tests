@@ -1,6 +1,8 @@
+import random
 import ./advice { advise }
+import ./books { overnight_cost }
 import ./scenario { DayNumber, make_scenario }
-import ./sites { accepts }
+import ./sites { Site, accepts, price }
 import ./town { all_places }
 
 type Choice = Int where 0 <= it < 1000
@@ -87,4 +89,60 @@ test "wherever the partners have been, they can take the suggestion and do its w
     expect arrived < day.town.gate(site).closes
     expect day.truck.items.size < aboard
   }
+}
+
+// The day once the work is done, or none if it's refused.
+fn after_work(day: Day, move: Move) -> Day? {
+  var after = day
+  after.play(move, [[]; 7]) catch _ { return none }
+  after
+}
+
+// The best price among the stops that are really open.
+fn best_open_offer(day: Day, item: Item) -> Offer? {
+  Site.all
+    .filter(site => day.obstacle_to(:site(site)) is none)
+    .filter_map(site => price(site, item.thing).map(dollars => Offer { site, dollars }))
+    .max_by(offer => offer.dollars)
+}
+
+// Each sample is a whole day, so that it's at work as each of the sites closes.
+fn whole_day(seed: Int) -> List<Visit> {
+  var rng = random.new(seed)
+  List.filled_by(20, _ => Visit { stop: rng.below(1000), toggles: [rng.below(1000)], swaps: [] })
+}
+
+test "the price beside an item is the best that's open once the work is done" (
+  number: DayNumber,
+  seed: Int,
+) {
+  _ = wander(number, whole_day(seed), (day, draft) => {
+    for item in draft.order {
+      var keeping = draft
+      if draft.ticked.has(item.id) == (day.place is :site(_)) { keeping.toggle(item.id) }
+      after = after_work(day, keeping.move_in(day)) else continue
+      expect draft.offer_for(day, item) == best_open_offer(after, item)
+    }
+  })
+}
+
+fn expect_no_vain_work(day: Day) {
+  draft = suggested_draft(day)
+  after = after_work(day, draft.move_in(day)) else panic("the console's work was refused")
+  if day.place is :site(site) {
+    for item in day.truck.dig_for(draft.ticked).in_the_way {
+      here = price(site, item.thing) else continue
+      expect best_open_offer(after, item) is some(later) and later.dollars > here
+    }
+  } else {
+    stranded = draft.items().filter(item => best_open_offer(after, item) is none)
+    expect after.books.hauling - day.books.hauling >= stranded.sum(overnight_cost)
+  }
+}
+
+test "the console doesn't shift or load a thing for a site that will be out of reach" (
+  number: DayNumber,
+  seed: Int,
+) {
+  _ = wander(number, whole_day(seed), (day, _) => expect_no_vain_work(day))
 }

@@ -25,7 +25,7 @@ pub view Loading(job: JobIndex) {
   >
     view row(item) {
       <ItemLabel item={item}>
-        if game.day.best_offer(item.thing) is some(offer) {
+        if game.draft.offer_for(game.day, item) is some(offer) {
           {offer_text(offer)}
         } else {
           "Too late to unload it today"

@@ -1,6 +1,7 @@
 // The console at a site: what to hand over, and what it takes to dig that out.
 import ../game
 import ../rules/books { Books }
+import ../rules/day { Offer }
 import ../rules/junk { Item, ids_of }
 import ../rules/sites { Site, accepts, price }
 import ../words { dollars, offer_text, signed_dollars, terms_of }
@@ -42,9 +43,13 @@ fn shifting(count: Int, books: Books) -> Text {
   "{books.shifting} min of that is shifting {count.with_noun("item", "items")} off and back on."
 }
 
+fn is_better(offer: Offer, price_here: Int?) -> Bool {
+  if price_here is some(amount) { offer.dollars > amount } else { true }
+}
+
 view Row(site: Site, item: Item, is_in_the_way: Bool) {
   live offer = price(site, item.thing)
-  live best = game.day.best_offer(item.thing)
+  live later = game.draft.offer_for(game.day, item)
 
   <li class.in-the-way={is_in_the_way}>
     <ItemLabel item={item} is_disabled={@offer is none}>
@@ -53,7 +58,7 @@ view Row(site: Site, item: Item, is_in_the_way: Bool) {
       </span>
       if is_in_the_way {
         <small class="shifting">"In the way, {2 * item.thing.minutes} min"</small>
-      } else if @best is some(better) and better.site != site {
+      } else if @later is some(better) and is_better(better, @offer) {
         <small>{offer_text(better)}</small>
       }
     </ItemLabel>
