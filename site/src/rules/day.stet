@@ -112,12 +112,19 @@ pub fn Day.obstacle_to(self, place: Place) -> Obstacle? {
 
 pub data Offer { site: Site, dollars: Int }
 
-// The best price for a thing, among the sites that the truck could still reach.
-pub fn Day.best_offer(self, thing: Thing, spare_minutes: Int = 0, except: Site? = none) -> Offer? {
+// The best price for a thing, among the sites that the truck could reach if it set off after
+// `work_minutes` more at this stop.
+pub fn Day.best_offer(self, thing: Thing, work_minutes: Int, except: Site? = none) -> Offer? {
+  claim if result is some(offer) {
+    price(offer.site, thing) == offer.dollars
+      and @clock + work_minutes + drive_time(@town, @place, :site(offer.site))
+        < @town.gate(offer.site).closes
+  }
+
   var best: Offer? = none
   for site in Site.all {
     dollars = price(site, thing) else continue
-    is_in_reach = @arrival_at(:site(site)) + spare_minutes < @town.gate(site).closes
+    is_in_reach = @arrival_at(:site(site)) + work_minutes < @town.gate(site).closes
     if site != except and is_in_reach and (best?.dollars else dollars) <= dollars {
       best = Offer { site, dollars }
     }

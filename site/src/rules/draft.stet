@@ -45,7 +45,10 @@ pub fn Draft.books_in(self, day: Day) -> Books {
 // The best price that an item could fetch at a later stop, if it left this one aboard the truck.
 pub fn Draft.offer_for(self, day: Day, item: Item) -> Offer? {
   here: Site? = if day.place is :site(site) { site } else { none }
-  day.best_offer(item.thing, except: here)
+  var keeping = self
+  keeping.ticked.retain(id => id != item.id)
+  if here is none { keeping.ticked.push(item.id) }
+  day.best_offer(item.thing, keeping.books_in(day).minutes(), except: here)
 }
 
 // What the draft would do to an item.

@@ -2,7 +2,7 @@
 import ./books { dollars_a_minute }
 import ./day { Day, Piles }
 import ./guess { guess_at }
-import ./packing { plan_drop, work_as_planned }
+import ./packing { rough_drop, work_roughly }
 import ./rulebook { is_open }
 import ./sites { Site }
 import ./town { JobIndex, Place, job_count }
@@ -29,7 +29,7 @@ const gain_worth_a_detour = 60
 pub fn finish_day(edit day: Day, habit: Habit, piles: Piles) {
   while day.phase != :over {
     if day.phase == :working {
-      work_as_planned(edit day)
+      work_roughly(edit day)
     } else {
       day.drive(next_stop(day, habit), piles) catch _ { panic("a habit chose a blocked stop") }
     }
@@ -93,7 +93,7 @@ fn seems_to_fit(day: Day, habit: Habit, job: JobIndex) -> Bool {
 // or wouldn't unload anything there.
 fn gain_from_trip(day: Day, site: Site) -> Int? {
   if day.obstacle_to(:site(site)) is not none { return none }
-  drop = plan_drop(day, site)
+  drop = rough_drop(day, site)
   if drop.ids.is_empty() { return none }
   minutes = day.town.drive_minutes(day.place, :site(site)) + site.queue
   drop.gain - site.gate_fee - minutes * dollars_a_minute

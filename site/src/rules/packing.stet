@@ -1,41 +1,50 @@
 // What the console would load at a job, and hand over at a site.
 import ./books { clearing_bonus, dollars_a_cubic_foot, dollars_a_minute, overnight_cost }
 import ./day { Day }
-import ./junk { Item, ids_of }
+import ./junk { Item, ids_of, minutes_to_carry }
 import ./sites { Site, accepts, best_site, price }
 
-// The console only counts on a site that it could reach with this many minutes to spare.
-const spare_minutes = 25
+// The console only counts on a site that it could reach once the work here is done. It allows this
+// long for the work at first, and if its plan would take longer, it plans again with that time.
+const least_work_minutes = 25
 
 // The most that an item can still be expected to fetch, at any site but `except`.
-fn outlook(day: Day, item: Item, except: Site? = none) -> Int {
-  offer = day.best_offer(item.thing, spare_minutes: spare_minutes, except: except)
+fn outlook(day: Day, item: Item, work_minutes: Int, except: Site? = none) -> Int {
+  offer = day.best_offer(item.thing, work_minutes, except: except)
   offer?.dollars else -overnight_cost(item)
 }
 
-fn gain_from_hauling(day: Day, item: Item) -> Int {
+fn gain_from_hauling(day: Day, item: Item, work_minutes: Int) -> Int {
   item.thing.volume * dollars_a_cubic_foot
-    + outlook(day, item)
+    + outlook(day, item, work_minutes)
     - 2 * item.thing.minutes * dollars_a_minute
 }
 
 // The ids to load, from the first on to the last. Whatever is bound for the site that closes first
 // goes on last, so that it's at the tailgate.
 pub fn plan_load(day: Day) -> List<Int> {
-  ids_of(in_loading_order(day, worth_taking(day, day.pile_here())))
+  var allowed = least_work_minutes
+  loop {
+    items = worth_taking(day, day.pile_here(), allowed)
+    needed = minutes_to_carry(items)
+    if needed <= allowed { return ids_of(in_loading_order(day, items)) }
+    allowed = needed
+  }
 }
 
 pub fn in_loading_order(day: Day, items: [Item]) -> List<Item> {
   items.sorted_by(item => -day.town.gate(best_site(item.thing.kind)).closes)
 }
 
-fn worth_taking(day: Day, pile: [Item]) -> List<Item> {
-  losses = pile.sum(item => max(-gain_from_hauling(day, item), 0))
+fn worth_taking(day: Day, pile: [Item], work_minutes: Int) -> List<Item> {
+  losses = pile.sum(item => max(-gain_from_hauling(day, item, work_minutes), 0))
   if day.truck.has_room_for(pile) and losses <= clearing_bonus { return pile }
 
   var taken = List<Item>()
-  for item in pile.sorted_by(item => -100 * gain_from_hauling(day, item) / item.thing.volume) {
-    if gain_from_hauling(day, item) <= 0 { continue }
+  for item in pile.sorted_by(
+    item => -100 * gain_from_hauling(day, item, work_minutes) / item.thing.volume
+  ) {
+    if gain_from_hauling(day, item, work_minutes) <= 0 { continue }
     taken.push(item)
     if not day.truck.has_room_for(taken) { _ = taken.pop() }
   }
@@ -47,12 +56,22 @@ fn worth_taking(day: Day, pile: [Item]) -> List<Item> {
 // them out.
 pub data Drop { ids: List<Int>, gain: Int }
 
-// Works in from the tailgate, and stops at the depth where the gain is greatest.
 pub fn plan_drop(day: Day, site: Site) -> Drop {
+  var allowed = least_work_minutes
+  loop {
+    drop = best_drop(day, site, allowed)
+    needed = site.queue + day.truck.dig_for(drop.ids).minutes()
+    if needed <= allowed { return drop }
+    allowed = needed
+  }
+}
+
+// Works in from the tailgate, and stops at the depth where the gain is greatest.
+fn best_drop(day: Day, site: Site, work_minutes: Int) -> Drop {
   var best = Drop { ids: [], gain: 0 }, so_far = Drop { ids: [], gain: 0 }
   for item in reverse day.truck.items {
     shifting = 2 * item.thing.minutes * dollars_a_minute
-    if gain_from_dropping(day, site, item) is some(gain) and gain > -shifting {
+    if gain_from_dropping(day, site, item, work_minutes) is some(gain) and gain > -shifting {
       so_far.ids.push(item.id)
       so_far.gain += gain
       if so_far.gain > best.gain { best = so_far }
@@ -66,20 +85,38 @@ pub fn plan_drop(day: Day, site: Site) -> Drop {
 
 // An item that's kept for another site is in the way until then, which the console puts at half of
 // what its space could earn.
-fn gain_from_dropping(day: Day, site: Site, item: Item) -> Int? {
+fn gain_from_dropping(day: Day, site: Site, item: Item, work_minutes: Int) -> Int? {
   claim (result is none) == not accepts(site, item.thing.kind)
 
   dollars = try price(site, item.thing)
-  dollars - outlook(day, item, except: site) + item.thing.volume * dollars_a_cubic_foot / 2
+  dollars
+    - outlook(day, item, work_minutes, except: site)
+    + item.thing.volume * dollars_a_cubic_foot / 2
 }
 
 // Does the work at the stop as the console would.
 pub fn work_as_planned(edit day: Day) {
-  match day.place {
-    :job(_) => day.load(plan_load(day)) catch _ { panic("the console's load was refused") }
-    :site(site) => day.unload(plan_drop(day, site).ids) catch _ {
-      panic("the console's drop was refused")
-    }
-    :yard => {}
+  ids = if day.place is :site(site) { plan_drop(day, site).ids } else { plan_load(day) }
+  move_items(edit day, ids)
+}
+
+// The habits play out hundreds of days for each suggestion, so they make do with the first plan.
+pub fn rough_drop(day: Day, site: Site) -> Drop { best_drop(day, site, least_work_minutes) }
+
+pub fn work_roughly(edit day: Day) {
+  ids = if day.place is :site(site) {
+    rough_drop(day, site).ids
+  } else {
+    ids_of(in_loading_order(day, worth_taking(day, day.pile_here(), least_work_minutes)))
+  }
+
+  move_items(edit day, ids)
+}
+
+fn move_items(edit day: Day, ids: [Int]) {
+  if day.place is :site(_) {
+    day.unload(ids) catch _ { panic("the console's drop was refused") }
+  } else {
+    day.load(ids) catch _ { panic("the console's load was refused") }
   }
 }
