@@ -1,4 +1,4 @@
-import test_tabs { css, open_tab }
+import test_tabs { BrowserTab, css, open_tab }
 import ./app
 import ./driver { cargo, checkbox, confirm, figures, gauges, stop, summary, work_at }
 
@@ -120,4 +120,32 @@ test "a half-made choice doesn't follow the truck to another job" {
   tab.click("Undo")
   tab.click(stop("Abbott"))
   expect tab.is_enabled("Load 6 items")
+}
+
+// The sofa is moved from the tailgate to the cab, and the couch is unticked.
+fn with_own_load() -> BrowserTab {
+  tab = open_tab("/")
+  tab.click(stop("Nakamura"))
+  tab.focus(css(".work-list > li:last-child button"))
+  for key in ["space", "up", "up", "up", "up", "space"] { tab.press(key) }
+
+  tab.click(checkbox("couch"))
+  tab
+}
+
+test "the ticks and the order outlast a reload" {
+  tab = with_own_load()
+  tab.reload()
+  expect tab.texts(css(".item b"))
+    == ["Good sofa", "Mattress", "Torn couch", "Dead fridge", "Old TVs"]
+  expect cargo(tab, fate: "goes_on") == "sofa mattress fridge tvs"
+}
+
+test "undoing a load brings back the partners' ticks and order, and not the console's" {
+  tab = with_own_load()
+  confirm(tab)
+  tab.click("Undo")
+  expect cargo(tab, fate: "goes_on") == "sofa mattress fridge tvs"
+  tab.click("Console's pick")
+  expect cargo(tab, fate: "goes_on") == "mattress couch fridge tvs sofa"
 }
