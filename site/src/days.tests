@@ -56,10 +56,12 @@ test "the day after the last is the first" {
   expect tab.is_enabled("On to day 1")
 }
 
-test "two tabs play the same day, and a draft in one doesn't outlast a move in the other" {
+test "two tabs share the day and its draft, which doesn't outlast a move in either" {
   (first, second) = (open_tab("/"), open_tab("/"))
   first.click(stop("Nakamura"))
   first.click("None")
+  expect second.is_enabled("Leave it all")
+  second.click("All")
   second.click("Load 5 items")
   second.click(stop("Abbott"))
   expect first.is_enabled("Load 6 items")
@@ -86,6 +88,16 @@ test "a saved game and its best result read back as they were played" {
   expect figures(tab) == ["10:51 am", "$112", "$295", "$78", "$32", "$58", "$171", "28 min"]
   tab.click("Day 9999")
   expect tab.texts(css(".bests li div")) == ["Day 42: −$7", "Day 9999: $112"]
+}
+
+test "a saved draft reads back as it was left" {
+  tab = open_blank_tab()
+  draft = `{"order":[501,500,502,503,504],"ticked":[501,503]}`
+  tab.store(:local, "game", `{"day_number":1,"moves":[{"drive":{"job":5}}],"draft":` + draft + "}")
+  tab.visit("/")
+  expect tab.texts(css(".item b"))
+    == ["Good sofa", "Old TVs", "Mattress", "Dead fridge", "Torn couch"]
+  expect tab.texts(css(".item:not(.unticked) b")) == ["Good sofa", "Dead fridge"]
 }
 
 // The tests in rules/ run as native code, and the page runs as JavaScript.

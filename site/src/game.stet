@@ -1,11 +1,11 @@
-// The game that's being played. It's saved after every move.
+// The game that's being played. It's saved after every move, and every change to the draft.
 import json { Json }
 import storage
 import extra/sortable
 import ./rules/advice { Advice, advise }
 import ./rules/bests { Bests }
 import ./rules/day { Move }
-import ./rules/draft { Draft, suggested_draft }
+import ./rules/draft { Draft, SavedDraft, draft_behind, suggested_draft }
 import ./rules/replay { replay }
 import ./rules/review { Review, review_of }
 import ./rules/scenario { DayNumber, Scenario, make_scenario }
@@ -22,10 +22,10 @@ pub NumberedDays is Days {
   fn scenario(self, number: DayNumber) -> Scenario { make_scenario(number) }
 }
 
-data SavedGame { day_number: DayNumber = 1, moves: List<Move> = [] }
+data SavedGame { day_number: DayNumber = 1, moves: List<Move> = [], draft: SavedDraft? = none }
 SavedGame is Json
 
-live saved = storage.slot("game", SavedGame {}, on.outside_change: forget_choices())
+live saved = storage.slot("game", SavedGame {}, on.outside_change: point_at(none))
 live saved_bests = storage.slot("bests", Bests {})
 
 pub live bests = @saved_bests.value.days
@@ -45,8 +45,7 @@ pub live advice: Advice? = if @day.phase == :choosing { advise(@day) } else { no
 pub live review: Review? = if @day.phase == :over { review_of(@scenario, @moves) } else { none }
 
 // The draft is the console's until the partners change it.
-var own_draft: Draft? = none
-pub live draft = @own_draft else suggested_draft(@day)
+pub live draft = @saved.value.draft.map(own => own.restored_in(@day)) else suggested_draft(@day)
 
 // The stop that the pointer is on, in the list or on the map.
 pub var pointed_at: Place? = none
@@ -57,7 +56,8 @@ pub fn point_at(place: Place?) { @pointed_at = place }
 pub fn play(move: Move) {
   after = replay(@scenario, @moves + [move])
   if after.moves.size == @moves.size { return }
-  keep(after.moves)
+  keep(after.moves, none)
+  point_at(none)
   if after.day.phase == :over {
     (number, profit) = (@day_number, after.day.books.profit())
     @saved_bests.change(it => it.record(number, profit))
@@ -75,23 +75,24 @@ pub fn go_on() {
 
 pub fn start_day(number: DayNumber) {
   @saved.set(SavedGame { day_number: number })
-  forget_choices()
+  point_at(none)
 }
 
 pub fn undo() {
   if not @moves.is_empty() { rewind(@moves.size - 1) }
 }
 
-pub fn rewind(moves_to_keep: Int) { keep(@moves[..moves_to_keep]) }
-
-fn keep(moves: [Move]) {
-  @saved.set(SavedGame { day_number: @day_number, moves })
-  forget_choices()
+// Work that's taken back becomes the draft again.
+pub fn rewind(moves_to_keep: Int) {
+  keep(@moves[..moves_to_keep], draft_behind(@moves[moves_to_keep]))
+  point_at(none)
 }
 
-fn forget_choices() { (@own_draft, @pointed_at) = (none, none) }
+fn keep(moves: [Move], draft: SavedDraft?) {
+  @saved.set(SavedGame { day_number: @day_number, moves, draft })
+}
 
-pub fn reset_draft() { @own_draft = none }
+pub fn reset_draft() { keep(@moves, none) }
 
 pub fn confirm_draft() { play(@draft.move_in(@day)) }
 
@@ -104,7 +105,7 @@ pub fn reorder(move: sortable.Move<Int>) {
 }
 
 fn change_draft(change: fn(edit Draft)) {
-  var changed = @draft
+  var changed = copy @draft
   change(edit changed)
-  @own_draft = changed
+  keep(@moves, changed.saved())
 }

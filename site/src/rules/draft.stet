@@ -1,10 +1,11 @@
 // The work that the partners are about to do at a stop, before they confirm it.
+import json { Json }
 import ./books { Books, Deed }
 import ./day { Day, Move, Offer }
 import ./junk { Item, ids_of }
 import ./packing { in_loading_order, plan_drop, plan_load }
 import ./rulebook { shifting_time }
-import ./sites { Site }
+import ./sites { Site, accepts }
 
 // At a job, `order` is the pile in the order it would go on. At a site, it's the load as it would
 // come off. Only the `ticked` ids are moved.
@@ -17,6 +18,43 @@ pub fn suggested_draft(day: Day) -> Draft {
   }
 
   Draft { order: in_loading_order(day, day.pile_here()), ticked: plan_load(day) }
+}
+
+// A draft as it's saved. It has only ids, so that a save can't make up an item.
+pub data SavedDraft { order: List<Int>, ticked: List<Int> }
+pub SavedDraft is Json
+
+pub fn Draft.saved(self) -> SavedDraft { SavedDraft { order: ids_of(@order), ticked: @ticked } }
+
+// A draft that would make this move. A drive has none.
+pub fn draft_behind(move: Move) -> SavedDraft? {
+  match move {
+    :drive(_) => none
+    :load(ids) | :unload(ids) => SavedDraft { order: ids, ticked: ids }
+  }
+}
+
+// A save may have been damaged, so this leaves out whatever can't be ticked at this stop.
+pub fn SavedDraft.restored_in(self, day: Day) -> Draft {
+  offered = suggested_draft(day).order
+  ticked = offered.filter(item => @ticked.has(item.id))
+  if day.place is :site(site) {
+    accepted = ticked.filter(item => accepts(site, item.thing.kind))
+    return Draft { order: offered, ticked: ids_of(accepted) }
+  }
+
+  Draft { order: rearranged(offered, @order), ticked: ids_of(ticked) }
+}
+
+// Puts the named items in the order of `ids`. The others stay where they are.
+fn rearranged(items: [Item], ids: [Int]) -> List<Item> {
+  var named = items.filter(item => ids.has(item.id)), placed = List<Item>()
+  named.sort_by(item => ids.find(item.id) else panic("only named items are sorted"))
+  for item in items {
+    placed.push(if ids.has(item.id) { named.remove(0) } else { item })
+  }
+
+  placed
 }
 
 pub fn Draft.items(self) -> List<Item> { @order.filter(item => @ticked.has(item.id)) }

@@ -3,7 +3,7 @@ import ./advice { advise }
 import ./books { overnight_cost }
 import ./scenario { DayNumber, make_scenario }
 import ./sites { Site, accepts, price }
-import ./town { all_places }
+import ./town { JobIndex, all_places }
 
 type Choice = Int where 0 <= it < 1000
 
@@ -145,4 +145,35 @@ test "the console doesn't shift or load a thing for a site that will be out of r
   seed: Int,
 ) {
   _ = wander(number, whole_day(seed), (day, _) => expect_no_vain_work(day))
+}
+
+test "a draft is restored as it was saved, and from the move that it made" (
+  number: DayNumber,
+  visits: Visits,
+) {
+  _ = wander(number, visits, (day, draft) => {
+    restored = draft.saved().restored_in(day)
+    expect (restored.order, restored.items()) == (draft.order, draft.items())
+    expect draft_behind(draft.move_in(day)).map(it => it.restored_in(day).items()) == draft.items()
+  })
+}
+
+type NearId = Int where -5 <= it < 12
+
+test "a damaged draft lists just what's there, and does what it shows" (
+  number: DayNumber,
+  visits: Visits,
+  order: List<(JobIndex, NearId)>,
+  ticked: List<(JobIndex, NearId)>,
+) {
+  saved = SavedDraft {
+    order: order.map(((job, at)) => 100 * job + at),
+    ticked: ticked.map(((job, at)) => 100 * job + at),
+  }
+
+  _ = wander(number, visits, (day, draft) => {
+    restored = saved.restored_in(day)
+    expect ids_of(restored.order).sorted() == ids_of(draft.order).sorted()
+    expect_as_shown(day, restored)
+  })
 }
