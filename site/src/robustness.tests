@@ -18,6 +18,17 @@ test "a double click makes one move, though its second click lands on another bu
   expect stops.y < button.y + button.height / 2.0 < stops.y + stops.height
 }
 
+test "a key that's held a little too long makes one move, or takes back one" {
+  tab = open_tab("/")
+  work_at(tab, ["Nakamura"])
+  (key, time) = each(("g", "8:43 am"), ("u", "8:07 am"))
+  tab.key_down(key)
+  for _ in 0..3 { tab.key_repeat(key) }
+
+  tab.key_up(key)
+  expect figures(tab)[0] == time
+}
+
 test "a save that can't be read starts day 1" {
   tab = open_blank_tab()
   tab.store(:local, "game", each("nonsense", `{"day_number":0}`, `{"moves":[{"drive":{"job":7}}]}`))
