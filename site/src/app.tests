@@ -111,6 +111,22 @@ test "the keys go on, undo, and stop at a load that won't fit" {
   expect figures(tab)[0] == "8:33 am"
 }
 
+test "holding any shortcut, or Enter on Undo, saves just what one press does" {
+  key = each(commands.map(command => command.keys) + ["enter"])
+  saves = [0, 3].map(repeats => {
+    tab = open_tab("/", browser: "{repeats} repeats")
+    work_at(tab, ["Nakamura", "Abbott"])
+    tab.focus("Undo")
+    tab.key_down(key)
+    for _ in 0..repeats { tab.key_repeat(key) }
+
+    tab.key_up(key)
+    tab.stored(:local, "game")
+  })
+
+  expect saves[1] == saves[0]
+}
+
 test "the help says who takes what, and the day waits while it's open" {
   tab = open_tab("/")
   tab.click("How it works")
