@@ -46,7 +46,12 @@ task show_each_move {
 view Page() {
   var listener = shortcuts.Listener()
 
-  <div on.keydown={if @listener.press(event, commands) is some(command) { run(command) }}>
+  // A key that's held would otherwise play or undo the whole day in a second.
+  fn press(key: KeyEvent) {
+    if @listener.press(key, commands) is some(command) and not key.repeat { run(command) }
+  }
+
+  <div on.keydown={press(event)}>
     <TopBar on.choose_day={@open_dialog = :days} on.help={@open_dialog = :help}/>
     <main class="desk">
       <TruckPanel/>
