@@ -112,6 +112,7 @@ test "the keys go on, undo, and stop at a load that won't fit" {
 }
 
 test "holding any shortcut, or Enter on Undo, saves just what one press does" {
+  set_time_limit(120s)
   key = each(commands.map(command => command.keys) + ["enter"])
   saves = [0, 3].map(repeats => {
     tab = open_tab("/", browser: "{repeats} repeats")

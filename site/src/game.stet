@@ -47,7 +47,7 @@ pub live review: Review? = if @day.phase == :over { review_of(@scenario, @moves)
 // The draft is the console's until the partners change it.
 pub live draft = @saved.value.draft.map(own => own.restored_in(@day)) else suggested_draft(@day)
 
-// The stop that the pointer is on, in the list or on the map.
+// The stop that the pointer or the focus is on, in the list or on the map.
 pub var pointed_at: Place? = none
 
 pub fn point_at(place: Place?) { @pointed_at = place }

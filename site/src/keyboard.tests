@@ -1,8 +1,7 @@
 // Whatever a mouse can find out on the page, a keyboard can too.
-import test_tabs { BrowserTab, css, open_tab }
+import test_tabs { BrowserTab, css, open_tab, wait }
 import ./app
 import ./driver { stop, work_at }
-import ./rules/sites { Site }
 
 with test_tabs
 
@@ -29,28 +28,30 @@ test "the map shows the way to the stop that has the focus" {
   expect tab.attribute(css(".ahead"), "d") == "M640 200H320V100"
 }
 
+test "the timeline gives a closing time when its mark has the focus" {
+  tab = open_tab("/")
+  tab.press("tab")
+  tab.focus(css(".closing.tone-charity"))
+  wait(1s)
+  expect tab.is_visible("Charity shop closes at 2:00 pm")
+}
+
 test "the help explains the console's terms" {
   tab = open_tab("/")
   tab.press("?")
   expect tab.texts(css(".terms dt")) == ["vs. best", "Skip", "Trusting the quotes"]
 }
 
-// What a keyboard can bring up: the help's terms, the list of what's aboard, and the map's hours.
+// What a keyboard can bring up: the help's terms, and the list of what's aboard.
 fn readable_without_a_mouse(tab: BrowserTab) -> List<Text> {
   tab.press("?")
-  var texts = tab.texts(css(".terms dd"))
+  texts = tab.texts(css(".terms dd"))
   tab.press("escape")
   if tab.count(css(".manifest summary")) == 1 { tab.press_in(css(".manifest summary"), "enter") }
-  texts += tab.texts(css(".manifest li"))
-  for site in Site.all {
-    until = tab.texts(css(".marker[data-place='{site.label}'] .until"))[0]
-    texts.push("{site.label} {until.replace("until", "closes at")}")
-  }
-
-  texts
+  texts + tab.texts(css(".manifest li"))
 }
 
-test "on every screen, a tooltip is on a button, or says what the keyboard can read elsewhere" {
+test "on every screen, a tooltip can take the focus, or says what the keyboard can read elsewhere" {
   set_time_limit(120s)
   tab = open_tab("/")
   work_at(tab, ["Gupta", "Abbott"])  // The truck is full, so the console would skip the jobs.
@@ -59,7 +60,7 @@ test "on every screen, a tooltip is on a button, or says what the keyboard can r
   }
 
   // The pile's list has the figures for the things that aren't aboard yet.
-  var tips = "[data-tip]:not(button, .goes_on, .sticks_out)"
+  var tips = "[data-tip]:not(button, [tabindex='0'], .goes_on, .sticks_out)"
   expect tab.count(css(tips)) > 0
   for text in readable_without_a_mouse(tab) { tips.add(":not([data-tip=\"{text}\"])") }
 

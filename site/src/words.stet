@@ -7,6 +7,13 @@ import ./rules/advice { work_on_arrival }
 import ./rules/sites { Site, accepts }
 import ./rules/town { JobIndex, Place }
 
+// Each meaning is a tooltip where its term appears, and is in the help for those with no mouse.
+pub table Term | label: Str            | meaning: Str {
+  shortfall    | "vs. best"            | "What the console thinks a stop would cost the day, against its suggestion"
+  skip         | "Skip"                | "The console wouldn't load or unload anything there"
+  naive        | "Trusting the quotes" | "Takes the nearest job whose quote would fit, and unloads when none would"
+}
+
 pub fn time_of_day(time: Int) -> Text {
   hour = time / 60 % 24
   "{(hour + 11) % 12 + 1}:{(time % 60).zero_pad(2)} {if hour < 12 { "am" } else { "pm" }}"

@@ -6,7 +6,7 @@ import ../game
 import ../rules/day { Day }
 import ../rules/review { Departure, Review }
 import ../rules/town { job_count }
-import ../words { dollars, time_of_day }
+import ../words { Term, dollars, time_of_day }
 
 pub view DayEnd(review: Review) {
   live profit = game.day.books.profit()
@@ -20,12 +20,7 @@ pub view DayEnd(review: Review) {
     <dl>
       <Score label="You" profit={@profit} most={@most} class="yours"/>
       <Score label="The console" profit={@advised} most={@most}/>
-      <Score
-        label="Trusting the quotes"
-        profit={@naive}
-        most={@most}
-        data-tip="Takes the nearest job whose quote would fit, and unloads when none would"
-      />
+      <Score label={Term.naive.label} profit={@naive} most={@most} data-tip={Term.naive.meaning}/>
     </dl>
   </header>
   <div class="row again">

@@ -7,7 +7,7 @@ import ../rules/junk { Kind }
 import ../rules/sites { Site, accepts, cents_a_pound }
 import ../rules/town { job_count }
 import ../rules/truck { space_limit, weight_limit }
-import ../words { dollars }
+import ../words { Term, dollars }
 import ./pins { tone_of }
 
 // `children` lists the keys.
@@ -36,6 +36,13 @@ pub view HelpDialog(on.close, children: view()) {
       </li>
     </ul>
     <Rates/>
+    <h3>"The console's terms"</h3>
+    <dl class="terms">
+      for term in Term.all {
+        <dt>{term.label}</dt>
+        <dd>{term.meaning}</dd>
+      }
+    </dl>
     <h3>"Keys"</h3>
     children()
   </dialog.Dialog>

@@ -8,7 +8,7 @@ import ../rules/junk { volume_of }
 import ../rules/sites { Site, accepts }
 import ../rules/town { JobIndex, Place, job_count }
 import ../rules/truck { space_limit }
-import ../words
+import ../words { Term }
 import ./pins { Pin }
 
 pub view NextStop(advice: Advice) {
@@ -19,7 +19,7 @@ pub view NextStop(advice: Advice) {
       <span class="quoted">"Quoted"</span>
       <span class="likely">"Likely"</span>
       <span class="room">"Your room"</span>
-      <b>"vs. best"</b>
+      <b>{Term.shortfall.label}</b>
     </p>
   </header>
   <ul class="stops jobs">
@@ -113,6 +113,8 @@ view StopRow(place: Place, advice: Advice, children: view()) {
       disabled={@obstacle is not none}
       on.pointerenter={if @obstacle is none { game.point_at(place) }}
       on.pointerleave={game.point_at(none)}
+      on.focus={game.point_at(place)}
+      on.blur={game.point_at(none)}
       on.click={game.play(:drive(place))}
     >
       <Pin town={@town} place={place}/>
@@ -144,11 +146,9 @@ view Outlook(place: Place, advice: Advice) {
     if place == advice.best.place {
       <b>"Best"</b>
     } else if advice.profit_after(place) is some(profit) {
-      <b data-tip="What the console thinks this would cost the day, against its suggestion">
-        {words.dollars(profit - advice.best.profit)}
-      </b>
+      <b data-tip={Term.shortfall.meaning}>{words.dollars(profit - advice.best.profit)}</b>
     } else {
-      <b data-tip="The console wouldn't load or unload anything there">"Skip"</b>
+      <b data-tip={Term.skip.meaning}>{Term.skip.label}</b>
     }
     <small>"{game.day.town.drive_minutes(game.day.place, place)} min"</small>
   </span>

@@ -53,10 +53,14 @@ pub view TimelinePanel() {
       </svg>
       for site in Site.all {
         closes = game.day.town.gate(site).closes
+        caption = "{site.label} closes at {words.time_of_day(closes)}"
         <span
           class="closing {tone_of(:site(site))}"
           style.left="{percent(closes)}%"
-          data-tip="{site.label} closes at {words.time_of_day(closes)}"
+          role="img"
+          tabindex="0"
+          aria-label={caption}
+          data-tip={caption}
         >
           <Icon name={site_icon(site)}/>
         </span>

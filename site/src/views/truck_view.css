@@ -65,6 +65,10 @@
   text-anchor: middle;
 }
 
+.manifest { margin: 0.25rem 0.25rem 0; padding: 0; border: 0; font-size: 0.8rem }
+.manifest summary { padding: 0; font-weight: 400; color: var(--muted-foreground) }
+.manifest ol { columns: 15rem; margin: 0.3rem 0 0 }
+
 @media (width < 620px), (980px <= width < 1150px) {
   .gauges { gap: 0.75rem }
   .gauge p { width: 100%; font-size: 0.78rem }
@@ -73,5 +77,5 @@
 
 /* On a phone, the truck stays in sight above the list that changes it. */
 @media (width < 620px) and (height > 640px) {
-  .at-work { position: sticky; top: 0; z-index: 1 }
+  .at-work:not(:has(.manifest[open])) { position: sticky; top: 0; z-index: 1 }
 }

@@ -1,7 +1,7 @@
 // The truck from the side, cut away to show its load.
 import ../game
 import ../rules/draft { Placed }
-import ../rules/junk { Item, volume_of, weight_of }
+import ../rules/junk { Item, Thing, volume_of, weight_of }
 import ../rules/sites { accepts }
 import ../rules/truck { space_limit, weight_limit }
 import ./sketches { Sketch, sketch_height, units_a_cubic_foot, width_of }
@@ -39,7 +39,20 @@ pub view TruckPanel() {
       </div>
     }
     <TruckDrawing layout={@layout}/>
+    if not @now.is_empty() { <Manifest items={@now}/> }
   </section>
+}
+
+fn caption(thing: Thing) -> Text { "{thing.label}: {thing.volume} cu ft, {thing.weight} lb" }
+
+// This has what the drawing's tooltips say, for those with no mouse.
+view Manifest(items: List<Item>) {
+  <details class="manifest">
+    <summary>"What's aboard, from the cab"</summary>
+    <ol>
+      for item in items { <li>{caption(item.thing)}</li> }
+    </ol>
+  </details>
 }
 
 view Gauge(label: Str, unit: Str, now: Int, planned: Int, limit: Int) {
@@ -138,7 +151,7 @@ view Cargo(placed: Placed) {
     role="presentation"
     class="cargo {placed.fate.name}"
     data-thing={@thing.name}
-    data-tip="{@thing.label}: {@thing.volume} cu ft, {@thing.weight} lb"
+    data-tip={caption(@thing)}
     style.translate="{placed.offset * units_a_cubic_foot}px 0"
     class.can-tick={@can_tick}
     on.click={if @can_tick { game.toggle(placed.item.id) }}
