@@ -8,3 +8,10 @@ test "a replay stops at the first move that's refused, though later ones would d
   expect played.moves == moves[..2]
   expect (played.day.place, ids_of(played.day.truck.items)) == (:job(0), [1, 0])
 }
+
+test "an unload that names something that isn't aboard, or names it twice, is refused" {
+  scenario = Scenario { town: one_street_town(), piles: same_piles([:sofa, :bags]) }
+  ids: List<Int> = each([77], [0, 1], [0, 0])  // The bags, which are 1, were left at the job.
+  moves: List<Move> = [:drive(:job(0)), :load([0]), :drive(:site(:dump)), :unload(ids)]
+  expect replay(scenario, moves).moves == moves[..3]
+}
