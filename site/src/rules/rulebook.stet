@@ -140,11 +140,14 @@ pub spec fn may_load(day: Day, ids: [Int]) -> Bool {
     and is_within_limits(day.truck.items + items_named(pile.left, ids))
 }
 
-// Any items may come off, however deep they are, if the site takes them all.
+// Any items that are aboard may come off, however deep they are, if the site takes them all.
 pub spec fn may_unload(day: Day, ids: [Int]) -> Bool {
-  day.phase == :working and day.place is :site(site) and every item in day.truck.items {
-    if ids.has(item.id) { accepts(site, item.thing.kind) }
-  }
+  day.phase == :working
+    and day.place is :site(site)
+    and are_all_in(day.truck.items, ids)
+    and every item in day.truck.items {
+      if ids.has(item.id) { accepts(site, item.thing.kind) }
+    }
 }
 
 pub spec fn may_play(day: Day, move: Move) -> Bool {
