@@ -25,7 +25,7 @@ pub type Move = drive(Place) | load(List<Int>) | unload(List<Int>)
 pub Move is Json
 
 pub type Obstacle = cleared | already_here | too_late | nothing_to_unload
-pub type BadMove = out_of_turn | blocked(Obstacle) | not_in_pile
+pub type BadMove = out_of_turn | blocked(Obstacle) | not_in_pile | not_aboard
 
 // A deed, with the time that it began and the volume that was aboard when it ended.
 pub data Event { began: Int, deed: Deed, aboard: Int }
@@ -186,6 +186,11 @@ pub fn Day.unload(edit self, ids: [Int]) {
 
   if @phase != :working { fail BadMove.out_of_turn }
   :site(site) = @place else fail BadMove.out_of_turn
+  for at, id in ids {
+    is_aboard = @truck.items.any(item => item.id == id)
+    if not is_aboard or ids[..at].has(id) { fail BadMove.not_aboard }
+  }
+
   dig = @truck.unload(site, ids)
   @phase = :choosing
   @record(:unload(site, dig))
