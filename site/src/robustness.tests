@@ -36,6 +36,14 @@ test "a save that can't be read starts day 1" {
   expect tab.is_visible("Day 1") and figures(tab)[0] == "8:00 am"
 }
 
+test "a day can be chosen, however absurd a saved best result is" {
+  tab = open_blank_tab()
+  tab.store(:local, "bests", `{"days":[{"day_number":4,"profit":-9223372036854775808}]}`)
+  tab.visit("/")
+  tab.click("Day 1")
+  expect tab.texts(css(".bests li div")) == ["Day 4: −$9,223,372,036,854,775,808"]
+}
+
 test "the day goes on when nothing can be saved" {
   tab = open_tab("/")
   tab.set_storage_full(true)
