@@ -31,3 +31,10 @@ test "once every pile has been seen, nothing is said about the rest" {
 
   expect what_was_learned(day) == "7 piles seen, 20% over the quotes."
 }
+
+test "any amount reads back from its dollars" (amount: Int) {
+  for each_amount in [amount, Int.min_value(), Int.max_value()] {
+    expect dollars(each_amount).replace("−", "-").replace("$", "").replace(",", "").to_int()
+      == each_amount
+  }
+}
