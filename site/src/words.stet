@@ -20,7 +20,7 @@ pub fn time_of_day(time: Int) -> Text {
 }
 
 pub fn dollars(amount: Int) -> Text {
-  "{if amount < 0 { "−" } else { "" }}${amount.abs().with_commas()}"
+  "{if amount < 0 { "−" } else { "" }}${amount.with_commas().replace("-", "")}"
 }
 
 pub fn signed_dollars(amount: Int) -> Text {
