@@ -48,7 +48,7 @@ pub table fit_label(fit: Fit) -> Str {
 }
 
 pub fn obstacle_label(day: Day, place: Place, obstacle: Obstacle) -> Text {
-  has_passed = day.clock >= (day.town.deadline(place) else 0)
+  has_passed = day.clock >= (day.town.deadline(place) else panic("the yard has no obstacle"))
   match obstacle {
     :cleared => "Cleared"
     :already_here => "You're here"
@@ -123,8 +123,8 @@ fn reason_for_site(day: Day, site: Site) -> Text {
 
 fn timing(day: Day, place: Place) -> Text {
   arrival = day.arrival_at(place)
-  spare = (day.town.deadline(place) else arrival) - arrival
-  "You'd arrive at {time_of_day(arrival)}, {duration(spare)} before"
+  deadline = day.town.deadline(place) else panic("only the yard has no deadline")
+  "You'd arrive at {time_of_day(arrival)}, {duration(deadline - arrival)} before"
 }
 
 pub fn duration(minutes: Int) -> Text {

@@ -76,7 +76,8 @@ fn forecast_for(day: Day, place: Place, worlds: [Piles]) -> Forecast {
 
   totals =
     good_habits.map(habit => worlds.sum(piles => profit_by_way_of(copy day, place, habit, piles)))
-  Forecast { place, profit: (totals.max() else 0) / worlds.size }
+  best_total = totals.max() else panic("there's at least one good habit")
+  Forecast { place, profit: best_total / worlds.size }
 }
 
 fn profit_by_way_of(take day: Day, place: Place, habit: Habit, piles: Piles) -> Int {

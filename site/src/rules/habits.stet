@@ -76,7 +76,7 @@ fn was_just_visited(day: Day, job: JobIndex) -> Bool {
 }
 
 fn cost_of_going(day: Day, habit: Habit, place: Place) -> Int {
-  deadline = day.town.deadline(place) else day.clock
+  deadline = day.town.deadline(place) else panic("the yard is never weighed against another stop")
   day.town.drive_minutes(day.place, place) + habit.hurry * (deadline - day.clock) / 60
 }
 

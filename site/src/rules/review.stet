@@ -36,7 +36,7 @@ fn departures_in(scenario: Scenario, moves: [Move]) -> List<Departure> {
       }
     }
 
-    day.play(move, scenario.piles) catch _ { break }
+    day.play(move, scenario.piles) catch _ { panic("only moves that were played are reviewed") }
   }
 
   departures

@@ -79,7 +79,8 @@ fn half_hour_from(earliest: Time, edit rng: Rng) -> Time { earliest + 30 * rng.b
 fn scatter_corners(edit rng: Rng) -> List<Corner> {
   var districts = List.filled_by(12, i => (i % 4, i / 4))
   rng.shuffle(edit districts)
-  outskirts = districts.find_where(((column, _)) => column == 0 or column == 3) else 0
+  outskirts = districts.find_where(((column, _)) => column == 0 or column == 3)
+    else panic("six districts are on the edge of town")
   districts.swap(0, outskirts)
   districts.map(((column, row)) => Corner {
     x: 3 * column + 1 + rng.below(2),
