@@ -18,6 +18,9 @@ pub fn Bests.record(edit self, day_number: DayNumber, profit: Int) {
 
   claim every best in @days { (old @days).has(best) or best == Best { day_number, profit } }
 
+  // Playing a day again doesn't list it again.
+  claim if (old @days).any(best => best.day_number == day_number) { @days.size == old @days.size }
+
   if edit @days.first_where(best => best.day_number == day_number) is some(best) {
     best.profit = max(best.profit, profit)
   } else {
