@@ -1,4 +1,4 @@
-import ./helpers { one_street_town, same_piles }
+import ./helpers { items_of, one_street_town, same_piles }
 import ./junk { Thing }
 import ./town { Time }
 
@@ -51,7 +51,11 @@ test "the console's loads and drops are never refused" (
 ) {
   var day = at_job(first)
   work_as_planned(edit day)
-  day.drive(:job(1), same_piles(second))
+
+  // No two items of a real day share an id, however long these lists are.
+  var piles = same_piles([])
+  piles[1] = items_of(second, first_id: first.size)
+  day.drive(:job(1), piles)
   work_as_planned(edit day)
   if day.obstacle_to(:site(site)) is none {
     day.drive(:site(site), same_piles([]))
