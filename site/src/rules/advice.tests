@@ -1,4 +1,4 @@
-import ./helpers { one_street_town, same_piles }
+import ./helpers { fingerprint, one_street_town, same_piles }
 import ./junk { Thing, ids_of }
 import ./scenario { DayNumber, make_scenario }
 import ./town { Time }
@@ -57,4 +57,30 @@ test "over twenty days, the console makes a fifth more than trusting the quotes 
 test "a stop where nothing would be moved isn't considered" {
   expect advise(carrying(List.filled(8, Thing.couch))).profit_after(:job(5)) is none
   expect advise(carrying([:lamp, :washer, :washer, :washer])).profit_after(:site(:charity)) is none
+}
+
+// Every forecast and pick as the console plays a day, and what trusting the quotes makes of it.
+fn console_log(number: DayNumber) -> List<Text> {
+  scenario = make_scenario(number)
+  var day = Day(scenario.town), naive = Day(scenario.town), lines = List<Text>()
+  while day.phase != :over {
+    advice = advise(day)
+    for forecast in advice.forecasts {
+      lines.push("{day.town.name_of(forecast.place)} {forecast.profit}")
+    }
+
+    day.drive(advice.best.place, scenario.piles)
+    if day.phase == :working { work_as_planned(edit day) }
+    lines.push(day.truck.items.map(item => "{item.id}").join(" "))
+  }
+
+  finish_day(edit naive, :naive, scenario.piles)
+  lines + ["{day.books.profit()} {naive.books.profit()}"]
+}
+
+// The owner wants numbered days' advice to stay as it is, so don't just copy in a new value.
+test "the advice on numbered days is as it has always been" {
+  set_time_limit(120s)
+  expect fingerprint([1, 2, 3, 42, 365, 4096, 9999].flat_map(number => console_log(number)))
+    == 3749504869
 }

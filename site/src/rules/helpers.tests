@@ -31,3 +31,11 @@ pub fn same_piles(things: [Thing]) -> Piles {
 
   piles
 }
+
+// This is FNV-1a.
+pub fn fingerprint(lines: [Text]) -> u32 {
+  var hash: u32 = 2166136261
+  for byte in lines.join("\n").bytes { hash = (hash ^ u32(byte)) *% 16777619 }
+
+  hash
+}

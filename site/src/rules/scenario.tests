@@ -1,3 +1,4 @@
+import ./helpers { fingerprint }
 import ./junk { Thing, volume_of }
 import ./town { all_places }
 
@@ -41,14 +42,6 @@ fn described(scenario: Scenario) -> List<Text> {
 
     line
   })
-}
-
-// This is FNV-1a.
-fn fingerprint(lines: [Text]) -> u32 {
-  var hash: u32 = 2166136261
-  for byte in lines.join("\n").bytes { hash = (hash ^ u32(byte)) *% 16777619 }
-
-  hash
 }
 
 // People's saved games and best results depend on what the next three tests record. If one fails,
