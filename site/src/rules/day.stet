@@ -35,11 +35,12 @@ pub type Day {
   pub readonly clock: Int = day_start,
   pub readonly place: Place = :yard,
   pub readonly phase: Phase = :choosing,
-  pub readonly truck: Truck = Truck(),
+  pub readonly truck: Truck,
   pub readonly seen: [SeenPile?; job_count] = [none; job_count],
   pub readonly books: Books = Books {},
   pub readonly events: List<Event> = [],
 }
+  claim @truck.limits == @town.limits
   // No site has received anything that it refuses, or anything at all after it had closed.
   claim every event in @events {
     if event.deed is :unload(site, dig) {
@@ -60,7 +61,7 @@ pub type Day {
   // Every minute of the day is in the books.
   claim @clock == day_start + @books.driving + @books.handling + @books.shifting
 
-pub fn Day.new(town: Town) -> Day { Day { town } }
+pub fn Day.new(town: Town) -> Day { Day { town, truck: Truck(town.limits) } }
 
 pub fn Day.arrival_at(self, place: Place) -> Int { @clock + @town.drive_minutes(@place, place) }
 

@@ -2,6 +2,7 @@ import ./helpers { items_of, one_street_town, same_piles }
 import ./junk { Thing }
 import ./scenario { make_scenario }
 import ./town { job_count }
+import ./truck { usual_limits }
 
 fn after_seeing(things: [Thing]) -> Day {
   var day = Day(one_street_town())
@@ -30,7 +31,7 @@ test "what's left of a pile that has been seen is known exactly" {
 }
 
 test "a job fits only if the top of its range does" {
-  var truck = Truck()
+  var truck = Truck(usual_limits)
   truck.load(items_of([:sofa, :sofa, :rubble, :rubble]))  // That leaves 270 cu ft and 1,400 lb.
   expect Guess { low: 200, volume: 235, high: 270, weight: 900 }.fit_in(truck) == :fits
   expect Guess { low: 200, volume: 235, high: 271, weight: 900 }.fit_in(truck) == :tight

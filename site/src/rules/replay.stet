@@ -2,7 +2,7 @@
 // and nothing that's saved can describe a truck that breaks the rules.
 import ./day { Day, Move }
 import ./peeking { after_move, day_after }
-import ./rulebook { leads_to, may_play }
+import ./rulebook { is_within_limits, leads_to, may_play }
 import ./scenario { Scenario }
 import ./totals {
   a_move_bills_once, a_move_loses_nothing, has_no_empty_pile, is_all_there, is_billed_once,
@@ -13,6 +13,7 @@ pub data Replay { day: Day, moves: List<Move> }
 
 pub fn replay(scenario: Scenario, moves: [Move]) -> Replay {
   claim leads_to(scenario, result.moves, result.day)
+  claim is_within_limits(result.day.truck.items, scenario.town.limits)
   claim is_all_there(result.day, scenario.piles)
   claim if has_no_empty_pile(scenario.piles) { is_billed_once(result.day, scenario.piles) }
 
@@ -28,6 +29,7 @@ pub fn replay(scenario: Scenario, moves: [Move]) -> Replay {
 
   var day = Day(scenario.town)
   for index, move in moves {
+    invariant day.town == scenario.town
     invariant leads_to(scenario, moves[..index], day)
     invariant day_after(scenario, moves[..index]) == day
     invariant is_all_there(day, scenario.piles)

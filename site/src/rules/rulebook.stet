@@ -7,6 +7,7 @@ import ./junk { Item, Thing }
 import ./scenario { Scenario }
 import ./sites { Site, accepts }
 import ./town { Corner, Gate, Place, Town, job_count }
+import ./truck { Limits }
 
 // Where the truck may go
 
@@ -54,8 +55,8 @@ pub spec fn total_weight(items: [Item]) -> Int { items.sum(item => item.thing.we
 
 pub spec fn carrying_time(items: [Item]) -> Int { items.sum(item => item.thing.minutes) }
 
-pub spec fn is_within_limits(items: [Item]) -> Bool {
-  total_volume(items) <= 400 and total_weight(items) <= 2600
+pub spec fn is_within_limits(items: [Item], limits: Limits) -> Bool {
+  total_volume(items) <= limits.space and total_weight(items) <= limits.weight
 }
 
 // The items that stay aboard, but are between the deepest wanted one and the tailgate.
@@ -137,7 +138,7 @@ pub spec fn may_load(day: Day, ids: [Int]) -> Bool {
     and day.place is :job(job)
     and day.seen[job] is some(pile)
     and are_all_in(pile.left, ids)
-    and is_within_limits(day.truck.items + items_named(pile.left, ids))
+    and is_within_limits(day.truck.items + items_named(pile.left, ids), day.town.limits)
 }
 
 // Any items that are aboard may come off, however deep they are, if the site takes them all.

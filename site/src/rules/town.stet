@@ -1,7 +1,9 @@
-// What the partners know before they set out: the map, the closing times and the bookings.
+// What the partners know before they set out: the truck, the map, the closing times and the
+// bookings.
 import json { Json }
 import ./rulebook { drive_time, gate_of }
 import ./sites { Site }
+import ./truck { Limits, usual_limits }
 
 pub const blocks_across = 12
 pub const blocks_down = 5
@@ -40,6 +42,7 @@ pub type Quote = Int where 10 <= it <= 400
 pub data Booking { name: Text, job_type: JobType, corner: Corner, quote: Quote, leaves: Time }
 
 pub data Town {
+  limits: Limits = usual_limits,
   yard: Corner,
   dump: Gate,
   scrapyard: Gate,

@@ -3,24 +3,29 @@ import ./junk { Item, minutes_to_carry, volume_of, weight_of }
 import ./rulebook { blocking, is_within_limits, shifting_time }
 import ./sites { Site, accepts }
 
-pub const space_limit = 400
-pub const weight_limit = 2600
+pub type Space = Int where 100 <= it <= 1000
+pub type Payload = Int where 500 <= it <= 10_000
+
+// The most that a truck can hold.
+pub data Limits { space: Space, weight: Payload }
+
+pub const usual_limits = Limits { space: 400, weight: 2600 }
 
 pub type Refusal = too_big | too_heavy | not_accepted
 
 // The items are in order from the cab to the tailgate. No other file can change them.
-pub type Truck { pub readonly items: List<Item> }
-  claim volume_of(@items) <= space_limit
-  claim weight_of(@items) <= weight_limit
+pub type Truck { pub readonly limits: Limits, pub readonly items: List<Item> }
+  claim volume_of(@items) <= @limits.space
+  claim weight_of(@items) <= @limits.weight
 
-// Those limits are the ones that README.md gives.
-pub proof fn is_never_overloaded(truck: Truck) { claim is_within_limits(truck.items) }
+// The same holds by the rulebook's own measures.
+pub proof fn is_never_overloaded(truck: Truck) { claim is_within_limits(truck.items, truck.limits) }
 
-pub fn Truck.new() -> Truck { Truck { items: [] } }
+pub fn Truck.new(limits: Limits) -> Truck { Truck { limits, items: [] } }
 
-pub fn Truck.free_space(self) -> Int { space_limit - volume_of(@items) }
+pub fn Truck.free_space(self) -> Int { @limits.space - volume_of(@items) }
 
-pub fn Truck.free_weight(self) -> Int { weight_limit - weight_of(@items) }
+pub fn Truck.free_weight(self) -> Int { @limits.weight - weight_of(@items) }
 
 pub fn Truck.has_room_for(self, items: [Item]) -> Bool {
   volume_of(items) <= @free_space() and weight_of(items) <= @free_weight()
@@ -34,8 +39,9 @@ pub fn Truck.has_something_for(self, site: Site) -> Bool {
 pub fn Truck.load(edit self, items: [Item]) {
   spec volume = volume_of(old @items) + volume_of(items)
   spec weight = weight_of(old @items) + weight_of(items)
-  claim succeeds == (volume <= space_limit and weight <= weight_limit)
+  claim succeeds == (volume <= @limits.space and weight <= @limits.weight)
   claim if fails { identical(self, old self) } else { @items == old @items + items }
+  claim @limits == old @limits
 
   if volume_of(items) > @free_space() { fail Refusal.too_big }
   if weight_of(items) > @free_weight() { fail Refusal.too_heavy }
@@ -107,6 +113,8 @@ pub fn Truck.unload(edit self, site: Site, ids: [Int]) -> Dig {
     result == (old self).dig_for(ids)
       and @items == (old @items).filter(item => not ids.has(item.id))
   }
+
+  claim @limits == old @limits
 
   dig = @dig_for(ids)
   if dig.wanted.any(item => not accepts(site, item.thing.kind)) { fail Refusal.not_accepted }

@@ -2,7 +2,7 @@ import ./helpers { items_of }
 import ./junk { Thing, ids_of }
 
 fn truck_with(things: [Thing]) -> Truck {
-  var truck = Truck()
+  var truck = Truck(usual_limits)
   truck.load(items_of(things))
   truck
 }
@@ -39,8 +39,11 @@ test "one refused item stops the whole delivery" {
   expect truck.items.size == 2
 }
 
-test "digging takes as long as it does one item at a time" (picks: List<(Thing, Bool)>) {
-  var truck = Truck(), ids = List<Int>()
+test "digging takes as long as it does one item at a time" (
+  limits: Limits,
+  picks: List<(Thing, Bool)>,
+) {
+  var truck = Truck(limits), ids = List<Int>()
   for id, (thing, is_wanted) in picks {
     truck.load([Item { id, thing }]) catch _ { continue }
     if is_wanted { ids.push(id) }

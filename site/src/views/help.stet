@@ -2,16 +2,18 @@
 import fields
 import extra/data_table
 import widgets/dialog
+import ../game
 import ../rules/books { clearing_bonus, dollars_a_cubic_foot, dollars_a_minute }
 import ../rules/junk { Kind }
 import ../rules/sites { Site, accepts, cents_a_pound }
 import ../rules/town { job_count }
-import ../rules/truck { space_limit, weight_limit }
 import ../words { Term, dollars }
 import ./pins { tone_of }
 
 // `children` lists the keys.
 pub view HelpDialog(on.close, children: view()) {
+  live town = game.day.town
+
   <dialog.Dialog aria-label="How it works" class="help" on.close={on.close()}>
     <header class="row">
       <h2>"How it works"</h2>
@@ -24,7 +26,7 @@ pub view HelpDialog(on.close, children: view()) {
       </li>
       <li>
         <b>"Last on is first off. "</b>
-        "The truck holds {space_limit} cu ft and {weight_limit.with_commas()} lb. To reach a buried item, you carry off everything behind it, and then carry that back on."
+        "The truck holds {@town.limits.space} cu ft and {@town.limits.weight.with_commas()} lb. To reach a buried item, you carry off everything behind it, and then carry that back on."
       </li>
       <li>
         <b>"Time is money. "</b>

@@ -7,7 +7,6 @@ import ../rules/guess { Guess, guess_at }
 import ../rules/junk { volume_of }
 import ../rules/sites { Site, accepts }
 import ../rules/town { JobIndex, Place, job_count }
-import ../rules/truck { space_limit }
 import ../words { Term }
 import ./pins { Pin }
 
@@ -80,7 +79,10 @@ view GuessBar(quote: Int, guess: Guess) {
   </span>
 }
 
-fn share(volume: Int) -> F64 { 100.0 * F64(min(volume, space_limit)) / F64(space_limit) }
+fn share(volume: Int) -> F64 {
+  space = game.day.truck.limits.space
+  100.0 * F64(min(volume, space)) / F64(space)
+}
 
 view SiteRow(site: Site, advice: Advice) {
   live taken = game.day.truck.items.filter(item => accepts(site, item.thing.kind))

@@ -5,15 +5,18 @@ import ../rules/day { Day }
 import ../rules/history { spans_of, volumes_of }
 import ../rules/sites { Site }
 import ../rules/town { day_start }
-import ../rules/truck { space_limit }
 import ../words
 import ./pins { site_icon, tone_of }
 
 const shortest_axis = 10 * 60
+const full_height = 400
 
-// The chart's units are minutes across, and cubic feet down from a full truck.
+// The chart's units are minutes across, and `full_height` from a full truck down to an empty one.
 fn volume_line(day: Day) -> Text {
-  volumes_of(day).map(((time, volume)) => "{time},{space_limit - volume}").join(" ")
+  space = day.truck.limits.space
+  volumes_of(day)
+    .map(((time, volume)) => "{time},{full_height * (space - volume) / space}")
+    .join(" ")
 }
 
 fn hour_label(hour: Int) -> Text { words.time_of_day(60 * hour).replace(":00", "") }
@@ -33,8 +36,8 @@ pub view TimelinePanel() {
         role="img"
         aria-label="How full the truck has been, and what the partners were doing"
       >
-        <rect class="capacity" x={day_start} width={@length} height={space_limit}/>
-        <polygon class="fill" points="{volume_line(game.day)} {game.day.clock},{space_limit}"/>
+        <rect class="capacity" x={day_start} width={@length} height={full_height}/>
+        <polygon class="fill" points="{volume_line(game.day)} {game.day.clock},{full_height}"/>
         <polyline class="level" points={volume_line(game.day)}/>
         if game.review is some(review) {
           <polyline class="rival" points={volume_line(review.advised)}/>

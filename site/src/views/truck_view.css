@@ -39,7 +39,7 @@
 .hold { fill: light-dark(#f8f4e8, #242b27) }
 .rib { stroke: light-dark(#e7e0cc, #303934); stroke-width: 2 }
 .end { fill: #e3f2e9; font-size: 12px; font-weight: 700; letter-spacing: 0.12em }
-.free { fill: var(--muted-foreground); font-size: 19px; text-anchor: middle }
+.free { fill: var(--muted-foreground); font-size: calc(19px * var(--text-scale)); text-anchor: middle }
 
 .tailgate { transition: rotate 0.5s }
 .tailgate.open { rotate: 135deg }
@@ -72,7 +72,7 @@
 @media (width < 620px), (980px <= width < 1150px) {
   .gauges { gap: 0.75rem }
   .gauge p { width: 100%; font-size: 0.78rem }
-  .free { font-size: 24px }
+  .free { font-size: calc(24px * var(--text-scale)) }
 }
 
 /* On a phone, the truck stays in sight above the list that changes it. */

@@ -3,11 +3,19 @@ import ../game
 import ../rules/draft { Placed }
 import ../rules/junk { Item, Thing, volume_of, weight_of }
 import ../rules/sites { accepts }
-import ../rules/truck { space_limit, weight_limit }
 import ./sketches { Sketch, sketch_height, units_a_cubic_foot, width_of }
 
-const box_length = space_limit * units_a_cubic_foot
 const deepest_sag = 9
+
+// The picture is at least this wide, so that a small truck isn't drawn larger than the usual one.
+const least_width = 1080
+
+live limits = game.day.truck.limits
+live box_length = @limits.space * units_a_cubic_foot
+live picture_width = max(@box_length + 280, least_width)
+
+// A long truck is drawn smaller, so its writing is enlarged to stay the same size.
+live text_scale = F64(@picture_width) / F64(least_width)
 
 pub view TruckPanel() {
   live layout = game.draft.layout_in(game.day)
@@ -18,7 +26,12 @@ pub view TruckPanel() {
     if game.moves.is_empty() {
       <p class="intro">
         <b>"When do you go and unload? "</b>
-        "There's more junk today than the truck can hold, every customer has more than they said, and what goes on last has to come off first. Pick your first stop, and try to out-earn the console."
+        if game.day.town.bookings.sum(booking => booking.quote) >= @limits.space {
+          "There's more junk today than the truck can hold, every"
+        } else {
+          "Every"
+        }
+        " customer has more than they said, and what goes on last has to come off first. Pick your first stop, and try to out-earn the console."
       </p>
     } else {
       <div class="gauges">
@@ -27,14 +40,14 @@ pub view TruckPanel() {
           unit="cu ft"
           now={volume_of(@now)}
           planned={volume_of(@planned)}
-          limit={space_limit}
+          limit={@limits.space}
         />
         <Gauge
           label="Weight"
           unit="lb"
           now={weight_of(@now)}
           planned={weight_of(@planned)}
-          limit={weight_limit}
+          limit={@limits.weight}
         />
       </div>
     }
@@ -80,18 +93,24 @@ fn description(items: [Item]) -> Text {
 // The origin is the box's top corner, at the cab's end.
 view TruckDrawing(layout: List<Placed>) {
   live truck = game.day.truck
-  live sag = deepest_sag * weight_of(@truck.items) / weight_limit
+  live sag = deepest_sag * weight_of(@truck.items) / @limits.weight
   live used = layout.sum(placed => placed.item.thing.volume)
 
-  <svg class="truck" viewBox="-190 -14 1080 262" role="img" aria-label={description(@truck.items)}>
-    <rect class="road" x="-190" y="240" width="1080" height="8" rx="4"/>
+  <svg
+    class="truck"
+    viewBox="-190 -14 {@picture_width} 262"
+    style.--text-scale={@text_scale}
+    role="img"
+    aria-label={description(@truck.items)}
+  >
+    <rect class="road" x="-190" y="240" width={@picture_width} height="8" rx="4"/>
     <g class="sprung" style.translate="0 {@sag}px">
       <Body/>
       <FreeSpace used={@used}/>
       <g class="load">
         for placed in layout key placed.item.id { <Cargo placed={placed}/> }
       </g>
-      <g transform="translate({box_length + 4} {sketch_height + 4})">
+      <g transform="translate({@box_length + 4} {sketch_height + 4})">
         <rect
           class="tailgate"
           class.open={game.day.phase == :working}
@@ -103,15 +122,17 @@ view TruckDrawing(layout: List<Placed>) {
         />
       </g>
     </g>
-    for x in [-95, 560, 650] { <Wheel x={x}/> }
+    <Wheel x={-95}/>
+    <Wheel x={@box_length * 13 / 16}/>
+    if @box_length >= 400 { <Wheel x={@box_length * 13 / 16 - 90}/> }
   </svg>
 }
 
 view Body() {
-  <rect class="chassis" x="-160" y="172" width="940" height="20" rx="4"/>
-  <rect class="paint" x="-9" y="-9" width={box_length + 17} height="187" rx="7"/>
-  <rect class="hold" width={box_length + 8} height={sketch_height}/>
-  for x in 100..box_length by 100 { <path class="rib" d="M{x} 0v{sketch_height}"/> }
+  <rect class="chassis" x="-160" y="172" width={@box_length + 140} height="20" rx="4"/>
+  <rect class="paint" x="-9" y="-9" width={@box_length + 17} height="187" rx="7"/>
+  <rect class="hold" width={@box_length + 8} height={sketch_height}/>
+  for x in 100..@box_length by 100 { <path class="rib" d="M{x} 0v{sketch_height}"/> }
   <path class="paint" d="M-16 190v-146q0 -12 -12 -12h-78q-14 0 -20 13l-26 55l-16 8q-8 4 -8 14v68z"/>
   <path class="glass" d="M-34 46h-68q-8 0 -11 7l-22 47h101z"/>
   <path class="partners" d="M-104 100q0 -15 13 -15t13 15zM-72 100q0 -15 13 -15t13 15z"/>
@@ -121,7 +142,7 @@ view Body() {
   <rect class="chassis" x="-186" y="172" width="34" height="20" rx="5"/>
   <rect class="chassis" x="-58" y="114" width="22" height="6" rx="3"/>
   <text class="end" x="6" y="174">"CAB"</text>
-  <text class="end" x={box_length - 4} y="174" text-anchor="end">"TAILGATE"</text>
+  <text class="end" x={@box_length - 4} y="174" text-anchor="end">"TAILGATE"</text>
 }
 
 view Wheel(x: Int) {
@@ -134,9 +155,11 @@ view Wheel(x: Int) {
 
 // The label is left out when there's no room to write it.
 view FreeSpace(used: Int) {
-  if space_limit - used >= 65 {
-    <text class="free" x={(used + space_limit) * units_a_cubic_foot / 2} y="88">
-      "{space_limit - used} cu ft free"
+  live free = @limits.space - used
+
+  if F64(@free) >= 65.0 * @text_scale {
+    <text class="free" x={(used + @limits.space) * units_a_cubic_foot / 2} y="88">
+      "{@free} cu ft free"
     </text>
   }
 }

@@ -1,0 +1,43 @@
+// The page follows a day's own figures. Each test changes day 1, which driver.tests describes.
+import test_tabs { css, open_tab }
+import ./app
+import ./driver { cargo, checkbox, confirm, figures, gauges, stop, summary, work_at }
+import ./game { Days }
+import ./rules/scenario { DayNumber, Scenario, make_scenario }
+import ./rules/town { Town }
+import ./rules/truck { Limits }
+
+type OnlyDay { day: Scenario }
+
+OnlyDay is Days {
+  fn scenario(self, number: DayNumber) -> Scenario { @day }
+}
+
+fn day_1_with(change: fn(edit Town)) -> OnlyDay {
+  var day = make_scenario(1)
+  change(edit day.town)
+  OnlyDay { day }
+}
+
+test "a small truck has a short box, and its own scale in the bars and the timeline"
+    with test_tabs, Days = day_1_with(town => town.limits = Limits { space: 200, weight: 1500 }) {
+  tab = open_tab("/")
+  expect tab.attribute(css(".hold"), "width") == "408"
+  expect tab.texts(css(".free")) == ["200 cu ft free"]
+  expect tab.attribute(stop("Baptiste", "i.quoted"), "style") == "width: 40%;"
+  work_at(tab, ["Nakamura"])
+  expect gauges(tab) == ["190 of 200 cu ft", "780 of 1,500 lb"]
+  expect tab.attribute(css(".level"), "points") == "480,400 487,400 504,20"
+  tab.press("?")
+  expect tab.has_text(css(".help"), "The truck holds 200 cu ft and 1,500 lb.")
+}
+
+test "a big truck is all in its picture, and isn't said to be too small for the day"
+    with test_tabs,
+      Days = day_1_with(town => town.limits = Limits { space: 1000, weight: 10_000 }) {
+  tab = open_tab("/")
+  expect tab.attribute(css(".truck"), "viewBox") == "-190 -14 2280 262"
+  expect tab.texts(css(".intro"))[0].starts_with("When do you go and unload? Every customer has")
+  work_at(tab, ["Nakamura", "Underhill", "Abbott"])
+  expect gauges(tab) == ["495 of 1,000 cu ft", "2,860 of 10,000 lb"]
+}
