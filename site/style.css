@@ -28,6 +28,7 @@ h3 {
 .tone-dump { --tone: light-dark(#96652a, #d2a060) }
 .tone-scrapyard { --tone: light-dark(#2f6f9f, #74b2e0) }
 .tone-charity { --tone: light-dark(#9a4494, #dd92d6) }
+.tone-refused { --tone: light-dark(#6b6f6c, #a3a8a4) }
 
 .pin {
   display: inline-grid;

@@ -4,6 +4,7 @@ import ./app
 import ./driver { cargo, checkbox, confirm, figures, gauges, stop, summary, work_at }
 import ./game { Days }
 import ./rules/scenario { DayNumber, Scenario, make_scenario }
+import ./rules/sites { Terms }
 import ./rules/town { Town }
 import ./rules/truck { Limits }
 
@@ -40,4 +41,50 @@ test "a big truck is all in its picture, and isn't said to be too small for the 
   expect tab.texts(css(".intro"))[0].starts_with("When do you go and unload? Every customer has")
   work_at(tab, ["Nakamura", "Underhill", "Abbott"])
   expect gauges(tab) == ["495 of 1,000 cu ft", "2,860 of 10,000 lb"]
+}
+
+fn other_terms(edit town: Town) {
+  town.dump.terms.takes = []
+  town.scrapyard.terms = Terms { queue: 0, fee: 30, takes: [:furniture] }
+  town.charity.terms.takes = [:trash]
+}
+
+test "prices, colors and the help follow what each site takes"
+    with test_tabs, Days = day_1_with(other_terms) {
+  tab = open_tab("/")
+  tab.click(stop("Nakamura"))
+  expect tab.texts(css(".item b"))
+    == ["Old TVs", "Dead fridge", "Good sofa", "Mattress", "Torn couch"]
+  expect tab.texts(css(".item .note")) == [
+    "No site takes it",
+    "No site takes it",
+    "+$16 at the scrapyard",
+    "$0 at the charity shop",
+    "$0 at the charity shop",
+  ]
+  tones = ["tvs", "sofa", "couch"].map(
+    thing => tab.attribute(css(".item[data-thing={thing}] .sketch"), "class") else ""
+  )
+  expect tones == ["sketch tone-refused", "sketch tone-scrapyard", "sketch tone-charity"]
+
+  tab.press("?")
+  expect tab.texts(css(".rates tbody :is(td, th)"))[..8].join("|")
+    == "Trash|Refused|Refused|Pays by the item|Metal|Refused|Refused|Refused"
+  expect tab.texts(css(".gates li")) == [
+    "Dump, until 5:00 pm. It takes nothing.",
+    "Scrapyard, until 3:00 pm. It takes furniture. There's no wait and a $30 gate fee.",
+    "Charity shop, until 2:00 pm. It takes trash. There's a 5 min wait.",
+  ]
+}
+
+test "a site that pays and charges shows both" with test_tabs, Days = day_1_with(other_terms) {
+  tab = open_tab("/")
+  work_at(tab, ["Nakamura"])
+  tab.click(stop("Scrapyard"))
+  tab.click("All")
+  expect summary(tab)[0] == "Earns $16 less a $30 fee in 16 min"
+  confirm(tab)
+  expect figures(tab) == ["8:49 am", "$202", "$265", "$16", "$30", "$49", "12 min"]
+  tab.click(stop("Yard"))
+  expect tab.has_text(css(".comparison"), "Fees at the sites")
 }

@@ -4,7 +4,7 @@ import ./rules/guess { Fit, Guess, evidence_in, guess_at }
 import ./rules/junk { Kind, volume_of }
 import ./rules/books { Deed }
 import ./rules/advice { work_on_arrival }
-import ./rules/sites { Site, accepts }
+import ./rules/sites { Site, Terms }
 import ./rules/town { JobIndex, Place }
 
 // Each meaning is a tooltip where its term appears, and is in the help for those with no mouse.
@@ -58,11 +58,13 @@ pub fn obstacle_label(day: Day, place: Place, obstacle: Obstacle) -> Text {
   }
 }
 
-pub fn terms_of(site: Site) -> Text {
-  kinds = Kind.all.filter(kind => accepts(site, kind)).map(kind => kind.label.lower_ascii())
-  takes = "{kinds[..kinds.size - 1].join(", ")} and {kinds[kinds.size - 1]}"
-  fee = if site.gate_fee > 0 { " and a {dollars(site.gate_fee)} gate fee" } else { "" }
-  "It takes {takes}. There's a {site.queue} min wait{fee}."
+pub fn terms_text(terms: Terms) -> Text {
+  kinds = Kind.all.filter(kind => terms.accepts(kind)).map(kind => kind.label.lower_ascii())
+  last = kinds.last() else return "It takes nothing."
+  takes = if kinds.size == 1 { last } else { "{kinds[..kinds.size - 1].join(", ")} and {last}" }
+  wait = if terms.queue > 0 { "a {terms.queue} min wait" } else { "no wait" }
+  fee = if terms.fee > 0 { " and a {dollars(terms.fee)} gate fee" } else { "" }
+  "It takes {takes}. There's {wait}{fee}."
 }
 
 pub fn what_was_learned(day: Day) -> Text {
@@ -110,11 +112,13 @@ fn spare_weight(day: Day) -> Text { "{day.truck.free_weight().with_commas()} lb"
 
 fn reason_for_site(day: Day, site: Site) -> Text {
   dig = day.truck.dig_for(work_on_arrival(day, :site(site)).ticked)
-  books = Deed.unload(site, dig).books()
-  money = if books.fees > 0 {
+  books = Deed.unload(site, dig).books(day.town)
+  money = if books.fees == 0 {
+    "and earn {dollars(books.resale)}"
+  } else if books.resale == 0 {
     "for {dollars(books.fees)} in fees"
   } else {
-    "and earn {dollars(books.resale)}"
+    "and earn {dollars(books.resale)} less a {dollars(books.fees)} fee"
   }
 
   shifting = if books.shifting > 0 { "{books.shifting} min of shifting" } else { "no shifting" }

@@ -7,8 +7,7 @@ import ./guess { guess_at }
 import ./habits { Habit, finish_day }
 import ./packing { work_as_planned }
 import ./piles { make_pile, usual_excess }
-import ./rulebook { is_open }
-import ./sites { accepts }
+import ./rulebook { is_open, is_taken }
 import ./town { Place, all_places, job_count }
 
 const imagined_days = 5
@@ -33,7 +32,7 @@ pub fn advise(day: Day) -> Advice {
   // The partners are never sent to a locked gate, or to a site that would take nothing of theirs.
   claim if result.best.place is :site(site) {
     day.clock + day.town.drive_minutes(day.place, :site(site)) < day.town.gate(site).closes
-      and any item in day.truck.items { accepts(site, item.thing.kind) }
+      and any item in day.truck.items { is_taken(day.town, site, item.thing.kind) }
   }
 
   worlds = List.filled_by(imagined_days, world => imagine_piles(day, world))

@@ -1,8 +1,8 @@
 // What each thing that the partners do takes in time, and what it earns or costs.
 import ./junk { Item, minutes_to_carry, volume_of }
-import ./rulebook { fees_at, resale_at }
-import ./sites { Site, accepts, dump_fee, price }
-import ./town { JobIndex, Place }
+import ./rulebook { fees_at, is_taken, resale_at }
+import ./sites { Site, dump_fee, price_if_taken }
+import ./town { JobIndex, Place, Town }
 import ./truck { Dig }
 
 pub const dollars_a_cubic_foot = 1
@@ -52,12 +52,12 @@ pub fn Books.plus(self, other: Books) -> Books {
 // An item that's left aboard takes up tomorrow's space, and still has to be got rid of.
 pub fn overnight_cost(item: Item) -> Int {
   // Keeping an item never beats the worst price that a site would give for it.
-  claim every site: Site { (price(site, item.thing) else 0) > -result }
+  claim every site: Site { min(price_if_taken(site, item.thing), 0) > -result }
 
   item.thing.volume * dollars_a_cubic_foot + dump_fee(item.thing)
 }
 
-pub fn Deed.books(self) -> Books {
+pub fn Deed.books(self, town: Town) -> Books {
   match self {
     :drive(_, minutes) => Books { driving: minutes }
     :load(_, items, is_cleared) => Books {
@@ -65,23 +65,24 @@ pub fn Deed.books(self) -> Books {
         + if is_cleared { clearing_bonus } else { 0 },
       handling: minutes_to_carry(items),
     }
-    :unload(site, dig) => delivery_books(site, dig)
+    :unload(site, dig) => delivery_books(town, site, dig)
     :park(items) => Books { overnight: items.sum(overnight_cost) }
   }
 }
 
-fn delivery_books(site: Site, dig: Dig) -> Books {
-  claim if every item in dig.wanted { accepts(site, item.thing.kind) } {
-    result.fees == fees_at(site, dig.wanted)
+fn delivery_books(town: Town, site: Site, dig: Dig) -> Books {
+  claim if every item in dig.wanted { is_taken(town, site, item.thing.kind) } {
+    result.fees == fees_at(town, site, dig.wanted)
       and result.resale == dig.wanted.sum(item => resale_at(site, item.thing))
   }
 
   if dig.wanted.is_empty() { return Books {} }
-  prices = dig.wanted.filter_map(item => price(site, item.thing))
+  terms = town.gate(site).terms
+  prices = dig.wanted.filter_map(item => town.price(site, item.thing))
   Books {
     resale: prices.sum(dollars => max(dollars, 0)),
-    fees: site.gate_fee + prices.sum(dollars => max(-dollars, 0)),
-    handling: site.queue + minutes_to_carry(dig.wanted),
+    fees: terms.fee + prices.sum(dollars => max(-dollars, 0)),
+    handling: terms.queue + minutes_to_carry(dig.wanted),
     shifting: dig.shifting_minutes(),
   }
 }

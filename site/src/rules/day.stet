@@ -4,10 +4,10 @@ import json { Json }
 import ./books { Books, Deed }
 import ./junk { Item, Thing, volume_of }
 import ./rulebook {
-  are_all_in, drive_time, is_drive, is_load, is_move, is_open, is_unload, items_named, may_drive,
-  may_load, may_play, may_unload,
+  are_all_in, drive_time, is_drive, is_load, is_move, is_open, is_taken, is_unload, items_named,
+  may_drive, may_load, may_play, may_unload,
 }
-import ./sites { Site, accepts, price }
+import ./sites { Site }
 import ./town { JobIndex, Place, Town, day_start, job_count }
 import ./truck { Truck, is_time_to_dig }
 
@@ -45,7 +45,7 @@ pub type Day {
   claim every event in @events {
     if event.deed is :unload(site, dig) {
       event.began < @town.gate(site).closes
-        and every item in dig.wanted { accepts(site, item.thing.kind) }
+        and every item in dig.wanted { is_taken(@town, site, item.thing.kind) }
     }
   }
   claim if @phase == :working and @place is :site(site) { @clock < @town.gate(site).closes }
@@ -91,7 +91,7 @@ pub fn Day.obstacle_to(self, place: Place) -> Obstacle? {
     some(:too_late) =>
       @town.deadline(place) is some(time) and @clock + drive_time(@town, @place, place) >= time
     some(:nothing_to_unload) => place is :site(site)
-      and every item in @truck.items { not accepts(site, item.thing.kind) }
+      and every item in @truck.items { not is_taken(@town, site, item.thing.kind) }
   }
 
   // A site that's elsewhere, takes something that's aboard and can be reached in time is never
@@ -100,14 +100,17 @@ pub fn Day.obstacle_to(self, place: Place) -> Obstacle? {
     (result is none)
       == (place != @place
         and @clock + @town.drive_minutes(@place, place) < @town.gate(site).closes
-        and any item in @truck.items { accepts(site, item.thing.kind) })
+        and any item in @truck.items { is_taken(@town, site, item.thing.kind) })
   }
 
   deadline = @town.deadline(place) else return none
   if place is :job(job) and @is_cleared(job) { return :cleared }
   if place == @place { return :already_here }
   if @arrival_at(place) >= deadline { return :too_late }
-  if place is :site(site) and not @truck.has_something_for(site) { return :nothing_to_unload }
+  if place is :site(site) and not @truck.has_something_for(@town.gate(site).terms) {
+    return :nothing_to_unload
+  }
+
   none
 }
 
@@ -117,14 +120,14 @@ pub data Offer { site: Site, dollars: Int }
 // `work_minutes` more at this stop.
 pub fn Day.best_offer(self, thing: Thing, work_minutes: Int, except: Site? = none) -> Offer? {
   claim if result is some(offer) {
-    price(offer.site, thing) == offer.dollars
+    @town.price(offer.site, thing) == offer.dollars
       and @clock + work_minutes + drive_time(@town, @place, :site(offer.site))
         < @town.gate(offer.site).closes
   }
 
   var best: Offer? = none
   for site in Site.all {
-    dollars = price(site, thing) else continue
+    dollars = @town.price(site, thing) else continue
     is_in_reach = @arrival_at(:site(site)) + work_minutes < @town.gate(site).closes
     if site != except and is_in_reach and (best?.dollars else dollars) <= dollars {
       best = Offer { site, dollars }
@@ -182,7 +185,7 @@ pub fn Day.unload(edit self, ids: [Int]) {
 
   // The clock moves on by the wait in line, and the whole time to dig the items out.
   claim if succeeds and @place is :site(site) and @truck != old @truck {
-    is_time_to_dig(@clock - old @clock - site.queue, old @truck.items, ids)
+    is_time_to_dig(@clock - old @clock - @town.gate(site).terms.queue, old @truck.items, ids)
   }
 
   if @phase != :working { fail BadMove.out_of_turn }
@@ -192,7 +195,7 @@ pub fn Day.unload(edit self, ids: [Int]) {
     if not is_aboard or ids[..at].has(id) { fail BadMove.not_aboard }
   }
 
-  dig = @truck.unload(site, ids)
+  dig = @truck.unload(@town.gate(site).terms, ids)
   @phase = :choosing
   @record(:unload(site, dig))
 }
@@ -201,10 +204,11 @@ fn Day.record(edit self, take deed: Deed) {
   proved require @phase == :choosing
   proved require if deed is :load(job, _, _) { @clock < @town.bookings[job].leaves }
   proved require if deed is :unload(site, dig) {
-    @clock < @town.gate(site).closes and every item in dig.wanted { accepts(site, item.thing.kind) }
+    @clock < @town.gate(site).closes
+      and every item in dig.wanted { is_taken(@town, site, item.thing.kind) }
   }
 
-  change = deed.books()
+  change = deed.books(@town)
   @events.push(Event { began: @clock, deed, aboard: volume_of(@truck.items) })
   @clock += change.minutes()
   @books = @books.plus(change)

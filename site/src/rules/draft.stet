@@ -5,7 +5,7 @@ import ./day { Day, Move, Offer }
 import ./junk { Item, ids_of }
 import ./packing { in_loading_order, plan_drop, plan_load }
 import ./rulebook { shifting_time }
-import ./sites { Site, accepts }
+import ./sites { Site }
 
 // At a job, `order` is the pile in the order it would go on. At a site, it's the load as it would
 // come off. Only the `ticked` ids are moved.
@@ -39,7 +39,7 @@ pub fn SavedDraft.restored_in(self, day: Day) -> Draft {
   offered = suggested_draft(day).order
   ticked = offered.filter(item => @ticked.has(item.id))
   if day.place is :site(site) {
-    accepted = ticked.filter(item => accepts(site, item.thing.kind))
+    accepted = ticked.filter(item => day.town.accepts(site, item.thing.kind))
     return Draft { order: offered, ticked: ids_of(accepted) }
   }
 
@@ -74,8 +74,8 @@ pub fn Draft.books_in(self, day: Day) -> Books {
 
   items = @items()
   match day.place {
-    :job(job) => Deed.load(job, items, items.size == @order.size).books()
-    :site(site) => Deed.unload(site, day.truck.dig_for(@ticked)).books()
+    :job(job) => Deed.load(job, items, items.size == @order.size).books(day.town)
+    :site(site) => Deed.unload(site, day.truck.dig_for(@ticked)).books(day.town)
     :yard => Books {}
   }
 }

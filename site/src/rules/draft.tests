@@ -2,7 +2,7 @@ import random
 import ./advice { advise }
 import ./books { overnight_cost }
 import ./scenario { DayNumber, make_scenario }
-import ./sites { Site, accepts, price }
+import ./sites { Site }
 import ./town { JobIndex, all_places }
 
 type Choice = Int where 0 <= it < 1000
@@ -18,7 +18,7 @@ fn draft_for(day: Day, visit: Visit) -> Draft {
   size = draft.order.size
   for choice in visit.toggles {
     item = copy draft.order[choice % size]
-    if day.place is :site(site) and not accepts(site, item.thing.kind) { continue }
+    if day.place is :site(site) and not day.town.accepts(site, item.thing.kind) { continue }
     draft.toggle(item.id)
   }
 
@@ -102,7 +102,7 @@ fn after_work(day: Day, move: Move) -> Day? {
 fn best_open_offer(day: Day, item: Item) -> Offer? {
   Site.all
     .filter(site => day.obstacle_to(:site(site)) is none)
-    .filter_map(site => price(site, item.thing).map(dollars => Offer { site, dollars }))
+    .filter_map(site => day.town.price(site, item.thing).map(dollars => Offer { site, dollars }))
     .max_by(offer => offer.dollars)
 }
 
@@ -131,7 +131,7 @@ fn expect_no_vain_work(day: Day) {
   after = after_work(day, draft.move_in(day)) else panic("the console's work was refused")
   if day.place is :site(site) {
     for item in day.truck.dig_for(draft.ticked).in_the_way {
-      here = price(site, item.thing) else continue
+      here = day.town.price(site, item.thing) else continue
       expect best_open_offer(after, item) is some(later) and later.dollars > here
     }
   } else {

@@ -95,8 +95,9 @@ fn gain_from_trip(day: Day, site: Site) -> Int? {
   if day.obstacle_to(:site(site)) is not none { return none }
   drop = rough_drop(day, site)
   if drop.ids.is_empty() { return none }
-  minutes = day.town.drive_minutes(day.place, :site(site)) + site.queue
-  drop.gain - site.gate_fee - minutes * dollars_a_minute
+  terms = day.town.gate(site).terms
+  minutes = day.town.drive_minutes(day.place, :site(site)) + terms.queue
+  drop.gain - terms.fee - minutes * dollars_a_minute
 }
 
 // A site that's worth a trip now, and would have closed once this job was done.

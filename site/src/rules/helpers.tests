@@ -1,6 +1,7 @@
 import ./day { Piles }
 import ./town { Booking, Corner, Gate, JobIndex, Time, Town, job_count }
 import ./junk { Item, Thing }
+import ./sites { usual_terms }
 
 // Numbers the things in order, from `first_id`.
 pub fn items_of(things: [Thing], first_id: Int = 0) -> List<Item> {
@@ -12,9 +13,17 @@ pub fn items_of(things: [Thing], first_id: Int = 0) -> List<Item> {
 pub fn one_street_town(charity_closes: Time = 14 * 60) -> Town {
   Town {
     yard: Corner { x: 0, y: 0 },
-    charity: Gate { corner: Corner { x: 8, y: 0 }, closes: charity_closes },
-    scrapyard: Gate { corner: Corner { x: 9, y: 0 }, closes: 15 * 60 },
-    dump: Gate { corner: Corner { x: 10, y: 0 }, closes: 17 * 60 },
+    charity: Gate {
+      corner: Corner { x: 8, y: 0 },
+      closes: charity_closes,
+      terms: usual_terms(:charity),
+    },
+    scrapyard: Gate {
+      corner: Corner { x: 9, y: 0 },
+      closes: 15 * 60,
+      terms: usual_terms(:scrapyard),
+    },
+    dump: Gate { corner: Corner { x: 10, y: 0 }, closes: 17 * 60, terms: usual_terms(:dump) },
     bookings: [booking(0), booking(1), booking(2), booking(3), booking(4), booking(5), booking(6)],
   }
 }

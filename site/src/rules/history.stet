@@ -10,7 +10,7 @@ pub data Stop { place: Place, arrived: Int, items: List<Item> = [], books: Books
 pub fn stops_of(day: Day) -> List<Stop> {
   var stops = List<Stop>()
   for event in day.events {
-    books = event.deed.books()
+    books = event.deed.books(day.town)
     if event.deed is :drive(place, minutes) {
       stops.push(Stop { place, arrived: event.began + minutes, books })
     } else {
@@ -38,7 +38,7 @@ pub data Span { activity: Activity, from: Int, minutes: Int }
 pub fn spans_of(day: Day) -> List<Span> {
   var spans = List<Span>()
   for event in day.events {
-    books = event.deed.books()
+    books = event.deed.books(day.town)
     spans.push(Span { activity: :driving, from: event.began, minutes: books.driving })
     spans.push(Span { activity: :shifting, from: event.began, minutes: books.shifting })
     spans.push(Span {
@@ -55,7 +55,7 @@ pub fn spans_of(day: Day) -> List<Span> {
 pub fn volumes_of(day: Day) -> List<(Int, Int)> {
   var volumes: List<(Int, Int)> = [(day_start, 0)]
   for event in day.events {
-    volumes.push((event.began + event.deed.books().minutes(), event.aboard))
+    volumes.push((event.began + event.deed.books(day.town).minutes(), event.aboard))
   }
 
   volumes

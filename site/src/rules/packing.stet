@@ -2,7 +2,7 @@
 import ./books { clearing_bonus, dollars_a_cubic_foot, dollars_a_minute, overnight_cost }
 import ./day { Day }
 import ./junk { Item, ids_of, minutes_to_carry }
-import ./sites { Site, accepts, best_site, price }
+import ./sites { Site }
 
 // The console only counts on a site that it could reach once the work here is done. It allows this
 // long for the work at first, and if its plan would take longer, it plans again with that time.
@@ -21,7 +21,7 @@ fn gain_from_hauling(day: Day, item: Item, work_minutes: Int) -> Int {
 }
 
 // The ids to load, from the first on to the last. Whatever is bound for the site that closes first
-// goes on last, so that it's at the tailgate.
+// goes on last, so that it's at the tailgate, and what no site takes goes on first.
 pub fn plan_load(day: Day) -> List<Int> {
   var allowed = least_work_minutes
   loop {
@@ -33,7 +33,10 @@ pub fn plan_load(day: Day) -> List<Int> {
 }
 
 pub fn in_loading_order(day: Day, items: [Item]) -> List<Item> {
-  items.sorted_by(item => -day.town.gate(best_site(item.thing.kind)).closes)
+  items.sorted_by(item => {
+    site = day.town.best_site(item.thing) else return -24 * 60
+    -day.town.gate(site).closes
+  })
 }
 
 fn worth_taking(day: Day, pile: [Item], work_minutes: Int) -> List<Item> {
@@ -60,7 +63,7 @@ pub fn plan_drop(day: Day, site: Site) -> Drop {
   var allowed = least_work_minutes
   loop {
     drop = best_drop(day, site, allowed)
-    needed = site.queue + day.truck.dig_for(drop.ids).minutes()
+    needed = day.town.gate(site).terms.queue + day.truck.dig_for(drop.ids).minutes()
     if needed <= allowed { return drop }
     allowed = needed
   }
@@ -86,9 +89,9 @@ fn best_drop(day: Day, site: Site, work_minutes: Int) -> Drop {
 // An item that's kept for another site is in the way until then, which the console puts at half of
 // what its space could earn.
 fn gain_from_dropping(day: Day, site: Site, item: Item, work_minutes: Int) -> Int? {
-  claim (result is none) == not accepts(site, item.thing.kind)
+  claim (result is none) == not day.town.accepts(site, item.thing.kind)
 
-  dollars = try price(site, item.thing)
+  dollars = try day.town.price(site, item.thing)
   dollars
     - outlook(day, item, work_minutes, except: site)
     + item.thing.volume * dollars_a_cubic_foot / 2

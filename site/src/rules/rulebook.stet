@@ -3,9 +3,9 @@
 // can't change both.
 import ./books { Books }
 import ./day { Day, Move, Piles }
-import ./junk { Item, Thing }
+import ./junk { Item, Kind, Thing }
 import ./scenario { Scenario }
-import ./sites { Site, accepts }
+import ./sites { Site }
 import ./town { Corner, Gate, Place, Town, job_count }
 import ./truck { Limits }
 
@@ -17,6 +17,10 @@ pub spec fn gate_of(town: Town, site: Site) -> Gate {
     :scrapyard => town.scrapyard
     :charity => town.charity
   }
+}
+
+pub spec fn is_taken(town: Town, site: Site, kind: Kind) -> Bool {
+  gate_of(town, site).terms.takes.has(kind)
 }
 
 spec fn corner_at(town: Town, place: Place) -> Corner {
@@ -43,7 +47,7 @@ pub spec fn is_open(day: Day, place: Place) -> Bool {
       and (if day.seen[job] is some(pile) { pile.left.size > 0 } else { true })
     :site(site) => place != day.place
       and arrival < gate_of(day.town, site).closes
-      and any item in day.truck.items { accepts(site, item.thing.kind) }
+      and any item in day.truck.items { is_taken(day.town, site, item.thing.kind) }
   }
 }
 
@@ -72,12 +76,14 @@ pub spec fn shifting_time(items: [Item], ids: [Int]) -> Int {
 
 // Money
 
-// The dump charges 5¢ a pound, and $20 for any delivery. The other sites charge nothing.
+// The dump charges 5¢ a pound.
 pub spec fn fee_by_weight(thing: Thing) -> Int { thing.weight / 20 }
 
-pub spec fn fees_at(site: Site, items: [Item]) -> Int {
-  if site != :dump or items.size == 0 { return 0 }
-  20 + items.sum(item => fee_by_weight(item.thing))
+// Each site charges its fee once for any delivery.
+pub spec fn fees_at(town: Town, site: Site, items: [Item]) -> Int {
+  if items.size == 0 { return 0 }
+  by_weight = if site == :dump { items.sum(item => fee_by_weight(item.thing)) } else { 0 }
+  gate_of(town, site).terms.fee + by_weight
 }
 
 // The scrapyard pays 20¢ a pound for metal and 10¢ for the rest. The charity shop pays by the item.
@@ -93,8 +99,8 @@ pub spec fn cost_to_keep(items: [Item]) -> Int {
   items.sum(item => item.thing.volume + fee_by_weight(item.thing))
 }
 
-pub spec fn wait_at(site: Site, delivered: [Item]) -> Int {
-  if delivered.size == 0 { 0 } else if site == :dump { 10 } else { 5 }
+pub spec fn wait_at(town: Town, site: Site, delivered: [Item]) -> Int {
+  if delivered.size == 0 { 0 } else { gate_of(town, site).terms.queue }
 }
 
 // What a move adds to each line of the books. A line that's left out doesn't change.
@@ -147,7 +153,7 @@ pub spec fn may_unload(day: Day, ids: [Int]) -> Bool {
     and day.place is :site(site)
     and are_all_in(day.truck.items, ids)
     and every item in day.truck.items {
-      if ids.has(item.id) { accepts(site, item.thing.kind) }
+      if ids.has(item.id) { is_taken(day.town, site, item.thing.kind) }
     }
 }
 
@@ -222,8 +228,8 @@ pub spec fn is_unload(before: Day, ids: [Int], after: Day) -> Bool {
   delivered = before.truck.items.filter(item => ids.has(item.id))
   entry = Entry {
     resale: delivered.sum(item => resale_at(site, item.thing)),
-    fees: fees_at(site, delivered),
-    handling: wait_at(site, delivered) + carrying_time(delivered),
+    fees: fees_at(before.town, site, delivered),
+    handling: wait_at(before.town, site, delivered) + carrying_time(delivered),
     shifting: shifting_time(before.truck.items, ids),
   }
 

@@ -4,6 +4,7 @@ import random { Rng }
 import ./day { Piles }
 import ./piles { make_pile, usual_excess }
 import ./rulebook { total_volume }
+import ./sites { usual_terms }
 import ./totals { has_no_empty_pile }
 import ./town { Booking, Corner, Gate, JobType, Time, Town, job_count }
 
@@ -64,9 +65,21 @@ fn make_town(edit rng: Rng) -> Town {
   }
 
   Town {
-    dump: Gate { corner: corners[0], closes: half_hour_from(16 * 60, edit rng) },
-    scrapyard: Gate { corner: corners[1], closes: half_hour_from(14 * 60 + 30, edit rng) },
-    charity: Gate { corner: corners[2], closes: half_hour_from(13 * 60, edit rng) },
+    dump: Gate {
+      corner: corners[0],
+      closes: half_hour_from(16 * 60, edit rng),
+      terms: usual_terms(:dump),
+    },
+    scrapyard: Gate {
+      corner: corners[1],
+      closes: half_hour_from(14 * 60 + 30, edit rng),
+      terms: usual_terms(:scrapyard),
+    },
+    charity: Gate {
+      corner: corners[2],
+      closes: half_hour_from(13 * 60, edit rng),
+      terms: usual_terms(:charity),
+    },
     yard: corners[3],
     bookings,
   }

@@ -1,30 +1,36 @@
-// The three places to unload, what each takes, and what it pays or charges.
+// The three places to unload, their usual terms, and what each pays or charges for a thing.
 import json { Json }
 import ./junk { Kind, Thing }
 import ./rulebook { fee_by_weight, resale_at }
 
-// Each visit begins with `queue` minutes in line, and any delivery costs the `gate_fee`.
-pub table Site | label: Str     | queue: Int | gate_fee: Int {
-  dump         | "Dump"         | 10         | 20
-  scrapyard    | "Scrapyard"    | 5          | 0
-  charity      | "Charity shop" | 5          | 0
+pub table Site | label: Str {
+  dump         | "Dump"
+  scrapyard    | "Scrapyard"
+  charity      | "Charity shop"
 }
 
 pub Site is Json
 
-const dump_cents_a_pound = 5
+pub type Queue = Int where 0 <= it <= 60
+pub type Fee = Int where 0 <= it <= 200
 
-pub table accepts(site: Site, kind: Kind) -> Bool {
-  :dump      | :trash or :metal or :furniture       => true
-  :scrapyard | :metal or :appliance or :electronics => true
-  :charity   | :furniture or :electronics           => true
-  _          | _                                    => false
+// Any delivery begins with `queue` minutes in line, and costs the `fee`.
+pub data Terms { queue: Queue, fee: Fee, takes: List<Kind> }
+
+pub fn Terms.accepts(self, kind: Kind) -> Bool { @takes.has(kind) }
+
+pub table usual_terms(site: Site) -> Terms {
+  :dump      => Terms { queue: 10, fee: 20, takes: [:trash, :metal, :furniture] }
+  :scrapyard => Terms { queue: 5, fee: 0, takes: [:metal, :appliance, :electronics] }
+  :charity   => Terms { queue: 5, fee: 0, takes: [:furniture, :electronics] }
 }
 
-// No one site can empty every truck.
+// On the usual terms, no one site can empty every truck.
 claim every site: Site {
-  any kind: Kind { not accepts(site, kind) }
+  any kind: Kind { not usual_terms(site).accepts(kind) }
 }
+
+const dump_cents_a_pound = 5
 
 // The rate for a kind that the site accepts. The charity shop has none, since it pays by the item.
 pub table cents_a_pound(site: Site, kind: Kind) -> Int? {
@@ -36,38 +42,18 @@ pub table cents_a_pound(site: Site, kind: Kind) -> Int? {
 
 pub fn dump_fee(thing: Thing) -> Int { thing.weight * dump_cents_a_pound / 100 }
 
-// What a site pays for a thing, which is negative for a fee, or none if it refuses it.
-pub fn price(site: Site, thing: Thing) -> Int? {
-  claim (result is none) == not accepts(site, thing.kind)
-  claim if result is some(dollars) {
-    dollars == if site == :dump { -fee_by_weight(thing) } else { resale_at(site, thing) }
-  }
+// What a site pays for a thing if it takes it, which is negative for a fee.
+pub fn price_if_taken(site: Site, thing: Thing) -> Int {
+  claim result == if site == :dump { -fee_by_weight(thing) } else { resale_at(site, thing) }
 
-  // Dumping is never free, and nothing that's sold goes for nothing.
-  claim if result is some(dollars) {
-    if site == :dump { dollars < 0 } else { dollars > 0 }
-  }
+  // Dumping is never free and giving never costs. On the usual terms, nothing goes for nothing.
+  claim if site == :dump { result < 0 } else { result >= 0 }
+  claim if site == :scrapyard or usual_terms(site).accepts(thing.kind) { result != 0 }
 
-  if not accepts(site, thing.kind) { return none }
   cents = cents_a_pound(site, thing.kind) else return thing.resale
   thing.weight * cents / 100
 }
 
-pub table best_site(kind: Kind) -> Site {
-  :trash                     => :dump
-  :metal or :appliance       => :scrapyard
-  :furniture or :electronics => :charity
-}
-
-// The page colors each thing by its best site, so that site has to take it, and pay the most.
-pub proof fn best_site_pays_most(thing: Thing, other: Site) {
-  claim price(best_site(thing.kind), thing) is some(best)
-    and (price(other, thing) else best) <= best
-}
-
-expect price(:dump, :rubble) == -22
-expect price(:dump, :fridge) is none
-expect price(:scrapyard, :bathtub) == 64
-expect price(:scrapyard, :fridge) == 26
-expect price(:charity, :sofa) == 60
-expect price(:charity, :couch) is none
+expect price_if_taken(:dump, :fridge) == -13
+expect price_if_taken(:scrapyard, :sofa) == 16
+expect price_if_taken(:charity, :couch) == 0

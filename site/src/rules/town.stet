@@ -1,8 +1,8 @@
-// What the partners know before they set out: the truck, the map, the closing times and the
-// bookings.
+// What the partners know before they set out: the truck, the map, the sites and the bookings.
 import json { Json }
-import ./rulebook { drive_time, gate_of }
-import ./sites { Site }
+import ./junk { Kind, Thing }
+import ./rulebook { drive_time, gate_of, is_taken }
+import ./sites { Site, Terms, price_if_taken }
 import ./truck { Limits, usual_limits }
 
 pub const blocks_across = 12
@@ -26,7 +26,7 @@ pub type Street = Int where 0 <= it <= blocks_down
 pub data Corner { x: Avenue, y: Street }
 
 // A site lets in a truck that arrives before `closes`, and then lets it finish.
-pub data Gate { corner: Corner, closes: Time }
+pub data Gate { corner: Corner, closes: Time, terms: Terms }
 
 pub table JobType | label: Str {
   garage          | "Garage"
@@ -50,7 +50,7 @@ pub data Town {
   bookings: [Booking; job_count],
 }
 
-pub fn Town.gate(self, site: Site) -> Gate {
+pub fn Town.gate(self, site: Site) -> read Gate {
   claim result == gate_of(self, site)
 
   match site {
@@ -58,6 +58,35 @@ pub fn Town.gate(self, site: Site) -> Gate {
     :scrapyard => @scrapyard
     :charity => @charity
   }
+}
+
+pub fn Town.accepts(self, site: Site, kind: Kind) -> Bool {
+  claim result == is_taken(self, site, kind)
+
+  @gate(site).terms.accepts(kind)
+}
+
+// What a site pays for a thing, which is negative for a fee, or none if it refuses it.
+pub fn Town.price(self, site: Site, thing: Thing) -> Int? {
+  claim (result is none) == not is_taken(self, site, thing.kind)
+  claim if result is some(dollars) { dollars == price_if_taken(site, thing) }
+
+  if @accepts(site, thing.kind) { price_if_taken(site, thing) } else { none }
+}
+
+// The page colors each thing by its best site, so that site has to take it, and pay the most.
+pub fn Town.best_site(self, thing: Thing) -> Site? {
+  claim if result is some(best) { is_taken(self, best, thing.kind) }
+  claim every other: Site {
+    if is_taken(self, other, thing.kind) {
+      result is some(best) and price_if_taken(other, thing) <= price_if_taken(best, thing)
+    }
+  }
+
+  if thing.resale > 0 and @accepts(:charity, thing.kind) { return :charity }
+  if @accepts(:scrapyard, thing.kind) { return :scrapyard }
+  if @accepts(:charity, thing.kind) { return :charity }
+  if @accepts(:dump, thing.kind) { :dump } else { none }
 }
 
 pub fn Town.corner_of(self, place: Place) -> Corner {

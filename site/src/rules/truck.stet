@@ -1,7 +1,7 @@
 // The truck's box. Things go on at the tailgate and come off at the tailgate.
 import ./junk { Item, minutes_to_carry, volume_of, weight_of }
 import ./rulebook { blocking, is_within_limits, shifting_time }
-import ./sites { Site, accepts }
+import ./sites { Terms }
 
 pub type Space = Int where 100 <= it <= 1000
 pub type Payload = Int where 500 <= it <= 10_000
@@ -31,8 +31,8 @@ pub fn Truck.has_room_for(self, items: [Item]) -> Bool {
   volume_of(items) <= @free_space() and weight_of(items) <= @free_weight()
 }
 
-pub fn Truck.has_something_for(self, site: Site) -> Bool {
-  @items.any(item => accepts(site, item.thing.kind))
+pub fn Truck.has_something_for(self, terms: Terms) -> Bool {
+  @items.any(item => terms.accepts(item.thing.kind))
 }
 
 // The first of the items goes in deepest.
@@ -102,9 +102,9 @@ pub fn Truck.dig_for(self, ids: [Int]) -> Dig {
 }
 
 // Hands over the items that have these ids. The rest keep their order.
-pub fn Truck.unload(edit self, site: Site, ids: [Int]) -> Dig {
+pub fn Truck.unload(edit self, terms: Terms, ids: [Int]) -> Dig {
   claim succeeds == every item in old @items {
-    if ids.has(item.id) { accepts(site, item.thing.kind) }
+    if ids.has(item.id) { terms.accepts(item.thing.kind) }
   }
 
   claim if fails {
@@ -117,7 +117,7 @@ pub fn Truck.unload(edit self, site: Site, ids: [Int]) -> Dig {
   claim @limits == old @limits
 
   dig = @dig_for(ids)
-  if dig.wanted.any(item => not accepts(site, item.thing.kind)) { fail Refusal.not_accepted }
+  if dig.wanted.any(item => not terms.accepts(item.thing.kind)) { fail Refusal.not_accepted }
   @items.retain(item => not ids.has(item.id))
   dig
 }

@@ -1,5 +1,6 @@
 import ./helpers { items_of }
 import ./junk { Thing, ids_of }
+import ./sites { usual_terms }
 
 fn truck_with(things: [Thing]) -> Truck {
   var truck = Truck(usual_limits)
@@ -21,13 +22,13 @@ test "rubble reaches the weight limit with the box nearly empty" {
 
 test "what's at the tailgate comes straight off" {
   var truck = truck_with([:bags, :fridge, :sofa])
-  dig = truck.unload(:charity, [2])
+  dig = truck.unload(usual_terms(:charity), [2])
   expect (dig.minutes(), dig.shifting_minutes()) == (4, 0)
 }
 
 test "what's behind a buried item comes off and goes back in the same order" {
   var truck = truck_with([:bags, :sofa, :washer, :chairs, :boxes])
-  dig = truck.unload(:charity, [3, 1])
+  dig = truck.unload(usual_terms(:charity), [3, 1])
   expect ids_of(dig.in_the_way) == [2, 4]
   expect (dig.minutes(), dig.shifting_minutes()) == (22, 16)
   expect ids_of(truck.items) == [0, 2, 4]
@@ -35,7 +36,7 @@ test "what's behind a buried item comes off and goes back in the same order" {
 
 test "one refused item stops the whole delivery" {
   var truck = truck_with([:bags, :fridge])
-  expect truck.unload(:dump, [0, 1]) fails Refusal.not_accepted
+  expect truck.unload(usual_terms(:dump), [0, 1]) fails Refusal.not_accepted
   expect truck.items.size == 2
 }
 

@@ -66,6 +66,12 @@ table Measure | label: Str {
   shifting    | "Time spent shifting"
 }
 
+fn label_of(measure: Measure) -> Text {
+  town = game.day.town
+  others_charge = town.scrapyard.terms.fee > 0 or town.charity.terms.fee > 0
+  if measure == :fees and others_charge { "Fees at the sites" } else { measure.label }
+}
+
 fn reading(day: Day, measure: Measure) -> Text {
   match measure {
     :cleared => "{day.jobs_cleared()} of {job_count}"
@@ -80,7 +86,7 @@ fn reading(day: Day, measure: Measure) -> Text {
 
 view Comparison(advised: Day) {
   live lines = Measure.all.map(measure => Line {
-    label: measure.label,
+    label: label_of(measure),
     yours: reading(game.day, measure),
     advised: reading(advised, measure),
   })

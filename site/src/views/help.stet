@@ -4,10 +4,10 @@ import extra/data_table
 import widgets/dialog
 import ../game
 import ../rules/books { clearing_bonus, dollars_a_cubic_foot, dollars_a_minute }
-import ../rules/junk { Kind }
-import ../rules/sites { Site, accepts, cents_a_pound }
+import ../rules/junk { Kind, Thing }
+import ../rules/sites { Site, cents_a_pound }
 import ../rules/town { job_count }
-import ../words { Term, dollars }
+import ../words { Term, dollars, terms_text, time_of_day }
 import ./pins { tone_of }
 
 // `children` lists the keys.
@@ -38,6 +38,12 @@ pub view HelpDialog(on.close, children: view()) {
       </li>
     </ul>
     <Rates/>
+    <ul class="gates">
+      for site in Site.all {
+        gate = @town.gate(site)
+        <li><b>"{site.label}, until {time_of_day(gate.closes)}. "</b>{terms_text(gate.terms)}</li>
+      }
+    </ul>
     <h3>"The console's terms"</h3>
     <dl class="terms">
       for term in Term.all {
@@ -54,7 +60,7 @@ data Rate { kind: Text, dump: Text, scrapyard: Text, charity: Text }
 Rate is fields.Fields
 
 fn rate_at(site: Site, kind: Kind) -> Text {
-  if not accepts(site, kind) { return "Refused" }
+  if not game.day.town.accepts(site, kind) { return "Refused" }
   cents = cents_a_pound(site, kind) else return "Pays by the item"
   if cents < 0 { "Costs {-cents}¢ a lb" } else { "Pays {cents}¢ a lb" }
 }
@@ -75,5 +81,8 @@ view Rates() {
   <p class="colors">
     "Each thing has the color of the site that's best for it: "
     for site in Site.all { <b class={tone_of(:site(site))}>{site.label}</b> }
+    if Thing.all.any(thing => game.day.town.best_site(thing) is none) {
+      <b class="tone-refused">"No site takes it"</b>
+    }
   </p>
 }

@@ -27,6 +27,8 @@ pub view Loading(job: JobIndex) {
       <ItemLabel item={item}>
         if game.draft.offer_for(game.day, item) is some(offer) {
           {offer_text(offer)}
+        } else if game.day.town.best_site(item.thing) is none {
+          "No site takes it"
         } else {
           "Too late to unload it today"
         }

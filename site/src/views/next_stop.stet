@@ -5,7 +5,7 @@ import ../rules/advice { Advice }
 import ../rules/books { overnight_cost }
 import ../rules/guess { Guess, guess_at }
 import ../rules/junk { volume_of }
-import ../rules/sites { Site, accepts }
+import ../rules/sites { Site }
 import ../rules/town { JobIndex, Place, job_count }
 import ../words { Term }
 import ./pins { Pin }
@@ -85,7 +85,7 @@ fn share(volume: Int) -> F64 {
 }
 
 view SiteRow(site: Site, advice: Advice) {
-  live taken = game.day.truck.items.filter(item => accepts(site, item.thing.kind))
+  live taken = game.day.truck.items.filter(item => game.day.town.accepts(site, item.thing.kind))
 
   <StopRow place={:site(site)} advice={advice}>
     <span class="size">"Takes {volume_of(@taken)} cu ft of your load"</span>

@@ -1,7 +1,7 @@
 // A drawing of each thing, as it stands in the truck. It's two units wide for each cubic foot, so
 // the load is drawn to scale, and its floor is at `sketch_height`.
+import ../game
 import ../rules/junk { Thing }
-import ../rules/sites { best_site }
 import ./pins { tone_of }
 
 pub const units_a_cubic_foot = 2
@@ -157,11 +157,12 @@ table paths_of(thing: Thing) -> Paths {
 
 pub fn width_of(thing: Thing) -> Int { thing.volume * units_a_cubic_foot }
 
-// It has the color of the site that pays best for it.
+// It has the color of the site that pays best for it, and is gray if none takes it.
 pub view Sketch(thing: Thing) {
   live paths = paths_of(thing)
+  live best = game.day.town.best_site(thing)
 
-  <g class="sketch {tone_of(:site(best_site(thing.kind)))}">
+  <g class="sketch {if @best is some(site) { tone_of(:site(site)) } else { "tone-refused" }}">
     <path class="pale" d={@paths.pale}/>
     <path class="strong" d={@paths.strong}/>
     <path d={@paths.lines}/>

@@ -2,7 +2,6 @@
 import ../game
 import ../rules/draft { Placed }
 import ../rules/junk { Item, Thing, volume_of, weight_of }
-import ../rules/sites { accepts }
 import ./sketches { Sketch, sketch_height, units_a_cubic_foot, width_of }
 
 const deepest_sag = 9
@@ -167,8 +166,9 @@ view FreeSpace(used: Int) {
 // A click does what the item's checkbox in the console does.
 view Cargo(placed: Placed) {
   live thing = placed.item.thing
-  live can_tick =
-    game.day.phase == :working and game.day.place is :site(site) and accepts(site, @thing.kind)
+  live can_tick = game.day.phase == :working
+    and game.day.place is :site(site)
+    and game.day.town.accepts(site, @thing.kind)
 
   <g
     role="presentation"

@@ -3,17 +3,17 @@ import ../game
 import ../rules/books { Books }
 import ../rules/day { Offer }
 import ../rules/junk { Item, ids_of }
-import ../rules/sites { Site, accepts, price }
-import ../words { dollars, offer_text, signed_dollars, terms_of }
+import ../rules/sites { Site }
+import ../words { dollars, offer_text, signed_dollars, terms_text }
 import ./work { ItemLabel, Picks, Summary, WorkHeader }
 
 pub view Unloading(site: Site) {
   live dig = game.day.truck.dig_for(game.draft.ticked)
   live books = game.draft.books_in(game.day)
-  live accepted = game.draft.order.filter(item => accepts(site, item.thing.kind))
+  live accepted = game.draft.order.filter(item => game.day.town.accepts(site, item.thing.kind))
   live count = @dig.wanted.size
 
-  <WorkHeader title="Unloading at">{terms_of(site)}</WorkHeader>
+  <WorkHeader title="Unloading at">{terms_text(game.day.town.gate(site).terms)}</WorkHeader>
   <Picks hint="First off, at the tailgate." all={ids_of(@accepted)}/>
   <ul class="work-list" aria-label="The load">
     for item in game.draft.order {
@@ -35,7 +35,9 @@ pub view Unloading(site: Site) {
 }
 
 fn money(books: Books) -> Text {
-  if books.fees > 0 { "Costs {dollars(books.fees)}" } else { "Earns {dollars(books.resale)}" }
+  if books.fees == 0 { return "Earns {dollars(books.resale)}" }
+  if books.resale == 0 { return "Costs {dollars(books.fees)}" }
+  "Earns {dollars(books.resale)} less a {dollars(books.fees)} fee"
 }
 
 fn shifting(count: Int, books: Books) -> Text {
@@ -48,7 +50,7 @@ fn is_better(offer: Offer, price_here: Int?) -> Bool {
 }
 
 view Row(site: Site, item: Item, is_in_the_way: Bool) {
-  live offer = price(site, item.thing)
+  live offer = game.day.town.price(site, item.thing)
   live later = game.draft.offer_for(game.day, item)
 
   <li class.in-the-way={is_in_the_way}>
