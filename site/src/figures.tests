@@ -88,3 +88,13 @@ test "a site that pays and charges shows both" with test_tabs, Days = day_1_with
   tab.click(stop("Yard"))
   expect tab.has_text(css(".comparison"), "Fees at the sites")
 }
+
+test "a day may have one booking"
+    with test_tabs, Days = day_1_with(town => town.bookings = town.bookings[..1]) {
+  tab = open_tab("/")
+  expect tab.texts(css(".marker .name")) == ["Abbott", "Dump", "Scrapyard", "Charity shop", "Yard"]
+  work_at(tab, ["Abbott"])
+  expect tab.texts(css(".learned")) == ["1 pile seen, 58% over the quotes."]
+  tab.click(stop("Yard"))
+  expect tab.texts(css(".comparison td:nth-child(2)"))[0] == "1 of 1"
+}

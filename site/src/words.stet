@@ -50,6 +50,7 @@ pub table fit_label(fit: Fit) -> Str {
 pub fn obstacle_label(day: Day, place: Place, obstacle: Obstacle) -> Text {
   has_passed = day.clock >= (day.town.deadline(place) else panic("the yard has no obstacle"))
   match obstacle {
+    :not_booked => panic("only the town's own places are listed")
     :cleared => "Cleared"
     :already_here => "You're here"
     :nothing_to_unload => "Nothing aboard for it"
@@ -76,7 +77,7 @@ pub fn what_was_learned(day: Day) -> Text {
 
   over = percent_over(evidence.found, evidence.quoted)
   seen = "{evidence.piles.with_noun("pile", "piles")} seen, {over}% over the quotes."
-  if day.seen.all(pile => pile is not none) { return seen }
+  if evidence.piles == day.town.bookings.size { return seen }
   "{seen} The console now expects the rest {expected}."
 }
 

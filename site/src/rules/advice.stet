@@ -8,7 +8,7 @@ import ./habits { Habit, finish_day }
 import ./packing { work_as_planned }
 import ./piles { make_pile, usual_excess }
 import ./rulebook { is_open, is_taken }
-import ./town { Place, all_places, job_count }
+import ./town { Place, most_jobs }
 
 const imagined_days = 5
 const good_habits: List<Habit> = [:nearest, :steady, :urgent]
@@ -37,7 +37,7 @@ pub fn advise(day: Day) -> Advice {
 
   worlds = List.filled_by(imagined_days, world => imagine_piles(day, world))
   var best = forecast_for(day, :yard, worlds), forecasts = [best].list()
-  for place in all_places {
+  for place in day.town.places() {
     if place == :yard or day.obstacle_to(place) is not none { continue }
     if worlds.all(piles => work_on_arrival(day, place, piles).ticked.is_empty()) { continue }
     forecast = forecast_for(day, place, worlds)
@@ -49,7 +49,7 @@ pub fn advise(day: Day) -> Advice {
 }
 
 // What the console would load or unload once it got to an open stop.
-pub fn work_on_arrival(day: Day, place: Place, piles: Piles = [[]; job_count]) -> Draft {
+pub fn work_on_arrival(day: Day, place: Place, piles: Piles = [[]; most_jobs]) -> Draft {
   var later = day
   later.drive(place, piles) catch _ { panic("only open stops are planned for") }
   suggested_draft(later)
@@ -58,7 +58,7 @@ pub fn work_on_arrival(day: Day, place: Place, piles: Piles = [[]; job_count]) -
 // The worlds are spread evenly over each guess's range. Each job has a seed of its own, so that
 // seeing one pile doesn't reshuffle the others.
 fn imagine_piles(day: Day, world: Int) -> Piles {
-  var piles: Piles = [[]; job_count]
+  var piles: Piles = [[]; most_jobs]
   for job, booking in day.town.bookings {
     guess = guess_at(day, job)
     volume = guess.low + (guess.high - guess.low) * world / (imagined_days - 1)

@@ -8,11 +8,11 @@ import ./rulebook {
   may_drive, may_load, may_play, may_unload,
 }
 import ./sites { Site }
-import ./town { JobIndex, Place, Town, day_start, job_count }
+import ./town { JobIndex, Place, Town, day_start, most_jobs }
 import ./truck { Truck, is_time_to_dig }
 
-// What's really waiting at each job.
-pub type Piles = [List<Item>; job_count]
+// What's really waiting at each job. Those past the town's last booking are empty.
+pub type Piles = [List<Item>; most_jobs]
 
 // A pile that has been seen: its whole volume, and the items that are still there.
 pub data SeenPile { volume: Int, left: List<Item> }
@@ -24,7 +24,7 @@ pub type Phase = choosing | working | over
 pub type Move = drive(Place) | load(List<Int>) | unload(List<Int>)
 pub Move is Json
 
-pub type Obstacle = cleared | already_here | too_late | nothing_to_unload
+pub type Obstacle = not_booked | cleared | already_here | too_late | nothing_to_unload
 pub type BadMove = out_of_turn | blocked(Obstacle) | not_in_pile | not_aboard
 
 // A deed, with the time that it began and the volume that was aboard when it ended.
@@ -36,11 +36,11 @@ pub type Day {
   pub readonly place: Place = :yard,
   pub readonly phase: Phase = :choosing,
   pub readonly truck: Truck,
-  pub readonly seen: [SeenPile?; job_count] = [none; job_count],
+  pub readonly seen: [SeenPile?; most_jobs] = [none; most_jobs],
   pub readonly books: Books = Books {},
   pub readonly events: List<Event> = [],
 }
-  claim @truck.limits == @town.limits
+  claim @truck.limits == @town.limits and @town.has(@place)
   // No site has received anything that it refuses, or anything at all after it had closed.
   claim every event in @events {
     if event.deed is :unload(site, dig) {
@@ -51,7 +51,9 @@ pub type Day {
   claim if @phase == :working and @place is :site(site) { @clock < @town.gate(site).closes }
   // Nothing has been loaded at a job that was reached after its customer had left.
   claim every event in @events {
-    if event.deed is :load(job, _, _) { event.began < @town.bookings[job].leaves }
+    if event.deed is :load(job, _, _) {
+      job < @town.bookings.size and event.began < @town.bookings[job].leaves
+    }
   }
   claim if @phase == :working and @place is :job(job) { @clock < @town.bookings[job].leaves }
   // The partners only work at a site, or at a pile that they can see.
@@ -86,6 +88,7 @@ pub fn Day.obstacle_to(self, place: Place) -> Obstacle? {
   claim if place == :yard { result is none }
   claim match result {
     none => true
+    some(:not_booked) => place is :job(job) and job >= @town.bookings.size
     some(:cleared) => place is :job(job) and @seen[job] is some(pile) and pile.left.size == 0
     some(:already_here) => place == @place
     some(:too_late) =>
@@ -103,6 +106,7 @@ pub fn Day.obstacle_to(self, place: Place) -> Obstacle? {
         and any item in @truck.items { is_taken(@town, site, item.thing.kind) })
   }
 
+  if not @town.has(place) { return :not_booked }
   deadline = @town.deadline(place) else return none
   if place is :job(job) and @is_cleared(job) { return :cleared }
   if place == @place { return :already_here }
@@ -202,7 +206,10 @@ pub fn Day.unload(edit self, ids: [Int]) {
 
 fn Day.record(edit self, take deed: Deed) {
   proved require @phase == :choosing
-  proved require if deed is :load(job, _, _) { @clock < @town.bookings[job].leaves }
+  proved require if deed is :load(job, _, _) {
+    job < @town.bookings.size and @clock < @town.bookings[job].leaves
+  }
+
   proved require if deed is :unload(site, dig) {
     @clock < @town.gate(site).closes
       and every item in dig.wanted { is_taken(@town, site, item.thing.kind) }

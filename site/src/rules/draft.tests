@@ -3,7 +3,7 @@ import ./advice { advise }
 import ./books { overnight_cost }
 import ./scenario { DayNumber, make_scenario }
 import ./sites { Site }
-import ./town { JobIndex, all_places }
+import ./town { JobIndex, most_jobs }
 
 type Choice = Int where 0 <= it < 1000
 
@@ -35,7 +35,7 @@ fn wander(number: DayNumber, visits: [Visit], check: fn(Day, Draft)) -> Day {
   scenario = make_scenario(number)
   var day = Day(scenario.town)
   for visit in visits {
-    open = all_places.filter(place => place != :yard and day.obstacle_to(place) is none)
+    open = day.town.places().filter(place => place != :yard and day.obstacle_to(place) is none)
     if open.is_empty() { break }
     day.drive(open[visit.stop % open.size], scenario.piles)
     draft = draft_for(day, visit)
@@ -52,7 +52,7 @@ fn expect_as_shown(day: Day, draft: Draft) {
   layout = draft.layout_in(day)
   does_fit = layout.all(placed => placed.fate != :sticks_out)
   var after = day
-  after.play(draft.move_in(day), [[]; 7]) catch _ {
+  after.play(draft.move_in(day), [[]; most_jobs]) catch _ {
     expect not does_fit
     return
   }
@@ -94,7 +94,7 @@ test "wherever the partners have been, they can take the suggestion and do its w
 // The day once the work is done, or none if it's refused.
 fn after_work(day: Day, move: Move) -> Day? {
   var after = day
-  after.play(move, [[]; 7]) catch _ { return none }
+  after.play(move, [[]; most_jobs]) catch _ { return none }
   after
 }
 

@@ -1,7 +1,6 @@
 import ./helpers { items_of, one_street_town, same_piles }
 import ./junk { Thing }
 import ./scenario { make_scenario }
-import ./town { job_count }
 import ./truck { usual_limits }
 
 fn after_seeing(things: [Thing]) -> Day {
@@ -51,7 +50,7 @@ test "about four piles in five fall in the range, however many have been seen" {
       day.load([])
     }
 
-    for job in seen..job_count {
+    for job in seen..scenario.town.bookings.size {
       guess = guess_at(day, job)
       tries += 1
       if guess.low <= volume_of(scenario.piles[job]) <= guess.high { hits += 1 }

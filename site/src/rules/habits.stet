@@ -5,7 +5,7 @@ import ./guess { guess_at }
 import ./packing { rough_drop, work_roughly }
 import ./rulebook { is_open }
 import ./sites { Site }
-import ./town { JobIndex, Place, job_count }
+import ./town { JobIndex, Place }
 
 // - `hurry` is the minutes of extra driving that it's worth to reach a deadline an hour sooner.
 // - `watches_closings` breaks off from the jobs for a site that's about to close.
@@ -58,7 +58,7 @@ pub fn next_stop(day: Day, habit: Habit) -> Place {
 // A job that has been visited is only worth another try once something has been unloaded.
 fn jobs_worth_a_visit(day: Day) -> List<JobIndex> {
   var jobs = List<JobIndex>()
-  for job in 0..job_count {
+  for job in 0..day.town.bookings.size {
     if day.obstacle_to(:job(job)) is none and not was_just_visited(day, job) { jobs.push(job) }
   }
 

@@ -1,5 +1,5 @@
 import ./day { Piles }
-import ./town { Booking, Corner, Gate, JobIndex, Time, Town, job_count }
+import ./town { Booking, Corner, Gate, JobIndex, Time, Town, most_jobs }
 import ./junk { Item, Thing }
 import ./sites { usual_terms }
 
@@ -24,7 +24,7 @@ pub fn one_street_town(charity_closes: Time = 14 * 60) -> Town {
       terms: usual_terms(:scrapyard),
     },
     dump: Gate { corner: Corner { x: 10, y: 0 }, closes: 17 * 60, terms: usual_terms(:dump) },
-    bookings: [booking(0), booking(1), booking(2), booking(3), booking(4), booking(5), booking(6)],
+    bookings: List.filled_by(7, job => booking(job)),
   }
 }
 
@@ -35,8 +35,8 @@ fn booking(job: JobIndex) -> Booking {
 
 // Every job has the same things. Job 0's ids start at 0, job 1's at 100, and so on.
 pub fn same_piles(things: [Thing]) -> Piles {
-  var piles: Piles = [[]; job_count]
-  for job in 0..job_count { piles[job] = items_of(things, first_id: 100 * job) }
+  var piles: Piles = [[]; most_jobs]
+  for job in 0..most_jobs { piles[job] = items_of(things, first_id: 100 * job) }
 
   piles
 }

@@ -4,7 +4,7 @@
 import ./day { Day, Move, Piles }
 import ./replay { replay }
 import ./scenario { Scenario }
-import ./town { job_count }
+import ./town { most_jobs }
 
 // Change any of the piles that a game hasn't seen, and it's the same game in every detail.
 pub proof fn unseen_piles_change_nothing(real: Scenario, other: Scenario, moves: [Move]) {
@@ -35,7 +35,7 @@ pub spec fn day_after(scenario: Scenario, moves: [Move]) -> Day? {
 }
 
 spec fn agree_where_seen(day: Day, piles: Piles, others: Piles) -> Bool {
-  every job in 0..job_count { day.seen[job] is none or piles[job] == others[job] }
+  every job in 0..most_jobs { day.seen[job] is none or piles[job] == others[job] }
 }
 
 proof fn a_move_ignores_unseen_piles(day: Day, move: Move, piles: Piles, others: Piles) {

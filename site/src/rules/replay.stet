@@ -15,7 +15,9 @@ pub fn replay(scenario: Scenario, moves: [Move]) -> Replay {
   claim leads_to(scenario, result.moves, result.day)
   claim is_within_limits(result.day.truck.items, scenario.town.limits)
   claim is_all_there(result.day, scenario.piles)
-  claim if has_no_empty_pile(scenario.piles) { is_billed_once(result.day, scenario.piles) }
+  claim if has_no_empty_pile(scenario.town, scenario.piles) {
+    is_billed_once(result.day, scenario.piles)
+  }
 
   // No move is skipped or made up, and no valid one is dropped.
   claim result.moves.size <= moves.size and result.moves == moves[..result.moves.size]
@@ -33,12 +35,15 @@ pub fn replay(scenario: Scenario, moves: [Move]) -> Replay {
     invariant leads_to(scenario, moves[..index], day)
     invariant day_after(scenario, moves[..index]) == day
     invariant is_all_there(day, scenario.piles)
-    invariant if has_no_empty_pile(scenario.piles) { is_billed_once(day, scenario.piles) }
+    invariant if has_no_empty_pile(scenario.town, scenario.piles) {
+      is_billed_once(day, scenario.piles)
+    }
 
     spec before = day
     day.play(move, scenario.piles) catch _ { return Replay { day, moves: moves[..index] } }
     proof a_move_loses_nothing(before, move, scenario.piles, day)
-    proof if has_no_empty_pile(scenario.piles) and is_billed_once(before, scenario.piles) {
+    proof if has_no_empty_pile(scenario.town, scenario.piles)
+        and is_billed_once(before, scenario.piles) {
       a_move_bills_once(before, move, scenario.piles, day)
     }
   }

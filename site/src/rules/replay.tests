@@ -15,3 +15,8 @@ test "an unload that names something that isn't aboard, or names it twice, is re
   moves: List<Move> = [:drive(:job(0)), :load([0]), :drive(:site(:dump)), :unload(ids)]
   expect replay(scenario, moves).moves == moves[..3]
 }
+
+test "a drive to a job that isn't booked is refused" {
+  scenario = Scenario { town: one_street_town(), piles: same_piles([:sofa]) }
+  expect replay(scenario, [:drive(:job(each(7, 8, 9)))]).moves == []
+}

@@ -6,7 +6,7 @@ import ./day { Day, Move, Piles }
 import ./junk { Item, Kind, Thing }
 import ./scenario { Scenario }
 import ./sites { Site }
-import ./town { Corner, Gate, Place, Town, job_count }
+import ./town { Corner, Gate, Place, Town, most_jobs }
 import ./truck { Limits }
 
 // Where the truck may go
@@ -37,8 +37,10 @@ pub spec fn drive_time(town: Town, from: Place, to: Place) -> Int {
   if from == to { 0 } else { 3 + 2 * ((a.x - b.x).abs() + (a.y - b.y).abs()) }
 }
 
-// The yard is always open. Any other stop has to be elsewhere, be reached in time, and have work.
+// The yard is always open. Any other stop has to exist, be elsewhere, be reached in time, and have
+// work.
 pub spec fn is_open(day: Day, place: Place) -> Bool {
+  if place is :job(job) and job >= day.town.bookings.size { return false }
   arrival = day.clock + drive_time(day.town, day.place, place)
   match place {
     :yard => true
@@ -187,7 +189,7 @@ pub spec fn is_drive(before: Day, to: Place, piles: Piles, after: Day) -> Bool {
     and is_entered(before.books, entry, after.books)
     and after.truck.items == before.truck.items
     and delivered_by(after) == delivered_by(before)
-    and every job in 0..job_count {
+    and every job in 0..most_jobs {
       if to == :job(job) and before.seen[job] is none {
         after.seen[job] is some(pile)
           and pile.left == piles[job]
@@ -216,7 +218,7 @@ pub spec fn is_load(before: Day, ids: [Int], after: Day) -> Bool {
     and (every at, id in ids { taken[at].id == id })
     and is_permutation(taken + rest.left, pile.left)
     and rest.volume == pile.volume
-    and (every other in 0..job_count { other == job or after.seen[other] == before.seen[other] })
+    and (every other in 0..most_jobs { other == job or after.seen[other] == before.seen[other] })
     and after.clock == before.clock + entry.handling
     and is_entered(before.books, entry, after.books)
 }

@@ -6,11 +6,13 @@ import ./piles { make_pile, usual_excess }
 import ./rulebook { total_volume }
 import ./sites { usual_terms }
 import ./totals { has_no_empty_pile }
-import ./town { Booking, Corner, Gate, JobType, Time, Town, job_count }
+import ./town { Booking, Corner, Gate, JobType, Time, Town, most_jobs }
 
 pub type DayNumber = Int where 1 <= it <= 9999, "Choose a day from 1 to 9999."
 
 pub data Scenario { town: Town, piles: Piles }
+
+const job_count = 7
 
 const surnames: List<Text> = [
   "Abbott", "Baptiste", "Cho", "Delgado", "Eze", "Fontaine", "Gupta", "Haddad", "Ivanov", "Jensen",
@@ -26,7 +28,7 @@ pub fn make_scenario(number: DayNumber) -> Scenario {
     total_volume(result.piles[job]) > booking.quote
   }
 
-  claim has_no_empty_pile(result.piles)
+  claim has_no_empty_pile(result.town, result.piles)
 
   var rng = random.new(number)
   town = make_town(edit rng)
@@ -34,7 +36,7 @@ pub fn make_scenario(number: DayNumber) -> Scenario {
   // On some days everyone is a little off, and on others a lot. That's why the piles that have been
   // seen say something about the rest.
   usual_percent = rng.between(115, 190)
-  var piles: Piles = [[]; job_count]
+  var piles: Piles = [[]; most_jobs]
   for job, booking in town.bookings {
     volume = booking.quote * (usual_percent + rng.between(-15, 15)) / 100
     least = max(volume - usual_excess, booking.quote + 1)
@@ -52,16 +54,15 @@ fn make_town(edit rng: Rng) -> Town {
   rng.shuffle(edit job_types)
   rng.shuffle(edit hours)
 
-  blank = Booking { name: "", job_type: :garage, corner: corners[0], quote: 10, leaves: 0 }
-  var bookings = [blank; job_count]
+  var bookings = List<Booking>()
   for job in 0..job_count {
-    bookings[job] = Booking {
+    bookings.push(Booking {
       name: names[job],
       job_type: job_types[job],
       corner: corners[4 + job],
       quote: 10 * rng.between(6, 15),
       leaves: 60 * hours[job],
-    }
+    })
   }
 
   Town {

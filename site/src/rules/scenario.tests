@@ -1,6 +1,5 @@
 import ./helpers { fingerprint }
 import ./junk { Thing, volume_of }
-import ./town { all_places }
 
 test "every customer has more than they quoted" (number: DayNumber) {
   scenario = make_scenario(number)
@@ -13,7 +12,7 @@ test "on every day, no two places share a corner, and no two items share an id" 
   set_time_limit(120s)
   for number in 1..=9999 {
     scenario = make_scenario(number)
-    corners = all_places.map(place => scenario.town.corner_of(place))
+    corners = scenario.town.places().map(place => scenario.town.corner_of(place))
     expect corners.all(corner => corners.count(other => other == corner) == 1)
     ids = scenario.piles.flat_map(pile => pile.map(item => item.id))
     expect Set.of(ids).size == ids.size
@@ -31,7 +30,7 @@ test "on every day, the three sites close at different times" {
 // A line for each place, with all that a day's number decides about it.
 fn described(scenario: Scenario) -> List<Text> {
   town = scenario.town
-  all_places.map(place => {
+  town.places().map(place => {
     corner = town.corner_of(place)
     var line = "{town.name_of(place)} at {corner.x},{corner.y}"
     if town.deadline(place) is some(time) { line.add(" until {time}") }

@@ -3,14 +3,14 @@
 import ./day { Day, Move, Piles }
 import ./junk { Item }
 import ./rulebook { delivered_by, is_move, total_volume }
-import ./town { JobIndex, job_count }
+import ./town { JobIndex, Town, most_jobs }
 
 spec fn waiting_at(day: Day, piles: Piles, job: JobIndex) -> [Item] {
   if day.seen[job] is some(pile) { pile.left } else { piles[job] }
 }
 
 spec fn copies_of(item: Item, day: Day, piles: Piles) -> Int {
-  range_list(0, job_count).sum(job => waiting_at(day, piles, job).count_of(item))
+  range_list(0, most_jobs).sum(job => waiting_at(day, piles, job).count_of(item))
     + day.truck.items.count_of(item)
     + delivered_by(day).count_of(item)
 }
@@ -18,7 +18,7 @@ spec fn copies_of(item: Item, day: Day, piles: Piles) -> Int {
 // Each item that the day began with is at a job, aboard or delivered, and there are no others.
 pub spec fn is_all_there(day: Day, piles: Piles) -> Bool {
   every item: Item {
-    copies_of(item, day, piles) == range_list(0, job_count).sum(job => piles[job].count_of(item))
+    copies_of(item, day, piles) == range_list(0, most_jobs).sum(job => piles[job].count_of(item))
   }
 }
 
@@ -30,12 +30,12 @@ spec fn bill_at(day: Day, piles: Piles, job: JobIndex) -> Int {
 
 // The second half is why there's no second bonus: the truck never works at a pile that has gone.
 pub spec fn is_billed_once(day: Day, piles: Piles) -> Bool {
-  day.books.hauling == range_list(0, job_count).sum(job => bill_at(day, piles, job))
+  day.books.hauling == range_list(0, day.town.bookings.size).sum(job => bill_at(day, piles, job))
     and if day.phase == :working and day.place is :job(job) { waiting_at(day, piles, job).size > 0 }
 }
 
-pub spec fn has_no_empty_pile(piles: Piles) -> Bool {
-  every pile in piles { pile.size > 0 }
+pub spec fn has_no_empty_pile(town: Town, piles: Piles) -> Bool {
+  every job in 0..town.bookings.size { piles[job].size > 0 }
 }
 
 pub proof fn a_move_loses_nothing(before: Day, move: Move, piles: Piles, after: Day) {
@@ -55,7 +55,7 @@ proof fn a_move_keeps(item: Item, before: Day, move: Move, piles: Piles, after: 
 
   // At most one pile changes, which is the one where the truck is.
   sum_differs_at(
-    range_list(0, job_count),
+    range_list(0, most_jobs),
     job_at(before),
     job => waiting_at(before, piles, job).count_of(item),
     job => waiting_at(after, piles, job).count_of(item),
@@ -69,12 +69,12 @@ spec fn job_at(day: Day) -> JobIndex {
 
 pub proof fn a_move_bills_once(before: Day, move: Move, piles: Piles, after: Day) {
   require is_move(before, move, piles, after)
-  require has_no_empty_pile(piles) and is_billed_once(before, piles)
+  require has_no_empty_pile(before.town, piles) and is_billed_once(before, piles)
   claim is_billed_once(after, piles)
 
   // At most one bill changes, which is the one where the truck is.
   sum_differs_at(
-    range_list(0, job_count),
+    range_list(0, before.town.bookings.size),
     job_at(before),
     job => bill_at(before, piles, job),
     job => bill_at(after, piles, job),

@@ -7,7 +7,7 @@ import ./truck { Limits, usual_limits }
 
 pub const blocks_across = 12
 pub const blocks_down = 5
-pub const job_count = 7
+pub const most_jobs = 10
 
 pub const minutes_a_block = 2
 pub const minutes_to_park = 3
@@ -17,7 +17,7 @@ pub type Time = Int where 0 <= it < 24 * 60
 
 pub const day_start: Time = 8 * 60
 
-pub type JobIndex = Int where 0 <= it < job_count
+pub type JobIndex = Int where 0 <= it < most_jobs
 pub type Place = yard | site(Site) | job(JobIndex)
 pub Place is Json
 
@@ -36,10 +36,12 @@ pub table JobType | label: Str {
   basement        | "Basement"
 }
 
-pub type Quote = Int where 10 <= it <= 400
+pub type Quote = Int where 20 <= it <= 400
 
 // `quote` is the volume that the customer says they have. They wait for the truck until `leaves`.
 pub data Booking { name: Text, job_type: JobType, corner: Corner, quote: Quote, leaves: Time }
+
+pub type Bookings = List<Booking> where 1 <= it.size <= most_jobs
 
 pub data Town {
   limits: Limits = usual_limits,
@@ -47,7 +49,7 @@ pub data Town {
   dump: Gate,
   scrapyard: Gate,
   charity: Gate,
-  bookings: [Booking; job_count],
+  bookings: Bookings,
 }
 
 pub fn Town.gate(self, site: Site) -> read Gate {
@@ -124,6 +126,11 @@ pub fn Town.drive_minutes(self, from: Place, to: Place) -> Int {
   minutes_to_park + minutes_a_block * blocks_between(@corner_of(from), @corner_of(to))
 }
 
-pub const job_places: List<Place> = List.filled_by(job_count, job => Place.job(job))
-pub const site_places: List<Place> = Site.all.map(site => Place.site(site))
-pub const all_places: List<Place> = job_places + site_places + [Place.yard]
+pub fn Town.has(self, place: Place) -> Bool {
+  if place is :job(job) { job < @bookings.size } else { true }
+}
+
+pub fn Town.places(self) -> List<Place> {
+  jobs = List.filled_by(@bookings.size, job => Place.job(job))
+  jobs + Site.all.map(site => Place.site(site)) + [Place.yard]
+}

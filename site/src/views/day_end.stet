@@ -5,7 +5,6 @@ import extra/data_table
 import ../game
 import ../rules/day { Day }
 import ../rules/review { Departure, Review }
-import ../rules/town { job_count }
 import ../words { Term, dollars, time_of_day }
 
 pub view DayEnd(review: Review) {
@@ -74,7 +73,7 @@ fn label_of(measure: Measure) -> Text {
 
 fn reading(day: Day, measure: Measure) -> Text {
   match measure {
-    :cleared => "{day.jobs_cleared()} of {job_count}"
+    :cleared => "{day.jobs_cleared()} of {day.town.bookings.size}"
     :hauling => dollars(day.books.hauling)
     :resale => dollars(day.books.resale)
     :fees => dollars(-day.books.fees)

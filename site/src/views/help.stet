@@ -6,7 +6,6 @@ import ../game
 import ../rules/books { clearing_bonus, dollars_a_cubic_foot, dollars_a_minute }
 import ../rules/junk { Kind, Thing }
 import ../rules/sites { Site, cents_a_pound }
-import ../rules/town { job_count }
 import ../words { Term, dollars, terms_text, time_of_day }
 import ./pins { tone_of }
 
@@ -22,7 +21,7 @@ pub view HelpDialog(on.close, children: view()) {
     <ul>
       <li>
         <b>"Customers underestimate. "</b>
-        "You have {job_count} jobs, and see each pile only when you get there. You're paid {dollars(dollars_a_cubic_foot)} a cubic foot, and {dollars(clearing_bonus)} for clearing a pile. You can come back for the rest until the customer leaves."
+        "You have {@town.bookings.size.with_noun("job", "jobs")}, and see each pile only when you get there. You're paid {dollars(dollars_a_cubic_foot)} a cubic foot, and {dollars(clearing_bonus)} for clearing a pile. You can come back for the rest until the customer leaves."
       </li>
       <li>
         <b>"Last on is first off. "</b>

@@ -2,7 +2,7 @@
 import icons { Icon }
 import ../game
 import ../rules/day { Day }
-import ../rules/town { Corner, Place, all_places, blocks_across, blocks_down }
+import ../rules/town { Corner, Place, blocks_across, blocks_down }
 import ../words
 import ./pins { initial_of, site_icon, tone_of }
 
@@ -56,7 +56,7 @@ pub view MapPanel() {
           d={route_through(game.day, [game.day.place, game.pointed_at else advice.best.place])}
         />
       }
-      for place in all_places key place { <Marker place={place}/> }
+      for place in game.day.town.places() key place { <Marker place={place}/> }
       <g class="across" style.translate="{x_of(@here)}px 0">
         <g class="down" style.translate="0 {y_of(@here)}px">
           <circle class="you" r="17"/>

@@ -6,7 +6,7 @@ import ../rules/books { overnight_cost }
 import ../rules/guess { Guess, guess_at }
 import ../rules/junk { volume_of }
 import ../rules/sites { Site }
-import ../rules/town { JobIndex, Place, job_count }
+import ../rules/town { JobIndex, Place }
 import ../words { Term }
 import ./pins { Pin }
 
@@ -22,7 +22,7 @@ pub view NextStop(advice: Advice) {
     </p>
   </header>
   <ul class="stops jobs">
-    for job in 0..job_count { <JobRow job={job} advice={advice}/> }
+    for job in 0..game.day.town.bookings.size { <JobRow job={job} advice={advice}/> }
   </ul>
   <p class="learned">{words.what_was_learned(game.day)}</p>
   <header class="group"><h3>"Unload or finish"</h3></header>
