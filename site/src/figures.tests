@@ -98,3 +98,25 @@ test "a day may have one booking"
   tab.click(stop("Yard"))
   expect tab.texts(css(".comparison td:nth-child(2)"))[0] == "1 of 1"
 }
+
+fn long_hours(edit town: Town) {
+  town.start = 6 * 60 + 30
+  town.bookings[5].opens = 8 * 60
+  town.dump.closes = 20 * 60
+  town.charity.closes = town.scrapyard.closes
+}
+
+test "the timeline runs from the start to the last closing, and draws a wait after its drive"
+    with test_tabs, Days = day_1_with(long_hours) {
+  tab = open_tab("/")
+  expect tab.texts(css(".hour")) == ["7 am", "9 am", "11 am", "1 pm", "3 pm", "5 pm", "7 pm"]
+  expect tab.attribute(css(".chart > svg"), "viewBox") == "390 0 870 500"
+  expect tab.count(css(".crowded")) == 1
+  expect tab.texts(css(".marker[data-place=Nakamura] .until")) == ["from 8:00 am"]
+  expect tab.texts(stop("Nakamura", ".who small")) == ["Move-out, 8:00 am until 2:00 pm"]
+  expect tab.texts(css(".wait")) == ["and a 1 h 23 min wait"]
+  tab.click(stop("Nakamura"))
+  expect tab.attribute(css("rect.driving[x='390']"), "width") == "7"
+  expect tab.attribute(css("rect.waiting[x='397']"), "width") == "83"
+  expect tab.texts(css(".marker[data-place=Nakamura] .until")) == ["until 2:00 pm"]
+}

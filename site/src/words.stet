@@ -106,7 +106,7 @@ fn reason_for_job(day: Day, job: JobIndex) -> Text {
     :too_heavy => "so just top up your last {spare_weight(day)}."
   }
 
-  "{size}, {room} {timing(day, :job(job))} they leave."
+  "{size}, {room} {timing(day, :job(job), "they leave")}"
 }
 
 fn spare_weight(day: Day) -> Text { "{day.truck.free_weight().with_commas()} lb" }
@@ -123,13 +123,17 @@ fn reason_for_site(day: Day, site: Site) -> Text {
   }
 
   shifting = if books.shifting > 0 { "{books.shifting} min of shifting" } else { "no shifting" }
-  "Free {volume_of(dig.wanted)} cu ft {money}, with {shifting}. {timing(day, :site(site))} it closes."
+  "Free {volume_of(dig.wanted)} cu ft {money}, with {shifting}. {timing(day, :site(site), "it closes")}"
 }
 
-fn timing(day: Day, place: Place) -> Text {
-  arrival = day.arrival_at(place)
+fn timing(day: Day, place: Place, ending: Str) -> Text {
+  (arrival, wait) = (day.arrival_at(place), day.wait_at(place))
+  if wait > 0 {
+    return "You'd arrive at {time_of_day(arrival)}, and wait {duration(wait)} for their window."
+  }
+
   deadline = day.town.deadline(place) else panic("only the yard has no deadline")
-  "You'd arrive at {time_of_day(arrival)}, {duration(deadline - arrival)} before"
+  "You'd arrive at {time_of_day(arrival)}, {duration(deadline - arrival)} before {ending}."
 }
 
 pub fn duration(minutes: Int) -> Text {

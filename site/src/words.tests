@@ -38,3 +38,10 @@ test "any amount reads back from its dollars" (amount: Int) {
       == each_amount
   }
 }
+
+test "the reason for a job gives the wait for its window" {
+  var town = one_street_town()
+  town.bookings[0].opens = 8 * 60 + 30
+  expect reason_for(Day(town), :job(0))
+    .ends_with("You'd arrive at 8:05 am, and wait 25 min for their window.")
+}

@@ -10,29 +10,31 @@ pub const clearing_bonus = 75
 pub const dollars_a_minute = 1
 
 pub type Deed =
-  | drive(to: Place, minutes: Int)
+  | drive(to: Place, minutes: Int, wait: Int)
   | load(job: JobIndex, items: List<Item>, is_cleared: Bool)
   | unload(site: Site, dig: Dig)
   | park(items: List<Item>)
 
-// `handling` includes the wait in a site's line.
+// `waiting` is for customers' windows. `handling` includes the wait in a site's line.
 pub data Books {
   hauling: Int = 0,
   resale: Int = 0,
   fees: Int = 0,
   overnight: Int = 0,
   driving: Int = 0,
+  waiting: Int = 0,
   handling: Int = 0,
   shifting: Int = 0,
 }
 
-pub fn Books.minutes(self) -> Int { @driving + @handling + @shifting }
+pub fn Books.minutes(self) -> Int { @driving + @waiting + @handling + @shifting }
 
 pub fn Books.running_costs(self) -> Int { @minutes() * dollars_a_minute }
 
 pub fn Books.profit(self) -> Int {
-  // Wages and fuel cost $1 for every minute, including those spent shifting.
-  claim result == @hauling + @resale - @fees - @overnight - @driving - @handling - @shifting
+  // Wages and fuel cost $1 for every minute, including those spent waiting and shifting.
+  claim result
+    == @hauling + @resale - @fees - @overnight - @driving - @waiting - @handling - @shifting
 
   @hauling + @resale - @fees - @overnight - @running_costs()
 }
@@ -44,6 +46,7 @@ pub fn Books.plus(self, other: Books) -> Books {
     fees: @fees + other.fees,
     overnight: @overnight + other.overnight,
     driving: @driving + other.driving,
+    waiting: @waiting + other.waiting,
     handling: @handling + other.handling,
     shifting: @shifting + other.shifting,
   }
@@ -59,7 +62,7 @@ pub fn overnight_cost(item: Item) -> Int {
 
 pub fn Deed.books(self, town: Town) -> Books {
   match self {
-    :drive(_, minutes) => Books { driving: minutes }
+    :drive(_, minutes, wait) => Books { driving: minutes, waiting: wait }
     :load(_, items, is_cleared) => Books {
       hauling: volume_of(items) * dollars_a_cubic_foot
         + if is_cleared { clearing_bonus } else { 0 },

@@ -5,10 +5,10 @@ import ./books { Books, Deed }
 import ./junk { Item, Thing, volume_of }
 import ./rulebook {
   are_all_in, drive_time, is_drive, is_load, is_move, is_open, is_taken, is_unload, items_named,
-  may_drive, may_load, may_play, may_unload,
+  may_drive, may_load, may_play, may_unload, waiting_time,
 }
 import ./sites { Site }
-import ./town { JobIndex, Place, Town, day_start, most_jobs }
+import ./town { JobIndex, Place, Town, most_jobs }
 import ./truck { Truck, is_time_to_dig }
 
 // What's really waiting at each job. Those past the town's last booking are empty.
@@ -32,7 +32,7 @@ pub data Event { began: Int, deed: Deed, aboard: Int }
 
 pub type Day {
   pub readonly town: Town,
-  pub readonly clock: Int = day_start,
+  pub readonly clock: Int,
   pub readonly place: Place = :yard,
   pub readonly phase: Phase = :choosing,
   pub readonly truck: Truck,
@@ -56,16 +56,26 @@ pub type Day {
     }
   }
   claim if @phase == :working and @place is :job(job) { @clock < @town.bookings[job].leaves }
+  // No work at a job begins before its window has opened.
+  claim if @phase == :working and @town.opening(@place) is some(time) { @clock >= time }
   // The partners only work at a site, or at a pile that they can see.
   claim if @phase == :working {
     @place is :site(_) or (@place is :job(job) and @seen[job] is not none)
   }
   // Every minute of the day is in the books.
-  claim @clock == day_start + @books.driving + @books.handling + @books.shifting
+  claim @clock == @town.start + @books.driving + @books.waiting + @books.handling + @books.shifting
 
-pub fn Day.new(town: Town) -> Day { Day { town, truck: Truck(town.limits) } }
+pub fn Day.new(town: Town) -> Day { Day { town, clock: town.start, truck: Truck(town.limits) } }
 
 pub fn Day.arrival_at(self, place: Place) -> Int { @clock + @town.drive_minutes(@place, place) }
+
+// The minutes from getting there until the customer's window opens.
+pub fn Day.wait_at(self, place: Place) -> Int {
+  claim result == waiting_time(self, place)
+
+  opens = @town.opening(place) else return 0
+  max(opens - @arrival_at(place), 0)
+}
 
 pub fn Day.is_cleared(self, job: JobIndex) -> Bool {
   @seen[job] is some(pile) and pile.left.is_empty()
@@ -158,7 +168,7 @@ pub fn Day.drive(edit self, to: Place, piles: Piles) {
 
   if @phase != :choosing { fail BadMove.out_of_turn }
   if @obstacle_to(to) is some(obstacle) { fail BadMove.blocked(obstacle) }
-  @record(:drive(to, @town.drive_minutes(@place, to)))
+  @record(:drive(to, @town.drive_minutes(@place, to), @wait_at(to)))
   if to == :yard { @record(:park(@truck.items)) }
   if to is :job(job) and @seen[job] is none {
     @seen[job] = SeenPile { volume: volume_of(piles[job]), left: piles[job] }

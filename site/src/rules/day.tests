@@ -137,3 +137,12 @@ test "whatever is tried, each item is in exactly one place" (
 
   expect found.sorted() == scenario.piles.flat_map(pile => ids_of(pile))
 }
+
+test "a truck waits only if it's early" {
+  (opens, wait) = each((6 * 60, 0), (8 * 60 + 9, 0), (8 * 60 + 10, 1), (15 * 60 + 59, 470))
+  var town = one_street_town()
+  town.bookings[2].opens = opens  // Job 2 is 9 minutes from the yard.
+  day = after([:drive(:job(2))], town: town)
+  expect day.books == Books { driving: 9, waiting: wait }
+  expect (day.clock, day.books.profit()) == (8 * 60 + 9 + wait, -9 - wait)
+}

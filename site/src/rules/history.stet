@@ -2,7 +2,7 @@
 import ./books { Books, Deed }
 import ./day { Day }
 import ./junk { Item }
-import ./town { Place, day_start }
+import ./town { Place }
 
 // A drive and the work that followed it. `items` are those loaded, unloaded or kept overnight.
 pub data Stop { place: Place, arrived: Int, items: List<Item> = [], books: Books }
@@ -11,7 +11,7 @@ pub fn stops_of(day: Day) -> List<Stop> {
   var stops = List<Stop>()
   for event in day.events {
     books = event.deed.books(day.town)
-    if event.deed is :drive(place, minutes) {
+    if event.deed is :drive(place, minutes, _) {
       stops.push(Stop { place, arrived: event.began + minutes, books })
     } else {
       edit stop = stops[stops.size - 1]
@@ -25,13 +25,13 @@ pub fn stops_of(day: Day) -> List<Stop> {
 
 fn items_in(deed: Deed) -> List<Item> {
   match deed {
-    :drive(_, _) => []
+    :drive(_, _, _) => []
     :load(_, items, _) | :park(items) => items
     :unload(_, dig) => dig.wanted
   }
 }
 
-pub type Activity = driving | handling | shifting
+pub type Activity = driving | waiting | handling | shifting
 
 pub data Span { activity: Activity, from: Int, minutes: Int }
 
@@ -40,6 +40,12 @@ pub fn spans_of(day: Day) -> List<Span> {
   for event in day.events {
     books = event.deed.books(day.town)
     spans.push(Span { activity: :driving, from: event.began, minutes: books.driving })
+    spans.push(Span {
+      activity: :waiting,
+      from: event.began + books.driving,
+      minutes: books.waiting,
+    })
+
     spans.push(Span { activity: :shifting, from: event.began, minutes: books.shifting })
     spans.push(Span {
       activity: :handling,
@@ -53,7 +59,7 @@ pub fn spans_of(day: Day) -> List<Span> {
 
 // The volume that was aboard, as (time, volume), at the start and after each deed.
 pub fn volumes_of(day: Day) -> List<(Int, Int)> {
-  var volumes: List<(Int, Int)> = [(day_start, 0)]
+  var volumes: List<(Int, Int)> = [(day.town.start, 0)]
   for event in day.events {
     volumes.push((event.began + event.deed.books(day.town).minutes(), event.aboard))
   }

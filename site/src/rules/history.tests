@@ -10,7 +10,7 @@ test "the log and the timeline account for the whole day" (number: DayNumber, ha
 
   expect logged == day.books
 
-  var clock = day_start
+  var clock = day.town.start
   for span in spans_of(day) {
     expect span.from == clock
     clock += span.minutes

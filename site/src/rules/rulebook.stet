@@ -37,6 +37,14 @@ pub spec fn drive_time(town: Town, from: Place, to: Place) -> Int {
   if from == to { 0 } else { 3 + 2 * ((a.x - b.x).abs() + (a.y - b.y).abs()) }
 }
 
+// A truck that's early for a customer waits until their window opens.
+pub spec fn waiting_time(day: Day, place: Place) -> Int {
+  :job(job) = place else return 0
+  opens = day.town.bookings[job].opens else return 0
+  arrival = day.clock + drive_time(day.town, day.place, place)
+  if arrival < opens { opens - arrival } else { 0 }
+}
+
 // The yard is always open. Any other stop has to exist, be elsewhere, be reached in time, and have
 // work.
 pub spec fn is_open(day: Day, place: Place) -> Bool {
@@ -112,6 +120,7 @@ spec data Entry {
   fees: Int = 0,
   overnight: Int = 0,
   driving: Int = 0,
+  waiting: Int = 0,
   handling: Int = 0,
   shifting: Int = 0,
 }
@@ -122,6 +131,7 @@ spec fn is_entered(before: Books, entry: Entry, after: Books) -> Bool {
     and after.fees == before.fees + entry.fees
     and after.overnight == before.overnight + entry.overnight
     and after.driving == before.driving + entry.driving
+    and after.waiting == before.waiting + entry.waiting
     and after.handling == before.handling + entry.handling
     and after.shifting == before.shifting + entry.shifting
 }
@@ -178,6 +188,7 @@ pub spec fn delivered_by(day: Day) -> [Item] {
 pub spec fn is_drive(before: Day, to: Place, piles: Piles, after: Day) -> Bool {
   entry = Entry {
     driving: drive_time(before.town, before.place, to),
+    waiting: waiting_time(before, to),
     overnight: if to == :yard { cost_to_keep(before.truck.items) } else { 0 },
   }
 
@@ -185,7 +196,7 @@ pub spec fn is_drive(before: Day, to: Place, piles: Piles, after: Day) -> Bool {
     and after.town == before.town
     and after.place == to
     and after.phase == (if to == :yard { :over } else { :working })
-    and after.clock == before.clock + entry.driving
+    and after.clock == before.clock + entry.driving + entry.waiting
     and is_entered(before.books, entry, after.books)
     and after.truck.items == before.truck.items
     and delivered_by(after) == delivered_by(before)
@@ -262,10 +273,10 @@ pub spec fn is_move(before: Day, move: Move, piles: Piles, after: Day) -> Bool {
 
 // A whole game
 
-// The truck sets out from the yard at 8:00, empty, with no pile seen and nothing in the books.
+// The truck sets out from the yard at the start, empty, with no pile seen and nothing in the books.
 pub spec fn is_start(town: Town, day: Day) -> Bool {
   day.town == town
-    and (day.clock, day.place, day.phase) == (8 * 60, :yard, :choosing)
+    and (day.clock, day.place, day.phase) == (town.start, :yard, :choosing)
     and day.truck.items.size == 0
     and (every pile in day.seen { pile is none })
     and day.books == Books {}

@@ -15,7 +15,7 @@ pub const minutes_to_park = 3
 // A time of day, in minutes after midnight.
 pub type Time = Int where 0 <= it < 24 * 60
 
-pub const day_start: Time = 8 * 60
+pub type Start = Int where 6 * 60 <= it <= 12 * 60
 
 pub type JobIndex = Int where 0 <= it < most_jobs
 pub type Place = yard | site(Site) | job(JobIndex)
@@ -38,13 +38,22 @@ pub table JobType | label: Str {
 
 pub type Quote = Int where 20 <= it <= 400
 
-// `quote` is the volume that the customer says they have. They wait for the truck until `leaves`.
-pub data Booking { name: Text, job_type: JobType, corner: Corner, quote: Quote, leaves: Time }
+// `quote` is the volume that the customer says they have. Their window is from `opens`, or else the
+// start of the day, until `leaves`.
+pub data Booking {
+  name: Text,
+  job_type: JobType,
+  corner: Corner,
+  quote: Quote,
+  opens: Time? = none,
+  leaves: Time,
+} where (opens else -1) < leaves
 
 pub type Bookings = List<Booking> where 1 <= it.size <= most_jobs
 
 pub data Town {
   limits: Limits = usual_limits,
+  start: Start = 8 * 60,
   yard: Corner,
   dump: Gate,
   scrapyard: Gate,
@@ -114,6 +123,11 @@ pub fn Town.deadline(self, place: Place) -> Time? {
     :site(site) => @gate(site).closes
     :job(job) => @bookings[job].leaves
   }
+}
+
+// The time before which the truck would have to wait. Only a booking can have one.
+pub fn Town.opening(self, place: Place) -> Time? {
+  if place is :job(job) { @bookings[job].opens } else { none }
 }
 
 pub fn blocks_between(a: Corner, b: Corner) -> Int { (a.x - b.x).abs() + (a.y - b.y).abs() }

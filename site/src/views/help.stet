@@ -31,6 +31,12 @@ pub view HelpDialog(on.close, children: view()) {
         <b>"Time is money. "</b>
         "Wages and fuel cost {dollars(dollars_a_minute)} a minute. Reach a site before it closes, and it lets you finish. Whatever you take back to the yard costs its hauling pay, and its weight at the dump's rate."
       </li>
+      if @town.bookings.any(booking => booking.opens is not none) {
+        <li>
+          <b>"Customers have windows. "</b>
+          "You set out at {time_of_day(@town.start)}. If you're early, you wait until their window opens, at {dollars(dollars_a_minute)} a minute."
+        </li>
+      }
       <li>
         <b>"The console can be beaten. "</b>
         "It sees only what you've seen. It plays out the rest of the day from each stop on imagined piles, and shows how far each falls short of the best."

@@ -15,6 +15,7 @@ data Row {
   resale: Int,
   fees: Int,
   minutes: Int,
+  waiting: Int,
   shifting: Int,
   profit: Int,
 }
@@ -31,6 +32,7 @@ fn row_for(number: Int, stop: Stop) -> Row {
     resale: stop.books.resale,
     fees: stop.books.fees,
     minutes: stop.books.minutes(),
+    waiting: stop.books.waiting,
     shifting: stop.books.shifting,
     profit: stop.books.profit(),
   }
@@ -46,6 +48,12 @@ fn work_at(stop: Stop) -> Text {
   }
 }
 
+// There's only a column for waiting once there has been some.
+fn waiting_columns() -> List<data_table.Column> {
+  if game.day.books.waiting == 0 { return [] }
+  [data_table.column("waiting", "Of it, waiting", width: 120, numeric: true)]
+}
+
 pub view LogPanel() {
   live stops = stops_of(game.day)
   live rows = List.filled_by(@stops.size, number => row_for(number, @stops[number]))
@@ -57,9 +65,12 @@ pub view LogPanel() {
     data_table.column("resale", "Resale", width: 90, numeric: true),
     data_table.column("fees", "Fees", width: 90, numeric: true),
     data_table.column("minutes", "Time", width: 90, numeric: true),
-    data_table.column("shifting", "Of it, shifting", width: 120, numeric: true),
-    data_table.column("profit", "Profit", width: 90, numeric: true),
-  ]
+  ].list()
+    + waiting_columns()
+    + [
+      data_table.column("shifting", "Of it, shifting", width: 120, numeric: true),
+      data_table.column("profit", "Profit", width: 90, numeric: true),
+    ]
   live table = data_table.table(@rows, row => "{row.number}", @columns, is_paged: false)
 
   <section class="panel log" aria-label="Log">
@@ -79,6 +90,7 @@ fn cell_text(row: Row, field: Str) -> Text {
     "resale" => dollars_if_any(row.resale)
     "fees" => dollars_if_any(row.fees)
     "minutes" => "{row.minutes} min"
+    "waiting" => if row.waiting > 0 { "{row.waiting} min" } else { "" }
     "shifting" => if row.shifting > 0 { "{row.shifting} min" } else { "" }
     else => signed_dollars(row.profit)
   }

@@ -33,7 +33,7 @@ fn route_through(day: Day, places: [Place]) -> Text {
 fn places_visited(day: Day) -> List<Place> {
   var places: List<Place> = [:yard]
   for event in day.events {
-    if event.deed is :drive(to, _) { places.push(to) }
+    if event.deed is :drive(to, _, _) { places.push(to) }
   }
 
   places
@@ -118,7 +118,13 @@ view Marker(place: Place) {
     <text class="name" x="21" y="-6">{@town.name_of(place)}</text>
     if @town.deadline(place) is some(time) {
       <text class="until" x="21" y="16">
-        if @obstacle == :cleared { "cleared" } else { "until {words.time_of_day(time)}" }
+        if @obstacle == :cleared {
+          "cleared"
+        } else if @town.opening(place) is some(opens) and game.day.clock < opens {
+          "from {words.time_of_day(opens)}"
+        } else {
+          "until {words.time_of_day(time)}"
+        }
       </text>
     }
   </g>

@@ -67,6 +67,7 @@
 .outlook { text-align: end; white-space: nowrap; font-variant-numeric: tabular-nums }
 .outlook b { font-weight: 500 }
 .suggested .outlook b { color: var(--primary-text); font-weight: 700 }
+.wait { grid-column: 3 / -1; margin-top: -0.6rem; text-align: end; color: var(--amber-text) }
 .obstacle { grid-column: 3 / -1; font-size: 0.78rem }
 
 .load { display: grid; grid-template-columns: 1fr auto; align-items: center; gap: 0.1rem 0.4rem }

@@ -106,6 +106,7 @@ view StopRow(place: Place, advice: Advice, children: view()) {
   live town = game.day.town
   live obstacle = game.day.obstacle_to(place)
   live deadline = @town.deadline(place)
+  live wait = game.day.wait_at(place)
 
   <li>
     <button
@@ -127,6 +128,7 @@ view StopRow(place: Place, advice: Advice, children: view()) {
             if place is :job(job) {
               <span class="wide-only">"{@town.bookings[job].job_type.label}, "</span>
             }
+            if @town.opening(place) is some(opens) { "{words.time_of_day(opens)} " }
             "until {words.time_of_day(time)}"
           } else {
             "ends the day"
@@ -138,6 +140,9 @@ view StopRow(place: Place, advice: Advice, children: view()) {
       } else {
         <span class="load">children()</span>
         <Outlook place={place} advice={advice}/>
+        if @wait > 0 {
+          <small class="wait">"and a {words.duration(@wait)} wait"</small>
+        }
       }
     </button>
   </li>

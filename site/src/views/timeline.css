@@ -24,6 +24,7 @@ header span::before {
 }
 
 .driving { --fill: light-dark(#b9bfb6, #5b665f) }
+.waiting { --fill: light-dark(#5aa9a3, #4f9c97) }
 .handling { --fill: var(--amber) }
 .shifting { --fill: var(--red) }
 .spans rect { fill: var(--fill) }
@@ -51,5 +52,7 @@ header .rival-key::before { height: 0.3em; border-top: 2px dotted }
 
 .closing, .now { position: absolute; inset-block: 0 }
 .closing { padding: 2px; border-left: 2px dotted var(--tone); color: var(--tone); line-height: 1 }
+.crowded.tone-scrapyard { top: 1.2rem }
+.crowded.tone-charity { top: 2.4rem }
 .now { border-left: 2px solid var(--foreground); transition: left 0.6s }
 .hour { position: absolute; top: 100%; font-size: 0.7rem; white-space: nowrap }

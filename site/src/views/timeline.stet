@@ -4,7 +4,7 @@ import ../game
 import ../rules/day { Day }
 import ../rules/history { spans_of, volumes_of }
 import ../rules/sites { Site }
-import ../rules/town { day_start }
+import ../rules/town { Town }
 import ../words
 import ./pins { site_icon, tone_of }
 
@@ -21,22 +21,36 @@ fn volume_line(day: Day) -> Text {
 
 fn hour_label(hour: Int) -> Text { words.time_of_day(60 * hour).replace(":00", "") }
 
-pub view TimelinePanel() {
-  live length =
-    max(shortest_axis, max(game.day.clock, game.review?.advised.clock else 0) - day_start)
+// The axis runs on for an hour after the last place has closed.
+fn planned_end_of(town: Town) -> Int {
+  last = town.places().filter_map(place => town.deadline(place)).max() else panic("sites close")
+  max(town.start + shortest_axis, last + 60)
+}
 
-  fn percent(time: Int) -> F64 { 100.0 * F64(time - day_start) / F64(@length) }
+// A site's mark moves down to a row of its own if it would cover an earlier one.
+fn is_crowded(town: Town, site: Site, length: Int) -> Bool {
+  Site.all[..Int(site)].any(
+    other => 20 * (town.gate(other).closes - town.gate(site).closes).abs() < length
+  )
+}
+
+pub view TimelinePanel() {
+  live start = game.day.town.start
+  live planned_end = planned_end_of(game.day.town)
+  live length = max(@planned_end, max(game.day.clock, game.review?.advised.clock else 0)) - @start
+
+  fn percent(time: Int) -> F64 { 100.0 * F64(time - @start) / F64(@length) }
 
   <section class="panel timeline" aria-label="Timeline">
     <Key/>
     <div class="chart">
       <svg
-        viewBox="{day_start} 0 {@length} 500"
+        viewBox="{@start} 0 {@length} 500"
         preserveAspectRatio="none"
         role="img"
         aria-label="How full the truck has been, and what the partners were doing"
       >
-        <rect class="capacity" x={day_start} width={@length} height={full_height}/>
+        <rect class="capacity" x={@start} width={@length} height={full_height}/>
         <polygon class="fill" points="{volume_line(game.day)} {game.day.clock},{full_height}"/>
         <polyline class="level" points={volume_line(game.day)}/>
         if game.review is some(review) {
@@ -59,6 +73,7 @@ pub view TimelinePanel() {
         caption = "{site.label} closes at {words.time_of_day(closes)}"
         <span
           class="closing {tone_of(:site(site))}"
+          class.crowded={is_crowded(game.day.town, site, @length)}
           style.left="{percent(closes)}%"
           role="img"
           tabindex="0"
@@ -69,7 +84,7 @@ pub view TimelinePanel() {
         </span>
       }
       <span class="now" style.left="{percent(game.day.clock)}%"></span>
-      for hour in 8..18 by 2 {
+      for hour in @start.ceil_div(60)..@planned_end / 60 by 2 {
         <small class="hour" style.left="{percent(60 * hour)}%">{hour_label(hour)}</small>
       }
     </div>
@@ -84,6 +99,9 @@ view Key() {
     <p>
       if game.review is not none { <span class="rival-key">"The console's day"</span> }
       <span class="driving">"Driving {words.duration(@books.driving)}"</span>
+      if @books.waiting > 0 {
+        <span class="waiting">"Waiting {words.duration(@books.waiting)}"</span>
+      }
       <span class="handling">"Handling {words.duration(@books.handling)}"</span>
       <span class="shifting">"Shifting {words.duration(@books.shifting)}"</span>
     </p>
