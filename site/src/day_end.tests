@@ -1,6 +1,6 @@
 import test_tabs { css, open_tab }
 import ./app
-import ./driver { confirm, figures, stop, work_at }
+import ./driver { checkbox, confirm, figures, stop, work_at }
 
 with test_tabs
 
@@ -66,4 +66,18 @@ test "a day that's ended at once can be tried again" {
   expect tab.texts(css(".verdict dd"))[0] == "$0"
   tab.click("Try this day again")
   expect tab.is_disabled("Undo") and tab.is_enabled("Go as suggested")
+}
+
+test "the end of a numbered day names the customers who were let down, at no cost" {
+  tab = open_tab("/")
+  work_at(tab, ["Abbott"])
+  tab.click(stop("Nakamura"))
+  tab.click(checkbox("fridge"))
+  confirm(tab)
+  tab.click(stop("Yard"))
+  expect tab.is_visible("Customers you let down, at $0 each")
+  expect tab.texts(css(".let-downs li")) == [
+    "Baptiste, never visited", "Fontaine, never visited", "Gupta, never visited",
+    "Lindqvist, never visited", "Nakamura, 40 cu ft left", "Underhill, never visited",
+  ]
 }

@@ -120,3 +120,20 @@ test "the timeline runs from the start to the last closing, and draws a wait aft
   expect tab.attribute(css("rect.waiting[x='397']"), "width") == "83"
   expect tab.texts(css(".marker[data-place=Nakamura] .until")) == ["until 2:00 pm"]
 }
+
+test "let-downs are in the help, the log and the books"
+    with test_tabs, Days = day_1_with(town => town.let_down = 50) {
+  tab = open_tab("/")
+  tab.press("?")
+  expect tab.has_text(css(".help"), "each one whose pile isn't cleared costs $50.")
+  tab.click("Close")
+  tab.click(stop("Nakamura"))
+  tab.click("None")
+  expect summary(tab)[1].ends_with("Unless you come back, it's a $50 let-down.")
+  tab.click("All")
+  confirm(tab)
+  tab.click(stop("Yard"))
+  expect tab.is_visible("Kept 190 cu ft for $229, and $300 for let-downs")
+  expect tab.texts(css(".comparison td:nth-child(2)"))
+    == ["1 of 7", "$265", "$0", "$0", "−$229", "−$300", "−$31", "0 min"]
+}

@@ -13,7 +13,7 @@ pub type Deed =
   | drive(to: Place, minutes: Int, wait: Int)
   | load(job: JobIndex, items: List<Item>, is_cleared: Bool)
   | unload(site: Site, dig: Dig)
-  | park(items: List<Item>)
+  | park(items: List<Item>, let_downs: Int)
 
 // `waiting` is for customers' windows. `handling` includes the wait in a site's line.
 pub data Books {
@@ -21,6 +21,7 @@ pub data Books {
   resale: Int = 0,
   fees: Int = 0,
   overnight: Int = 0,
+  let_downs: Int = 0,
   driving: Int = 0,
   waiting: Int = 0,
   handling: Int = 0,
@@ -34,9 +35,17 @@ pub fn Books.running_costs(self) -> Int { @minutes() * dollars_a_minute }
 pub fn Books.profit(self) -> Int {
   // Wages and fuel cost $1 for every minute, including those spent waiting and shifting.
   claim result
-    == @hauling + @resale - @fees - @overnight - @driving - @waiting - @handling - @shifting
+    == @hauling
+      + @resale
+      - @fees
+      - @overnight
+      - @let_downs
+      - @driving
+      - @waiting
+      - @handling
+      - @shifting
 
-  @hauling + @resale - @fees - @overnight - @running_costs()
+  @hauling + @resale - @fees - @overnight - @let_downs - @running_costs()
 }
 
 pub fn Books.plus(self, other: Books) -> Books {
@@ -45,6 +54,7 @@ pub fn Books.plus(self, other: Books) -> Books {
     resale: @resale + other.resale,
     fees: @fees + other.fees,
     overnight: @overnight + other.overnight,
+    let_downs: @let_downs + other.let_downs,
     driving: @driving + other.driving,
     waiting: @waiting + other.waiting,
     handling: @handling + other.handling,
@@ -69,7 +79,7 @@ pub fn Deed.books(self, town: Town) -> Books {
       handling: minutes_to_carry(items),
     }
     :unload(site, dig) => delivery_books(town, site, dig)
-    :park(items) => Books { overnight: items.sum(overnight_cost) }
+    :park(items, let_downs) => Books { overnight: items.sum(overnight_cost), let_downs }
   }
 }
 

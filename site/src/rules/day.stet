@@ -4,8 +4,8 @@ import json { Json }
 import ./books { Books, Deed }
 import ./junk { Item, Thing, volume_of }
 import ./rulebook {
-  are_all_in, drive_time, is_drive, is_load, is_move, is_open, is_taken, is_unload, items_named,
-  may_drive, may_load, may_play, may_unload, waiting_time,
+  are_all_in, cost_of_let_downs, drive_time, is_drive, is_load, is_move, is_open, is_taken,
+  is_unload, items_named, may_drive, may_load, may_play, may_unload, waiting_time,
 }
 import ./sites { Site }
 import ./town { JobIndex, Place, Town, most_jobs }
@@ -83,6 +83,18 @@ pub fn Day.is_cleared(self, job: JobIndex) -> Bool {
 
 pub fn Day.jobs_cleared(self) -> Int {
   @seen.count(pile => pile is some(seen) and seen.left.is_empty())
+}
+
+// What the customers whose piles aren't cleared would cost, if the day ended now.
+pub fn Day.let_down_cost(self) -> Int {
+  claim result == cost_of_let_downs(self)
+
+  var cost = 0
+  for job in 0..@town.bookings.size {
+    if not @is_cleared(job) { cost += @town.let_down }
+  }
+
+  cost
 }
 
 // The items that are waiting where the truck is.
@@ -169,7 +181,7 @@ pub fn Day.drive(edit self, to: Place, piles: Piles) {
   if @phase != :choosing { fail BadMove.out_of_turn }
   if @obstacle_to(to) is some(obstacle) { fail BadMove.blocked(obstacle) }
   @record(:drive(to, @town.drive_minutes(@place, to), @wait_at(to)))
-  if to == :yard { @record(:park(@truck.items)) }
+  if to == :yard { @record(:park(@truck.items, @let_down_cost())) }
   if to is :job(job) and @seen[job] is none {
     @seen[job] = SeenPile { volume: volume_of(piles[job]), left: piles[job] }
   }

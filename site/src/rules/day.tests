@@ -146,3 +146,21 @@ test "a truck waits only if it's early" {
   expect day.books == Books { driving: 9, waiting: wait }
   expect (day.clock, day.books.profit()) == (8 * 60 + 9 + wait, -9 - wait)
 }
+
+test "each customer who isn't cleared costs one let-down, however often they were visited" {
+  town = Town { ..one_street_town(), let_down: 100 }
+  var day = after(
+    [
+      :drive(:job(0)),
+      :load([0]),
+      :drive(:job(1)),
+      :load([100, 101, 102, 103]),
+      :drive(:job(0)),
+      :load([1]),
+    ],
+    town: town,
+  )
+  expect (day.books.let_downs, day.let_down_cost()) == (0, 600)
+  day.drive(:yard, piles())
+  expect day.books.let_downs == 600
+}

@@ -26,7 +26,7 @@ pub fn stops_of(day: Day) -> List<Stop> {
 fn items_in(deed: Deed) -> List<Item> {
   match deed {
     :drive(_, _, _) => []
-    :load(_, items, _) | :park(items) => items
+    :load(_, items, _) | :park(items, _) => items
     :unload(_, dig) => dig.wanted
   }
 }

@@ -2,7 +2,7 @@
 // and nothing that's saved can describe a truck that breaks the rules.
 import ./day { Day, Move }
 import ./peeking { after_move, day_after }
-import ./rulebook { is_within_limits, leads_to, may_play }
+import ./rulebook { cost_of_let_downs, is_within_limits, leads_to, may_play }
 import ./scenario { Scenario }
 import ./totals {
   a_move_bills_once, a_move_loses_nothing, has_no_empty_pile, is_all_there, is_billed_once,
@@ -19,6 +19,10 @@ pub fn replay(scenario: Scenario, moves: [Move]) -> Replay {
     is_billed_once(result.day, scenario.piles)
   }
 
+  // Let-downs are charged once, and only when the day has ended.
+  claim result.day.books.let_downs
+    == if result.day.phase == :over { cost_of_let_downs(result.day) } else { 0 }
+
   // No move is skipped or made up, and no valid one is dropped.
   claim result.moves.size <= moves.size and result.moves == moves[..result.moves.size]
   claim if result.moves.size < moves.size { not may_play(result.day, moves[result.moves.size]) }
@@ -34,6 +38,7 @@ pub fn replay(scenario: Scenario, moves: [Move]) -> Replay {
     invariant day.town == scenario.town
     invariant leads_to(scenario, moves[..index], day)
     invariant day_after(scenario, moves[..index]) == day
+    invariant day.books.let_downs == if day.phase == :over { cost_of_let_downs(day) } else { 0 }
     invariant is_all_there(day, scenario.piles)
     invariant if has_no_empty_pile(scenario.town, scenario.piles) {
       is_billed_once(day, scenario.piles)

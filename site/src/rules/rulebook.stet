@@ -109,6 +109,13 @@ pub spec fn cost_to_keep(items: [Item]) -> Int {
   items.sum(item => item.thing.volume + fee_by_weight(item.thing))
 }
 
+// Each customer who was never visited, or who has something left, costs the let-down once.
+pub spec fn cost_of_let_downs(day: Day) -> Int {
+  range_list(0, day.town.bookings.size).sum(job => {
+    if day.seen[job] is some(pile) and pile.left.size == 0 { 0 } else { day.town.let_down }
+  })
+}
+
 pub spec fn wait_at(town: Town, site: Site, delivered: [Item]) -> Int {
   if delivered.size == 0 { 0 } else { gate_of(town, site).terms.queue }
 }
@@ -119,6 +126,7 @@ spec data Entry {
   resale: Int = 0,
   fees: Int = 0,
   overnight: Int = 0,
+  let_downs: Int = 0,
   driving: Int = 0,
   waiting: Int = 0,
   handling: Int = 0,
@@ -130,6 +138,7 @@ spec fn is_entered(before: Books, entry: Entry, after: Books) -> Bool {
     and after.resale == before.resale + entry.resale
     and after.fees == before.fees + entry.fees
     and after.overnight == before.overnight + entry.overnight
+    and after.let_downs == before.let_downs + entry.let_downs
     and after.driving == before.driving + entry.driving
     and after.waiting == before.waiting + entry.waiting
     and after.handling == before.handling + entry.handling
@@ -190,6 +199,7 @@ pub spec fn is_drive(before: Day, to: Place, piles: Piles, after: Day) -> Bool {
     driving: drive_time(before.town, before.place, to),
     waiting: waiting_time(before, to),
     overnight: if to == :yard { cost_to_keep(before.truck.items) } else { 0 },
+    let_downs: if to == :yard { cost_of_let_downs(before) } else { 0 },
   }
 
   may_drive(before, to)

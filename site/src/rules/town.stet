@@ -51,6 +51,9 @@ pub data Booking {
 
 pub type Bookings = List<Booking> where 1 <= it.size <= most_jobs
 
+pub type LetDown = Int where 0 <= it <= 500
+
+// `let_down` is the cost of each customer whose pile isn't cleared by the end of the day.
 pub data Town {
   limits: Limits = usual_limits,
   start: Start = 8 * 60,
@@ -59,6 +62,7 @@ pub data Town {
   scrapyard: Gate,
   charity: Gate,
   bookings: Bookings,
+  let_down: LetDown = 0,
 }
 
 pub fn Town.gate(self, site: Site) -> read Gate {
@@ -129,6 +133,8 @@ pub fn Town.deadline(self, place: Place) -> Time? {
 pub fn Town.opening(self, place: Place) -> Time? {
   if place is :job(job) { @bookings[job].opens } else { none }
 }
+
+pub fn Town.has_windows(self) -> Bool { @bookings.any(booking => booking.opens is not none) }
 
 pub fn blocks_between(a: Corner, b: Corner) -> Int { (a.x - b.x).abs() + (a.y - b.y).abs() }
 

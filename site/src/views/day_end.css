@@ -24,6 +24,8 @@
 .again button { flex: 1 }
 h3 { margin: 1rem 0.4rem 0.2rem }
 
+.let-downs { margin: 0 0.4rem 0.75rem; padding: 0; list-style: none; font-size: 0.88rem }
+
 .departures {
   margin: 0;
   padding: 0;

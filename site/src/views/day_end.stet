@@ -4,6 +4,7 @@ import icons { Icon }
 import extra/data_table
 import ../game
 import ../rules/day { Day }
+import ../rules/junk { volume_of }
 import ../rules/review { Departure, Review }
 import ../words { Term, dollars, time_of_day }
 
@@ -31,6 +32,7 @@ pub view DayEnd(review: Review) {
       <Icon name={icons.arrow_right}/>
     </button>
   </div>
+  <LetDowns/>
   <Comparison advised={review.advised}/>
   <h3>"Where you went your own way"</h3>
   if review.departures.is_empty() { <p class="list-end">"You took every suggested stop."</p> }
@@ -52,6 +54,27 @@ view Score(label: Str, profit: Int, most: Int, ...div) {
   </div>
 }
 
+view LetDowns() {
+  live town = game.day.town
+
+  if game.day.jobs_cleared() < @town.bookings.size {
+    <h3>"Customers you let down, at {dollars(@town.let_down)} each"</h3>
+    <ul class="let-downs">
+      for job, booking in @town.bookings key job {
+        if game.day.is_cleared(job) { continue }
+        <li>
+          <b>{booking.name}</b>
+          if game.day.seen[job] is some(pile) {
+            ", {volume_of(pile.left)} cu ft left"
+          } else {
+            ", never visited"
+          }
+        </li>
+      }
+    </ul>
+  }
+}
+
 data Line { label: Text, yours: Text, advised: Text }
 Line is fields.Fields
 
@@ -61,8 +84,18 @@ table Measure | label: Str {
   resale      | "Resale"
   fees        | "Dump fees"
   overnight   | "Left aboard overnight"
+  let_downs   | "Let-downs"
   running     | "Wages and fuel"
+  waiting     | "Time spent waiting"
   shifting    | "Time spent shifting"
+}
+
+fn is_in_play(measure: Measure) -> Bool {
+  match measure {
+    :let_downs => game.day.town.let_down > 0
+    :waiting => game.day.town.has_windows()
+    else => true
+  }
 }
 
 fn label_of(measure: Measure) -> Text {
@@ -78,13 +111,15 @@ fn reading(day: Day, measure: Measure) -> Text {
     :resale => dollars(day.books.resale)
     :fees => dollars(-day.books.fees)
     :overnight => dollars(-day.books.overnight)
+    :let_downs => dollars(-day.books.let_downs)
     :running => dollars(-day.books.running_costs())
+    :waiting => "{day.books.waiting} min"
     :shifting => "{day.books.shifting} min"
   }
 }
 
 view Comparison(advised: Day) {
-  live lines = Measure.all.map(measure => Line {
+  live lines = Measure.all.filter(is_in_play).map(measure => Line {
     label: label_of(measure),
     yours: reading(game.day, measure),
     advised: reading(advised, measure),

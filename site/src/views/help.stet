@@ -31,10 +31,16 @@ pub view HelpDialog(on.close, children: view()) {
         <b>"Time is money. "</b>
         "Wages and fuel cost {dollars(dollars_a_minute)} a minute. Reach a site before it closes, and it lets you finish. Whatever you take back to the yard costs its hauling pay, and its weight at the dump's rate."
       </li>
-      if @town.bookings.any(booking => booking.opens is not none) {
+      if @town.has_windows() {
         <li>
           <b>"Customers have windows. "</b>
           "You set out at {time_of_day(@town.start)}. If you're early, you wait until their window opens, at {dollars(dollars_a_minute)} a minute."
+        </li>
+      }
+      if @town.let_down > 0 {
+        <li>
+          <b>"Letting a customer down hurts. "</b>
+          "When the day ends, each one whose pile isn't cleared costs {dollars(@town.let_down)}."
         </li>
       }
       <li>

@@ -52,6 +52,9 @@ pub view Loading(job: JobIndex) {
         "That includes {dollars(clearing_bonus)} for clearing the pile."
       } else {
         "Leaves {@left.with_noun("item", "items")}, and the {dollars(clearing_bonus)} for clearing the pile."
+        if game.day.town.let_down > 0 {
+          " Unless you come back, it's a {dollars(game.day.town.let_down)} let-down."
+        }
       }
     </small>
   </Summary>

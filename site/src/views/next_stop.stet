@@ -94,11 +94,15 @@ view SiteRow(site: Site, advice: Advice) {
 
 view YardRow(advice: Advice) {
   live cost = game.day.truck.items.sum(overnight_cost)
+  live let_downs = game.day.let_down_cost()
 
   <StopRow place={:yard} advice={advice}>
     <span class="size">
       if @cost > 0 { "{words.dollars(@cost)} to keep the load" } else { "Nothing left aboard" }
     </span>
+    if @let_downs > 0 {
+      <span class="size">"{words.dollars(@let_downs)} for let-downs"</span>
+    }
   </StopRow>
 }
 

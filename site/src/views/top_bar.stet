@@ -17,6 +17,9 @@ pub view TopBar(on.choose_day, on.help) {
       if @books.overnight > 0 {
         <Figure label="Overnight" text={dollars(@books.overnight)}/>
       }
+      if @books.let_downs > 0 {
+        <Figure label="Let-downs" text={dollars(@books.let_downs)}/>
+      }
       <Figure label="Wages, fuel" text={dollars(@books.running_costs())}/>
       <Figure label="Shifting" text="{@books.shifting} min" class.wasted={@books.shifting > 0}/>
     </dl>
