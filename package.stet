@@ -6,5 +6,6 @@ limits site
 
   // The console and the views can't make a day's piles for themselves, and so can't peek.
   only site/src/game may use site/src/rules/scenario.make_scenario, site/src/game.Days
+  only site/src/game may use site/src/rules/plan.Plan.scenario
 
 ui site/

@@ -1,7 +1,11 @@
+import random { Rng }
 import ./day { Piles }
-import ./town { Booking, Corner, Gate, JobIndex, Time, Town, most_jobs }
-import ./junk { Item, Thing }
-import ./sites { usual_terms }
+import ./town { Booking, Corner, Gate, JobIndex, JobType, Time, Town, most_jobs }
+import ./junk { Item, Kind, Thing }
+import ./plan { Plan, Revision }
+import ./scenario { make_scenario }
+import ./sites { Terms, usual_terms }
+import ./truck { Limits }
 
 // Numbers the things in order, from `first_id`.
 pub fn items_of(things: [Thing], first_id: Int = 0) -> List<Item> {
@@ -47,4 +51,57 @@ pub fn fingerprint(lines: [Text]) -> u32 {
   for byte in lines.join("\n").bytes { hash = (hash ^ u32(byte)) *% 16777619 }
 
   hash
+}
+
+// A plan for this town, with piles that are all drawn from the seed.
+pub fn plan_for(town: Town, seed: Int = 0) -> Plan {
+  origins = List<JobIndex?>.filled(town.bookings.size, none)
+  Plan.copy_of(make_scenario(1)).revised(Revision { town, origins, has_new_piles: true }, seed)
+}
+
+// Half of these are at one end of the range or the other.
+fn figure(low: Int, high: Int, edit rng: Rng) -> Int {
+  match rng.below(4) {
+    0 => low
+    1 => high
+    else => rng.between(low, high)
+  }
+}
+
+fn any_gate(corner: Corner, start: Int, edit rng: Rng) -> Gate {
+  takes = Kind.all.filter(_ => rng.below(2) == 0)
+  terms = Terms { queue: figure(0, 60, edit rng), fee: figure(0, 200, edit rng), takes }
+  Gate { corner, closes: figure(start + 1, 20 * 60, edit rng), terms }
+}
+
+fn any_booking(corner: Corner, start: Int, edit rng: Rng) -> Booking {
+  leaves = figure(start + 1, 20 * 60, edit rng)
+  Booking {
+    name: "Customer at {corner.x}, {corner.y}",
+    job_type: JobType.all[rng.below(JobType.all.size)],
+    corner,
+    quote: figure(20, 400, edit rng),
+    opens: if rng.below(2) == 0 { none } else { figure(0, leaves - 1, edit rng) },
+    leaves,
+  }
+}
+
+// Any day that the editor can save.
+pub fn any_plan(seed: Int) -> Plan {
+  var rng = random.new(seed)
+  corners = rng.sample(List.filled_by(13 * 6, at => Corner { x: at % 13, y: at / 13 }), 14)
+  start = figure(6 * 60, 12 * 60, edit rng)
+  count = figure(1, 10, edit rng)
+  town = Town {
+    limits: Limits { space: figure(100, 1000, edit rng), weight: figure(500, 10_000, edit rng) },
+    start,
+    yard: corners[0],
+    dump: any_gate(corners[1], start, edit rng),
+    scrapyard: any_gate(corners[2], start, edit rng),
+    charity: any_gate(corners[3], start, edit rng),
+    bookings: List.filled_by(count, job => any_booking(corners[4 + job], start, edit rng)),
+    let_down: figure(0, 500, edit rng),
+  }
+
+  plan_for(town, seed: seed)
 }

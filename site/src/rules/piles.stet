@@ -2,10 +2,10 @@
 import random { Rng }
 import ./junk { Item, Thing }
 import ./rulebook { total_volume }
-import ./town { JobIndex, JobType }
+import ./town { Booking, JobIndex, JobType }
 
 // No pile has this many items, so every id in a day is different.
-const ids_a_job = 100
+pub const ids_a_job = 100
 
 // A thing that's listed twice turns up twice as often.
 pub table usual_things(job_type: JobType) -> List<Thing> {
@@ -38,3 +38,20 @@ pub fn make_pile(job: JobIndex, job_type: JobType, volume: Int, edit rng: Rng) -
 
 // Asking for this much less than a volume gives a pile of about that volume.
 pub const usual_excess = 14
+
+// On some days everyone is a little off, and on others a lot. That's why the piles that have been
+// seen say something about the rest. This is a day's usual pile, as a percentage of its quote.
+pub type Overrun = Int where least_overrun <= it <= most_overrun
+
+pub const least_overrun = 115
+pub const most_overrun = 190
+
+pub fn draw_overrun(edit rng: Rng) -> Overrun { rng.between(least_overrun, most_overrun) }
+
+// What a customer really has.
+pub fn draw_pile(job: JobIndex, booking: Booking, overrun: Overrun, edit rng: Rng) -> List<Item> {
+  claim total_volume(result) > booking.quote
+
+  volume = booking.quote * (overrun + rng.between(-15, 15)) / 100
+  make_pile(job, booking.job_type, max(volume - usual_excess, booking.quote + 1), edit rng)
+}

@@ -2,7 +2,7 @@
 // on that.
 import random { Rng }
 import ./day { Piles }
-import ./piles { make_pile, usual_excess }
+import ./piles { draw_overrun, draw_pile }
 import ./rulebook { total_volume }
 import ./sites { usual_terms }
 import ./totals { has_no_empty_pile }
@@ -32,16 +32,9 @@ pub fn make_scenario(number: DayNumber) -> Scenario {
 
   var rng = random.new(number)
   town = make_town(edit rng)
-
-  // On some days everyone is a little off, and on others a lot. That's why the piles that have been
-  // seen say something about the rest.
-  usual_percent = rng.between(115, 190)
+  overrun = draw_overrun(edit rng)
   var piles: Piles = [[]; most_jobs]
-  for job, booking in town.bookings {
-    volume = booking.quote * (usual_percent + rng.between(-15, 15)) / 100
-    least = max(volume - usual_excess, booking.quote + 1)
-    piles[job] = make_pile(job, booking.job_type, least, edit rng)
-  }
+  for job, booking in town.bookings { piles[job] = draw_pile(job, booking, overrun, edit rng) }
 
   Scenario { town, piles }
 }
