@@ -140,6 +140,11 @@ pub fn Day.obstacle_to(self, place: Place) -> Obstacle? {
   none
 }
 
+// Whether the truck would get in, if it set off after `work_minutes` more at this stop.
+pub fn Day.can_reach(self, site: Site, work_minutes: Int) -> Bool {
+  @arrival_at(:site(site)) + work_minutes < @town.gate(site).closes
+}
+
 pub data Offer { site: Site, dollars: Int }
 
 // The best price for a thing, among the sites that the truck could reach if it set off after
@@ -154,8 +159,9 @@ pub fn Day.best_offer(self, thing: Thing, work_minutes: Int, except: Site? = non
   var best: Offer? = none
   for site in Site.all {
     dollars = @town.price(site, thing) else continue
-    is_in_reach = @arrival_at(:site(site)) + work_minutes < @town.gate(site).closes
-    if site != except and is_in_reach and (best?.dollars else dollars) <= dollars {
+    if site != except
+        and @can_reach(site, work_minutes)
+        and (best?.dollars else dollars) <= dollars {
       best = Offer { site, dollars }
     }
   }

@@ -1,22 +1,20 @@
 // What the console would load at a job, and hand over at a site.
-import ./books { clearing_bonus, dollars_a_cubic_foot, dollars_a_minute, overnight_cost }
+import ./books { clearing_bonus, dollars_a_cubic_foot, dollars_a_minute }
 import ./day { Day }
-import ./junk { Item, ids_of, minutes_to_carry }
+import ./junk { Item, ids_of, minutes_to_carry, volume_of, weight_of }
+import ./outlets { outlets, outlook, surcharge_at, worth_of_room }
 import ./sites { Site }
 
 // The console only counts on a site that it could reach once the work here is done. It allows this
 // long for the work at first, and if its plan would take longer, it plans again with that time.
 const least_work_minutes = 25
 
-// The most that an item can still be expected to fetch, at any site but `except`.
-fn outlook(day: Day, item: Item, work_minutes: Int, except: Site? = none) -> Int {
-  offer = day.best_offer(item.thing, work_minutes, except: except)
-  offer?.dollars else -overnight_cost(item)
-}
+// A rough time to fill the truck, empty it and come back.
+const minutes_a_round_trip = 60
 
-fn gain_from_hauling(day: Day, item: Item, work_minutes: Int) -> Int {
+fn gain_from_hauling(day: Day, sites: [Site], item: Item) -> Int {
   item.thing.volume * dollars_a_cubic_foot
-    + outlook(day, item, work_minutes)
+    + outlook(day, sites, item)
     - 2 * item.thing.minutes * dollars_a_minute
 }
 
@@ -40,19 +38,35 @@ pub fn in_loading_order(day: Day, items: [Item]) -> List<Item> {
 }
 
 fn worth_taking(day: Day, pile: [Item], work_minutes: Int) -> List<Item> {
-  losses = pile.sum(item => max(-gain_from_hauling(day, item, work_minutes), 0))
-  if day.truck.has_room_for(pile) and losses <= clearing_bonus { return pile }
+  sites = outlets(day, work_minutes)
+  losses = pile.sum(item => max(-gain_from_hauling(day, sites, item), 0))
+  if day.truck.has_room_for(pile) and losses <= clearing_bonus + day.town.let_down { return pile }
 
-  var taken = List<Item>()
+  // It's worth hauling things at a loss to work toward a pile's end, if that saves a let-down.
+  is_finishing = losses < day.town.let_down and has_time_to_finish(day, pile)
+  var taken = List<Item>(), space = day.truck.free_space(), weight = day.truck.free_weight()
   for item in pile.sorted_by(
-    item => -100 * gain_from_hauling(day, item, work_minutes) / item.thing.volume
+    item => -100 * gain_from_hauling(day, sites, item) / item.thing.volume
   ) {
-    if gain_from_hauling(day, item, work_minutes) <= 0 { continue }
+    if item.thing.volume > space or item.thing.weight > weight { continue }
+    has_outlet = sites.any(site => day.town.accepts(site, item.thing.kind))
+    if gain_from_hauling(day, sites, item) <= 0 and not (is_finishing and has_outlet) { continue }
     taken.push(item)
-    if not day.truck.has_room_for(taken) { _ = taken.pop() }
+    space -= item.thing.volume
+    weight -= item.thing.weight
   }
 
   taken
+}
+
+fn has_time_to_finish(day: Day, pile: [Item]) -> Bool {
+  leaves = day.town.deadline(day.place) else panic("a pile is at a job")
+  returns = max(
+    (volume_of(pile) - day.truck.free_space()).ceil_div(day.truck.limits.space),
+    (weight_of(pile) - day.truck.free_weight()).ceil_div(day.truck.limits.weight),
+  )
+
+  day.clock + returns * minutes_a_round_trip < leaves
 }
 
 // `gain` is how much better it is to hand these items over than to keep them, after the time to dig
@@ -71,10 +85,11 @@ pub fn plan_drop(day: Day, site: Site) -> Drop {
 
 // Works in from the tailgate, and stops at the depth where the gain is greatest.
 fn best_drop(day: Day, site: Site, work_minutes: Int) -> Drop {
+  elsewhere = outlets(day, work_minutes, here: site)
   var best = Drop { ids: [], gain: 0 }, so_far = Drop { ids: [], gain: 0 }
   for item in reverse day.truck.items {
     shifting = 2 * item.thing.minutes * dollars_a_minute
-    if gain_from_dropping(day, site, item, work_minutes) is some(gain) and gain > -shifting {
+    if gain_from_dropping(day, site, item, elsewhere) is some(gain) and gain > -shifting {
       so_far.ids.push(item.id)
       so_far.gain += gain
       if so_far.gain > best.gain { best = so_far }
@@ -83,18 +98,24 @@ fn best_drop(day: Day, site: Site, work_minutes: Int) -> Drop {
     }
   }
 
-  best
+  if pays_surcharge(day, site, best) { best } else { Drop { ids: [], gain: 0 } }
+}
+
+// A drop's gain allows for its room at a flat rate, which isn't close enough to justify a high fee.
+fn pays_surcharge(day: Day, site: Site, drop: Drop) -> Bool {
+  surcharge = surcharge_at(day, site)
+  if surcharge == 0 { return true }
+  volume = volume_of(day.truck.items.filter(item => drop.ids.has(item.id)))
+  drop.gain - volume * dollars_a_cubic_foot / 2 + worth_of_room(day, volume) > surcharge
 }
 
 // An item that's kept for another site is in the way until then, which the console puts at half of
 // what its space could earn.
-fn gain_from_dropping(day: Day, site: Site, item: Item, work_minutes: Int) -> Int? {
+fn gain_from_dropping(day: Day, site: Site, item: Item, elsewhere: [Site]) -> Int? {
   claim (result is none) == not day.town.accepts(site, item.thing.kind)
 
   dollars = try day.town.price(site, item.thing)
-  dollars
-    - outlook(day, item, work_minutes, except: site)
-    + item.thing.volume * dollars_a_cubic_foot / 2
+  dollars - outlook(day, elsewhere, item) + item.thing.volume * dollars_a_cubic_foot / 2
 }
 
 // Does the work at the stop as the console would.

@@ -1,6 +1,8 @@
 import ./helpers { items_of, one_street_town, same_piles }
 import ./junk { Thing }
-import ./town { Time }
+import ./sites { Terms }
+import ./town { Time, Town }
+import ./truck { Limits }
 
 fn at_job(things: [Thing], charity_closes: Time = 14 * 60) -> Day {
   var day = Day(one_street_town(charity_closes: charity_closes))
@@ -63,4 +65,43 @@ test "the console's loads and drops are never refused" (
   }
 
   expect day.phase == :choosing
+}
+
+fn at_job_in(town: Town, things: [Thing]) -> Day {
+  var day = Day(town)
+  day.drive(:job(0), same_piles(things))
+  day
+}
+
+test "the console takes a whole pile at a loss, if that saves a let-down" {
+  // Each rubble loses $15, which is $90 against the $75 for clearing the pile.
+  (let_down, taken) = each((14, 0), (15, 6))
+  town = Town { ..one_street_town(), let_down, limits: Limits { space: 400, weight: 3000 } }
+  expect plan_load(at_job_in(town, List.filled(6, Thing.rubble))).size == taken
+}
+
+test "the console starts on a pile that takes two trips at a loss, only if it could finish it" {
+  (let_down, leaves, taken) = each((200, 16 * 60, 1), (0, 16 * 60, 0), (200, 8 * 60 + 30, 0))
+  var town = Town { ..one_street_town(), let_down, limits: Limits { space: 100, weight: 500 } }
+  town.bookings[0].leaves = leaves
+  expect plan_load(at_job_in(town, [:rubble, :rubble])).size == taken
+}
+
+test "pipes aren't kept from the dump for a scrapyard whose fee or line would eat their price" {
+  // They'd fetch $32 there, and cost $8 here.
+  (fee, queue, is_kept) = each((39, 5, true), (40, 5, false), (0, 45, false))
+  var town = one_street_town()
+  town.scrapyard.terms = Terms { ..town.scrapyard.terms, fee, queue }
+  var day = at_job_in(town, [:pipes, :bags])
+  day.load([0, 1])
+  expect plan_drop(day, :dump).ids == if is_kept { [1].list() } else { [1, 0].list() }
+}
+
+test "a high fee is paid for a full load, but not for one bag" {
+  var town = one_street_town()
+  town.dump.terms.fee = 200
+  (things, dropped) = each(([Thing.bags].list(), 0), (List.filled(8, Thing.couch), 8))
+  var day = at_job_in(town, things)
+  day.load(ids_of(day.pile_here()))
+  expect plan_drop(day, :dump).ids.size == dropped
 }
