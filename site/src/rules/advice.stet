@@ -1,11 +1,12 @@
 // The console's suggestion for the next stop. It imagines several versions of the piles that it
 // hasn't seen, plays out the rest of the day from each stop, and suggests the one that ends best.
 import random
+import ./books { dollars_a_minute, overnight_cost }
 import ./day { Day, Piles }
 import ./draft { Draft, suggested_draft }
 import ./guess { guess_at }
-import ./habits { Habit, finish_day }
-import ./packing { work_as_planned }
+import ./habits { Habit, finish_day, take_a_step }
+import ./packing { work_as_planned, work_roughly }
 import ./piles { make_pile, usual_excess }
 import ./rulebook { is_open, is_taken }
 import ./town { Place, most_jobs }
@@ -81,8 +82,28 @@ fn forecast_for(day: Day, place: Place, worlds: [Piles]) -> Forecast {
 
 fn profit_by_way_of(take day: Day, place: Place, habit: Habit, piles: Piles) -> Int {
   day.drive(place, piles) catch _ { panic("only open stops are forecast") }
-  finish_day(edit day, habit, piles)
+  if day.town.has_usual_terms() or day.phase == :over {
+    finish_day(edit day, habit, piles)
+    return day.books.profit()
+  }
+
+  // The habits work on while there are jobs, which pays on the usual terms. On others they might
+  // wait for hours or lose on every load, so the day counts as ending wherever that's best.
+  work_roughly(edit day)
+  var best = profit_if_ended(day)
+  while day.phase != :over {
+    take_a_step(edit day, habit, piles)
+    if day.phase == :choosing { best = max(best, profit_if_ended(day)) }
+  }
+
+  best
+}
+
+fn profit_if_ended(day: Day) -> Int {
   day.books.profit()
+    - day.town.drive_minutes(day.place, :yard) * dollars_a_minute
+    - day.truck.items.sum(overnight_cost)
+    - day.let_down_cost()
 }
 
 // Plays the day to its end, taking every suggestion.

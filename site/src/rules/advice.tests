@@ -1,7 +1,8 @@
-import ./helpers { fingerprint, one_street_town, same_piles }
+import ./habits { next_stop }
+import ./helpers { any_plan, fingerprint, one_street_town, same_piles }
 import ./junk { Thing, ids_of }
 import ./scenario { DayNumber, make_scenario }
-import ./town { Time }
+import ./town { Time, Town }
 
 // The truck is at job 6, a block from the charity shop, with this load aboard.
 fn carrying(things: [Thing], charity_closes: Time = 14 * 60) -> Day {
@@ -83,4 +84,61 @@ test "the advice on numbered days is as it has always been" {
   set_time_limit(120s)
   expect fingerprint([1, 2, 3, 42, 365, 4096, 9999].flat_map(number => console_log(number)))
     == 3749504869
+}
+
+test "a job that's only worth its let-down is suggested only if there is one" {
+  (let_down, best) = each((0, Place.yard), (500, Place.job(0)))
+  var town = Town { ..one_street_town(), let_down }
+  town.bookings = town.bookings[..1]
+  town.bookings[0].opens = 12 * 60
+  advice = advise(Day(town))
+  expect advice.best.place == best
+  expect advice.profit_after(:yard) == -let_down
+}
+
+test "a window that's too late to wait for doesn't put the console off the other jobs" {
+  var town = one_street_town()
+  town.bookings = town.bookings[..2]
+  town.bookings[0].leaves = 20 * 60
+  town.bookings[0].opens = 19 * 60
+  advice = advise(Day(town))
+  expect advice.best.place == :job(1) and advice.best.profit > 0
+}
+
+test "the nearest customer is left until their window opens" {
+  var town = one_street_town()
+  town.bookings[0].opens = 11 * 60
+  expect advise(Day(town)).best.place != :job(0)
+  expect next_stop(Day(town), each(Habit.all)) == :job(1)
+}
+
+test "what ending the day would make is what driving to the yard does make" (
+  seed: Int,
+  habit: Habit,
+) {
+  scenario = any_plan(seed).scenario()
+  var day = Day(scenario.town)
+  while day.phase != :over {
+    if day.phase == :choosing {
+      expect profit_if_ended(day) == profit_by_way_of(copy day, :yard, habit, scenario.piles)
+    }
+
+    take_a_step(edit day, habit, scenario.piles)
+  }
+}
+
+test "over thirty own days, the console does better than trusting the quotes or staying home" {
+  set_time_limit(120s)
+  var advised = 0, naive = 0, at_home = 0
+  for seed in 1..=30 {
+    scenario = any_plan(seed).scenario()
+    var with_console = Day(scenario.town), without = Day(scenario.town)
+    at_home += profit_if_ended(without)
+    follow_console(edit with_console, scenario.piles)
+    finish_day(edit without, :naive, scenario.piles)
+    advised += with_console.books.profit()
+    naive += without.books.profit()
+  }
+
+  expect advised - max(naive, at_home) >= 30 * 200
 }

@@ -1,7 +1,8 @@
 import random
 import ./advice { advise }
 import ./books { overnight_cost }
-import ./scenario { DayNumber, make_scenario }
+import ./helpers { any_plan }
+import ./scenario { DayNumber, Scenario, make_scenario }
 import ./sites { Site }
 import ./town { JobIndex, most_jobs }
 
@@ -31,8 +32,7 @@ fn draft_for(day: Day, visit: Visit) -> Draft {
 
 // Makes the visits, and calls `check` before the work at each. A draft that's refused gives way to
 // the console's.
-fn wander(number: DayNumber, visits: [Visit], check: fn(Day, Draft)) -> Day {
-  scenario = make_scenario(number)
+fn wander(scenario: Scenario, visits: [Visit], check: fn(Day, Draft)) -> Day {
   var day = Day(scenario.town)
   for visit in visits {
     open = day.town.places().filter(place => place != :yard and day.obstacle_to(place) is none)
@@ -69,7 +69,7 @@ fn expect_as_shown(day: Day, draft: Draft) {
 }
 
 test "confirming a draft does just what was shown for it" (number: DayNumber, visits: Visits) {
-  _ = wander(number, visits, (day, draft) => expect_as_shown(day, draft))
+  _ = wander(make_scenario(number), visits, (day, draft) => expect_as_shown(day, draft))
 }
 
 test "wherever the partners have been, they can take the suggestion and do its work" (
@@ -78,7 +78,7 @@ test "wherever the partners have been, they can take the suggestion and do its w
 ) {
   set_time_limit(120s)
   piles = make_scenario(number).piles
-  var day = wander(number, visits, (_, _) => {})
+  var day = wander(make_scenario(number), visits, (_, _) => {})
   place = advise(day).best.place
   day.drive(place, piles)
   if place == :yard { return }
@@ -112,17 +112,21 @@ fn whole_day(seed: Int) -> List<Visit> {
   List.filled_by(20, _ => Visit { stop: rng.below(1000), toggles: [rng.below(1000)], swaps: [] })
 }
 
+fn expect_best_open_prices(day: Day, draft: Draft) {
+  for item in draft.order {
+    var keeping = draft
+    if draft.ticked.has(item.id) == (day.place is :site(_)) { keeping.toggle(item.id) }
+    after = after_work(day, keeping.move_in(day)) else continue
+    expect draft.offer_for(day, item) == best_open_offer(after, item)
+  }
+}
+
 test "the price beside an item is the best that's open once the work is done" (
   number: DayNumber,
   seed: Int,
 ) {
-  _ = wander(number, whole_day(seed), (day, draft) => {
-    for item in draft.order {
-      var keeping = draft
-      if draft.ticked.has(item.id) == (day.place is :site(_)) { keeping.toggle(item.id) }
-      after = after_work(day, keeping.move_in(day)) else continue
-      expect draft.offer_for(day, item) == best_open_offer(after, item)
-    }
+  _ = wander(make_scenario(number), whole_day(seed), (day, draft) => {
+    expect_best_open_prices(day, draft)
   })
 }
 
@@ -144,14 +148,14 @@ test "the console doesn't shift or load a thing for a site that will be out of r
   number: DayNumber,
   seed: Int,
 ) {
-  _ = wander(number, whole_day(seed), (day, _) => expect_no_vain_work(day))
+  _ = wander(make_scenario(number), whole_day(seed), (day, _) => expect_no_vain_work(day))
 }
 
 test "a draft is restored as it was saved, and from the move that it made" (
   number: DayNumber,
   visits: Visits,
 ) {
-  _ = wander(number, visits, (day, draft) => {
+  _ = wander(make_scenario(number), visits, (day, draft) => {
     restored = draft.saved().restored_in(day)
     expect (restored.order, restored.items()) == (draft.order, draft.items())
     expect draft_behind(draft.move_in(day)).map(it => it.restored_in(day).items()) == draft.items()
@@ -171,9 +175,27 @@ test "a damaged draft lists just what's there, and does what it shows" (
     ticked: ticked.map(((job, at)) => 100 * job + at),
   }
 
-  _ = wander(number, visits, (day, draft) => {
+  _ = wander(make_scenario(number), visits, (day, draft) => {
     restored = saved.restored_in(day)
     expect ids_of(restored.order).sorted() == ids_of(draft.order).sorted()
     expect_as_shown(day, restored)
+  })
+}
+
+test "on any own day, a draft does what was shown, and the console's is never refused" (
+  seed: Int,
+  visits: Visits,
+) {
+  _ = wander(any_plan(seed).scenario(), visits, (day, draft) => {
+    expect_as_shown(day, draft)
+    expect after_work(day, suggested_draft(day).move_in(day)) is not none
+  })
+}
+
+test "on any own day, the price beside an item is the best that's open once the work is done" (
+  seed: Int,
+) {
+  _ = wander(any_plan(seed).scenario(), whole_day(seed)[..5], (day, draft) => {
+    expect_best_open_prices(day, draft)
   })
 }

@@ -6,6 +6,7 @@ import ./packing { rough_drop, work_roughly }
 import ./rulebook { is_open }
 import ./sites { Site }
 import ./town { JobIndex, Place }
+import ./truck { Truck, usual_limits }
 
 // - `hurry` is the minutes of extra driving that it's worth to reach a deadline an hour sooner.
 // - `watches_closings` breaks off from the jobs for a site that's about to close.
@@ -17,7 +18,7 @@ pub table Habit | hurry: Int | watches_closings: Bool | trusts_quotes: Bool {
   urgent        | 20         | true                   | false
 }
 
-// It isn't worth driving to a job with less room than this.
+// It isn't worth driving to a job with less room than this, or a smaller truck's share of it.
 const least_useful_space = 60
 const least_useful_weight = 400
 
@@ -27,12 +28,14 @@ const gain_worth_a_detour = 60
 
 // Plays the day to its end.
 pub fn finish_day(edit day: Day, habit: Habit, piles: Piles) {
-  while day.phase != :over {
-    if day.phase == :working {
-      work_roughly(edit day)
-    } else {
-      day.drive(next_stop(day, habit), piles) catch _ { panic("a habit chose a blocked stop") }
-    }
+  while day.phase != :over { take_a_step(edit day, habit, piles) }
+}
+
+pub fn take_a_step(edit day: Day, habit: Habit, piles: Piles) {
+  if day.phase == :working {
+    work_roughly(edit day)
+  } else {
+    day.drive(next_stop(day, habit), piles) catch _ { panic("a habit chose a blocked stop") }
   }
 }
 
@@ -40,9 +43,8 @@ pub fn next_stop(day: Day, habit: Habit) -> Place {
   claim is_open(day, result)
 
   jobs = jobs_worth_a_visit(day).sorted_by(job => cost_of_going(day, habit, :job(job)))
-  has_useful_room =
-    day.truck.free_space() >= least_useful_space and day.truck.free_weight() >= least_useful_weight
-  if has_useful_room and jobs.first_where(job => seems_to_fit(day, habit, job)) is some(job) {
+  has_useful_room = is_worth_filling(day.truck)
+  if has_useful_room and jobs.first_where(job => is_ready(day, habit, job)) is some(job) {
     if habit.watches_closings and site_closing_before(day, job) is some(site) { return :site(site) }
     return :job(job)
   }
@@ -53,6 +55,12 @@ pub fn next_stop(day: Day, habit: Habit) -> Place {
 
   if has_useful_room and jobs.first() is some(job) { return :job(job) }
   :yard
+}
+
+fn is_worth_filling(truck: Truck) -> Bool {
+  space = least_useful_space * min(truck.limits.space, usual_limits.space) / usual_limits.space
+  weight = least_useful_weight * min(truck.limits.weight, usual_limits.weight) / usual_limits.weight
+  truck.free_space() >= space and truck.free_weight() >= weight
 }
 
 // A job that has been visited is only worth another try once something has been unloaded.
@@ -77,7 +85,14 @@ fn was_just_visited(day: Day, job: JobIndex) -> Bool {
 
 fn cost_of_going(day: Day, habit: Habit, place: Place) -> Int {
   deadline = day.town.deadline(place) else panic("the yard is never weighed against another stop")
-  day.town.drive_minutes(day.place, place) + habit.hurry * (deadline - day.clock) / 60
+  day.town.drive_minutes(day.place, place)
+    + day.wait_at(place)
+    + habit.hurry * (deadline - day.clock) / 60
+}
+
+// A long wait is better spent on unloading, or on another job.
+fn is_ready(day: Day, habit: Habit, job: JobIndex) -> Bool {
+  (habit.trusts_quotes or day.wait_at(:job(job)) <= minutes_a_job) and seems_to_fit(day, habit, job)
 }
 
 fn seems_to_fit(day: Day, habit: Habit, job: JobIndex) -> Bool {
@@ -102,7 +117,7 @@ fn gain_from_trip(day: Day, site: Site) -> Int? {
 
 // A site that's worth a trip now, and would have closed once this job was done.
 fn site_closing_before(day: Day, job: JobIndex) -> Site? {
-  done_at = day.arrival_at(:job(job)) + minutes_a_job
+  done_at = day.arrival_at(:job(job)) + day.wait_at(:job(job)) + minutes_a_job
   Site.all.first_where(site => {
     reached_at = done_at + day.town.drive_minutes(:job(job), :site(site))
     is_missed = reached_at >= day.town.gate(site).closes

@@ -1,8 +1,8 @@
 import ./habits { Habit, finish_day }
-import ./scenario { DayNumber, make_scenario }
+import ./helpers { any_plan }
+import ./scenario { DayNumber, Scenario, make_scenario }
 
-test "the log and the timeline account for the whole day" (number: DayNumber, habit: Habit) {
-  scenario = make_scenario(number)
+fn expect_all_accounted_for(scenario: Scenario, habit: Habit) {
   var day = Day(scenario.town)
   finish_day(edit day, habit, scenario.piles)
   var logged = Books {}
@@ -17,4 +17,12 @@ test "the log and the timeline account for the whole day" (number: DayNumber, ha
   }
 
   expect clock == day.clock
+}
+
+test "the log and the timeline account for the whole day" (number: DayNumber, habit: Habit) {
+  expect_all_accounted_for(make_scenario(number), habit)
+}
+
+test "they account for the whole of any own day too" (seed: Int, habit: Habit) {
+  expect_all_accounted_for(any_plan(seed).scenario(), habit)
 }

@@ -2,7 +2,7 @@
 import json { Json }
 import ./junk { Kind, Thing }
 import ./rulebook { drive_time, gate_of, is_taken }
-import ./sites { Site, Terms, price_if_taken }
+import ./sites { Site, Terms, price_if_taken, usual_terms }
 import ./truck { Limits, usual_limits }
 
 pub const blocks_across = 12
@@ -135,6 +135,14 @@ pub fn Town.opening(self, place: Place) -> Time? {
 }
 
 pub fn Town.has_windows(self) -> Bool { @bookings.any(booking => booking.opens is not none) }
+
+// Whether its truck, its sites' terms and its customers' patience are those of a numbered day.
+pub fn Town.has_usual_terms(self) -> Bool {
+  @limits == usual_limits
+    and Site.all.all(site => @gate(site).terms == usual_terms(site))
+    and @let_down == 0
+    and not @has_windows()
+}
 
 pub fn blocks_between(a: Corner, b: Corner) -> Int { (a.x - b.x).abs() + (a.y - b.y).abs() }
 
