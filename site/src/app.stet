@@ -38,7 +38,7 @@ fn run(command: Command) {
 
 // A move may be made from far down a list, and its result is at the top of the page.
 task show_each_move {
-  restart on game.moves.size, game.day_number
+  restart on game.moves.size, game.day_number, game.own_id
 
   Window.scroll_into_view("top")
 }
@@ -77,7 +77,7 @@ view ConsolePanel() {
     if game.advice is some(advice) {
       <NextStop advice={advice}/>
     } else if game.review is some(review) {
-      <DayEnd review={review}/>
+      <DayEnd review={review} on.choose_day={@open_dialog = :days}/>
     } else if game.day.place is :job(job) {
       <Loading job={job}/>
     } else if game.day.place is :site(site) {

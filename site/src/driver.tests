@@ -54,3 +54,6 @@ pub fn cargo(tab: BrowserTab, fate: Str = "cargo") -> Text {
 
   names.join(" ")
 }
+
+// Each own day's name and best, in the dialog for choosing a day.
+pub fn listed_days(tab: BrowserTab) -> List<Text> { tab.texts(css(".own-days .named > *")) }

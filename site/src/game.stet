@@ -6,6 +6,7 @@ import ./rules/advice { Advice, advise }
 import ./rules/bests { Bests }
 import ./rules/day { Move }
 import ./rules/draft { Draft, SavedDraft, draft_behind, suggested_draft }
+import ./rules/own_days { OwnDays, OwnGame }
 import ./rules/replay { replay }
 import ./rules/review { Review, review_of }
 import ./rules/scenario { DayNumber, Scenario, make_scenario }
@@ -22,22 +23,43 @@ pub NumberedDays is Days {
   fn scenario(self, number: DayNumber) -> Scenario { make_scenario(number) }
 }
 
-data SavedGame { day_number: DayNumber = 1, moves: List<Move> = [], draft: SavedDraft? = none }
+// While an own day is played, the other fields have their defaults. So if that day is deleted, or
+// an older page reads this, it's day 1 with no moves made.
+data SavedGame {
+  day_number: DayNumber = 1,
+  moves: List<Move> = [],
+  draft: SavedDraft? = none,
+  own: OwnGame? = none,
+}
+
 SavedGame is Json
 
 live saved = storage.slot("game", SavedGame {}, on.outside_change: point_at(none))
 live saved_bests = storage.slot("bests", Bests {})
+live saved_own_days = storage.slot("own_days", OwnDays(), on.outside_change: point_at(none))
 
 pub live bests = @saved_bests.value.days
 pub live day_number = @saved.value.day_number
 pub live next_day_number: DayNumber = DayNumber.of(@day_number + 1) else 1
 
+pub live own_days = @saved_own_days.value
+
+live own_game: OwnGame? = if @saved.value.own is some(own) { @own_days.resume(own) } else { none }
+live own_plan = @own_game?.plan
+
+// The own day that's being played, or none on a numbered day.
+pub live own_id = @own_game?.id
+pub live title = @own_days.find(@own_id)?.name else "Day {@day_number}"
+
 // This holds the piles that haven't been seen, so it stays in this file.
-live scenario = Days.scenario(@day_number)
-live played = replay(@scenario, @saved.value.moves)
+live scenario = @own_plan.map(plan => plan.scenario()) else Days.scenario(@day_number)
+live saved_moves = @own_game?.moves else @saved.value.moves
+live saved_draft = if @own_game is some(own) { own.draft } else { @saved.value.draft }
+live played = replay(@scenario, @saved_moves)
 
 pub live day = @played.day
 pub live moves = @played.moves
+pub live is_unfinished = not @moves.is_empty() and @day.phase != :over
 
 // There's advice whenever the next stop has to be chosen.
 pub live advice: Advice? = if @day.phase == :choosing { advise(@day) } else { none }
@@ -45,7 +67,7 @@ pub live advice: Advice? = if @day.phase == :choosing { advise(@day) } else { no
 pub live review: Review? = if @day.phase == :over { review_of(@scenario, @moves) } else { none }
 
 // The draft is the console's until the partners change it.
-pub live draft = @saved.value.draft.map(own => own.restored_in(@day)) else suggested_draft(@day)
+pub live draft = @saved_draft.map(own => own.restored_in(@day)) else suggested_draft(@day)
 
 // The stop that the pointer or the focus is on, in the list or on the map.
 pub var pointed_at: Place? = none
@@ -58,8 +80,14 @@ pub fn play(move: Move) {
   if after.moves.size == @moves.size { return }
   keep(after.moves, none)
   point_at(none)
-  if after.day.phase == :over {
-    (number, profit) = (@day_number, after.day.books.profit())
+  if after.day.phase == :over { record(after.day.books.profit()) }
+}
+
+fn record(profit: Int) {
+  (own, number) = (@own_game, @day_number)
+  if own is some(played_on) {
+    @saved_own_days.change(it => it.record(played_on, profit))
+  } else {
     @saved_bests.change(it => it.record(number, profit))
   }
 }
@@ -78,6 +106,18 @@ pub fn start_day(number: DayNumber) {
   point_at(none)
 }
 
+pub fn start_own_day(id: Int) {
+  chosen = @own_days.find(id) else return
+  @saved.set(SavedGame { own: OwnGame { id, plan: chosen.plan } })
+  point_at(none)
+}
+
+pub fn delete_own_day(id: Int) {
+  was_playing = @own_id == id
+  @saved_own_days.change(it => it.delete(id))
+  if was_playing { start_day(1) }
+}
+
 pub fn undo() {
   if not @moves.is_empty() { rewind(@moves.size - 1) }
 }
@@ -89,7 +129,11 @@ pub fn rewind(moves_to_keep: Int) {
 }
 
 fn keep(moves: [Move], draft: SavedDraft?) {
-  @saved.set(SavedGame { day_number: @day_number, moves, draft })
+  if @own_game is some(own) {
+    @saved.set(SavedGame { own: OwnGame { ..own, moves, draft } })
+  } else {
+    @saved.set(SavedGame { day_number: @day_number, moves, draft })
+  }
 }
 
 pub fn reset_draft() { keep(@moves, none) }

@@ -21,6 +21,7 @@ pub data OwnGame { id: Int, plan: Plan, moves: List<Move> = [], draft: SavedDraf
 pub type OwnDays { pub readonly days: List<OwnDay> = [], next_id: Int = 1 }
   claim @days.size <= most_own_days
   claim every day in @days { day.id < @next_id }
+  // allow(slow-guard): there are twenty days at most.
   claim every later in 0..@days.size {
     every earlier in 0..later { @days[earlier].id != @days[later].id }
   }

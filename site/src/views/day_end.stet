@@ -8,14 +8,14 @@ import ../rules/junk { volume_of }
 import ../rules/review { Departure, Review }
 import ../words { Term, dollars, time_of_day }
 
-pub view DayEnd(review: Review) {
+pub view DayEnd(review: Review, on.choose_day) {
   live profit = game.day.books.profit()
   live advised = review.advised.books.profit()
   live naive = review.naive.books.profit()
   live most = max(max(@profit, @advised), max(@naive, 1))
 
   <header class="verdict">
-    <h2><small>"Day {game.day_number} is done "</small>"You made {dollars(@profit)}"</h2>
+    <h2><small>"{game.title} is done "</small>"You made {dollars(@profit)}"</h2>
     <p>{verdict(@profit - @advised)}</p>
     <dl>
       <Score label="You" profit={@profit} most={@most} class="yours"/>
@@ -27,10 +27,14 @@ pub view DayEnd(review: Review) {
     <button on.click={game.rewind(0)}>
       <Icon name={icons.rotate_ccw}/>"Try this day again"
     </button>
-    <button class="primary" on.click={game.start_day(game.next_day_number)}>
-      "On to day {game.next_day_number}"
-      <Icon name={icons.arrow_right}/>
-    </button>
+    if game.own_id is none {
+      <button class="primary" on.click={game.start_day(game.next_day_number)}>
+        "On to day {game.next_day_number}"
+        <Icon name={icons.arrow_right}/>
+      </button>
+    } else {
+      <button class="primary" on.click={on.choose_day()}>"Choose another day"</button>
+    }
   </div>
   <LetDowns/>
   <Comparison advised={review.advised}/>

@@ -1,8 +1,10 @@
-// The dialog for choosing another day, with the best result on each that has been finished.
+// The dialog for choosing another day, numbered or our own, with the best result on each.
 import widgets/dialog
 import ../game
 import ../rules/scenario { DayNumber }
 import ../words { dollars }
+import ./own_list { OwnList }
+import ./warning
 
 pub view DaysDialog(on.close) {
   var number: DayNumber? = game.next_day_number
@@ -22,16 +24,13 @@ pub view DaysDialog(on.close) {
           "A number from 1 to 9999 always gives the same town and piles, so a friend can try yours."
         </small>
       </label>
-      if not game.moves.is_empty() and game.day.phase != :over {
-        <p class="alert warning">
-          "Day {game.day_number} isn't finished, and its stops will be lost."
-        </p>
-      }
+      if warning.unfinished_game is some(loss) { <p class="alert warning">{loss}</p> }
       <footer>
         <button type="button" on.click={on.close()}>"Cancel"</button>
         <button class="primary" disabled={@number is none}>"Start"</button>
       </footer>
     </form>
+    <OwnList on.start={on.close()}/>
     if not game.bests.is_empty() {
       <h3>"Your best so far"</h3>
       <ul class="list bests">

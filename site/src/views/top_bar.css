@@ -38,6 +38,7 @@ h1 :global(svg) { width: 1.5rem; height: 1.5rem; color: var(--amber) }
 
 .controls { display: flex; gap: 0.15rem }
 .controls button { color: inherit }
+.title { max-width: 12rem; overflow: hidden; text-overflow: ellipsis }
 .controls button:hover:enabled { background: #ffffff22 }
 
 @media (width < 1180px) {
@@ -49,6 +50,7 @@ h1 :global(svg) { width: 1.5rem; height: 1.5rem; color: var(--amber) }
   h1 { flex: 1; font-size: 0.95rem; white-space: normal }
   h1 :global(svg) { display: none }
   .controls { gap: 0 }
+  .title { max-width: 5.5rem }
   .controls button { padding-inline: 0.4rem }
   .figures { display: grid; grid-template-columns: repeat(5, auto); row-gap: 0.1rem }
   .figures .major:first-child { grid-column: 1 / 3 }

@@ -30,7 +30,7 @@ pub view TopBar(on.choose_day, on.help) {
       </button>
       <button class="ghost" on.click={on.choose_day()}>
         <Icon name={icons.calendar_days}/>
-        "Day {game.day_number}"
+        <span class="title">{game.title}</span>
       </button>
       <button
         class="ghost icon"

@@ -1,0 +1,103 @@
+// Playing and deleting own days, from a save. editor.tests makes them.
+import json
+import test_tabs { BrowserTab, css, open_blank_tab, open_tab }
+import ./app
+import ./driver { figures, listed_days, stop, work_at }
+import ./rules/own_days { Edit, OwnDays }
+import ./rules/plan { Plan }
+import ./rules/scenario { make_scenario }
+
+with test_tabs
+
+// Tuesday is a copy of day 1, and Friday of day 2.
+fn two_days() -> Text {
+  var own = OwnDays()
+  for number, name in ["Tuesday", "Friday"] {
+    plan = Plan.copy_of(make_scenario(number + 1))
+    _ = own.save(Edit { id: none, name, plan, has_new_piles: false })
+  }
+
+  json.encode(own)
+}
+
+fn playing_tuesday() -> BrowserTab {
+  tab = open_blank_tab()
+  tab.store(:local, "own_days", two_days())
+  tab.visit("/")
+  tab.click("Day 1")
+  tab.click("Play Tuesday")
+  tab
+}
+
+test "an own day's game and draft outlast a reload, and its best is its own" {
+  tab = playing_tuesday()
+  tab.click(stop("Nakamura"))
+  tab.click("None")
+  tab.reload()
+  tab.click("Leave it all")
+  tab.click(stop("Yard"))
+  expect tab.texts(css(".verdict h2")) == ["Tuesday is done You made −$14"]
+  tab.click("Choose another day")
+  expect listed_days(tab) == ["Tuesday", "Best: −$14", "Friday", "No best yet"]
+  expect tab.count(css(".bests")) == 0
+}
+
+test "leaving an unfinished game for an own day has to be confirmed" {
+  tab = playing_tuesday()
+  work_at(tab, ["Nakamura"])
+  tab.click("Tuesday")
+  tab.click("Play Friday")
+  expect tab.texts(css(".losses p")) == ["Tuesday isn't finished, and its stops will be lost."]
+  tab.click("Go back")
+  expect figures(tab)[0] == "8:24 am"
+  tab.click("Play Friday")
+  tab.click("Start it")
+  expect tab.is_visible("Friday") and figures(tab)[0] == "8:00 am"
+}
+
+test "deleting the day that's being played starts day 1 in every tab, after a warning" {
+  tab = playing_tuesday()
+  other = open_tab("/")
+  work_at(tab, ["Nakamura"])
+  tab.click("Tuesday")
+  tab.click("Delete Tuesday")
+  other.click(stop("Yard"))
+  expect tab.texts(css(".losses p")) == [
+    "Its figures and its piles will be lost.",
+    "So will its best, $5.",
+    "You're playing it, so that game ends and day 1 starts.",
+  ]
+  tab.click("Delete it")
+  expect listed_days(tab) == ["Friday", "No best yet"]
+  expect other.is_visible("Day 1") and figures(other)[0] == "8:00 am"
+}
+
+test "deleting another day leaves the game as it is" {
+  tab = playing_tuesday()
+  work_at(tab, ["Nakamura"])
+  tab.click("Tuesday")
+  tab.click("Delete Friday")
+  tab.click("Delete it")
+  expect listed_days(tab) == ["Tuesday", "No best yet"] and figures(tab)[0] == "8:24 am"
+}
+
+test "a game isn't played on figures that changed without it, or on day 1 once its day has gone" {
+  tab = playing_tuesday()
+  work_at(tab, ["Nakamura"])
+  (saved, title) = each(
+    (two_days().replace(`"space":400`, `"space":500`), "Tuesday"),
+    (json.encode(OwnDays()), "Day 1"),
+  )
+  tab.store(:local, "own_days", saved)
+  expect tab.is_visible(title) and figures(tab)[0] == "8:00 am"
+  tab.reload()
+  expect tab.is_visible(title) and figures(tab)[0] == "8:00 am"
+}
+
+test "own days that can't be read start day 1" {
+  tab = playing_tuesday()
+  work_at(tab, ["Nakamura"])
+  tab.store(:local, "own_days", each("nonsense", two_days().replace(`"space":400`, `"space":1`)))
+  tab.reload()
+  expect tab.is_visible("Day 1") and figures(tab)[0] == "8:00 am"
+}
