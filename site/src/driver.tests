@@ -57,3 +57,15 @@ pub fn cargo(tab: BrowserTab, fate: Str = "cargo") -> Text {
 
 // Each own day's name and best, in the dialog for choosing a day.
 pub fn listed_days(tab: BrowserTab) -> List<Text> { tab.texts(css(".own-days .named > *")) }
+
+// Opens the editor on a copy of the day that's showing, and gives it this name.
+pub fn begin_own_day(tab: BrowserTab, name: Str) {
+  tab.click(css(".controls .title"))
+  tab.click("Make our own day")
+  tab.type("Name", name)
+}
+
+// Types each text in the field that has its label.
+pub fn fill(tab: BrowserTab, entries: [(Str, Str)]) {
+  for (label, text) in entries { tab.type(label, text) }
+}

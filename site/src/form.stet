@@ -179,7 +179,7 @@ pub table Figure | low: Int | high: Int {
   quote          | 20       | 400
 }
 
-// `field` is the id of the control that it's about, such as "space", "dump-fee" or "job-2-quote".
+// `field` names the control that it's about, such as "space", "dump-fee" or "job-2-quote".
 pub data Problem { field: Text, message: Text }
 
 pub data Entries { name: DayName, revision: Revision }

@@ -6,7 +6,8 @@ import ./rules/advice { Advice, advise }
 import ./rules/bests { Bests }
 import ./rules/day { Move }
 import ./rules/draft { Draft, SavedDraft, draft_behind, suggested_draft }
-import ./rules/own_days { OwnDays, OwnGame }
+import ./rules/own_days { Edit, OwnDays, OwnGame }
+import ./rules/plan { Plan }
 import ./rules/replay { replay }
 import ./rules/review { Review, review_of }
 import ./rules/scenario { DayNumber, Scenario, make_scenario }
@@ -110,6 +111,25 @@ pub fn start_own_day(id: Int) {
   chosen = @own_days.find(id) else return
   @saved.set(SavedGame { own: OwnGame { id, plan: chosen.plan } })
   point_at(none)
+}
+
+pub fn copy_of_day() -> Plan { Plan.copy_of(@scenario) }
+
+// Returns whether that started the day: a new one, or the one being played, on other figures.
+pub fn save_own_day(change: Edit) -> Bool {
+  (id, before) = @saved_own_days.change(it => {
+    earlier = copy it.find(change.id)
+    (it.save(change), earlier)
+  })
+
+  starts = if before is some(day_before) {
+    @own_id == id and not change.only_renames(day_before)
+  } else {
+    true
+  }
+
+  if starts { start_own_day(id) }
+  starts
 }
 
 pub fn delete_own_day(id: Int) {

@@ -1,15 +1,40 @@
 // The partners' own days, in the dialog for choosing a day.
 import icons { Icon }
 import ../game
-import ../rules/own_days { OwnDay }
+import ../rules/own_days { OwnDay, most_own_days }
 import ../words { dollars }
+import ./editor { Editor, Original }
 import ./warning { Warning }
 
 pub view OwnList(on.start) {
-  <header class="row"><h3>"Our own days"</h3></header>
+  var editing: Original? = none
+  live has_room = game.own_days.has_room_for(none)
+
+  <header class="row">
+    <h3>"Our own days"</h3>
+    <button disabled={not @has_room} on.click={@editing = Original { plan: game.copy_of_day() }}>
+      <Icon name={icons.plus}/>"Make our own day"
+    </button>
+  </header>
+  <p class="hint">
+    if @has_room {
+      "It begins as a copy of {game.title}. Put in your own truck, sites and bookings."
+    } else {
+      "You have {most_own_days} days, which is the most. Delete one to make another."
+    }
+  </p>
   <ul class="list own-days" tabindex="-1">
-    for day in game.own_days.days { <OwnRow day={day} on.start={on.start()}/> }
+    for day in game.own_days.days {
+      <OwnRow
+        day={day}
+        on.start={on.start()}
+        on.edit={@editing = Original { id: day.id, name: day.name, plan: day.plan }}
+      />
+    }
   </ul>
+  if @editing is some(original) {
+    <Editor original={original} on.start={on.start()} on.close={@editing = none}/>
+  }
 }
 
 type Question = play | delete
@@ -24,7 +49,7 @@ fn lost_by_deleting(day: OwnDay) -> List<Text> {
   losses
 }
 
-view OwnRow(day: OwnDay, on.start) {
+view OwnRow(day: OwnDay, on.start, on.edit) {
   var question: Question? = none
 
   fn play() {
@@ -46,6 +71,7 @@ view OwnRow(day: OwnDay, on.start) {
     >
       "Play"
     </button>
+    <button class="ghost small" aria-label="Edit {day.name}" on.click={on.edit()}>"Edit"</button>
     <button class="ghost small icon" aria-label="Delete {day.name}" on.click={@question = :delete}>
       <Icon name={icons.trash_2}/>
     </button>

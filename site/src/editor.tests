@@ -1,0 +1,172 @@
+// The owner's cases for making a day. Each starts from a copy of day 1, where Nakamura is
+// booking 6.
+import test_tabs { BrowserTab, css, open_tab }
+import ./app
+import ./driver {
+  begin_own_day, cargo, checkbox, confirm, figures, fill, gauges, listed_days, stop, summary,
+  work_at,
+}
+
+with test_tabs
+
+fn editing_tuesday() -> BrowserTab {
+  tab = open_tab("/")
+  begin_own_day(tab, "Tuesday")
+  tab
+}
+
+fn tuesday_with(entries: [(Str, Str)]) -> BrowserTab {
+  tab = editing_tuesday()
+  fill(tab, entries)
+  tab.click("Save")
+  tab
+}
+
+fn tick_all_but_the_fridge(tab: BrowserTab) {
+  tab.click("All")
+  tab.click(checkbox("fridge"))
+}
+
+test "a copy of day 1 plays as day 1 does, and has its own best" {
+  tab = tuesday_with([])
+  expect tab.texts(css(".suggested .who b")) == ["Underhill"]
+  work_at(tab, ["Underhill", "Abbott"])
+  expect figures(tab)[..2] == ["8:57 am", "$398"]
+  tab.click(stop("Yard"))
+  expect figures(tab)[..2] == ["9:10 am", "−$24"]
+  expect tab.texts(css(".verdict dd")) == ["−$24", "$1,270", "$1,218"]
+  tab.click("Tuesday")
+  expect listed_days(tab) == ["Tuesday", "Best: −$24"] and tab.count(css(".bests")) == 0
+}
+
+test "a small truck can be filled exactly" {
+  tab = tuesday_with([("Truck, cu ft", "150"), ("Truck, lb", "520")])
+  tab.click(stop("Nakamura"))
+  tab.click("All")
+  expect tab.is_disabled("Load 5 items")
+  tab.click(checkbox("fridge"))
+  tab.click("Load 4 items")
+  expect gauges(tab) == ["150 of 150 cu ft", "520 of 520 lb"]
+  expect figures(tab)[..2] == ["8:20 am", "$130"]
+}
+
+test "a pound less, and it can't" {
+  tab = tuesday_with([("Truck, cu ft", "150"), ("Truck, lb", "519")])
+  tab.click(stop("Nakamura"))
+  tick_all_but_the_fridge(tab)
+  expect tab.is_disabled("Load 4 items") and summary(tab)[0] == "1 lb too heavy"
+}
+
+test "an early truck waits for the window" {
+  tab = tuesday_with([("Start", "07:00"), ("Booking 6: From", "07:30")])
+  expect tab.texts(stop("Nakamura", ".outlook small")) == ["7 min"]
+  expect tab.texts(stop("Nakamura", ".wait")) == ["and a 23 min wait"]
+  expect tab.count(css(".wait")) == 1  // The other windows open at the new start.
+  work_at(tab, ["Nakamura"])
+  expect figures(tab)[..2] == ["7:47 am", "$218"]
+  expect tab.texts(css(".timeline header span"))
+    == ["Driving 7 min", "Waiting 23 min", "Handling 17 min", "Shifting 0 min"]
+  expect tab.texts(css(".log tbody tr[aria-rowindex] :is(td, th)")).join("|")
+    == "Nakamura|7:07 am|Loaded 190 cu ft|$265|||47 min|23 min||+$218"
+}
+
+test "a dump that takes appliances charges its own fee, after its own line" {
+  tab = editing_tuesday()
+  tab.click("Dump takes Appliances")
+  fill(tab, [("Dump: Line, min", "20"), ("Dump: Fee, $", "45")])
+  tab.click("Save")
+  work_at(tab, ["Nakamura"])
+  expect cargo(tab) == "mattress couch fridge tvs sofa"
+  tab.click(stop("Dump"))
+  expect figures(tab)[0] == "8:35 am" and tab.is_disabled(checkbox("tvs"))
+  tab.click("None")
+  tab.click(checkbox("fridge"))
+  confirm(tab)
+  expect figures(tab) == ["9:13 am", "$134", "$265", "$0", "$58", "$73", "14 min"]
+}
+
+test "a site that will have closed, or takes nothing, can't be chosen and isn't suggested" {
+  (closes, is_open) = each(("08:33", false), ("08:34", true))
+  tab = editing_tuesday()
+  tab.type("Scrapyard: Closes", closes)
+  for kind in ["Furniture", "Electronics"] { tab.click("Charity shop takes {kind}") }
+
+  tab.click("Save")
+  work_at(tab, ["Nakamura"])
+  expect figures(tab)[0] == "8:24 am" and tab.is_disabled(stop("Charity shop"))
+  expect tab.is_enabled(stop("Scrapyard")) == is_open
+  suggested = tab.texts(css(".suggested .who b"))
+  expect suggested != ["Charity shop"] and (is_open or suggested != ["Scrapyard"])
+}
+
+test "let-downs are shown beforehand, charged and named" {
+  tab = editing_tuesday()
+  for booking in reverse 1..=5 { tab.click("Remove Booking {booking}") }
+
+  tab.type("Each let-down, $", "100")
+  tab.click("Save")
+  tab.click(stop("Nakamura"))
+  tick_all_but_the_fridge(tab)
+  confirm(tab)
+  expect tab.texts(stop("Yard", ".size")) == ["$176 to keep the load", "$200 for let-downs"]
+  tab.click(stop("Yard"))
+  expect figures(tab)[..2] == ["8:27 am", "−$253"]
+  expect tab.texts(css(".let-downs li")) == ["Nakamura, 40 cu ft left", "Underhill, never visited"]
+}
+
+fn expect_refused(entries: [(Str, Str)], field: Str, message: Str) {
+  tab = tuesday_with(entries)
+  expect tab.texts(css(".field-error")) == [message]
+  expect tab.texts(css("label:has(input[aria-label='{field}']) .field-error")) == [message]
+  expect tab.is_focused(field) and tab.stored(:local, "own_days") is none
+}
+
+test "a bad entry is explained beside its field, and blocks saving" {
+  set_time_limit(120s)
+  match each(0..5) {
+    0 => expect_refused(
+      [("Truck, cu ft", "99")],
+      "Truck, cu ft",
+      "Enter a whole number from 100 to 1,000.",
+    )
+    1 => expect_refused(
+      [("Truck, cu ft", "1,001")],
+      "Truck, cu ft",
+      "Enter a whole number from 100 to 1,000.",
+    )
+    2 => expect_refused(
+      [("Booking 1: Quote, cu ft", "")],
+      "Booking 1: Quote, cu ft",
+      "Enter a whole number from 20 to 400.",
+    )
+    3 => expect_refused(
+      [("Booking 6: From", "14:00")],
+      "Booking 6: From",
+      "The window has to open before it ends.",
+    )
+    else => expect_refused(
+      [("Start", "11:00")],
+      "Booking 2: Until",
+      "Choose a time after the start, 11:00 am, and 8:00 pm at the latest.",
+    )
+  }
+}
+
+test "a second day can't have the same name" {
+  tab = tuesday_with([])
+  begin_own_day(tab, each("Tuesday", " tuesday "))
+  tab.click("Save")
+  expect tab.texts(css(".field-error")) == ["Another of your days has this name."]
+  tab.click(css(".editor button", text: "Cancel"))
+  expect listed_days(tab) == ["Tuesday", "No best yet"]
+}
+
+test "an eleventh booking can't be added, nor the last one removed" {
+  tab = editing_tuesday()
+  for _ in 0..3 { tab.click("Add a booking") }
+
+  expect tab.is_disabled("Add a booking") and tab.is_focused("Booking 10: Customer")
+  for booking in reverse 2..=10 { tab.click("Remove Booking {booking}") }
+
+  expect tab.is_disabled("Remove Booking 1")
+}
