@@ -6,6 +6,7 @@ import ../game
 import ../rules/own_days { Edit, most_own_days }
 import ../rules/plan { Plan }
 import ../words { dollars }
+import ./corners { CornerFields }
 import ./editor_fields { BookingFields, DayFields, SiteFields }
 import ./warning { Warning }
 
@@ -81,6 +82,8 @@ pub view Editor(original: Original, on.start, on.close) {
       <DayFields form={edit @form} reading={@reading}/>
       <SiteFields form={edit @form} reading={@reading}/>
       <BookingFields form={edit @form} reading={@reading}/>
+      // A place that's held goes by its position, so it's put back if a booking comes or goes.
+      <CornerFields key={@form.bookings.size} form={edit @form} reading={@reading}/>
       <div class="piles">
         <button
           type="button"

@@ -111,7 +111,7 @@ view Marker(place: Place) {
       rx={if place is :job(_) { 14 } else { 7 }}
     />
     match place {
-      :job(_) => <text class="initial" y="5">"{initial_of(@town, place)}"</text>
+      :job(_) => <text class="initial" y="5">"{initial_of(@town.name_of(place))}"</text>
       :site(site) => <Icon name={site_icon(site)} x="-8" y="-8" width="16" height="16"/>
       :yard => <Icon name={icons.house} x="-8" y="-8" width="16" height="16"/>
     }

@@ -124,7 +124,7 @@ view StopRow(place: Place, advice: Advice, children: view()) {
       on.blur={game.point_at(none)}
       on.click={game.play(:drive(place))}
     >
-      <Pin town={@town} place={place}/>
+      <Pin name={@town.name_of(place)} place={place}/>
       <span class="who">
         <b>{@town.name_of(place)}</b>
         <small>

@@ -1,7 +1,8 @@
 // The marks that stand for places, in the lists and on the map.
 import icons { Icon }
+import unicode
 import ../rules/sites { Site }
-import ../rules/town { Place, Town }
+import ../rules/town { Place }
 
 pub fn site_icon(site: Site) -> icons.Drawing {
   match site {
@@ -20,12 +21,12 @@ pub table tone_of(place: Place) -> Literal {
   :site(:charity)   => "tone-charity"
 }
 
-pub fn initial_of(town: Town, place: Place) -> Text { town.name_of(place).first_bytes(1) }
+pub fn initial_of(name: Str) -> Text { unicode.first_graphemes(name, 1) }
 
-pub view Pin(town: Town, place: Place) {
+pub view Pin(name: Str, place: Place) {
   <span class="pin {tone_of(place)}" aria-hidden="true">
     match place {
-      :job(_) => "{initial_of(town, place)}"
+      :job(_) => "{initial_of(name)}"
       :site(site) => <Icon name={site_icon(site)}/>
       :yard => <Icon name={icons.house}/>
     }

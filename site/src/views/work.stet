@@ -6,7 +6,7 @@ import ./sketches { Thumbnail }
 
 pub view WorkHeader(title: Str, children: view()) {
   <header class="work-header">
-    <Pin town={game.day.town} place={game.day.place}/>
+    <Pin name={game.day.town.name_of(game.day.place)} place={game.day.place}/>
     <h2><small>"{title} "</small>{game.day.town.name_of(game.day.place)}</h2>
     <p>children()</p>
   </header>
