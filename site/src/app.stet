@@ -76,8 +76,8 @@ view ConsolePanel() {
   <section class="panel console" aria-label="Console" tabindex="-1">
     if game.advice is some(advice) {
       <NextStop advice={advice}/>
-    } else if game.review is some(review) {
-      <DayEnd review={review} on.choose_day={@open_dialog = :days}/>
+    } else if game.day.phase == :over {
+      <DayEnd review={game.review} on.choose_day={@open_dialog = :days}/>
     } else if game.day.place is :job(job) {
       <Loading job={job}/>
     } else if game.day.place is :site(site) {

@@ -1,6 +1,6 @@
 // The owner's cases for making a day. Each starts from a copy of day 1, where Nakamura is
 // booking 6.
-import test_tabs { BrowserTab, css, open_tab }
+import test_tabs { BrowserTab, css, open_tab, wait }
 import ./app
 import ./driver {
   begin_own_day, cargo, checkbox, confirm, figures, fill, gauges, listed_days, stop, summary,
@@ -34,6 +34,7 @@ test "a copy of day 1 plays as day 1 does, and has its own best" {
   expect figures(tab)[..2] == ["8:57 am", "$398"]
   tab.click(stop("Yard"))
   expect figures(tab)[..2] == ["9:10 am", "−$24"]
+  wait(1s)
   expect tab.texts(css(".verdict dd")) == ["−$24", "$1,270", "$1,218"]
   tab.click("Tuesday")
   expect listed_days(tab) == ["Tuesday", "Best: −$24"] and tab.count(css(".bests")) == 0

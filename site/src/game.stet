@@ -1,6 +1,7 @@
 // The game that's being played. It's saved after every move, and every change to the draft.
 import json { Json }
 import storage
+import worker
 import extra/sortable
 import ./rules/advice { Advice, advise }
 import ./rules/bests { Bests }
@@ -65,7 +66,31 @@ pub live is_unfinished = not @moves.is_empty() and @day.phase != :over
 // There's advice whenever the next stop has to be chosen.
 pub live advice: Advice? = if @day.phase == :choosing { advise(@day) } else { none }
 
-pub live review: Review? = if @day.phase == :over { review_of(@scenario, @moves) } else { none }
+// There's a review once the day is over, though an own day's comes a moment later.
+pub live review: Review? = if @day.phase != :over {
+  none
+} else if @own_id is none {
+  review_of(@scenario, @moves)
+} else if @own_review is some(done) and done.scenario == @scenario and done.moves == @moves {
+  done.review
+} else {
+  none
+}
+
+data OwnReview { scenario: Scenario, moves: List<Move>, review: Review }
+
+var own_review: OwnReview? = none
+
+// An own day can have a hundred stops, whose review takes seconds, and would freeze the page. So
+// it's done in a worker, unless that can't be loaded.
+task review_own_day {
+  run while @day.phase == :over and @own_id is not none
+  restart on @scenario, @moves
+
+  (whole_day, made) = (@scenario, @moves)
+  found = await worker.run(() => review_of(whole_day, made)) else review_of(whole_day, made)
+  @own_review = OwnReview { scenario: whole_day, moves: made, review: found }
+}
 
 // The draft is the console's until the partners change it.
 pub live draft = @saved_draft.map(own => own.restored_in(@day)) else suggested_draft(@day)

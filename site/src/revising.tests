@@ -1,7 +1,7 @@
 // A game and a best belong to the figures and piles that they were played with, through edits,
 // reloads and other tabs.
 import json
-import test_tabs { BrowserTab, css, open_tab }
+import test_tabs { BrowserTab, css, open_tab, wait }
 import ./app
 import ./driver { begin_own_day, figures, fill, listed_days, stop, work_at }
 import ./rules/helpers { any_plan }
@@ -203,4 +203,28 @@ test "the twentieth day is the last, even for an editor that's already open in a
   expect other.is_visible("You already have 20 days, which is the most.")
   tab.click("Tuesday")
   expect tab.is_disabled("Make our own day") and listed_days(tab).size == 2 * 20
+}
+
+test "an own day's result shows at once, and its review is never that of other figures" {
+  set_time_limit(120s)
+  tab = replaying_tuesday()
+  tab.click(stop("Yard"))
+  wait(1s)
+  expect tab.texts(css(".verdict dd"))[1] == "$1,270"
+  edit_tuesday(tab)
+  for booking in reverse 2..=7 { tab.click("Remove Booking {booking}") }
+
+  tab.click("Save")
+  tab.click("Save it")
+  always(
+    () => not tab.has_text(css(".console"), "$1,270"),
+    () => {
+      tab.click(stop("Yard"))
+      expect tab.texts(css(".verdict > *"))
+        == ["Tuesday is done You made $0", "The console is playing the same day…"]
+      wait(1s)
+    },
+  )
+
+  expect tab.texts(css(".comparison td:nth-child(3)"))[0] == "1 of 1"
 }

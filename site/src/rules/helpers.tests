@@ -105,3 +105,29 @@ pub fn any_plan(seed: Int) -> Plan {
 
   plan_for(town, seed: seed)
 }
+
+// The most that a day can have: ten huge jobs with long names, fourteen hours, and sites that take
+// everything at once. They're packed into two streets at the map's edges, so that stops are many.
+pub fn largest_town(limits: Limits) -> Town {
+  terms = Terms { queue: 0, fee: 0, takes: Kind.all }
+  gates = List.filled_by(3, x => Gate { corner: Corner { x, y: 1 }, closes: 20 * 60, terms })
+  bookings = List.filled_by(10, job => Booking {
+    name: "Émile Wolfeschlegelsteinhausenbergerdorff and daughters {job + 1}",
+    job_type: JobType.all[job % 5],
+    corner: Corner { x: job % 5, y: 2 * (job / 5) },
+    quote: 400,
+    opens: 6 * 60 + 10 * job,
+    leaves: 20 * 60,
+  })
+
+  Town {
+    limits,
+    start: 6 * 60,
+    yard: Corner { x: 12, y: 5 },
+    dump: gates[0],
+    scrapyard: gates[1],
+    charity: gates[2],
+    bookings,
+    let_down: 500,
+  }
+}

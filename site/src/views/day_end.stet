@@ -8,20 +8,15 @@ import ../rules/junk { volume_of }
 import ../rules/review { Departure, Review }
 import ../words { Term, dollars, time_of_day }
 
-pub view DayEnd(review: Review, on.choose_day) {
-  live profit = game.day.books.profit()
-  live advised = review.advised.books.profit()
-  live naive = review.naive.books.profit()
-  live most = max(max(@profit, @advised), max(@naive, 1))
-
+// `review` is none while the console is still playing the day.
+pub view DayEnd(review: Review?, on.choose_day) {
   <header class="verdict">
-    <h2><small>"{game.title} is done "</small>"You made {dollars(@profit)}"</h2>
-    <p>{verdict(@profit - @advised)}</p>
-    <dl>
-      <Score label="You" profit={@profit} most={@most} class="yours"/>
-      <Score label="The console" profit={@advised} most={@most}/>
-      <Score label={Term.naive.label} profit={@naive} most={@most} data-tip={Term.naive.meaning}/>
-    </dl>
+    <h2><small>"{game.title} is done "</small>"You made {dollars(game.day.books.profit())}"</h2>
+    if review is some(done) {
+      <Scores review={done}/>
+    } else {
+      <p role="status">"The console is playing the same day…"</p>
+    }
   </header>
   <div class="row again">
     <button on.click={game.rewind(0)}>
@@ -37,12 +32,28 @@ pub view DayEnd(review: Review, on.choose_day) {
     }
   </div>
   <LetDowns/>
-  <Comparison advised={review.advised}/>
-  <h3>"Where you went your own way"</h3>
-  if review.departures.is_empty() { <p class="list-end">"You took every suggested stop."</p> }
-  <ul class="departures">
-    for departure in review.departures { <DepartureRow departure={departure}/> }
-  </ul>
+  if review is some(done) {
+    <Comparison advised={done.advised}/>
+    <h3>"Where you went your own way"</h3>
+    if done.departures.is_empty() { <p class="list-end">"You took every suggested stop."</p> }
+    <ul class="departures">
+      for departure in done.departures { <DepartureRow departure={departure}/> }
+    </ul>
+  }
+}
+
+view Scores(review: Review) {
+  live profit = game.day.books.profit()
+  live advised = review.advised.books.profit()
+  live naive = review.naive.books.profit()
+  live most = max(max(@profit, @advised), max(@naive, 1))
+
+  <p>{verdict(@profit - @advised)}</p>
+  <dl>
+    <Score label="You" profit={@profit} most={@most} class="yours"/>
+    <Score label="The console" profit={@advised} most={@most}/>
+    <Score label={Term.naive.label} profit={@naive} most={@most} data-tip={Term.naive.meaning}/>
+  </dl>
 }
 
 fn verdict(lead: Int) -> Text {
