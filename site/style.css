@@ -64,6 +64,11 @@ h3 {
 }
 
 .console { grid-column: 2; grid-row: 1 / span 3; outline: none }
+
+/* The partners' own names may be long, and have no spaces. */
+.console h2, .who b, .let-downs, .departures b, dialog :is(h2, p) { overflow-wrap: anywhere }
+.losses p { color: var(--foreground) }
+
 .console h2 { font-size: 1.3rem; line-height: 1.15 }
 
 .console h2 small {

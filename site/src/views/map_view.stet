@@ -1,8 +1,9 @@
 // The town, the way that the truck has come, and the way that it might go next.
 import icons { Icon }
+import unicode
 import ../game
 import ../rules/day { Day }
-import ../rules/town { Corner, Place, blocks_across, blocks_down }
+import ../rules/town { Corner, Place, Town, blocks_across, blocks_down }
 import ../words
 import ./pins { initial_of, site_icon, tone_of }
 
@@ -39,12 +40,35 @@ fn places_visited(day: Day) -> List<Place> {
   places
 }
 
+// The map takes in another block on each side that has a place on its outermost avenue, and has
+// room for the labels under its last street.
+fn view_box(town: Town) -> Text {
+  avenues = town.places().map(place => town.corner_of(place).x)
+  left = if avenues.has(0) { block_width } else { 0 }
+  right = if avenues.has(blocks_across) { block_width } else { 0 }
+  below = if town.places().any(place => town.corner_of(place).y == blocks_down) { 8 } else { 0 }
+  "{14 - left} -30 {790 + left + right} {310 + below}"
+}
+
+// Labels can only collide along a street. One with a neighbor on the next corner is short, and goes
+// under its marker.
+fn is_hemmed_in(town: Town, corner: Corner) -> Bool {
+  town.places().any(place => {
+    other = town.corner_of(place)
+    other.y == corner.y and (other.x - corner.x).abs() == 1
+  })
+}
+
+fn label_of(name: Str, is_short: Bool) -> Text {
+  unicode.truncate(name, if is_short { 6 } else { 12 })
+}
+
 pub view MapPanel() {
   live here = game.day.town.corner_of(game.day.place)
 
   <section class="panel map-panel" aria-label="The town">
     <svg
-      viewBox="14 -30 790 310"
+      viewBox={view_box(game.day.town)}
       role="img"
       aria-label="A map. The truck is at {game.day.town.name_of(game.day.place)}."
     >
@@ -69,7 +93,7 @@ pub view MapPanel() {
 
 // Each day's parks are in different places, so that its town looks like another.
 view Blocks() {
-  for column in 0..=blocks_across {
+  for column in -1..=blocks_across + 1 {
     for row in -1..=blocks_down {
       <rect
         class="block"
@@ -88,12 +112,14 @@ view Blocks() {
 view Marker(place: Place) {
   live town = game.day.town
   live corner = @town.corner_of(place)
+  live is_short = is_hemmed_in(@town, @corner)
   live obstacle = game.day.obstacle_to(place)
   live can_go = game.day.phase == :choosing and @obstacle is none
 
   <g
     role="presentation"
     class="marker {tone_of(place)}"
+    class.short={@is_short}
     class.can-go={@can_go}
     class.is-past={@obstacle == :cleared or @obstacle == :too_late}
     data-place={@town.name_of(place)}
@@ -115,7 +141,7 @@ view Marker(place: Place) {
       :site(site) => <Icon name={site_icon(site)} x="-8" y="-8" width="16" height="16"/>
       :yard => <Icon name={icons.house} x="-8" y="-8" width="16" height="16"/>
     }
-    <text class="name" x="21" y="-6">{@town.name_of(place)}</text>
+    <text class="name" x="21" y="-6">{label_of(@town.name_of(place), @is_short)}</text>
     if @town.deadline(place) is some(time) {
       <text class="until" x="21" y="16">
         if @obstacle == :cleared {

@@ -65,6 +65,7 @@
 
 .who, .outlook { display: grid }
 .outlook { text-align: end; white-space: nowrap; font-variant-numeric: tabular-nums }
+.who .time { white-space: nowrap }
 .outlook b { font-weight: 500 }
 .suggested .outlook b { color: var(--primary-text); font-weight: 700 }
 .wait { grid-column: 3 / -1; margin-top: -0.6rem; text-align: end; color: var(--amber-text) }

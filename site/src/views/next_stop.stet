@@ -133,7 +133,7 @@ view StopRow(place: Place, advice: Advice, children: view()) {
               <span class="wide-only">"{@town.bookings[job].job_type.label}, "</span>
             }
             if @town.opening(place) is some(opens) { "{words.time_of_day(opens)} " }
-            "until {words.time_of_day(time)}"
+            <span class="time">"until {words.time_of_day(time)}"</span>
           } else {
             "ends the day"
           }

@@ -93,6 +93,7 @@ fn description(items: [Item]) -> Text {
 view TruckDrawing(layout: List<Placed>) {
   live truck = game.day.truck
   live sag = deepest_sag * weight_of(@truck.items) / @limits.weight
+  live rear_axle = min(@box_length * 13 / 16, @box_length - 110)
   live used = layout.sum(placed => placed.item.thing.volume)
 
   <svg
@@ -122,8 +123,8 @@ view TruckDrawing(layout: List<Placed>) {
       </g>
     </g>
     <Wheel x={-95}/>
-    <Wheel x={@box_length * 13 / 16}/>
-    if @box_length >= 400 { <Wheel x={@box_length * 13 / 16 - 90}/> }
+    <Wheel x={@rear_axle}/>
+    if @box_length >= 400 { <Wheel x={@rear_axle - 90}/> }
   </svg>
 }
 

@@ -1,0 +1,78 @@
+// The largest day, with the smallest truck and the biggest, among nineteen others.
+import json
+import test_tabs { BrowserTab, css, open_blank_tab, wait }
+import ./app
+import ./driver { stop }
+import ./rules/helpers { largest_town, plan_for }
+import ./rules/own_days { Edit, OwnDays }
+import ./rules/truck { Limits }
+
+with test_tabs
+
+const long_name = "W".repeat(38)
+
+fn playing_largest(limits: Limits) -> BrowserTab {
+  var own = OwnDays()
+  plan = plan_for(largest_town(limits))
+  for number in 10..30 {
+    _ = own.save(Edit { id: none, name: "{long_name}{number}", plan, has_new_piles: false })
+  }
+
+  tab = open_blank_tab()
+  tab.store(:local, "own_days", json.encode(own))
+  tab.visit("/")
+  tab.click("Day 1")
+  tab.click("Play {long_name}10")
+  tab
+}
+
+const trucks: List<Limits> = [
+  Limits { space: 100, weight: 500 },
+  Limits { space: 1000, weight: 10_000 },
+]
+
+test "every screen of the largest day fits a phone" {
+  set_time_limit(120s)
+  tab = playing_largest(each(trucks))
+  tab.resize(360, 740)
+  for target in [
+    "Go as suggested", css(".summary button"), stop("Dump"), css(".summary button"), stop("Yard"),
+  ] {
+    expect not tab.overflows_horizontally(css("html"))
+    tab.click(target)
+  }
+
+  wait(1s)
+  expect tab.count(css(".comparison")) == 1 and not tab.overflows_horizontally(css("html"))
+  tab.click("Choose another day")
+  expect not tab.overflows_horizontally(css("dialog"))
+  tab.click("Edit {long_name}10")
+  expect not tab.overflows_horizontally(css(".editor"))
+  tab.click("New piles")
+  tab.click("Save")
+  expect not tab.overflows_horizontally(css(".losses"))
+}
+
+test "on a crowded map, each name is inside the map and clear of the next" {
+  set_time_limit(120s)
+  tab = playing_largest(trucks[1])
+  tab.resize(each(360, 1366), 900)
+  map = tab.bounding_box(css(".map-panel"))
+  expect tab.texts(css(".marker .name"))[9..] == ["Émile…", "Dump", "Scrap…", "Chari…", "Yard"]
+  boxes = ["Dump", "Scrapyard", "Charity shop", "Yard"].map(
+    name => tab.bounding_box(css(".marker[data-place='{name}'] .name"))
+  )
+  expect map.x <= boxes[0].x
+  for at in 1..4 { expect boxes[at - 1].x + boxes[at - 1].width <= boxes[at].x }
+
+  expect boxes[3].x + boxes[3].width <= map.x + map.width
+  expect boxes[3].y + boxes[3].height <= map.y + map.height
+}
+
+test "clicking and typing at random in the editor never breaks the page" {
+  set_time_limit(120s)
+  tab = playing_largest(trucks[0])
+  tab.press("d")
+  tab.click("Edit {long_name}10")
+  tab.run_random_steps(60)
+}
