@@ -5,7 +5,9 @@ import random
 import ./day { Piles }
 import ./junk { Item, Thing }
 import ./piles { Overrun, draw_overrun, draw_pile, ids_a_job, least_overrun, most_overrun }
+import ./rulebook { total_volume }
 import ./scenario { Scenario }
+import ./totals { has_no_empty_pile }
 import ./town { Booking, JobIndex, Town, most_jobs }
 
 pub const latest_deadline = 20 * 60
@@ -39,6 +41,9 @@ pub Plan is Json
 fn things_in(items: [Item]) -> Pile { items.map(item => item.thing) }
 
 pub fn Plan.copy_of(scenario: Scenario) -> Plan {
+  claim result.town == scenario.town
+  claim every job, things in result.piles { things == scenario.piles[job].map(item => item.thing) }
+
   piles = scenario.piles[..scenario.town.bookings.size].map(items => things_in(items))
   Plan { town: scenario.town, piles }
 }
@@ -46,6 +51,11 @@ pub fn Plan.copy_of(scenario: Scenario) -> Plan {
 // Only game.stet may call this (package.stet).
 pub fn Plan.scenario(self) -> Scenario {
   claim result.town == @town
+  claim every job, things in @piles { result.piles[job].map(item => item.thing) == things }
+
+  // Every customer has more than they quoted.
+  claim every job, booking in @town.bookings { total_volume(result.piles[job]) > booking.quote }
+  claim has_no_empty_pile(result.town, result.piles)
 
   var piles: Piles = [[]; most_jobs]
   for job, things in @piles {

@@ -33,8 +33,9 @@ spec fn corner_at(town: Town, place: Place) -> Corner {
 
 // A drive takes 2 minutes a block, and 3 to park.
 pub spec fn drive_time(town: Town, from: Place, to: Place) -> Int {
+  if from == to { return 0 }
   (a, b) = (corner_at(town, from), corner_at(town, to))
-  if from == to { 0 } else { 3 + 2 * ((a.x - b.x).abs() + (a.y - b.y).abs()) }
+  3 + 2 * ((a.x - b.x).abs() + (a.y - b.y).abs())
 }
 
 // A truck that's early for a customer waits until their window opens.
@@ -195,6 +196,7 @@ pub spec fn delivered_by(day: Day) -> [Item] {
 
 // A drive moves nothing on or off. It reveals the pile at a job, the first time that it gets there.
 pub spec fn is_drive(before: Day, to: Place, piles: Piles, after: Day) -> Bool {
+  if not may_drive(before, to) { return false }
   entry = Entry {
     driving: drive_time(before.town, before.place, to),
     waiting: waiting_time(before, to),
@@ -202,8 +204,7 @@ pub spec fn is_drive(before: Day, to: Place, piles: Piles, after: Day) -> Bool {
     let_downs: if to == :yard { cost_of_let_downs(before) } else { 0 },
   }
 
-  may_drive(before, to)
-    and after.town == before.town
+  after.town == before.town
     and after.place == to
     and after.phase == (if to == :yard { :over } else { :working })
     and after.clock == before.clock + entry.driving + entry.waiting
