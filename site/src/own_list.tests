@@ -101,3 +101,14 @@ test "own days that can't be read start day 1" {
   tab.reload()
   expect tab.is_visible("Day 1") and figures(tab)[0] == "8:00 am"
 }
+
+test "the warning about an unfinished game is repeated above the numbered days' bests" {
+  tab = playing_tuesday()
+  tab.store(:local, "bests", `{"days":[{"day_number":42,"profit":-7}]}`)
+  work_at(tab, ["Nakamura"])
+  tab.click("Tuesday")
+  expect tab.texts(css(".alert:has(+ .bests)"))
+    == ["Tuesday isn't finished, and its stops will be lost."]
+  tab.click("Play day 42")
+  expect tab.is_visible("Day 42") and figures(tab)[0] == "8:00 am"
+}

@@ -33,6 +33,10 @@ pub view DaysDialog(on.close) {
     <OwnList on.start={on.close()}/>
     if not game.bests.is_empty() {
       <h3>"Your best so far"</h3>
+      // The list of own days may have pushed the first warning out of sight.
+      if warning.unfinished_game is some(loss) and not game.own_days.days.is_empty() {
+        <p class="alert warning">{loss}</p>
+      }
       <ul class="list bests">
         for best in game.bests {
           <li>
