@@ -282,6 +282,21 @@ pub spec fn is_move(before: Day, move: Move, piles: Piles, after: Day) -> Bool {
   }
 }
 
+// A numbered day
+
+spec fn has_terms(gate: Gate, queue: Int, fee: Int, takes: [Kind]) -> Bool {
+  gate.terms.queue == queue and gate.terms.fee == fee and gate.terms.takes == takes
+}
+
+pub spec fn has_numbered_figures(town: Town) -> Bool {
+  (town.limits.space, town.limits.weight, town.start, town.let_down) == (400, 2600, 8 * 60, 0)
+    and has_terms(town.dump, 10, 20, [:trash, :metal, :furniture])
+    and has_terms(town.scrapyard, 5, 0, [:metal, :appliance, :electronics])
+    and has_terms(town.charity, 5, 0, [:furniture, :electronics])
+    and town.bookings.size == 7
+    and every booking in town.bookings { booking.opens is none }
+}
+
 // A whole game
 
 // The truck sets out from the yard at the start, empty, with no pile seen and nothing in the books.

@@ -3,7 +3,7 @@
 import random { Rng }
 import ./day { Piles }
 import ./piles { draw_overrun, draw_pile }
-import ./rulebook { total_volume }
+import ./rulebook { has_numbered_figures, total_volume }
 import ./sites { usual_terms }
 import ./totals { has_no_empty_pile }
 import ./town { Booking, Corner, Gate, JobType, Time, Town, most_jobs }
@@ -29,6 +29,7 @@ pub fn make_scenario(number: DayNumber) -> Scenario {
   }
 
   claim has_no_empty_pile(result.town, result.piles)
+  claim has_numbered_figures(result.town)
 
   var rng = random.new(number)
   town = make_town(edit rng)
