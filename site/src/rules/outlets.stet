@@ -3,14 +3,17 @@ import ./books { dollars_a_cubic_foot, dollars_a_minute, overnight_cost }
 import ./day { Day }
 import ./guess { guess_at }
 import ./junk { Item }
-import ./sites { Site, usual_terms }
+import ./sites { Site, Terms, usual_terms }
 
 // How much more a delivery costs than on the usual terms, in its fee and its line. The console's
 // rules of thumb were tuned on those terms, so they only have to be told about the difference.
 pub fn surcharge_at(day: Day, site: Site) -> Int {
-  (terms, usual) = (day.town.gate(site).terms, usual_terms(site))
-  max(terms.fee - usual.fee + (terms.queue - usual.queue) * dollars_a_minute, 0)
+  max(cost_of_delivery(day.town.gate(site).terms) - usual_costs[Int(site)], 0)
 }
+
+fn cost_of_delivery(terms: Terms) -> Int { terms.fee + terms.queue * dollars_a_minute }
+
+const usual_costs: List<Int> = Site.all.map(site => cost_of_delivery(usual_terms(site)))
 
 // The most that an item can be expected to fetch, if the truck goes on to these sites.
 pub fn outlook(day: Day, sites: [Site], item: Item) -> Int {
@@ -26,14 +29,17 @@ pub fn outlook(day: Day, sites: [Site], item: Item) -> Int {
 // at. Each is in reach once the work is done, and gains enough over the others to pay its
 // surcharge.
 pub fn outlets(day: Day, work_minutes: Int, here: Site? = none) -> List<Site> {
-  var sites = Site.all.filter(site => site == here or day.can_reach(site, work_minutes))
-  dear = sites.filter(site => site != here and surcharge_at(day, site) > 0)
-  for site in dear.sorted_by(site => -surcharge_at(day, site)) {
-    others = sites.filter(other => other != site)
-    if advantage_of(day, site, others) <= surcharge_at(day, site) { sites = others }
+  var sites = Site.all.filter(site => site != here and day.can_reach(site, work_minutes))
+  if sites.all(site => surcharge_at(day, site) == 0) { return sites }
+
+  for site in sites.sorted_by(site => -surcharge_at(day, site)) {
+    surcharge = surcharge_at(day, site)
+    others = Site.all.filter(other => other == here or (other != site and sites.has(other)))
+    if surcharge > 0 and advantage_of(day, site, others) <= surcharge {
+      sites.retain(other => other != site)
+    }
   }
 
-  sites.retain(site => site != here)
   sites
 }
 

@@ -49,8 +49,8 @@ fn worth_taking(day: Day, pile: [Item], work_minutes: Int) -> List<Item> {
     item => -100 * gain_from_hauling(day, sites, item) / item.thing.volume
   ) {
     if item.thing.volume > space or item.thing.weight > weight { continue }
-    has_outlet = sites.any(site => day.town.accepts(site, item.thing.kind))
-    if gain_from_hauling(day, sites, item) <= 0 and not (is_finishing and has_outlet) { continue }
+    is_needed = is_finishing and sites.any(site => day.town.accepts(site, item.thing.kind))
+    if not is_needed and gain_from_hauling(day, sites, item) <= 0 { continue }
     taken.push(item)
     space -= item.thing.volume
     weight -= item.thing.weight
