@@ -89,7 +89,7 @@ fn delivery_books(town: Town, site: Site, dig: Dig) -> Books {
       and result.resale == dig.wanted.sum(item => resale_at(site, item.thing))
   }
 
-  if dig.wanted.is_empty() { return Books {} }
+  if dig.wanted.is_empty() { return Books { shifting: dig.shifting_minutes() } }
   terms = town.gate(site).terms
   prices = dig.wanted.filter_map(item => town.price(site, item.thing))
   Books {

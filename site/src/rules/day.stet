@@ -4,8 +4,9 @@ import json { Json }
 import ./books { Books, Deed }
 import ./junk { Item, Thing, volume_of }
 import ./rulebook {
-  are_all_in, cost_of_let_downs, drive_time, is_drive, is_load, is_move, is_open, is_taken,
-  is_unload, items_named, may_drive, may_load, may_play, may_unload, waiting_time,
+  are_all_in, cost_of_let_downs, drive_time, is_drive, is_load, is_move, is_open, is_restack,
+  is_taken, is_unload, items_named, may_drive, may_load, may_play, may_restack, may_unload,
+  waiting_time,
 }
 import ./sites { Site }
 import ./town { JobIndex, Place, Town, most_jobs }
@@ -20,12 +21,18 @@ pub data SeenPile { volume: Int, left: List<Item> }
 // The partners choose a stop, work there, and choose again, until they go back to the yard.
 pub type Phase = choosing | working | over
 
-// Items are named by their ids. They're loaded in the order given.
-pub type Move = drive(Place) | load(List<Int>) | unload(List<Int>)
+// Items are named by their ids. They're loaded in the order given. A restack is an unload of `ids`
+// that leaves the rest as they come in `order`, which lists the whole load from the cab.
+pub type Move =
+  | drive(Place)
+  | load(List<Int>)
+  | unload(List<Int>)
+  | restack(ids: List<Int>, order: List<Int>)
+
 pub Move is Json
 
 pub type Obstacle = not_booked | cleared | already_here | too_late | nothing_to_unload
-pub type BadMove = out_of_turn | blocked(Obstacle) | not_in_pile | not_aboard
+pub type BadMove = out_of_turn | blocked(Obstacle) | not_in_pile | not_aboard | not_whole_load
 
 // A deed, with the time that it began and the volume that was aboard when it ended.
 pub data Event { began: Int, deed: Deed, aboard: Int }
@@ -177,6 +184,7 @@ pub fn Day.play(edit self, move: Move, piles: Piles) {
     :drive(place) => @drive(place, piles)
     :load(ids) => @load(ids)
     :unload(ids) => @unload(ids)
+    :restack(ids, order) => @restack(ids, order)
   }
 }
 
@@ -220,6 +228,26 @@ pub fn Day.unload(edit self, ids: [Int]) {
     is_time_to_dig(@clock - old @clock - @town.gate(site).terms.queue, old @truck.items, ids)
   }
 
+  site = @site_for_unloading(ids)
+  dig = @truck.unload(@town.gate(site).terms, ids)
+  @phase = :choosing
+  @record(:unload(site, dig))
+}
+
+pub fn Day.restack(edit self, ids: [Int], order: [Int]) {
+  claim if may_restack(old self, ids, order) { succeeds }
+  claim if fails { identical(self, old self) } else { is_restack(old self, ids, order, self) }
+
+  site = @site_for_unloading(ids)
+  (arranged, unnamed) = pick(@truck.items, order) else fail BadMove.not_aboard
+  if not unnamed.is_empty() { fail BadMove.not_whole_load }
+  dig = @truck.restack(@town.gate(site).terms, ids, arranged)
+  @phase = :choosing
+  @record(:unload(site, dig))
+}
+
+// Fails unless the partners are at work at a site, and each id names another item that's aboard.
+fn Day.site_for_unloading(self, ids: [Int]) -> Site {
   if @phase != :working { fail BadMove.out_of_turn }
   :site(site) = @place else fail BadMove.out_of_turn
   for at, id in ids {
@@ -227,9 +255,7 @@ pub fn Day.unload(edit self, ids: [Int]) {
     if not is_aboard or ids[..at].has(id) { fail BadMove.not_aboard }
   }
 
-  dig = @truck.unload(@town.gate(site).terms, ids)
-  @phase = :choosing
-  @record(:unload(site, dig))
+  site
 }
 
 fn Day.record(edit self, take deed: Deed) {

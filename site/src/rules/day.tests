@@ -1,6 +1,7 @@
 import ./helpers { one_street_town, same_piles }
 import ./scenario { DayNumber, make_scenario }
 import ./junk { ids_of, weight_of }
+import ./truck { Refusal }
 
 fn after(moves: [Move], town: Town = one_street_town()) -> Day {
   var day = Day(town)
@@ -163,4 +164,52 @@ test "each customer who isn't cleared costs one let-down, however often they wer
   expect (day.books.let_downs, day.let_down_cost()) == (0, 600)
   day.drive(:yard, piles())
   expect day.books.let_downs == 600
+}
+
+// From the cab, the load is the sofa, the bathtub, the bags and the fridge, at 4, 5, 2 and 4
+// minutes.
+fn at_the_dump() -> Day {
+  after([:drive(:job(0)), :load([0, 1, 2, 3]), :drive(:site(:dump))])
+}
+
+test "a restack shifts just what's behind the deepest thing that goes or changes place" {
+  (ids, order, left, shifting): (List<Int>, List<Int>, List<Int>, Int) = each(
+    ([1], [0, 1, 3, 2], [0, 3, 2], 12),    // Those two were in the bathtub's way already.
+    ([2], [0, 3, 2, 1], [0, 3, 1], 18),    // The bathtub is deeper than the bags.
+    ([2], [3, 0, 1, 2], [3, 0, 1], 26),    // Everything comes off to put the fridge by the cab.
+    ([0], [1, 2, 3, 0], [1, 2, 3], 22),    // Listing the sofa last doesn't unbury it.
+    ([], [0, 2, 1, 3], [0, 2, 1, 3], 22),  // The fridge keeps its place, but is in the way.
+    ([], [0, 1, 2, 3], [0, 1, 2, 3], 0),
+  )
+
+  var day = at_the_dump()
+  day.restack(ids, order)
+  expect (ids_of(day.truck.items), day.books.shifting) == (left, shifting)
+}
+
+test "restacking with nothing handed over costs its shifting, and no fee or wait" {
+  before = at_the_dump()
+  var day = copy before
+  day.restack([], [0, 1, 3, 2])
+  expect day.books == before.books.plus(Books { shifting: 12 })
+  expect day.clock == before.clock + 12
+}
+
+test "a restack can't lose, repeat or make up a thing, or hand over one that's refused" {
+  var day = at_the_dump()
+  expect day.restack([], [0, 1, 2]) fails BadMove.not_whole_load
+  expect day.restack([], [0, 1, 2, 2]) fails BadMove.not_aboard
+  expect day.restack([], [0, 1, 2, 3, 100]) fails BadMove.not_aboard
+  expect day.restack([100], [3, 2, 1, 0]) fails BadMove.not_aboard
+  expect day.restack([3], [3, 2, 1, 0]) fails Refusal.not_accepted
+  expect day == at_the_dump()
+}
+
+test "a restack is the visit's one unload, and only at a site" {
+  var day = at_the_dump()
+  day.restack([], [3, 2, 1, 0])
+  expect day.unload([0]) fails BadMove.out_of_turn
+  expect day.restack([], [0, 1, 2, 3]) fails BadMove.out_of_turn
+  day.drive(:job(1), piles())
+  expect day.restack([], [0, 1, 2, 3]) fails BadMove.out_of_turn
 }

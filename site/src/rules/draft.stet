@@ -31,6 +31,7 @@ pub fn draft_behind(move: Move) -> SavedDraft? {
   match move {
     :drive(_) => none
     :load(ids) | :unload(ids) => SavedDraft { order: ids, ticked: ids }
+    :restack(ids, order) => SavedDraft { order: order.reversed(), ticked: ids }
   }
 }
 

@@ -85,6 +85,17 @@ pub spec fn shifting_time(items: [Item], ids: [Int]) -> Int {
   2 * carrying_time(blocking(items, ids))
 }
 
+// How many items at the cab's end are in the same places before and after a restack.
+pub spec fn untouched(before: [Item], after: [Item]) -> Int {
+  shorter = min(before.size, after.size)
+  range_list(0, shorter).find_where(at => before[at] != after[at]) else shorter
+}
+
+// Every other item that's still aboard has been carried off, and then back on.
+pub spec fn restacking_time(before: [Item], after: [Item]) -> Int {
+  2 * carrying_time(after[untouched(before, after)..])
+}
+
 // Money
 
 // The dump charges 5¢ a pound.
@@ -179,11 +190,17 @@ pub spec fn may_unload(day: Day, ids: [Int]) -> Bool {
     }
 }
 
+// With any unload, the load may be put in any order that names each item aboard once.
+pub spec fn may_restack(day: Day, ids: [Int], order: [Int]) -> Bool {
+  may_unload(day, ids) and are_all_in(day.truck.items, order) and order.size == day.truck.items.size
+}
+
 pub spec fn may_play(day: Day, move: Move) -> Bool {
   match move {
     :drive(to) => may_drive(day, to)
     :load(ids) => may_load(day, ids)
     :unload(ids) => may_unload(day, ids)
+    :restack(ids, order) => may_restack(day, ids, order)
   }
 }
 
@@ -245,21 +262,32 @@ pub spec fn is_load(before: Day, ids: [Int], after: Day) -> Bool {
     and is_entered(before.books, entry, after.books)
 }
 
-// The named items come off, and the rest keep their order. It takes the wait in line, a carry for
-// each of those items, and the time to shift what's in their way.
+// The named items come off, and the rest keep their order. What's in their way is shifted.
 pub spec fn is_unload(before: Day, ids: [Int], after: Day) -> Bool {
+  after.truck.items == before.truck.items.filter(item => not ids.has(item.id))
+    and is_delivery(before, ids, shifting_time(before.truck.items, ids), after)
+}
+
+// The named items come off, and just the rest stay aboard, in the order given.
+pub spec fn is_restack(before: Day, ids: [Int], order: [Int], after: Day) -> Bool {
+  is_permutation(after.truck.items, before.truck.items.filter(item => not ids.has(item.id)))
+    and after.truck.items.map(item => item.id) == order.filter(id => not ids.has(id))
+    and is_delivery(before, ids, restacking_time(before.truck.items, after.truck.items), after)
+}
+
+// Handing items over takes the wait in line, a carry for each of them, and the shifting.
+spec fn is_delivery(before: Day, ids: [Int], shifting: Int, after: Day) -> Bool {
   :site(site) = before.place else return false
   delivered = before.truck.items.filter(item => ids.has(item.id))
   entry = Entry {
     resale: delivered.sum(item => resale_at(site, item.thing)),
     fees: fees_at(before.town, site, delivered),
     handling: wait_at(before.town, site, delivered) + carrying_time(delivered),
-    shifting: shifting_time(before.truck.items, ids),
+    shifting,
   }
 
   is_work(before, after)
     and may_unload(before, ids)
-    and after.truck.items == before.truck.items.filter(item => not ids.has(item.id))
     and delivered_by(after) == delivered_by(before) + delivered
     and after.seen == before.seen
     and after.clock == before.clock + entry.handling + entry.shifting
@@ -279,6 +307,7 @@ pub spec fn is_move(before: Day, move: Move, piles: Piles, after: Day) -> Bool {
     :drive(to) => is_drive(before, to, piles, after)
     :load(ids) => is_load(before, ids, after)
     :unload(ids) => is_unload(before, ids, after)
+    :restack(ids, order) => is_restack(before, ids, order, after)
   }
 }
 

@@ -1,6 +1,6 @@
 // The truck's box. Things go on at the tailgate and come off at the tailgate.
 import ./junk { Item, minutes_to_carry, volume_of, weight_of }
-import ./rulebook { blocking, is_within_limits, shifting_time }
+import ./rulebook { blocking, is_within_limits, restacking_time, shifting_time }
 import ./sites { Terms }
 
 pub type Space = Int where 100 <= it <= 1000
@@ -49,7 +49,8 @@ pub fn Truck.load(edit self, items: [Item]) {
 }
 
 // What it takes to get some items off: those `wanted`, and the others that are `in_the_way`.
-pub data Dig { wanted: List<Item>, in_the_way: List<Item> }
+// `is_restacked` is whether those go back on in a new order.
+pub data Dig { wanted: List<Item>, in_the_way: List<Item>, is_restacked: Bool = false }
 
 // Whatever is in the way is carried twice, since it has to go back on.
 pub fn Dig.shifting_minutes(self) -> Int { 2 * minutes_to_carry(@in_the_way) }
@@ -69,7 +70,7 @@ pub spec fn is_time_to_dig(minutes: Int, items: [Item], ids: [Int]) -> Bool {
 
 pub fn Truck.dig_for(self, ids: [Int]) -> Dig {
   claim result.wanted == @items.filter(item => ids.has(item.id))
-  claim result.in_the_way == blocking(@items, ids)
+  claim result.in_the_way == blocking(@items, ids) and not result.is_restacked
   claim result.shifting_minutes() == shifting_time(@items, ids)
   claim is_time_to_dig(result.minutes(), @items, ids)
 
@@ -119,5 +120,47 @@ pub fn Truck.unload(edit self, terms: Terms, ids: [Int]) -> Dig {
   dig = @dig_for(ids)
   if dig.wanted.any(item => not terms.accepts(item.thing.kind)) { fail Refusal.not_accepted }
   @items.retain(item => not ids.has(item.id))
+  dig
+}
+
+// What it takes to get some items off, and leave the others in the order of `left`. Only those at
+// the cab's end that keep their places are spared a trip off and back on.
+pub fn Truck.dig_to_leave(self, ids: [Int], left: [Item]) -> Dig {
+  claim result.wanted == @items.filter(item => ids.has(item.id))
+  claim result.shifting_minutes() == restacking_time(@items, left)
+  claim result.is_restacked == (left != @items.filter(item => not ids.has(item.id)))
+
+  var spared = 0
+  while spared < left.size and @items.get(spared) == left[spared] { spared += 1 }
+
+  Dig {
+    wanted: @items.filter(item => ids.has(item.id)),
+    in_the_way: left[spared..],
+    is_restacked: left != @items.filter(item => not ids.has(item.id)),
+  }
+}
+
+// Hands over the items that have these ids, and leaves the rest in the order that they have in
+// `arranged`, which is the whole load.
+pub fn Truck.restack(edit self, terms: Terms, ids: [Int], arranged: [Item]) -> Dig {
+  proved require is_permutation(arranged, @items)
+  claim succeeds == every item in old @items {
+    if ids.has(item.id) { terms.accepts(item.thing.kind) }
+  }
+
+  claim if fails {
+    identical(self, old self)
+  } else {
+    result == (old self).dig_to_leave(ids, @items)
+      and @items == arranged.filter(item => not ids.has(item.id))
+      and is_permutation(@items, (old @items).filter(item => not ids.has(item.id)))
+  }
+
+  claim @limits == old @limits
+
+  left = arranged.filter(item => not ids.has(item.id))
+  dig = @dig_to_leave(ids, left)
+  _ = @unload(terms, ids)
+  @items = left
   dig
 }

@@ -1,5 +1,5 @@
 import ./helpers { items_of }
-import ./junk { Thing, ids_of }
+import ./junk { Kind, Thing, ids_of }
 import ./sites { usual_terms }
 
 fn truck_with(things: [Thing]) -> Truck {
@@ -63,4 +63,38 @@ test "digging takes as long as it does one item at a time" (
   expect dig.minutes() == minutes
   expect dig.in_the_way == curb.reversed()
   expect dig.shifting_minutes() == curb.sum(item => 2 * item.thing.minutes)
+}
+
+// Takes off one item at a time, until all that's left aboard is where it's meant to end up.
+test "restacking takes as long as it does one item at a time" (
+  picks: List<(Thing, Bool)>,
+  swaps: List<(u8, u8)>,
+) {
+  var truck = Truck(Limits { space: 1000, weight: 10_000 }), ids = List<Int>()
+  for id, (thing, is_wanted) in picks {
+    truck.load([Item { id, thing }]) catch _ { continue }
+    if is_wanted { ids.push(id) }
+  }
+
+  if truck.items.is_empty() { return }
+  var arranged = copy truck.items
+  for (a, b) in swaps {
+    arranged.swap(Int(a) % arranged.size, Int(b) % arranged.size)
+  }
+
+  goal = arranged.filter(item => not ids.has(item.id))
+  var box = copy truck.items, curb = List<Item>(), minutes = 0
+  while box.size > goal.size or box != goal[..box.size] {
+    item = box.pop() else break
+    minutes += item.thing.minutes
+    if not ids.has(item.id) { curb.push(item) }
+  }
+
+  is_same_order = box + curb.reversed() == goal
+  for item in goal[box.size..] { minutes += item.thing.minutes }
+
+  plain = truck.dig_for(ids)
+  dig = truck.restack(Terms { queue: 0, fee: 0, takes: Kind.all }, ids, arranged)
+  expect (truck.items, dig.minutes(), dig.is_restacked) == (goal, minutes, not is_same_order)
+  expect (dig == plain) == is_same_order
 }
