@@ -4,11 +4,12 @@ import ./books { Books, Deed }
 import ./day { Day, Move, Offer }
 import ./junk { Item, ids_of }
 import ./packing { in_loading_order, plan_drop, plan_load }
-import ./rulebook { shifting_time }
+import ./rulebook { restacking_time }
 import ./sites { Site }
+import ./truck { Dig }
 
-// At a job, `order` is the pile in the order it would go on. At a site, it's the load as it would
-// come off. Only the `ticked` ids are moved.
+// At a job, `order` is the pile in the order it would go on. At a site, it's the load from the
+// tailgate, with what stays in the order it would be left. Only the `ticked` ids go on or come off.
 pub data Draft { order: List<Item> = [], ticked: List<Int> = [] }
 
 pub fn suggested_draft(day: Day) -> Draft {
@@ -30,7 +31,8 @@ pub fn Draft.saved(self) -> SavedDraft { SavedDraft { order: ids_of(@order), tic
 pub fn draft_behind(move: Move) -> SavedDraft? {
   match move {
     :drive(_) => none
-    :load(ids) | :unload(ids) => SavedDraft { order: ids, ticked: ids }
+    :load(ids) => SavedDraft { order: ids, ticked: ids }
+    :unload(ids) => SavedDraft { order: [], ticked: ids }
     :restack(ids, order) => SavedDraft { order: order.reversed(), ticked: ids }
   }
 }
@@ -38,10 +40,9 @@ pub fn draft_behind(move: Move) -> SavedDraft? {
 // A save may have been damaged, so this leaves out whatever can't be ticked at this stop.
 pub fn SavedDraft.restored_in(self, day: Day) -> Draft {
   offered = suggested_draft(day).order
-  ticked = offered.filter(item => @ticked.has(item.id))
+  var ticked = offered.filter(item => @ticked.has(item.id))
   if day.place is :site(site) {
-    accepted = ticked.filter(item => day.town.accepts(site, item.thing.kind))
-    return Draft { order: offered, ticked: ids_of(accepted) }
+    ticked.retain(item => day.town.accepts(site, item.thing.kind))
   }
 
   Draft { order: rearranged(offered, @order), ticked: ids_of(ticked) }
@@ -64,19 +65,30 @@ pub fn Draft.toggle(edit self, id: Int) {
   if @ticked.has(id) { @ticked.retain(other => other != id) } else { @ticked.push(id) }
 }
 
+// At a site, the load that would be left, from the cab.
+pub fn Draft.left_aboard(self) -> List<Item> {
+  @order.reversed().filter(item => not @ticked.has(item.id))
+}
+
+pub fn Draft.dig_in(self, day: Day) -> Dig { day.truck.dig_to_leave(@ticked, @left_aboard()) }
+
+// A restack has the place of every row, ticked or not, so that Undo can bring back the same list.
 pub fn Draft.move_in(self, day: Day) -> Move {
-  if day.place is :site(_) { :unload(ids_of(@items())) } else { :load(ids_of(@items())) }
+  ids = ids_of(@items())
+  if day.place is not :site(_) { return :load(ids) }
+  arranged = @order.reversed()
+  if arranged == day.truck.items { :unload(ids) } else { :restack(ids, ids_of(arranged)) }
 }
 
 // What the work would take and earn.
 pub fn Draft.books_in(self, day: Day) -> Books {
   claim result.shifting
-    == if day.place is :site(_) { shifting_time(day.truck.items, @ticked) } else { 0 }
+    == if day.place is :site(_) { restacking_time(day.truck.items, @left_aboard()) } else { 0 }
 
   items = @items()
   match day.place {
     :job(job) => Deed.load(job, items, items.size == @order.size).books(day.town)
-    :site(site) => Deed.unload(site, day.truck.dig_for(@ticked)).books(day.town)
+    :site(site) => Deed.unload(site, @dig_in(day)).books(day.town)
     :yard => Books {}
   }
 }
@@ -96,11 +108,18 @@ pub type Fate = stays | goes_on | sticks_out | comes_off | is_shifted
 // `offset` is the volume that's between the item and the cab.
 pub data Placed { item: Item, offset: Int, fate: Fate }
 
-// The load from the cab to the tailgate, with whatever the draft would add to it.
+// The load from the cab to the tailgate, with whatever the draft would add to it. What comes off
+// keeps its place, and what stays is in the order it would be left.
 pub fn Draft.layout_in(self, day: Day) -> List<Placed> {
-  in_the_way = day.truck.dig_for(@ticked).in_the_way
+  left = if day.place is :site(_) and day.phase == :working {
+    @left_aboard()
+  } else {
+    day.truck.items
+  }
+
+  in_the_way = day.truck.dig_to_leave(@ticked, left).in_the_way
   var placed = List<Placed>(), offset = 0
-  for item in day.truck.items {
+  for item in rearranged(day.truck.items, ids_of(left)) {
     fate: Fate = if @ticked.has(item.id) {
       :comes_off
     } else if in_the_way.has(item) {

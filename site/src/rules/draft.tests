@@ -23,9 +23,7 @@ fn draft_for(day: Day, visit: Visit) -> Draft {
     draft.toggle(item.id)
   }
 
-  if day.place is :job(_) {
-    for (a, b) in visit.swaps { draft.order.swap(a % size, b % size) }
-  }
+  for (a, b) in visit.swaps { draft.order.swap(a % size, b % size) }
 
   draft
 }
@@ -66,6 +64,10 @@ fn expect_as_shown(day: Day, draft: Draft) {
   shifted = layout.filter(placed => placed.fate == :is_shifted)
   expect after.truck.items == kept.map(placed => placed.item)
   expect books.shifting == shifted.sum(placed => 2 * placed.item.thing.minutes)
+  if day.place is :site(_) {
+    expect after.truck.items == draft.left_aboard()
+    expect after.events.last()?.deed is some(:unload(_, dig)) and dig == draft.dig_in(day)
+  }
 }
 
 test "confirming a draft does just what was shown for it" (number: DayNumber, visits: Visits) {
@@ -109,7 +111,11 @@ fn best_open_offer(day: Day, item: Item) -> Offer? {
 // Each sample is a whole day, so that it's at work as each of the sites closes.
 fn whole_day(seed: Int) -> List<Visit> {
   var rng = random.new(seed)
-  List.filled_by(20, _ => Visit { stop: rng.below(1000), toggles: [rng.below(1000)], swaps: [] })
+  List.filled_by(20, _ => Visit {
+    stop: rng.below(1000),
+    toggles: [rng.below(1000)],
+    swaps: if rng.below(2) == 0 { [] } else { [(rng.below(1000), rng.below(1000))] },
+  })
 }
 
 fn expect_best_open_prices(day: Day, draft: Draft) {
@@ -158,7 +164,9 @@ test "a draft is restored as it was saved, and from the move that it made" (
   _ = wander(make_scenario(number), visits, (day, draft) => {
     restored = draft.saved().restored_in(day)
     expect (restored.order, restored.items()) == (draft.order, draft.items())
-    expect draft_behind(draft.move_in(day)).map(it => it.restored_in(day).items()) == draft.items()
+    undone = draft_behind(draft.move_in(day)).map(it => it.restored_in(day)) else panic("it's work")
+    expect undone.items() == draft.items()
+    if day.place is :site(_) { expect undone.order == draft.order }
   })
 }
 
