@@ -94,6 +94,11 @@ h3 {
   border-radius: 8px;
 }
 
+.work-list > li:has(.in-the-way) {
+  border-color: color-mix(in srgb, var(--red) 45%, transparent);
+  background: color-mix(in srgb, var(--red) 7%, var(--card));
+}
+
 .list-end { margin: 0.25rem 0.4rem; font-size: 0.78rem; color: var(--muted-foreground) }
 
 @media (width < 980px) {

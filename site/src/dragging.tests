@@ -1,6 +1,6 @@
 import test_tabs { BrowserTab, css, open_tab, wait }
 import ./app
-import ./driver { cargo, checkbox, confirm, figures, stop }
+import ./driver { cargo, carry, checkbox, confirm, figures, row, stop }
 
 with test_tabs
 
@@ -10,19 +10,6 @@ fn at_nakamura() -> BrowserTab {
   tab.resize(1280, 1000)
   tab.click(stop("Nakamura"))
   tab
-}
-
-fn row(thing: Str) -> Text { css(".work-list > li:has([data-thing='{thing}'])") }
-
-// Presses on a row's name, which is inside its checkbox's label, and carries it to another row.
-// `down` is how far down that row, from 0 to 1.
-fn carry(tab: BrowserTab, thing: Str, to: Str, down: F64) {
-  (from, onto) = (tab.bounding_box(row(thing)), tab.bounding_box(row(to)))
-  list = tab.bounding_box(css(".work-list"))
-  tab.point_at(css(".work-list"), 150.0, from.y + from.height / 2.0 - list.y)
-  tab.pointer_down()
-  tab.point_at(css(".work-list"), 150.0, onto.y + onto.height * down - list.y)
-  wait(500ms)
 }
 
 test "a row that's dragged to the top goes on first, and is dug out from there" {

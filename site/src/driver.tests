@@ -12,7 +12,7 @@
 //   Scrapyard  8, 1    3:00 pm
 //   Charity    2, 2    2:00 pm
 //   Yard       10, 4
-import test_tabs { BrowserTab, css, open_blank_tab }
+import test_tabs { BrowserTab, css, open_blank_tab, wait }
 
 // Opens a day with no moves made, in a browser of its own.
 pub fn open_day(number: Int) -> BrowserTab {
@@ -42,6 +42,19 @@ pub fn summary(tab: BrowserTab) -> List<Text> { tab.texts(css(".summary p > *"))
 pub fn gauges(tab: BrowserTab) -> List<Text> { tab.texts(css(".gauge p")) }
 
 pub fn checkbox(thing: Str) -> Text { css(".item[data-thing='{thing}'] input") }
+
+pub fn row(thing: Str) -> Text { css(".work-list > li:has([data-thing='{thing}'])") }
+
+// Presses on a row's name, which is inside its checkbox's label, and carries it to another row.
+// `down` is how far down that row, from 0 to 1.
+pub fn carry(tab: BrowserTab, thing: Str, to: Str, down: F64) {
+  (from, onto) = (tab.bounding_box(row(thing)), tab.bounding_box(row(to)))
+  list = tab.bounding_box(css(".work-list"))
+  tab.point_at(css(".work-list"), 150.0, from.y + from.height / 2.0 - list.y)
+  tab.pointer_down()
+  tab.point_at(css(".work-list"), 150.0, onto.y + onto.height * down - list.y)
+  wait(500ms)
+}
 
 // The names of the things that are drawn in the truck, from the cab. `fate` is a class to filter
 // by.

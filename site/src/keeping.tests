@@ -6,14 +6,14 @@ import ./driver { confirm, open_day, summary }
 
 with test_tabs
 
-// One of the things that can be done to a list, at random. Only a pile can be reordered.
+// One of the things that can be done to a list, at random.
 fn change_the_draft(tab: BrowserTab, edit rng: Rng) {
   row = ".work-list > li:nth-child({1 + rng.below(tab.count(css(".work-list > li")))})"
   match rng.below(8) {
     0 => tab.click("All")
     1 => tab.click("None")
     2 => tab.click("Console's pick")
-    3..=5 if tab.count(css("{row} button")) == 1 => {
+    3..=5 => {
       tab.focus(css("{row} button"))
       for key in ["space", if rng.below(2) == 0 { "up" } else { "down" }, "space"] {
         tab.press(key)

@@ -5,7 +5,7 @@ import ./junk { Item }
 import ./town { Place }
 
 // A drive and the work that followed it. `items` are those loaded, unloaded or kept overnight.
-pub data Stop { place: Place, arrived: Int, items: List<Item> = [], books: Books }
+pub data Stop { place: Place, arrived: Int, items: List<Item> = [], is_restacked: Bool = false, books: Books }
 
 pub fn stops_of(day: Day) -> List<Stop> {
   var stops = List<Stop>()
@@ -16,6 +16,7 @@ pub fn stops_of(day: Day) -> List<Stop> {
     } else {
       edit stop = stops[stops.size - 1]
       stop.items = items_in(event.deed)
+      stop.is_restacked = event.deed is :unload(_, dig) and dig.is_restacked
       stop.books = stop.books.plus(books)
     }
   }

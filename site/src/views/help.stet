@@ -28,6 +28,10 @@ pub view HelpDialog(on.close, children: view()) {
         "The truck holds {@town.limits.space} cu ft and {@town.limits.weight.with_commas()} lb. To reach a buried item, you carry off everything behind it, and then carry that back on."
       </li>
       <li>
+        <b>"Restack at a site. "</b>
+        "Drag a thing that's staying aboard to a new place in the list. With a finger, rest on it first. With the keyboard, press Space on its handle, then the arrows, then Space. Whatever is in the way goes back in any order for free, but going deeper means shifting everything behind that too. If you hand over nothing, there's no line or fee."
+      </li>
+      <li>
         <b>"Time is money. "</b>
         "Wages and fuel cost {dollars(dollars_a_minute)} a minute. Reach a site before it closes, and it lets you finish. Whatever you take back to the yard costs its hauling pay, and its weight at the dump's rate."
       </li>

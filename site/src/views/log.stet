@@ -39,6 +39,10 @@ fn row_for(number: Int, stop: Stop) -> Row {
 }
 
 fn work_at(stop: Stop) -> Text {
+  if stop.is_restacked {
+    return "{if stop.items.is_empty() { "Kept it all" } else { items_moved(stop) }}, restacked"
+  }
+
   if stop.books.let_downs == 0 { return items_moved(stop) }
   let_downs = "{dollars(stop.books.let_downs)} for let-downs"
   if stop.items.is_empty() { let_downs } else { "{items_moved(stop)}, and {let_downs}" }

@@ -1,7 +1,4 @@
+.aboard { display: flex; flex: 1 }
 .offer { color: var(--foreground); font-weight: 600 }
 .shifting { color: var(--red) }
-
-.work-list > .in-the-way {
-  border-color: color-mix(in srgb, var(--red) 45%, transparent);
-  background: color-mix(in srgb, var(--red) 7%, transparent);
-}
+.restacked { margin: 0.25rem 0.4rem; font-size: 0.82rem; line-height: 1.35 }

@@ -1,30 +1,52 @@
-// The console at a site: what to hand over, and what it takes to dig that out.
+// The console at a site: what to hand over, how to leave the rest, and what that takes.
+import extra/sortable { Sortable }
 import ../game
 import ../rules/books { Books }
 import ../rules/day { Offer }
 import ../rules/junk { Item, ids_of }
 import ../rules/sites { Site }
+import ../rules/truck { Dig }
 import ../words { dollars, offer_text, signed_dollars, terms_text }
 import ./work { ItemLabel, Picks, Summary, WorkHeader }
 
 pub view Unloading(site: Site) {
-  live dig = game.day.truck.dig_for(game.draft.ticked)
+  live dig = game.draft.dig_in(game.day)
+  live in_the_way = game.day.truck.dig_for(game.draft.ticked).in_the_way
   live books = game.draft.books_in(game.day)
   live accepted = game.draft.order.filter(item => game.day.town.accepts(site, item.thing.kind))
   live count = @dig.wanted.size
 
   <WorkHeader title="Unloading at">{terms_text(game.day.town.gate(site).terms)}</WorkHeader>
-  <Picks hint="First off, at the tailgate." all={ids_of(@accepted)}/>
-  <ul class="work-list" aria-label="The load">
-    for item in game.draft.order {
-      <Row site={site} item={item} is_in_the_way={@dig.in_the_way.has(item)}/>
-    }
-  </ul>
-  <p class="list-end">"Deepest, by the cab."</p>
-  <Summary
-    action={if @count == 0 { "Keep it all" } else { "Unload {@count.with_noun("item", "items")}" }}
+  <Picks hint="First off, at the tailgate. Drag what stays to restack." all={ids_of(@accepted)}/>
+  <Sortable
+    items={game.draft.order}
+    id={item => item.id}
+    name={item => item.thing.label}
+    label="The load"
+    class="work-list"
+    on.move={game.reorder(value)}
   >
-    if @count == 0 {
+    view row(item) {
+      <Row
+        site={site}
+        item={item}
+        is_shifted={@dig.in_the_way.has(item)}
+        is_in_the_way={@in_the_way.has(item)}
+      />
+    }
+  </Sortable>
+  <p class="list-end">"Deepest, by the cab."</p>
+  if @dig.is_restacked {
+    <p class="restacked">
+      <b>"You'll leave it, from the cab: "</b>
+      "{game.draft.left_aboard().map(item => item.thing.label).join(", ")}."
+    </p>
+  }
+  <Summary action={action_for(@dig)}>
+    if @count == 0 and @dig.is_restacked {
+      <b>"Restacks in {@books.minutes()} min, with no line or fee"</b>
+      <small class="shifting">{shifting(@dig.in_the_way.size, @books)}</small>
+    } else if @count == 0 {
       <b>"Nothing is ticked"</b>
       <small>"You can drive on without waiting or paying."</small>
     } else {
@@ -32,6 +54,11 @@ pub view Unloading(site: Site) {
       <small class.shifting={@books.shifting > 0}>{shifting(@dig.in_the_way.size, @books)}</small>
     }
   </Summary>
+}
+
+fn action_for(dig: Dig) -> Text {
+  if not dig.wanted.is_empty() { return "Unload {dig.wanted.size.with_noun("item", "items")}" }
+  if dig.is_restacked { "Restack" } else { "Keep it all" }
 }
 
 fn money(books: Books) -> Text {
@@ -49,20 +76,22 @@ fn is_better(offer: Offer, price_here: Int?) -> Bool {
   if price_here is some(amount) { offer.dollars > amount } else { true }
 }
 
-view Row(site: Site, item: Item, is_in_the_way: Bool) {
+// A thing that's shifted is either in the way of what's ticked, or only moved for the restack.
+view Row(site: Site, item: Item, is_shifted: Bool, is_in_the_way: Bool) {
   live offer = game.day.town.price(site, item.thing)
   live later = game.draft.offer_for(game.day, item)
 
-  <li class.in-the-way={is_in_the_way}>
+  <div class="aboard" class.in-the-way={is_shifted}>
     <ItemLabel item={item} is_disabled={@offer is none}>
       <span class="offer">
         if @offer is some(amount) { {signed_dollars(amount)} } else { "Refused here" }
       </span>
-      if is_in_the_way {
-        <small class="shifting">"In the way, {2 * item.thing.minutes} min"</small>
+      if is_shifted {
+        reason = if is_in_the_way { "In the way" } else { "To restack" }
+        <small class="shifting">"{reason}, {2 * item.thing.minutes} min"</small>
       } else if @later is some(better) and is_better(better, @offer) {
         <small>{offer_text(better)}</small>
       }
     </ItemLabel>
-  </li>
+  </div>
 }

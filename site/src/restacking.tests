@@ -1,0 +1,189 @@
+// The owner's cases for restacking, and those that they leave out.
+import test_tabs { BrowserTab, css, open_blank_tab, open_tab, wait }
+import ./app
+import ./driver {
+  begin_own_day, cargo, carry, checkbox, confirm, figures, fill, row, stop, summary, work_at,
+}
+
+with test_tabs
+
+// From the cab, the load is mattress, couch, fridge, TVs and sofa, at 2, 4, 4, 3 and 4 minutes a
+// carry. It's 8:35, and the profit is $230.
+fn go_to_the_dump(tab: BrowserTab, ticked: [Str]) {
+  work_at(tab, ["Nakamura"])
+  tab.click(stop("Dump"))
+  tick_only(tab, ticked)
+}
+
+fn at_the_dump(ticked: [Str]) -> BrowserTab {
+  tab = open_tab("/")
+  tab.resize(1280, 1000)
+  go_to_the_dump(tab, ticked)
+  tab
+}
+
+fn tick_only(tab: BrowserTab, things: [Str]) {
+  tab.click("None")
+  for thing in things { tab.click(checkbox(thing)) }
+}
+
+fn drag(tab: BrowserTab, thing: Str, to: Str, down: F64) {
+  carry(tab, thing, to, down)
+  tab.pointer_up()
+  wait(500ms)
+}
+
+// The list has the tailgate at its top.
+fn move_by_keys(tab: BrowserTab, thing: Str, arrows: [Str]) {
+  tab.focus(css(".work-list > li:has([data-thing='{thing}']) button"))
+  tab.press("space")
+  for arrow in arrows { tab.press(arrow) }
+
+  tab.press("space")
+}
+
+// Case 1, up to where it's confirmed.
+fn with_fridge_at_the_tailgate() -> BrowserTab {
+  tab = at_the_dump(["mattress", "couch"])
+  drag(tab, "fridge", "sofa", 0.1)
+  tab
+}
+
+fn sell_the_fridge(tab: BrowserTab) {
+  tab.click(stop("Scrapyard"))
+  tick_only(tab, ["fridge"])
+  confirm(tab)
+}
+
+// The time, the profit and the day's shifting.
+fn standing(tab: BrowserTab) -> List<Text> {
+  all = figures(tab)
+  [all[0], all[1], all[6]]
+}
+
+// What the log says was done at each stop.
+fn logged_work(tab: BrowserTab) -> List<Text> {
+  tab.texts(css(".log tbody tr[aria-rowindex] :is(td, th)")).chunks(9).map(cells => cells[2])
+}
+
+fn shown_order(tab: BrowserTab) -> List<Text> { tab.texts(css(".restacked")) }
+
+test "what's in the way goes back in a new order, for no more time" {
+  tab = with_fridge_at_the_tailgate()
+  expect summary(tab)
+    == ["Costs $32 in 38 min", "22 min of that is shifting 3 items off and back on."]
+  expect shown_order(tab) == ["You'll leave it, from the cab: Old TVs, Good sofa, Dead fridge."]
+  expect cargo(tab) == "mattress couch tvs sofa fridge"
+
+  tab.click("Unload 2 items")
+  expect standing(tab) == ["9:13 am", "$160", "22 min"]
+  expect cargo(tab) == "tvs sofa fridge"
+  expect logged_work(tab) == ["Loaded 190 cu ft", "Unloaded 75 cu ft, restacked"]
+}
+
+test "the next unload starts from the new order" {
+  tab = with_fridge_at_the_tailgate()
+  confirm(tab)
+  tab.click(stop("Scrapyard"))
+  tick_only(tab, ["fridge"])
+  expect summary(tab)[1] == "Nothing is in the way."
+  confirm(tab)
+  expect standing(tab) == ["9:35 am", "$164", "22 min"]
+  expect logged_work(tab)[2] == "Unloaded 40 cu ft"
+}
+
+test "a thing that's dragged back again isn't restacked" {
+  tab = with_fridge_at_the_tailgate()
+  drag(tab, "fridge", "tvs", 0.9)
+  expect shown_order(tab) == []
+  confirm(tab)
+  expect cargo(tab) == "fridge tvs sofa"
+  expect logged_work(tab)[1] == "Unloaded 75 cu ft"
+  sell_the_fridge(tab)
+  expect standing(tab) == ["9:49 am", "$150", "36 min"]
+}
+
+test "new things go on behind the new order" {
+  tab = with_fridge_at_the_tailgate()
+  confirm(tab)
+  tab.click(stop("Lindqvist"))
+  tick_only(tab, ["carpet"])
+  confirm(tab)
+  expect cargo(tab) == "tvs sofa fridge carpet"
+  sell_the_fridge(tab)
+  expect standing(tab) == ["9:44 am", "$175", "26 min"]
+}
+
+test "the console's own play of the day is as it was" {
+  tab = with_fridge_at_the_tailgate()
+  confirm(tab)
+  tab.click(stop("Yard"))
+  expect tab.texts(css(".verdict dd"))[1..] == ["$1,270", "$1,218"]
+}
+
+test "a finger can restack on a phone, on an own day" {
+  tab = open_blank_tab()
+  tab.add_touch_screen()
+  tab.resize(390, 844)
+  tab.visit("/")
+  begin_own_day(tab, "Tuesday")
+  tab.click("Dump takes Appliances")
+  fill(tab, [("Dump: Line, min", "20"), ("Dump: Fee, $", "45")])
+  tab.click("Save")
+  go_to_the_dump(tab, ["fridge"])
+
+  height = tab.bounding_box(row("sofa")).height
+  tab.finger_down(css(".work-list"), 150.0, 1.5 * height)
+  wait(1s)
+  tab.finger_move(css(".work-list"), 150.0, 0.1 * height)
+  wait(500ms)
+  tab.finger_up()
+  expect not tab.overflows_horizontally(css("html"))
+  confirm(tab)
+  expect (figures(tab)[4], standing(tab)) == ("$58", ["9:13 am", "$134", "14 min"])
+  expect cargo(tab) == "mattress couch sofa tvs"
+}
+
+test "restacking deeper than the unload digs costs the time to shift what's behind" {
+  tab = at_the_dump(["sofa"])
+  expect summary(tab) == ["Costs $28 in 14 min", "Nothing is in the way."]
+  move_by_keys(tab, "couch", ["up"])
+  expect summary(tab)
+    == ["Costs $28 in 36 min", "22 min of that is shifting 3 items off and back on."]
+  expect tab.texts(css(".in-the-way .shifting"))
+    == ["To restack, 6 min", "To restack, 8 min", "To restack, 8 min"]
+  expect cargo(tab, fate: "is_shifted") == "fridge couch tvs"
+  confirm(tab)
+  expect standing(tab) == ["9:11 am", "$166", "22 min"]
+  expect cargo(tab) == "mattress fridge couch tvs"
+}
+
+test "restacking with nothing handed over has no line or fee" {
+  tab = at_the_dump([])
+  move_by_keys(tab, "tvs", ["up"])
+  expect summary(tab) == [
+    "Restacks in 14 min, with no line or fee",
+    "14 min of that is shifting 2 items off and back on.",
+  ]
+
+  tab.click("Restack")
+  expect figures(tab) == ["8:49 am", "$216", "$265", "$0", "$0", "$49", "14 min"]
+  expect cargo(tab) == "mattress couch fridge sofa tvs"
+  expect logged_work(tab)[1] == "Kept it all, restacked"
+}
+
+test "dragging a ticked row doesn't unbury it, or count as restacking" {
+  tab = at_the_dump(["mattress", "couch"])
+  drag(tab, "mattress", "sofa", 0.1)
+  expect (summary(tab)[0], shown_order(tab)) == ("Costs $32 in 38 min", [])
+  expect cargo(tab) == "mattress couch fridge tvs sofa"
+  confirm(tab)
+  expect standing(tab) == ["9:13 am", "$160", "22 min"]
+  expect (cargo(tab), logged_work(tab)[1]) == ("fridge tvs sofa", "Unloaded 75 cu ft")
+}
+
+test "the help says how to restack" {
+  tab = open_tab("/")
+  tab.press("?")
+  expect tab.has_text(css(".help"), "Restack at a site. Drag a thing that's staying aboard")
+}
