@@ -70,7 +70,7 @@ pub view LogPanel() {
   live columns = [
     data_table.column("place", "Stop", width: 120),
     data_table.column("arrived", "Arrived", width: 90),
-    data_table.column("work", "Work", sortable: false),
+    data_table.column("work", "Work", sortable: false, cell_class: "wrap"),
     data_table.column("hauling", "Hauling", width: 90, numeric: true),
     data_table.column("resale", "Resale", width: 90, numeric: true),
     data_table.column("fees", "Fees", width: 90, numeric: true),
