@@ -183,7 +183,17 @@ fn keep(moves: [Move], draft: SavedDraft?) {
 
 pub fn reset_draft() { keep(@moves, none) }
 
-pub fn confirm_draft() { play(@draft.move_in(@day)) }
+// The list at a site keeps this up to date, but can't once the truck has left.
+var is_holding_row = false
+
+// While a row of the load is in the air, the list shows an order that the draft doesn't have yet.
+pub live is_mid_restack = @is_holding_row and @day.place is :site(_)
+
+pub fn set_holding_row(is_holding: Bool) { @is_holding_row = is_holding }
+
+pub fn confirm_draft() {
+  if not @is_mid_restack { play(@draft.move_in(@day)) }
+}
 
 pub fn toggle(id: Int) { change_draft(it => it.toggle(id)) }
 

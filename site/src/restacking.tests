@@ -182,6 +182,33 @@ test "dragging a ticked row doesn't unbury it, or count as restacking" {
   expect (cargo(tab), logged_work(tab)[1]) == ("fridge tvs sofa", "Unloaded 75 cu ft")
 }
 
+test "nothing is confirmed while a row is in the air, and the list shows an order that isn't chosen" {
+  tab = at_the_dump(["mattress", "couch"])
+  is_by_keys = each(true, false)
+  if is_by_keys {
+    tab.focus("Move Dead fridge")
+    for key in ["space", "up", "up"] { tab.press(key) }
+  } else {
+    carry(tab, "fridge", "sofa", 0.1)
+  }
+
+  tab.press("g")
+  expect figures(tab)[0] == "8:35 am" and tab.is_disabled("Unload 2 items")
+  if is_by_keys { tab.press("space") } else { tab.pointer_up() }
+  tab.press("g")
+  expect cargo(tab) == "tvs sofa fridge"
+}
+
+test "an Undo with a row in the air leaves the next work free to be confirmed" {
+  tab = at_the_dump(["mattress", "couch"])
+  carry(tab, "fridge", "sofa", 0.1)
+  tab.press("u")
+  tab.pointer_up()
+  tab.press("u")
+  tab.press("g")
+  expect figures(tab)[0] == "8:24 am"
+}
+
 test "the help says how to restack" {
   tab = open_tab("/")
   tab.press("?")

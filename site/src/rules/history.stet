@@ -5,7 +5,13 @@ import ./junk { Item }
 import ./town { Place }
 
 // A drive and the work that followed it. `items` are those loaded, unloaded or kept overnight.
-pub data Stop { place: Place, arrived: Int, items: List<Item> = [], is_restacked: Bool = false, books: Books }
+pub data Stop {
+  place: Place,
+  arrived: Int,
+  items: List<Item> = [],
+  is_restacked: Bool = false,
+  books: Books,
+}
 
 pub fn stops_of(day: Day) -> List<Stop> {
   var stops = List<Stop>()

@@ -1,5 +1,5 @@
 // The console at a site: what to hand over, how to leave the rest, and what that takes.
-import extra/sortable { Sortable }
+import extra/sortable
 import ../game
 import ../rules/books { Books }
 import ../rules/day { Offer }
@@ -15,16 +15,28 @@ pub view Unloading(site: Site) {
   live books = game.draft.books_in(game.day)
   live accepted = game.draft.order.filter(item => game.day.town.accepts(site, item.thing.kind))
   live count = @dig.wanted.size
+  live board = sortable.board(
+    [game.draft.order].list(),
+    item => item.id,
+    item => item.thing.label,
+    on.move: game.reorder(value),
+  )
+
+  live is_holding = @board.holding is not none
+
+  task note_held_row {
+    restart on @is_holding
+
+    game.set_holding_row(@is_holding)
+  }
 
   <WorkHeader title="Unloading at">{terms_text(game.day.town.gate(site).terms)}</WorkHeader>
   <Picks hint="First off, at the tailgate. Drag what stays to restack." all={ids_of(@accepted)}/>
-  <Sortable
-    items={game.draft.order}
-    id={item => item.id}
-    name={item => item.thing.label}
+  <sortable.Column
+    board={@board}
+    index={0}
     label="The load"
     class="work-list"
-    on.move={game.reorder(value)}
   >
     view row(item) {
       <Row
@@ -34,7 +46,7 @@ pub view Unloading(site: Site) {
         is_in_the_way={@in_the_way.has(item)}
       />
     }
-  </Sortable>
+  </sortable.Column>
   <p class="list-end">"Deepest, by the cab."</p>
   if @dig.is_restacked {
     <p class="restacked">
