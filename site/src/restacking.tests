@@ -214,3 +214,88 @@ test "the help says how to restack" {
   tab.press("?")
   expect tab.has_text(css(".help"), "Restack at a site. Drag a thing that's staying aboard")
 }
+
+// Each row from the tailgate, and then those that are ticked.
+fn listed(tab: BrowserTab) -> (List<Text>, List<Text>) {
+  (tab.texts(css(".item b")), tab.texts(css(".item:not(.unticked) b")))
+}
+
+test "the order is kept with the ticks, through a reload, in another tab and by Undo" {
+  set_time_limit(120s)
+  tab = open_tab("/")
+  if each(false, true) {
+    begin_own_day(tab, "Tuesday")
+    tab.click("Save")
+  }
+
+  go_to_the_dump(tab, ["mattress", "couch"])
+  move_by_keys(tab, "fridge", ["up", "up"])
+  arranged = listed(tab)
+  expect arranged.0 == ["Dead fridge", "Good sofa", "Old TVs", "Torn couch", "Mattress"]
+  expect arranged.1 == ["Torn couch", "Mattress"]
+  tab.reload()
+  other = open_tab("/")
+  expect listed(tab) == arranged and listed(other) == arranged
+
+  confirm(tab)
+  tab.reload()
+  expect cargo(tab) == "tvs sofa fridge" and cargo(other) == "tvs sofa fridge"
+  tab.click("Undo")
+  expect figures(tab)[0] == "8:35 am"
+  expect listed(tab) == arranged and listed(other) == arranged
+
+  tab.click("Console's pick")
+  confirm(tab)
+  expect cargo(tab) == "fridge tvs sofa"
+}
+
+test "two tabs can take turns at one order, and All and None leave it alone" {
+  first = at_the_dump([])
+  second = open_tab("/")
+  move_by_keys(first, "fridge", ["up", "up"])
+  second.click("All")
+  move_by_keys(second, "tvs", ["up"])
+  first.click("None")
+  confirm(second)
+  expect cargo(first) == "mattress couch sofa tvs fridge"
+}
+
+test "a row that's in the air while another tab restacks is dropped into that tab's order" {
+  first = at_the_dump([])
+  second = open_tab("/")
+  carry(first, "fridge", "sofa", 0.1)
+  move_by_keys(second, "mattress", ["up"])
+  first.pointer_up()
+  expect cargo(first) == "couch mattress tvs sofa fridge" and cargo(second) == cargo(first)
+}
+
+// The TVs are 500, the sofa 501, the mattress 502, the fridge 503 and the couch 504.
+fn saved_at_the_dump(rest: Str) -> BrowserTab {
+  tab = open_blank_tab()
+  moves = `{"drive":{"job":5}},{"load":[502,504,503,500,501]},{"drive":{"site":"dump"}}`
+  tab.store(:local, "game", `{"day_number":1,"moves":[` + moves + rest)
+  tab.visit("/")
+  tab
+}
+
+test "an unload or a draft that was saved before there was restacking leaves the order alone" {
+  (rest, is_undone) = each(
+    (`],"draft":{"order":[501,500,503,504,502],"ticked":[502,504]}}`, false),
+    (`],"draft":{"order":[504,502],"ticked":[504,502]}}`, false),
+    (`,{"unload":[502,504]}]}`, true),
+  )
+
+  tab = saved_at_the_dump(rest)
+  if is_undone { tab.click("Undo") }
+  expect summary(tab)[0] == "Costs $32 in 38 min"
+  tab.click("None")
+  tab.click("Keep it all")
+  expect (cargo(tab), logged_work(tab)[1]) == ("mattress couch fridge tvs sofa", "")
+  expect (tab.stored(:local, "game") else "").contains(`{"unload":[]}]`)
+}
+
+// This is what today's page saves, so every later version has to read it the same way.
+test "a saved restack reads back as it was played" {
+  tab = saved_at_the_dump(`,{"restack":[[504,502],[502,504,500,501,503]]}]}`)
+  expect (standing(tab), cargo(tab)) == (["9:13 am", "$160", "22 min"], "tvs sofa fridge")
+}
