@@ -241,13 +241,19 @@ pub fn Day.restack(edit self, ids: [Int], order: [Int]) {
   site = @site_for_unloading(ids)
   (arranged, unnamed) = pick(@truck.items, order) else fail BadMove.not_aboard
   if not unnamed.is_empty() { fail BadMove.not_whole_load }
+  prove arranged.map(item => item.id) == order
   dig = @truck.restack(@town.gate(site).terms, ids, arranged)
+  prove @truck.items.map(item => item.id)
+    == arranged.map(item => item.id).filter(id => not ids.has(id))
   @phase = :choosing
   @record(:unload(site, dig))
 }
 
 // Fails unless the partners are at work at a site, and each id names another item that's aboard.
 fn Day.site_for_unloading(self, ids: [Int]) -> Site {
+  claim succeeds == (@phase == :working and @place is :site(_) and are_all_in(@truck.items, ids))
+  claim if succeeds { @place == :site(result) }
+
   if @phase != :working { fail BadMove.out_of_turn }
   :site(site) = @place else fail BadMove.out_of_turn
   for at, id in ids {

@@ -87,6 +87,10 @@ pub spec fn shifting_time(items: [Item], ids: [Int]) -> Int {
 
 // How many items at the cab's end are in the same places before and after a restack.
 pub spec fn untouched(before: [Item], after: [Item]) -> Int {
+  claim 0 <= result <= min(before.size, after.size)
+  claim every at in 0..result { before[at] == after[at] }
+  claim result == min(before.size, after.size) or before[result] != after[result]
+
   shorter = min(before.size, after.size)
   range_list(0, shorter).find_where(at => before[at] != after[at]) else shorter
 }

@@ -1,6 +1,6 @@
 // The truck's box. Things go on at the tailgate and come off at the tailgate.
 import ./junk { Item, minutes_to_carry, volume_of, weight_of }
-import ./rulebook { blocking, is_within_limits, restacking_time, shifting_time }
+import ./rulebook { blocking, is_within_limits, restacking_time, shifting_time, untouched }
 import ./sites { Terms }
 
 pub type Space = Int where 100 <= it <= 1000
@@ -127,17 +127,37 @@ pub fn Truck.unload(edit self, terms: Terms, ids: [Int]) -> Dig {
 // the cab's end that keep their places are spared a trip off and back on.
 pub fn Truck.dig_to_leave(self, ids: [Int], left: [Item]) -> Dig {
   claim result.wanted == @items.filter(item => ids.has(item.id))
+  claim result.in_the_way == left[untouched(@items, left)..]
   claim result.shifting_minutes() == restacking_time(@items, left)
   claim result.is_restacked == (left != @items.filter(item => not ids.has(item.id)))
 
   var spared = 0
-  while spared < left.size and @items.get(spared) == left[spared] { spared += 1 }
+  while spared < left.size and @items.get(spared) == left[spared] {
+    invariant 0 <= spared <= untouched(@items, left)
+
+    spared += 1
+  }
+
+  prove spared == untouched(@items, left)
 
   Dig {
     wanted: @items.filter(item => ids.has(item.id)),
     in_the_way: left[spared..],
     is_restacked: left != @items.filter(item => not ids.has(item.id)),
   }
+}
+
+// Leaving the rest in their order takes just what a plain unload does.
+pub proof fn leaving_the_order_alone_adds_nothing(truck: Truck, ids: [Int], left: [Item]) {
+  require left == truck.items.filter(item => not ids.has(item.id))
+  claim truck.dig_to_leave(ids, left) == truck.dig_for(ids)
+
+  items = truck.items
+  deepest = items.find_where(item => ids.has(item.id)) else items.size
+  prove items == items[..deepest] + items[deepest..]
+  prove items[..deepest].filter(item => not ids.has(item.id)) == items[..deepest]
+  prove left == items[..deepest] + blocking(items, ids)
+  prove untouched(items, left) == deepest
 }
 
 // Hands over the items that have these ids, and leaves the rest in the order that they have in
@@ -158,9 +178,37 @@ pub fn Truck.restack(edit self, terms: Terms, ids: [Int], arranged: [Item]) -> D
 
   claim @limits == old @limits
 
+  // No item goes or changes place for less than the time to move it and all that's behind it.
+  claim every position, item in old @items {
+    if succeeds and @items.get(position) != item {
+      result.minutes() >= minutes_to_clear((old @items)[position..], ids)
+    }
+  }
+
   left = arranged.filter(item => not ids.has(item.id))
   dig = @dig_to_leave(ids, left)
   _ = @unload(terms, ids)
+  proof restacking_clears_all_behind(old @items, ids, left)
   @items = left
   dig
+}
+
+proof fn restacking_clears_all_behind(items: [Item], ids: [Int], left: [Item]) {
+  require is_permutation(left, items.filter(item => not ids.has(item.id)))
+  claim every position, item in items {
+    if left.get(position) != item {
+      minutes_to_carry(items.filter(other => ids.has(other.id))) + restacking_time(items, left)
+        >= minutes_to_clear(items[position..], ids)
+    }
+  }
+
+  depth = untouched(items, left)
+  prove items[..depth] == left[..depth]
+  permutation_all(left, items.filter(item => not ids.has(item.id)), item => not ids.has(item.id))
+  permutation_sum(left, items.filter(item => not ids.has(item.id)), item => item.thing.minutes)
+  prove minutes_to_clear(items, ids)
+    == minutes_to_carry(items.filter(other => ids.has(other.id))) + 2 * minutes_to_carry(left)
+  prove minutes_to_clear(items[..depth], ids) == 2 * minutes_to_carry(left[..depth])
+  prove minutes_to_clear(items[depth..], ids)
+    == minutes_to_carry(items.filter(other => ids.has(other.id))) + restacking_time(items, left)
 }

@@ -32,12 +32,7 @@ pub view Unloading(site: Site) {
 
   <WorkHeader title="Unloading at">{terms_text(game.day.town.gate(site).terms)}</WorkHeader>
   <Picks hint="First off, at the tailgate. Drag what stays to restack." all={ids_of(@accepted)}/>
-  <sortable.Column
-    board={@board}
-    index={0}
-    label="The load"
-    class="work-list"
-  >
+  <sortable.Column board={@board} index={0} label="The load" class="work-list">
     view row(item) {
       <Row
         site={site}

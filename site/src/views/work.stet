@@ -52,7 +52,11 @@ pub view Summary(action: Str, problem: Text? = none, children: view()) {
         children()
       }
     </p>
-    <button class="primary" disabled={problem is not none or game.is_mid_restack} on.click={game.confirm_draft()}>
+    <button
+      class="primary"
+      disabled={problem is not none or game.is_mid_restack}
+      on.click={game.confirm_draft()}
+    >
       {action}
     </button>
   </footer>
