@@ -280,7 +280,7 @@ pub spec fn is_restack(before: Day, ids: [Int], order: [Int], after: Day) -> Boo
 }
 
 // Handing items over takes the wait in line, a carry for each of them, and the shifting.
-spec fn is_delivery(before: Day, ids: [Int], shifting: Int, after: Day) -> Bool {
+pub spec fn is_delivery(before: Day, ids: [Int], shifting: Int, after: Day) -> Bool {
   :site(site) = before.place else return false
   delivered = before.truck.items.filter(item => ids.has(item.id))
   entry = Entry {

@@ -1,0 +1,70 @@
+// The proof that confirming at a site does just what the draft gives the page to show. None of this
+// is built into the page.
+import ./books { Deed }
+import ./day { Day, Piles }
+import ./draft { Draft }
+import ./junk { Item, ids_of }
+import ./rulebook { is_move, is_restack, is_unload, restacking_time, is_delivery }
+import ./sites { Site }
+import ./truck { Dig, leaving_the_order_alone_adds_nothing }
+
+spec fn has_distinct_ids(items: [Item]) -> Bool {
+  every a in items {
+    every b in items { a.id != b.id or a == b }
+  }
+}
+
+pub proof fn confirming_does_as_drafted(before: Day, draft: Draft, piles: Piles, after: Day) {
+  require before.place is :site(_) and has_distinct_ids(before.truck.items)
+  require is_permutation(draft.order, before.truck.items)
+  require is_move(before, draft.move_in(before), piles, after)
+  claim after.truck.items == draft.left_aboard()
+  claim after.books == before.books.plus(draft.books_in(before))
+  claim after.clock == before.clock + draft.books_in(before).minutes()
+
+  (items, arranged, ids) = (before.truck.items, draft.order.reversed(), ids_of(draft.items()))
+  left = draft.left_aboard()
+  prove every item in items { draft.order.has(item) }
+  prove every item in items { ids.has(item.id) == draft.ticked.has(item.id) }
+  prove every item in arranged { items.has(item) }
+  prove left == arranged.filter(item => not ids.has(item.id))
+  prove items.filter(item => ids.has(item.id)) == items.filter(item => draft.ticked.has(item.id))
+  if arranged == items {
+    leaving_the_order_alone_adds_nothing(before.truck, ids, left)
+  } else {
+    ids_settle_the_order(items, arranged, ids, after.truck.items)
+  }
+
+  prove after.truck.items == left
+  prove is_delivery(before, ids, restacking_time(items, left), after)
+  if before.place is :site(site) {
+    a_delivery_is_booked(before, site, ids, draft.dig_in(before), after)
+  }
+}
+
+proof fn ids_settle_the_order(items: [Item], arranged: [Item], ids: [Int], left: [Item]) {
+  require has_distinct_ids(items) and every item in arranged { items.has(item) }
+  require is_permutation(left, items.filter(item => not ids.has(item.id)))
+  require left.map(item => item.id) == arranged.map(item => item.id).filter(id => not ids.has(id))
+  claim left == arranged.filter(item => not ids.has(item.id))
+
+  kept = arranged.filter(item => not ids.has(item.id))
+  ids_follow_a_filter(arranged, ids)
+  prove left.map(item => item.id) == kept.map(item => item.id)
+  prove every item in left { items.has(item) }
+  prove every at, item in kept { left[at].id == item.id and items.has(item) }
+  prove every at, item in kept { left[at] == item }
+}
+
+proof fn ids_follow_a_filter(items: [Item], ids: [Int]) {
+  claim items.filter(item => not ids.has(item.id)).map(item => item.id)
+    == items.map(item => item.id).filter(id => not ids.has(id))
+
+  if items.size > 0 { ids_follow_a_filter(items[..items.size - 1], ids) }
+}
+
+proof fn a_delivery_is_booked(before: Day, site: Site, ids: [Int], dig: Dig, after: Day) {
+  require before.place == :site(site) and is_delivery(before, ids, dig.shifting_minutes(), after)
+  require dig.wanted == before.truck.items.filter(item => ids.has(item.id))
+  claim after.books == before.books.plus(Deed.unload(site, dig).books(before.town))
+}
