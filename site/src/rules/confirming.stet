@@ -29,6 +29,8 @@ pub proof fn confirming_does_as_drafted(before: Day, draft: Draft, piles: Piles,
   prove every item in arranged { items.has(item) }
   prove left == arranged.filter(item => not ids.has(item.id))
   prove items.filter(item => ids.has(item.id)) == items.filter(item => draft.ticked.has(item.id))
+
+  // The move is a plain unload if the list is as the truck is, and otherwise a restack.
   if arranged == items {
     leaving_the_order_alone_adds_nothing(before.truck, ids, left)
   } else {
@@ -48,12 +50,7 @@ proof fn ids_settle_the_order(items: [Item], arranged: [Item], ids: [Int], left:
   require left.map(item => item.id) == arranged.map(item => item.id).filter(id => not ids.has(id))
   claim left == arranged.filter(item => not ids.has(item.id))
 
-  kept = arranged.filter(item => not ids.has(item.id))
   ids_follow_a_filter(arranged, ids)
-  prove left.map(item => item.id) == kept.map(item => item.id)
-  prove every item in left { items.has(item) }
-  prove every at, item in kept { left[at].id == item.id and items.has(item) }
-  prove every at, item in kept { left[at] == item }
 }
 
 proof fn ids_follow_a_filter(items: [Item], ids: [Int]) {

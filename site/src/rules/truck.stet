@@ -138,8 +138,6 @@ pub fn Truck.dig_to_leave(self, ids: [Int], left: [Item]) -> Dig {
     spared += 1
   }
 
-  prove spared == untouched(@items, left)
-
   Dig {
     wanted: @items.filter(item => ids.has(item.id)),
     in_the_way: left[spared..],
@@ -154,10 +152,9 @@ pub proof fn leaving_the_order_alone_adds_nothing(truck: Truck, ids: [Int], left
 
   items = truck.items
   deepest = items.find_where(item => ids.has(item.id)) else items.size
-  prove items == items[..deepest] + items[deepest..]
+
+  // Nothing deeper than the deepest wanted item changes place.
   prove items[..deepest].filter(item => not ids.has(item.id)) == items[..deepest]
-  prove left == items[..deepest] + blocking(items, ids)
-  prove untouched(items, left) == deepest
 }
 
 // Hands over the items that have these ids, and leaves the rest in the order that they have in
@@ -202,6 +199,7 @@ proof fn restacking_clears_all_behind(items: [Item], ids: [Int], left: [Item]) {
     }
   }
 
+  // Take what's untouched from the time to clear the whole load, and the rest is the restack's.
   depth = untouched(items, left)
   prove items[..depth] == left[..depth]
   permutation_all(left, items.filter(item => not ids.has(item.id)), item => not ids.has(item.id))
