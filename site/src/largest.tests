@@ -2,7 +2,7 @@
 import json
 import test_tabs { BrowserTab, css, open_blank_tab, wait }
 import ./app
-import ./driver { stop }
+import ./driver { cargo, confirm, stop, summary }
 import ./rules/helpers { largest_town, plan_for }
 import ./rules/own_days { Edit, OwnDays }
 import ./rules/truck { Limits }
@@ -51,6 +51,28 @@ test "every screen of the largest day fits a phone" {
   tab.click("New piles")
   tab.click("Save")
   expect not tab.overflows_horizontally(css(".losses"))
+}
+
+test "the biggest load can be restacked from end to end, on a phone" {
+  set_time_limit(120s)
+  tab = playing_largest(trucks[1])
+  tab.resize(360, 740)
+  for job in 1..=3 {
+    tab.click(css(".jobs li:nth-child({job}) .stop"))
+    confirm(tab)
+  }
+
+  tab.click(stop("Dump"))
+  tab.click("None")
+  before = cargo(tab).split(' ').list().map(name => "{name}")
+  expect before.size > 30
+  tab.focus(css(".work-list > li:first-child button"))
+  for key in ["space", "end", "space"] { tab.press(key) }
+
+  expect summary(tab)[1].contains("shifting {before.size} items")
+  expect not tab.overflows_horizontally(css("html"))
+  confirm(tab)
+  expect cargo(tab) == (before[before.size - 1..] + before[..before.size - 1]).join(" ")
 }
 
 test "on a crowded map, each name is inside the map and clear of the next" {

@@ -2,6 +2,7 @@ import random
 import ./advice { advise }
 import ./books { overnight_cost }
 import ./helpers { any_plan }
+import ./history { stops_of }
 import ./scenario { DayNumber, Scenario, make_scenario }
 import ./sites { Site }
 import ./town { JobIndex, most_jobs }
@@ -67,6 +68,9 @@ fn expect_as_shown(day: Day, draft: Draft) {
   if day.place is :site(_) {
     expect after.truck.items == draft.left_aboard()
     expect after.events.last()?.deed is some(:unload(_, dig)) and dig == draft.dig_in(day)
+
+    stayed = day.truck.items.filter(item => after.truck.items.has(item))
+    expect stops_of(after).last()?.is_restacked == (after.truck.items != stayed)
   }
 }
 
