@@ -65,3 +65,55 @@ Three bugs, each seen in the release build in Chromium. None loses saved work or
   much over 0.1 s, and no review much over 1 s.
 
 No other browser and no real phone was tried.
+
+## 2027-01-09, a second look, at 2459a15
+
+This looked where the review above didn't, in the release build in Chromium. It found one small bug,
+and nothing that loses saved work or gets the time or the money wrong. The code hasn't changed, so the
+three bugs above still stand.
+
+### Bug
+
+**On a phone or a tablet, two names on the map can overprint, and a tap on one then drives to the other.**
+
+- Input: on a copy of day 1, rename Underhill "Mrs Montgomery" and Abbott "Hammond House", and save.
+  Look at the map in a window that's 390 or 1,024 px wide.
+- Right: each name is clear of the other. README.md says that the map shortens a name that has no room.
+- Seen: the end of "Mrs Montgom…" is printed over the start of "Hammond Hou…", by 13 px and 17 px. At
+  390 px, a tap on the first letter of "Hammond" drove to Mrs Montgomery. Undo takes that back.
+- The names are clear at 768 and 1,400 px, and so are those of the first forty numbered days at 390 px.
+
+### For the owner to decide
+
+- **Should the "likely" range be wider for small quotes?** README.md promises four piles in five only
+  on numbered days, but own days show the range in the same words. With every quote at 20 cu ft it held
+  32% of the piles, and 44% were above it. It held 51% at 40 cu ft, 66% at 60 and 76% at 100. Small jobs
+  also throw off the guess at a big one: after four of 20 cu ft, it held 37% of the piles quoted at 300.
+  Each figure is from 300 days, by running the rules outside the page.
+- **Should a reload warn before it drops what's typed in the editor?** Escape asks first, but a reload
+  closes the editor at once and keeps nothing. That could be all of tomorrow's bookings.
+- **Should a row that's lifted by finger, and let go without moving, change its tick?** It does. On day
+  1, take Nakamura's pile to the dump, rest on the sofa until it lifts, and let go: it's ticked to be
+  dumped. This was simulated touch, held for 0.3 to 2 s, and a real phone may differ.
+
+### What else was tried, and held
+
+- Coming back to the page with Back, and waking a frozen tab, after another tab had played on. Pressing
+  G before the page's script had loaded. A review whose worker was slow, missing or restarted.
+- Saving a new own day with the browser's storage full. The page says that it couldn't save.
+- 200 random steps in the editor, over 25 saves: adding, removing, renaming and moving bookings, and
+  changing types and quotes. Each booking had the figures that were entered, and kept or lost its pile
+  as README.md says. Times typed key by key, and odd day numbers.
+- Shortcuts in a dialog after the focused control had gone, double clicks on Play and Delete, and quick
+  clicks on Undo.
+- Restacking by tapping a handle and then a place, dragging through 35 rows while the page scrolls, and
+  holding a row while another tab drives on.
+- Arriving at a closing time and a minute before it, a day that ends after midnight, and a 320 px screen.
+- On four numbered days, the log and both columns of the review's books added up to their profits.
+  "Replay from here" came back to the right stop, and kept the best.
+- Whether the console goes home too soon, by running the rules outside the page. One more stop would
+  have paid on 1 of 600 numbered days, by $2, and on 11 of 2,500 generated own days. Only two of those
+  were by more than $30 ($128 and $471), both with extreme figures. The owner has settled that the advice
+  is good enough, so this isn't counted as a bug.
+
+No other browser and no real phone was tried.
