@@ -1,6 +1,6 @@
-import test_tabs { css, open_tab }
+import test_tabs { BrowserTab, css, open_tab, wait }
 import ./app
-import ./driver { checkbox, confirm, figures, stop, work_at }
+import ./driver { begin_own_day, checkbox, confirm, figures, fill, open_day, stop, work_at }
 
 with test_tabs
 
@@ -18,6 +18,29 @@ test "taking every suggestion makes just what the console does" {
   expect tab.texts(css(".comparison td:nth-child(2)"))
     == tab.texts(css(".comparison td:nth-child(3)"))
   expect tab.attribute(css(".rival"), "points") == tab.attribute(css(".level"), "points")
+}
+
+// Presses G until the day ends, and gives what the review then says.
+fn verdict_on_following(tab: BrowserTab) -> List<Text> {
+  while tab.count(css(".verdict")) == 0 { tab.press("g") }
+
+  wait(1s)
+  tab.texts(css(".verdict > p"))
+}
+
+test "pressing only G makes what the console does, where the order of a load decides the day" {
+  set_time_limit(120s)
+  expect verdict_on_following(open_day(each(6880, 1192, 9944)))
+    == ["That's just what the console makes of this day."]
+}
+
+test "pressing only G makes what the console does on an own day with a small truck" {
+  set_time_limit(120s)
+  tab = open_tab("/")
+  begin_own_day(tab, "Tuesday")
+  fill(tab, [("Truck, cu ft", "200"), ("Truck, lb", "1,500")])
+  tab.click("Save")
+  expect verdict_on_following(tab) == ["That's just what the console makes of this day."]
 }
 
 test "a short day is added up, and can be replayed from where it left the console's advice" {
