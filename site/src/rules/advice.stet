@@ -3,10 +3,10 @@
 import random
 import ./books { dollars_a_minute, overnight_cost }
 import ./day { Day, Piles }
-import ./draft { Draft, suggested_draft }
+import ./draft { Draft, suggested_draft, work_as_planned }
 import ./guess { guess_at }
 import ./habits { Habit, finish_day, take_a_step }
-import ./packing { work_as_planned, work_roughly }
+import ./packing { work_roughly }
 import ./piles { make_pile, usual_excess }
 import ./rulebook { is_open, is_taken }
 import ./town { Place, most_jobs }

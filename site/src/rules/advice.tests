@@ -83,7 +83,7 @@ fn console_log(number: DayNumber) -> List<Text> {
 test "the advice on numbered days is as it has always been" {
   set_time_limit(120s)
   expect fingerprint([1, 2, 3, 42, 365, 4096, 9999].flat_map(number => console_log(number)))
-    == 3749504869
+    == 2487998970
 }
 
 test "a job that's only worth its let-down is suggested only if there is one" {

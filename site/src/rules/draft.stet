@@ -6,6 +6,7 @@ import ./junk { Item, ids_of }
 import ./packing { in_loading_order, plan_drop, plan_load }
 import ./rulebook { restacking_time }
 import ./sites { Site }
+import ./town { most_jobs }
 import ./truck { Dig }
 
 // At a job, `order` is the pile in the order it would go on. At a site, it's the load from the
@@ -19,6 +20,12 @@ pub fn suggested_draft(day: Day) -> Draft {
   }
 
   Draft { order: in_loading_order(day, day.pile_here()), ticked: plan_load(day) }
+}
+
+// The console does its work by confirming the draft that it offers, just as the partners would.
+pub fn work_as_planned(edit day: Day) {
+  move = suggested_draft(day).move_in(day)
+  day.play(move, [[]; most_jobs]) catch _ { panic("the console's work was refused") }
 }
 
 // A draft as it's saved. It has only ids, so that a save can't make up an item.

@@ -18,18 +18,19 @@ fn gain_from_hauling(day: Day, sites: [Site], item: Item) -> Int {
     - 2 * item.thing.minutes * dollars_a_minute
 }
 
-// The ids to load, from the first on to the last. Whatever is bound for the site that closes first
-// goes on last, so that it's at the tailgate, and what no site takes goes on first.
+// The ids to tick. They go on in the order of the draft's list.
 pub fn plan_load(day: Day) -> List<Int> {
   var allowed = least_work_minutes
   loop {
     items = worth_taking(day, day.pile_here(), allowed)
     needed = minutes_to_carry(items)
-    if needed <= allowed { return ids_of(in_loading_order(day, items)) }
+    if needed <= allowed { return ids_of(items) }
     allowed = needed
   }
 }
 
+// Whatever is bound for the site that closes first goes on last, so that it's at the tailgate, and
+// what no site takes goes on first.
 pub fn in_loading_order(day: Day, items: [Item]) -> List<Item> {
   items.sorted_by(item => {
     site = day.town.best_site(item.thing) else return -24 * 60
@@ -118,29 +119,14 @@ fn gain_from_dropping(day: Day, site: Site, item: Item, elsewhere: [Site]) -> In
   dollars - outlook(day, elsewhere, item) + item.thing.volume * dollars_a_cubic_foot / 2
 }
 
-// Does the work at the stop as the console would.
-pub fn work_as_planned(edit day: Day) {
-  ids = if day.place is :site(site) { plan_drop(day, site).ids } else { plan_load(day) }
-  move_items(edit day, ids)
-}
-
 // The habits play out hundreds of days for each suggestion, so they make do with the first plan.
 pub fn rough_drop(day: Day, site: Site) -> Drop { best_drop(day, site, least_work_minutes) }
 
 pub fn work_roughly(edit day: Day) {
-  ids = if day.place is :site(site) {
-    rough_drop(day, site).ids
+  if day.place is :site(site) {
+    day.unload(rough_drop(day, site).ids) catch _ { panic("the console's drop was refused") }
   } else {
-    ids_of(in_loading_order(day, worth_taking(day, day.pile_here(), least_work_minutes)))
-  }
-
-  move_items(edit day, ids)
-}
-
-fn move_items(edit day: Day, ids: [Int]) {
-  if day.place is :site(_) {
-    day.unload(ids) catch _ { panic("the console's drop was refused") }
-  } else {
-    day.load(ids) catch _ { panic("the console's load was refused") }
+    items = in_loading_order(day, worth_taking(day, day.pile_here(), least_work_minutes))
+    day.load(ids_of(items)) catch _ { panic("the console's load was refused") }
   }
 }

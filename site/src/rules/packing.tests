@@ -1,3 +1,4 @@
+import ./draft { work_as_planned }
 import ./helpers { items_of, one_street_town, same_piles }
 import ./junk { Thing }
 import ./sites { Terms }
@@ -17,7 +18,9 @@ fn carrying(things: [Thing], charity_closes: Time = 14 * 60) -> Day {
 }
 
 test "trash goes in first, and what the charity shop takes goes in last" {
-  expect plan_load(at_job([:sofa, :bags, :pipes, :lamp, :couch])) == [1, 4, 2, 0, 3]
+  var day = at_job([:sofa, :bags, :pipes, :lamp, :couch])
+  work_as_planned(edit day)
+  expect ids_of(day.truck.items) == [1, 4, 2, 0, 3]
 }
 
 test "when a pile is too heavy, the rubble stays and the metal goes" {
