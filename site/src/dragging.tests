@@ -71,3 +71,44 @@ test "a finger that rests on a row can drag it" {
   tab.click("Load 5 items")
   expect cargo(tab) == "fridge mattress couch tvs sofa"
 }
+
+// A real press, which lands whether or not the button is disabled.
+fn press_the_button(tab: BrowserTab) {
+  button = tab.bounding_box(css(".summary button"))
+  footer = tab.bounding_box(css(".summary"))
+  tab.point_at(css(".summary"), button.x - footer.x + 20.0, button.y - footer.y + 10.0)
+  tab.pointer_down()
+  tab.pointer_up()
+}
+
+test "nothing is loaded while the keyboard has a row in the air" {
+  tab = at_nakamura()
+  tab.focus("Move Mattress")
+  for key in ["space", "end", "g"] { tab.press(key) }
+
+  expect figures(tab)[0] == "8:07 am"
+  press_the_button(tab)
+  expect figures(tab)[0] == "8:07 am"
+  tab.press("space")
+  tab.click("Load 5 items")
+  expect cargo(tab) == "couch fridge tvs sofa mattress"
+
+  tab.click(stop("Dump"))
+  tab.click("None")
+  tab.click(checkbox("mattress"))
+  confirm(tab)
+  expect (figures(tab)[..2], figures(tab)[6]) == (["8:47 am", "$194"], "0 min")
+}
+
+test "nothing is loaded while the mouse holds a row, until it's dropped or the drag is canceled" {
+  tab = at_nakamura()
+  carry(tab, "sofa", "mattress", 0.1)
+  tab.press("g")
+  expect figures(tab)[0] == "8:07 am"
+  is_dropped = each(true, false)
+  if is_dropped { tab.pointer_up() } else { tab.press("escape") }
+  tab.press("g")
+  expect figures(tab)[0] == "8:24 am"
+  expect cargo(tab)
+    == if is_dropped { "sofa mattress couch fridge tvs" } else { "mattress couch fridge tvs sofa" }
+}
