@@ -112,3 +112,17 @@ test "nothing is loaded while the mouse holds a row, until it's dropped or the d
   expect cargo(tab)
     == if is_dropped { "sofa mattress couch fridge tvs" } else { "mattress couch fridge tvs sofa" }
 }
+
+test "a row left in the air by Undo or by another tab's moves doesn't hold up the next job" {
+  tab = at_nakamura()
+  tab.press_in("Move Mattress", "space")
+  if each(true, false) {
+    tab.press("u")
+    tab.click(stop("Underhill"))
+  } else {
+    tab.store(:local, "game", `{"day_number":1,"moves":[{"drive":{"job":6}}]}`)
+  }
+
+  tab.press("g")
+  expect figures(tab)[0] == "8:33 am"
+}

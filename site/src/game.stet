@@ -183,16 +183,14 @@ fn keep(moves: [Move], draft: SavedDraft?) {
 
 pub fn reset_draft() { keep(@moves, none) }
 
-// The list at a site keeps this up to date, but can't once the truck has left.
-var is_holding_row = false
-
-// While a row of the load is in the air, the list shows an order that the draft doesn't have yet.
-pub live is_mid_restack = @is_holding_row and @day.place is :site(_)
+// While a row is in the air, the list shows an order that the draft doesn't have yet. Each stop's
+// list sets this as it appears, and keeps it up to date.
+pub var is_holding_row = false
 
 pub fn set_holding_row(is_holding: Bool) { @is_holding_row = is_holding }
 
 pub fn confirm_draft() {
-  if not @is_mid_restack { play(@draft.move_in(@day)) }
+  if not @is_holding_row { play(@draft.move_in(@day)) }
 }
 
 pub fn toggle(id: Int) { change_draft(it => it.toggle(id)) }

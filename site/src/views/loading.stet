@@ -1,11 +1,10 @@
 // The console at a job: what to take, and in which order.
-import extra/sortable { Sortable }
 import ../game
 import ../rules/books { clearing_bonus }
 import ../rules/junk { Item, ids_of, volume_of, weight_of }
 import ../rules/town { JobIndex }
 import ../words { dollars, offer_text, percent_over }
-import ./work { ItemLabel, Picks, Summary, WorkHeader }
+import ./work { ItemLabel, Picks, Summary, WorkHeader, WorkList }
 
 pub view Loading(job: JobIndex) {
   live items = game.draft.items()
@@ -15,14 +14,7 @@ pub view Loading(job: JobIndex) {
 
   <WorkHeader title="Loading at">{finding(job)}</WorkHeader>
   <Picks hint="First on, by the cab. Drag to reorder." all={ids_of(game.draft.order)}/>
-  <Sortable
-    items={game.draft.order}
-    id={item => item.id}
-    name={item => item.thing.label}
-    label="Loading order"
-    class="work-list"
-    on.move={game.reorder(value)}
-  >
+  <WorkList label="Loading order">
     view row(item) {
       <ItemLabel item={item}>
         if game.draft.offer_for(game.day, item) is some(offer) {
@@ -34,7 +26,7 @@ pub view Loading(job: JobIndex) {
         }
       </ItemLabel>
     }
-  </Sortable>
+  </WorkList>
   <p class="list-end">"Last on, by the tailgate."</p>
   <Summary
     action={

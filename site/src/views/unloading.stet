@@ -1,5 +1,4 @@
 // The console at a site: what to hand over, how to leave the rest, and what that takes.
-import extra/sortable
 import ../game
 import ../rules/books { Books }
 import ../rules/day { Offer }
@@ -7,7 +6,7 @@ import ../rules/junk { Item, ids_of }
 import ../rules/sites { Site }
 import ../rules/truck { Dig }
 import ../words { dollars, offer_text, signed_dollars, terms_text }
-import ./work { ItemLabel, Picks, Summary, WorkHeader }
+import ./work { ItemLabel, Picks, Summary, WorkHeader, WorkList }
 
 pub view Unloading(site: Site) {
   live dig = game.draft.dig_in(game.day)
@@ -15,24 +14,10 @@ pub view Unloading(site: Site) {
   live books = game.draft.books_in(game.day)
   live accepted = game.draft.order.filter(item => game.day.town.accepts(site, item.thing.kind))
   live count = @dig.wanted.size
-  live board = sortable.board(
-    [game.draft.order].list(),
-    item => item.id,
-    item => item.thing.label,
-    on.move: game.reorder(value),
-  )
-
-  live is_holding = @board.holding is not none
-
-  task note_held_row {
-    restart on @is_holding
-
-    game.set_holding_row(@is_holding)
-  }
 
   <WorkHeader title="Unloading at">{terms_text(game.day.town.gate(site).terms)}</WorkHeader>
   <Picks hint="First off, at the tailgate. Drag what stays to restack." all={ids_of(@accepted)}/>
-  <sortable.Column board={@board} index={0} label="The load" class="work-list">
+  <WorkList label="The load">
     view row(item) {
       <Row
         site={site}
@@ -41,7 +26,7 @@ pub view Unloading(site: Site) {
         is_in_the_way={@in_the_way.has(item)}
       />
     }
-  </sortable.Column>
+  </WorkList>
   <p class="list-end">"Deepest, by the cab."</p>
   if @dig.is_restacked {
     <p class="restacked">

@@ -1,4 +1,5 @@
 // The parts that loading and unloading share.
+import extra/sortable
 import ../game
 import ../rules/junk { Item }
 import ./pins { Pin }
@@ -19,6 +20,26 @@ pub view Picks(hint: Str, all: List<Int>) {
     <button class="ghost small" on.click={game.tick_only([])}>"None"</button>
     <button class="ghost small" on.click={game.reset_draft()}>"Console's pick"</button>
   </div>
+}
+
+// The draft's rows, to drag into another order.
+pub view WorkList(label: Str, row: view(Item)) {
+  live board = sortable.board(
+    [game.draft.order].list(),
+    item => item.id,
+    item => item.thing.label,
+    on.move: game.reorder(value),
+  )
+
+  live is_holding = @board.holding is not none
+
+  task note_held_row {
+    restart on @is_holding
+
+    game.set_holding_row(@is_holding)
+  }
+
+  <sortable.Column board={@board} index={0} label={label} class="work-list" row={row}/>
 }
 
 pub view ItemLabel(item: Item, is_disabled: Bool = false, children: view()) {
@@ -43,7 +64,8 @@ pub view ItemLabel(item: Item, is_disabled: Bool = false, children: view()) {
 }
 
 pub view Summary(action: Str, problem: Text? = none, children: view()) {
-  <footer class="summary">
+  // A press that comes too soon leaves the focus on the held row, so that Space still puts it down.
+  <footer class="summary" on.pointerdown={if game.is_holding_row { event.prevent_default() }}>
     <p role="status">
       if problem is some(text) {
         <b class="problem">{text}</b>
@@ -54,7 +76,7 @@ pub view Summary(action: Str, problem: Text? = none, children: view()) {
     </p>
     <button
       class="primary"
-      disabled={problem is not none or game.is_mid_restack}
+      disabled={problem is not none or game.is_holding_row}
       on.click={game.confirm_draft()}
     >
       {action}
