@@ -39,3 +39,31 @@ test "nothing asks in the middle of a game, or if the editor has only just been 
 
   expect not asks_at_a_reload(tab)
 }
+
+fn after_pressing(targets: [Text], browser: Str) -> BrowserTab {
+  tab = open_tab("/", browser: browser)
+  tab.press("d")
+  tab.click("Make our own day")
+  for target in targets { tab.click(target) }
+
+  tab
+}
+
+const edits: List<(List<Text>, Bool)> = [
+  (["New piles"], true),
+  (["Remove Booking 2"], true),
+  (["Move Dump", css("#corner-0-0")], true),
+  (["Dump takes Metal", "Dump takes Metal"], false),
+]
+
+test "leaving the page asks just when Escape does" {
+  set_time_limit(120s)
+  (targets, is_changed) = each(edits)
+  escaping = after_pressing(targets, "escaping")
+  escaping.press("escape")
+  expect escaping.is_visible("Close without saving?") == is_changed
+
+  leaving = after_pressing(targets, "leaving")
+  leaving.visit("/?elsewhere")
+  expect leaving.browser_messages().has("Leave site?") == is_changed
+}

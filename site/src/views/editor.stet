@@ -1,5 +1,6 @@
 // The dialog in which the partners make a day of their own, or change one.
 import icons { Icon }
+import router
 import widgets/dialog
 import ../form { Form }
 import ../game
@@ -41,6 +42,13 @@ pub view Editor(original: Original, on.start, on.close) {
   var question: Question? = none
   live reading = @form.read(game.own_days, original.id)
   live title = if original.id is none { "Make our own day" } else { "Edit {original.name}" }
+  live is_changed = @form != Form.of(original.name, original.plan.town)
+
+  task ask_before_leaving {
+    run while @is_changed
+
+    await router.ask_before_leaving("Leave without saving?")
+  }
 
   fn submit() {
     if @reading.problems.first() is some(problem) { Window.focus("field-{problem.field}") }
@@ -69,11 +77,7 @@ pub view Editor(original: Original, on.start, on.close) {
 
   // Escape, or a click that misses the dialog, may be a slip.
   fn dismiss() {
-    if @form == Form.of(original.name, original.plan.town) {
-      on.close()
-    } else {
-      @question = :discard
-    }
+    if @is_changed { @question = :discard } else { on.close() }
   }
 
   <dialog.Dialog aria-label={@title} class="editor" on.close={dismiss()}>
