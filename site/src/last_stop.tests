@@ -1,0 +1,50 @@
+// The console's pick once no customer is left. Each test is on a copy of day 1 that has only
+// Nakamura, until 8:10 am.
+import test_tabs { BrowserTab, css, open_tab }
+import ./app
+import ./driver { begin_own_day, checkbox, confirm, figures, fill, stop }
+
+with test_tabs
+
+fn at_the_dump_with(things: [Str], fee: Str = "20") -> BrowserTab {
+  tab = open_tab("/")
+  begin_own_day(tab, "Tuesday")
+  for booking in [7, 5, 4, 3, 2, 1] { tab.click("Remove Booking {booking}") }
+
+  fill(tab, [("Booking 1: Until", "08:10"), ("Dump: Fee, $", fee)])
+  tab.click("Save")
+  tab.click(stop("Nakamura"))
+  tab.click("None")
+  for thing in things { tab.click(checkbox(thing)) }
+
+  confirm(tab)
+  tab.click(stop("Dump"))
+  tab
+}
+
+fn ticked(tab: BrowserTab) -> List<Text> { tab.texts(css(".item:not(.unticked) b")) }
+
+// Confirms, drives to the yard, and gives the time and the profit.
+fn end_the_day(tab: BrowserTab) -> List<Text> {
+  confirm(tab)
+  tab.click(stop("Yard"))
+  figures(tab)[..2]
+}
+
+test "a mattress that costs $36 to hand over, and $29 to keep, isn't ticked" {
+  tab = at_the_dump_with(["mattress"])
+  expect ticked(tab) == []
+  expect end_the_day(tab) == ["8:27 am", "−$31"]
+}
+
+test "a mattress and a couch are worth the fee together" {
+  tab = at_the_dump_with(["mattress", "couch"])
+  expect ticked(tab) == ["Torn couch", "Mattress"]
+  expect end_the_day(tab) == ["8:47 am", "−$4"]
+}
+
+test "a mattress is worth handing over where there's no fee" {
+  tab = at_the_dump_with(["mattress"], fee: "0")
+  expect ticked(tab) == ["Mattress"]
+  expect end_the_day(tab) == ["8:39 am", "−$18"]
+}
