@@ -4,9 +4,9 @@ import ./books { Books, Deed }
 import ./day { Day, Move, Offer }
 import ./junk { Item, ids_of }
 import ./packing { in_loading_order, plan_drop, plan_load }
-import ./rulebook { restacking_time }
+import ./rulebook { cost_to_hand_over, cost_to_keep, is_open, restacking_time }
 import ./sites { Site }
-import ./town { most_jobs }
+import ./town { JobIndex, most_jobs }
 import ./truck { Dig }
 
 // At a job, `order` is the pile in the order it would go on. At a site, it's the load from the
@@ -14,6 +14,12 @@ import ./truck { Dig }
 pub data Draft { order: List<Item> = [], ticked: List<Int> = [] }
 
 pub fn suggested_draft(day: Day) -> Draft {
+  // Once no customer is left to visit, what's ticked never costs more to hand over than to keep.
+  claim if day.place is :site(site) and every job: JobIndex { not is_open(day, :job(job)) } {
+    cost_to_hand_over(day, site, result.ticked)
+      <= cost_to_keep(day.truck.items.filter(item => result.ticked.has(item.id)))
+  }
+
   if day.phase != :working { return Draft {} }
   if day.place is :site(site) {
     return Draft { order: day.truck.items.reversed(), ticked: plan_drop(day, site).ids }

@@ -5,7 +5,6 @@ import ./helpers { any_plan }
 import ./history { stops_of }
 import ./scenario { DayNumber, Scenario, make_scenario }
 import ./sites { Site }
-import ./town { JobIndex }
 
 type Choice = Int where 0 <= it < 1000
 

@@ -108,3 +108,37 @@ test "a high fee is paid for a full load, but not for one bag" {
   day.load(ids_of(day.pile_here()))
   expect plan_drop(day, :dump).ids.size == dropped
 }
+
+// The truck has come to the site with the whole pile of the town's only customer.
+fn after_the_last_job(town: Town, things: [Thing], site: Site) -> Day? {
+  var day = at_job_in(Town { ..town, bookings: town.bookings[..1] }, things)
+  day.load(ids_of(day.pile_here())) catch _ { return none }
+  day.drive(:site(site), same_piles([])) catch _ { return none }
+  day
+}
+
+fn profit_at_the_yard(take day: Day) -> Int {
+  day.drive(:yard, same_piles([]))
+  day.books.profit()
+}
+
+type Load = List<Thing> where 1 <= it.size <= 12
+
+test "with no customer left, going home after the pick never makes less than keeping it all" (
+  things: Load,
+  site: Site,
+  changed: Terms?,
+) {
+  var town = Town { ..one_street_town(), limits: Limits { space: 1000, weight: 10_000 } }
+  if changed is some(terms) {
+    town.dump.terms = terms
+    town.scrapyard.terms = terms
+    town.charity.terms = terms
+  }
+
+  arrived = after_the_last_job(town, things, site) else return
+  var picking = arrived, keeping = arrived
+  work_as_planned(edit picking)
+  keeping.unload([])
+  expect profit_at_the_yard(picking) >= profit_at_the_yard(keeping)
+}

@@ -136,6 +136,16 @@ pub spec fn wait_at(town: Town, site: Site, delivered: [Item]) -> Int {
   if delivered.size == 0 { 0 } else { gate_of(town, site).terms.queue }
 }
 
+// All that it costs to hand these items over, less what they fetch. Each minute costs $1.
+pub spec fn cost_to_hand_over(day: Day, site: Site, ids: [Int]) -> Int {
+  delivered = day.truck.items.filter(item => ids.has(item.id))
+  fees_at(day.town, site, delivered)
+    - delivered.sum(item => resale_at(site, item.thing))
+    + wait_at(day.town, site, delivered)
+    + carrying_time(delivered)
+    + shifting_time(day.truck.items, ids)
+}
+
 // What a move adds to each line of the books. A line that's left out doesn't change.
 spec data Entry {
   hauling: Int = 0,
