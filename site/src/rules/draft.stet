@@ -4,7 +4,7 @@ import ./books { Books, Deed }
 import ./day { Day, Move, Offer }
 import ./junk { Item, ids_of }
 import ./packing { in_loading_order, plan_drop, plan_load }
-import ./rulebook { cost_to_hand_over, cost_to_keep, is_open, restacking_time }
+import ./rulebook { cost_to_hand_over, cost_to_keep, is_open, may_unload, restacking_time }
 import ./sites { Site }
 import ./town { JobIndex, most_jobs }
 import ./truck { Dig }
@@ -15,14 +15,16 @@ pub data Draft { order: List<Item> = [], ticked: List<Int> = [] }
 
 pub fn suggested_draft(day: Day) -> Draft {
   // Once no customer is left to visit, what's ticked never costs more to hand over than to keep.
-  claim if day.place is :site(site) and every job: JobIndex { not is_open(day, :job(job)) } {
+  claim if day.place is :site(site)
+      and may_unload(day, result.ticked)
+      and every job: JobIndex { not is_open(day, :job(job)) } {
     cost_to_hand_over(day, site, result.ticked)
       <= cost_to_keep(day.truck.items.filter(item => result.ticked.has(item.id)))
   }
 
   if day.phase != :working { return Draft {} }
   if day.place is :site(site) {
-    return Draft { order: day.truck.items.reversed(), ticked: plan_drop(day, site).ids }
+    return Draft { order: day.truck.items.reversed(), ticked: plan_drop(day, site) }
   }
 
   Draft { order: in_loading_order(day, day.pile_here()), ticked: plan_load(day) }

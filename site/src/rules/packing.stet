@@ -1,9 +1,13 @@
 // What the console would load at a job, and hand over at a site.
-import ./books { clearing_bonus, dollars_a_cubic_foot, dollars_a_minute }
+import ./books { Deed, clearing_bonus, dollars_a_cubic_foot, dollars_a_minute, overnight_cost }
 import ./day { Day }
 import ./junk { Item, ids_of, minutes_to_carry, volume_of, weight_of }
 import ./outlets { outlets, outlook, surcharge_at, worth_of_room }
+import ./rulebook {
+  cost_to_hand_over, cost_to_keep, is_open, may_unload, wait_at, carrying_time, is_taken,
+}
 import ./sites { Site }
+import ./town { JobIndex }
 
 // The console only counts on a site that it could reach once the work here is done. It allows this
 // long for the work at first, and if its plan would take longer, it plans again with that time.
@@ -74,7 +78,54 @@ fn has_time_to_finish(day: Day, pile: [Item]) -> Bool {
 // them out.
 pub data Drop { ids: List<Int>, gain: Int }
 
-pub fn plan_drop(day: Day, site: Site) -> Drop {
+// The ids to tick, from the tailgate. A drop's gain counts on its room being filled again. Once no
+// customer is left to do that, a drop that's a loss is cut back to the depth that saves the most.
+pub fn plan_drop(day: Day, site: Site) -> List<Int> {
+  claim if day.place == :site(site) and may_unload(day, result) and not has_customer_left(day) {
+    cost_to_hand_over(day, site, result)
+      <= cost_to_keep(day.truck.items.filter(item => result.has(item.id)))
+  }
+
+  ids = timed_drop(day, site).ids
+  if has_customer_left(day) or saving_from(day, site, ids) >= 0 { return ids }
+
+  var best = List<Int>(), most = 0
+  for count in 1..ids.size {
+    invariant most >= 0 and most == saving_from(day, site, best)
+
+    saving = saving_from(day, site, ids[..count])
+    if saving > most { (best, most) = (ids[..count], saving) }
+  }
+
+  best
+}
+
+fn has_customer_left(day: Day) -> Bool {
+  claim result == any job: JobIndex { is_open(day, :job(job)) }
+
+  any job in 0..day.town.bookings.size { day.obstacle_to(:job(job)) is none }
+}
+
+// How much better it is to hand these items over than to keep them overnight.
+fn saving_from(day: Day, site: Site, ids: [Int]) -> Int {
+  claim if day.place == :site(site) and may_unload(day, ids) {
+    result
+      == cost_to_keep(day.truck.items.filter(item => ids.has(item.id)))
+        - cost_to_hand_over(day, site, ids)
+  }
+
+  dig = day.truck.dig_for(ids)
+  books = Deed.unload(site, dig).books(day.town)
+  prove dig.wanted.sum(overnight_cost) == cost_to_keep(dig.wanted)
+  prove books.handling == wait_at(day.town, site, dig.wanted) + carrying_time(dig.wanted)
+  prove if day.place == :site(site) and may_unload(day, ids) {
+    every item in dig.wanted { is_taken(day.town, site, item.thing.kind) }
+  }
+
+  books.profit() + dig.wanted.sum(overnight_cost)
+}
+
+fn timed_drop(day: Day, site: Site) -> Drop {
   var allowed = least_work_minutes
   loop {
     drop = best_drop(day, site, allowed)

@@ -31,8 +31,8 @@ test "when a pile is too heavy, the rubble stays and the metal goes" {
 }
 
 test "a good sofa is kept from the dump only while the charity shop can still be reached" {
-  expect plan_drop(carrying([:sofa, :bags]), :dump).ids == [1]
-  expect plan_drop(carrying([:sofa, :bags], charity_closes: 8 * 60 + 20), :dump).ids == [1, 0]
+  expect plan_drop(carrying([:sofa, :bags]), :dump) == [1]
+  expect plan_drop(carrying([:sofa, :bags], charity_closes: 8 * 60 + 20), :dump) == [1, 0]
 }
 
 test "a good sofa isn't kept for a shop that will have closed once the rest is off" {
@@ -45,8 +45,8 @@ test "a good sofa isn't kept for a shop that will have closed once the rest is o
 }
 
 test "a lamp is worth handing over at the tailgate, but not from behind three washers" {
-  expect plan_drop(carrying([:washer, :washer, :washer, :lamp]), :charity).ids == [3]
-  expect plan_drop(carrying([:lamp, :washer, :washer, :washer]), :charity).ids == []
+  expect plan_drop(carrying([:washer, :washer, :washer, :lamp]), :charity) == [3]
+  expect plan_drop(carrying([:lamp, :washer, :washer, :washer]), :charity) == []
 }
 
 test "the console's loads and drops are never refused" (
@@ -97,7 +97,7 @@ test "pipes aren't kept from the dump for a scrapyard whose fee or line would ea
   town.scrapyard.terms = Terms { ..town.scrapyard.terms, fee, queue }
   var day = at_job_in(town, [:pipes, :bags])
   day.load([0, 1])
-  expect plan_drop(day, :dump).ids == if is_kept { [1].list() } else { [1, 0].list() }
+  expect plan_drop(day, :dump) == if is_kept { [1].list() } else { [1, 0].list() }
 }
 
 test "a high fee is paid for a full load, but not for one bag" {
@@ -106,7 +106,7 @@ test "a high fee is paid for a full load, but not for one bag" {
   (things, dropped) = each(([Thing.bags].list(), 0), (List.filled(8, Thing.couch), 8))
   var day = at_job_in(town, things)
   day.load(ids_of(day.pile_here()))
-  expect plan_drop(day, :dump).ids.size == dropped
+  expect plan_drop(day, :dump).size == dropped
 }
 
 // The truck has come to the site with the whole pile of the town's only customer.
@@ -115,6 +115,27 @@ fn after_the_last_job(town: Town, things: [Thing], site: Site) -> Day? {
   day.load(ids_of(day.pile_here())) catch _ { return none }
   day.drive(:site(site), same_piles([])) catch _ { return none }
   day
+}
+
+test "with no customer left, a pick that's a loss is cut back to what does pay" {
+  // The couch saves $6. The mattress would save $23 more, but it's behind $30 of shifting.
+  var town = one_street_town()
+  town.dump.terms.fee = 30
+  day = after_the_last_job(town, [:mattress, :washer, :washer, :washer, :couch], :dump)
+    else panic("it all fits")
+  expect plan_drop(day, :dump) == [4]
+}
+
+test "one bag is ticked in spite of the usual fee, for just as long as a customer can be reached" {
+  // The truck is at the dump at 8:28, and the other customer is 19 minutes away.
+  (leaves, picked) = each((8 * 60 + 48, 1), (8 * 60 + 47, 0))
+  var town = one_street_town()
+  town.bookings = town.bookings[..2]
+  town.bookings[1].leaves = leaves
+  var day = at_job_in(town, [:bags])
+  day.load([0])
+  day.drive(:site(:dump), same_piles([]))
+  expect plan_drop(day, :dump).size == picked
 }
 
 fn profit_at_the_yard(take day: Day) -> Int {
