@@ -1,7 +1,14 @@
 // The names on the map are clear of each other and inside it, and a tap on one chooses its place.
+import json
+import random { Rng }
 import test_tabs { BoundingBox, BrowserTab, css, open_blank_tab }
 import ./app
 import ./driver { begin_own_day, fill }
+import ./form { all_corners }
+import ./rules/helpers { largest_town, plan_for }
+import ./rules/own_days { Edit, OwnDays }
+import ./rules/town { Town }
+import ./rules/truck { usual_limits }
 
 with test_tabs
 
@@ -77,5 +84,63 @@ test "long names on the corners that new bookings get aren't cut off by the map'
       expect is_inside(tab.bounding_box(name), tab.bounding_box(map))
       expect tab.texts(name)[0].starts_with("Mrs. Van")
     }
+  }
+}
+
+// The widest letters and the narrowest, in several scripts, and more than could ever fit.
+const odd_names: List<Text> = [
+  "Al", "Mrs Montgomery", "WWWWWWWWWWWWWWWW", "illililililililililil", "Щербакова-Жуковская",
+  "山田太郎と山田花子の家", "🚚🚚🚚🚚🚚🚚🚚🚚", "عبد الرحمن بن محمد", "Émile (pig) Jägerquäpp",
+  "Wolfeschlegelsteinhausen".repeat(20),
+]
+
+// Fourteen places on a few streets, so that they're close, and often at an edge.
+fn crowded_town(edit rng: Rng) -> Town {
+  streets = rng.sample([0, 1, 2, 3, 4, 5], rng.between(2, 4))
+  corners = rng.sample(all_corners.filter(corner => streets.has(corner.y)), 14)
+  var town = largest_town(usual_limits), names = odd_names
+  rng.shuffle(edit names)
+  for job in 0..10 {
+    town.bookings[job].name = names[job]
+    town.bookings[job].corner = corners[job]
+  }
+
+  town.dump.corner = corners[10]
+  town.scrapyard.corner = corners[11]
+  town.charity.corner = corners[12]
+  town.yard = corners[13]
+  town
+}
+
+fn expect_clear_names(tab: BrowserTab, town: Town) {
+  (panel, shown) = (tab.bounding_box(map), tab.texts(css(".marker .name")))
+  boxes = tab.bounding_boxes(css(".marker .name"))
+  for at, place in town.places() {
+    name = town.name_of(place)
+    expect shown[at] == name
+      or (shown[at].strip_suffix("…") is some(start) and start != "" and name.starts_with(start))
+    expect is_inside(boxes[at], panel)
+
+    // These are all that a tap could land on, if it's to choose another place.
+    others = css(".marker:not([data-place='{name}']) :is(.name, .plate, .until)")
+    expect not tab.bounding_boxes(others).any(other => other.overlaps(boxes[at]))
+  }
+}
+
+test "in any town and at any width, each name is inside the map, and clear of every other place" {
+  set_time_limit(120s)
+  var rng = random.new(each(0..6)), own = OwnDays()
+  town = crowded_town(edit rng)
+  _ = own.save(Edit { id: none, name: "Crowded", plan: plan_for(town), has_new_piles: false })
+  tab = open_blank_tab()
+  tab.store(:local, "own_days", json.encode(own))
+  tab.visit("/")
+  tab.press("d")
+  tab.click("Play Crowded")
+
+  // The map is at its smallest at each of the first four.
+  for width in [320, 620, 980, 1150, rng.between(320, 1600)] {
+    tab.resize(width, 900)
+    expect_clear_names(tab, town)
   }
 }
