@@ -80,7 +80,10 @@ test "on a crowded map, each name is inside the map and clear of the next" {
   tab = playing_largest(trucks[1])
   tab.resize(each(360, 1366), 900)
   map = tab.bounding_box(css(".map-panel"))
-  expect tab.texts(css(".marker .name"))[9..] == ["Émile…", "Dump", "Scrap…", "Chari…", "Yard"]
+  names = tab.texts(css(".marker .name"))
+  expect names[8].starts_with("Émi") and names[8].ends_with("…")
+  expect names[11].starts_with("Scr") and names[11].ends_with("…")
+  expect (names[10], names[12], names[13]) == ("Dump", "Charity shop", "Yard")
   boxes = ["Dump", "Scrapyard", "Charity shop", "Yard"].map(
     name => tab.bounding_box(css(".marker[data-place='{name}'] .name"))
   )

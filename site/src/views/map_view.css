@@ -19,20 +19,10 @@
 .plate { fill: var(--tone); stroke: var(--card); stroke-width: 3 }
 .initial { fill: var(--card); font-size: 14px; font-weight: 700; text-anchor: middle }
 .name, .until { stroke: var(--card); stroke-width: 3; stroke-linejoin: round; paint-order: stroke }
-.name { fill: var(--tone); font-size: 13px; font-weight: 700 }
+.name { fill: var(--tone); font-weight: 700; text-rendering: geometricPrecision }
 .until { fill: var(--muted-foreground); font-size: 11px }
-
-.short .name { translate: -21px 34px; text-anchor: middle }
-.short .until { display: none }
 
 /* One slide follows the other, so the truck keeps to the streets. */
 .across { transition: translate 0.45s ease-in; color: #17332a; pointer-events: none }
 .down { transition: translate 0.3s 0.45s ease-out }
 .you { fill: var(--amber); stroke: var(--card); stroke-width: 3 }
-
-/* The map is small on a phone, and beside the console on a tablet. */
-@media (width < 620px), (980px <= width < 1150px) {
-  .name { translate: -21px 37px; font-size: 20px; text-anchor: middle }
-  .short .name { font-size: 17px }
-  .until { display: none }
-}

@@ -1,18 +1,16 @@
 // The town, the way that the truck has come, and the way that it might go next.
+import browser
 import icons { Icon }
-import unicode
+import viewport
 import ../game
+import ../map_layout { Label, Room, block_height, block_width, edges_of, indent, room_at, x_of, y_of }
 import ../rules/day { Day }
-import ../rules/town { Corner, Place, Town, blocks_across, blocks_down }
+import ../rules/town { Place, Town, blocks_across, blocks_down }
 import ../words
 import ./pins { initial_of, site_icon, tone_of }
 
-const block_width = 64
-const block_height = 50
-
-fn x_of(corner: Corner) -> Int { corner.x * block_width }
-
-fn y_of(corner: Corner) -> Int { corner.y * block_height }
+// The map is small on a phone, and beside the console on a tablet.
+live is_small_map = viewport.width < 620 or 980 <= viewport.width < 1150
 
 // The truck goes across town first, and then up or down.
 fn route_through(day: Day, places: [Place]) -> Text {
@@ -40,27 +38,9 @@ fn places_visited(day: Day) -> List<Place> {
   places
 }
 
-// The map takes in another block on each side that has a place on its outermost avenue, and has
-// room for the labels under its last street.
 fn view_box(town: Town) -> Text {
-  avenues = town.places().map(place => town.corner_of(place).x)
-  left = if avenues.has(0) { block_width } else { 0 }
-  right = if avenues.has(blocks_across) { block_width } else { 0 }
-  below = if town.places().any(place => town.corner_of(place).y == blocks_down) { 8 } else { 0 }
-  "{14 - left} -30 {790 + left + right} {310 + below}"
-}
-
-// Labels can only collide along a street. One with a neighbor on the next corner is short, and goes
-// under its marker.
-fn is_hemmed_in(town: Town, corner: Corner) -> Bool {
-  town.places().any(place => {
-    other = town.corner_of(place)
-    other.y == corner.y and (other.x - corner.x).abs() == 1
-  })
-}
-
-fn label_of(name: Str, is_short: Bool) -> Text {
-  unicode.truncate(name, if is_short { 6 } else { 12 })
+  edges = edges_of(town)
+  "{edges.left} {edges.top} {edges.right - edges.left} {edges.bottom - edges.top}"
 }
 
 pub view MapPanel() {
@@ -112,14 +92,13 @@ view Blocks() {
 view Marker(place: Place) {
   live town = game.day.town
   live corner = @town.corner_of(place)
-  live is_short = is_hemmed_in(@town, @corner)
+  live room = room_at(@town, @corner, @is_small_map)
   live obstacle = game.day.obstacle_to(place)
   live can_go = game.day.phase == :choosing and @obstacle is none
 
   <g
     role="presentation"
     class="marker {tone_of(place)}"
-    class.short={@is_short}
     class.can-go={@can_go}
     class.is-past={@obstacle == :cleared or @obstacle == :too_late}
     data-place={@town.name_of(place)}
@@ -141,9 +120,9 @@ view Marker(place: Place) {
       :site(site) => <Icon name={site_icon(site)} x="-8" y="-8" width="16" height="16"/>
       :yard => <Icon name={icons.house} x="-8" y="-8" width="16" height="16"/>
     }
-    <text class="name" x="21" y="-6">{label_of(@town.name_of(place), @is_short)}</text>
-    if @town.deadline(place) is some(time) {
-      <text class="until" x="21" y="16">
+    <Name name={@town.name_of(place)} room={@room}/>
+    if @room.lettering == :beside and @town.deadline(place) is some(time) {
+      <text class="until" x={indent} y="16">
         if @obstacle == :cleared {
           "cleared"
         } else if @town.opening(place) is some(opens) and game.day.clock < opens {
@@ -154,4 +133,34 @@ view Marker(place: Place) {
       </text>
     }
   </g>
+}
+
+// Only the browser knows how wide a name is, since each device has its own font.
+fn measured_label(name: Str, room: Room) -> Label {
+  pen = OffscreenCanvas(1, 1).get_context("2d") else panic("a new canvas has a 2D context")
+  family = window.get_computed_style(document.document_element).get_property_value("font-family")
+  pen.font = "bold {room.lettering.size}px {family}"
+  room.label_for(name, text => pen.measure_text(text).width)
+}
+
+// textLength holds it to the width that was measured, however the map is scaled.
+view Name(name: Text, room: Room) {
+  var label = measured_label(name, room)
+
+  task measure_again {
+    restart on name, room
+
+    @label = measured_label(name, room)
+  }
+
+  <text
+    class="name"
+    x={@label.x}
+    y={room.lettering.baseline}
+    font-size={room.lettering.size}
+    textLength={@label.width}
+    lengthAdjust="spacingAndGlyphs"
+  >
+    {@label.text}
+  </text>
 }
