@@ -1,5 +1,5 @@
-// The proof that confirming at a site does just what the draft gives the page to show. None of this
-// is built into the page.
+// The proofs that confirming does just what the draft gives the page to show. None of this is built
+// into the page.
 import ./books { Deed }
 import ./day { Day, Piles }
 import ./draft { Draft }
@@ -64,4 +64,11 @@ proof fn a_delivery_is_booked(before: Day, site: Site, ids: [Int], dig: Dig, aft
   require before.place == :site(site) and is_delivery(before, ids, dig.shifting_minutes(), after)
   require dig.wanted == before.truck.items.filter(item => ids.has(item.id))
   claim after.books == before.books.plus(Deed.unload(site, dig).books(before.town))
+}
+
+// At a job, the ticked things go on behind the old load, in the order of the list.
+pub proof fn loading_follows_the_list(before: Day, draft: Draft, piles: Piles, after: Day) {
+  require before.place is :job(_) and is_move(before, draft.move_in(before), piles, after)
+  claim ids_of(after.truck.items)
+    == ids_of(before.truck.items) + ids_of(draft.order.filter(item => draft.ticked.has(item.id)))
 }

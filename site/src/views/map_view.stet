@@ -3,7 +3,9 @@ import browser
 import icons { Icon }
 import viewport
 import ../game
-import ../map_layout { Label, Room, block_height, block_width, edges_of, indent, room_at, x_of, y_of }
+import ../map_layout {
+  Label, Room, block_height, block_width, edges_of, indent, room_at, x_of, y_of,
+}
 import ../rules/day { Day }
 import ../rules/town { Place, Town, blocks_across, blocks_down }
 import ../words
