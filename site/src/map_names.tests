@@ -3,7 +3,7 @@ import json
 import random { Rng }
 import test_tabs { BoundingBox, BrowserTab, css, open_blank_tab }
 import ./app
-import ./driver { begin_own_day, fill }
+import ./driver { begin_own_day, fill, stop }
 import ./form { all_corners }
 import ./rules/helpers { largest_town, plan_for }
 import ./rules/own_days { Edit, OwnDays }
@@ -143,4 +143,15 @@ test "in any town and at any width, each name is inside the map, and clear of ev
     tab.resize(width, 900)
     expect_clear_names(tab, town)
   }
+}
+
+// A name that was measured in another font would still fit, but with its letters squeezed.
+test "names on the map have the same proportions as elsewhere on the page" {
+  tab = open_with_touch()
+  tab.click(stop("Yard"))
+  ratios = ["Baptiste", "Gupta", "Nakamura", "Underhill"].map(name => {
+    tab.bounding_box(label(name)).width / tab.bounding_box(css(".let-downs b", text: name)).width
+  })
+
+  expect ratios.all(ratio => (ratio / ratios[0] - 1.0).abs() < 0.03)
 }

@@ -140,7 +140,7 @@ view Marker(place: Place) {
 // Only the browser knows how wide a name is, since each device has its own font.
 fn measured_label(name: Str, room: Room) -> Label {
   pen = OffscreenCanvas(1, 1).get_context("2d") else panic("a new canvas has a 2D context")
-  family = window.get_computed_style(document.document_element).get_property_value("font-family")
+  family = window.get_computed_style(document.body).get_property_value("font-family")
   pen.font = "bold {room.lettering.size}px {family}"
   room.label_for(name, text => pen.measure_text(text).width)
 }
