@@ -28,8 +28,8 @@ pub fn edges_of(town: Town) -> Edges {
 // A name goes under its marker on a small map, or if it has a neighbor on the next corner. Each of
 // these keeps it clear of the streets above and below, so only its own street can crowd it.
 pub table Lettering | size: Int | baseline: Int {
-  beside            | 13        | -6
-  under             | 13        | 28
+  beside            | 13        | -5
+  under             | 13        | 27
   large             | 20        | 30
   large_hemmed_in   | 17        | 30
 }

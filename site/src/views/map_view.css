@@ -16,7 +16,8 @@
   &.is-past { opacity: 0.5 }
 }
 
-.plate { fill: var(--tone); stroke: var(--card); stroke-width: 3 }
+/* In a tall font, a name on the street above can reach the rim, so the rim takes no taps. */
+.plate { fill: var(--tone); stroke: var(--card); stroke-width: 3; pointer-events: fill }
 .initial { fill: var(--card); font-size: 14px; font-weight: 700; text-anchor: middle }
 .name, .until { stroke: var(--card); stroke-width: 3; stroke-linejoin: round; paint-order: stroke }
 .name { fill: var(--tone); font-weight: 700; text-rendering: geometricPrecision }
