@@ -116,6 +116,8 @@ fn saving_from(day: Day, site: Site, ids: [Int]) -> Int {
 
   dig = day.truck.dig_for(ids)
   books = Deed.unload(site, dig).books(day.town)
+
+  // Each part agrees with the rulebook. The fees and the resale do if the site takes every item.
   prove dig.wanted.sum(overnight_cost) == cost_to_keep(dig.wanted)
   prove books.handling == wait_at(day.town, site, dig.wanted) + carrying_time(dig.wanted)
   prove if day.place == :site(site) and may_unload(day, ids) {
