@@ -104,3 +104,18 @@ test "the end of a numbered day names the customers who were let down, at no cos
     "Lindqvist, never visited", "Nakamura, 40 cu ft left", "Underhill, never visited",
   ]
 }
+
+test "pressing only G plays the console's day with a big truck, a dear dump, a window and let-downs" {
+  set_time_limit(120s)
+  tab = open_tab("/")
+  begin_own_day(tab, "Tuesday")
+  fill(tab, [
+    ("Truck, cu ft", "480"), ("Truck, lb", "4,000"), ("Each let-down, $", "200"),
+    ("Dump: Fee, $", "65"), ("Dump: Line, min", "20"), ("Booking 1: From", "13:00"),
+  ])
+  tab.click("Save")
+  expect verdict_on_following(tab) == ["That's just what the console makes of this day."]
+  expect figures(tab)[..2] == ["4:26 pm", "$783"] and figures(tab).last() == "62 min"
+  expect tab.texts(css(".comparison td:nth-child(2)"))[0] == "6 of 7"
+  expect tab.texts(css(".verdict dd")) == ["$783", "$783", "$93"]
+}

@@ -171,3 +171,24 @@ test "an eleventh booking can't be added, nor the last one removed" {
 
   expect tab.is_disabled("Remove Booking 1")
 }
+
+test "two customers may share a name, and each keeps their own corner and pile" {
+  tab = tuesday_with([("Booking 6: Customer", "Smith"), ("Booking 7: Customer", "Smith")])
+  expect tab.texts(stop("Smith", ".who b")) == ["Smith", "Smith"]
+  for (booking, arrival, volume) in [(7, "8:17 am", 115), (6, "8:46 am", 190)] {
+    tab.click(css(".jobs li:nth-child({booking}) .stop"))
+    expect figures(tab)[0] == arrival and tab.has_text(css(".work-header"), "It's {volume},")
+    tab.click("All")
+    confirm(tab)
+  }
+
+  expect figures(tab)[..2] == ["9:03 am", "$392"]
+}
+
+test "bad entries are counted, each is explained, and the focus goes to the first" {
+  tab = tuesday_with([("Start", "05:59"), ("Booking 2: Customer", " ")])
+  expect tab.texts(css(".field-error"))
+    == ["Choose a time from 6:00 am to noon.", "Enter the customer's name."]
+  expect tab.is_visible("2 entries need fixing.")
+  expect tab.is_focused("Start") and tab.stored(:local, "own_days") is none
+}

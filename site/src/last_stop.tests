@@ -1,12 +1,12 @@
 // The console's pick once no customer is left. Each test is on a copy of day 1 that has only
 // Nakamura, until 8:10 am.
-import test_tabs { BrowserTab, css, open_tab }
+import test_tabs { BrowserTab, css, open_tab, wait }
 import ./app
 import ./driver { begin_own_day, checkbox, confirm, figures, fill, stop }
 
 with test_tabs
 
-fn at_the_dump_with(things: [Str], fee: Str = "20") -> BrowserTab {
+fn after_loading(things: [Str], fee: Str = "20") -> BrowserTab {
   tab = open_tab("/")
   begin_own_day(tab, "Tuesday")
   for booking in [7, 5, 4, 3, 2, 1] { tab.click("Remove Booking {booking}") }
@@ -18,6 +18,11 @@ fn at_the_dump_with(things: [Str], fee: Str = "20") -> BrowserTab {
   for thing in things { tab.click(checkbox(thing)) }
 
   confirm(tab)
+  tab
+}
+
+fn at_the_dump_with(things: [Str], fee: Str = "20") -> BrowserTab {
+  tab = after_loading(things, fee: fee)
   tab.click(stop("Dump"))
   tab
 }
@@ -47,4 +52,17 @@ test "a mattress is worth handing over where there's no fee" {
   tab = at_the_dump_with(["mattress"], fee: "0")
   expect ticked(tab) == ["Mattress"]
   expect end_the_day(tab) == ["8:39 am", "−$18"]
+}
+
+test "a site where nothing would be ticked is marked Skip, and the review says why" {
+  tab = after_loading(["mattress"])
+  expect tab.texts(css(".suggestion h2")) == ["The console suggests Yard"]
+  expect tab.texts(css(".suggestion p")) == ["No stop that's left looks worth the time."]
+  expect tab.texts(stop("Dump", ".outlook b")) == ["Skip"]
+  tab.click(stop("Dump"))
+  tab.click("Keep it all")
+  tab.click(stop("Yard"))
+  wait(1s)
+  expect tab.texts(css(".departures li:last-child p > *"))
+    == ["8:09 am: Dump, not Yard", "The console saw nothing to do there."]
 }

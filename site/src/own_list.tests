@@ -2,7 +2,7 @@
 import json
 import test_tabs { BrowserTab, css, open_blank_tab, open_tab }
 import ./app
-import ./driver { figures, listed_days, stop, work_at }
+import ./driver { begin_own_day, figures, listed_days, open_day, stop, work_at }
 import ./rules/own_days { Edit, OwnDays }
 import ./rules/plan { Plan }
 import ./rules/scenario { make_scenario }
@@ -111,4 +111,15 @@ test "the warning about an unfinished game is repeated above the numbered days' 
     == ["Tuesday isn't finished, and its stops will be lost."]
   tab.click("Play day 42")
   expect tab.is_visible("Day 42") and figures(tab)[0] == "8:00 am"
+}
+
+test "an own day forgets the numbered day that it was copied from" {
+  tab = open_day(42)
+  begin_own_day(tab, "Tuesday")
+  tab.click("Save")
+  tab.click("Tuesday")
+  expect tab.value("Day number") == "2"
+  tab.click("Delete Tuesday")
+  tab.click("Delete it")
+  expect tab.is_visible("Day 1") and figures(tab)[0] == "8:00 am"
 }

@@ -228,3 +228,39 @@ test "an own day's result shows at once, and its review is never that of other f
 
   expect tab.texts(css(".comparison td:nth-child(3)"))[0] == "1 of 1"
 }
+
+test "a booking whose job type changes gets a pile of that type, and the others keep theirs" {
+  set_time_limit(120s)
+  tab = open_tab("/")
+  begin_own_day(tab, "Tuesday")
+  tab.click("Save")
+  edit_tuesday(tab)
+  tab.type("Booking 6: Job", "Renovation")
+  tab.click("Save")
+  expect tab.texts(stop("Nakamura", ".who small")) == ["Renovation, until 2:00 pm"]
+
+  pile = pile_at(tab, "Nakamura")
+  found = pile[0].strip_prefix("They said 120 cu ft. It's ") else panic("the quote stays")
+  expect (found.cut(',').0.to_int() else 0) > 120
+  expect not ["Mattress", "Torn couch", "Good sofa", "Dead fridge", "Old TVs"].any(
+    it => pile.has(it)
+  )
+  expect pile_at(tab, "Underhill") == underhills_pile
+}
+
+test "correcting a customer's name clears the best and starts the day again, after a warning" {
+  set_time_limit(120s)
+  tab = open_tab("/")
+  begin_own_day(tab, "Tuesday")
+  tab.click("Save")
+  work_at(tab, ["Nakamura"])
+  tab.click(stop("Yard"))
+  expect figures(tab)[0] == "8:31 am" and listed_in(tab) == ["Tuesday", "Best: $5"]
+
+  edit_tuesday(tab)
+  tab.type("Booking 1: Customer", "Abbot")
+  tab.click("Save")
+  expect tab.texts(css(".losses p")) == ["Its best, $5, will be cleared.", best_and_game[1]]
+  tab.click("Save it")
+  expect figures(tab)[0] == "8:00 am" and listed_in(tab) == ["Tuesday", "No best yet"]
+}

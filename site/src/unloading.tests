@@ -103,3 +103,15 @@ test "the partners can change their minds at the gate" {
   expect figures(tab) == ["9:10 am", "$385", "$455", "$0", "$0", "$70", "0 min"]
   expect tab.texts(stop("Dump", ".obstacle")) == ["You're here"]
 }
+
+test "the log can be sorted by profit, either way, without changing the day" {
+  tab = with_two_jobs_aboard()
+  work_at(tab, ["Dump"])
+  cells = css(".log tbody tr[aria-rowindex] :is(td, th)")
+  expect tab.texts(cells).chunks(9).map(row => row[8]) == ["+$241", "+$161", "−$165"]
+  for order in ["Dump, Underhill, Nakamura", "Nakamura, Underhill, Dump"] {
+    tab.click(css(".log thead button", text: "Profit"))
+    expect tab.texts(cells).chunks(9).map(row => row[0]).join(", ") == order
+    expect figures(tab)[..2] == ["10:06 am", "$237"]
+  }
+}
