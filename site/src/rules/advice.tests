@@ -1,7 +1,7 @@
 import ./habits { next_stop }
 import ./helpers { any_plan, fingerprint, one_street_town, same_piles }
 import ./junk { Thing, ids_of }
-import ./scenario { DayNumber, make_scenario }
+import ./scenario { DayNumber, Scenario, make_scenario }
 import ./town { Time, Town }
 
 // The truck is at job 6, a block from the charity shop, with this load aboard.
@@ -61,8 +61,7 @@ test "a stop where nothing would be moved isn't considered" {
 }
 
 // Every forecast and pick as the console plays a day, and what trusting the quotes makes of it.
-fn console_log(number: DayNumber) -> List<Text> {
-  scenario = make_scenario(number)
+fn console_log(scenario: Scenario) -> List<Text> {
   var day = Day(scenario.town), naive = Day(scenario.town), lines = List<Text>()
   while day.phase != :over {
     advice = advise(day)
@@ -79,11 +78,19 @@ fn console_log(number: DayNumber) -> List<Text> {
   lines + ["{day.books.profit()} {naive.books.profit()}"]
 }
 
-// The owner wants numbered days' advice to stay as it is, so don't just copy in a new value.
-test "the advice on numbered days is as it has always been" {
+// A game's review compares it with the console's play, so a change here changes what people are
+// told about days that they've already played. Don't just copy in a new value.
+test "the console's forecasts, picks and loads on seven numbered days match their fingerprint" {
   set_time_limit(120s)
-  expect fingerprint([1, 2, 3, 42, 365, 4096, 9999].flat_map(number => console_log(number)))
-    == 2487998970
+  days = [1, 2, 3, 42, 365, 4096, 9999].map(number => make_scenario(number))
+  expect fingerprint(days.flat_map(scenario => console_log(scenario))) == 2487998970
+}
+
+// Only own days have surcharges, windows and let-downs, and the second way to forecast.
+test "the console's forecasts, picks and loads on twelve own days match their fingerprint" {
+  set_time_limit(120s)
+  days = List.filled_by(12, seed => any_plan(seed).scenario())
+  expect fingerprint(days.flat_map(scenario => console_log(scenario))) == 1051630211
 }
 
 test "a job that's only worth its let-down is suggested only if there is one" {

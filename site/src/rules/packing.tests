@@ -109,6 +109,17 @@ test "a high fee is paid for a full load, but not for one bag" {
   expect plan_drop(day, :dump).size == dropped
 }
 
+test "a surcharge has to be covered after the room's rounding, which costs two odd volumes $1" {
+  // With nobody to use their room, the mattresses save $25 each. The usual fee is $20.
+  (fee, dropped) = each((68, 2), (69, 0))
+  var town = one_street_town()
+  town.bookings = town.bookings[..1]
+  town.dump.terms.fee = fee
+  var day = at_job_in(town, [:mattress, :mattress])
+  day.load([0, 1])
+  expect rough_drop(day, :dump).ids.size == dropped
+}
+
 // The truck has come to the site with the whole pile of the town's only customer.
 fn after_the_last_job(town: Town, things: [Thing], site: Site) -> Day? {
   var day = at_job_in(Town { ..town, bookings: town.bookings[..1] }, things)
