@@ -27,7 +27,7 @@ pub fn stop(name: Str, part: Str = "") -> Text { css(".stop[data-place='{name}']
 // The time, the profit, hauling, resale, fees, wages and fuel, and shifting.
 pub fn figures(tab: BrowserTab) -> List<Text> { tab.texts(css(".figures dd")) }
 
-// Drives to each place, and does the work there as the console has planned it.
+// Drives to each place, and does the work there as the console has ticked it.
 pub fn work_at(tab: BrowserTab, names: [Str]) {
   for name in names {
     tab.click(stop(name))

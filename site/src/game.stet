@@ -6,8 +6,9 @@ import extra/sortable
 import ./rules/advice { Advice, advise }
 import ./rules/bests { Bests }
 import ./rules/day { Move }
-import ./rules/draft { Draft, SavedDraft, draft_behind, suggested_draft }
+import ./rules/draft { Draft, SavedDraft, draft_behind }
 import ./rules/own_days { Edit, OwnDays, OwnGame }
+import ./rules/picks { suggested_draft }
 import ./rules/plan { Plan }
 import ./rules/replay { replay }
 import ./rules/review { Review, review_of }

@@ -1,9 +1,9 @@
 // How times, money and the console's findings are put into words.
-import ./rules/day { Day, Obstacle, Offer }
+import ./rules/day { Day, Obstacle, Offer, no_piles }
 import ./rules/guess { Fit, Guess, evidence_in, guess_at }
 import ./rules/junk { Kind, volume_of }
 import ./rules/books { Deed }
-import ./rules/advice { work_on_arrival }
+import ./rules/picks { draft_on_arrival }
 import ./rules/sites { Site, Terms }
 import ./rules/town { JobIndex, Place }
 
@@ -112,7 +112,7 @@ fn reason_for_job(day: Day, job: JobIndex) -> Text {
 fn spare_weight(day: Day) -> Text { "{day.truck.free_weight().with_commas()} lb" }
 
 fn reason_for_site(day: Day, site: Site) -> Text {
-  dig = day.truck.dig_for(work_on_arrival(day, :site(site)).ticked)
+  dig = day.truck.dig_for(draft_on_arrival(day, :site(site), no_piles).ticked)
   books = Deed.unload(site, dig).books(day.town)
   money = if books.fees == 0 {
     "and earn {dollars(books.resale)}"

@@ -3,10 +3,9 @@
 import random
 import ./books { dollars_a_minute, overnight_cost }
 import ./day { Day, Piles }
-import ./draft { Draft, suggested_draft, work_as_planned }
 import ./guess { guess_at }
 import ./habits { Habit, finish_day, take_a_step }
-import ./packing { work_roughly }
+import ./picks { draft_on_arrival, work_carefully, work_roughly }
 import ./piles { make_pile, usual_excess }
 import ./rulebook { is_open, is_taken }
 import ./town { Place, most_jobs }
@@ -40,20 +39,13 @@ pub fn advise(day: Day) -> Advice {
   var best = forecast_for(day, :yard, worlds), forecasts = [best].list()
   for place in day.town.places() {
     if place == :yard or day.obstacle_to(place) is not none { continue }
-    if worlds.all(piles => work_on_arrival(day, place, piles).ticked.is_empty()) { continue }
+    if worlds.all(piles => draft_on_arrival(day, place, piles).ticked.is_empty()) { continue }
     forecast = forecast_for(day, place, worlds)
     forecasts.push(forecast)
     if forecast.profit > best.profit { best = forecast }
   }
 
   Advice { best, forecasts }
-}
-
-// What the console would load or unload once it got to an open stop.
-pub fn work_on_arrival(day: Day, place: Place, piles: Piles = [[]; most_jobs]) -> Draft {
-  var later = day
-  later.drive(place, piles) catch _ { panic("only open stops are planned for") }
-  suggested_draft(later)
 }
 
 // The worlds are spread evenly over each guess's range. Each job has a seed of its own, so that
@@ -110,7 +102,7 @@ fn profit_if_ended(day: Day) -> Int {
 pub fn follow_console(edit day: Day, piles: Piles) {
   while day.phase != :over {
     if day.phase == :working {
-      work_as_planned(edit day)
+      work_carefully(edit day)
     } else {
       day.drive(advise(day).best.place, piles) catch _ { panic("the suggestion was blocked") }
     }

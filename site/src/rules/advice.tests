@@ -70,7 +70,7 @@ fn console_log(scenario: Scenario) -> List<Text> {
     }
 
     day.drive(advice.best.place, scenario.piles)
-    if day.phase == :working { work_as_planned(edit day) }
+    if day.phase == :working { work_carefully(edit day) }
     lines.push(day.truck.items.map(item => "{item.id}").join(" "))
   }
 

@@ -15,6 +15,10 @@ import ./truck { Truck, is_time_to_dig }
 // What's really waiting at each job. Those past the town's last booking are empty.
 pub type Piles = [List<Item>; most_jobs]
 
+// Only a drive to a job looks at the piles. Any other move can be made with these in their place,
+// which is how the console makes one without being given the real ones.
+pub const no_piles: Piles = [[]; most_jobs]
+
 // A pile that has been seen: its whole volume, and the items that are still there.
 pub data SeenPile { volume: Int, left: List<Item> }
 

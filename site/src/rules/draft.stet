@@ -3,37 +3,20 @@ import json { Json }
 import ./books { Books, Deed }
 import ./day { Day, Move, Offer }
 import ./junk { Item, ids_of }
-import ./packing { in_loading_order, plan_drop, plan_load }
-import ./rulebook { cost_to_hand_over, cost_to_keep, is_open, may_unload, restacking_time }
+import ./packing { in_loading_order }
+import ./rulebook { restacking_time }
 import ./sites { Site }
-import ./town { JobIndex, most_jobs }
 import ./truck { Dig }
 
 // At a job, `order` is the pile in the order it would go on. At a site, it's the load from the
 // tailgate, with what stays in the order it would be left. Only the `ticked` ids go on or come off.
 pub data Draft { order: List<Item> = [], ticked: List<Int> = [] }
 
-pub fn suggested_draft(day: Day) -> Draft {
-  // Once no customer is left to visit, what's ticked never costs more to hand over than to keep.
-  claim if day.place is :site(site)
-      and may_unload(day, result.ticked)
-      and every job: JobIndex { not is_open(day, :job(job)) } {
-    cost_to_hand_over(day, site, result.ticked)
-      <= cost_to_keep(day.truck.items.filter(item => result.ticked.has(item.id)))
-  }
-
-  if day.phase != :working { return Draft {} }
-  if day.place is :site(site) {
-    return Draft { order: day.truck.items.reversed(), ticked: plan_drop(day, site) }
-  }
-
-  Draft { order: in_loading_order(day, day.pile_here()), ticked: plan_load(day) }
-}
-
-// The console does its work by confirming the draft that it offers, just as the partners would.
-pub fn work_as_planned(edit day: Day) {
-  move = suggested_draft(day).move_in(day)
-  day.play(move, [[]; most_jobs]) catch _ { panic("the console's work was refused") }
+// The order of a stop's list, until the partners change it.
+pub fn order_offered(day: Day) -> List<Item> {
+  if day.phase != :working { return [] }
+  if day.place is :site(_) { return day.truck.items.reversed() }
+  in_loading_order(day, day.pile_here())
 }
 
 // A draft as it's saved. It has only ids, so that a save can't make up an item.
@@ -54,7 +37,7 @@ pub fn draft_behind(move: Move) -> SavedDraft? {
 
 // A save may have been damaged, so this leaves out whatever can't be ticked at this stop.
 pub fn SavedDraft.restored_in(self, day: Day) -> Draft {
-  offered = suggested_draft(day).order
+  offered = order_offered(day)
   var ticked = offered.filter(item => @ticked.has(item.id))
   if day.place is :site(site) {
     ticked.retain(item => day.town.accepts(site, item.thing.kind))

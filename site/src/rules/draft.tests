@@ -1,10 +1,13 @@
 import random
 import ./advice { advise }
 import ./books { overnight_cost }
+import ./day { no_piles }
 import ./helpers { any_plan }
 import ./history { stops_of }
+import ./picks { suggested_draft }
 import ./scenario { DayNumber, Scenario, make_scenario }
 import ./sites { Site }
+import ./town { JobIndex }
 
 type Choice = Int where 0 <= it < 1000
 
@@ -50,7 +53,7 @@ fn expect_as_shown(day: Day, draft: Draft) {
   layout = draft.layout_in(day)
   does_fit = layout.all(placed => placed.fate != :sticks_out)
   var after = day
-  after.play(draft.move_in(day), [[]; most_jobs]) catch _ {
+  after.play(draft.move_in(day), no_piles) catch _ {
     expect not does_fit
     return
   }
@@ -99,7 +102,7 @@ test "wherever the partners have been, they can take the suggestion and do its w
 // The day once the work is done, or none if it's refused.
 fn after_work(day: Day, move: Move) -> Day? {
   var after = day
-  after.play(move, [[]; most_jobs]) catch _ { return none }
+  after.play(move, no_piles) catch _ { return none }
   after
 }
 

@@ -2,7 +2,7 @@
 import ./books { dollars_a_minute }
 import ./day { Day, Piles }
 import ./guess { guess_at }
-import ./packing { rough_drop, work_roughly }
+import ./picks { rough_drop, work_roughly }
 import ./rulebook { is_open }
 import ./sites { Site }
 import ./town { JobIndex, Place }

@@ -1,5 +1,5 @@
-import ./draft { suggested_draft }
 import ./helpers { any_plan }
+import ./picks { suggested_draft }
 import ./replay { replay }
 import ./scenario { DayNumber, make_scenario }
 

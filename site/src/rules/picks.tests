@@ -1,4 +1,3 @@
-import ./draft { work_as_planned }
 import ./helpers { items_of, one_street_town, same_piles }
 import ./junk { Thing }
 import ./sites { Terms }
@@ -19,20 +18,20 @@ fn carrying(things: [Thing], charity_closes: Time = 14 * 60) -> Day {
 
 test "trash goes in first, and what the charity shop takes goes in last" {
   var day = at_job([:sofa, :bags, :pipes, :lamp, :couch])
-  work_as_planned(edit day)
+  work_carefully(edit day)
   expect ids_of(day.truck.items) == [1, 4, 2, 0, 3]
 }
 
 test "when a pile is too heavy, the rubble stays and the metal goes" {
-  ids = plan_load(at_job([
+  ids = careful_load(at_job([
     :rubble, :bathtub, :bathtub, :bathtub, :bathtub, :bathtub, :bathtub, :bathtub,
   ]))
   expect ids == [1, 2, 3, 4, 5, 6, 7]
 }
 
 test "a good sofa is kept from the dump only while the charity shop can still be reached" {
-  expect plan_drop(carrying([:sofa, :bags]), :dump) == [1]
-  expect plan_drop(carrying([:sofa, :bags], charity_closes: 8 * 60 + 20), :dump) == [1, 0]
+  expect careful_drop(carrying([:sofa, :bags]), :dump) == [1]
+  expect careful_drop(carrying([:sofa, :bags], charity_closes: 8 * 60 + 20), :dump) == [1, 0]
 }
 
 test "a good sofa isn't kept for a shop that will have closed once the rest is off" {
@@ -40,13 +39,13 @@ test "a good sofa isn't kept for a shop that will have closed once the rest is o
   (closes, is_kept) = each((9 * 60 + 35, false), (9 * 60 + 36, true))
   var day = carrying([Thing.sofa].list() + List.filled(6, Thing.couch), charity_closes: closes)
   day.drive(:site(:dump), same_piles([]))
-  work_as_planned(edit day)
+  work_carefully(edit day)
   expect day.truck.items.size == if is_kept { 1 } else { 0 }
 }
 
 test "a lamp is worth handing over at the tailgate, but not from behind three washers" {
-  expect plan_drop(carrying([:washer, :washer, :washer, :lamp]), :charity) == [3]
-  expect plan_drop(carrying([:lamp, :washer, :washer, :washer]), :charity) == []
+  expect careful_drop(carrying([:washer, :washer, :washer, :lamp]), :charity) == [3]
+  expect careful_drop(carrying([:lamp, :washer, :washer, :washer]), :charity) == []
 }
 
 test "the console's loads and drops are never refused" (
@@ -55,16 +54,16 @@ test "the console's loads and drops are never refused" (
   site: Site,
 ) {
   var day = at_job(first)
-  work_as_planned(edit day)
+  work_carefully(edit day)
 
   // No two items of a real day share an id, however long these lists are.
   var piles = same_piles([])
   piles[1] = items_of(second, first_id: first.size)
   day.drive(:job(1), piles)
-  work_as_planned(edit day)
+  work_carefully(edit day)
   if day.obstacle_to(:site(site)) is none {
     day.drive(:site(site), same_piles([]))
-    work_as_planned(edit day)
+    work_carefully(edit day)
   }
 
   expect day.phase == :choosing
@@ -80,14 +79,14 @@ test "the console takes a whole pile at a loss, if that saves a let-down" {
   // Each rubble loses $15, which is $90 against the $75 for clearing the pile.
   (let_down, taken) = each((14, 0), (15, 6))
   town = Town { ..one_street_town(), let_down, limits: Limits { space: 400, weight: 3000 } }
-  expect plan_load(at_job_in(town, List.filled(6, Thing.rubble))).size == taken
+  expect careful_load(at_job_in(town, List.filled(6, Thing.rubble))).size == taken
 }
 
 test "the console starts on a pile that takes two trips at a loss, only if it could finish it" {
   (let_down, leaves, taken) = each((200, 16 * 60, 1), (0, 16 * 60, 0), (200, 8 * 60 + 30, 0))
   var town = Town { ..one_street_town(), let_down, limits: Limits { space: 100, weight: 500 } }
   town.bookings[0].leaves = leaves
-  expect plan_load(at_job_in(town, [:rubble, :rubble])).size == taken
+  expect careful_load(at_job_in(town, [:rubble, :rubble])).size == taken
 }
 
 test "pipes aren't kept from the dump for a scrapyard whose fee or line would eat their price" {
@@ -97,7 +96,7 @@ test "pipes aren't kept from the dump for a scrapyard whose fee or line would ea
   town.scrapyard.terms = Terms { ..town.scrapyard.terms, fee, queue }
   var day = at_job_in(town, [:pipes, :bags])
   day.load([0, 1])
-  expect plan_drop(day, :dump) == if is_kept { [1].list() } else { [1, 0].list() }
+  expect careful_drop(day, :dump) == if is_kept { [1].list() } else { [1, 0].list() }
 }
 
 test "a high fee is paid for a full load, but not for one bag" {
@@ -106,7 +105,7 @@ test "a high fee is paid for a full load, but not for one bag" {
   (things, dropped) = each(([Thing.bags].list(), 0), (List.filled(8, Thing.couch), 8))
   var day = at_job_in(town, things)
   day.load(ids_of(day.pile_here()))
-  expect plan_drop(day, :dump).size == dropped
+  expect careful_drop(day, :dump).size == dropped
 }
 
 test "a surcharge has to be covered after the room's rounding, which costs two odd volumes $1" {
@@ -134,7 +133,7 @@ test "with no customer left, a pick that's a loss is cut back to what does pay" 
   town.dump.terms.fee = 30
   day = after_the_last_job(town, [:mattress, :washer, :washer, :washer, :couch], :dump)
     else panic("it all fits")
-  expect plan_drop(day, :dump) == [4]
+  expect careful_drop(day, :dump) == [4]
 }
 
 test "one bag is ticked in spite of the usual fee, for just as long as a customer can be reached" {
@@ -146,7 +145,7 @@ test "one bag is ticked in spite of the usual fee, for just as long as a custome
   var day = at_job_in(town, [:bags])
   day.load([0])
   day.drive(:site(:dump), same_piles([]))
-  expect plan_drop(day, :dump).size == picked
+  expect careful_drop(day, :dump).size == picked
 }
 
 fn profit_at_the_yard(take day: Day) -> Int {
@@ -170,7 +169,7 @@ test "with no customer left, going home after the pick never makes less than kee
 
   arrived = after_the_last_job(town, things, site) else return
   var picking = arrived, keeping = arrived
-  work_as_planned(edit picking)
+  work_carefully(edit picking)
   keeping.unload([])
   expect profit_at_the_yard(picking) >= profit_at_the_yard(keeping)
 }
