@@ -112,7 +112,7 @@ fn gain_from_trip(day: Day, site: Site) -> Int? {
   if drop.ids.is_empty() { return none }
   terms = day.town.gate(site).terms
   minutes = day.town.drive_minutes(day.place, :site(site)) + terms.queue
-  drop.gain - terms.fee - minutes * dollars_a_minute
+  drop.gain() - terms.fee - minutes * dollars_a_minute
 }
 
 // A site that's worth a trip now, and would have closed once this job was done.

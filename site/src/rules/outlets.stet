@@ -59,8 +59,12 @@ fn advantage_of(day: Day, site: Site, others: [Site]) -> Int {
   gain * space / max(volume, space) + worth_of_room(day, min(stranded, space))
 }
 
+// Room that's freed may or may not be filled again, so the console puts it at half of what it could
+// earn.
+pub fn flat_worth_of_room(volume: Int) -> Int { volume * dollars_a_cubic_foot / 2 }
+
 // What it's worth to free this much of the truck, for the customers who are still waiting. That's
-// half of what the space could earn, and its share of their let-downs.
+// the flat rate for as much as they could fill, and its share of their let-downs.
 pub fn worth_of_room(day: Day, volume: Int) -> Int {
   var waiting = 0, let_downs = 0
   for job, booking in day.town.bookings {
@@ -71,5 +75,5 @@ pub fn worth_of_room(day: Day, volume: Int) -> Int {
 
   if waiting == 0 { return 0 }
   useful = min(volume, waiting)
-  useful * dollars_a_cubic_foot / 2 + let_downs * useful / waiting
+  flat_worth_of_room(useful) + let_downs * useful / waiting
 }

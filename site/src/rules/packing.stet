@@ -4,7 +4,7 @@
 import ./books { clearing_bonus, dollars_a_cubic_foot, dollars_a_minute }
 import ./day { Day }
 import ./junk { Item, volume_of, weight_of }
-import ./outlets { outlets, outlook, surcharge_at, worth_of_room }
+import ./outlets { flat_worth_of_room, outlets, outlook, surcharge_at, worth_of_room }
 import ./sites { Site }
 
 // A rough time to fill the truck, empty it and come back.
@@ -57,41 +57,46 @@ fn has_time_to_finish(day: Day, pile: [Item]) -> Bool {
   day.clock + returns * minutes_a_round_trip < leaves
 }
 
-// `gain` is how much better it is to hand these items over than to keep them, after the time to dig
-// them out.
-pub data Drop { ids: List<Int>, gain: Int }
+// `saving` is how much better it is in money to hand these items over than to keep them, after the
+// time to shift what's in their way. `room` is what their space could earn, at the flat rate.
+pub data Drop { ids: List<Int> = [], saving: Int = 0, room: Int = 0 }
+
+pub fn Drop.gain(self) -> Int { @saving + @room }
 
 // Works in from the tailgate, and stops at the depth where the gain is greatest.
 pub fn drop_allowing(day: Day, site: Site, work_minutes: Int) -> Drop {
   elsewhere = outlets(day, work_minutes, here: site)
-  var best = Drop { ids: [], gain: 0 }, so_far = Drop { ids: [], gain: 0 }
+  var best = Drop {}, so_far = Drop {}
   for item in reverse day.truck.items {
     shifting = 2 * item.thing.minutes * dollars_a_minute
-    if gain_from_dropping(day, site, item, elsewhere) is some(gain) and gain > -shifting {
+    room = flat_worth_of_room(item.thing.volume)
+    if saving_on(day, site, item, elsewhere) is some(saving) and saving + room > -shifting {
       so_far.ids.push(item.id)
-      so_far.gain += gain
-      if so_far.gain > best.gain { best = so_far }
+      so_far.saving += saving
+      so_far.room += room
+      if so_far.gain() > best.gain() { best = so_far }
     } else {
-      so_far.gain -= shifting
+      so_far.saving -= shifting
     }
   }
 
-  if pays_surcharge(day, site, best) { best } else { Drop { ids: [], gain: 0 } }
+  if pays_surcharge(day, site, best) { best } else { Drop {} }
 }
 
-// A drop's gain allows for its room at a flat rate, which isn't close enough to justify a high fee.
+// How much better an item's price is here than its outlook elsewhere.
+fn saving_on(day: Day, site: Site, item: Item, elsewhere: [Site]) -> Int? {
+  claim (result is none) == not day.town.accepts(site, item.thing.kind)
+
+  dollars = try day.town.price(site, item.thing)
+  dollars - outlook(day, elsewhere, item)
+}
+
+// The flat rate isn't close enough to justify a high fee, so this goes by who's waiting for the
+// room. A drop's room was rounded down item by item, and what that lost counts against it here too.
 fn pays_surcharge(day: Day, site: Site, drop: Drop) -> Bool {
   surcharge = surcharge_at(day, site)
   if surcharge == 0 { return true }
   volume = volume_of(day.truck.items.filter(item => drop.ids.has(item.id)))
-  drop.gain - volume * dollars_a_cubic_foot / 2 + worth_of_room(day, volume) > surcharge
-}
-
-// An item that's kept for another site is in the way until then, which the console puts at half of
-// what its space could earn.
-fn gain_from_dropping(day: Day, site: Site, item: Item, elsewhere: [Site]) -> Int? {
-  claim (result is none) == not day.town.accepts(site, item.thing.kind)
-
-  dollars = try day.town.price(site, item.thing)
-  dollars - outlook(day, elsewhere, item) + item.thing.volume * dollars_a_cubic_foot / 2
+  lost_in_rounding = flat_worth_of_room(volume) - drop.room
+  drop.saving + worth_of_room(day, volume) - lost_in_rounding > surcharge
 }
