@@ -72,15 +72,25 @@ fn forecast_for(day: Day, place: Place, worlds: [Piles]) -> Forecast {
   Forecast { place, profit: best_total / worlds.size }
 }
 
+// The habits work on while there are jobs, which pays on the usual terms. On others they might wait
+// for hours or lose on every load, so there the day counts as ending wherever that's best.
 fn profit_by_way_of(take day: Day, place: Place, habit: Habit, piles: Piles) -> Int {
   day.drive(place, piles) catch _ { panic("only open stops are forecast") }
-  if day.town.has_usual_terms() or day.phase == :over {
-    finish_day(edit day, habit, piles)
-    return day.books.profit()
+  if day.phase == :over { return day.books.profit() }
+  if day.town.has_usual_terms() {
+    profit_if_played_out(day, habit, piles)
+  } else {
+    profit_if_ended_at_its_best(day, habit, piles)
   }
+}
 
-  // The habits work on while there are jobs, which pays on the usual terms. On others they might
-  // wait for hours or lose on every load, so the day counts as ending wherever that's best.
+fn profit_if_played_out(take day: Day, habit: Habit, piles: Piles) -> Int {
+  finish_day(edit day, habit, piles)
+  day.books.profit()
+}
+
+// The truck has just come to a stop. The day may end after the work there, or after any later work.
+fn profit_if_ended_at_its_best(take day: Day, habit: Habit, piles: Piles) -> Int {
   work_roughly(edit day)
   var best = profit_if_ended(day)
   while day.phase != :over {
