@@ -1,5 +1,4 @@
 // The game that's being played. It's saved after every move, and every change to the draft.
-import json { Json }
 import storage
 import worker
 import extra/sortable
@@ -12,6 +11,7 @@ import ./rules/picks { suggested_draft }
 import ./rules/plan { Plan }
 import ./rules/replay { replay }
 import ./rules/review { Review, review_of }
+import ./rules/saved_game { Game, SavedGame }
 import ./rules/scenario { DayNumber, Scenario, make_scenario }
 import ./rules/town { Place }
 
@@ -26,17 +26,6 @@ pub NumberedDays is Days {
   fn scenario(self, number: DayNumber) -> Scenario { make_scenario(number) }
 }
 
-// While an own day is played, the other fields have their defaults. So if that day is deleted, or
-// an older page reads this, it's day 1 with no moves made.
-data SavedGame {
-  day_number: DayNumber = 1,
-  moves: List<Move> = [],
-  draft: SavedDraft? = none,
-  own: OwnGame? = none,
-}
-
-SavedGame is Json
-
 live saved = storage.slot("game", SavedGame {}, on.outside_change: point_at(none))
 live saved_bests = storage.slot("bests", Bests {})
 live saved_own_days = storage.slot("own_days", OwnDays(), on.outside_change: point_at(none))
@@ -47,17 +36,22 @@ pub live next_day_number: DayNumber = DayNumber.of(@day_number + 1) else 1
 
 pub live own_days = @saved_own_days.value
 
-live own_game: OwnGame? = if @saved.value.own is some(own) { @own_days.resume(own) } else { none }
-live own_plan = @own_game?.plan
+// Each part has a live value of its own, so that a change to the draft doesn't replay the day.
+live current = @saved.value.resumed(@own_days)
+live which_day = @current.which_day
+live saved_moves = @current.moves
+live saved_draft = @current.draft
 
 // The own day that's being played, or none on a numbered day.
-pub live own_id = @own_game?.id
+pub live own_id: Int? = if @which_day is :own(id, _) { id } else { none }
 pub live title = @own_days.find(@own_id)?.name else "Day {@day_number}"
 
 // This holds the piles that haven't been seen, so it stays in this file.
-live scenario = @own_plan.map(plan => plan.scenario()) else Days.scenario(@day_number)
-live saved_moves = @own_game?.moves else @saved.value.moves
-live saved_draft = if @own_game is some(own) { own.draft } else { @saved.value.draft }
+live scenario = match @which_day {
+  :numbered(number) => Days.scenario(number)
+  :own(_, plan) => plan.scenario()
+}
+
 live played = replay(@scenario, @saved_moves)
 
 pub live day = @played.day
@@ -106,16 +100,13 @@ pub fn play(move: Move) {
   after = replay(@scenario, @moves + [move])
   if after.moves.size == @moves.size { return }
   keep(after.moves, none)
-  point_at(none)
   if after.day.phase == :over { record(after.day.books.profit()) }
 }
 
 fn record(profit: Int) {
-  (own, number) = (@own_game, @day_number)
-  if own is some(played_on) {
-    @saved_own_days.change(it => it.record(played_on, profit))
-  } else {
-    @saved_bests.change(it => it.record(number, profit))
+  match copy @which_day {
+    :numbered(number) => @saved_bests.change(it => it.record(number, profit))
+    :own(id, plan) => @saved_own_days.change(it => it.record(OwnGame { id, plan }, profit))
   }
 }
 
@@ -128,15 +119,11 @@ pub fn go_on() {
   }
 }
 
-pub fn start_day(number: DayNumber) {
-  @saved.set(SavedGame { day_number: number })
-  point_at(none)
-}
+pub fn start_day(number: DayNumber) { save(Game { which_day: :numbered(number) }) }
 
 pub fn start_own_day(id: Int) {
   chosen = @own_days.find(id) else return
-  @saved.set(SavedGame { own: OwnGame { id, plan: chosen.plan } })
-  point_at(none)
+  save(Game { which_day: :own(id, chosen.plan) })
 }
 
 pub fn copy_of_day() -> Plan { Plan.copy_of(@scenario) }
@@ -171,15 +158,14 @@ pub fn undo() {
 // Work that's taken back becomes the draft again.
 pub fn rewind(moves_to_keep: Int) {
   keep(@moves[..moves_to_keep], draft_behind(@moves[moves_to_keep]))
-  point_at(none)
 }
 
-fn keep(moves: [Move], draft: SavedDraft?) {
-  if @own_game is some(own) {
-    @saved.set(SavedGame { own: OwnGame { ..own, moves, draft } })
-  } else {
-    @saved.set(SavedGame { day_number: @day_number, moves, draft })
-  }
+fn keep(moves: [Move], draft: SavedDraft?) { save(Game { which_day: @which_day, moves, draft }) }
+
+// The stop that was pointed at may not be open now, or may not even exist.
+fn save(game: Game) {
+  @saved.set(game.saved())
+  point_at(none)
 }
 
 pub fn reset_draft() { keep(@moves, none) }

@@ -294,6 +294,16 @@ test "an unload or a draft that was saved before there was restacking leaves the
   expect (tab.stored(:local, "game") else "").contains(`{"unload":[]}]`)
 }
 
+test "a draft at a site is saved from the tailgate, and a restack's order from the cab" {
+  tab = with_fridge_at_the_tailgate()
+  moves = `{"day_number":1,"moves":[`
+    + `{"drive":{"job":5}},{"load":[502,504,503,500,501]},{"drive":{"site":"dump"}}`
+  expect tab.stored(:local, "game")
+    == moves + `],"draft":{"order":[503,501,500,504,502],"ticked":[504,502]}}`
+  confirm(tab)
+  expect tab.stored(:local, "game") == moves + `,{"restack":[[504,502],[502,504,500,501,503]]}]}`
+}
+
 // This is what today's page saves, so every later version has to read it the same way.
 test "a saved restack reads back as it was played" {
   tab = saved_at_the_dump(`,{"restack":[[504,502],[502,504,500,501,503]]}]}`)
