@@ -1,6 +1,7 @@
 // A day's practice on a junk removal truck. The rules are in rules/, and the state is in game.stet.
 import widgets/shortcuts
 import widgets/tooltips
+import ./drafting
 import ./game
 import ./views/day_end { DayEnd }
 import ./views/days { DaysDialog }
@@ -30,9 +31,18 @@ var open_dialog: Dialog? = none
 
 fn run(command: Command) {
   match command {
-    :go_on => game.go_on()
+    :go_on => go_on()
     :undo => game.undo()
     :open(dialog) => @open_dialog = dialog
+  }
+}
+
+// Takes the suggested stop, or does the work in the draft.
+fn go_on() {
+  if game.advice is some(advice) {
+    game.play(:drive(advice.best.place))
+  } else if game.day.phase == :working {
+    drafting.confirm()
   }
 }
 

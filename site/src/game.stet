@@ -1,19 +1,17 @@
 // The game that's being played. It's saved after every move, and every change to the draft.
 import storage
 import worker
-import extra/sortable
+import ./pointer
 import ./rules/advice { Advice, advise }
 import ./rules/bests { Bests }
 import ./rules/day { Move }
-import ./rules/draft { Draft, SavedDraft, draft_behind }
+import ./rules/draft { SavedDraft, draft_behind }
 import ./rules/own_days { Edit, OwnDays, OwnGame }
-import ./rules/picks { suggested_draft }
 import ./rules/plan { Plan }
 import ./rules/replay { replay }
 import ./rules/review { Review, review_of }
 import ./rules/saved_game { Game, SavedGame }
 import ./rules/scenario { DayNumber, Scenario, make_scenario }
-import ./rules/town { Place }
 
 // The page asks a port for its day so that a test can change the piles and nothing else.
 pub port Days {
@@ -26,9 +24,9 @@ pub NumberedDays is Days {
   fn scenario(self, number: DayNumber) -> Scenario { make_scenario(number) }
 }
 
-live saved = storage.slot("game", SavedGame {}, on.outside_change: point_at(none))
+live saved = storage.slot("game", SavedGame {}, on.outside_change: pointer.clear())
 live saved_bests = storage.slot("bests", Bests {})
-live saved_own_days = storage.slot("own_days", OwnDays(), on.outside_change: point_at(none))
+live saved_own_days = storage.slot("own_days", OwnDays(), on.outside_change: pointer.clear())
 
 pub live bests = @saved_bests.value.days
 pub live day_number = @saved.value.day_number
@@ -40,7 +38,7 @@ pub live own_days = @saved_own_days.value
 live current = @saved.value.resumed(@own_days)
 live which_day = @current.which_day
 live saved_moves = @current.moves
-live saved_draft = @current.draft
+pub live saved_draft = @current.draft
 
 // The own day that's being played, or none on a numbered day.
 pub live own_id: Int? = if @which_day is :own(id, _) { id } else { none }
@@ -87,14 +85,6 @@ task review_own_day {
   @own_review = OwnReview { scenario: whole_day, moves: made, review: found }
 }
 
-// The draft is the console's until the partners change it.
-pub live draft = @saved_draft.map(own => own.restored_in(@day)) else suggested_draft(@day)
-
-// The stop that the pointer or the focus is on, in the list or on the map.
-pub var pointed_at: Place? = none
-
-pub fn point_at(place: Place?) { @pointed_at = place }
-
 // A move that the rules refuse changes nothing.
 pub fn play(move: Move) {
   after = replay(@scenario, @moves + [move])
@@ -107,15 +97,6 @@ fn record(profit: Int) {
   match copy @which_day {
     :numbered(number) => @saved_bests.change(it => it.record(number, profit))
     :own(id, plan) => @saved_own_days.change(it => it.record(OwnGame { id, plan }, profit))
-  }
-}
-
-// Takes the suggested stop, or does the work in the draft.
-pub fn go_on() {
-  if @advice is some(advice) {
-    play(:drive(advice.best.place))
-  } else if @day.phase == :working {
-    confirm_draft()
   }
 }
 
@@ -160,36 +141,11 @@ pub fn rewind(moves_to_keep: Int) {
   keep(@moves[..moves_to_keep], draft_behind(@moves[moves_to_keep]))
 }
 
+pub fn keep_draft(draft: SavedDraft?) { keep(@moves, draft) }
+
 fn keep(moves: [Move], draft: SavedDraft?) { save(Game { which_day: @which_day, moves, draft }) }
 
-// The stop that was pointed at may not be open now, or may not even exist.
 fn save(game: Game) {
   @saved.set(game.saved())
-  point_at(none)
-}
-
-pub fn reset_draft() { keep(@moves, none) }
-
-// While a row is in the air, the list shows an order that the draft doesn't have yet. Each stop's
-// list sets this as it appears, and keeps it up to date.
-pub var is_holding_row = false
-
-pub fn set_holding_row(is_holding: Bool) { @is_holding_row = is_holding }
-
-pub fn confirm_draft() {
-  if not @is_holding_row { play(@draft.move_in(@day)) }
-}
-
-pub fn toggle(id: Int) { change_draft(it => it.toggle(id)) }
-
-pub fn tick_only(ids: [Int]) { change_draft(it => it.ticked = ids) }
-
-pub fn reorder(move: sortable.Move<Int>) {
-  change_draft(it => move.apply(edit it.order, item => item.id))
-}
-
-fn change_draft(change: fn(edit Draft)) {
-  var changed = copy @draft
-  change(edit changed)
-  keep(@moves, changed.saved())
+  pointer.clear()
 }

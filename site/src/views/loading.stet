@@ -1,4 +1,5 @@
 // The console at a job: what to take, and in which order.
+import ../drafting
 import ../game
 import ../rules/books { clearing_bonus }
 import ../rules/junk { Item, ids_of, volume_of, weight_of }
@@ -7,17 +8,17 @@ import ../words { dollars, offer_text, percent_over }
 import ./work { ItemLabel, Picks, Summary, WorkHeader, WorkList }
 
 pub view Loading(job: JobIndex) {
-  live items = game.draft.items()
-  live books = game.draft.books_in(game.day)
-  live left = game.draft.order.size - @items.size
+  live items = drafting.draft.items()
+  live books = drafting.draft.books_in(game.day)
+  live left = drafting.draft.order.size - @items.size
   live problem = excess(@items)
 
   <WorkHeader title="Loading at">{finding(job)}</WorkHeader>
-  <Picks hint="First on, by the cab. Drag to reorder." all={ids_of(game.draft.order)}/>
+  <Picks hint="First on, by the cab. Drag to reorder." all={ids_of(drafting.draft.order)}/>
   <WorkList label="Loading order">
     view row(item) {
       <ItemLabel item={item}>
-        if game.draft.offer_for(game.day, item) is some(offer) {
+        if drafting.draft.offer_for(game.day, item) is some(offer) {
           {offer_text(offer)}
         } else if game.day.town.best_site(item.thing) is none {
           "No site takes it"

@@ -6,6 +6,7 @@ import ../game
 import ../map_layout {
   Label, Room, block_height, block_width, edges_of, indent, room_at, x_of, y_of,
 }
+import ../pointer
 import ../rules/day { Day }
 import ../rules/town { Place, Town, blocks_across, blocks_down }
 import ../words
@@ -59,7 +60,7 @@ pub view MapPanel() {
       if game.advice is some(advice) {
         <path
           class="ahead"
-          d={route_through(game.day, [game.day.place, game.pointed_at else advice.best.place])}
+          d={route_through(game.day, [game.day.place, pointer.place else advice.best.place])}
         />
       }
       for place in game.day.town.places() key place { <Marker place={place}/> }
@@ -105,8 +106,8 @@ view Marker(place: Place) {
     class.is-past={@obstacle == :cleared or @obstacle == :too_late}
     data-place={@town.name_of(place)}
     transform="translate({x_of(@corner)} {y_of(@corner)})"
-    on.pointerenter={if @can_go { game.point_at(place) }}
-    on.pointerleave={game.point_at(none)}
+    on.pointerenter={if @can_go { pointer.point_at(place) }}
+    on.pointerleave={pointer.clear()}
     on.click={if @can_go { game.play(:drive(place)) }}
   >
     <rect

@@ -1,6 +1,7 @@
 // The console between stops: its suggestion, and everywhere else that the truck could go.
 import icons { Icon }
 import ../game
+import ../pointer
 import ../rules/advice { Advice }
 import ../rules/books { overnight_cost }
 import ../rules/guess { Guess, guess_at }
@@ -118,10 +119,10 @@ view StopRow(place: Place, advice: Advice, children: view()) {
       class.suggested={place == advice.best.place}
       data-place={@town.name_of(place)}
       disabled={@obstacle is not none}
-      on.pointerenter={if @obstacle is none { game.point_at(place) }}
-      on.pointerleave={game.point_at(none)}
-      on.focus={game.point_at(place)}
-      on.blur={game.point_at(none)}
+      on.pointerenter={if @obstacle is none { pointer.point_at(place) }}
+      on.pointerleave={pointer.clear()}
+      on.focus={pointer.point_at(place)}
+      on.blur={pointer.clear()}
       on.click={game.play(:drive(place))}
     >
       <Pin name={@town.name_of(place)} place={place}/>

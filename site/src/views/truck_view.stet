@@ -1,4 +1,5 @@
 // The truck from the side, cut away to show its load.
+import ../drafting
 import ../game
 import ../rules/draft { Placed }
 import ../rules/junk { Item, Thing, volume_of, weight_of }
@@ -17,7 +18,7 @@ live picture_width = max(@box_length + 280, least_width)
 live text_scale = F64(@picture_width) / F64(least_width)
 
 pub view TruckPanel() {
-  live layout = game.draft.layout_in(game.day)
+  live layout = drafting.draft.layout_in(game.day)
   live now = game.day.truck.items
   live planned = @layout.filter(placed => placed.fate != :comes_off).map(placed => placed.item)
 
@@ -178,7 +179,7 @@ view Cargo(placed: Placed) {
     data-tip={caption(@thing)}
     style.translate="{placed.offset * units_a_cubic_foot}px 0"
     class.can-tick={@can_tick}
-    on.click={if @can_tick { game.toggle(placed.item.id) }}
+    on.click={if @can_tick { drafting.toggle(placed.item.id) }}
   >
     <rect class="slot" width={width_of(@thing)} height={sketch_height}/>
     <Sketch thing={@thing}/>

@@ -1,4 +1,5 @@
 // The console at a site: what to hand over, how to leave the rest, and what that takes.
+import ../drafting
 import ../game
 import ../rules/books { Books }
 import ../rules/day { Offer }
@@ -9,10 +10,10 @@ import ../words { dollars, offer_text, signed_dollars, terms_text }
 import ./work { ItemLabel, Picks, Summary, WorkHeader, WorkList }
 
 pub view Unloading(site: Site) {
-  live dig = game.draft.dig_in(game.day)
-  live in_the_way = game.day.truck.dig_for(game.draft.ticked).in_the_way
-  live books = game.draft.books_in(game.day)
-  live accepted = game.draft.order.filter(item => game.day.town.accepts(site, item.thing.kind))
+  live dig = drafting.draft.dig_in(game.day)
+  live in_the_way = game.day.truck.dig_for(drafting.draft.ticked).in_the_way
+  live books = drafting.draft.books_in(game.day)
+  live accepted = drafting.draft.order.filter(item => game.day.town.accepts(site, item.thing.kind))
   live count = @dig.wanted.size
 
   <WorkHeader title="Unloading at">{terms_text(game.day.town.gate(site).terms)}</WorkHeader>
@@ -31,7 +32,7 @@ pub view Unloading(site: Site) {
   if @dig.is_restacked {
     <p class="restacked">
       <b>"You'll leave it, from the cab: "</b>
-      "{game.draft.left_aboard().map(item => item.thing.label).join(", ")}."
+      "{drafting.draft.left_aboard().map(item => item.thing.label).join(", ")}."
     </p>
   }
   <Summary action={action_for(@dig)}>
@@ -71,7 +72,7 @@ fn is_better(offer: Offer, price_here: Int?) -> Bool {
 // A thing that's shifted is either in the way of what's ticked, or only moved for the restack.
 view Row(site: Site, item: Item, is_shifted: Bool, is_in_the_way: Bool) {
   live offer = game.day.town.price(site, item.thing)
-  live later = game.draft.offer_for(game.day, item)
+  live later = drafting.draft.offer_for(game.day, item)
 
   <div class="aboard" class.in-the-way={is_shifted}>
     <ItemLabel item={item} is_disabled={@offer is none}>

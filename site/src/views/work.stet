@@ -1,5 +1,6 @@
 // The parts that loading and unloading share.
 import extra/sortable
+import ../drafting
 import ../game
 import ../rules/junk { Item }
 import ./pins { Pin }
@@ -16,19 +17,19 @@ pub view WorkHeader(title: Str, children: view()) {
 pub view Picks(hint: Str, all: List<Int>) {
   <div class="picks">
     <p class="list-end">{hint}</p>
-    <button class="ghost small" on.click={game.tick_only(all)}>"All"</button>
-    <button class="ghost small" on.click={game.tick_only([])}>"None"</button>
-    <button class="ghost small" on.click={game.reset_draft()}>"Console's pick"</button>
+    <button class="ghost small" on.click={drafting.tick_only(all)}>"All"</button>
+    <button class="ghost small" on.click={drafting.tick_only([])}>"None"</button>
+    <button class="ghost small" on.click={drafting.reset()}>"Console's pick"</button>
   </div>
 }
 
 // The draft's rows, to drag into another order.
 pub view WorkList(label: Str, row: view(Item)) {
   live board = sortable.board(
-    [game.draft.order].list(),
+    [drafting.draft.order].list(),
     item => item.id,
     item => item.thing.label,
-    on.move: game.reorder(value),
+    on.move: drafting.reorder(value),
   )
 
   live is_holding = @board.holding is not none
@@ -36,7 +37,7 @@ pub view WorkList(label: Str, row: view(Item)) {
   task note_held_row {
     restart on @is_holding
 
-    game.set_holding_row(@is_holding)
+    drafting.set_holding_row(@is_holding)
   }
 
   <sortable.Column board={@board} index={0} label={label} class="work-list" row={row}/>
@@ -46,13 +47,13 @@ pub view ItemLabel(item: Item, is_disabled: Bool = false, children: view()) {
   <label
     class="item"
     data-thing={item.thing.name}
-    class.unticked={not game.draft.ticked.has(item.id)}
+    class.unticked={not drafting.draft.ticked.has(item.id)}
   >
     <input
       type="checkbox"
-      checked={game.draft.ticked.has(item.id)}
+      checked={drafting.draft.ticked.has(item.id)}
       disabled={is_disabled}
-      on.change={game.toggle(item.id)}
+      on.change={drafting.toggle(item.id)}
     />
     <Thumbnail thing={item.thing}/>
     <span class="what">
@@ -65,7 +66,7 @@ pub view ItemLabel(item: Item, is_disabled: Bool = false, children: view()) {
 
 pub view Summary(action: Str, problem: Text? = none, children: view()) {
   // A press that comes too soon leaves the focus on the held row, so that Space still puts it down.
-  <footer class="summary" on.pointerdown={if game.is_holding_row { event.prevent_default() }}>
+  <footer class="summary" on.pointerdown={if drafting.is_holding_row { event.prevent_default() }}>
     <p role="status">
       if problem is some(text) {
         <b class="problem">{text}</b>
@@ -76,8 +77,8 @@ pub view Summary(action: Str, problem: Text? = none, children: view()) {
     </p>
     <button
       class="primary"
-      disabled={problem is not none or game.is_holding_row}
-      on.click={game.confirm_draft()}
+      disabled={problem is not none or drafting.is_holding_row}
+      on.click={drafting.confirm()}
     >
       {action}
     </button>
