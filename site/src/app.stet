@@ -1,4 +1,4 @@
-// A day's practice on a junk removal truck. The rules are in rules/, and the state is in game.stet.
+// A day's practice on a junk removal truck. The rules are in rules/. The state starts at game.stet.
 import widgets/shortcuts
 import widgets/tooltips
 import ./drafting

@@ -1,6 +1,7 @@
 // The dialog for choosing another day, numbered or our own, with the best result on each.
 import widgets/dialog
 import ../game
+import ../our_days
 import ../rules/scenario { DayNumber }
 import ../words { dollars }
 import ./own_list { OwnList }
@@ -34,7 +35,7 @@ pub view DaysDialog(on.close) {
     if not game.bests.is_empty() {
       <h3>"Your best so far"</h3>
       // The list of own days may have pushed the first warning out of sight.
-      if warning.unfinished_game is some(loss) and not game.own_days.days.is_empty() {
+      if warning.unfinished_game is some(loss) and not our_days.all.days.is_empty() {
         <p class="alert warning">{loss}</p>
       }
       <ul class="list bests">

@@ -4,6 +4,7 @@ import router
 import widgets/dialog
 import ../form { Form }
 import ../game
+import ../our_days
 import ../rules/own_days { Edit, most_own_days }
 import ../rules/plan { Plan }
 import ../words { dollars }
@@ -18,7 +19,7 @@ type Question = save(Edit) | discard
 
 fn lost_by_saving(change: Edit, original: Original) -> List<Text> {
   var losses = List<Text>()
-  day = game.own_days.find(change.id) else {
+  day = our_days.all.find(change.id) else {
     if warning.unfinished_game is some(loss) { losses.push(loss) }
     return losses
   }
@@ -40,7 +41,7 @@ fn lost_by_saving(change: Edit, original: Original) -> List<Text> {
 pub view Editor(original: Original, on.start, on.close) {
   var form = Form.of(original.name, original.plan.town)
   var question: Question? = none
-  live reading = @form.read(game.own_days, original.id)
+  live reading = @form.read(our_days.all, original.id)
   live title = if original.id is none { "Make our own day" } else { "Edit {original.name}" }
   live is_changed = @form != Form.of(original.name, original.plan.town)
 
@@ -53,7 +54,7 @@ pub view Editor(original: Original, on.start, on.close) {
   fn submit() {
     if @reading.problems.first() is some(problem) { Window.focus("field-{problem.field}") }
     entries = @reading.entries else return
-    if not game.own_days.has_room_for(original.id) { return }
+    if not our_days.all.has_room_for(original.id) { return }
     change = Edit {
       id: original.id,
       name: entries.name,
@@ -106,7 +107,7 @@ pub view Editor(original: Original, on.start, on.close) {
       </div>
       <footer>
         <p role="status">
-          if not game.own_days.has_room_for(original.id) {
+          if not our_days.all.has_room_for(original.id) {
             "You already have {most_own_days} days, which is the most."
           } else if not @reading.problems.is_empty() {
             "{@reading.problems.size.with_noun("entry needs", "entries need")} fixing."

@@ -1,6 +1,7 @@
 // The partners' own days, in the dialog for choosing a day.
 import icons { Icon }
 import ../game
+import ../our_days
 import ../rules/own_days { OwnDay, most_own_days }
 import ../words { dollars }
 import ./editor { Editor, Original }
@@ -8,7 +9,7 @@ import ./warning { Warning }
 
 pub view OwnList(on.start) {
   var editing: Original? = none
-  live has_room = game.own_days.has_room_for(none)
+  live has_room = our_days.all.has_room_for(none)
 
   <header class="row">
     <h3>"Our own days"</h3>
@@ -24,7 +25,7 @@ pub view OwnList(on.start) {
     }
   </p>
   <ul class="list own-days" tabindex="-1">
-    for day in game.own_days.days {
+    for day in our_days.all.days {
       <OwnRow
         day={day}
         on.start={on.start()}
