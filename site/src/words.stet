@@ -112,7 +112,7 @@ fn reason_for_job(day: Day, job: JobIndex) -> Text {
 fn spare_weight(day: Day) -> Text { "{day.truck.free_weight().with_commas()} lb" }
 
 fn reason_for_site(day: Day, site: Site) -> Text {
-  dig = day.truck.dig_for(draft_on_arrival(day, :site(site), no_piles).ticked)
+  dig = day.truck.dig_to_unload(draft_on_arrival(day, :site(site), no_piles).ticked)
   books = Deed.unload(site, dig).books(day.town)
   money = if books.fees == 0 {
     "and earn {dollars(books.resale)}"

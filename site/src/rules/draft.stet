@@ -68,7 +68,7 @@ pub fn Draft.left_aboard(self) -> List<Item> {
   @order.reversed().filter(item => not @ticked.has(item.id))
 }
 
-pub fn Draft.dig_in(self, day: Day) -> Dig { day.truck.dig_to_leave(@ticked, @left_aboard()) }
+pub fn Draft.dig_in(self, day: Day) -> Dig { day.truck.dig_to_restack(@ticked, @left_aboard()) }
 
 // A restack has the place of every row, ticked or not, so that Undo can bring back the same list.
 pub fn Draft.move_in(self, day: Day) -> Move {
@@ -115,12 +115,12 @@ pub fn Draft.layout_in(self, day: Day) -> List<Placed> {
     day.truck.items
   }
 
-  in_the_way = day.truck.dig_to_leave(@ticked, left).in_the_way
+  shifted = day.truck.dig_to_restack(@ticked, left).shifted
   var placed = List<Placed>(), offset = 0
   for item in rearranged(day.truck.items, ids_of(left)) {
     fate: Fate = if @ticked.has(item.id) {
       :comes_off
-    } else if in_the_way.has(item) {
+    } else if shifted.has(item) {
       :is_shifted
     } else {
       :stays

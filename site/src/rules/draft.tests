@@ -146,7 +146,7 @@ fn expect_no_vain_work(day: Day) {
   draft = suggested_draft(day)
   after = after_work(day, draft.move_in(day)) else panic("the console's work was refused")
   if day.place is :site(site) {
-    for item in day.truck.dig_for(draft.ticked).in_the_way {
+    for item in day.truck.dig_to_unload(draft.ticked).shifted {
       here = day.town.price(site, item.thing) else continue
       expect best_open_offer(after, item) is some(later) and later.dollars > here
     }

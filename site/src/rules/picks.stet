@@ -88,7 +88,7 @@ fn careful_drop(day: Day, site: Site) -> List<Int> {
 
   ids = with_time_enough(
     minutes => drop_allowing(day, site, minutes).ids,
-    picked => day.town.gate(site).terms.queue + day.truck.dig_for(picked).minutes(),
+    picked => day.town.gate(site).terms.queue + day.truck.dig_to_unload(picked).minutes(),
   )
   if has_customer_left(day) or saving_from(day, site, ids) >= 0 { return ids }
 
@@ -117,7 +117,7 @@ fn saving_from(day: Day, site: Site, ids: [Int]) -> Int {
         - cost_to_hand_over(day, site, ids)
   }
 
-  dig = day.truck.dig_for(ids)
+  dig = day.truck.dig_to_unload(ids)
   books = Deed.unload(site, dig).books(day.town)
 
   // Each part agrees with the rulebook. The fees and the resale do if the site takes every item.

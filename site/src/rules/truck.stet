@@ -48,14 +48,18 @@ pub fn Truck.load(edit self, items: [Item]) {
   @items.extend(items)
 }
 
-// What it takes to get some items off: those `wanted`, and the others that are `in_the_way`.
-// `is_restacked` is whether those go back on in a new order.
-pub data Dig { wanted: List<Item>, in_the_way: List<Item>, is_restacked: Bool = false }
+// What it takes to get some items off. Those `wanted` stay off. Those `shifted` go back on, having
+// come off for a restack or for being in the way. `is_restacked` is whether their order changes.
+pub data Dig { wanted: List<Item>, shifted: List<Item>, is_restacked: Bool = false }
 
-// Whatever is in the way is carried twice, since it has to go back on.
-pub fn Dig.shifting_minutes(self) -> Int { 2 * minutes_to_carry(@in_the_way) }
+// Whatever is shifted is carried twice, since it has to go back on.
+pub fn Dig.shifting_minutes(self) -> Int { 2 * minutes_to_carry(@shifted) }
 
 pub fn Dig.minutes(self) -> Int { minutes_to_carry(@wanted) + @shifting_minutes() }
+
+fn Dig.is_accepted_on(self, terms: Terms) -> Bool {
+  @wanted.all(item => terms.accepts(item.thing.kind))
+}
 
 // The time to clear a run of items. Each comes off, and those that aren't wanted go back on.
 pub spec fn minutes_to_clear(items: [Item], ids: [Int]) -> Int {
@@ -68,9 +72,11 @@ pub spec fn is_time_to_dig(minutes: Int, items: [Item], ids: [Int]) -> Bool {
   minutes == minutes_to_clear(items[deepest..], ids)
 }
 
-pub fn Truck.dig_for(self, ids: [Int]) -> Dig {
+// What it takes to get some items off, and leave the others in their order. So just what's in the
+// way is shifted. That's a case of dig_to_restack, done in one pass for the sake of the forecasts.
+pub fn Truck.dig_to_unload(self, ids: [Int]) -> Dig {
   claim result.wanted == @items.filter(item => ids.has(item.id))
-  claim result.in_the_way == blocking(@items, ids) and not result.is_restacked
+  claim result.shifted == blocking(@items, ids) and not result.is_restacked
   claim result.shifting_minutes() == shifting_time(@items, ids)
   claim is_time_to_dig(result.minutes(), @items, ids)
 
@@ -81,10 +87,10 @@ pub fn Truck.dig_for(self, ids: [Int]) -> Dig {
     }
   }
 
-  var dig = Dig { wanted: [], in_the_way: [] }
+  var dig = Dig { wanted: [], shifted: [] }
   for at, item in @items {
     invariant dig.wanted == @items[..at].filter(other => ids.has(other.id))
-    invariant dig.in_the_way == blocking(@items[..at], ids)
+    invariant dig.shifted == blocking(@items[..at], ids)
     invariant is_time_to_dig(dig.minutes(), @items[..at], ids)
     invariant every position in 0..at {
       if ids.has(@items[position].id) {
@@ -95,7 +101,7 @@ pub fn Truck.dig_for(self, ids: [Int]) -> Dig {
     if ids.has(item.id) {
       dig.wanted.push(item)
     } else if not dig.wanted.is_empty() {
-      dig.in_the_way.push(item)
+      dig.shifted.push(item)
     }
   }
 
@@ -111,23 +117,23 @@ pub fn Truck.unload(edit self, terms: Terms, ids: [Int]) -> Dig {
   claim if fails {
     identical(self, old self)
   } else {
-    result == (old self).dig_for(ids)
+    result == (old self).dig_to_unload(ids)
       and @items == (old @items).filter(item => not ids.has(item.id))
   }
 
   claim @limits == old @limits
 
-  dig = @dig_for(ids)
-  if dig.wanted.any(item => not terms.accepts(item.thing.kind)) { fail Refusal.not_accepted }
+  dig = @dig_to_unload(ids)
+  if not dig.is_accepted_on(terms) { fail Refusal.not_accepted }
   @items.retain(item => not ids.has(item.id))
   dig
 }
 
 // What it takes to get some items off, and leave the others in the order of `left`. Only those at
 // the cab's end that keep their places are spared a trip off and back on.
-pub fn Truck.dig_to_leave(self, ids: [Int], left: [Item]) -> Dig {
+pub fn Truck.dig_to_restack(self, ids: [Int], left: [Item]) -> Dig {
   claim result.wanted == @items.filter(item => ids.has(item.id))
-  claim result.in_the_way == left[untouched(@items, left)..]
+  claim result.shifted == left[untouched(@items, left)..]
   claim result.shifting_minutes() == restacking_time(@items, left)
   claim result.is_restacked == (left != @items.filter(item => not ids.has(item.id)))
 
@@ -140,7 +146,7 @@ pub fn Truck.dig_to_leave(self, ids: [Int], left: [Item]) -> Dig {
 
   Dig {
     wanted: @items.filter(item => ids.has(item.id)),
-    in_the_way: left[spared..],
+    shifted: left[spared..],
     is_restacked: left != @items.filter(item => not ids.has(item.id)),
   }
 }
@@ -148,7 +154,7 @@ pub fn Truck.dig_to_leave(self, ids: [Int], left: [Item]) -> Dig {
 // Leaving the rest in their order takes just what a plain unload does.
 pub proof fn leaving_the_order_alone_adds_nothing(truck: Truck, ids: [Int], left: [Item]) {
   require left == truck.items.filter(item => not ids.has(item.id))
-  claim truck.dig_to_leave(ids, left) == truck.dig_for(ids)
+  claim truck.dig_to_restack(ids, left) == truck.dig_to_unload(ids)
 
   items = truck.items
   deepest = items.find_where(item => ids.has(item.id)) else items.size
@@ -168,7 +174,7 @@ pub fn Truck.restack(edit self, terms: Terms, ids: [Int], arranged: [Item]) -> D
   claim if fails {
     identical(self, old self)
   } else {
-    result == (old self).dig_to_leave(ids, @items)
+    result == (old self).dig_to_restack(ids, @items)
       and @items == arranged.filter(item => not ids.has(item.id))
       and is_permutation(@items, (old @items).filter(item => not ids.has(item.id)))
   }
@@ -183,11 +189,20 @@ pub fn Truck.restack(edit self, terms: Terms, ids: [Int], arranged: [Item]) -> D
   }
 
   left = arranged.filter(item => not ids.has(item.id))
-  dig = @dig_to_leave(ids, left)
-  _ = @unload(terms, ids)
-  proof restacking_clears_all_behind(old @items, ids, left)
+  dig = @dig_to_restack(ids, left)
+  if not dig.is_accepted_on(terms) { fail Refusal.not_accepted }
+  proof restacking_clears_all_behind(@items, ids, left)
+  proof what_is_left_still_fits(@items, ids, left)
   @items = left
   dig
+}
+
+proof fn what_is_left_still_fits(items: [Item], ids: [Int], left: [Item]) {
+  require is_permutation(left, items.filter(item => not ids.has(item.id)))
+  claim volume_of(left) <= volume_of(items) and weight_of(left) <= weight_of(items)
+
+  permutation_sum(left, items.filter(item => not ids.has(item.id)), item => item.thing.volume)
+  permutation_sum(left, items.filter(item => not ids.has(item.id)), item => item.thing.weight)
 }
 
 proof fn restacking_clears_all_behind(items: [Item], ids: [Int], left: [Item]) {

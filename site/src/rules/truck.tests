@@ -29,7 +29,7 @@ test "what's at the tailgate comes straight off" {
 test "what's behind a buried item comes off and goes back in the same order" {
   var truck = truck_with([:bags, :sofa, :washer, :chairs, :boxes])
   dig = truck.unload(usual_terms(:charity), [3, 1])
-  expect ids_of(dig.in_the_way) == [2, 4]
+  expect ids_of(dig.shifted) == [2, 4]
   expect (dig.minutes(), dig.shifting_minutes()) == (22, 16)
   expect ids_of(truck.items) == [0, 2, 4]
 }
@@ -59,9 +59,9 @@ test "digging takes as long as it does one item at a time" (
 
   for item in curb { minutes += item.thing.minutes }
 
-  dig = truck.dig_for(ids)
+  dig = truck.dig_to_unload(ids)
   expect dig.minutes() == minutes
-  expect dig.in_the_way == curb.reversed()
+  expect dig.shifted == curb.reversed()
   expect dig.shifting_minutes() == curb.sum(item => 2 * item.thing.minutes)
 }
 
@@ -93,7 +93,7 @@ test "restacking takes as long as it does one item at a time" (
   is_same_order = box + curb.reversed() == goal
   for item in goal[box.size..] { minutes += item.thing.minutes }
 
-  plain = truck.dig_for(ids)
+  plain = truck.dig_to_unload(ids)
   dig = truck.restack(Terms { queue: 0, fee: 0, takes: Kind.all }, ids, arranged)
   expect (truck.items, dig.minutes(), dig.is_restacked) == (goal, minutes, not is_same_order)
   expect (dig == plain) == is_same_order

@@ -11,7 +11,7 @@ import ./work { ItemLabel, Picks, Summary, WorkHeader, WorkList }
 
 pub view Unloading(site: Site) {
   live dig = drafting.draft.dig_in(game.day)
-  live in_the_way = game.day.truck.dig_for(drafting.draft.ticked).in_the_way
+  live in_the_way = game.day.truck.dig_to_unload(drafting.draft.ticked).shifted
   live books = drafting.draft.books_in(game.day)
   live accepted = drafting.draft.order.filter(item => game.day.town.accepts(site, item.thing.kind))
   live count = @dig.wanted.size
@@ -23,7 +23,7 @@ pub view Unloading(site: Site) {
       <Row
         site={site}
         item={item}
-        is_shifted={@dig.in_the_way.has(item)}
+        is_shifted={@dig.shifted.has(item)}
         is_in_the_way={@in_the_way.has(item)}
       />
     }
@@ -38,13 +38,13 @@ pub view Unloading(site: Site) {
   <Summary action={action_for(@dig)}>
     if @count == 0 and @dig.is_restacked {
       <b>"Restacks in {@books.minutes()} min, with no line or fee"</b>
-      <small class="shifting">{shifting(@dig.in_the_way.size, @books)}</small>
+      <small class="shifting">{shifting(@dig.shifted.size, @books)}</small>
     } else if @count == 0 {
       <b>"Nothing is ticked"</b>
       <small>"You can drive on without waiting or paying."</small>
     } else {
       <b>"{money(@books)} in {@books.minutes()} min"</b>
-      <small class.shifting={@books.shifting > 0}>{shifting(@dig.in_the_way.size, @books)}</small>
+      <small class.shifting={@books.shifting > 0}>{shifting(@dig.shifted.size, @books)}</small>
     }
   </Summary>
 }
