@@ -8,12 +8,16 @@ import ./rules/picks { suggested_draft }
 pub live draft =
   game.saved_draft.map(own => own.restored_in(game.day)) else suggested_draft(game.day)
 
+pub live rows = @draft.rows_in(game.day)
+
 pub fn toggle(id: Int) { change_draft(it => it.toggle(id)) }
 
 pub fn tick_only(ids: [Int]) { change_draft(it => it.ticked = ids) }
 
 pub fn reorder(move: sortable.Move<Int>) {
-  change_draft(it => move.apply(edit it.order, item => item.id))
+  var moved = copy @rows
+  move.apply(edit moved, item => item.id)
+  change_draft(it => it.set_rows(moved, game.day))
 }
 
 pub fn reset() { game.keep_draft(none) }
@@ -21,7 +25,7 @@ pub fn reset() { game.keep_draft(none) }
 fn change_draft(change: fn(edit Draft)) {
   var changed = copy @draft
   change(edit changed)
-  game.keep_draft(changed.saved())
+  game.keep_draft(changed.saved_in(game.day))
 }
 
 // While a row is in the air, the list shows an order that the draft doesn't have yet. Each stop's

@@ -22,25 +22,40 @@ pub proof fn confirming_does_as_drafted(before: Day, draft: Draft, piles: Piles,
   claim after.books == before.books.plus(draft.books_in(before))
   claim after.clock == before.clock + draft.books_in(before).minutes()
 
-  (items, arranged, ids) = (before.truck.items, draft.order.reversed(), ids_of(draft.items()))
+  (items, arranged) = (before.truck.items, draft.order)
+  ids = ids_of(arranged.reversed().filter(item => draft.ticked.has(item.id)))
   left = draft.left_aboard()
-  prove every item in items { draft.order.has(item) }
+  prove every item in items { arranged.has(item) }
   prove every item in items { ids.has(item.id) == draft.ticked.has(item.id) }
   prove every item in arranged { items.has(item) }
   prove left == arranged.filter(item => not ids.has(item.id))
   prove items.filter(item => ids.has(item.id)) == items.filter(item => draft.ticked.has(item.id))
 
-  // The move is a plain unload if the list is as the truck is, and otherwise a restack.
+  either_move_leaves_the_order(before, arranged, ids, after)
+  if before.place is :site(site) {
+    a_delivery_is_booked(before, site, ids, draft.dig_in(before), after)
+  }
+}
+
+// The move is a plain unload if the draft's order is the truck's, and otherwise a restack.
+proof fn either_move_leaves_the_order(before: Day, arranged: [Item], ids: [Int], after: Day) {
+  spec items = before.truck.items
+  spec left = arranged.filter(item => not ids.has(item.id))
+
+  require has_distinct_ids(items) and every item in arranged { items.has(item) }
+  require if arranged == items {
+    is_unload(before, ids, after)
+  } else {
+    is_restack(before, ids, ids_of(arranged), after)
+  }
+
+  claim after.truck.items == left
+  claim is_delivery(before, ids, restacking_time(items, left), after)
+
   if arranged == items {
     leaving_the_order_alone_adds_nothing(before.truck, ids, left)
   } else {
     ids_settle_the_order(items, arranged, ids, after.truck.items)
-  }
-
-  prove after.truck.items == left
-  prove is_delivery(before, ids, restacking_time(items, left), after)
-  if before.place is :site(site) {
-    a_delivery_is_booked(before, site, ids, draft.dig_in(before), after)
   }
 }
 

@@ -8,22 +8,34 @@ import ./rulebook { restacking_time }
 import ./sites { Site }
 import ./truck { Dig }
 
-// At a job, `order` is the pile in the order it would go on. At a site, it's the load from the
-// tailgate, with what stays in the order it would be left. Only the `ticked` ids go on or come off.
+// `order` always runs from the cab. At a job it's the pile, as it would go on. At a site it's the
+// load, with what stays in the order it would be left. Only the `ticked` ids go on or come off.
 pub data Draft { order: List<Item> = [], ticked: List<Int> = [] }
 
-// The order of a stop's list, until the partners change it.
+// A draft's order, until the partners change it.
 pub fn order_offered(day: Day) -> List<Item> {
   if day.phase != :working { return [] }
-  if day.place is :site(_) { return day.truck.items.reversed() }
-  in_loading_order(day, day.pile_here())
+  if day.place is :site(_) { day.truck.items } else { in_loading_order(day, day.pile_here()) }
 }
 
-// A draft as it's saved. It has only ids, so that a save can't make up an item.
+// The page lists things in the order that they'd be carried, so at a site it starts from the
+// tailgate. This turns an order from the cab into the list's, or back again.
+fn as_listed(items: [Item], day: Day) -> List<Item> {
+  if day.place is :site(_) { items.reversed() } else { items }
+}
+
+pub fn Draft.rows_in(self, day: Day) -> List<Item> { as_listed(@order, day) }
+
+pub fn Draft.set_rows(edit self, rows: [Item], day: Day) { @order = as_listed(rows, day) }
+
+// A draft as it's saved. It has only ids, so that a save can't make up an item. Its `order` is that
+// of the rows, as they're listed.
 pub data SavedDraft { order: List<Int>, ticked: List<Int> }
 pub SavedDraft is Json
 
-pub fn Draft.saved(self) -> SavedDraft { SavedDraft { order: ids_of(@order), ticked: @ticked } }
+pub fn Draft.saved_in(self, day: Day) -> SavedDraft {
+  SavedDraft { order: ids_of(@rows_in(day)), ticked: @ticked }
+}
 
 // A draft that would make this move. A drive has none.
 pub fn draft_behind(move: Move) -> SavedDraft? {
@@ -37,13 +49,13 @@ pub fn draft_behind(move: Move) -> SavedDraft? {
 
 // A save may have been damaged, so this leaves out whatever can't be ticked at this stop.
 pub fn SavedDraft.restored_in(self, day: Day) -> Draft {
-  offered = order_offered(day)
+  offered = as_listed(order_offered(day), day)
   var ticked = offered.filter(item => @ticked.has(item.id))
   if day.place is :site(site) {
     ticked.retain(item => day.town.accepts(site, item.thing.kind))
   }
 
-  Draft { order: rearranged(offered, @order), ticked: ids_of(ticked) }
+  Draft { order: as_listed(rearranged(offered, @order), day), ticked: ids_of(ticked) }
 }
 
 // Puts the named items in the order of `ids`. The others stay where they are.
@@ -64,18 +76,15 @@ pub fn Draft.toggle(edit self, id: Int) {
 }
 
 // At a site, the load that would be left, from the cab.
-pub fn Draft.left_aboard(self) -> List<Item> {
-  @order.reversed().filter(item => not @ticked.has(item.id))
-}
+pub fn Draft.left_aboard(self) -> List<Item> { @order.filter(item => not @ticked.has(item.id)) }
 
 pub fn Draft.dig_in(self, day: Day) -> Dig { day.truck.dig_to_restack(@ticked, @left_aboard()) }
 
 // A restack has the place of every row, ticked or not, so that Undo can bring back the same list.
 pub fn Draft.move_in(self, day: Day) -> Move {
-  ids = ids_of(@items())
+  ids = ids_of(@rows_in(day).filter(item => @ticked.has(item.id)))
   if day.place is not :site(_) { return :load(ids) }
-  arranged = @order.reversed()
-  if arranged == day.truck.items { :unload(ids) } else { :restack(ids, ids_of(arranged)) }
+  if @order == day.truck.items { :unload(ids) } else { :restack(ids, ids_of(@order)) }
 }
 
 // What the work would take and earn.

@@ -168,7 +168,7 @@ test "a draft is restored as it was saved, and from the move that it made" (
   visits: Visits,
 ) {
   _ = wander(make_scenario(number), visits, (day, draft) => {
-    restored = draft.saved().restored_in(day)
+    restored = draft.saved_in(day).restored_in(day)
     expect (restored.order, restored.items()) == (draft.order, draft.items())
     undone = draft_behind(draft.move_in(day)).map(it => it.restored_in(day)) else panic("it's work")
     expect undone.items() == draft.items()

@@ -10,11 +10,11 @@ import ./work { ItemLabel, Picks, Summary, WorkHeader, WorkList }
 pub view Loading(job: JobIndex) {
   live items = drafting.draft.items()
   live books = drafting.draft.books_in(game.day)
-  live left = drafting.draft.order.size - @items.size
+  live left = drafting.rows.size - @items.size
   live problem = excess(@items)
 
   <WorkHeader title="Loading at">{finding(job)}</WorkHeader>
-  <Picks hint="First on, by the cab. Drag to reorder." all={ids_of(drafting.draft.order)}/>
+  <Picks hint="First on, by the cab. Drag to reorder." all={ids_of(drafting.rows)}/>
   <WorkList label="Loading order">
     view row(item) {
       <ItemLabel item={item}>

@@ -13,7 +13,7 @@ pub view Unloading(site: Site) {
   live dig = drafting.draft.dig_in(game.day)
   live in_the_way = game.day.truck.dig_to_unload(drafting.draft.ticked).shifted
   live books = drafting.draft.books_in(game.day)
-  live accepted = drafting.draft.order.filter(item => game.day.town.accepts(site, item.thing.kind))
+  live accepted = drafting.rows.filter(item => game.day.town.accepts(site, item.thing.kind))
   live count = @dig.wanted.size
 
   <WorkHeader title="Unloading at">{terms_text(game.day.town.gate(site).terms)}</WorkHeader>

@@ -26,7 +26,7 @@ pub view Picks(hint: Str, all: List<Int>) {
 // The draft's rows, to drag into another order.
 pub view WorkList(label: Str, row: view(Item)) {
   live board = sortable.board(
-    [drafting.draft.order].list(),
+    [drafting.rows].list(),
     item => item.id,
     item => item.thing.label,
     on.move: drafting.reorder(value),
