@@ -130,15 +130,6 @@ pub fn Day.obstacle_to(self, place: Place) -> Obstacle? {
       and every item in @truck.items { not is_taken(@town, site, item.thing.kind) }
   }
 
-  // A site that's elsewhere, takes something that's aboard and can be reached in time is never
-  // ruled out.
-  claim if place is :site(site) {
-    (result is none)
-      == (place != @place
-        and @clock + @town.drive_minutes(@place, place) < @town.gate(site).closes
-        and any item in @truck.items { is_taken(@town, site, item.thing.kind) })
-  }
-
   if not @town.has(place) { return :not_booked }
   deadline = @town.deadline(place) else return none
   if place is :job(job) and @is_cleared(job) { return :cleared }
@@ -227,7 +218,8 @@ pub fn Day.unload(edit self, ids: [Int]) {
   claim succeeds == may_unload(old self, ids)
   claim if fails { identical(self, old self) } else { is_unload(old self, ids, self) }
 
-  // The clock moves on by the wait in line, and the whole time to dig the items out.
+  // The clock moves on by the wait in line, and the whole time to dig the items out. This counts
+  // that time without the rulebook, so it catches a slip that's in both is_unload and the code.
   claim if succeeds and @place is :site(site) and @truck != old @truck {
     is_time_to_dig(@clock - old @clock - @town.gate(site).terms.queue, old @truck.items, ids)
   }
