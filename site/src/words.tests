@@ -1,14 +1,7 @@
-import ./rules/helpers { one_street_town, same_piles }
-import ./rules/junk { Thing, ids_of }
+import ./rules/helpers { carrying, one_street_town, same_piles }
+import ./rules/junk { Thing }
 
-// The truck is at job 0, which is 5 minutes from the yard and from job 1.
-fn carrying(things: [Thing]) -> Day {
-  var day = Day(one_street_town())
-  day.drive(:job(0), same_piles(things))
-  day.load(ids_of(day.pile_here()))
-  day
-}
-
+// A truck that's `carrying` is at job 0, which is 5 minutes from the yard and from job 1.
 test "the reason for the dump gives its fees" {
   expect reason_for(carrying([:rubble, :bags]), :site(:dump))
     == "Free 35 cu ft for $46 in fees, with no shifting. You'd arrive at 8:32 am, 8 h 28 min before it closes."

@@ -1,25 +1,18 @@
 import ./habits { next_stop }
-import ./helpers { any_plan, fingerprint, one_street_town, same_piles }
-import ./junk { Thing, ids_of }
+import ./helpers { any_plan, carrying, fingerprint, one_street_town }
+import ./junk { Thing }
 import ./scenario { DayNumber, Scenario, make_scenario }
-import ./town { Time, Town }
-
-// The truck is at job 6, a block from the charity shop, with this load aboard.
-fn carrying(things: [Thing], charity_closes: Time = 14 * 60) -> Day {
-  var day = Day(one_street_town(charity_closes: charity_closes))
-  day.drive(:job(6), same_piles(things))
-  day.load(ids_of(day.pile_here()))
-  day
-}
+import ./town { Town }
 
 test "a truck that's full of trash is sent to the dump" {
-  expect advise(carrying(List.filled(8, Thing.couch))).best.place == :site(:dump)
+  expect advise(carrying(List.filled(8, Thing.couch), job: 6)).best.place == :site(:dump)
 }
 
 test "a truck that's full of sofas is sent to the charity shop, until it would be too late" {
   sofas = List.filled(8, Thing.sofa)  // They're aboard at 8:49, and the shop is 5 minutes away.
-  expect advise(carrying(sofas, charity_closes: 8 * 60 + 55)).best.place == :site(:charity)
-  late = advise(carrying(sofas, charity_closes: 8 * 60 + 54))
+  in_time = advise(carrying(sofas, town: one_street_town(charity_closes: 8 * 60 + 55), job: 6))
+  late = advise(carrying(sofas, town: one_street_town(charity_closes: 8 * 60 + 54), job: 6))
+  expect in_time.best.place == :site(:charity)
   expect late.best.place == :site(:dump)
   expect late.profit_after(:site(:charity)) is none
 }
@@ -30,7 +23,7 @@ test "an empty truck is sent to a job" {
 
 test "going home is forecast exactly" {
   // $50 and $75 for the job, less 17 + 4 + 17 minutes, and $58 for the couch overnight.
-  expect advise(carrying([:couch])).profit_after(:yard) == 29
+  expect advise(carrying([:couch], job: 6)).profit_after(:yard) == 29
 }
 
 test "every habit gets to the end of any day" (number: DayNumber, habit: Habit) {
@@ -56,8 +49,9 @@ test "over twenty days, the console makes a fifth more than trusting the quotes 
 }
 
 test "a stop where nothing would be moved isn't considered" {
-  expect advise(carrying(List.filled(8, Thing.couch))).profit_after(:job(5)) is none
-  expect advise(carrying([:lamp, :washer, :washer, :washer])).profit_after(:site(:charity)) is none
+  expect advise(carrying(List.filled(8, Thing.couch), job: 6)).profit_after(:job(5)) is none
+  expect advise(carrying([:lamp, :washer, :washer, :washer], job: 6)).profit_after(:site(:charity))
+    is none
 }
 
 // Every forecast and pick as the console plays a day, and what trusting the quotes makes of it.

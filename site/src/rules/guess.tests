@@ -1,13 +1,6 @@
-import ./helpers { items_of, one_street_town, same_piles }
-import ./junk { Thing }
+import ./helpers { at_job, items_of, one_street_town }
 import ./scenario { make_scenario }
 import ./truck { usual_limits }
-
-fn after_seeing(things: [Thing]) -> Day {
-  var day = Day(one_street_town())
-  day.drive(:job(0), same_piles(things))
-  day
-}
 
 test "with nothing seen, a quote of 100 is taken for 150" {
   // A garage's usual things weigh 1,160 lb, and take up 210 cu ft.
@@ -17,14 +10,14 @@ test "with nothing seen, a quote of 100 is taken for 150" {
 
 test "a big pile raises the other guesses, a small one lowers them, and both narrow them" {
   // These are (60 + 200) / 140 and (60 + 110) / 140 of the quote.
-  expect guess_at(after_seeing([:sofa, :sofa, :sofa, :sofa]), 3)
+  expect guess_at(at_job([:sofa, :sofa, :sofa, :sofa]), 3)
     is Guess { low: 162, volume: 185, high: 208, .. }
-  expect guess_at(after_seeing([:sofa, :fridge, :bags]), 3)
+  expect guess_at(at_job([:sofa, :fridge, :bags]), 3)
     is Guess { low: 100, volume: 121, high: 144, .. }
 }
 
 test "what's left of a pile that has been seen is known exactly" {
-  var day = after_seeing([:sofa, :fridge, :bags])
+  var day = at_job([:sofa, :fridge, :bags])
   day.load([1])
   expect guess_at(day, 0) == Guess { low: 70, volume: 70, high: 70, weight: 240 }
 }

@@ -1,7 +1,7 @@
 import random { Rng }
-import ./day { Piles }
+import ./day { Day, Piles }
 import ./town { Booking, Corner, Gate, JobIndex, JobType, Time, Town, most_jobs }
-import ./junk { Item, Kind, Thing }
+import ./junk { Item, Kind, Thing, ids_of }
 import ./plan { Plan, Revision }
 import ./scenario { make_scenario }
 import ./sites { Terms, usual_terms }
@@ -43,6 +43,20 @@ pub fn same_piles(things: [Thing]) -> Piles {
   for job in 0..most_jobs { piles[job] = items_of(things, first_id: 100 * job) }
 
   piles
+}
+
+// The truck has come from the yard to a job, whose pile is these things.
+pub fn at_job(things: [Thing], town: Town = one_street_town(), job: JobIndex = 0) -> Day {
+  var day = Day(town)
+  day.drive(:job(job), same_piles(things))
+  day
+}
+
+// It has then loaded them all, in that order from the cab.
+pub fn carrying(things: [Thing], town: Town = one_street_town(), job: JobIndex = 0) -> Day {
+  var day = at_job(things, town: town, job: job)
+  day.load(ids_of(day.pile_here()))
+  day
 }
 
 // This is FNV-1a.

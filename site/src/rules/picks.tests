@@ -1,20 +1,8 @@
-import ./helpers { items_of, one_street_town, same_piles }
+import ./helpers { at_job, carrying, items_of, one_street_town, same_piles }
 import ./junk { Thing }
 import ./sites { Terms }
-import ./town { Time, Town }
+import ./town { Town }
 import ./truck { Limits }
-
-fn at_job(things: [Thing], charity_closes: Time = 14 * 60) -> Day {
-  var day = Day(one_street_town(charity_closes: charity_closes))
-  day.drive(:job(0), same_piles(things))
-  day
-}
-
-fn carrying(things: [Thing], charity_closes: Time = 14 * 60) -> Day {
-  var day = at_job(things, charity_closes: charity_closes)
-  day.load(ids_of(day.pile_here()))
-  day
-}
 
 test "trash goes in first, and what the charity shop takes goes in last" {
   var day = at_job([:sofa, :bags, :pipes, :lamp, :couch])
@@ -31,14 +19,16 @@ test "when a pile is too heavy, the rubble stays and the metal goes" {
 
 test "a good sofa is kept from the dump only while the charity shop can still be reached" {
   expect careful_drop(carrying([:sofa, :bags]), :dump) == [1]
-  expect careful_drop(carrying([:sofa, :bags], charity_closes: 8 * 60 + 20), :dump) == [1, 0]
+  closing_early = one_street_town(charity_closes: 8 * 60 + 20)
+  expect careful_drop(carrying([:sofa, :bags], town: closing_early), :dump) == [1, 0]
 }
 
 test "a good sofa isn't kept for a shop that will have closed once the rest is off" {
   // The truck is at the dump at 8:54. The couches take until 9:28, and the shop is 7 minutes away.
   (closes, is_kept) = each((9 * 60 + 35, false), (9 * 60 + 36, true))
-  var day = carrying([Thing.sofa].list() + List.filled(6, Thing.couch), charity_closes: closes)
-  day.drive(:site(:dump), same_piles([]))
+  town = one_street_town(charity_closes: closes)
+  var day = carrying([Thing.sofa].list() + List.filled(6, Thing.couch), town: town)
+  day.drive(:site(:dump), no_piles)
   work_carefully(edit day)
   expect day.truck.items.size == if is_kept { 1 } else { 0 }
 }
@@ -62,31 +52,25 @@ test "the console's loads and drops are never refused" (
   day.drive(:job(1), piles)
   work_carefully(edit day)
   if day.obstacle_to(:site(site)) is none {
-    day.drive(:site(site), same_piles([]))
+    day.drive(:site(site), no_piles)
     work_carefully(edit day)
   }
 
   expect day.phase == :choosing
 }
 
-fn at_job_in(town: Town, things: [Thing]) -> Day {
-  var day = Day(town)
-  day.drive(:job(0), same_piles(things))
-  day
-}
-
 test "the console takes a whole pile at a loss, if that saves a let-down" {
   // Each rubble loses $15, which is $90 against the $75 for clearing the pile.
   (let_down, taken) = each((14, 0), (15, 6))
   town = Town { ..one_street_town(), let_down, limits: Limits { space: 400, weight: 3000 } }
-  expect careful_load(at_job_in(town, List.filled(6, Thing.rubble))).size == taken
+  expect careful_load(at_job(List.filled(6, Thing.rubble), town: town)).size == taken
 }
 
 test "the console starts on a pile that takes two trips at a loss, only if it could finish it" {
   (let_down, leaves, taken) = each((200, 16 * 60, 1), (0, 16 * 60, 0), (200, 8 * 60 + 30, 0))
   var town = Town { ..one_street_town(), let_down, limits: Limits { space: 100, weight: 500 } }
   town.bookings[0].leaves = leaves
-  expect careful_load(at_job_in(town, [:rubble, :rubble])).size == taken
+  expect careful_load(at_job([:rubble, :rubble], town: town)).size == taken
 }
 
 test "pipes aren't kept from the dump for a scrapyard whose fee or line would eat their price" {
@@ -94,8 +78,7 @@ test "pipes aren't kept from the dump for a scrapyard whose fee or line would ea
   (fee, queue, is_kept) = each((39, 5, true), (40, 5, false), (0, 45, false))
   var town = one_street_town()
   town.scrapyard.terms = Terms { ..town.scrapyard.terms, fee, queue }
-  var day = at_job_in(town, [:pipes, :bags])
-  day.load([0, 1])
+  day = carrying([:pipes, :bags], town: town)
   expect careful_drop(day, :dump) == if is_kept { [1].list() } else { [1, 0].list() }
 }
 
@@ -103,8 +86,7 @@ test "a high fee is paid for a full load, but not for one bag" {
   var town = one_street_town()
   town.dump.terms.fee = 200
   (things, dropped) = each(([Thing.bags].list(), 0), (List.filled(8, Thing.couch), 8))
-  var day = at_job_in(town, things)
-  day.load(ids_of(day.pile_here()))
+  day = carrying(things, town: town)
   expect careful_drop(day, :dump).size == dropped
 }
 
@@ -114,16 +96,15 @@ test "a surcharge has to be covered after the room's rounding, which costs two o
   var town = one_street_town()
   town.bookings = town.bookings[..1]
   town.dump.terms.fee = fee
-  var day = at_job_in(town, [:mattress, :mattress])
-  day.load([0, 1])
+  day = carrying([:mattress, :mattress], town: town)
   expect rough_drop(day, :dump).ids.size == dropped
 }
 
 // The truck has come to the site with the whole pile of the town's only customer.
 fn after_the_last_job(town: Town, things: [Thing], site: Site) -> Day? {
-  var day = at_job_in(Town { ..town, bookings: town.bookings[..1] }, things)
-  day.load(ids_of(day.pile_here())) catch _ { return none }
-  day.drive(:site(site), same_piles([])) catch _ { return none }
+  alone = Town { ..town, bookings: town.bookings[..1] }
+  var day = carrying(things, town: alone) catch _ { return none }
+  day.drive(:site(site), no_piles) catch _ { return none }
   day
 }
 
@@ -142,14 +123,13 @@ test "one bag is ticked in spite of the usual fee, for just as long as a custome
   var town = one_street_town()
   town.bookings = town.bookings[..2]
   town.bookings[1].leaves = leaves
-  var day = at_job_in(town, [:bags])
-  day.load([0])
-  day.drive(:site(:dump), same_piles([]))
+  var day = carrying([:bags], town: town)
+  day.drive(:site(:dump), no_piles)
   expect careful_drop(day, :dump).size == picked
 }
 
 fn profit_at_the_yard(take day: Day) -> Int {
-  day.drive(:yard, same_piles([]))
+  day.drive(:yard, no_piles)
   day.books.profit()
 }
 
