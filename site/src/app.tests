@@ -1,11 +1,14 @@
 import test_tabs { css, open_blank_tab, open_tab }
-import ./driver { figures, stop, summary, work_at }
+import ./driver { clock, figure, figures, stop, summary, time_and_profit, work_at }
 
 with test_tabs
 
 test "the day begins with each job's quote, a bigger guess, and the drive to it" {
   tab = open_tab("/")
-  expect figures(tab) == ["8:00 am", "$0", "$0", "$0", "$0", "$0", "0 min"]
+  expect figures(tab) == [
+    "Time: 8:00 am", "Profit: $0", "Hauling: $0", "Resale: $0", "Fees: $0", "Wages, fuel: $0",
+    "Shifting: 0 min",
+  ]
   expect tab.texts(stop("Baptiste", ".who small")) == ["Garage, until 11:00 am"]
   expect tab.texts(stop("Baptiste", ".size")) == ["Said 80, likely 94–145"]
   expect tab.texts(css(".jobs .outlook small"))
@@ -28,16 +31,16 @@ test "Go drives to the suggested stop, and Undo comes back" {
     "Expect 106–163 cu ft, and you have 400 free. You'd arrive at 8:17 am, 3 h 43 min before they leave.",
   ]
   tab.click("Go as suggested")
-  expect figures(tab)[..2] == ["8:17 am", "−$17"]
+  expect time_and_profit(tab) == ["8:17 am", "−$17"]
   tab.click("Undo")
-  expect figures(tab)[..2] == ["8:00 am", "$0"]
+  expect time_and_profit(tab) == ["8:00 am", "$0"]
 }
 
 test "the day outlasts a reload" {
   tab = open_tab("/")
   tab.click(stop("Nakamura"))
   tab.reload()
-  expect figures(tab)[0] == "8:07 am"
+  expect clock(tab) == "8:07 am"
 }
 
 test "a saved game is played only as far as the rules allow" {
@@ -48,9 +51,9 @@ test "a saved game is played only as far as the rules allow" {
     `{"day_number":1,"moves":[{"drive":{"job":5}},{"load":[7]},{"drive":"yard"}]}`,
   )
   tab.visit("/")
-  expect figures(tab)[0] == "8:07 am"
+  expect clock(tab) == "8:07 am"
   tab.click("Undo")
-  expect figures(tab)[0] == "8:00 am"
+  expect clock(tab) == "8:00 am"
 }
 
 test "the map has each place at its corner, and draws the route" {
@@ -69,10 +72,10 @@ test "the map has each place at its corner, and draws the route" {
 test "a click on the map drives there, but only between stops" {
   tab = open_tab("/")
   tab.click(css(".marker[data-place=Dump] .name"))
-  expect figures(tab)[0] == "8:00 am"
+  expect clock(tab) == "8:00 am"
   tab.click(css(".marker[data-place=Lindqvist] .name"))
   tab.click(css(".marker[data-place=Abbott] .name"))
-  expect figures(tab)[0] == "8:11 am"
+  expect clock(tab) == "8:11 am"
 }
 
 test "a suggestion says when the job won't all fit" {
@@ -101,14 +104,14 @@ test "the keys go on, undo, and stop at a load that won't fit" {
   tab = open_tab("/")
   for key in ["u", "g", "g"] { tab.press(key) }
 
-  expect figures(tab)[..3] == ["8:33 am", "$157", "$190"]
+  expect time_and_profit(tab) == ["8:33 am", "$157"] and figure(tab, "Hauling") == "$190"
   tab.click(stop("Lindqvist"))
   tab.click("All")
   tab.press("g")
-  expect figures(tab)[0] == "8:50 am"
+  expect clock(tab) == "8:50 am"
   expect summary(tab)[0] == "660 lb too heavy"
   tab.press("u")
-  expect figures(tab)[0] == "8:33 am"
+  expect clock(tab) == "8:33 am"
 }
 
 test "holding any shortcut, or Enter on Undo, saves just what one press does" {
@@ -141,5 +144,5 @@ test "the help says who takes what, and the day waits while it's open" {
 
   tab.press("g")
   tab.click("Close")
-  expect figures(tab)[0] == "8:00 am"
+  expect clock(tab) == "8:00 am"
 }

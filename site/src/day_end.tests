@@ -1,6 +1,9 @@
 import test_tabs { BrowserTab, css, open_tab, wait }
 import ./app
-import ./driver { begin_own_day, checkbox, confirm, figures, fill, open_day, stop, work_at }
+import ./driver {
+  begin_own_day, books_of, checkbox, confirm, figure, figures, fill, open_day, score, scores, stop,
+  time_and_profit, work_at,
+}
 
 with test_tabs
 
@@ -14,9 +17,9 @@ test "taking every suggestion makes just what the console does" {
 
   expect tab.is_visible("That's just what the console makes of this day.")
   expect tab.is_visible("You took every suggested stop.")
-  expect tab.texts(css(".verdict dd"))[..2] == [figures(tab)[1], figures(tab)[1]]
-  expect tab.texts(css(".comparison td:nth-child(2)"))
-    == tab.texts(css(".comparison td:nth-child(3)"))
+  profit = figure(tab, "Profit")
+  expect score(tab, "You") == profit and score(tab, "The console") == profit
+  expect books_of(tab, "You") == books_of(tab, "The console")
   expect tab.attribute(css(".rival"), "points") == tab.attribute(css(".level"), "points")
 }
 
@@ -53,21 +56,38 @@ test "a short day is added up, and can be replayed from where it left the consol
   tab.click(stop("Yard"))
 
   // The fridge and the TVs are still aboard.
-  expect tab.texts(css(".comparison td:nth-child(2)"))
-    == ["1 of 7", "$265", "$0", "−$40", "−$84", "−$76", "14 min"]
-  expect figures(tab) == ["9:16 am", "$65", "$265", "$0", "$40", "$84", "$76", "14 min"]
+  expect books_of(tab, "You") == [
+    "Jobs cleared: 1 of 7",
+    "Hauling: $265",
+    "Resale: $0",
+    "Dump fees: −$40",
+    "Left aboard overnight: −$84",
+    "Wages and fuel: −$76",
+    "Time spent shifting: 14 min",
+  ]
+  expect figures(tab) == [
+    "Time: 9:16 am", "Profit: $65", "Hauling: $265", "Resale: $0", "Fees: $40", "Overnight: $84",
+    "Wages, fuel: $76", "Shifting: 14 min",
+  ]
   expect tab.texts(css(".verdict h2")) == ["Day 1 is done You made $65"]
-  expect tab.texts(css(".verdict dd")) == ["$65", "$1,270", "$1,218"]
+  expect scores(tab) == ["You: $65", "The console: $1,270", "Trusting the quotes: $1,218"]
   expect tab.attribute(css(".verdict .yours i"), "style") == "width: 3%;"
-  expect tab.texts(css(".comparison td:nth-child(3)"))[1..6]
-    == ["$1,445", "$588", "−$229", "$0", "−$534"]
+  expect books_of(tab, "The console") == [
+    "Jobs cleared: 6 of 7",
+    "Hauling: $1,445",
+    "Resale: $588",
+    "Dump fees: −$229",
+    "Left aboard overnight: $0",
+    "Wages and fuel: −$534",
+    "Time spent shifting: 74 min",
+  ]
   expect tab.attribute(css(".rival"), "points") != tab.attribute(css(".level"), "points")
   expect tab.is_visible("The console makes $1,205 more of the same day.")
   expect tab.texts(css(".departures li:first-child p > *"))
     == ["8:00 am: Nakamura, not Underhill", "The console expected that to cost {first_gap}."]
 
   tab.click("Replay from 8:24 am")
-  expect figures(tab)[..2] == ["8:24 am", "$241"]
+  expect time_and_profit(tab) == ["8:24 am", "$241"]
   expect tab.is_enabled("Go as suggested")
 }
 
@@ -79,14 +99,14 @@ test "the console can be beaten" {
   ])
   work_at(tab, ["Dump", "Fontaine", "Gupta", "Charity shop", "Scrapyard", "Gupta", "Dump"])
   tab.click(stop("Yard"))
-  expect tab.texts(css(".verdict dd"))[..2] == ["$1,482", "$1,270"]
+  expect (score(tab, "You"), score(tab, "The console")) == ("$1,482", "$1,270")
   expect tab.is_visible("You beat the console by $212.")
 }
 
 test "a day that's ended at once can be tried again" {
   tab = open_tab("/")
   tab.click(stop("Yard"))
-  expect tab.texts(css(".verdict dd"))[0] == "$0"
+  expect score(tab, "You") == "$0"
   tab.click("Try this day again")
   expect tab.is_disabled("Undo") and tab.is_enabled("Go as suggested")
 }
@@ -115,7 +135,7 @@ test "pressing only G plays the console's day with a big truck, a dear dump, a w
   ])
   tab.click("Save")
   expect verdict_on_following(tab) == ["That's just what the console makes of this day."]
-  expect figures(tab)[..2] == ["4:26 pm", "$783"] and figures(tab).last() == "62 min"
-  expect tab.texts(css(".comparison td:nth-child(2)"))[0] == "6 of 7"
-  expect tab.texts(css(".verdict dd")) == ["$783", "$783", "$93"]
+  expect time_and_profit(tab) == ["4:26 pm", "$783"] and figure(tab, "Shifting") == "62 min"
+  expect books_of(tab, "You").has("Jobs cleared: 6 of 7")
+  expect scores(tab) == ["You: $783", "The console: $783", "Trusting the quotes: $93"]
 }

@@ -1,6 +1,6 @@
 import test_tabs { css, open_blank_tab, open_tab }
 import ./app
-import ./driver { figures, open_day, stop, work_at }
+import ./driver { clock, figure, figures, open_day, score, stop, time_and_profit, work_at }
 import ./rules/review { review_of }
 import ./rules/scenario { DayNumber, make_scenario }
 import ./words { dollars }
@@ -31,7 +31,7 @@ test "leaving a day unfinished comes with a warning, and Cancel keeps it" {
   tab.click("Day 1")
   expect tab.is_visible("Day 1 isn't finished, and its stops will be lost.")
   tab.click("Cancel")
-  expect figures(tab)[0] == "8:24 am"
+  expect clock(tab) == "8:24 am"
 }
 
 test "the best result on a day is kept, and the day can be played again" {
@@ -66,7 +66,7 @@ test "two tabs share the day and its draft, which doesn't outlast a move in eith
   second.click(stop("Abbott"))
   expect first.is_enabled("Load 6 items")
   first.click("Load 6 items")
-  expect figures(second)[..3] == ["8:50 am", "$480", "$530"]
+  expect time_and_profit(second) == ["8:50 am", "$480"] and figure(second, "Hauling") == "$530"
 }
 
 // This is what today's page saves, so every later version has to read it the same way.
@@ -85,7 +85,10 @@ test "a saved game and its best result read back as they were played" {
   tab.store(:local, "game", game)
   tab.visit("/")
   tab.click(stop("Yard"))  // 27 min, and $58 for the sofa
-  expect figures(tab) == ["10:51 am", "$112", "$295", "$78", "$32", "$58", "$171", "28 min"]
+  expect figures(tab) == [
+    "Time: 10:51 am", "Profit: $112", "Hauling: $295", "Resale: $78", "Fees: $32", "Overnight: $58",
+    "Wages, fuel: $171", "Shifting: 28 min",
+  ]
   tab.click("Day 9999")
   expect tab.texts(css(".bests li div")) == ["Day 42: −$7", "Day 9999: $112"]
 }
@@ -110,6 +113,6 @@ test "the page makes the same days as the rules' tests do, and plays them the sa
 
   tab.click(stop("Yard"))
   review = review_of(scenario, [])
-  expect tab.texts(css(".verdict dd"))[1..]
-    == [dollars(review.advised.books.profit()), dollars(review.naive.books.profit())]
+  expect score(tab, "The console") == dollars(review.advised.books.profit())
+  expect score(tab, "Trusting the quotes") == dollars(review.naive.books.profit())
 }

@@ -1,6 +1,6 @@
 import test_tabs { BrowserTab, css, open_tab, wait }
 import ./app
-import ./driver { cargo, carry, checkbox, confirm, figures, row, stop }
+import ./driver { cargo, carry, checkbox, clock, confirm, figure, row, stop, time_and_profit }
 
 with test_tabs
 
@@ -28,7 +28,7 @@ test "a row that's dragged to the top goes on first, and is dug out from there" 
   tab.click(stop("Charity shop"))
   tab.click("All")
   confirm(tab)
-  expect figures(tab)[6] == "20 min"
+  expect figure(tab, "Shifting") == "20 min"
 }
 
 test "dragging a row down doesn't tick or untick anything" {
@@ -86,9 +86,9 @@ test "nothing is loaded while the keyboard has a row in the air" {
   tab.focus("Move Mattress")
   for key in ["space", "end", "g"] { tab.press(key) }
 
-  expect figures(tab)[0] == "8:07 am"
+  expect clock(tab) == "8:07 am"
   press_the_button(tab)
-  expect figures(tab)[0] == "8:07 am"
+  expect clock(tab) == "8:07 am"
   tab.press("space")
   tab.click("Load 5 items")
   expect cargo(tab) == "couch fridge tvs sofa mattress"
@@ -97,18 +97,18 @@ test "nothing is loaded while the keyboard has a row in the air" {
   tab.click("None")
   tab.click(checkbox("mattress"))
   confirm(tab)
-  expect (figures(tab)[..2], figures(tab)[6]) == (["8:47 am", "$194"], "0 min")
+  expect (time_and_profit(tab), figure(tab, "Shifting")) == (["8:47 am", "$194"], "0 min")
 }
 
 test "nothing is loaded while the mouse holds a row, until it's dropped or the drag is canceled" {
   tab = at_nakamura()
   carry(tab, "sofa", "mattress", 0.1)
   tab.press("g")
-  expect figures(tab)[0] == "8:07 am"
+  expect clock(tab) == "8:07 am"
   is_dropped = each(true, false)
   if is_dropped { tab.pointer_up() } else { tab.press("escape") }
   tab.press("g")
-  expect figures(tab)[0] == "8:24 am"
+  expect clock(tab) == "8:24 am"
   expect cargo(tab)
     == if is_dropped { "sofa mattress couch fridge tvs" } else { "mattress couch fridge tvs sofa" }
 }
@@ -124,5 +124,5 @@ test "a row left in the air by Undo or by another tab's moves doesn't hold up th
   }
 
   tab.press("g")
-  expect figures(tab)[0] == "8:33 am"
+  expect clock(tab) == "8:33 am"
 }

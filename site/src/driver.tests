@@ -24,8 +24,50 @@ pub fn open_day(number: Int) -> BrowserTab {
 
 pub fn stop(name: Str, part: Str = "") -> Text { css(".stop[data-place='{name}'] {part}") }
 
-// The time, the profit, hauling, resale, fees, wages and fuel, and shifting.
-pub fn figures(tab: BrowserTab) -> List<Text> { tab.texts(css(".figures dd")) }
+// Each term of a description list, with its value.
+fn terms_in(tab: BrowserTab, list: Str) -> Map<Text, Text> {
+  (labels, values) = (tab.texts(css("{list} dt")), tab.texts(css("{list} dd")))
+  Map.of(List.filled_by(labels.size, at => at), at => (labels[at], values[at]))
+}
+
+fn written_out(terms: Map<Text, Text>) -> List<Text> {
+  terms.keys().map(label => "{label}: {terms[label]}")
+}
+
+// The figures at the top of the page, as in "Profit: $241".
+pub fn figures(tab: BrowserTab) -> List<Text> { written_out(terms_in(tab, ".figures")) }
+
+pub fn figure(tab: BrowserTab, label: Str) -> Text { terms_in(tab, ".figures")[label] }
+
+pub fn clock(tab: BrowserTab) -> Text { figure(tab, "Time") }
+
+pub fn time_and_profit(tab: BrowserTab) -> List<Text> { [clock(tab), figure(tab, "Profit")] }
+
+// The review's three profits, as in "The console: $1,270".
+pub fn scores(tab: BrowserTab) -> List<Text> { written_out(terms_in(tab, ".verdict")) }
+
+pub fn score(tab: BrowserTab, player: Str) -> Text { terms_in(tab, ".verdict")[player] }
+
+fn rows_of(tab: BrowserTab, table: Str) -> List<List<Text>> {
+  cells = tab.texts(css("{table} tbody tr[aria-rowindex] :is(td, th)"))
+  cells.chunks(tab.count(css("{table} thead th"))).map(row => row.list())
+}
+
+fn column_of(tab: BrowserTab, table: Str, heading: Str) -> List<Text> {
+  at = tab.texts(css("{table} thead th")).find(heading) else panic("there's no such heading")
+  rows_of(tab, table).map(row => row[at])
+}
+
+pub fn log_rows(tab: BrowserTab) -> List<Text> { rows_of(tab, ".log").map(row => row.join("|")) }
+
+pub fn log_column(tab: BrowserTab, heading: Str) -> List<Text> { column_of(tab, ".log", heading) }
+
+// The review's books for "You" or "The console", as in "Jobs cleared: 1 of 7".
+pub fn books_of(tab: BrowserTab, player: Str) -> List<Text> {
+  labels = column_of(tab, ".comparison", "The books")
+  values = column_of(tab, ".comparison", player)
+  List.filled_by(labels.size, at => "{labels[at]}: {values[at]}")
+}
 
 // Drives to each place, and does the work there as the console has ticked it.
 pub fn work_at(tab: BrowserTab, names: [Str]) {

@@ -3,8 +3,8 @@
 import test_tabs { BrowserTab, css, open_tab, wait }
 import ./app
 import ./driver {
-  begin_own_day, cargo, checkbox, confirm, figures, fill, gauges, listed_days, stop, summary,
-  work_at,
+  begin_own_day, cargo, checkbox, clock, confirm, figures, fill, gauges, listed_days, log_rows,
+  scores, stop, summary, time_and_profit, work_at,
 }
 
 with test_tabs
@@ -31,11 +31,11 @@ test "a copy of day 1 plays as day 1 does, and has its own best" {
   tab = tuesday_with([])
   expect tab.texts(css(".suggested .who b")) == ["Underhill"]
   work_at(tab, ["Underhill", "Abbott"])
-  expect figures(tab)[..2] == ["8:57 am", "$398"]
+  expect time_and_profit(tab) == ["8:57 am", "$398"]
   tab.click(stop("Yard"))
-  expect figures(tab)[..2] == ["9:10 am", "−$24"]
+  expect time_and_profit(tab) == ["9:10 am", "−$24"]
   wait(1s)
-  expect tab.texts(css(".verdict dd")) == ["−$24", "$1,270", "$1,218"]
+  expect scores(tab) == ["You: −$24", "The console: $1,270", "Trusting the quotes: $1,218"]
   tab.click("Tuesday")
   expect listed_days(tab) == ["Tuesday", "Best: −$24"] and tab.count(css(".bests")) == 0
 }
@@ -48,7 +48,7 @@ test "a small truck can be filled exactly" {
   tab.click(checkbox("fridge"))
   tab.click("Load 4 items")
   expect gauges(tab) == ["150 of 150 cu ft", "520 of 520 lb"]
-  expect figures(tab)[..2] == ["8:20 am", "$130"]
+  expect time_and_profit(tab) == ["8:20 am", "$130"]
 }
 
 test "a pound less, and it can't" {
@@ -64,11 +64,10 @@ test "an early truck waits for the window" {
   expect tab.texts(stop("Nakamura", ".wait")) == ["and a 23 min wait"]
   expect tab.count(css(".wait")) == 1  // The other windows open at the new start.
   work_at(tab, ["Nakamura"])
-  expect figures(tab)[..2] == ["7:47 am", "$218"]
+  expect time_and_profit(tab) == ["7:47 am", "$218"]
   expect tab.texts(css(".timeline header span"))
     == ["Driving 7 min", "Waiting 23 min", "Handling 17 min", "Shifting 0 min"]
-  expect tab.texts(css(".log tbody tr[aria-rowindex] :is(td, th)")).join("|")
-    == "Nakamura|7:07 am|Loaded 190 cu ft|$265|||47 min|23 min||+$218"
+  expect log_rows(tab) == ["Nakamura|7:07 am|Loaded 190 cu ft|$265|||47 min|23 min||+$218"]
 }
 
 test "a dump that takes appliances charges its own fee, after its own line" {
@@ -79,11 +78,14 @@ test "a dump that takes appliances charges its own fee, after its own line" {
   work_at(tab, ["Nakamura"])
   expect cargo(tab) == "mattress couch fridge tvs sofa"
   tab.click(stop("Dump"))
-  expect figures(tab)[0] == "8:35 am" and tab.is_disabled(checkbox("tvs"))
+  expect clock(tab) == "8:35 am" and tab.is_disabled(checkbox("tvs"))
   tab.click("None")
   tab.click(checkbox("fridge"))
   confirm(tab)
-  expect figures(tab) == ["9:13 am", "$134", "$265", "$0", "$58", "$73", "14 min"]
+  expect figures(tab) == [
+    "Time: 9:13 am", "Profit: $134", "Hauling: $265", "Resale: $0", "Fees: $58", "Wages, fuel: $73",
+    "Shifting: 14 min",
+  ]
 }
 
 test "a site that will have closed, or takes nothing, can't be chosen and isn't suggested" {
@@ -94,7 +96,7 @@ test "a site that will have closed, or takes nothing, can't be chosen and isn't 
 
   tab.click("Save")
   work_at(tab, ["Nakamura"])
-  expect figures(tab)[0] == "8:24 am" and tab.is_disabled(stop("Charity shop"))
+  expect clock(tab) == "8:24 am" and tab.is_disabled(stop("Charity shop"))
   expect tab.is_enabled(stop("Scrapyard")) == is_open
   suggested = tab.texts(css(".suggested .who b"))
   expect suggested != ["Charity shop"] and (is_open or suggested != ["Scrapyard"])
@@ -111,7 +113,7 @@ test "let-downs are shown beforehand, charged and named" {
   confirm(tab)
   expect tab.texts(stop("Yard", ".size")) == ["$176 to keep the load", "$200 for let-downs"]
   tab.click(stop("Yard"))
-  expect figures(tab)[..2] == ["8:27 am", "−$253"]
+  expect time_and_profit(tab) == ["8:27 am", "−$253"]
   expect tab.texts(css(".let-downs li")) == ["Nakamura, 40 cu ft left", "Underhill, never visited"]
 }
 
@@ -177,12 +179,12 @@ test "two customers may share a name, and each keeps their own corner and pile" 
   expect tab.texts(stop("Smith", ".who b")) == ["Smith", "Smith"]
   for (booking, arrival, volume) in [(7, "8:17 am", 115), (6, "8:46 am", 190)] {
     tab.click(css(".jobs li:nth-child({booking}) .stop"))
-    expect figures(tab)[0] == arrival and tab.has_text(css(".work-header"), "It's {volume},")
+    expect clock(tab) == arrival and tab.has_text(css(".work-header"), "It's {volume},")
     tab.click("All")
     confirm(tab)
   }
 
-  expect figures(tab)[..2] == ["9:03 am", "$392"]
+  expect time_and_profit(tab) == ["9:03 am", "$392"]
 }
 
 test "bad entries are counted, each is explained, and the focus goes to the first" {

@@ -1,7 +1,7 @@
 // The page follows a day's own figures. Each test changes day 1, which driver.tests describes.
 import test_tabs { css, open_tab }
 import ./app
-import ./driver { cargo, checkbox, confirm, figures, gauges, stop, summary, work_at }
+import ./driver { books_of, confirm, figures, gauges, stop, summary, work_at }
 import ./game { Days }
 import ./rules/scenario { DayNumber, Scenario, make_scenario }
 import ./rules/sites { Terms }
@@ -84,7 +84,10 @@ test "a site that pays and charges shows both" with test_tabs, Days = day_1_with
   tab.click("All")
   expect summary(tab)[0] == "Earns $16 less a $30 fee in 16 min"
   confirm(tab)
-  expect figures(tab) == ["8:49 am", "$202", "$265", "$16", "$30", "$49", "12 min"]
+  expect figures(tab) == [
+    "Time: 8:49 am", "Profit: $202", "Hauling: $265", "Resale: $16", "Fees: $30",
+    "Wages, fuel: $49", "Shifting: 12 min",
+  ]
   tab.click(stop("Yard"))
   expect tab.has_text(css(".comparison"), "Fees at the sites")
 }
@@ -96,7 +99,7 @@ test "a day may have one booking"
   work_at(tab, ["Abbott"])
   expect tab.texts(css(".learned")) == ["1 pile seen, 58% over the quotes."]
   tab.click(stop("Yard"))
-  expect tab.texts(css(".comparison td:nth-child(2)"))[0] == "1 of 1"
+  expect books_of(tab, "You").has("Jobs cleared: 1 of 1")
 }
 
 fn long_hours(edit town: Town) {
@@ -134,6 +137,14 @@ test "let-downs are in the help, the log and the books"
   confirm(tab)
   tab.click(stop("Yard"))
   expect tab.is_visible("Kept 190 cu ft for $229, and $300 for let-downs")
-  expect tab.texts(css(".comparison td:nth-child(2)"))
-    == ["1 of 7", "$265", "$0", "$0", "−$229", "−$300", "−$31", "0 min"]
+  expect books_of(tab, "You") == [
+    "Jobs cleared: 1 of 7",
+    "Hauling: $265",
+    "Resale: $0",
+    "Dump fees: $0",
+    "Left aboard overnight: −$229",
+    "Let-downs: −$300",
+    "Wages and fuel: −$31",
+    "Time spent shifting: 0 min",
+  ]
 }

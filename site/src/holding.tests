@@ -2,7 +2,7 @@
 import random { Rng }
 import test_tabs { BrowserTab, css, wait }
 import ./app
-import ./driver { cargo, figures, open_day }
+import ./driver { cargo, clock, open_day }
 
 with test_tabs
 
@@ -71,14 +71,14 @@ fn listed_load(tab: BrowserTab) -> Text {
 fn move_a_row_and_confirm(tab: BrowserTab, way: Way, edit rng: Rng) {
   places = rng.sample(List.filled_by(tab.count(every_row), at => at), 2)
   hold(tab, way, places[0], places[1])
-  (listed, arrived) = (listed_load(tab), figures(tab)[0])
+  (listed, arrived) = (listed_load(tab), clock(tab))
   tab.press("g")
-  if figures(tab)[0] == arrived {
+  if clock(tab) == arrived {
     put_down(tab, way)
     tab.press("g")
   }
 
-  expect figures(tab)[0] != arrived
+  expect clock(tab) != arrived
   expect cargo(tab) == listed
 }
 

@@ -2,7 +2,7 @@
 // Nakamura, until 8:10 am.
 import test_tabs { BrowserTab, css, open_tab, wait }
 import ./app
-import ./driver { begin_own_day, checkbox, confirm, figures, fill, stop }
+import ./driver { begin_own_day, checkbox, confirm, fill, stop, time_and_profit }
 
 with test_tabs
 
@@ -33,7 +33,7 @@ fn ticked(tab: BrowserTab) -> List<Text> { tab.texts(css(".item:not(.unticked) b
 fn end_the_day(tab: BrowserTab) -> List<Text> {
   confirm(tab)
   tab.click(stop("Yard"))
-  figures(tab)[..2]
+  time_and_profit(tab)
 }
 
 test "a mattress that costs $36 to hand over, and $29 to keep, isn't ticked" {

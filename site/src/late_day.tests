@@ -1,6 +1,6 @@
 import test_tabs { BrowserTab, css, open_blank_tab }
 import ./app
-import ./driver { checkbox, confirm, figures, stop }
+import ./driver { checkbox, clock, confirm, stop }
 
 with test_tabs
 
@@ -21,7 +21,7 @@ fn after_shuttling(legs: Int) -> BrowserTab {
 
 test "a site that's open but can't be reached in time isn't offered" {
   tab = after_shuttling(26)
-  expect figures(tab)[0] == "1:47 pm"  // The charity shop is 13 minutes away, and closes at 2:00.
+  expect clock(tab) == "1:47 pm"  // The charity shop is 13 minutes away, and closes at 2:00.
   expect tab.texts(stop("Charity shop", ".obstacle")) == ["Can't get there in time"]
   expect tab.is_disabled(stop("Charity shop"))
   expect tab.texts(stop("Baptiste", ".obstacle")) == ["Gone for the day"]
@@ -30,7 +30,7 @@ test "a site that's open but can't be reached in time isn't offered" {
 
 test "prices are quoted only from sites that are still in reach" {
   tab = after_shuttling(31)
-  expect figures(tab)[0] == "2:52 pm"
+  expect clock(tab) == "2:52 pm"
   expect tab.texts(stop("Charity shop", ".obstacle")) == ["Closed"]
   tab.click(stop("Abbott"))
   expect tab.texts(css(".item[data-thing=wardrobe] .note")) == ["−$9 at the dump"]
@@ -40,7 +40,7 @@ test "prices are quoted only from sites that are still in reach" {
 test "at a job, a price is quoted only if the site is in reach once the load is on" {
   tab = after_shuttling(24)
   tab.click(stop("Gupta"))
-  expect figures(tab)[0] == "1:34 pm"  // The charity shop is 11 minutes away, and closes at 2:00.
+  expect clock(tab) == "1:34 pm"  // The charity shop is 11 minutes away, and closes at 2:00.
   bookcase = css(".item[data-thing=bookcase] .note")
   tab.click("None")
   expect tab.texts(bookcase) == ["+$25 at the charity shop"]
@@ -54,7 +54,7 @@ test "at a site, a better price is quoted only if it's in reach once the rest is
   tab.click("All")
   confirm(tab)
   tab.click(stop("Dump"))
-  expect figures(tab)[0] == "1:25 pm"  // The charity shop is 23 minutes away.
+  expect clock(tab) == "1:25 pm"  // The charity shop is 23 minutes away.
   sofa = css(".item[data-thing=sofa] .note > *")
   tab.click("None")
   expect tab.texts(sofa) == ["−$8", "+$60 at the charity shop"]

@@ -22,7 +22,10 @@ test "a pile is shown against its quote, and goes on in the order that's listed"
   expect gauges(tab) == ["0 → 190 of 400 cu ft", "0 → 780 of 2,600 lb"]
 
   tab.click("Load 5 items")
-  expect figures(tab) == ["8:24 am", "$241", "$265", "$0", "$0", "$24", "0 min"]
+  expect figures(tab) == [
+    "Time: 8:24 am", "Profit: $241", "Hauling: $265", "Resale: $0", "Fees: $0", "Wages, fuel: $24",
+    "Shifting: 0 min",
+  ]
   expect gauges(tab) == ["190 of 400 cu ft", "780 of 2,600 lb"]
   expect cargo(tab) == "mattress couch fridge tvs sofa"
   expect tab.attribute(css(".cargo[data-thing=tvs]"), "style") == "translate: 230px;"

@@ -2,7 +2,7 @@
 import json
 import test_tabs { BrowserTab, css, open_blank_tab, open_tab }
 import ./app
-import ./driver { begin_own_day, figures, listed_days, open_day, stop, work_at }
+import ./driver { begin_own_day, clock, listed_days, open_day, stop, work_at }
 import ./rules/own_days { Edit, OwnDays }
 import ./rules/plan { Plan }
 import ./rules/scenario { make_scenario }
@@ -49,10 +49,10 @@ test "leaving an unfinished game for an own day has to be confirmed" {
   tab.click("Play Friday")
   expect tab.texts(css(".losses p")) == ["Tuesday isn't finished, and its stops will be lost."]
   tab.click("Go back")
-  expect figures(tab)[0] == "8:24 am"
+  expect clock(tab) == "8:24 am"
   tab.click("Play Friday")
   tab.click("Start it")
-  expect tab.is_visible("Friday") and figures(tab)[0] == "8:00 am"
+  expect tab.is_visible("Friday") and clock(tab) == "8:00 am"
 }
 
 test "deleting the day that's being played starts day 1 in every tab, after a warning" {
@@ -69,7 +69,7 @@ test "deleting the day that's being played starts day 1 in every tab, after a wa
   ]
   tab.click("Delete it")
   expect listed_days(tab) == ["Friday", "No best yet"]
-  expect other.is_visible("Day 1") and figures(other)[0] == "8:00 am"
+  expect other.is_visible("Day 1") and clock(other) == "8:00 am"
 }
 
 test "deleting another day leaves the game as it is" {
@@ -78,7 +78,7 @@ test "deleting another day leaves the game as it is" {
   tab.click("Tuesday")
   tab.click("Delete Friday")
   tab.click("Delete it")
-  expect listed_days(tab) == ["Tuesday", "No best yet"] and figures(tab)[0] == "8:24 am"
+  expect listed_days(tab) == ["Tuesday", "No best yet"] and clock(tab) == "8:24 am"
 }
 
 test "a game isn't played on figures that changed without it, or on day 1 once its day has gone" {
@@ -89,9 +89,9 @@ test "a game isn't played on figures that changed without it, or on day 1 once i
     (json.encode(OwnDays()), "Day 1"),
   )
   tab.store(:local, "own_days", saved)
-  expect tab.is_visible(title) and figures(tab)[0] == "8:00 am"
+  expect tab.is_visible(title) and clock(tab) == "8:00 am"
   tab.reload()
-  expect tab.is_visible(title) and figures(tab)[0] == "8:00 am"
+  expect tab.is_visible(title) and clock(tab) == "8:00 am"
 }
 
 test "own days that can't be read start day 1" {
@@ -99,7 +99,7 @@ test "own days that can't be read start day 1" {
   work_at(tab, ["Nakamura"])
   tab.store(:local, "own_days", each("nonsense", two_days().replace(`"space":400`, `"space":1`)))
   tab.reload()
-  expect tab.is_visible("Day 1") and figures(tab)[0] == "8:00 am"
+  expect tab.is_visible("Day 1") and clock(tab) == "8:00 am"
 }
 
 test "the warning about an unfinished game is repeated above the numbered days' bests" {
@@ -110,7 +110,7 @@ test "the warning about an unfinished game is repeated above the numbered days' 
   expect tab.texts(css(".alert:has(+ .bests)"))
     == ["Tuesday isn't finished, and its stops will be lost."]
   tab.click("Play day 42")
-  expect tab.is_visible("Day 42") and figures(tab)[0] == "8:00 am"
+  expect tab.is_visible("Day 42") and clock(tab) == "8:00 am"
 }
 
 test "an own day forgets the numbered day that it was copied from" {
@@ -121,5 +121,5 @@ test "an own day forgets the numbered day that it was copied from" {
   expect tab.value("Day number") == "2"
   tab.click("Delete Tuesday")
   tab.click("Delete it")
-  expect tab.is_visible("Day 1") and figures(tab)[0] == "8:00 am"
+  expect tab.is_visible("Day 1") and clock(tab) == "8:00 am"
 }

@@ -2,7 +2,8 @@
 import test_tabs { BrowserTab, css, open_blank_tab, open_tab, wait }
 import ./app
 import ./driver {
-  begin_own_day, cargo, carry, checkbox, confirm, figures, fill, row, stop, summary, work_at,
+  begin_own_day, cargo, carry, checkbox, clock, confirm, figure, figures, fill, log_column, row,
+  score, stop, summary, time_and_profit, work_at,
 }
 
 with test_tabs
@@ -56,15 +57,7 @@ fn sell_the_fridge(tab: BrowserTab) {
 }
 
 // The time, the profit and the day's shifting.
-fn standing(tab: BrowserTab) -> List<Text> {
-  all = figures(tab)
-  [all[0], all[1], all[6]]
-}
-
-// What the log says was done at each stop.
-fn logged_work(tab: BrowserTab) -> List<Text> {
-  tab.texts(css(".log tbody tr[aria-rowindex] :is(td, th)")).chunks(9).map(cells => cells[2])
-}
+fn standing(tab: BrowserTab) -> List<Text> { time_and_profit(tab) + [figure(tab, "Shifting")] }
 
 fn shown_order(tab: BrowserTab) -> List<Text> { tab.texts(css(".restacked")) }
 
@@ -78,7 +71,7 @@ test "what's in the way goes back in a new order, for no more time" {
   tab.click("Unload 2 items")
   expect standing(tab) == ["9:13 am", "$160", "22 min"]
   expect cargo(tab) == "tvs sofa fridge"
-  expect logged_work(tab) == ["Loaded 190 cu ft", "Unloaded 75 cu ft, restacked"]
+  expect log_column(tab, "Work") == ["Loaded 190 cu ft", "Unloaded 75 cu ft, restacked"]
 }
 
 test "the next unload starts from the new order" {
@@ -89,7 +82,7 @@ test "the next unload starts from the new order" {
   expect summary(tab)[1] == "Nothing is in the way."
   confirm(tab)
   expect standing(tab) == ["9:35 am", "$164", "22 min"]
-  expect logged_work(tab)[2] == "Unloaded 40 cu ft"
+  expect log_column(tab, "Work")[2] == "Unloaded 40 cu ft"
 }
 
 test "a thing that's dragged back again isn't restacked" {
@@ -98,7 +91,7 @@ test "a thing that's dragged back again isn't restacked" {
   expect shown_order(tab) == []
   confirm(tab)
   expect cargo(tab) == "fridge tvs sofa"
-  expect logged_work(tab)[1] == "Unloaded 75 cu ft"
+  expect log_column(tab, "Work")[1] == "Unloaded 75 cu ft"
   sell_the_fridge(tab)
   expect standing(tab) == ["9:49 am", "$150", "36 min"]
 }
@@ -118,7 +111,7 @@ test "the console's own play of the day is as it was" {
   tab = with_fridge_at_the_tailgate()
   confirm(tab)
   tab.click(stop("Yard"))
-  expect tab.texts(css(".verdict dd"))[1..] == ["$1,270", "$1,218"]
+  expect (score(tab, "The console"), score(tab, "Trusting the quotes")) == ("$1,270", "$1,218")
 }
 
 test "a finger can restack on a phone, on an own day" {
@@ -140,7 +133,7 @@ test "a finger can restack on a phone, on an own day" {
   tab.finger_up()
   expect not tab.overflows_horizontally(css("html"))
   confirm(tab)
-  expect (figures(tab)[4], standing(tab)) == ("$58", ["9:13 am", "$134", "14 min"])
+  expect (figure(tab, "Fees"), standing(tab)) == ("$58", ["9:13 am", "$134", "14 min"])
   expect cargo(tab) == "mattress couch sofa tvs"
 }
 
@@ -167,9 +160,12 @@ test "restacking with nothing handed over has no line or fee" {
   ]
 
   tab.click("Restack")
-  expect figures(tab) == ["8:49 am", "$216", "$265", "$0", "$0", "$49", "14 min"]
+  expect figures(tab) == [
+    "Time: 8:49 am", "Profit: $216", "Hauling: $265", "Resale: $0", "Fees: $0", "Wages, fuel: $49",
+    "Shifting: 14 min",
+  ]
   expect cargo(tab) == "mattress couch fridge sofa tvs"
-  expect logged_work(tab)[1] == "Kept it all, restacked"
+  expect log_column(tab, "Work")[1] == "Kept it all, restacked"
 }
 
 test "dragging a ticked row doesn't unbury it, or count as restacking" {
@@ -179,7 +175,7 @@ test "dragging a ticked row doesn't unbury it, or count as restacking" {
   expect cargo(tab) == "mattress couch fridge tvs sofa"
   confirm(tab)
   expect standing(tab) == ["9:13 am", "$160", "22 min"]
-  expect (cargo(tab), logged_work(tab)[1]) == ("fridge tvs sofa", "Unloaded 75 cu ft")
+  expect (cargo(tab), log_column(tab, "Work")[1]) == ("fridge tvs sofa", "Unloaded 75 cu ft")
 }
 
 test "nothing is confirmed while a row is in the air, and the list shows an order that isn't chosen" {
@@ -193,7 +189,7 @@ test "nothing is confirmed while a row is in the air, and the list shows an orde
   }
 
   tab.press("g")
-  expect figures(tab)[0] == "8:35 am" and tab.is_disabled("Unload 2 items")
+  expect clock(tab) == "8:35 am" and tab.is_disabled("Unload 2 items")
   if is_by_keys { tab.press("space") } else { tab.pointer_up() }
   tab.press("g")
   expect cargo(tab) == "tvs sofa fridge"
@@ -206,7 +202,7 @@ test "an Undo with a row in the air leaves the next work free to be confirmed" {
   tab.pointer_up()
   tab.press("u")
   tab.press("g")
-  expect figures(tab)[0] == "8:24 am"
+  expect clock(tab) == "8:24 am"
 }
 
 test "the help says how to restack" {
@@ -241,7 +237,7 @@ test "the order is kept with the ticks, through a reload, in another tab and by 
   tab.reload()
   expect cargo(tab) == "tvs sofa fridge" and cargo(other) == "tvs sofa fridge"
   tab.click("Undo")
-  expect figures(tab)[0] == "8:35 am"
+  expect clock(tab) == "8:35 am"
   expect listed(tab) == arranged and listed(other) == arranged
 
   tab.click("Console's pick")
@@ -290,7 +286,7 @@ test "an unload or a draft that was saved before there was restacking leaves the
   expect summary(tab)[0] == "Costs $32 in 38 min"
   tab.click("None")
   tab.click("Keep it all")
-  expect (cargo(tab), logged_work(tab)[1]) == ("mattress couch fridge tvs sofa", "")
+  expect (cargo(tab), log_column(tab, "Work")[1]) == ("mattress couch fridge tvs sofa", "")
   expect (tab.stored(:local, "game") else "").contains(`{"unload":[]}]`)
 }
 

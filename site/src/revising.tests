@@ -3,7 +3,7 @@
 import json
 import test_tabs { BrowserTab, css, open_tab, wait }
 import ./app
-import ./driver { begin_own_day, figures, fill, listed_days, stop, work_at }
+import ./driver { begin_own_day, books_of, clock, fill, listed_days, score, stop, work_at }
 import ./rules/helpers { any_plan }
 import ./rules/own_days { Edit, OwnDays }
 
@@ -62,17 +62,17 @@ test "a new name keeps the game and the best, and a new truck clears both in eve
   tab.type("Name", "Wednesday")
   tab.click("Save")
   expect listed_days(tab) == ["Wednesday", "Best: −$24"]
-  expect figures(tab)[0] == "8:57 am" and figures(other)[0] == "8:57 am"
+  expect clock(tab) == "8:57 am" and clock(other) == "8:57 am"
 
   tab.click("Edit Wednesday")
   tab.type("Truck, cu ft", "500")
   tab.click("Save")
   expect tab.texts(css(".losses p")) == best_and_game
-  expect figures(other)[0] == "8:57 am"
+  expect clock(other) == "8:57 am"
   tab.click("Save it")
   for each_tab in [tab, other] {
     for _ in 0..2 {
-      expect figures(each_tab)[0] == "8:00 am" and each_tab.is_visible("500 cu ft free")
+      expect clock(each_tab) == "8:00 am" and each_tab.is_visible("500 cu ft free")
       expect listed_in(each_tab) == ["Wednesday", "No best yet"]
       each_tab.reload()
     }
@@ -136,7 +136,7 @@ test "a copy of an own day has its piles but not its best, and warns of the game
   tab.click("Save")
   expect tab.texts(css(".losses p")) == best_and_game[..1]
   tab.click("Save it")
-  expect listed_days(tab)[1] == "No best yet" and figures(tab)[0] == "8:24 am"
+  expect listed_days(tab)[1] == "No best yet" and clock(tab) == "8:24 am"
 }
 
 test "a rename in one tab doesn't carry over a best that another made on other figures" {
@@ -170,7 +170,7 @@ test "a day that another tab deletes while it's being edited is saved as a new o
   for label in ["Tuesday", "Delete Tuesday", "Delete it"] { other.click(label) }
 
   tab.click("Save")
-  expect listed_days(other) == ["Tuesday", "No best yet"] and figures(tab)[0] == "8:00 am"
+  expect listed_days(other) == ["Tuesday", "No best yet"] and clock(tab) == "8:00 am"
 }
 
 test "a day that shrinks in another tab takes with it the stop that was pointed at" {
@@ -210,7 +210,7 @@ test "an own day's result shows at once, and its review is never that of other f
   tab = replaying_tuesday()
   tab.click(stop("Yard"))
   wait(1s)
-  expect tab.texts(css(".verdict dd"))[1] == "$1,270"
+  expect score(tab, "The console") == "$1,270"
   edit_tuesday(tab)
   for booking in reverse 2..=7 { tab.click("Remove Booking {booking}") }
 
@@ -226,7 +226,7 @@ test "an own day's result shows at once, and its review is never that of other f
     },
   )
 
-  expect tab.texts(css(".comparison td:nth-child(3)"))[0] == "1 of 1"
+  expect books_of(tab, "The console").has("Jobs cleared: 1 of 1")
 }
 
 test "a booking whose job type changes gets a pile of that type, and the others keep theirs" {
@@ -255,12 +255,12 @@ test "correcting a customer's name clears the best and starts the day again, aft
   tab.click("Save")
   work_at(tab, ["Nakamura"])
   tab.click(stop("Yard"))
-  expect figures(tab)[0] == "8:31 am" and listed_in(tab) == ["Tuesday", "Best: $5"]
+  expect clock(tab) == "8:31 am" and listed_in(tab) == ["Tuesday", "Best: $5"]
 
   edit_tuesday(tab)
   tab.type("Booking 1: Customer", "Abbot")
   tab.click("Save")
   expect tab.texts(css(".losses p")) == ["Its best, $5, will be cleared.", best_and_game[1]]
   tab.click("Save it")
-  expect figures(tab)[0] == "8:00 am" and listed_in(tab) == ["Tuesday", "No best yet"]
+  expect clock(tab) == "8:00 am" and listed_in(tab) == ["Tuesday", "No best yet"]
 }

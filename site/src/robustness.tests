@@ -1,6 +1,6 @@
 import test_tabs { css, open_blank_tab, open_tab }
 import ./app
-import ./driver { figures, stop, work_at }
+import ./driver { clock, stop, work_at }
 
 with test_tabs
 
@@ -11,7 +11,7 @@ test "a double click makes one move, though its second click lands on another bu
   tab.click(stop("Fontaine"))
   button = tab.bounding_box("Load 5 items")
   tab.double_click("Load 5 items")
-  expect figures(tab)[0] == "8:39 am"
+  expect clock(tab) == "8:39 am"
 
   // The second click did land among the stops that were open.
   stops = tab.bounding_box(css(".jobs"))
@@ -26,14 +26,14 @@ test "a key that's held a little too long makes one move, or takes back one" {
   for _ in 0..3 { tab.key_repeat(key) }
 
   tab.key_up(key)
-  expect figures(tab)[0] == time
+  expect clock(tab) == time
 }
 
 test "a save that can't be read starts day 1" {
   tab = open_blank_tab()
   tab.store(:local, "game", each("nonsense", `{"day_number":0}`, `{"moves":[{"drive":{"job":7}}]}`))
   tab.visit("/")
-  expect tab.is_visible("Day 1") and figures(tab)[0] == "8:00 am"
+  expect tab.is_visible("Day 1") and clock(tab) == "8:00 am"
 }
 
 test "a day can be chosen, however absurd a saved best result is" {
@@ -48,7 +48,7 @@ test "the day goes on when nothing can be saved" {
   tab = open_tab("/")
   tab.set_storage_full(true)
   work_at(tab, ["Nakamura"])
-  expect figures(tab)[0] == "8:24 am"
+  expect clock(tab) == "8:24 am"
 }
 
 test "every screen fits a phone" {

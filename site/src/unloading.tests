@@ -1,6 +1,9 @@
 import test_tabs { BrowserTab, css, open_tab }
 import ./app
-import ./driver { cargo, checkbox, confirm, figures, gauges, stop, summary, work_at }
+import ./driver {
+  cargo, checkbox, confirm, figure, figures, gauges, log_column, log_rows, stop, summary,
+  time_and_profit, work_at,
+}
 
 with test_tabs
 
@@ -36,7 +39,10 @@ test "digging out buried things costs the time to shift what's behind them" {
   expect gauges(tab) == ["305 → 230 of 400 cu ft", "2,140 → 1,860 of 2,600 lb"]
 
   confirm(tab)
-  expect figures(tab) == ["9:46 am", "$434", "$455", "$85", "$0", "$106", "32 min"]
+  expect figures(tab) == [
+    "Time: 9:46 am", "Profit: $434", "Hauling: $455", "Resale: $85", "Fees: $0",
+    "Wages, fuel: $106", "Shifting: 32 min",
+  ]
   expect cargo(tab) == "mattress couch fridge drywall lumber bags rubble carpet pipes"
 }
 
@@ -49,16 +55,13 @@ test "the log and the timeline show each stop" {
   tab.click("All")
   confirm(tab)
   tab.click(stop("Yard"))
-  expect tab.texts(css(".log tbody tr[aria-rowindex] :is(td, th)"))
-      .chunks(9)
-      .map(row => row.join("|"))
-    == [
-      "Nakamura|8:07 am|Loaded 190 cu ft|$265|||24 min||+$241",
-      "Underhill|8:37 am|Loaded 115 cu ft|$190|||29 min||+$161",
-      "Charity shop|9:02 am|Unloaded 75 cu ft||$85||53 min|32 min|+$32",
-      "Dump|10:09 am|Unloaded 190 cu ft|||$100|63 min|8 min|−$163",
-      "Yard|10:56 am|Kept 40 cu ft for $53||||7 min||−$60",
-    ]
+  expect log_rows(tab) == [
+    "Nakamura|8:07 am|Loaded 190 cu ft|$265|||24 min||+$241",
+    "Underhill|8:37 am|Loaded 115 cu ft|$190|||29 min||+$161",
+    "Charity shop|9:02 am|Unloaded 75 cu ft||$85||53 min|32 min|+$32",
+    "Dump|10:09 am|Unloaded 190 cu ft|||$100|63 min|8 min|−$163",
+    "Yard|10:56 am|Kept 40 cu ft for $53||||7 min||−$60",
+  ]
 
   expect tab.texts(css(".timeline header span:not(.rival-key)"))
     == ["Driving 59 min", "Handling 1 h 17 min", "Shifting 40 min"]
@@ -83,7 +86,7 @@ test "the dump charges by weight, and won't take a fridge or a TV" {
   expect summary(tab)[0] == "Costs $108 in 50 min"
   confirm(tab)
   expect cargo(tab) == "fridge tvs"
-  expect figures(tab)[4] == "$108"
+  expect figure(tab, "Fees") == "$108"
 }
 
 test "a thing can be ticked by clicking it in the truck" {
@@ -100,18 +103,20 @@ test "the partners can change their minds at the gate" {
   tab.click(stop("Dump"))
   tab.click("None")
   tab.click("Keep it all")
-  expect figures(tab) == ["9:10 am", "$385", "$455", "$0", "$0", "$70", "0 min"]
+  expect figures(tab) == [
+    "Time: 9:10 am", "Profit: $385", "Hauling: $455", "Resale: $0", "Fees: $0", "Wages, fuel: $70",
+    "Shifting: 0 min",
+  ]
   expect tab.texts(stop("Dump", ".obstacle")) == ["You're here"]
 }
 
 test "the log can be sorted by profit, either way, without changing the day" {
   tab = with_two_jobs_aboard()
   work_at(tab, ["Dump"])
-  cells = css(".log tbody tr[aria-rowindex] :is(td, th)")
-  expect tab.texts(cells).chunks(9).map(row => row[8]) == ["+$241", "+$161", "−$165"]
+  expect log_column(tab, "Profit") == ["+$241", "+$161", "−$165"]
   for order in ["Dump, Underhill, Nakamura", "Nakamura, Underhill, Dump"] {
     tab.click(css(".log thead button", text: "Profit"))
-    expect tab.texts(cells).chunks(9).map(row => row[0]).join(", ") == order
-    expect figures(tab)[..2] == ["10:06 am", "$237"]
+    expect log_column(tab, "Stop").join(", ") == order
+    expect time_and_profit(tab) == ["10:06 am", "$237"]
   }
 }
