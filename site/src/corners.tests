@@ -2,6 +2,7 @@
 import test_tabs { BrowserTab, css, open_blank_tab }
 import ./app
 import ./driver { begin_own_day, stop }
+import ./rows { Way }
 
 with test_tabs
 
@@ -14,8 +15,6 @@ fn editing() -> BrowserTab {
 }
 
 fn corner(x: Int, y: Int) -> Text { css("#corner-{x}-{y}") }
-
-type Way = mouse | finger | keyboard
 
 test "a place can be moved by mouse, finger or keyboard, and the drive to it follows" {
   set_time_limit(120s)

@@ -12,7 +12,7 @@
 //   Scrapyard  8, 1    3:00 pm
 //   Charity    2, 2    2:00 pm
 //   Yard       10, 4
-import test_tabs { BrowserTab, css, open_blank_tab, wait }
+import test_tabs { BrowserTab, css, open_blank_tab, open_tab }
 
 // Opens a day with no moves made, in a browser of its own.
 pub fn open_day(number: Int) -> BrowserTab {
@@ -85,17 +85,32 @@ pub fn gauges(tab: BrowserTab) -> List<Text> { tab.texts(css(".gauge p")) }
 
 pub fn checkbox(thing: Str) -> Text { css(".item[data-thing='{thing}'] input") }
 
-pub fn row(thing: Str) -> Text { css(".work-list > li:has([data-thing='{thing}'])") }
+pub fn tick_only(tab: BrowserTab, things: [Str]) {
+  tab.click("None")
+  for thing in things { tab.click(checkbox(thing)) }
+}
 
-// Presses on a row's name, which is inside its checkbox's label, and carries it to another row.
-// `down` is how far down that row, from 0 to 1.
-pub fn carry(tab: BrowserTab, thing: Str, to: Str, down: F64) {
-  (from, onto) = (tab.bounding_box(row(thing)), tab.bounding_box(row(to)))
-  list = tab.bounding_box(css(".work-list"))
-  tab.point_at(css(".work-list"), 150.0, from.y + from.height / 2.0 - list.y)
-  tab.pointer_down()
-  tab.point_at(css(".work-list"), 150.0, onto.y + onto.height * down - list.y)
-  wait(500ms)
+// The pile is listed as mattress, couch, fridge, TVs and sofa, and all of it is ticked. It's 8:07.
+pub fn at_nakamura() -> BrowserTab {
+  tab = open_tab("/")
+  tab.resize(1280, 1000)
+  tab.click(stop("Nakamura"))
+  tab
+}
+
+// From the cab, the load is mattress, couch, fridge, TVs and sofa, at 2, 4, 4, 3 and 4 minutes a
+// carry. The list has the sofa at its top. It's 8:35, and the profit is $230.
+pub fn go_to_the_dump(tab: BrowserTab, ticked: [Str]) {
+  work_at(tab, ["Nakamura"])
+  tab.click(stop("Dump"))
+  tick_only(tab, ticked)
+}
+
+pub fn at_the_dump(ticked: [Str]) -> BrowserTab {
+  tab = open_tab("/")
+  tab.resize(1280, 1000)
+  go_to_the_dump(tab, ticked)
+  tab
 }
 
 // The names of the things that are drawn in the truck, from the cab. `fate` is a class to filter

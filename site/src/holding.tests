@@ -1,58 +1,15 @@
-// Confirming gives the order that the list shows, at any stop and however a row is being moved.
+// A row in the air. Confirming gives the order that the list shows, at any stop and however a row
+// is being moved.
 import random { Rng }
-import test_tabs { BrowserTab, css, wait }
+import test_tabs { BrowserTab, css, open_tab, wait }
 import ./app
-import ./driver { cargo, clock, open_day }
+import ./driver {
+  at_nakamura, at_the_dump, cargo, clock, confirm, figure, open_day, stop, tick_only,
+  time_and_profit,
+}
+import ./rows { Way, every_row, hold_nth_row, hold_row, move_row, nth_row, put_down, thing_in_row }
 
 with test_tabs
-
-type Way = keyboard | mouse | finger
-
-const list = css(".work-list")
-
-// While a row is held, the list also has an empty one for the gap.
-const every_row = css(".work-list > li:has(.item)")
-
-fn nth_row(at: Int, part: Str) -> Text {
-  css(".work-list > li:nth-child({at + 1} of :has(.item)) {part}")
-}
-
-// Lifts one row, and takes it to another's place.
-fn hold(tab: BrowserTab, way: Way, from: Int, to: Int) {
-  rows = tab.bounding_boxes(every_row)
-  start = rows[from].y - rows[0].y + rows[from].height / 2.0
-  end = rows[to].y - rows[0].y + rows[to].height * if to < from { 0.1 } else { 0.9 }
-  match way {
-    :keyboard => {
-      tab.press_in(nth_row(from, "button"), "space")
-      for _ in 0..(to - from).abs() {
-        tab.press(if to < from { "up" } else { "down" })
-      }
-    }
-    :mouse => {
-      tab.point_at(list, 150.0, start)
-      tab.pointer_down()
-      tab.point_at(list, 150.0, end)
-    }
-    :finger => {
-      tab.finger_down(list, 150.0, start)
-      wait(1s)
-      tab.finger_move(list, 150.0, end)
-    }
-  }
-
-  wait(500ms)
-}
-
-fn put_down(tab: BrowserTab, way: Way) {
-  match way {
-    :keyboard => tab.press("space")
-    :mouse => tab.pointer_up()
-    :finger => tab.finger_up()
-  }
-
-  wait(500ms)
-}
 
 // The load that the list promises, from the cab. A held row is drawn out of the document's order,
 // so this goes by where each row is on the screen.
@@ -63,14 +20,15 @@ fn listed_load(tab: BrowserTab) -> Text {
     .filled_by(rows.size, at => at)
     .sorted_by(at => rows[at].y.to_int_clamped(0, 10_000))
     .filter(at => tab.is_checked(nth_row(at, "input")) != is_at_site)
-    .map(at => tab.attribute(nth_row(at, ".item"), "data-thing") else "")
+    .map(at => thing_in_row(tab, at))
   if is_at_site { return things.reversed().join(" ") }
   "{cargo(tab, fate: "stays")} {things.join(" ")}".trim()
 }
 
 fn move_a_row_and_confirm(tab: BrowserTab, way: Way, edit rng: Rng) {
   places = rng.sample(List.filled_by(tab.count(every_row), at => at), 2)
-  hold(tab, way, places[0], places[1])
+  hold_nth_row(tab, way, places[0], places[1])
+  wait(500ms)
   (listed, arrived) = (listed_load(tab), clock(tab))
   tab.press("g")
   if clock(tab) == arrived {
@@ -95,4 +53,90 @@ test "confirming gives the order on the screen, or else waits until the row is p
   }
 
   expect headings.contains("Loading at") and headings.contains("Unloading at")
+}
+
+// A stop with a row in the air, and the load that's left if that move is made, or is canceled.
+table Held  | arrived: Str | done: Str | if_moved: Str                    | if_canceled: Str {
+  at_a_job  | "8:07 am"    | "8:24 am" | "sofa mattress couch fridge tvs" | "mattress couch fridge tvs sofa"
+  at_a_site | "8:35 am"    | "9:13 am" | "tvs sofa fridge"                | "fridge tvs sofa"
+}
+
+fn holding(held: Held, way: Way) -> BrowserTab {
+  (tab, thing, to) = match held {
+    :at_a_job => (at_nakamura(), "sofa", "mattress")
+    :at_a_site => (at_the_dump(["mattress", "couch"]), "fridge", "sofa")
+  }
+
+  hold_row(tab, way, thing, to)
+  tab
+}
+
+test "nothing is confirmed while a row is in the air, until it's put down or the move is canceled" {
+  set_time_limit(120s)
+  (held, way, is_canceled) = (each(Held.all), each(Way.keyboard, Way.mouse), each(false, true))
+  tab = holding(held, way)
+  tab.press("g")
+  expect clock(tab) == held.arrived and tab.is_disabled(css(".summary button"))
+  if is_canceled { tab.press("escape") } else { put_down(tab, way) }
+  tab.press("g")
+  expect clock(tab) == held.done
+  expect cargo(tab) == if is_canceled { held.if_canceled } else { held.if_moved }
+}
+
+// A real press, which lands whether or not the button is disabled.
+fn press_the_button(tab: BrowserTab) {
+  button = tab.bounding_box(css(".summary button"))
+  footer = tab.bounding_box(css(".summary"))
+  tab.point_at(css(".summary"), button.x - footer.x + 20.0, button.y - footer.y + 10.0)
+  tab.pointer_down()
+  tab.pointer_up()
+}
+
+test "a press on the button loads nothing, and leaves the keyboard its hold on the row" {
+  tab = at_nakamura()
+  hold_row(tab, :keyboard, "mattress", "sofa")
+  tab.press("g")
+  expect clock(tab) == "8:07 am"
+  press_the_button(tab)
+  expect clock(tab) == "8:07 am"
+  put_down(tab, :keyboard)
+  tab.click("Load 5 items")
+  expect cargo(tab) == "couch fridge tvs sofa mattress"
+
+  tab.click(stop("Dump"))
+  tick_only(tab, ["mattress"])
+  confirm(tab)
+  expect (time_and_profit(tab), figure(tab, "Shifting")) == (["8:47 am", "$194"], "0 min")
+}
+
+test "a row left in the air by Undo or by another tab's moves doesn't hold up the next job" {
+  tab = at_nakamura()
+  hold_row(tab, :keyboard, "mattress", "mattress")
+  if each(true, false) {
+    tab.press("u")
+    tab.click(stop("Underhill"))
+  } else {
+    tab.store(:local, "game", `{"day_number":1,"moves":[{"drive":{"job":6}}]}`)
+  }
+
+  tab.press("g")
+  expect clock(tab) == "8:33 am"
+}
+
+test "an Undo with a row in the air leaves the next work free to be confirmed" {
+  tab = holding(:at_a_site, :mouse)
+  tab.press("u")
+  put_down(tab, :mouse)
+  tab.press("u")
+  tab.press("g")
+  expect clock(tab) == "8:24 am"
+}
+
+test "a row that's in the air while another tab restacks is dropped into that tab's order" {
+  first = at_the_dump([])
+  second = open_tab("/")
+  hold_row(first, :mouse, "fridge", "sofa")
+  move_row(second, :keyboard, "mattress", "couch")
+  put_down(first, :mouse)
+  expect cargo(first) == "couch mattress tvs sofa fridge" and cargo(second) == cargo(first)
 }

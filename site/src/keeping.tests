@@ -3,23 +3,22 @@ import random { Rng }
 import test_tabs { BrowserTab, css }
 import ./app
 import ./driver { confirm, open_day, summary }
+import ./rows { every_row, hold_nth_row, nth_row, put_down }
 
 with test_tabs
 
 // One of the things that can be done to a list, at random.
 fn change_the_draft(tab: BrowserTab, edit rng: Rng) {
-  row = ".work-list > li:nth-child({1 + rng.below(tab.count(css(".work-list > li")))})"
+  at = rng.below(tab.count(every_row))
   match rng.below(8) {
     0 => tab.click("All")
     1 => tab.click("None")
     2 => tab.click("Console's pick")
     3..=5 => {
-      tab.focus(css("{row} button"))
-      for key in ["space", if rng.below(2) == 0 { "up" } else { "down" }, "space"] {
-        tab.press(key)
-      }
+      hold_nth_row(tab, :keyboard, at, if rng.below(2) == 0 { at - 1 } else { at + 1 })
+      put_down(tab, :keyboard)
     }
-    else => if tab.is_enabled(css("{row} input")) { tab.click(css("{row} input")) }
+    else => if tab.is_enabled(nth_row(at, "input")) { tab.click(nth_row(at, "input")) }
   }
 }
 

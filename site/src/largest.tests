@@ -3,6 +3,7 @@ import json
 import test_tabs { BrowserTab, css, open_blank_tab, wait }
 import ./app
 import ./driver { cargo, confirm, stop, summary }
+import ./rows { hold_nth_row, put_down }
 import ./rules/helpers { largest_town, plan_for }
 import ./rules/own_days { Edit, OwnDays }
 import ./rules/truck { Limits }
@@ -66,9 +67,8 @@ test "the biggest load can be restacked from end to end, on a phone" {
   tab.click("None")
   before = cargo(tab).split(' ').list().map(name => "{name}")
   expect before.size > 30
-  tab.focus(css(".work-list > li:first-child button"))
-  for key in ["space", "end", "space"] { tab.press(key) }
-
+  hold_nth_row(tab, :keyboard, 0, before.size - 1)
+  put_down(tab, :keyboard)
   expect summary(tab)[1].contains("shifting {before.size} items")
   expect not tab.overflows_horizontally(css("html"))
   confirm(tab)

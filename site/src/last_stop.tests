@@ -2,7 +2,7 @@
 // Nakamura, until 8:10 am.
 import test_tabs { BrowserTab, css, open_tab, wait }
 import ./app
-import ./driver { begin_own_day, checkbox, confirm, fill, stop, time_and_profit }
+import ./driver { begin_own_day, confirm, fill, stop, tick_only, time_and_profit }
 
 with test_tabs
 
@@ -14,9 +14,7 @@ fn after_loading(things: [Str], fee: Str = "20") -> BrowserTab {
   fill(tab, [("Booking 1: Until", "08:10"), ("Dump: Fee, $", fee)])
   tab.click("Save")
   tab.click(stop("Nakamura"))
-  tab.click("None")
-  for thing in things { tab.click(checkbox(thing)) }
-
+  tick_only(tab, things)
   confirm(tab)
   tab
 }

@@ -1,6 +1,9 @@
 import test_tabs { BrowserTab, css, open_tab }
 import ./app
-import ./driver { cargo, checkbox, confirm, figures, gauges, stop, summary, work_at }
+import ./driver {
+  at_nakamura, cargo, checkbox, confirm, figure, figures, gauges, stop, summary, work_at,
+}
+import ./rows { hold_row, move_row, put_down }
 
 with test_tabs
 
@@ -52,13 +55,59 @@ test "the guesses at the other jobs follow what was found" {
 }
 
 test "the order can be changed" {
-  tab = open_tab("/")
-  tab.click(stop("Nakamura"))
-  tab.focus(css(".work-list > li:last-child button"))
-  for key in ["space", "up", "up", "up", "up", "space"] { tab.press(key) }
-
+  tab = at_nakamura()
+  move_row(tab, :keyboard, "sofa", "mattress")
   confirm(tab)
   expect cargo(tab) == "sofa mattress couch fridge tvs"
+}
+
+test "a row that's dragged to the top goes on first, and is dug out from there" {
+  tab = at_nakamura()
+  move_row(tab, :mouse, "sofa", "mattress")
+  expect tab.texts(css(".item b"))
+    == ["Good sofa", "Mattress", "Torn couch", "Dead fridge", "Old TVs"]
+  expect cargo(tab, fate: "goes_on") == "sofa mattress couch fridge tvs"
+
+  tab.click("Load 5 items")
+  tab.reload()
+  expect cargo(tab) == "sofa mattress couch fridge tvs"
+
+  // The mattress, the couch and the fridge are now in the way, at 2, 4 and 4 minutes each way.
+  tab.click(stop("Charity shop"))
+  tab.click("All")
+  confirm(tab)
+  expect figure(tab, "Shifting") == "20 min"
+}
+
+test "dragging a row down doesn't tick or untick anything" {
+  tab = at_nakamura()
+  tab.click(checkbox("couch"))
+  move_row(tab, :mouse, "mattress", "tvs")
+  move_row(tab, :mouse, "couch", "sofa")
+  expect tab.texts(css(".item b"))
+    == ["Dead fridge", "Old TVs", "Mattress", "Good sofa", "Torn couch"]
+  tab.click("Load 4 items")
+  expect cargo(tab) == "fridge tvs mattress sofa"
+}
+
+test "Escape cancels a drag, and Console's pick takes one back" {
+  tab = at_nakamura()
+  hold_row(tab, :mouse, "sofa", "mattress")
+  tab.press("escape")
+  put_down(tab, :mouse)
+  expect cargo(tab, fate: "goes_on") == "mattress couch fridge tvs sofa"
+
+  move_row(tab, :mouse, "sofa", "couch")
+  expect cargo(tab, fate: "goes_on") == "mattress sofa couch fridge tvs"
+  tab.click("Console's pick")
+  expect cargo(tab, fate: "goes_on") == "mattress couch fridge tvs sofa"
+}
+
+test "a finger that rests on a row can drag it" {
+  tab = at_nakamura()
+  move_row(tab, :finger, "fridge", "mattress")
+  tab.click("Load 5 items")
+  expect cargo(tab) == "fridge mattress couch tvs sofa"
 }
 
 test "too much can't be loaded, until something is left behind" {
@@ -127,11 +176,8 @@ test "a half-made choice doesn't follow the truck to another job" {
 
 // The sofa is moved from the tailgate to the cab, and the couch is unticked.
 fn with_own_load() -> BrowserTab {
-  tab = open_tab("/")
-  tab.click(stop("Nakamura"))
-  tab.focus(css(".work-list > li:last-child button"))
-  for key in ["space", "up", "up", "up", "up", "space"] { tab.press(key) }
-
+  tab = at_nakamura()
+  move_row(tab, :keyboard, "sofa", "mattress")
   tab.click(checkbox("couch"))
   tab
 }

@@ -1,52 +1,18 @@
-// The owner's cases for restacking, and those that they leave out.
-import test_tabs { BrowserTab, css, open_blank_tab, open_tab, wait }
+// Leaving the load in a new order at a site. driver.tests describes the load at the dump.
+import test_tabs { BrowserTab, css, open_blank_tab, open_tab }
 import ./app
 import ./driver {
-  begin_own_day, cargo, carry, checkbox, clock, confirm, figure, figures, fill, log_column, row,
-  score, stop, summary, time_and_profit, work_at,
+  at_the_dump, begin_own_day, cargo, clock, confirm, figure, figures, fill, go_to_the_dump,
+  log_column, score, stop, summary, tick_only, time_and_profit,
 }
+import ./rows { move_row }
 
 with test_tabs
 
-// From the cab, the load is mattress, couch, fridge, TVs and sofa, at 2, 4, 4, 3 and 4 minutes a
-// carry. It's 8:35, and the profit is $230.
-fn go_to_the_dump(tab: BrowserTab, ticked: [Str]) {
-  work_at(tab, ["Nakamura"])
-  tab.click(stop("Dump"))
-  tick_only(tab, ticked)
-}
-
-fn at_the_dump(ticked: [Str]) -> BrowserTab {
-  tab = open_tab("/")
-  tab.resize(1280, 1000)
-  go_to_the_dump(tab, ticked)
-  tab
-}
-
-fn tick_only(tab: BrowserTab, things: [Str]) {
-  tab.click("None")
-  for thing in things { tab.click(checkbox(thing)) }
-}
-
-fn drag(tab: BrowserTab, thing: Str, to: Str, down: F64) {
-  carry(tab, thing, to, down)
-  tab.pointer_up()
-  wait(500ms)
-}
-
-// The list has the tailgate at its top.
-fn move_by_keys(tab: BrowserTab, thing: Str, arrows: [Str]) {
-  tab.focus(css(".work-list > li:has([data-thing='{thing}']) button"))
-  tab.press("space")
-  for arrow in arrows { tab.press(arrow) }
-
-  tab.press("space")
-}
-
-// Case 1, up to where it's confirmed.
+// The mattress and the couch are ticked, and nothing is confirmed yet.
 fn with_fridge_at_the_tailgate() -> BrowserTab {
   tab = at_the_dump(["mattress", "couch"])
-  drag(tab, "fridge", "sofa", 0.1)
+  move_row(tab, :mouse, "fridge", "sofa")
   tab
 }
 
@@ -87,7 +53,7 @@ test "the next unload starts from the new order" {
 
 test "a thing that's dragged back again isn't restacked" {
   tab = with_fridge_at_the_tailgate()
-  drag(tab, "fridge", "tvs", 0.9)
+  move_row(tab, :mouse, "fridge", "tvs")
   expect shown_order(tab) == []
   confirm(tab)
   expect cargo(tab) == "fridge tvs sofa"
@@ -107,7 +73,7 @@ test "new things go on behind the new order" {
   expect standing(tab) == ["9:44 am", "$175", "26 min"]
 }
 
-test "the console's own play of the day is as it was" {
+test "the partners' restacking makes no difference to the console's own play of the day" {
   tab = with_fridge_at_the_tailgate()
   confirm(tab)
   tab.click(stop("Yard"))
@@ -125,12 +91,7 @@ test "a finger can restack on a phone, on an own day" {
   tab.click("Save")
   go_to_the_dump(tab, ["fridge"])
 
-  height = tab.bounding_box(row("sofa")).height
-  tab.finger_down(css(".work-list"), 150.0, 1.5 * height)
-  wait(1s)
-  tab.finger_move(css(".work-list"), 150.0, 0.1 * height)
-  wait(500ms)
-  tab.finger_up()
+  move_row(tab, :finger, "tvs", "sofa")
   expect not tab.overflows_horizontally(css("html"))
   confirm(tab)
   expect (figure(tab, "Fees"), standing(tab)) == ("$58", ["9:13 am", "$134", "14 min"])
@@ -140,7 +101,7 @@ test "a finger can restack on a phone, on an own day" {
 test "restacking deeper than the unload digs costs the time to shift what's behind" {
   tab = at_the_dump(["sofa"])
   expect summary(tab) == ["Costs $28 in 14 min", "Nothing is in the way."]
-  move_by_keys(tab, "couch", ["up"])
+  move_row(tab, :keyboard, "couch", "fridge")
   expect summary(tab)
     == ["Costs $28 in 36 min", "22 min of that is shifting 3 items off and back on."]
   expect tab.texts(css(".in-the-way .shifting"))
@@ -153,7 +114,7 @@ test "restacking deeper than the unload digs costs the time to shift what's behi
 
 test "restacking with nothing handed over has no line or fee" {
   tab = at_the_dump([])
-  move_by_keys(tab, "tvs", ["up"])
+  move_row(tab, :keyboard, "tvs", "sofa")
   expect summary(tab) == [
     "Restacks in 14 min, with no line or fee",
     "14 min of that is shifting 2 items off and back on.",
@@ -170,39 +131,12 @@ test "restacking with nothing handed over has no line or fee" {
 
 test "dragging a ticked row doesn't unbury it, or count as restacking" {
   tab = at_the_dump(["mattress", "couch"])
-  drag(tab, "mattress", "sofa", 0.1)
+  move_row(tab, :mouse, "mattress", "sofa")
   expect (summary(tab)[0], shown_order(tab)) == ("Costs $32 in 38 min", [])
   expect cargo(tab) == "mattress couch fridge tvs sofa"
   confirm(tab)
   expect standing(tab) == ["9:13 am", "$160", "22 min"]
   expect (cargo(tab), log_column(tab, "Work")[1]) == ("fridge tvs sofa", "Unloaded 75 cu ft")
-}
-
-test "nothing is confirmed while a row is in the air, and the list shows an order that isn't chosen" {
-  tab = at_the_dump(["mattress", "couch"])
-  is_by_keys = each(true, false)
-  if is_by_keys {
-    tab.focus("Move Dead fridge")
-    for key in ["space", "up", "up"] { tab.press(key) }
-  } else {
-    carry(tab, "fridge", "sofa", 0.1)
-  }
-
-  tab.press("g")
-  expect clock(tab) == "8:35 am" and tab.is_disabled("Unload 2 items")
-  if is_by_keys { tab.press("space") } else { tab.pointer_up() }
-  tab.press("g")
-  expect cargo(tab) == "tvs sofa fridge"
-}
-
-test "an Undo with a row in the air leaves the next work free to be confirmed" {
-  tab = at_the_dump(["mattress", "couch"])
-  carry(tab, "fridge", "sofa", 0.1)
-  tab.press("u")
-  tab.pointer_up()
-  tab.press("u")
-  tab.press("g")
-  expect clock(tab) == "8:24 am"
 }
 
 test "the help says how to restack" {
@@ -225,7 +159,7 @@ test "the order is kept with the ticks, through a reload, in another tab and by 
   }
 
   go_to_the_dump(tab, ["mattress", "couch"])
-  move_by_keys(tab, "fridge", ["up", "up"])
+  move_row(tab, :keyboard, "fridge", "sofa")
   arranged = listed(tab)
   expect arranged.0 == ["Dead fridge", "Good sofa", "Old TVs", "Torn couch", "Mattress"]
   expect arranged.1 == ["Torn couch", "Mattress"]
@@ -248,21 +182,12 @@ test "the order is kept with the ticks, through a reload, in another tab and by 
 test "two tabs can take turns at one order, and All and None leave it alone" {
   first = at_the_dump([])
   second = open_tab("/")
-  move_by_keys(first, "fridge", ["up", "up"])
+  move_row(first, :keyboard, "fridge", "sofa")
   second.click("All")
-  move_by_keys(second, "tvs", ["up"])
+  move_row(second, :keyboard, "tvs", "sofa")
   first.click("None")
   confirm(second)
   expect cargo(first) == "mattress couch sofa tvs fridge"
-}
-
-test "a row that's in the air while another tab restacks is dropped into that tab's order" {
-  first = at_the_dump([])
-  second = open_tab("/")
-  carry(first, "fridge", "sofa", 0.1)
-  move_by_keys(second, "mattress", ["up"])
-  first.pointer_up()
-  expect cargo(first) == "couch mattress tvs sofa fridge" and cargo(second) == cargo(first)
 }
 
 // The TVs are 500, the sofa 501, the mattress 502, the fridge 503 and the couch 504.
