@@ -1,5 +1,5 @@
-import test_tabs { css, open_blank_tab, open_tab }
-import ./driver { clock, figure, figures, stop, summary, time_and_profit, work_at }
+import test_tabs { css, open_tab }
+import ./driver { clock, figure, figures, open_saved, stop, summary, time_and_profit, work_at }
 
 with test_tabs
 
@@ -44,13 +44,10 @@ test "the day outlasts a reload" {
 }
 
 test "a saved game is played only as far as the rules allow" {
-  tab = open_blank_tab()
-  tab.store(
-    :local,
+  tab = open_saved(
     "game",
     `{"day_number":1,"moves":[{"drive":{"job":5}},{"load":[7]},{"drive":"yard"}]}`,
   )
-  tab.visit("/")
   expect clock(tab) == "8:07 am"
   tab.click("Undo")
   expect clock(tab) == "8:00 am"

@@ -1,8 +1,8 @@
 import test_tabs { BrowserTab, css, open_tab, wait }
 import ./app
 import ./driver {
-  begin_own_day, books_of, checkbox, confirm, figure, figures, fill, open_day, score, scores, stop,
-  time_and_profit, work_at,
+  books_of, checkbox, confirm, figure, figures, open_day, score, scores, stop, time_and_profit,
+  tuesday_with, work_at,
 }
 
 with test_tabs
@@ -39,10 +39,7 @@ test "pressing only G makes what the console does, where the order of a load dec
 
 test "pressing only G makes what the console does on an own day with a small truck" {
   set_time_limit(120s)
-  tab = open_tab("/")
-  begin_own_day(tab, "Tuesday")
-  fill(tab, [("Truck, cu ft", "200"), ("Truck, lb", "1,500")])
-  tab.click("Save")
+  tab = tuesday_with([("Truck, cu ft", "200"), ("Truck, lb", "1,500")])
   expect verdict_on_following(tab) == ["That's just what the console makes of this day."]
 }
 
@@ -127,13 +124,10 @@ test "the end of a numbered day names the customers who were let down, at no cos
 
 test "pressing only G plays the console's day with a big truck, a dear dump, a window and let-downs" {
   set_time_limit(120s)
-  tab = open_tab("/")
-  begin_own_day(tab, "Tuesday")
-  fill(tab, [
+  tab = tuesday_with([
     ("Truck, cu ft", "480"), ("Truck, lb", "4,000"), ("Each let-down, $", "200"),
     ("Dump: Fee, $", "65"), ("Dump: Line, min", "20"), ("Booking 1: From", "13:00"),
   ])
-  tab.click("Save")
   expect verdict_on_following(tab) == ["That's just what the console makes of this day."]
   expect time_and_profit(tab) == ["4:26 pm", "$783"] and figure(tab, "Shifting") == "62 min"
   expect books_of(tab, "You").has("Jobs cleared: 6 of 7")

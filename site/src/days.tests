@@ -1,6 +1,8 @@
 import test_tabs { css, open_blank_tab, open_tab }
 import ./app
-import ./driver { clock, figure, figures, open_day, score, stop, time_and_profit, work_at }
+import ./driver {
+  clock, figure, figures, open_day, open_saved, score, stop, time_and_profit, work_at,
+}
 import ./rules/review { review_of }
 import ./rules/scenario { DayNumber, make_scenario }
 import ./words { dollars }
@@ -94,10 +96,8 @@ test "a saved game and its best result read back as they were played" {
 }
 
 test "a saved draft reads back as it was left" {
-  tab = open_blank_tab()
   draft = `{"order":[501,500,502,503,504],"ticked":[501,503]}`
-  tab.store(:local, "game", `{"day_number":1,"moves":[{"drive":{"job":5}}],"draft":` + draft + "}")
-  tab.visit("/")
+  tab = open_saved("game", `{"day_number":1,"moves":[{"drive":{"job":5}}],"draft":` + draft + "}")
   expect tab.texts(css(".item b"))
     == ["Good sofa", "Old TVs", "Mattress", "Dead fridge", "Torn couch"]
   expect tab.texts(css(".item:not(.unticked) b")) == ["Good sofa", "Dead fridge"]

@@ -12,12 +12,23 @@
 //   Scrapyard  8, 1    3:00 pm
 //   Charity    2, 2    2:00 pm
 //   Yard       10, 4
+import json
 import test_tabs { BrowserTab, css, open_blank_tab, open_tab }
+import ./rules/helpers { own_days_of }
+import ./rules/plan { Plan }
 
 // Opens a day with no moves made, in a browser of its own.
 pub fn open_day(number: Int) -> BrowserTab {
   tab = open_blank_tab(browser: "day {number}")
   tab.store(:local, "game", `{"day_number":` + "{number}}")
+  tab.visit("/")
+  tab
+}
+
+// Opens the page with this text already saved under a key.
+pub fn open_saved(key: Str, text: Str) -> BrowserTab {
+  tab = open_blank_tab()
+  tab.store(:local, key, text)
   tab.visit("/")
   tab
 }
@@ -125,6 +136,17 @@ pub fn cargo(tab: BrowserTab, fate: Str = "cargo") -> Text {
   names.join(" ")
 }
 
+// What the page would have saved under "own_days", for these names and plans.
+pub fn saved_own_days(days: [(Text, Plan)]) -> Text { json.encode(own_days_of(days)) }
+
+// Opens the page with these own days, and starts the first.
+pub fn playing_first_of(days: [(Text, Plan)]) -> BrowserTab {
+  tab = open_saved("own_days", saved_own_days(days))
+  tab.click("Day 1")
+  tab.click("Play {days[0].0}")
+  tab
+}
+
 // Each own day's name and best, in the dialog for choosing a day.
 pub fn listed_days(tab: BrowserTab) -> List<Text> { tab.texts(css(".own-days .named > *")) }
 
@@ -138,4 +160,19 @@ pub fn begin_own_day(tab: BrowserTab, name: Str) {
 // Types each text in the field that has its label.
 pub fn fill(tab: BrowserTab, entries: [(Str, Str)]) {
   for (label, text) in entries { tab.type(label, text) }
+}
+
+// Tuesday is a new copy of day 1. Its bookings are numbered from 1, in the order above.
+pub fn editing_tuesday() -> BrowserTab {
+  tab = open_tab("/")
+  begin_own_day(tab, "Tuesday")
+  tab
+}
+
+// Makes these entries and presses Save, which starts the day unless one is bad.
+pub fn tuesday_with(entries: [(Str, Str)]) -> BrowserTab {
+  tab = editing_tuesday()
+  fill(tab, entries)
+  tab.click("Save")
+  tab
 }

@@ -1,26 +1,13 @@
-// The owner's cases for making a day. Each starts from a copy of day 1, where Nakamura is
+// Making an own day in the editor. Each test starts from a copy of day 1, where Nakamura is
 // booking 6.
-import test_tabs { BrowserTab, css, open_tab, wait }
+import test_tabs { BrowserTab, css, wait }
 import ./app
 import ./driver {
-  begin_own_day, cargo, checkbox, clock, confirm, figures, fill, gauges, listed_days, log_rows,
-  scores, stop, summary, time_and_profit, work_at,
+  begin_own_day, cargo, checkbox, clock, confirm, editing_tuesday, figures, fill, gauges,
+  listed_days, log_rows, scores, stop, summary, time_and_profit, tuesday_with, work_at,
 }
 
 with test_tabs
-
-fn editing_tuesday() -> BrowserTab {
-  tab = open_tab("/")
-  begin_own_day(tab, "Tuesday")
-  tab
-}
-
-fn tuesday_with(entries: [(Str, Str)]) -> BrowserTab {
-  tab = editing_tuesday()
-  fill(tab, entries)
-  tab.click("Save")
-  tab
-}
 
 fn tick_all_but_the_fridge(tab: BrowserTab) {
   tab.click("All")

@@ -1,11 +1,9 @@
 // The largest day, with the smallest truck and the biggest, among nineteen others.
-import json
-import test_tabs { BrowserTab, css, open_blank_tab, wait }
+import test_tabs { BrowserTab, css, wait }
 import ./app
-import ./driver { cargo, confirm, stop, summary }
+import ./driver { cargo, confirm, playing_first_of, stop, summary }
 import ./rows { hold_nth_row, put_down }
 import ./rules/helpers { largest_town, plan_for }
-import ./rules/own_days { Edit, OwnDays }
 import ./rules/truck { Limits }
 
 with test_tabs
@@ -13,18 +11,8 @@ with test_tabs
 const long_name = "W".repeat(38)
 
 fn playing_largest(limits: Limits) -> BrowserTab {
-  var own = OwnDays()
   plan = plan_for(largest_town(limits))
-  for number in 10..30 {
-    _ = own.save(Edit { id: none, name: "{long_name}{number}", plan, has_new_piles: false })
-  }
-
-  tab = open_blank_tab()
-  tab.store(:local, "own_days", json.encode(own))
-  tab.visit("/")
-  tab.click("Day 1")
-  tab.click("Play {long_name}10")
-  tab
+  playing_first_of(List.filled_by(20, at => ("{long_name}{10 + at}", plan)))
 }
 
 const trucks: List<Limits> = [

@@ -1,14 +1,13 @@
 // The console's pick once no customer is left. Each test is on a copy of day 1 that has only
 // Nakamura, until 8:10 am.
-import test_tabs { BrowserTab, css, open_tab, wait }
+import test_tabs { BrowserTab, css, wait }
 import ./app
-import ./driver { begin_own_day, confirm, fill, stop, tick_only, time_and_profit }
+import ./driver { confirm, editing_tuesday, fill, stop, tick_only, time_and_profit }
 
 with test_tabs
 
 fn after_loading(things: [Str], fee: Str = "20") -> BrowserTab {
-  tab = open_tab("/")
-  begin_own_day(tab, "Tuesday")
+  tab = editing_tuesday()
   for booking in [7, 5, 4, 3, 2, 1] { tab.click("Remove Booking {booking}") }
 
   fill(tab, [("Booking 1: Until", "08:10"), ("Dump: Fee, $", fee)])

@@ -1,6 +1,6 @@
-import test_tabs { BrowserTab, css, open_blank_tab }
+import test_tabs { BrowserTab, css }
 import ./app
-import ./driver { checkbox, clock, confirm, stop }
+import ./driver { checkbox, clock, confirm, open_saved, stop }
 
 with test_tabs
 
@@ -13,10 +13,7 @@ fn after_shuttling(legs: Int) -> BrowserTab {
     moves.add(`,{"drive":{"job":` + "{job}" + `}},{"load":[]}`)
   }
 
-  tab = open_blank_tab()
-  tab.store(:local, "game", `{"day_number":1,"moves":[` + moves + "]}")
-  tab.visit("/")
-  tab
+  open_saved("game", `{"day_number":1,"moves":[` + moves + "]}")
 }
 
 test "a site that's open but can't be reached in time isn't offered" {

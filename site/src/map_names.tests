@@ -1,12 +1,10 @@
 // The names on the map are clear of each other and inside it, and a tap on one chooses its place.
-import json
 import random { Rng }
 import test_tabs { BoundingBox, BrowserTab, css, open_blank_tab }
 import ./app
-import ./driver { begin_own_day, fill, stop }
+import ./driver { begin_own_day, fill, playing_first_of, stop }
 import ./form { all_corners }
 import ./rules/helpers { largest_town, plan_for }
-import ./rules/own_days { Edit, OwnDays }
 import ./rules/town { Town }
 import ./rules/truck { usual_limits }
 
@@ -129,14 +127,9 @@ fn expect_clear_names(tab: BrowserTab, town: Town) {
 
 test "in any town and at any width, each name is inside the map, and clear of every other place" {
   set_time_limit(120s)
-  var rng = random.new(each(0..6)), own = OwnDays()
+  var rng = random.new(each(0..6))
   town = crowded_town(edit rng)
-  _ = own.save(Edit { id: none, name: "Crowded", plan: plan_for(town), has_new_piles: false })
-  tab = open_blank_tab()
-  tab.store(:local, "own_days", json.encode(own))
-  tab.visit("/")
-  tab.press("d")
-  tab.click("Play Crowded")
+  tab = playing_first_of([("Crowded", plan_for(town))])
 
   // The map is at its smallest at each of the first four.
   for width in [320, 620, 980, 1150, rng.between(320, 1600)] {

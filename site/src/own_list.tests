@@ -1,33 +1,20 @@
 // Playing and deleting own days, from a save. editor.tests makes them.
-import json
-import test_tabs { BrowserTab, css, open_blank_tab, open_tab }
+import test_tabs { BrowserTab, css, open_tab }
 import ./app
-import ./driver { begin_own_day, clock, listed_days, open_day, stop, work_at }
-import ./rules/own_days { Edit, OwnDays }
+import ./driver {
+  begin_own_day, clock, listed_days, open_day, playing_first_of, saved_own_days, stop, work_at,
+}
 import ./rules/plan { Plan }
 import ./rules/scenario { make_scenario }
 
 with test_tabs
 
 // Tuesday is a copy of day 1, and Friday of day 2.
-fn two_days() -> Text {
-  var own = OwnDays()
-  for number, name in ["Tuesday", "Friday"] {
-    plan = Plan.copy_of(make_scenario(number + 1))
-    _ = own.save(Edit { id: none, name, plan, has_new_piles: false })
-  }
-
-  json.encode(own)
+fn two_days() -> List<(Text, Plan)> {
+  [("Tuesday", Plan.copy_of(make_scenario(1))), ("Friday", Plan.copy_of(make_scenario(2)))]
 }
 
-fn playing_tuesday() -> BrowserTab {
-  tab = open_blank_tab()
-  tab.store(:local, "own_days", two_days())
-  tab.visit("/")
-  tab.click("Day 1")
-  tab.click("Play Tuesday")
-  tab
-}
+fn playing_tuesday() -> BrowserTab { playing_first_of(two_days()) }
 
 test "an own day's game and draft outlast a reload, and its best is its own" {
   tab = playing_tuesday()
@@ -85,8 +72,8 @@ test "a game isn't played on figures that changed without it, or on day 1 once i
   tab = playing_tuesday()
   work_at(tab, ["Nakamura"])
   (saved, title) = each(
-    (two_days().replace(`"space":400`, `"space":500`), "Tuesday"),
-    (json.encode(OwnDays()), "Day 1"),
+    (saved_own_days(two_days()).replace(`"space":400`, `"space":500`), "Tuesday"),
+    (saved_own_days([]), "Day 1"),
   )
   tab.store(:local, "own_days", saved)
   expect tab.is_visible(title) and clock(tab) == "8:00 am"
@@ -97,7 +84,11 @@ test "a game isn't played on figures that changed without it, or on day 1 once i
 test "own days that can't be read start day 1" {
   tab = playing_tuesday()
   work_at(tab, ["Nakamura"])
-  tab.store(:local, "own_days", each("nonsense", two_days().replace(`"space":400`, `"space":1`)))
+  tab.store(
+    :local,
+    "own_days",
+    each("nonsense", saved_own_days(two_days()).replace(`"space":400`, `"space":1`)),
+  )
   tab.reload()
   expect tab.is_visible("Day 1") and clock(tab) == "8:00 am"
 }

@@ -3,7 +3,7 @@ import test_tabs { BrowserTab, css, open_blank_tab, open_tab }
 import ./app
 import ./driver {
   at_the_dump, begin_own_day, cargo, clock, confirm, figure, figures, fill, go_to_the_dump,
-  log_column, score, stop, summary, tick_only, time_and_profit,
+  log_column, open_saved, score, stop, summary, tick_only, time_and_profit,
 }
 import ./rows { move_row }
 
@@ -192,11 +192,8 @@ test "two tabs can take turns at one order, and All and None leave it alone" {
 
 // The TVs are 500, the sofa 501, the mattress 502, the fridge 503 and the couch 504.
 fn saved_at_the_dump(rest: Str) -> BrowserTab {
-  tab = open_blank_tab()
   moves = `{"drive":{"job":5}},{"load":[502,504,503,500,501]},{"drive":{"site":"dump"}}`
-  tab.store(:local, "game", `{"day_number":1,"moves":[` + moves + rest)
-  tab.visit("/")
-  tab
+  open_saved("game", `{"day_number":1,"moves":[` + moves + rest)
 }
 
 test "an unload or a draft that was saved before there was restacking leaves the order alone" {

@@ -1,19 +1,18 @@
 // A game and a best belong to the figures and piles that they were played with, through edits,
 // reloads and other tabs.
-import json
 import test_tabs { BrowserTab, css, open_tab, wait }
 import ./app
-import ./driver { begin_own_day, books_of, clock, fill, listed_days, score, stop, work_at }
+import ./driver {
+  begin_own_day, books_of, clock, fill, listed_days, open_saved, saved_own_days, score, stop,
+  tuesday_with, work_at,
+}
 import ./rules/helpers { any_plan }
-import ./rules/own_days { Edit, OwnDays }
 
 with test_tabs
 
 // Tuesday is a copy of day 1 with a best of −$24, and is being played again, as far as 8:57 am.
 fn replaying_tuesday() -> BrowserTab {
-  tab = open_tab("/")
-  begin_own_day(tab, "Tuesday")
-  tab.click("Save")
+  tab = tuesday_with([])
   work_at(tab, ["Underhill", "Abbott"])
   tab.click(stop("Yard"))
   tab.click("Undo")
@@ -188,14 +187,8 @@ test "a day that shrinks in another tab takes with it the stop that was pointed 
 
 test "the twentieth day is the last, even for an editor that's already open in another tab" {
   set_time_limit(120s)
-  var own = OwnDays()
-  for seed in 1..=19 {
-    _ = own.save(Edit { id: none, name: "Run {seed}", plan: any_plan(seed), has_new_piles: false })
-  }
-
-  (tab, other) = (open_tab("/"), open_tab("/"))
-  tab.store(:local, "own_days", json.encode(own))
-  other.reload()
+  nineteen = List.filled_by(19, at => ("Run {at + 1}", any_plan(at + 1)))
+  (tab, other) = (open_saved("own_days", saved_own_days(nineteen)), open_tab("/"))
   begin_own_day(tab, "Tuesday")
   begin_own_day(other, "Friday")
   tab.click("Save")
@@ -231,9 +224,7 @@ test "an own day's result shows at once, and its review is never that of other f
 
 test "a booking whose job type changes gets a pile of that type, and the others keep theirs" {
   set_time_limit(120s)
-  tab = open_tab("/")
-  begin_own_day(tab, "Tuesday")
-  tab.click("Save")
+  tab = tuesday_with([])
   edit_tuesday(tab)
   tab.type("Booking 6: Job", "Renovation")
   tab.click("Save")
@@ -250,9 +241,7 @@ test "a booking whose job type changes gets a pile of that type, and the others 
 
 test "correcting a customer's name clears the best and starts the day again, after a warning" {
   set_time_limit(120s)
-  tab = open_tab("/")
-  begin_own_day(tab, "Tuesday")
-  tab.click("Save")
+  tab = tuesday_with([])
   work_at(tab, ["Nakamura"])
   tab.click(stop("Yard"))
   expect clock(tab) == "8:31 am" and listed_in(tab) == ["Tuesday", "Best: $5"]

@@ -1,6 +1,6 @@
-import test_tabs { css, open_blank_tab, open_tab }
+import test_tabs { css, open_tab }
 import ./app
-import ./driver { clock, stop, work_at }
+import ./driver { clock, open_saved, stop, work_at }
 
 with test_tabs
 
@@ -30,16 +30,12 @@ test "a key that's held a little too long makes one move, or takes back one" {
 }
 
 test "a save that can't be read starts day 1" {
-  tab = open_blank_tab()
-  tab.store(:local, "game", each("nonsense", `{"day_number":0}`, `{"moves":[{"drive":{"job":7}}]}`))
-  tab.visit("/")
+  tab = open_saved("game", each("nonsense", `{"day_number":0}`, `{"moves":[{"drive":{"job":7}}]}`))
   expect tab.is_visible("Day 1") and clock(tab) == "8:00 am"
 }
 
 test "a day can be chosen, however absurd a saved best result is" {
-  tab = open_blank_tab()
-  tab.store(:local, "bests", `{"days":[{"day_number":4,"profit":-9223372036854775808}]}`)
-  tab.visit("/")
+  tab = open_saved("bests", `{"days":[{"day_number":4,"profit":-9223372036854775808}]}`)
   tab.click("Day 1")
   expect tab.texts(css(".bests li div")) == ["Day 4: −$9,223,372,036,854,775,808"]
 }

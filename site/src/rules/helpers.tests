@@ -2,6 +2,7 @@ import random { Rng }
 import ./day { Day, Piles }
 import ./town { Booking, Corner, Gate, JobIndex, JobType, Time, Town, most_jobs }
 import ./junk { Item, Kind, Thing, ids_of }
+import ./own_days { Edit, OwnDays }
 import ./plan { Plan, Revision }
 import ./scenario { make_scenario }
 import ./sites { Terms, usual_terms }
@@ -71,6 +72,16 @@ pub fn fingerprint(lines: [Text]) -> u32 {
 pub fn plan_for(town: Town, seed: Int = 0) -> Plan {
   origins = List<JobIndex?>.filled(town.bookings.size, none)
   Plan.copy_of(make_scenario(1)).revised(Revision { town, origins, has_new_piles: true }, seed)
+}
+
+// Saves each plan under its name. Their ids start at 1.
+pub fn own_days_of(days: [(Text, Plan)]) -> OwnDays {
+  var own = OwnDays()
+  for (name, plan) in days {
+    _ = own.save(Edit { id: none, name, plan, has_new_piles: false })
+  }
+
+  own
 }
 
 // Half of these are at one end of the range or the other.

@@ -1,11 +1,4 @@
-import ./helpers { any_plan }
-import ./own_days { Edit }
-
-fn only_own_day(plan: Plan) -> OwnDays {
-  var own = OwnDays()
-  _ = own.save(Edit { id: none, name: "Tuesday", plan, has_new_piles: false })
-  own
-}
+import ./helpers { any_plan, own_days_of }
 
 test "a game on any day comes back as it was saved" (
   number: DayNumber?,
@@ -20,7 +13,8 @@ test "a game on any day comes back as it was saved" (
     draft,
   }
 
-  expect json.decode<SavedGame>(json.encode(game.saved())).resumed(only_own_day(plan)) == game
+  expect json.decode<SavedGame>(json.encode(game.saved())).resumed(own_days_of([("Tuesday", plan)]))
+    == game
 }
 
 test "an own day's moves are saved apart, and aren't played on day 1 once that day has gone" {
