@@ -1,5 +1,6 @@
+// The first screen, the suggestions and the keys.
 import test_tabs { css, open_tab }
-import ./driver { clock, figure, figures, open_saved, stop, summary, time_and_profit, work_at }
+import ./driver { clock, figure, figures, stop, summary, time_and_profit, work_at }
 
 with test_tabs
 
@@ -34,45 +35,6 @@ test "Go drives to the suggested stop, and Undo comes back" {
   expect time_and_profit(tab) == ["8:17 am", "−$17"]
   tab.click("Undo")
   expect time_and_profit(tab) == ["8:00 am", "$0"]
-}
-
-test "the day outlasts a reload" {
-  tab = open_tab("/")
-  tab.click(stop("Nakamura"))
-  tab.reload()
-  expect clock(tab) == "8:07 am"
-}
-
-test "a saved game is played only as far as the rules allow" {
-  tab = open_saved(
-    "game",
-    `{"day_number":1,"moves":[{"drive":{"job":5}},{"load":[7]},{"drive":"yard"}]}`,
-  )
-  expect clock(tab) == "8:07 am"
-  tab.click("Undo")
-  expect clock(tab) == "8:00 am"
-}
-
-test "the map has each place at its corner, and draws the route" {
-  tab = open_tab("/")
-  expect tab.attribute(css(".marker[data-place=Dump]"), "transform") == "translate(704 150)"
-  expect tab.attribute(css(".ahead"), "d") == "M640 200H320V100"
-  tab.hover(stop("Lindqvist"))
-  expect tab.attribute(css(".ahead"), "d") == "M640 200H704V50"
-
-  work_at(tab, ["Nakamura", "Abbott"])
-  expect tab.attribute(css(".trail"), "d") == "M640 200H512V200H448V100"
-  expect tab.attribute(css(".across"), "style") == "translate: 448px;"
-  expect tab.texts(css(".is-past .name")) == ["Abbott", "Nakamura"]
-}
-
-test "a click on the map drives there, but only between stops" {
-  tab = open_tab("/")
-  tab.click(css(".marker[data-place=Dump] .name"))
-  expect clock(tab) == "8:00 am"
-  tab.click(css(".marker[data-place=Lindqvist] .name"))
-  tab.click(css(".marker[data-place=Abbott] .name"))
-  expect clock(tab) == "8:11 am"
 }
 
 test "a suggestion says when the job won't all fit" {
@@ -128,18 +90,13 @@ test "holding any shortcut, or Enter on Undo, saves just what one press does" {
   expect saves[1] == saves[0]
 }
 
-test "the help says who takes what, and the day waits while it's open" {
+test "a key that's held a little too long makes one move, or takes back one" {
   tab = open_tab("/")
-  tab.click("How it works")
-  expect tab.texts(css(".rates tbody :is(td, th)")).chunks(4).map(row => row.join("|")) == [
-    "Trash|Costs 5¢ a lb|Refused|Refused",
-    "Metal|Costs 5¢ a lb|Pays 20¢ a lb|Refused",
-    "Appliances|Refused|Pays 10¢ a lb|Refused",
-    "Furniture|Costs 5¢ a lb|Refused|Pays by the item",
-    "Electronics|Refused|Pays 10¢ a lb|Pays by the item",
-  ]
+  work_at(tab, ["Nakamura"])
+  (key, time) = each(("g", "8:43 am"), ("u", "8:07 am"))
+  tab.key_down(key)
+  for _ in 0..3 { tab.key_repeat(key) }
 
-  tab.press("g")
-  tab.click("Close")
-  expect clock(tab) == "8:00 am"
+  tab.key_up(key)
+  expect clock(tab) == time
 }

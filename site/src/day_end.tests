@@ -1,3 +1,4 @@
+// The result and the review.
 import test_tabs { BrowserTab, css, open_tab, wait }
 import ./app
 import ./driver {

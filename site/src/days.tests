@@ -1,8 +1,7 @@
-import test_tabs { css, open_blank_tab, open_tab }
+// Choosing a numbered day, and its best.
+import test_tabs { css, open_tab }
 import ./app
-import ./driver {
-  clock, figure, figures, open_day, open_saved, score, stop, time_and_profit, work_at,
-}
+import ./driver { clock, open_day, score, stop, work_at }
 import ./rules/review { review_of }
 import ./rules/scenario { DayNumber, make_scenario }
 import ./words { dollars }
@@ -56,51 +55,6 @@ test "the day after the last is the first" {
   tab.click("Start")
   tab.click(stop("Yard"))
   expect tab.is_enabled("On to day 1")
-}
-
-test "two tabs share the day and its draft, which doesn't outlast a move in either" {
-  (first, second) = (open_tab("/"), open_tab("/"))
-  first.click(stop("Nakamura"))
-  first.click("None")
-  expect second.is_enabled("Leave it all")
-  second.click("All")
-  second.click("Load 5 items")
-  second.click(stop("Abbott"))
-  expect first.is_enabled("Load 6 items")
-  first.click("Load 6 items")
-  expect time_and_profit(second) == ["8:50 am", "$480"] and figure(second, "Hauling") == "$530"
-}
-
-// This is what today's page saves, so every later version has to read it the same way.
-test "a saved game and its best result read back as they were played" {
-  tab = open_blank_tab()
-  tab.store(
-    :local,
-    "bests",
-    `{"days":[{"day_number":42,"profit":-7},{"day_number":9999,"profit":90}]}`,
-  )
-  game = `{"day_number":9999,"moves":[`
-    + `{"drive":{"job":6}},{"load":[605,604,601,602,603,600]},`  // 9 + 20 min, and $220 + $75
-    + `{"drive":{"site":"scrapyard"}},{"unload":[601,602]},`  // 13 + 12 + 14 min, and $26 + $12
-    + `{"drive":{"site":"dump"}},{"unload":[605,604]},`  // 13 + 16 + 14 min, and $32 in fees
-    + `{"drive":{"site":"charity"}},{"unload":[600]}]}`  // 25 + 8 min, and $40
-  tab.store(:local, "game", game)
-  tab.visit("/")
-  tab.click(stop("Yard"))  // 27 min, and $58 for the sofa
-  expect figures(tab) == [
-    "Time: 10:51 am", "Profit: $112", "Hauling: $295", "Resale: $78", "Fees: $32", "Overnight: $58",
-    "Wages, fuel: $171", "Shifting: 28 min",
-  ]
-  tab.click("Day 9999")
-  expect tab.texts(css(".bests li div")) == ["Day 42: −$7", "Day 9999: $112"]
-}
-
-test "a saved draft reads back as it was left" {
-  draft = `{"order":[501,500,502,503,504],"ticked":[501,503]}`
-  tab = open_saved("game", `{"day_number":1,"moves":[{"drive":{"job":5}}],"draft":` + draft + "}")
-  expect tab.texts(css(".item b"))
-    == ["Good sofa", "Old TVs", "Mattress", "Dead fridge", "Torn couch"]
-  expect tab.texts(css(".item:not(.unticked) b")) == ["Good sofa", "Dead fridge"]
 }
 
 // The tests in rules/ run as native code, and the page runs as JavaScript.

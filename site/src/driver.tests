@@ -54,6 +54,9 @@ pub fn clock(tab: BrowserTab) -> Text { figure(tab, "Time") }
 
 pub fn time_and_profit(tab: BrowserTab) -> List<Text> { [clock(tab), figure(tab, "Profit")] }
 
+// The time, the profit and the day's shifting.
+pub fn standing(tab: BrowserTab) -> List<Text> { time_and_profit(tab) + [figure(tab, "Shifting")] }
+
 // The review's three profits, as in "The console: $1,270".
 pub fn scores(tab: BrowserTab) -> List<Text> { written_out(terms_in(tab, ".verdict")) }
 

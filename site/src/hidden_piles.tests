@@ -1,3 +1,4 @@
+// The page shows nothing of a pile until the truck gets there.
 import test_tabs { BrowserTab, css }
 import ./app
 import ./driver { confirm, open_day, stop }

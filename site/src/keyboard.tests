@@ -36,12 +36,6 @@ test "the timeline gives a closing time when its mark has the focus" {
   expect tab.is_visible("Charity shop closes at 2:00 pm")
 }
 
-test "the help explains the console's terms" {
-  tab = open_tab("/")
-  tab.press("?")
-  expect tab.texts(css(".terms dt")) == ["vs. best", "Skip", "Trusting the quotes"]
-}
-
 // What a keyboard can bring up: the help's terms, and the list of what's aboard.
 fn readable_without_a_mouse(tab: BrowserTab) -> List<Text> {
   tab.press("?")

@@ -1,3 +1,4 @@
+// Stops and prices as the sites close.
 import test_tabs { BrowserTab, css }
 import ./app
 import ./driver { checkbox, clock, confirm, open_saved, stop }

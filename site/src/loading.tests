@@ -1,3 +1,4 @@
+// The work at a job.
 import test_tabs { BrowserTab, css, open_tab }
 import ./app
 import ./driver {

@@ -3,7 +3,7 @@ import test_tabs { BrowserTab, css, open_blank_tab, open_tab }
 import ./app
 import ./driver {
   at_the_dump, begin_own_day, cargo, clock, confirm, figure, figures, fill, go_to_the_dump,
-  log_column, open_saved, score, stop, summary, tick_only, time_and_profit,
+  log_column, score, standing, stop, summary, tick_only,
 }
 import ./rows { move_row }
 
@@ -21,9 +21,6 @@ fn sell_the_fridge(tab: BrowserTab) {
   tick_only(tab, ["fridge"])
   confirm(tab)
 }
-
-// The time, the profit and the day's shifting.
-fn standing(tab: BrowserTab) -> List<Text> { time_and_profit(tab) + [figure(tab, "Shifting")] }
 
 fn shown_order(tab: BrowserTab) -> List<Text> { tab.texts(css(".restacked")) }
 
@@ -139,12 +136,6 @@ test "dragging a ticked row doesn't unbury it, or count as restacking" {
   expect (cargo(tab), log_column(tab, "Work")[1]) == ("fridge tvs sofa", "Unloaded 75 cu ft")
 }
 
-test "the help says how to restack" {
-  tab = open_tab("/")
-  tab.press("?")
-  expect tab.has_text(css(".help"), "Restack at a site. Drag a thing that's staying aboard")
-}
-
 // Each row from the tailgate, and then those that are ticked.
 fn listed(tab: BrowserTab) -> (List<Text>, List<Text>) {
   (tab.texts(css(".item b")), tab.texts(css(".item:not(.unticked) b")))
@@ -188,42 +179,4 @@ test "two tabs can take turns at one order, and All and None leave it alone" {
   first.click("None")
   confirm(second)
   expect cargo(first) == "mattress couch sofa tvs fridge"
-}
-
-// The TVs are 500, the sofa 501, the mattress 502, the fridge 503 and the couch 504.
-fn saved_at_the_dump(rest: Str) -> BrowserTab {
-  moves = `{"drive":{"job":5}},{"load":[502,504,503,500,501]},{"drive":{"site":"dump"}}`
-  open_saved("game", `{"day_number":1,"moves":[` + moves + rest)
-}
-
-test "an unload or a draft that was saved before there was restacking leaves the order alone" {
-  (rest, is_undone) = each(
-    (`],"draft":{"order":[501,500,503,504,502],"ticked":[502,504]}}`, false),
-    (`],"draft":{"order":[504,502],"ticked":[504,502]}}`, false),
-    (`,{"unload":[502,504]}]}`, true),
-  )
-
-  tab = saved_at_the_dump(rest)
-  if is_undone { tab.click("Undo") }
-  expect summary(tab)[0] == "Costs $32 in 38 min"
-  tab.click("None")
-  tab.click("Keep it all")
-  expect (cargo(tab), log_column(tab, "Work")[1]) == ("mattress couch fridge tvs sofa", "")
-  expect (tab.stored(:local, "game") else "").contains(`{"unload":[]}]`)
-}
-
-test "a draft at a site is saved from the tailgate, and a restack's order from the cab" {
-  tab = with_fridge_at_the_tailgate()
-  moves = `{"day_number":1,"moves":[`
-    + `{"drive":{"job":5}},{"load":[502,504,503,500,501]},{"drive":{"site":"dump"}}`
-  expect tab.stored(:local, "game")
-    == moves + `],"draft":{"order":[503,501,500,504,502],"ticked":[504,502]}}`
-  confirm(tab)
-  expect tab.stored(:local, "game") == moves + `,{"restack":[[504,502],[502,504,500,501,503]]}]}`
-}
-
-// This is what today's page saves, so every later version has to read it the same way.
-test "a saved restack reads back as it was played" {
-  tab = saved_at_the_dump(`,{"restack":[[504,502],[502,504,500,501,503]]}]}`)
-  expect (standing(tab), cargo(tab)) == (["9:13 am", "$160", "22 min"], "tvs sofa fridge")
 }

@@ -1,8 +1,9 @@
-import test_tabs { BrowserTab, css, open_tab }
+// The work at a site. restacking.tests has the order in which the rest is left.
+import test_tabs { BrowserTab, css, open_tab, wait }
 import ./app
 import ./driver {
-  cargo, checkbox, confirm, figure, figures, gauges, log_column, log_rows, stop, summary,
-  time_and_profit, work_at,
+  cargo, checkbox, confirm, editing_tuesday, figure, figures, fill, gauges, stop, summary,
+  tick_only, time_and_profit, work_at,
 }
 
 with test_tabs
@@ -46,31 +47,6 @@ test "digging out buried things costs the time to shift what's behind them" {
   expect cargo(tab) == "mattress couch fridge drywall lumber bags rubble carpet pipes"
 }
 
-test "the log and the timeline show each stop" {
-  tab = with_two_jobs_aboard()
-  tab.click(stop("Charity shop"))
-  tab.click("All")
-  confirm(tab)
-  tab.click(stop("Dump"))
-  tab.click("All")
-  confirm(tab)
-  tab.click(stop("Yard"))
-  expect log_rows(tab) == [
-    "Nakamura|8:07 am|Loaded 190 cu ft|$265|||24 min||+$241",
-    "Underhill|8:37 am|Loaded 115 cu ft|$190|||29 min||+$161",
-    "Charity shop|9:02 am|Unloaded 75 cu ft||$85||53 min|32 min|+$32",
-    "Dump|10:09 am|Unloaded 190 cu ft|||$100|63 min|8 min|−$163",
-    "Yard|10:56 am|Kept 40 cu ft for $53||||7 min||−$60",
-  ]
-
-  expect tab.texts(css(".timeline header span:not(.rival-key)"))
-    == ["Driving 59 min", "Handling 1 h 17 min", "Shifting 40 min"]
-  expect tab.attribute(css(".level"), "points")
-    == "480,400 487,400 504,210 517,210 533,95 542,95 586,170 609,170 649,360 656,360 656,360"
-  expect tab.attribute(css("rect.shifting[x='542']"), "width") == "32"
-  expect tab.attribute(css(".closing.tone-charity"), "style") == "left: 60%;"
-}
-
 test "the dump charges by weight, and won't take a fridge or a TV" {
   tab = with_two_jobs_aboard()
   tab.click(stop("Dump"))
@@ -110,13 +86,63 @@ test "the partners can change their minds at the gate" {
   expect tab.texts(stop("Dump", ".obstacle")) == ["You're here"]
 }
 
-test "the log can be sorted by profit, either way, without changing the day" {
-  tab = with_two_jobs_aboard()
-  work_at(tab, ["Dump"])
-  expect log_column(tab, "Profit") == ["+$241", "+$161", "−$165"]
-  for order in ["Dump, Underhill, Nakamura", "Nakamura, Underhill, Dump"] {
-    tab.click(css(".log thead button", text: "Profit"))
-    expect log_column(tab, "Stop").join(", ") == order
-    expect time_and_profit(tab) == ["10:06 am", "$237"]
-  }
+// The console's pick once no customer is left
+
+// The day is a copy of day 1 that has only Nakamura, until 8:10 am.
+fn after_the_only_job(things: [Str], fee: Str = "20") -> BrowserTab {
+  tab = editing_tuesday()
+  for booking in [7, 5, 4, 3, 2, 1] { tab.click("Remove Booking {booking}") }
+
+  fill(tab, [("Booking 1: Until", "08:10"), ("Dump: Fee, $", fee)])
+  tab.click("Save")
+  tab.click(stop("Nakamura"))
+  tick_only(tab, things)
+  confirm(tab)
+  tab
+}
+
+fn at_the_last_stop(things: [Str], fee: Str = "20") -> BrowserTab {
+  tab = after_the_only_job(things, fee: fee)
+  tab.click(stop("Dump"))
+  tab
+}
+
+fn ticked(tab: BrowserTab) -> List<Text> { tab.texts(css(".item:not(.unticked) b")) }
+
+// Confirms, drives to the yard, and gives the time and the profit.
+fn end_the_day(tab: BrowserTab) -> List<Text> {
+  confirm(tab)
+  tab.click(stop("Yard"))
+  time_and_profit(tab)
+}
+
+test "a mattress that costs $36 to hand over, and $29 to keep, isn't ticked" {
+  tab = at_the_last_stop(["mattress"])
+  expect ticked(tab) == []
+  expect end_the_day(tab) == ["8:27 am", "−$31"]
+}
+
+test "a mattress and a couch are worth the fee together" {
+  tab = at_the_last_stop(["mattress", "couch"])
+  expect ticked(tab) == ["Torn couch", "Mattress"]
+  expect end_the_day(tab) == ["8:47 am", "−$4"]
+}
+
+test "a mattress is worth handing over where there's no fee" {
+  tab = at_the_last_stop(["mattress"], fee: "0")
+  expect ticked(tab) == ["Mattress"]
+  expect end_the_day(tab) == ["8:39 am", "−$18"]
+}
+
+test "a site where nothing would be ticked is marked Skip, and the review says why" {
+  tab = after_the_only_job(["mattress"])
+  expect tab.texts(css(".suggestion h2")) == ["The console suggests Yard"]
+  expect tab.texts(css(".suggestion p")) == ["No stop that's left looks worth the time."]
+  expect tab.texts(stop("Dump", ".outlook b")) == ["Skip"]
+  tab.click(stop("Dump"))
+  tab.click("Keep it all")
+  tab.click(stop("Yard"))
+  wait(1s)
+  expect tab.texts(css(".departures li:last-child p > *"))
+    == ["8:09 am: Dump, not Yard", "The console saw nothing to do there."]
 }

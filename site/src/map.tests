@@ -1,14 +1,39 @@
-// The names on the map are clear of each other and inside it, and a tap on one chooses its place.
+// The map shows each place and the route. Its names are clear of each other and inside it, and a
+// tap on one chooses its place.
 import random { Rng }
-import test_tabs { BoundingBox, BrowserTab, css, open_blank_tab }
+import test_tabs { BoundingBox, BrowserTab, css, open_blank_tab, open_tab }
 import ./app
-import ./driver { begin_own_day, fill, playing_first_of, stop }
+import ./driver { begin_own_day, clock, fill, playing_first_of, stop, work_at }
 import ./form { all_corners }
 import ./rules/helpers { largest_town, plan_for }
 import ./rules/town { Town }
 import ./rules/truck { usual_limits }
 
 with test_tabs
+
+test "the map has each place at its corner, and draws the route" {
+  tab = open_tab("/")
+  expect tab.attribute(css(".marker[data-place=Dump]"), "transform") == "translate(704 150)"
+  expect tab.attribute(css(".ahead"), "d") == "M640 200H320V100"
+  tab.hover(stop("Lindqvist"))
+  expect tab.attribute(css(".ahead"), "d") == "M640 200H704V50"
+
+  work_at(tab, ["Nakamura", "Abbott"])
+  expect tab.attribute(css(".trail"), "d") == "M640 200H512V200H448V100"
+  expect tab.attribute(css(".across"), "style") == "translate: 448px;"
+  expect tab.texts(css(".is-past .name")) == ["Abbott", "Nakamura"]
+}
+
+test "a click on the map drives there, but only between stops" {
+  tab = open_tab("/")
+  tab.click(css(".marker[data-place=Dump] .name"))
+  expect clock(tab) == "8:00 am"
+  tab.click(css(".marker[data-place=Lindqvist] .name"))
+  tab.click(css(".marker[data-place=Abbott] .name"))
+  expect clock(tab) == "8:11 am"
+}
+
+// Its names
 
 const widths: List<Int> = [320, 390, 768, 1024, 1366]
 const map = css(".map-panel")
