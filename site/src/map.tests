@@ -4,7 +4,7 @@ import random { Rng }
 import test_tabs { BoundingBox, BrowserTab, css, open_blank_tab, open_tab }
 import ./app
 import ./driver { begin_own_day, clock, fill, playing_first_of, stop, work_at }
-import ./form { all_corners }
+import ./form_corners { all_corners }
 import ./rules/helpers { largest_town, plan_for }
 import ./rules/town { Town }
 import ./rules/truck { usual_limits }

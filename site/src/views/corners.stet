@@ -1,6 +1,8 @@
 // The editor's map. A place is picked up and then put down, which is the same two presses for a
 // mouse, a finger and the keyboard.
-import ../form { Form, Reading, all_corners }
+import ../form { Form }
+import ../form_corners { all_corners, corner_of, name_of, places_at }
+import ../form_reading { Reading }
 import ../rules/town { Avenue, Corner, Place, Street }
 import ./pins { Pin }
 
@@ -20,7 +22,7 @@ fn corner_after(key: Str, corner: Corner) -> Corner? {
 }
 
 fn label_of(form: Form, corner: Corner) -> Text {
-  names = form.places_at(corner).map(place => ", {form.name_of(place)}").join("")
+  names = places_at(form, corner).map(place => ", {name_of(form, place)}").join("")
   "Avenue {corner.x + 1}, street {corner.y + 1}{names}"
 }
 
@@ -38,22 +40,22 @@ pub view CornerFields(edit form: Form, reading: Reading) {
   fn press(corner: Corner) {
     @cursor = corner
     if @held.take() is some(place) {
-      @form.move(place, corner)
+      form_corners.move(edit @form, place, corner)
     } else {
-      @held = @form.places_at(corner).last()
+      @held = places_at(@form, corner).last()
     }
   }
 
   fn pick_up(place: Place) {
     @held = if @held == place { none } else { place }
-    go_to(@form.corner_of(place))
+    go_to(corner_of(@form, place))
   }
 
   <h3>"Corners"</h3>
   <div id="field-corners" class="corners" role="group" aria-label="Corners" tabindex="-1">
     <div class="places">
-      for place in @form.places() key place {
-        name = @form.name_of(place)
+      for place in form_corners.places(@form) key place {
+        name = name_of(@form, place)
         <button
           type="button"
           class="small"
@@ -68,7 +70,7 @@ pub view CornerFields(edit form: Form, reading: Reading) {
     </div>
     <p class="how" role="status">
       if @held is some(place) {
-        "Now choose a corner for {@form.name_of(place)}, or use the arrows and Enter."
+        "Now choose a corner for {name_of(@form, place)}, or use the arrows and Enter."
       } else {
         "Choose a place, here or on the map, and then its new corner."
       }
@@ -84,7 +86,7 @@ pub view CornerFields(edit form: Form, reading: Reading) {
       }
     >
       for corner in all_corners key corner {
-        places = @form.places_at(corner)
+        places = places_at(@form, corner)
         <button
           type="button"
           id="corner-{corner.x}-{corner.y}"
@@ -95,7 +97,7 @@ pub view CornerFields(edit form: Form, reading: Reading) {
           aria-label={label_of(@form, corner)}
           on.click={press(corner)}
         >
-          if places.last() is some(place) { <Pin name={@form.name_of(place)} place={place}/> }
+          if places.last() is some(place) { <Pin name={name_of(@form, place)} place={place}/> }
         </button>
       }
     </div>

@@ -3,6 +3,7 @@ import icons { Icon }
 import router
 import widgets/dialog
 import ../form { Form }
+import ../form_reading { read_form }
 import ../game
 import ../our_days
 import ../rules/own_days { Edit, most_own_days }
@@ -41,7 +42,7 @@ fn lost_by_saving(change: Edit, original: Original) -> List<Text> {
 pub view Editor(original: Original, on.start, on.close) {
   var form = Form.of(original.name, original.plan.town)
   var question: Question? = none
-  live reading = @form.read(our_days.all, original.id)
+  live reading = read_form(@form, our_days.all, original.id)
   live title = if original.id is none { "Make our own day" } else { "Edit {original.name}" }
   live is_changed = @form != Form.of(original.name, original.plan.town)
 

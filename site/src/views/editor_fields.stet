@@ -1,6 +1,8 @@
 // The editor's fields, each with the reason that it can't be saved, if there is one.
 import icons { Icon }
-import ../form { BookingForm, Form, GateForm, Reading }
+import ../form { BookingForm, Form, GateForm }
+import ../form_corners
+import ../form_reading { Reading }
 import ../rules/junk { Kind }
 import ../rules/sites { Site }
 import ../rules/town { JobIndex, JobType, most_jobs }
@@ -122,7 +124,7 @@ view SiteRow(site: Site, edit gate: GateForm, reading: Reading) {
 
 pub view BookingFields(edit form: Form, reading: Reading) {
   fn add() {
-    @form.add_booking()
+    @form.add_booking(form_corners.for_new_booking(@form))
     Window.focus("field-job-{@form.bookings.size - 1}-name")
   }
 

@@ -1,11 +1,14 @@
+import ./form { time_text }
+import ./form_corners
 import ./rules/helpers { any_plan }
 import ./rules/plan { Plan, is_playable }
 import ./rules/scenario { make_scenario }
+import ./rules/town { Corner }
 
 fn day_1() -> Form { Form.of("Tuesday", make_scenario(1).town) }
 
 fn bad_fields(form: Form) -> List<Text> {
-  form.read(OwnDays(), none).problems.map(problem => problem.field)
+  read_form(form, OwnDays(), none).problems.map(problem => problem.field)
 }
 
 // Booking 1 is Baptiste, who leaves at 11:00 am.
@@ -84,7 +87,7 @@ test "any day that's opened and saved is the same day" (seed: Int) {
   var form = Form.of("Tuesday", plan.town)
   for _ in 0..2 { form.gates[0].toggle(:metal) }
 
-  expect form.read(OwnDays(), none).entries.map(it => plan.revised(it.revision, seed)) == plan
+  expect read_form(form, OwnDays(), none).entries.map(it => plan.revised(it.revision, seed)) == plan
 }
 
 type Near = Int where -1 <= it <= 1250
@@ -105,16 +108,19 @@ test "whatever is entered is either explained, or can be saved" (changes: List<C
       :text(field, text) => form.enter(field, text)
       :number(field, number) => form.enter(field, "{number}")
       :time(field, time) => form.enter(field, time_text(time))
-      :move(at, corner) => form.move(form.places()[Int(at) % form.places().size], corner)
+      :move(at, corner) => {
+        places = form_corners.places(form)
+        form_corners.move(edit form, places[Int(at) % places.size], corner)
+      }
       :add => if form.can_add() {
-        form.add_booking()
+        form.add_booking(form_corners.for_new_booking(form))
         form.bookings[form.bookings.size - 1].name = "New"
         expect bad_fields(form) == []
       }
       :remove_last => if form.bookings.size > 2 { _ = form.bookings.pop() }
     }
 
-    reading = form.read(OwnDays(), none)
+    reading = read_form(form, OwnDays(), none)
     expect reading.problems.is_empty() == (reading.entries is not none)
     if reading.entries is some(entries) {
       expect is_playable(Plan.copy_of(make_scenario(1)).revised(entries.revision, seed).town)
