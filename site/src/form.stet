@@ -18,7 +18,6 @@ pub data BookingForm {
   leaves: Text,
 }
 
-// The gates are in the order of Site.all.
 pub data Form {
   name: Text,
   space: Text,
@@ -26,11 +25,60 @@ pub data Form {
   start: Text,
   let_down: Text,
   yard: Corner,
-  gates: List<GateForm>,
+  dump: GateForm,
+  scrapyard: GateForm,
+  charity: GateForm,
   bookings: List<BookingForm>,
   next_row: Int,
   has_new_piles: Bool = false,
 }
+
+pub fn Form.gate(self, site: Site) -> edit GateForm {
+  match site {
+    :dump => @dump
+    :scrapyard => @scrapyard
+    :charity => @charity
+  }
+}
+
+// The controls that a problem can be about.
+pub type Field =
+  | name
+  | space
+  | weight
+  | start
+  | let_down
+  | closes(Site)
+  | queue(Site)
+  | fee(Site)
+  | customer(JobIndex)
+  | quote(JobIndex)
+  | opens(JobIndex)
+  | leaves(JobIndex)
+  | corners
+
+// This tells a field from every other, in the ids of its elements on the page.
+pub fn Field.slug(self) -> Text {
+  match self {
+    :name => "name"
+    :space => "space"
+    :weight => "weight"
+    :start => "start"
+    :let_down => "let-down"
+    :closes(site) => "{site.name}-closes"
+    :queue(site) => "{site.name}-queue"
+    :fee(site) => "{site.name}-fee"
+    :customer(job) => "job-{job}-name"
+    :quote(job) => "job-{job}-quote"
+    :opens(job) => "job-{job}-opens"
+    :leaves(job) => "job-{job}-leaves"
+    :corners => "corners"
+  }
+}
+
+pub fn Field.id(self) -> HtmlName { "field-{@slug()}" }
+
+pub fn Field.note_id(self) -> HtmlName { "note-{@slug()}" }
 
 // A time field's text is like "07:30".
 pub fn time_text(time: Int) -> Text { "{(time / 60).zero_pad(2)}:{(time % 60).zero_pad(2)}" }
@@ -43,7 +91,9 @@ pub fn Form.of(name: Str, town: Town) -> Form {
     start: time_text(town.start),
     let_down: "{town.let_down}",
     yard: town.yard,
-    gates: Site.all.map(site => gate_form(town.gate(site))),
+    dump: gate_form(town.dump),
+    scrapyard: gate_form(town.scrapyard),
+    charity: gate_form(town.charity),
     bookings: List.filled_by(town.bookings.size, job => booking_form(job, town.bookings[job])),
     next_row: town.bookings.size,
   }

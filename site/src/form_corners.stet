@@ -18,7 +18,7 @@ pub fn places(form: Form) -> List<Place> {
 pub fn corner_of(form: Form, place: Place) -> Corner {
   match place {
     :yard => form.yard
-    :site(site) => form.gates[Int(site)].corner
+    :site(site) => form.gate(site).corner
     :job(job) => form.bookings[job].corner
   }
 }
@@ -26,7 +26,7 @@ pub fn corner_of(form: Form, place: Place) -> Corner {
 pub fn move(edit form: Form, place: Place, corner: Corner) {
   match place {
     :yard => form.yard = corner
-    :site(site) => form.gates[Int(site)].corner = corner
+    :site(site) => form.gate(site).corner = corner
     :job(job) => form.bookings[job].corner = corner
   }
 }

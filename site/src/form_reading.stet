@@ -1,12 +1,12 @@
 // Reads the editor's form as a day, or says what's wrong with it.
 import unicode
-import ./form { BookingForm, Form, GateForm }
+import ./form { BookingForm, Field, Form, GateForm }
 import ./form_corners { all_corners, name_of, places_at }
 import ./rules/own_days { DayName, OwnDays, longest_name }
 import ./rules/plan { Revision, is_fair_deadline, latest_deadline }
-import ./rules/sites { Site, Terms }
-import ./rules/town { Booking, Gate, JobIndex, Start, Town }
-import ./rules/truck { Limits }
+import ./rules/sites { Fee, Queue, Site, Terms }
+import ./rules/town { Booking, Gate, JobIndex, LetDown, Quote, Start, Town }
+import ./rules/truck { Limits, Payload, Space }
 import ./words { time_of_day }
 
 fn parse_time(text: Str) -> Int? {
@@ -21,42 +21,54 @@ fn parse_number(text: Str) -> Int? {
   if text.has(',') and text != number.with_commas() { none } else { number }
 }
 
-pub table Figure | low: Int | high: Int {
-  space          | 100      | 1000
-  weight         | 500      | 10_000
-  let_down       | 0        | 500
-  queue          | 0        | 60
-  fee            | 0        | 200
-  quote          | 20       | 400
+data Range { least: Int, most: Int }
+
+// A type doesn't give its bounds, so they're found by trying it, as the page is built.
+fn range_of(allows: fn(Int) -> Bool) -> Range {
+  var least = 0
+  while not allows(least) { least += 1 }
+
+  var most = least
+  while allows(most + 1) { most += 1 }
+
+  Range { least, most }
 }
 
-// `field` names the control that it's about, such as "space", "dump-fee" or "job-2-quote".
-pub data Problem { field: Text, message: Text }
+const space_range = range_of(number => Space.of(number) is not none)
+const payload_range = range_of(number => Payload.of(number) is not none)
+const let_down_range = range_of(number => LetDown.of(number) is not none)
+const queue_range = range_of(number => Queue.of(number) is not none)
+const fee_range = range_of(number => Fee.of(number) is not none)
+const quote_range = range_of(number => Quote.of(number) is not none)
+
+pub data Problem { field: Field, message: Text }
 
 pub data Entries { name: DayName, revision: Revision }
 
 // There are entries just when there are no problems, which are in the order of the page.
 pub data Reading { problems: List<Problem> = [], entries: Entries? = none }
 
-pub fn Reading.problems_at(self, field: Str) -> List<Text> {
+pub fn Reading.problems_at(self, field: Field) -> List<Text> {
   @problems.filter(problem => problem.field == field).map(problem => problem.message)
 }
 
-fn Reading.refuse(edit self, field: Str, message: Str) {
+fn Reading.refuse(edit self, field: Field, message: Str) {
   @problems.push(Problem { field, message })
 }
 
-fn Reading.number(edit self, field: Str, text: Str, figure: Figure) -> Int? {
-  if parse_number(text.trim()) is some(number) and figure.low <= number <= figure.high {
+fn Reading.number(edit self, field: Field, text: Str, range: Range) -> Int? {
+  claim @problems.size >= old @problems.size + if result is none { 1 } else { 0 }
+
+  if parse_number(text.trim()) is some(number) and range.least <= number <= range.most {
     return number
   }
 
-  @refuse(field, "Enter a whole number from {figure.low} to {figure.high.with_commas()}.")
+  @refuse(field, "Enter a whole number from {range.least} to {range.most.with_commas()}.")
   none
 }
 
 // While the start is bad, a deadline only has to be a time that could follow one.
-fn Reading.deadline(edit self, field: Str, text: Str, start: Start?) -> Int? {
+fn Reading.deadline(edit self, field: Field, text: Str, start: Start?) -> Int? {
   if parse_time(text) is some(time) and is_fair_deadline(time, start else 0) { return time }
   when = start.map(time => ", {time_of_day(time)},") else ","
   @refuse(
@@ -69,17 +81,19 @@ fn Reading.deadline(edit self, field: Str, text: Str, start: Start?) -> Int? {
 fn Reading.name(edit self, text: Str, own_days: OwnDays, id: Int?) -> DayName? {
   name = DayName.of(unicode.trim(text))
   if name is not some(_) {
-    @refuse("name", "Give it a name of 1 to {longest_name} characters.")
+    @refuse(:name, "Give it a name of 1 to {longest_name} characters.")
   }
 
-  if own_days.is_name_taken(try name, id) { @refuse("name", "Another of your days has this name.") }
+  if own_days.is_name_taken(try name, id) { @refuse(:name, "Another of your days has this name.") }
   name
 }
 
 fn Reading.gate(edit self, site: Site, form: GateForm, start: Start?) -> Gate? {
-  closes = @deadline("{site.name}-closes", form.closes, start)
-  queue = @number("{site.name}-queue", form.queue, :queue)
-  fee = @number("{site.name}-fee", form.fee, :fee)
+  claim @problems.size >= old @problems.size + if result is none { 1 } else { 0 }
+
+  closes = @deadline(:closes(site), form.closes, start)
+  queue = @number(:queue(site), form.queue, queue_range)
+  fee = @number(:fee(site), form.fee, fee_range)
   Gate {
     corner: form.corner,
     closes: try closes,
@@ -88,17 +102,19 @@ fn Reading.gate(edit self, site: Site, form: GateForm, start: Start?) -> Gate? {
 }
 
 fn Reading.booking(edit self, job: JobIndex, form: BookingForm, start: Start?) -> Booking? {
+  claim @problems.size >= old @problems.size + if result is none { 1 } else { 0 }
+
   name = unicode.trim(form.name)
-  if name.is_empty() { @refuse("job-{job}-name", "Enter the customer's name.") }
-  quote = @number("job-{job}-quote", form.quote, :quote)
+  if name.is_empty() { @refuse(:customer(job), "Enter the customer's name.") }
+  quote = @number(:quote(job), form.quote, quote_range)
   opens = parse_time(form.opens)
   is_in_order = form.opens.is_empty()
     or (opens is some(time) and time < (parse_time(form.leaves) else (24 * 60)))
   if not is_in_order {
-    @refuse("job-{job}-opens", "The window has to open before it ends.")
+    @refuse(:opens(job), "The window has to open before it ends.")
   }
 
-  leaves = @deadline("job-{job}-leaves", form.leaves, start)
+  leaves = @deadline(:leaves(job), form.leaves, start)
   if not is_in_order { return none }
   Booking {
     name,
@@ -110,54 +126,69 @@ fn Reading.booking(edit self, job: JobIndex, form: BookingForm, start: Start?) -
   }
 }
 
-// `id` is the day that's being edited, which may keep its name.
-pub fn read_form(form: Form, own_days: OwnDays, id: Int?) -> Reading {
-  var reading = Reading {}
-  name = reading.name(form.name, own_days, id)
-  space = reading.number("space", form.space, :space)
-  weight = reading.number("weight", form.weight, :weight)
-  start = if parse_time(form.start) is some(typed) { Start.of(typed) } else { none }
-  if start is none {
-    reading.refuse("start", "Choose a time from 6:00 am to noon.")
-  }
+fn Reading.start(edit self, text: Str) -> Start? {
+  if parse_time(text) is some(time) and Start.of(time) is some(start) { return start }
+  @refuse(:start, "Choose a time from 6:00 am to noon.")
+  none
+}
 
-  let_down = reading.number("let-down", form.let_down, :let_down)
+// Every field is read before any `try`, so that each bad one gets its problem.
+fn Reading.town(edit self, form: Form) -> Town? {
+  claim @problems.size >= old @problems.size + if result is none { 1 } else { 0 }
 
-  var gates = List<Gate>(), bookings = List<Booking>()
-  for site in Site.all {
-    gates.push(reading.gate(site, form.gates[Int(site)], start) else continue)
-  }
+  space = @number(:space, form.space, space_range)
+  weight = @number(:weight, form.weight, payload_range)
+  start = @start(form.start)
+  let_down = @number(:let_down, form.let_down, let_down_range)
+  dump = @gate(:dump, form.dump, start)
+  scrapyard = @gate(:scrapyard, form.scrapyard, start)
+  charity = @gate(:charity, form.charity, start)
 
+  var bookings = List<Booking>()
+  spec earlier = @problems.size
   for job, booking in form.bookings {
-    bookings.push(reading.booking(job, booking, start) else continue)
+    invariant bookings.size <= job and @problems.size >= earlier + job - bookings.size
+
+    bookings.push(@booking(job, booking, start) else continue)
   }
+
+  if bookings.size < form.bookings.size { return none }
+  Town {
+    limits: Limits { space: try space, weight: try weight },
+    start: try start,
+    yard: form.yard,
+    dump: try dump,
+    scrapyard: try scrapyard,
+    charity: try charity,
+    bookings,
+    let_down: try let_down,
+  }
+}
+
+fn Reading.check_corners(edit self, form: Form) {
+  claim @problems.size >= old @problems.size
 
   for corner in all_corners {
     names = places_at(form, corner).map(place => name_of(form, place))
     if names.size > 1 {
-      reading.refuse("corners", "{names.join(" and ")} can't share a corner.")
+      @refuse(:corners, "{names.join(" and ")} can't share a corner.")
     }
   }
+}
 
-  if not reading.problems.is_empty() { return reading }
-  (some(day_name), some(cubic_feet), some(pounds), some(time), some(cost)) =
-    (name, space, weight, start, let_down) else panic("a field that can't be read has a problem")
-  town = Town {
-    limits: Limits { space: cubic_feet, weight: pounds },
-    start: time,
-    yard: form.yard,
-    dump: gates[0],
-    scrapyard: gates[1],
-    charity: gates[2],
-    bookings,
-    let_down: cost,
+// `id` is the day that's being edited, which may keep its name.
+pub fn read_form(form: Form, own_days: OwnDays, id: Int?) -> Reading {
+  // Save is never refused without an explanation, and never goes through with one showing.
+  claim result.problems.is_empty() == (result.entries is not none)
+
+  var reading = Reading {}
+  (day_name, figures) = (reading.name(form.name, own_days, id), reading.town(form))
+  reading.check_corners(form)
+  if reading.problems.is_empty() and day_name is some(name) and figures is some(town) {
+    origins = form.bookings.map(booking => booking.origin)
+    revision = Revision { town, origins, has_new_piles: form.has_new_piles }
+    reading.entries = Entries { name, revision }
   }
 
-  origins = form.bookings.map(booking => booking.origin)
-  Reading {
-    entries: Entries {
-      name: day_name,
-      revision: Revision { town, origins, has_new_piles: form.has_new_piles },
-    },
-  }
+  reading
 }

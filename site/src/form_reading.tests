@@ -8,11 +8,11 @@ import ./rules/town { Corner }
 fn day_1() -> Form { Form.of("Tuesday", make_scenario(1).town) }
 
 fn bad_fields(form: Form) -> List<Text> {
-  read_form(form, OwnDays(), none).problems.map(problem => problem.field)
+  read_form(form, OwnDays(), none).problems.map(problem => problem.field.slug())
 }
 
-// Booking 1 is Baptiste, who leaves at 11:00 am.
-type Field =
+// A site's are the scrapyard's, and a booking's are those of Baptiste, who leaves at 11:00 am.
+type Control =
   | name
   | space
   | weight
@@ -26,16 +26,16 @@ type Field =
   | opens
   | leaves
 
-fn Form.enter(edit self, field: Field, text: Str) {
-  match field {
+fn Form.enter(edit self, control: Control, text: Str) {
+  match control {
     :name => @name = text
     :space => @space = text
     :weight => @weight = text
     :start => @start = text
     :let_down => @let_down = text
-    :closes => @gates[1].closes = text
-    :queue => @gates[1].queue = text
-    :fee => @gates[1].fee = text
+    :closes => @scrapyard.closes = text
+    :queue => @scrapyard.queue = text
+    :fee => @scrapyard.fee = text
     :customer => @bookings[1].name = text
     :quote => @bookings[1].quote = text
     :opens => @bookings[1].opens = text
@@ -43,10 +43,10 @@ fn Form.enter(edit self, field: Field, text: Str) {
   }
 }
 
-fn expect_limits(field: Field, id: Str, good: [Text], bad: [Text]) {
+fn expect_limits(control: Control, id: Str, good: [Text], bad: [Text]) {
   for text in good + bad {
     var form = day_1()
-    form.enter(field, text)
+    form.enter(control, text)
     expect (text, bad_fields(form).join(" ")) == (text, if good.has(text) { "" } else { id })
   }
 }
@@ -85,7 +85,7 @@ test "a later start is a problem for each customer who has left by then" {
 test "any day that's opened and saved is the same day" (seed: Int) {
   plan = any_plan(seed)
   var form = Form.of("Tuesday", plan.town)
-  for _ in 0..2 { form.gates[0].toggle(:metal) }
+  for _ in 0..2 { form.dump.toggle(:metal) }
 
   expect read_form(form, OwnDays(), none).entries.map(it => plan.revised(it.revision, seed)) == plan
 }
@@ -93,9 +93,9 @@ test "any day that's opened and saved is the same day" (seed: Int) {
 type Near = Int where -1 <= it <= 1250
 
 type Change =
-  | text(Field, Text)
-  | number(Field, Near)
-  | time(Field, Near)
+  | text(Control, Text)
+  | number(Control, Near)
+  | time(Control, Near)
   | move(place: u8, corner: Corner)
   | add
   | remove_last
@@ -105,9 +105,9 @@ test "whatever is entered is either explained, or can be saved" (changes: List<C
   for change in changes {
     before = copy form
     match change {
-      :text(field, text) => form.enter(field, text)
-      :number(field, number) => form.enter(field, "{number}")
-      :time(field, time) => form.enter(field, time_text(time))
+      :text(control, text) => form.enter(control, text)
+      :number(control, number) => form.enter(control, "{number}")
+      :time(control, time) => form.enter(control, time_text(time))
       :move(at, corner) => {
         places = form_corners.places(form)
         form_corners.move(edit form, places[Int(at) % places.size], corner)

@@ -1,6 +1,6 @@
 // The editor's map. A place is picked up and then put down, which is the same two presses for a
 // mouse, a finger and the keyboard.
-import ../form { Form }
+import ../form { Field, Form }
 import ../form_corners { all_corners, corner_of, name_of, places_at }
 import ../form_reading { Reading }
 import ../rules/town { Avenue, Corner, Place, Street }
@@ -52,7 +52,7 @@ pub view CornerFields(edit form: Form, reading: Reading) {
   }
 
   <h3>"Corners"</h3>
-  <div id="field-corners" class="corners" role="group" aria-label="Corners" tabindex="-1">
+  <div id={Field.corners.id()} class="corners" role="group" aria-label="Corners" tabindex="-1">
     <div class="places">
       for place in form_corners.places(@form) key place {
         name = name_of(@form, place)
@@ -101,7 +101,7 @@ pub view CornerFields(edit form: Form, reading: Reading) {
         </button>
       }
     </div>
-    for i, message in reading.problems_at("corners") key i {
+    for i, message in reading.problems_at(:corners) key i {
       <small class="field-error">{message}</small>
     }
   </div>

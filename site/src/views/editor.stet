@@ -53,7 +53,7 @@ pub view Editor(original: Original, on.start, on.close) {
   }
 
   fn submit() {
-    if @reading.problems.first() is some(problem) { Window.focus("field-{problem.field}") }
+    if @reading.problems.first() is some(problem) { Window.focus(problem.field.id()) }
     entries = @reading.entries else return
     if not our_days.all.has_room_for(original.id) { return }
     change = Edit {

@@ -1,6 +1,6 @@
 // The editor's fields, each with the reason that it can't be saved, if there is one.
 import icons { Icon }
-import ../form { BookingForm, Form, GateForm }
+import ../form { BookingForm, Field, Form, GateForm }
 import ../form_corners
 import ../form_reading { Reading }
 import ../rules/junk { Kind }
@@ -11,8 +11,8 @@ import ./pins { tone_of }
 type Entry = words | number | time
 
 // `of` tells a field from the others that have its label, for a screen reader.
-view Field(
-  id: Str,
+view Input(
+  field: Field,
   label: Str,
   entry: Entry,
   edit text: Text,
@@ -20,48 +20,48 @@ view Field(
   of: Str = "",
   hint: Str = "",
 ) {
-  live problem = reading.problems_at(id).first()
+  live problem = reading.problems_at(field).first()
 
   <label class="{entry.name}-entry">
     {label}
     <input
-      id="field-{id}"
+      id={field.id()}
       aria-label={if of.is_empty() { label } else { "{of}: {label}" }}
       aria-invalid={@problem is not none}
-      aria-describedby="note-{id}"
+      aria-describedby={field.note_id()}
       type={if entry == :time { "time" } else { "text" }}
       inputmode={if entry == :number { some("numeric") } else { none }}
       autocomplete="off"
       value={edit @text}
     />
     if @problem is some(message) {
-      <small id="note-{id}" class="field-error">{message}</small>
+      <small id={field.note_id()} class="field-error">{message}</small>
     } else if not hint.is_empty() {
-      <small id="note-{id}">{hint}</small>
+      <small id={field.note_id()}>{hint}</small>
     }
   </label>
 }
 
 pub view DayFields(edit form: Form, reading: Reading) {
   <div class="fields day">
-    <Field id="name" label="Name" entry={:words} text={edit @form.name} reading={reading}/>
-    <Field
-      id="space"
+    <Input field={:name} label="Name" entry={:words} text={edit @form.name} reading={reading}/>
+    <Input
+      field={:space}
       label="Truck, cu ft"
       entry={:number}
       text={edit @form.space}
       reading={reading}
     />
-    <Field
-      id="weight"
+    <Input
+      field={:weight}
       label="Truck, lb"
       entry={:number}
       text={edit @form.weight}
       reading={reading}
     />
-    <Field id="start" label="Start" entry={:time} text={edit @form.start} reading={reading}/>
-    <Field
-      id="let-down"
+    <Input field={:start} label="Start" entry={:time} text={edit @form.start} reading={reading}/>
+    <Input
+      field={:let_down}
       label="Each let-down, $"
       entry={:number}
       text={edit @form.let_down}
@@ -72,33 +72,32 @@ pub view DayFields(edit form: Form, reading: Reading) {
 
 pub view SiteFields(edit form: Form, reading: Reading) {
   <h3>"Sites"</h3>
-  for site in Site.all {
-    // allow(old-index): the three gates never move.
-    <SiteRow site={site} gate={edit @form.gates[Int(site)]} reading={reading}/>
-  }
+  <SiteRow site={:dump} gate={edit @form.dump} reading={reading}/>
+  <SiteRow site={:scrapyard} gate={edit @form.scrapyard} reading={reading}/>
+  <SiteRow site={:charity} gate={edit @form.charity} reading={reading}/>
 }
 
 view SiteRow(site: Site, edit gate: GateForm, reading: Reading) {
   <div class="fields site {tone_of(:site(site))}" role="group" aria-label={site.label}>
     <b>{site.label}</b>
-    <Field
-      id="{site.name}-closes"
+    <Input
+      field={:closes(site)}
       of={site.label}
       label="Closes"
       entry={:time}
       text={edit @gate.closes}
       reading={reading}
     />
-    <Field
-      id="{site.name}-queue"
+    <Input
+      field={:queue(site)}
       of={site.label}
       label="Line, min"
       entry={:number}
       text={edit @gate.queue}
       reading={reading}
     />
-    <Field
-      id="{site.name}-fee"
+    <Input
+      field={:fee(site)}
       of={site.label}
       label="Fee, $"
       entry={:number}
@@ -125,7 +124,7 @@ view SiteRow(site: Site, edit gate: GateForm, reading: Reading) {
 pub view BookingFields(edit form: Form, reading: Reading) {
   fn add() {
     @form.add_booking(form_corners.for_new_booking(@form))
-    Window.focus("field-job-{@form.bookings.size - 1}-name")
+    Window.focus(Field.customer(@form.bookings.size - 1).id())
   }
 
   <h3>"Bookings"</h3>
@@ -158,8 +157,8 @@ view BookingRow(
   live of = "Booking {job + 1}"
 
   <div class="fields booking" role="group" aria-label={@of}>
-    <Field
-      id="job-{job}-name"
+    <Input
+      field={:customer(job)}
       of={@of}
       label="Customer"
       entry={:words}
@@ -172,16 +171,16 @@ view BookingRow(
         for job_type in JobType.all { <option value={job_type.name}>{job_type.label}</option> }
       </select>
     </label>
-    <Field
-      id="job-{job}-quote"
+    <Input
+      field={:quote(job)}
       of={@of}
       label="Quote, cu ft"
       entry={:number}
       text={edit @booking.quote}
       reading={reading}
     />
-    <Field
-      id="job-{job}-opens"
+    <Input
+      field={:opens(job)}
       of={@of}
       label="From"
       entry={:time}
@@ -189,8 +188,8 @@ view BookingRow(
       reading={reading}
       hint={if @booking.opens.is_empty() { "Opens at the start" } else { "" }}
     />
-    <Field
-      id="job-{job}-leaves"
+    <Input
+      field={:leaves(job)}
       of={@of}
       label="Until"
       entry={:time}
