@@ -13,15 +13,27 @@ fn corners_of(town: Town) -> List<Corner> { town.places().map(place => town.corn
 
 pub data Edges { left: Int, right: Int, top: Int, bottom: Int }
 
-// The map takes in another block on each side that has a place on its outermost avenue, and has
-// room for the labels under its last street.
+// The map reaches this far beyond the first and last avenues that it shows. There's more on the
+// right, since that's the side where the words beside a marker go.
+const left_border = 50
+const right_border = 100
+
+// It reaches this far above the first street and below the last, and further if there are names
+// under the last.
+const street_border = 30
+const extra_for_names = 8
+
+// No numbered day has a place on an outermost avenue, so each is only shown if it has one.
 pub fn edges_of(town: Town) -> Edges {
   corners = corners_of(town)
+  first = if corners.any(corner => corner.x == 0) { 0 } else { 1 }
+  last = blocks_across - if corners.any(corner => corner.x == blocks_across) { 0 } else { 1 }
+  extra = if corners.any(corner => corner.y == blocks_down) { extra_for_names } else { 0 }
   Edges {
-    left: 14 - if corners.any(corner => corner.x == 0) { block_width } else { 0 },
-    right: 804 + if corners.any(corner => corner.x == blocks_across) { block_width } else { 0 },
-    top: -30,
-    bottom: 280 + if corners.any(corner => corner.y == blocks_down) { 8 } else { 0 },
+    left: first * block_width - left_border,
+    right: last * block_width + right_border,
+    top: -street_border,
+    bottom: blocks_down * block_height + street_border + extra,
   }
 }
 
@@ -48,6 +60,10 @@ const clearance = 17
 // This is left empty between a name and a marker or the map's edge.
 const margin = 3
 
+// Two neighbors split the way between them, less this much for each block of it, so that their
+// names don't read as one.
+const gap_a_block = 8
+
 // On the smallest map, the panel's round corners cut this far into the names under the last street.
 const corner_cut = 20
 
@@ -62,8 +78,7 @@ pub fn room_at(town: Town, corner: Corner, is_small_map: Bool) -> Room {
   inset = if corner.y == blocks_down and not is_beside { corner_cut + margin } else { margin }
   var left = edges.left + inset - x_of(corner), right = edges.right - inset - x_of(corner)
   for offset in neighbors {
-    // Each takes less than half of the way to the other, so that the two don't read as one name.
-    share = offset * 7 / 16
+    share = (offset - offset / block_width * gap_a_block) / 2
     if offset < 0 { left = max(left, share) }
     if offset > 0 {
       right = min(right, if is_beside { offset - clearance - margin } else { share })

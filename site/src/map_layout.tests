@@ -1,4 +1,5 @@
 import ./rules/helpers { any_plan }
+import ./rules/scenario { make_scenario }
 
 fn ten_a_letter(text: Str) -> F64 { 10.0 * F64(unicode.grapheme_count(text)) }
 
@@ -32,4 +33,18 @@ test "in any town, names on one line never share room, and all of it is inside t
       expect x_of(corner) + room.right < x_of(next) + beyond.left
     }
   }
+}
+
+test "the map only shows an outermost avenue that has a place" {
+  var town = make_scenario(1).town
+  expect edges_of(town) == Edges { left: 14, right: 804, top: -30, bottom: 280 }
+  town.yard = Corner { x: 0, y: 0 }
+  town.dump.corner = Corner { x: 12, y: 5 }
+  expect edges_of(town) == Edges { left: -50, right: 868, top: -30, bottom: 288 }
+}
+
+test "neighbors three blocks apart each get 84 of the 192 between them" {
+  // On day 1, Underhill is at 5, 2, with the charity shop at 2, 2 and Abbott at 7, 2.
+  room = room_at(make_scenario(1).town, Corner { x: 5, y: 2 }, true)
+  expect room == Room { left: -84, right: 56, lettering: :large }
 }

@@ -127,7 +127,7 @@ fn reason_for_site(day: Day, site: Site) -> Text {
 }
 
 fn timing(day: Day, place: Place, ending: Str) -> Text {
-  (arrival, wait) = (day.arrival_at(place), day.wait_at(place))
+  (arrival, wait) = (day.arrival_at(place), day.wait_for_window(place))
   if wait > 0 {
     return "You'd arrive at {time_of_day(arrival)}, and wait {duration(wait)} for their window."
   }

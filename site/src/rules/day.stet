@@ -81,7 +81,7 @@ pub fn Day.new(town: Town) -> Day { Day { town, clock: town.start, truck: Truck(
 pub fn Day.arrival_at(self, place: Place) -> Int { @clock + @town.drive_minutes(@place, place) }
 
 // The minutes from getting there until the customer's window opens.
-pub fn Day.wait_at(self, place: Place) -> Int {
+pub fn Day.wait_for_window(self, place: Place) -> Int {
   claim result == waiting_time(self, place)
 
   opens = @town.opening(place) else return 0
@@ -189,7 +189,7 @@ pub fn Day.drive(edit self, to: Place, piles: Piles) {
 
   if @phase != :choosing { fail BadMove.out_of_turn }
   if @obstacle_to(to) is some(obstacle) { fail BadMove.blocked(obstacle) }
-  @record(:drive(to, @town.drive_minutes(@place, to), @wait_at(to)))
+  @record(:drive(to, @town.drive_minutes(@place, to), @wait_for_window(to)))
   if to == :yard { @record(:park(@truck.items, @let_down_cost())) }
   if to is :job(job) and @seen[job] is none {
     @seen[job] = SeenPile { volume: volume_of(piles[job]), left: piles[job] }

@@ -86,13 +86,14 @@ fn was_just_visited(day: Day, job: JobIndex) -> Bool {
 fn cost_of_going(day: Day, habit: Habit, place: Place) -> Int {
   deadline = day.town.deadline(place) else panic("the yard is never weighed against another stop")
   day.town.drive_minutes(day.place, place)
-    + day.wait_at(place)
+    + day.wait_for_window(place)
     + habit.hurry * (deadline - day.clock) / 60
 }
 
 // A long wait is better spent on unloading, or on another job.
 fn is_ready(day: Day, habit: Habit, job: JobIndex) -> Bool {
-  (habit.trusts_quotes or day.wait_at(:job(job)) <= minutes_a_job) and seems_to_fit(day, habit, job)
+  (habit.trusts_quotes or day.wait_for_window(:job(job)) <= minutes_a_job)
+    and seems_to_fit(day, habit, job)
 }
 
 fn seems_to_fit(day: Day, habit: Habit, job: JobIndex) -> Bool {
@@ -117,7 +118,7 @@ fn gain_from_trip(day: Day, site: Site) -> Int? {
 
 // A site that's worth a trip now, and would have closed once this job was done.
 fn site_closing_before(day: Day, job: JobIndex) -> Site? {
-  done_at = day.arrival_at(:job(job)) + day.wait_at(:job(job)) + minutes_a_job
+  done_at = day.arrival_at(:job(job)) + day.wait_for_window(:job(job)) + minutes_a_job
   Site.all.first_where(site => {
     reached_at = done_at + day.town.drive_minutes(:job(job), :site(site))
     is_missed = reached_at >= day.town.gate(site).closes

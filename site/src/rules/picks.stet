@@ -12,7 +12,7 @@ import ./draft { Draft, order_offered }
 import ./junk { ids_of, minutes_to_carry }
 import ./packing { Drop, drop_allowing, in_loading_order, load_allowing }
 import ./rulebook {
-  carrying_time, cost_to_hand_over, cost_to_keep, is_open, is_taken, may_unload, wait_at,
+  carrying_time, cost_to_hand_over, cost_to_keep, is_open, is_taken, may_unload, time_in_line,
 }
 import ./sites { Site }
 import ./town { JobIndex, Place }
@@ -122,7 +122,7 @@ fn saving_from(day: Day, site: Site, ids: [Int]) -> Int {
 
   // Each part agrees with the rulebook. The fees and the resale do if the site takes every item.
   prove dig.wanted.sum(overnight_cost) == cost_to_keep(dig.wanted)
-  prove books.handling == wait_at(day.town, site, dig.wanted) + carrying_time(dig.wanted)
+  prove books.handling == time_in_line(day.town, site, dig.wanted) + carrying_time(dig.wanted)
   prove if day.place == :site(site) and may_unload(day, ids) {
     every item in dig.wanted { is_taken(day.town, site, item.thing.kind) }
   }

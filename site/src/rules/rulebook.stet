@@ -132,7 +132,8 @@ pub spec fn cost_of_let_downs(day: Day) -> Int {
   })
 }
 
-pub spec fn wait_at(town: Town, site: Site, delivered: [Item]) -> Int {
+// Only a truck that hands something over waits in a site's line.
+pub spec fn time_in_line(town: Town, site: Site, delivered: [Item]) -> Int {
   if delivered.size == 0 { 0 } else { gate_of(town, site).terms.queue }
 }
 
@@ -141,7 +142,7 @@ pub spec fn cost_to_hand_over(day: Day, site: Site, ids: [Int]) -> Int {
   delivered = day.truck.items.filter(item => ids.has(item.id))
   fees_at(day.town, site, delivered)
     - delivered.sum(item => resale_at(site, item.thing))
-    + wait_at(day.town, site, delivered)
+    + time_in_line(day.town, site, delivered)
     + carrying_time(delivered)
     + shifting_time(day.truck.items, ids)
 }
@@ -296,7 +297,7 @@ pub spec fn is_delivery(before: Day, ids: [Int], shifting: Int, after: Day) -> B
   entry = Entry {
     resale: delivered.sum(item => resale_at(site, item.thing)),
     fees: fees_at(before.town, site, delivered),
-    handling: wait_at(before.town, site, delivered) + carrying_time(delivered),
+    handling: time_in_line(before.town, site, delivered) + carrying_time(delivered),
     shifting,
   }
 

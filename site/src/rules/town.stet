@@ -98,6 +98,8 @@ pub fn Town.best_site(self, thing: Thing) -> Site? {
     }
   }
 
+  // The charity shop comes twice, since it pays by the item. Any price of its own beats the
+  // scrapyard's. For a thing with no price it pays $0, which only beats the dump's fee.
   if thing.resale > 0 and @accepts(:charity, thing.kind) { return :charity }
   if @accepts(:scrapyard, thing.kind) { return :scrapyard }
   if @accepts(:charity, thing.kind) { return :charity }

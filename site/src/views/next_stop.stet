@@ -111,7 +111,7 @@ view StopRow(place: Place, advice: Advice, children: view()) {
   live town = game.day.town
   live obstacle = game.day.obstacle_to(place)
   live deadline = @town.deadline(place)
-  live wait = game.day.wait_at(place)
+  live wait = game.day.wait_for_window(place)
 
   <li>
     <button

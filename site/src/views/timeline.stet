@@ -22,7 +22,7 @@ fn volume_line(day: Day) -> Text {
 fn hour_label(hour: Int) -> Text { words.time_of_day(60 * hour).replace(":00", "") }
 
 // The axis runs on for an hour after the last place has closed.
-fn planned_end_of(town: Town) -> Int {
+fn usual_end_of(town: Town) -> Int {
   last = town.places().filter_map(place => town.deadline(place)).max() else panic("sites close")
   max(town.start + shortest_axis, last + 60)
 }
@@ -36,8 +36,8 @@ fn is_crowded(town: Town, site: Site, length: Int) -> Bool {
 
 pub view TimelinePanel() {
   live start = game.day.town.start
-  live planned_end = planned_end_of(game.day.town)
-  live length = max(@planned_end, max(game.day.clock, game.review?.advised.clock else 0)) - @start
+  live usual_end = usual_end_of(game.day.town)
+  live length = max(@usual_end, max(game.day.clock, game.review?.advised.clock else 0)) - @start
 
   fn percent(time: Int) -> F64 { 100.0 * F64(time - @start) / F64(@length) }
 
@@ -84,7 +84,7 @@ pub view TimelinePanel() {
         </span>
       }
       <span class="now" style.left="{percent(game.day.clock)}%"></span>
-      for hour in @start.ceil_div(60)..@planned_end / 60 by 2 {
+      for hour in @start.ceil_div(60)..@usual_end / 60 by 2 {
         <small class="hour" style.left="{percent(60 * hour)}%">{hour_label(hour)}</small>
       }
     </div>

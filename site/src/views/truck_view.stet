@@ -20,7 +20,7 @@ live text_scale = F64(@picture_width) / F64(least_width)
 pub view TruckPanel() {
   live layout = drafting.draft.layout_in(game.day)
   live now = game.day.truck.items
-  live planned = @layout.filter(placed => placed.fate != :comes_off).map(placed => placed.item)
+  live drafted = @layout.filter(placed => placed.fate != :comes_off).map(placed => placed.item)
 
   <section class="panel" class.at-work={game.day.phase == :working} aria-label="The truck">
     if game.moves.is_empty() {
@@ -39,14 +39,14 @@ pub view TruckPanel() {
           label="Space"
           unit="cu ft"
           now={volume_of(@now)}
-          planned={volume_of(@planned)}
+          drafted={volume_of(@drafted)}
           limit={@limits.space}
         />
         <Gauge
           label="Weight"
           unit="lb"
           now={weight_of(@now)}
-          planned={weight_of(@planned)}
+          drafted={weight_of(@drafted)}
           limit={@limits.weight}
         />
       </div>
@@ -68,19 +68,19 @@ view Manifest(items: List<Item>) {
   </details>
 }
 
-view Gauge(label: Str, unit: Str, now: Int, planned: Int, limit: Int) {
-  <div class="gauge" class.over={planned > limit}>
+view Gauge(label: Str, unit: Str, now: Int, drafted: Int, limit: Int) {
+  <div class="gauge" class.over={drafted > limit}>
     <h3>{label}</h3>
     <p>
       <b>
         {now.with_commas()}
-        if planned != now { " → {planned.with_commas()}" }
+        if drafted != now { " → {drafted.with_commas()}" }
       </b>
       " of {limit.with_commas()} {unit}"
     </p>
     <div class="track" aria-hidden="true">
-      <i class="change" style.width="{100 * min(max(now, planned), limit) / limit}%"></i>
-      <i class="kept" style.width="{100 * min(now, planned) / limit}%"></i>
+      <i class="change" style.width="{100 * min(max(now, drafted), limit) / limit}%"></i>
+      <i class="kept" style.width="{100 * min(now, drafted) / limit}%"></i>
     </div>
   </div>
 }
