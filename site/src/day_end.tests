@@ -2,8 +2,8 @@
 import test_tabs { BrowserTab, css, open_tab, wait }
 import ./app
 import ./driver {
-  books_of, checkbox, confirm, figure, figures, open_day, score, scores, stop, time_and_profit,
-  tuesday_with, work_at,
+  books_of, checkbox, confirm, figure, figures, log_column, open_day, score, scores, stop,
+  time_and_profit, tuesday_with, work_at,
 }
 
 with test_tabs
@@ -133,4 +133,24 @@ test "pressing only G plays the console's day with a big truck, a dear dump, a w
   expect time_and_profit(tab) == ["4:26 pm", "$783"] and figure(tab, "Shifting") == "62 min"
   expect books_of(tab, "You").has("Jobs cleared: 6 of 7")
   expect scores(tab) == ["You: $783", "The console: $783", "Trusting the quotes: $93"]
+}
+
+test "the short day in README.md comes out as it's shown there" {
+  set_time_limit(120s)
+  tab = open_tab("/")
+  for (target, shown, time, profit) in [
+    (stop("Nakamura"), "They said 120 cu ft. It's 190,", "8:07 am", "−$7"),
+    ("Load 5 items", "Loaded 190 cu ft", "8:24 am", "$241"),
+    (stop("Dump"), "22 min of that is shifting 3 items", "8:35 am", "$230"),
+    ("Unload 2 items", "Unloaded 75 cu ft", "9:13 am", "$160"),
+    (stop("Scrapyard"), "Earns $38 in 20 min", "9:26 am", "$147"),
+    ("Unload 2 items", "Unloaded 65 cu ft", "9:46 am", "$165"),
+    (stop("Yard"), "Kept 50 cu ft for $58", "9:59 am", "$94"),
+  ] {
+    tab.click(target)
+    expect tab.has_text(css("main"), shown) and time_and_profit(tab) == [time, profit]
+  }
+
+  expect log_column(tab, "Fees") == ["", "$32", "", ""]
+  expect score(tab, "The console") == "$1,270"
 }
