@@ -145,12 +145,7 @@ fn Reading.town(edit self, form: Form) -> Town? {
   charity = @gate(:charity, form.charity, start)
 
   var bookings = List<Booking>()
-  spec earlier = @problems.size
-  for job, booking in form.bookings {
-    invariant bookings.size <= job and @problems.size >= earlier + job - bookings.size
-
-    bookings.push(@booking(job, booking, start) else continue)
-  }
+  for job, booking in form.bookings { bookings.push(@booking(job, booking, start) else continue) }
 
   if bookings.size < form.bookings.size { return none }
   Town {

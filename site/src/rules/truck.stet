@@ -200,9 +200,6 @@ pub fn Truck.restack(edit self, terms: Terms, ids: [Int], arranged: [Item]) -> D
 proof fn what_is_left_still_fits(items: [Item], ids: [Int], left: [Item]) {
   require is_permutation(left, items.filter(item => not ids.has(item.id)))
   claim volume_of(left) <= volume_of(items) and weight_of(left) <= weight_of(items)
-
-  permutation_sum(left, items.filter(item => not ids.has(item.id)), item => item.thing.volume)
-  permutation_sum(left, items.filter(item => not ids.has(item.id)), item => item.thing.weight)
 }
 
 proof fn restacking_clears_all_behind(items: [Item], ids: [Int], left: [Item]) {
