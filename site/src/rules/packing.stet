@@ -66,20 +66,23 @@ pub fn Drop.gain(self) -> Int { @saving + @room }
 // Works in from the tailgate, and stops at the depth where the gain is greatest.
 pub fn drop_allowing(day: Day, site: Site, work_minutes: Int) -> Drop {
   elsewhere = outlets(day, work_minutes, here: site)
-  var best = Drop {}, so_far = Drop {}
+  var best = Drop {}, best_count = 0, saving = 0, room = 0
   for item in reverse day.truck.items {
     shifting = 2 * item.thing.minutes * dollars_a_minute
-    room = flat_worth_of_room(item.thing.volume)
-    if saving_on(day, site, item, elsewhere) is some(saving) and saving + room > -shifting {
-      so_far.ids.push(item.id)
-      so_far.saving += saving
-      so_far.room += room
-      if so_far.gain() > best.gain() { best = so_far }
+    if saving_on(day, site, item, elsewhere) is some(dollars)
+        and dollars + flat_worth_of_room(item.thing.volume) > -shifting {
+      best.ids.push(item.id)
+      saving += dollars
+      room += flat_worth_of_room(item.thing.volume)
+      if saving + room > best.gain() {
+        (best.saving, best.room, best_count) = (saving, room, best.ids.size)
+      }
     } else {
-      so_far.saving -= shifting
+      saving -= shifting
     }
   }
 
+  best.ids.truncate(best_count)
   if pays_surcharge(day, site, best) { best } else { Drop {} }
 }
 
